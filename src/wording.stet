@@ -1,0 +1,43 @@
+// Telling from what two grantees typed whether they mean one receipt.
+//
+// Lines with the same `key` are one receipt, and nobody can overrule that, so the key only ignores
+// differences that can't matter. Anything less certain is a `Likeness`, which a reviewer rules on.
+import codec
+import sha256
+import text_search
+import unicode
+import ../share/expense { Expense }
+
+// A supplier and a receipt number, without case, accents, spaces or punctuation.
+pub data Wording { supplier: Text, number: Text }
+
+const filler_words: [Str] = [
+  "the", "and", "inc", "incorporated", "llc", "ltd", "limited", "co", "company", "corp",
+]
+
+pub fn Wording.of(expense: Expense) -> Wording {
+  names = words_in(expense.supplier).filter(word => not filler_words.has(word))
+  Wording {
+    supplier: joined(names, expense.supplier),
+    number: joined(words_in(expense.receipt_number), expense.receipt_number),
+  }
+}
+
+// The size keeps the two parts apart, whatever they hold, and the hash keeps the key short.
+pub fn Wording.key(self) -> Text {
+  codec.hex(sha256.sha256("{@supplier.size}:{@supplier}:{@number}"))
+}
+
+fn words_in(text: Str) -> List<Text> {
+  // A dot doesn't end a word, so that "L.L.C." is one.
+  plain = text_search.fold(unicode.nfkc(text)).replace(".", "")
+  unicode
+    .split_where(plain, c => c == '_' or not unicode.is_word_char(c))
+    .filter(word => not word.is_empty())
+    .map(word => Text(word))
+}
+
+// A name such as "The Company" has no words left, and mustn't match every other such name.
+fn joined(words: [Text], fallback: Str) -> Text {
+  if words.is_empty() { unicode.lower(unicode.trim(fallback)) } else { words.join("") }
+}
