@@ -20,6 +20,7 @@ pub data Expense {
 
 // A question, an answer or a note.
 pub type Words = Text
-  where not it.is_blank() and it.char_count() <= 1_000, "Write something, in up to 1,000 characters."
+  where not it.is_blank() and it.char_count() <= 1_000,
+    "Write something, in up to 1,000 characters."
 
 pub type Reason = Text where it.char_count() <= 1_000, "Keep this to 1,000 characters."

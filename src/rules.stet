@@ -9,7 +9,7 @@ pub State is saved_state.Stored {
 
   fn rules(before: State, after: State, edit tx: saved_state.Tx) {
     // A new table won't compile until it's listed here.
-    State { names, grants, last_grant_id: _ } = after
+    State { names, grants, last_grant_id: _, grant_codes } = after
     is_reviewer = tx.role >= Role.reviewer.rank()
 
     only_own_name = names.all_changes(before.names, (member_id, _, _) => member_id == tx.user_id)
@@ -19,5 +19,9 @@ pub State is saved_state.Stored {
     kept_terms =
       tx.keeps_rule("only a reviewer makes or changes an award", is_reviewer or same_terms)
     proved require kept_terms
+
+    same_codes = grant_codes.all_changes(before.grant_codes, (_, _, _) => false)
+    kept_codes = tx.keeps_rule("only a reviewer issues a code", is_reviewer or same_codes)
+    proved require kept_codes
   }
 }

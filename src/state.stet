@@ -5,11 +5,14 @@
 // bookkeeping.stet changes them, and rules.stet has what every change must keep true.
 part access, bookkeeping, rules
 
+import calls
 import server/backend { Staff, User }
 import server/members
+import server/private_rows { Private }
 import server/saved_state
 import server/store
 import ../share/terms { Terms }
+import ./codes
 import ./grant { Grant }
 import ./roles { Role }
 
@@ -21,9 +24,21 @@ pub type State {
   pub names: store.Table<Text, UserName> = store.Table(),
   grants: store.Table<Int, Grant> = store.Table(),  // by the number on the award letter
   last_grant_id: Int = 0,
+  grant_codes: store.Table<Int, Private<Text>, store.InMemory, CodeIndexes> = store.Table(),
 }
 
 pub State is store.Tables
+
+// The owner of the private rows that only reviewers may read.
+const reviewers = "reviewers"
+
+data CodeIndexes { fingerprint: store.Index<Text> }
+
+CodeIndexes is store.Indexes<Int, Private<Text>> {
+  fn add_keys(edit self, _grant_id: Int, code: Private<Text>) {
+    @fingerprint.add_unique(codes.fingerprint(code.read_for_index(@fingerprint)))
+  }
+}
 
 pub const database = saved_state.Database<State>.new()
 

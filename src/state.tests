@@ -28,3 +28,10 @@ test "only a reviewer makes or changes an award" {
   expect broken_rule(State {}, :auditor, book => book.grants.put(1, grant))
     == "only a reviewer makes or changes an award"
 }
+
+test "only a reviewer issues a code" {
+  code = Private(reviewers, Text("7KQM"))
+  expect broken_rule(State {}, :reviewer, book => book.grant_codes.put(1, code)) == ""
+  expect broken_rule(State {}, :auditor, book => book.grant_codes.put(1, code))
+    == "only a reviewer issues a code"
+}

@@ -5,6 +5,7 @@ import site
 import ./layout { DoorLayout }
 import ./account_screen
 import ./grants_screen
+import ./letter_screen
 import ./people_screen
 import ./reset_screens
 import ./sign_in { SignInForm }

@@ -1,5 +1,6 @@
-// Entering an award.
+// Entering an award, and correcting one.
 import editing { Draft }
+import router
 import widgets/dialog
 import ../../share/terms { Terms }
 import ../../src/awards
@@ -14,14 +15,36 @@ pub view NewAwardDialog(on.close) {
       edits={edit @draft}
       key={0}
       on.submit={
-        _ = await Server.awards.add(form)
-        on.close()
+        id = await Server.awards.add(form)
+        router.push("/desk/grants/{id}/letter")
       }
     >
       <TermsFields terms={edit @draft}/>
       <footer>
         <button type="button" on.click={on.close()}>"Cancel"</button>
         <button class="primary">"Enter the award"</button>
+      </footer>
+    </form>
+  </dialog.AlertDialog>
+}
+
+pub view AmendDialog(id: Int, terms: Terms, on.close) {
+  var draft = Draft.of(terms)
+
+  <dialog.AlertDialog aria-label="Amend the award" on.close={on.close()}>
+    <h2>"Amend the award"</h2>
+    <form
+      edits={edit @draft}
+      key={id}
+      on.submit={
+        await Server.awards.amend(id, form)
+        on.close()
+      }
+    >
+      <TermsFields terms={edit @draft}/>
+      <footer>
+        <button type="button" on.click={on.close()}>"Cancel"</button>
+        <button class="primary">"Save"</button>
       </footer>
     </form>
   </dialog.AlertDialog>
