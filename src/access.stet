@@ -1,6 +1,28 @@
 // Who may see what. The tables are private, so every query and mutation gets its rows from here.
 part of state
 
+// ## Grantees
+
+// Someone who has given a grant's code. Only `pass_for` makes one, and it opens only that grant.
+pub check Pass { grant_id: Int }
+
+pub fn State.pass_for(self, code: Str) -> Pass {
+  (grant_id, _) = @grant_codes.find(it => it.fingerprint, codes.fingerprint(code))
+    else fail calls.not_found(
+      "That code doesn't open a report. Check it against your latest letter."
+    )
+
+  Pass { grant_id }
+}
+
+pub fn State.own_grant(self, pass: Pass) -> Grant { @find_grant(pass.grant_id) }
+
+pub fn State.own_lines(self, pass: Pass) -> List<Line> {
+  @lines.all().under(pass.grant_id).values()
+}
+
+pub fn State.own_line(self, pass: Pass, number: Int) -> Line { @find_line(pass.grant_id, number) }
+
 // ## The desk
 
 // Someone who has signed in. Only this module can make one, so no export can skip the check.
@@ -20,6 +42,14 @@ pub fn State.code_of(self, _staff: Staff, grant_id: Int) -> Text {
   stored.read(private_rows.read_as(reviewers)) else panic("reviewers own every code")
 }
 
+// ## Finding rows
+
 fn State.find_grant(self, id: Int) -> Grant {
   @grants.get(id) else fail calls.not_found("There's no such grant.")
+}
+
+fn State.find_line(self, grant_id: Int, number: Int) -> Line {
+  found = @lines.get((grant_id, number)) else fail calls.not_found("That line isn't in the report.")
+  if found.key() != (grant_id, number) { panic("a line is saved under its own key") }
+  found
 }

@@ -20,3 +20,40 @@ pub fn State.set_code(edit self, _staff: Staff, id: Int, code: Text) {
   _ = @find_grant(id)
   @grant_codes.put(id, Private(reviewers, code))
 }
+
+// ## Drafts
+
+// Anyone who has a code can add lines, so this keeps them from filling the server.
+const max_lines = 300
+
+pub fn State.add_line(edit self, pass: Pass, expense: Expense) {
+  var grant = @own_grant(pass)
+  grant.check_is_draft()
+  if @lines.count_under(pass.grant_id) >= max_lines {
+    fail calls.invalid("A report can have up to {max_lines} lines. Please call the foundation.")
+  }
+
+  grant.last_line += 1
+  added = Line { grant_id: pass.grant_id, number: grant.last_line, expense }
+  @lines.insert(added.key(), added)
+  @grants.put(pass.grant_id, grant)
+}
+
+pub fn State.redraft_line(edit self, pass: Pass, number: Int, expense: Expense) {
+  @put_line(@own_line(pass, number).redrafted(expense))
+}
+
+pub fn State.remove_line(edit self, pass: Pass, number: Int) {
+  removed = @own_line(pass, number)
+  removed.check_is_draft()
+  @lines.remove(removed.key())
+}
+
+pub fn State.send_report(edit self, pass: Pass, submission: Submission) {
+  grant = @own_grant(pass)
+  grant.check_is_draft()
+  @grants.put(pass.grant_id, Grant { ..grant, submission })
+  for draft in @own_lines(pass) { @put_line(@own_line(pass, draft.number).sent()) }
+}
+
+fn State.put_line(edit self, line: Line) { @lines.put(line.key(), line) }

@@ -89,7 +89,10 @@ pub fn Line.check_is_draft(self) {
   }
 }
 
-pub fn Line.sent(self) -> Line { @moved_to(:waiting, "") }
+pub fn Line.sent(self) -> Line {
+  @check_is_draft()
+  @moved_to(:waiting, "")
+}
 
 // With no `expense`, the grantee withdraws the line.
 pub fn Line.answered(self, expense: Expense?, words: Words, now: Moment) -> Line {

@@ -9,7 +9,7 @@ pub State is saved_state.Stored {
 
   fn rules(before: State, after: State, edit tx: saved_state.Tx) {
     // A new table won't compile until it's listed here.
-    State { names, grants, last_grant_id: _, grant_codes } = after
+    State { names, grants, last_grant_id: _, grant_codes, lines } = after
     is_reviewer = tx.role >= Role.reviewer.rank()
 
     only_own_name = names.all_changes(before.names, (member_id, _, _) => member_id == tx.user_id)
@@ -23,5 +23,17 @@ pub State is saved_state.Stored {
     same_codes = grant_codes.all_changes(before.grant_codes, (_, _, _) => false)
     kept_codes = tx.keeps_rule("only a reviewer issues a code", is_reviewer or same_codes)
     proved require kept_codes
+
+    only_open_lines = lines.all_changes(before.lines, (_, was, now) => match (was, now) {
+      (none, some(added)) => before.grants.get(added.grant_id)?.submission is none
+      (some(removed), none) => removed.status is :draft
+      (some(old_line), some(new_line)) =>
+        old_line.status is :draft | :queried or new_line.expense == old_line.expense
+      (none, none) => true
+    })
+
+    kept_sent_lines =
+      tx.keeps_rule("once a report is sent, only a queried line can be changed", only_open_lines)
+    proved require kept_sent_lines
   }
 }

@@ -11,9 +11,11 @@ import server/members
 import server/private_rows { Private }
 import server/saved_state
 import server/store
+import ../share/expense { Expense }
 import ../share/terms { Terms }
 import ./codes
-import ./grant { Grant }
+import ./grant { Grant, Submission }
+import ./line { Line }
 import ./roles { Role }
 
 pub type UserName = Text
@@ -25,6 +27,7 @@ pub type State {
   grants: store.Table<Int, Grant> = store.Table(),  // by the number on the award letter
   last_grant_id: Int = 0,
   grant_codes: store.Table<Int, Private<Text>, store.InMemory, CodeIndexes> = store.Table(),
+  lines: store.Table<(Int, Int), Line> = store.Table(),  // by grant and number
 }
 
 pub State is store.Tables

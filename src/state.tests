@@ -2,6 +2,8 @@
 // one were weakened.
 import time
 import ../share/money { Amount }
+import ../share/sender { Sender }
+import ./line { Status, expense_of }
 
 fn terms_for(award: Amount) -> Terms {
   report_due = time.Date.of(2027, 4, 30) else panic("that's a date")
@@ -14,6 +16,19 @@ fn broken_rule(before: State, role: Role, make_edit: fn(edit State)) -> Text {
   make_edit(edit after)
   saved_state.run_rules(before, after, edit tx)
   if tx.broken_rule is some(rule) { "{rule.text()}" } else { "" }
+}
+
+// A choir has sent one line for $60 of a $100 receipt, against an award of $500.
+fn book_with_line(status: Status) -> State {
+  var book = State {}
+  submission = Submission { sender: Sender { name: "Di", contact: "555-0100" }, at: Moment.epoch() }
+  book.grants.put(1, Grant { terms: terms_for(500), awarded_at: Moment.epoch(), submission })
+  book.put_line(choir_line(status))
+  book
+}
+
+fn choir_line(status: Status, number: Int = 1, claimed: Amount = 60) -> Line {
+  Line { grant_id: 1, number, expense: expense_of("Hall", "7", 100, claimed), status }
 }
 
 test "only a reviewer can set someone else's name" {
@@ -34,4 +49,15 @@ test "only a reviewer issues a code" {
   expect broken_rule(State {}, :reviewer, book => book.grant_codes.put(1, code)) == ""
   expect broken_rule(State {}, :auditor, book => book.grant_codes.put(1, code))
     == "only a reviewer issues a code"
+}
+
+test "once a report is sent, only a queried line can be changed" {
+  rule = "once a report is sent, only a queried line can be changed"
+  corrected = choir_line(:waiting, claimed: 50)
+  expect broken_rule(book_with_line(:queried), :auditor, book => book.put_line(corrected)) == ""
+
+  sent = book_with_line(each(:waiting, :accepted(60), :disallowed, :withdrawn))
+  expect broken_rule(sent, :admin, book => book.put_line(corrected)) == rule
+  expect broken_rule(sent, :admin, book => book.put_line(choir_line(:waiting, number: 2))) == rule
+  expect broken_rule(sent, :admin, book => book.lines.remove((1, 1))) == rule
 }

@@ -46,7 +46,9 @@ view LetterScreen(id: Int) at "/desk/grants/{id}/letter" in DeskLayout {
 
 view LetterText(id: Int, letter: Letter) {
   live terms = letter.terms
-  var site_address = window.origin
+  var site_address = ""
+
+  task read_address { @site_address = window.origin }
 
   <article class="letter">
     <p class="muted">"Grant no. {id} · {locale.moment_date(letter.awarded_at, :long)}"</p>

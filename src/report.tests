@@ -1,0 +1,105 @@
+import server/scenarios { TestClient, anonymous, kill, start }
+import ../share/money { Amount }
+import ./account { signed_in }
+import ./awards { Award, award }
+import ./letters
+import ./line { expense_of }
+import ./main { play }
+
+with scenarios
+
+pub fn report_for(grant: Award) -> Report { anonymous().send(Server.report.open(grant.code)) }
+
+fn add(grant: Award, expense: Expense) {
+  anonymous().send(Server.report.add_line(grant.code, expense))
+}
+
+fn send_lines(grant: Award, lines: List<OwnLine>) {
+  sender = Sender { name: "Di", contact: "di@example.com" }
+  anonymous().send(Server.report.send(grant.code, Seen.of(lines), sender))
+}
+
+// Makes an award, and has its grantee send a report of these expenses.
+pub fn reported(reviewer: TestClient, grantee: Str, amount: Amount, expenses: [Expense]) -> Award {
+  grant = award(reviewer, grantee, amount)
+  for expense in expenses { add(grant, expense) }
+  send_lines(grant, report_for(grant).lines)
+  grant
+}
+
+test "a code opens its own report, until it's replaced" {
+  play(() => {
+    admin = signed_in("admin")
+    choir = reported(admin, "Choir", 500, [expense_of("Hall", "7", 100, 60)])
+    pantry = award(admin, "Pantry", 900)
+    expect report_for(choir).terms.grantee == "Choir" and report_for(choir).claimed == 60
+    expect report_for(pantry).terms.grantee == "Pantry" and report_for(pantry).lines.is_empty()
+
+    admin.send(Server.letters.replace_code(choir.id, Seen.of(choir.code)))
+    for code in ["", "1", choir.code] {
+      expect anonymous().send(Server.report.open(code)) fails e and e.kind is :not_found
+    }
+
+    new_code = admin.send(Server.letters.letter(choir.id)).code
+    expect anonymous().send(Server.report.open(new_code.lower_ascii())).claimed == 60
+  })
+}
+
+test "a code can't change another report's line" {
+  play(() => {
+    admin = signed_in("admin")
+    (choir, pantry) = (award(admin, "Choir", 500), award(admin, "Pantry", 900))
+    add(choir, expense_of("Hall", "7", 100, 60))
+    removal = Server.report.remove_line(pantry.code, Seen.of(report_for(choir).lines[0]))
+    expect anonymous().send(removal) fails e and e.kind is :not_found
+    expect report_for(choir).lines.size == 1
+  })
+}
+
+test "a sent report can't be added to, changed, cut or sent again" {
+  play(() => {
+    hall = expense_of("Hall", "7", 100, 60)
+    choir = reported(signed_in("admin"), "Choir", 500, [hall])
+    lines = report_for(choir).lines
+    change =
+      Server.report.change_line(choir.code, 1, Edit.of(hall, expense_of("Hall", "7", 100, 99)))
+    refusal = "This report has been sent, so only a line that's queried can be changed."
+    expect add(choir, hall) fails e and e.message == refusal
+    expect anonymous().send(change) fails e and e.message == refusal
+    expect anonymous().send(Server.report.remove_line(choir.code, Seen.of(lines[0]))) fails e
+      and e.message == refusal
+    expect send_lines(choir, lines) fails e and e.message == refusal
+  })
+}
+
+test "a report isn't sent with a line that its sender hasn't seen" {
+  play(() => {
+    choir = award(signed_in("admin"), "Choir", 500)
+    seen = report_for(choir).lines
+    add(choir, expense_of("Hall", "7", 100, 60))
+    expect send_lines(choir, seen) fails e and e.code == "changed_elsewhere"
+  })
+}
+
+test "a line is added once, even if it's sent again after the server is killed" {
+  play(() => {
+    choir = award(signed_in("admin"), "Choir", 500)
+    same_call = anonymous().with_header("idempotency-key", "4c1f9b0e-7d52-4a36-9e18-b3a5d0c7f264")
+    same_call.send(Server.report.add_line(choir.code, expense_of("Hall", "7", 100, 60)))
+    kill()
+    start([])
+    same_call.send(Server.report.add_line(choir.code, expense_of("Hall", "7", 100, 60)))
+    expect report_for(choir).lines.size == 1
+  })
+}
+
+test "a report takes 300 lines, and no more" {
+  set_time_limit(120s)
+  play(() => {
+    choir = award(signed_in("admin"), "Choir", 500)
+    for number in 1..=300 { add(choir, expense_of("Hall", "{number}", 1, 1)) }
+    expect add(choir, expense_of("Hall", "301", 1, 1)) fails e and e.message.contains("up to 300")
+    send_lines(choir, report_for(choir).lines)
+    expect report_for(choir).claimed == 300
+  })
+}
