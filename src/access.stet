@@ -36,6 +36,13 @@ pub fn State.all_grants(self, _desk: Desk) -> List<(Int, Grant)> { @grants.all()
 
 pub fn State.grant(self, _desk: Desk, id: Int) -> Grant { @find_grant(id) }
 
+// A draft is the grantee's own business until it's sent.
+pub fn State.sent_line(self, _desk: Desk, grant_id: Int, number: Int) -> Line {
+  found = @find_line(grant_id, number)
+  if found.status is :draft { fail calls.not_found("That line isn't in the report.") }
+  found
+}
+
 // Whoever has a code can write in the grantee's name, so an auditor isn't shown one.
 pub fn State.code_of(self, _staff: Staff, grant_id: Int) -> Text {
   stored = @grant_codes.get(grant_id) else fail calls.not_found("There's no such grant.")

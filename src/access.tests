@@ -53,6 +53,7 @@ fn set_up_users(name: Str) -> Customer {
       "/_calls/people/*",
       "/_calls/awards/* except /_calls/awards/list",
       "/_calls/letters/*",
+      "/_calls/review/*",
     ],
     refused: [(signed_out, "/_calls/account/my_name"), (clerk, only_for_admins)],
     leavers: [(leaver, admin.new_call(Server.people.set_disabled(leaver_id, true)))],

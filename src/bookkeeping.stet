@@ -12,7 +12,14 @@ pub fn State.add_grant(edit self, staff: Staff, terms: Terms, code: Text, now: M
 }
 
 pub fn State.set_terms(edit self, _staff: Staff, id: Int, terms: Terms) {
-  @grants.put(id, Grant { ..@find_grant(id), terms })
+  grant = @find_grant(id)
+  if terms.award < grant.accepted {
+    fail calls.invalid(
+      "The award can't be less than the {dollars(grant.accepted)} that's been accepted."
+    )
+  }
+
+  @grants.put(id, Grant { ..grant, terms })
 }
 
 // The grant's old code stops working.
@@ -34,9 +41,9 @@ pub fn State.add_line(edit self, pass: Pass, expense: Expense) {
   }
 
   grant.last_line += 1
-  added = Line { grant_id: pass.grant_id, number: grant.last_line, expense }
-  @lines.insert(added.key(), added)
+  if @lines.has((pass.grant_id, grant.last_line)) { panic("a line's number is never reused") }
   @grants.put(pass.grant_id, grant)
+  @put_line(Line { grant_id: pass.grant_id, number: grant.last_line, expense })
 }
 
 pub fn State.redraft_line(edit self, pass: Pass, number: Int, expense: Expense) {
@@ -56,4 +63,16 @@ pub fn State.send_report(edit self, pass: Pass, submission: Submission) {
   for draft in @own_lines(pass) { @put_line(@own_line(pass, draft.number).sent()) }
 }
 
-fn State.put_line(edit self, line: Line) { @lines.put(line.key(), line) }
+// ## The review
+
+pub fn State.decide(
+  edit self,
+  _staff: Staff,
+  grant_id: Int,
+  number: Int,
+  decision: Decision,
+  words: Reason,
+  now: Moment,
+) {
+  @put_line(@find_line(grant_id, number).decided(decision, words, now))
+}

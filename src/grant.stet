@@ -1,5 +1,6 @@
 // A grant, from its award to its closing.
 import calls
+import ../share/money { Money }
 import ../share/sender { Sender }
 import ../share/terms { Terms }
 
@@ -10,7 +11,8 @@ pub data Grant {
   awarded_at: Moment,
   last_line: Int = 0,  // the number of the latest line, which may since have been removed
   submission: Submission? = none,
-}
+  accepted: Money = 0,  // the total of its accepted lines
+} where accepted <= terms.award
 
 pub fn Grant.is_sent(self) -> Bool { @submission is not none }
 

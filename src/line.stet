@@ -15,6 +15,7 @@ pub data Line {
   grant_id: Int,
   number: Int,
   expense: Expense,
+  receipt: Text = "",  // the same for all the lines that claim one receipt, and set as it's saved
   status: Status = :draft,
   reason: Reason = "",  // what the grantee is told about the decision
   messages: List<Message> = [],

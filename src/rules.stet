@@ -9,7 +9,7 @@ pub State is saved_state.Stored {
 
   fn rules(before: State, after: State, edit tx: saved_state.Tx) {
     // A new table won't compile until it's listed here.
-    State { names, grants, last_grant_id: _, grant_codes, lines } = after
+    State { names, grants, last_grant_id: _, grant_codes, lines, receipt_totals: _ } = after
     is_reviewer = tx.role >= Role.reviewer.rank()
 
     only_own_name = names.all_changes(before.names, (member_id, _, _) => member_id == tx.user_id)
@@ -35,5 +35,58 @@ pub State is saved_state.Stored {
     kept_sent_lines =
       tx.keeps_rule("once a report is sent, only a queried line can be changed", only_open_lines)
     proved require kept_sent_lines
+
+    grantees_steps = lines.all_changes(before.lines, (_, was, now) => {
+      was?.status is none | some(:draft | :queried)
+        and now?.status is none | some(:draft | :waiting | :withdrawn)
+    })
+
+    kept_decisions = tx.keeps_rule("only a reviewer decides a line", is_reviewer or grantees_steps)
+    proved require kept_decisions
+  }
+
+  // These are true of all the rows, and a new release tests them on those that it starts with.
+  fn invariants(before: State, after: State, edit checks: saved_state.Checks) {
+    State { grants, lines, receipt_totals, .. } = after
+
+    receipts_add_up = lines.totals_match(
+      before.lines,
+      key: line => line.receipt,
+      amount: line => line.accepted().units,
+      totals: receipt_totals,
+      totals_before: before.receipt_totals,
+      total: total => total.units,
+    )
+    kept_receipt_totals =
+      checks.keeps_rule("a receipt's total is the sum of its accepted lines", receipts_add_up)
+    proved require kept_receipt_totals
+
+    // This could be broken by a line that's accepted, or by a total that rises past an older line.
+    lines_within_cost = lines.all_changes(before.lines, (_, _, now) => {
+      line = now else return true
+      not line.is_accepted() or after.accepted_against(line.receipt) <= line.expense.cost
+    })
+
+    totals_within_cost = receipt_totals.all_changes(before.receipt_totals, (receipt, was, now) => {
+      (now else 0) <= (was else 0) or after.covers(receipt, now else 0)
+    })
+
+    kept_within_cost = checks.keeps_rule(
+      "the amounts accepted against one receipt never exceed its cost",
+      lines_within_cost and totals_within_cost,
+    )
+    proved require kept_within_cost
+
+    grants_add_up = lines.totals_match(
+      before.lines,
+      key: line => line.grant_id,
+      amount: line => line.accepted().units,
+      totals: grants,
+      totals_before: before.grants,
+      total: grant => grant.accepted.units,
+    )
+    kept_grant_totals =
+      checks.keeps_rule("a grant's total is the sum of its accepted lines", grants_add_up)
+    proved require kept_grant_totals
   }
 }

@@ -31,6 +31,14 @@ fn choir_line(status: Status, number: Int = 1, claimed: Amount = 60) -> Line {
   Line { grant_id: 1, number, expense: expense_of("Hall", "7", 100, claimed), status }
 }
 
+// Saves a line and its totals, without asking whether there's room for it.
+fn force_line(edit book: State, line: Line) {
+  filed = Line { ..line, receipt: book.receipt_for(line.expense) }
+  book.take_out(filed.key())
+  book.add_to_totals(filed, filed.accepted())
+  book.lines.put(filed.key(), filed)
+}
+
 test "only a reviewer can set someone else's name" {
   expect broken_rule(State {}, :auditor, book => book.names.put("ann", "Ann")) == ""
   expect broken_rule(State {}, :reviewer, book => book.names.put("bo", "Bo")) == ""
@@ -60,4 +68,50 @@ test "once a report is sent, only a queried line can be changed" {
   expect broken_rule(sent, :admin, book => book.put_line(corrected)) == rule
   expect broken_rule(sent, :admin, book => book.put_line(choir_line(:waiting, number: 2))) == rule
   expect broken_rule(sent, :admin, book => book.lines.remove((1, 1))) == rule
+}
+
+test "only a reviewer decides a line" {
+  decided = choir_line(each(:accepted(60), :disallowed, :queried))
+  waiting = book_with_line(:waiting)
+  expect broken_rule(waiting, :reviewer, book => book.put_line(decided)) == ""
+  expect broken_rule(waiting, :auditor, book => book.put_line(decided))
+    == "only a reviewer decides a line"
+  expect broken_rule(
+    book_with_line(:disallowed),
+    :auditor,
+    book => book.put_line(choir_line(:waiting)),
+  ) == "only a reviewer decides a line"
+}
+
+test "the totals are the sums of the accepted lines" {
+  accepted = book_with_line(:accepted(60))
+  expect broken_rule(accepted, :admin, book => book.receipt_totals.clear())
+    == "a receipt's total is the sum of its accepted lines"
+  expect broken_rule(accepted, :admin, book => {
+    _ = book.grants.update(1, it => { it.accepted = 0 })
+  }) == "a grant's total is the sum of its accepted lines"
+}
+
+test "the amounts accepted against one receipt never exceed its cost" {
+  // The second line gives a cost that's the same, higher or lower than the first's $100.
+  (cost, room): (Amount, Amount) = each((100, 40), (300, 40), (90, 30))
+  second = Line {
+    grant_id: 1,
+    number: 2,
+    expense: expense_of("Hall", "7", cost, 60),
+    status: :waiting,
+  }
+
+  var before = book_with_line(:accepted(60))
+  before.put_line(second)
+
+  expect broken_rule(before, :admin, book => force_line(edit book, Line {
+    ..second,
+    status: :accepted(room),
+  })) == ""
+
+  expect broken_rule(before, :admin, book => force_line(edit book, Line {
+    ..second,
+    status: :accepted(room + 0.01),
+  })) == "the amounts accepted against one receipt never exceed its cost"
 }
