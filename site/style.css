@@ -5,6 +5,7 @@
 
 :root {
   --radius: 6px;
+  --font-size: 15px;
   --font-book: "Iowan Old Style", "Palatino Linotype", Palatino, Georgia, "Liberation Serif", serif;
   --font-heading: var(--font-book);
   --background: light-dark(#f8f3e7, #1a1713);
@@ -20,14 +21,19 @@
 }
 
 h1 { font-size: 2rem; overflow-wrap: anywhere }
-h2 { font-size: 1.35rem }
-.brand { font-family: var(--font-book); font-size: 1.1rem }
+h2 { font: 600 1.35rem/1.3 var(--font-book) }
+.brand { display: flex; gap: .5rem; align-items: center; color: inherit; font: 600 1.1rem var(--font-book); text-decoration: none }
+.eyebrow { color: var(--red-ink); font-size: .75rem; font-weight: 700; letter-spacing: .1em; text-transform: uppercase }
+.stats dd:first-of-type { font-family: var(--font-book); font-variant-numeric: lining-nums }
+.fields { display: grid; grid-template-columns: 1fr 1fr; gap: .75rem; align-items: start }
+.fields > :nth-child(3) { grid-column: 1 / -1 }
+.columns > form { max-width: none; align-self: start }
 .account-link { display: flex; gap: .5rem; align-items: center; color: inherit; text-decoration: none }
 .short-form { max-width: 28rem }
 td small { display: block; color: var(--muted-foreground) }
 
 .door { max-width: 28rem; padding-top: 12vh }
-.door > .brand { display: flex; gap: .5rem; align-items: center; justify-content: center; text-decoration: none }
+.door > .brand { justify-content: center }
 .sign-in { width: 100%; max-width: 24rem; margin-inline: auto }
 .signed-out { visibility: hidden }
 .sign-in-again { width: 26rem; border: 0; background: none; box-shadow: none }
@@ -35,3 +41,7 @@ td small { display: block; color: var(--muted-foreground) }
 .sign-in-again > .row { order: -1 }
 .sign-in-again::backdrop { background: var(--background) }
 fieldset[name=code] { display: contents }
+
+/* The grantee's side. */
+.public { max-width: 68rem; margin-inline: auto }
+.public > header { display: flex; gap: 1rem; align-items: center; justify-content: space-between; min-height: 4rem; padding-inline: clamp(1rem, 3vw, 2rem) }

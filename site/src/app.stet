@@ -7,6 +7,7 @@ import ./account_screen
 import ./grants_screen
 import ./letter_screen
 import ./people_screen
+import ./report_screen
 import ./reset_screens
 import ./sign_in { SignInForm }
 
@@ -21,6 +22,9 @@ view ErrorPage(error: CallError) at else in DoorLayout {
     <SignInForm/>
   } else {
     <h1>{error.message}</h1>
-    <a href="/desk">"Go to the review desk"</a>
+    <nav class="row">
+      <a href="/">"Open a report"</a>
+      <a href="/desk">"Go to the review desk"</a>
+    </nav>
   }
 }

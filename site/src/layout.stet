@@ -64,7 +64,7 @@ pub view DeskLayout(children: view()) in Layout {
   </div>
 }
 
-view Brand(href: Href) {
+pub view Brand(href: Href) {
   <a class="brand" href={href}><Icon name={icons.book_open_check}/>"Accounting for the Grant"</a>
 }
 

@@ -1,0 +1,114 @@
+// The grantee's screens.
+import test_tabs { BrowserTab, css, open_tab }
+import server/scenarios { wait }
+import ./account { signed_in }
+import ./awards { Award, award }
+import ./main { play }
+import ./report { report_for }
+
+with scenarios, test_tabs
+
+pub fn open_report(grant: Award) -> BrowserTab {
+  tab = open_tab("/", browser: "grantee-{grant.id}")
+  tab.type("The code on your award letter", grant.code)
+  tab.click("Open my report")
+  tab
+}
+
+fn type_expense(tab: BrowserTab, supplier: Str, number: Str, cost: Str, part: Str) {
+  tab.type("Supplier", supplier)
+  tab.type("Receipt number", number)
+  tab.type("Full cost", cost)
+  tab.type("Part this grant paid", part)
+}
+
+fn add_expense(tab: BrowserTab, supplier: Str, number: Str, cost: Str, part: Str) {
+  type_expense(tab, supplier, number, cost, part)
+  tab.click("Add to the report")
+}
+
+fn press_send(tab: BrowserTab) {
+  tab.type("Your name", "Di")
+  tab.type("Email or phone", "555-0100")
+  tab.click("Send the report")
+}
+
+test "a grantee lists, changes and removes expenses, and sends the report" {
+  play(() => {
+    tab = open_report(award(signed_in("admin"), "Choir", 1500))
+    add_expense(tab, "Hall", "7", "1,200", "900.50")
+    add_expense(tab, "Florist", "8", "30", "30")
+    add_expense(tab, "Printer", "9", "80.10", "80.10")
+    expect tab.texts(css(".stats dd")) == ["$1,500.00", "$1,010.60", "$489.40", "Apr 30, 2027"]
+
+    tab.click("Remove line 2")
+    tab.click("Remove it")
+    tab.click("Change line 3")
+    tab.type(css("dialog .fields > :last-child input"), "40")
+    tab.click("Save")
+    expect tab.texts(css(".entry h3")) == ["Hall", "Printer"]
+    expect tab.texts(css(".entry .cost span")) == ["$1,200.00", "$80.10"]
+    expect tab.texts(css(".claimed span")) == ["$900.50", "$40.00", "$940.50"]
+
+    press_send(tab)
+    expect tab.has_text(css("dialog"), "2 expenses, for $940.50. That leaves $559.50 of the award")
+    tab.click("Send it")
+    expect tab.texts(css(".stamp")) == ["To review", "To review"]
+    expect not tab.is_visible("Add an expense") and not tab.is_visible("Change line 1")
+  })
+}
+
+test "a wrong code is explained, and a right one lasts until the grantee leaves" {
+  play(() => {
+    choir = award(signed_in("admin"), "Choir", 500)
+    expect open_report(Award { id: 0, code: "7KQM" })
+      .is_visible("That code doesn't open a report. Check it against your latest letter.")
+
+    tab = open_report(choir)
+    tab.reload()
+    expect tab.is_visible("Choir") and tab.address() == "/"
+    tab.click("Leave this report")
+    tab.reload()
+    expect tab.is_visible("Open my report") and tab.stored(:tab, "grant-code") is none
+  })
+}
+
+test "a claim above the cost is explained, and what was typed stays" {
+  play(() => {
+    tab = open_report(award(signed_in("admin"), "Choir", 500))
+    add_expense(tab, "Hall", "7", "100", "100.01")
+    expect tab.is_visible("The part that this grant paid can't be more than the full cost.")
+    expect tab.value("Supplier") == "Hall" and tab.count(css(".entry")) == 0
+  })
+}
+
+test "listing more than the award is pointed out" {
+  play(() => {
+    tab = open_report(award(signed_in("admin"), "Choir", 500))
+    add_expense(tab, "Hall", "7", "620", "620")
+    expect tab.is_visible("Over the award") and tab.texts(css(".stats dd"))[2] == "$120.00"
+  })
+}
+
+test "a report isn't sent while an expense is typed but not added" {
+  play(() => {
+    tab = open_report(award(signed_in("admin"), "Choir", 500))
+    type_expense(tab, "Hall", "7", "100", "60")
+    press_send(tab)
+    expect tab.has_text(css("main"), "There's an expense above that you haven't added.")
+    tab.click("Clear")
+    tab.click("Send the report")
+    expect tab.has_text(css("dialog"), "0 expenses")
+  })
+}
+
+test "an expense is added once, whatever the network does" {
+  play(() => {
+    choir = award(signed_in("admin"), "Choir", 500)
+    tab = open_report(choir)
+    tab.set_network(each(:lost_request(1), :lost_reply(1), :repeat(5s)), only: "add_line")
+    add_expense(tab, "Hall", "7", "100", "60")
+    wait(45s)
+    expect report_for(choir).lines.size == 1 and tab.value("Supplier") == ""
+  })
+}
