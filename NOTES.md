@@ -2,7 +2,7 @@
 
 ## Open questions
 - **What is a receipt's cost when two reports disagree?** The foundation never sees the paper, so the
-  lowest cost among the accepted lines is the limit, and the margin says that the costs differ.
+  lowest cost is the limit until its line is corrected, withdrawn or disallowed.
 - **Can two receipts have the same supplier and number?** They count as one here, and nobody can
   overrule that. If they really are two, query a line and ask for the date to be added to its number.
 - **Can a grantee add an expense after sending the report?** No, since only queried lines reopen.

@@ -42,6 +42,9 @@ pub fn Line.claimed(self) -> Money {
 
 pub fn Line.is_undecided(self) -> Bool { @status is :waiting | :queried }
 
+// Whether it has been accepted, or still might be.
+pub fn Line.is_standing(self) -> Bool { @is_accepted() or @is_undecided() }
+
 // ## The desk's steps
 
 // `words` is a query's question, or else the reason that the grantee is given.

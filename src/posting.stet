@@ -30,7 +30,7 @@ fn State.check_room(self, line: Line) {
   spec total = @accepted_against(line.receipt) + line.accepted()
   claim succeeds
     == (total <= line.expense.cost
-      and @covers(line.receipt, total)
+      and @is_within_standing_costs(line.receipt, total)
       and @grants.row(line.grant_id) is some(own)
       and own.accepted + line.accepted() <= own.terms.award)
 
@@ -49,14 +49,25 @@ fn State.check_room(self, line: Line) {
   }
 }
 
-// Reports may disagree about what a receipt cost. The lowest cost that has been accepted counts.
+// Reports may disagree about what a receipt cost. The lowest cost counts, until its line is
+// corrected, withdrawn or disallowed.
 fn State.lowest_cost(self, receipt: Str, stated: Money) -> Money {
   var lowest = stated
   for other in @lines_on(receipt) {
-    if other.is_accepted() { lowest = min(lowest, other.expense.cost) }
+    if other.is_standing() { lowest = min(lowest, other.expense.cost) }
   }
 
   lowest
+}
+
+spec fn State.is_within_standing_costs(self, receipt: Str, total: Money) -> Bool {
+  every key: (Int, Int) {
+    if @lines.row(key) is some(line)
+        and line.receipt == receipt
+        and line.status is :accepted(_) | :waiting | :queried {
+      total <= line.expense.cost
+    }
+  }
 }
 
 // Whether `total` is within the cost that each of the receipt's accepted lines gives.

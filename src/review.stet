@@ -1,9 +1,55 @@
-// Deciding a report's lines.
+// One grant's account, as the desk sees it, and deciding its lines.
 import calls { Seen }
 import server/backend { Staff, Tx, User }
 import ../share/expense { Reason }
-import ./line { Decision }
-import ./state { State }
+import ../share/money { Money }
+import ../share/terms { Terms }
+import ./grant { Grant, Submission }
+import ./line { Decision, Line }
+import ./margin { Margin }
+import ./receipt
+import ./report { OwnLine, own_line }
+import ./state { Desk, State }
+
+pub data ReviewedLine {
+  key number: Int,
+  line: OwnLine,
+  room: Money,  // the most that can be accepted on it now
+  margin: Margin,
+}
+
+pub data Account {
+  id: Int,
+  terms: Terms,
+  submission: Submission?,
+  lines: List<ReviewedLine>,
+  claimed: Money,
+  accepted: Money,
+}
+
+export query account(user: User, db: State, id: Int) -> Account {
+  desk = state.desk(user)
+  (grant, lines) = (db.grant(desk, id), db.sent_lines(desk, id))
+  Account {
+    id,
+    terms: grant.terms,
+    submission: grant.submission,
+    lines: lines.map(line => reviewed(db, desk, grant, line)),
+    claimed: lines.sum(line => line.claimed()),
+    accepted: grant.accepted,
+  }
+}
+
+fn reviewed(db: State, desk: Desk, grant: Grant, line: Line) -> ReviewedLine {
+  on_receipt = receipt.room_for(line, db.claims_on(desk, line.receipt))
+  in_award = grant.terms.award - grant.accepted + line.accepted()
+  ReviewedLine {
+    number: line.number,
+    line: own_line(line),
+    room: min(line.claimed(), min(on_receipt, in_award)),
+    margin: margin.beside(db, desk, line),
+  }
+}
 
 // Which line a reviewer was looking at, and at which step.
 pub data SeenLine { grant_id: Int, number: Int, revision: Int }

@@ -53,6 +53,30 @@ test "giving a higher cost makes no more room, whichever line is accepted first"
   })
 }
 
+test "a lower cost is the limit while its line is undecided, but not once it's disallowed" {
+  play(() => {
+    admin = signed_in("admin")
+    choir = reported(admin, "Choir", 500, [expense_of("Hall", "7", 100, 60)])
+    pantry = reported(admin, "Pantry", 500, [expense_of("Hall", "7", 300, 200)])
+    expect admin.send(deciding(pantry, 1, :accept(200))) fails e and e.code == "over_cost"
+    admin.send(deciding(choir, 1, :disallow))
+    admin.send(deciding(pantry, 1, :accept(200)))
+  })
+}
+
+test "the desk sees nothing of a draft, even in the margin" {
+  play(() => {
+    admin = signed_in("admin")
+    choir = reported(admin, "Choir", 500, [expense_of("Hall", "7", 100, 60)])
+    pantry = award(admin, "Pantry", 500)
+    anonymous().send(Server.report.add_line(pantry.code, expense_of("Hall", "7", 5, 5)))
+    expect admin.send(Server.review.account(pantry.id)).lines.is_empty()
+    shown = admin.send(Server.review.account(choir.id)).lines
+    expect shown[0].margin.shared is none and shown[0].room == 60
+    admin.send(deciding(choir, 1, :accept(60)))
+  })
+}
+
 test "no more is accepted than was awarded, and the award can't be cut below that" {
   play(() => {
     admin = signed_in("admin")

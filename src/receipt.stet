@@ -1,0 +1,35 @@
+// Adding up the lines that claim one receipt.
+import ../share/money { Money }
+import ./line { Line }
+
+pub data Tally {
+  cost: Money,  // the lowest that a standing line gives, which is the limit
+  costs_differ: Bool,
+  claimed: Money,  // by every line that hasn't been withdrawn
+  accepted: Money,
+  undecided: Money,
+}
+
+// `lines` are all the sent lines on one receipt.
+pub fn tally(lines: [Line]) -> Tally {
+  standing_costs = lines.filter(line => line.is_standing()).map(line => line.expense.cost)
+  cost = standing_costs.min() else lines.map(line => line.expense.cost).min() else 0
+  Tally {
+    cost,
+    costs_differ: standing_costs.any(other => other != cost),
+    claimed: lines.sum(line => line.claimed()),
+    accepted: lines.sum(line => line.accepted()),
+    undecided: lines.filter(line => line.is_undecided()).sum(line => line.claimed()),
+  }
+}
+
+// How far over its cost the receipt would be, if its undecided lines were all accepted in full.
+pub fn Tally.excess(self) -> Money { max(@accepted + @undecided - @cost, 0) }
+
+// How much of the receipt is left for one of its lines, whose own share doesn't count against it.
+pub fn room_for(line: Line, lines: [Line]) -> Money {
+  others = lines.filter(other => other.key() != line.key())
+  costs = others.filter(other => other.is_standing()).map(other => other.expense.cost)
+  cost = min(line.expense.cost, costs.min() else line.expense.cost)
+  max(cost - others.sum(other => other.accepted()), 0)
+}
