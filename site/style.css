@@ -45,3 +45,10 @@ fieldset[name=code] { display: contents }
 /* The grantee's side. */
 .public { max-width: 68rem; margin-inline: auto }
 .public > header { display: flex; gap: 1rem; align-items: center; justify-content: space-between; min-height: 4rem; padding-inline: clamp(1rem, 3vw, 2rem) }
+
+/* The buttons and forms under a line. */
+.actions { --gap: .25rem .5rem; min-height: 1.5rem }
+.actions .link { color: var(--muted-foreground); font-size: .85rem }
+.actions .accept { background: var(--success-soft); color: var(--success); box-shadow: inset 0 0 0 1px color-mix(in srgb, var(--success) 35%, transparent) }
+.line-form { gap: .6rem; padding-block: .25rem }
+@media print { .actions, .line-form, main > header > :is(button, .button) { display: none } }

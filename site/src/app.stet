@@ -3,6 +3,7 @@
 import calls { CallError }
 import site
 import ./layout { DoorLayout }
+import ./account_book_screen
 import ./account_screen
 import ./grants_screen
 import ./letter_screen

@@ -37,7 +37,11 @@ view GrantTable(grants: List<ListedGrant>) {
   <DataTable table={@table} label="Grants" empty="No awards have been entered yet.">
     view cell(grant, field) {
       match field {
-        "grantee" => <div>{grant.grantee} <small>{grant.purpose}</small></div>
+        "grantee" => <div>
+          <a class="row-link" href="/desk/grants/{grant.id}">{grant.grantee}</a> <small>
+            {grant.purpose}
+          </small>
+        </div>
         "award" => "{dollars(grant.award)}"
         else => "{@table.cell_text(grant, field)}"
       }

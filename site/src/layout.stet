@@ -84,3 +84,8 @@ pub view MoneyField(label: Str, ...input) {
     </label>
   </div>
 }
+
+// A question, an answer, a reason or a note.
+pub view WordsField(label: Str, ...textarea) {
+  <div><label>{label} <textarea name="words" rows="2" .../></label></div>
+}

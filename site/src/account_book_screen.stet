@@ -1,0 +1,81 @@
+// One grant's page of the account book, where its lines are reviewed.
+import icons { Icon }
+import locale
+import ../../share/money { dollars }
+import ../../src/account
+import ../../src/review { Account }
+import ./award_form { AmendDialog }
+import ./layout { DeskLayout }
+import ./ledger { BlankEntry, Entry, Ledger, TotalRow }
+import ./line_actions { LineActions }
+import ./margin_notes { MarginNotes }
+
+view AccountBookScreen(id: Int) at "/desk/grants/{id}" in DeskLayout {
+  live book = await Server.review.account(id)
+  live may_review = await Server.account.may_review()
+
+  <title>"{@book.terms.grantee}, grant no. {id}"</title>
+  <Heading book={@book} may_write={@may_review}/>
+  <Figures book={@book}/>
+  <Lines book={@book} may_write={@may_review}/>
+}
+
+view Heading(book: Account, may_write: Bool) {
+  var is_amending = false
+
+  <header>
+    <hgroup>
+      <p class="eyebrow">"Grant no. {book.id}"</p>
+      <h1>{book.terms.grantee}</h1>
+      <p>{book.terms.purpose}</p>
+    </hgroup>
+    if may_write {
+      <button class="ghost" on.click={@is_amending = true}>
+        <Icon name={icons.pencil}/>"Amend"
+      </button>
+      <a class="button ghost" href="/desk/grants/{book.id}/letter">
+        <Icon name={icons.mail}/>
+        "Letter and code"
+      </a>
+    }
+  </header>
+  if @is_amending {
+    <AmendDialog id={book.id} terms={book.terms} on.close={@is_amending = false}/>
+  }
+}
+
+view Figures(book: Account) {
+  <dl class="stats">
+    <div><dt>"Awarded"</dt><dd>{dollars(book.terms.award)}</dd></div>
+    <div><dt>"Claimed"</dt><dd>{dollars(book.claimed)}</dd></div>
+    <div><dt>"Accepted"</dt><dd>{dollars(book.accepted)}</dd></div>
+    if book.submission is some(sent) {
+      <div>
+        <dt>"Report sent"</dt>
+        <dd>{locale.moment_date(sent.at)}</dd>
+        <dd>"{sent.sender.name}, {sent.sender.contact}"</dd>
+      </div>
+    } else {
+      <div><dt>"Report due"</dt><dd>{locale.date(book.terms.report_due)}</dd></div>
+    }
+  </dl>
+}
+
+view Lines(book: Account, may_write: Bool) {
+  <Ledger has_margin={true}>
+    for reviewed in book.lines {
+      <Entry id="line-{reviewed.number}" line={reviewed.line}>
+        if may_write { <LineActions grant_id={book.id} reviewed={reviewed}/> }
+        view margin() { <MarginNotes grant_id={book.id} reviewed={reviewed}/> }
+      </Entry>
+    }
+    if book.submission is none {
+      <BlankEntry>"The grantee hasn't sent a report."</BlankEntry>
+    } else if book.lines.is_empty() {
+      <BlankEntry>"The report lists no expenses."</BlankEntry>
+    }
+    view totals() {
+      <TotalRow label="Total" claimed={book.claimed} accepted={book.accepted}/>
+    }
+  </Ledger>
+}

@@ -1,0 +1,124 @@
+// The account book at the desk.
+import test_tabs { BrowserTab, css }
+import server/scenarios { TestClient, becomes_true, wait }
+import ./account { signed_in }
+import ./awards { Award }
+import ./line { expense_of }
+import ./main { play }
+import ./people { invited }
+import ./report { report_for, reported }
+import ./report_page { open_report }
+import ./review { deciding }
+
+with scenarios, test_tabs
+
+pub fn open_account(reviewer: TestClient, grant: Award) -> BrowserTab {
+  reviewer.open_tab("/desk/grants/{grant.id}")
+}
+
+test "a reviewer accepts, part-accepts, disallows and queries, and the grantee sees each" {
+  play(() => {
+    admin = signed_in("admin")
+    expenses = [
+      expense_of("Hall", "7", 200, 150),
+      expense_of("Printer", "8", 80, 80),
+      expense_of("Wine shop", "9", 45, 45),
+      expense_of("Pianist", "10", 60, 60),
+    ]
+
+    choir = reported(admin, "Choir", 500, expenses)
+    (desk, grantee) = (open_account(admin, choir), open_report(choir))
+    desk.click("Accept line 1")
+    desk.click("Accept part of line 2")
+    desk.type("Amount to accept", "70.25")
+    desk.click("Accept this amount")
+    desk.click("Disallow line 3")
+    desk.type("Reason (optional). The grantee will see this.", "We don't fund drinks.")
+    desk.click("Disallow the line")
+    desk.click("Query line 4")
+    desk.type("Your question. The grantee will see this.", "Which rehearsal?")
+    desk.click("Put the question")
+
+    expect becomes_true(5s, () => grantee.is_visible("Which rehearsal?"))
+    for tab in [desk, grantee] {
+      expect tab.texts(css(".stamp")) == ["Accepted", "Accepted in part", "Disallowed", "Queried"]
+      expect tab.texts(css(".entry .accepted span")) == ["$150.00", "$70.25", "$0.00"]
+      expect tab.texts(css(".stats dd"))[..3] == ["$500.00", "$335.00", "$220.25"]
+      expect tab.texts(css(".total span"))[..2] == ["$335.00", "$220.25"]
+      expect tab.is_visible("Reason: We don't fund drinks.")
+    }
+
+    desk.click("Reconsider line 1")
+    expect report_for(choir).accepted == 70.25
+  })
+}
+
+test "the margin shows who else claims a receipt, and how much is claimed altogether" {
+  play(() => {
+    admin = signed_in("admin")
+    expenses = [expense_of("Hall", "7", 200, 100), expense_of("Printer", "7", 30, 30)]
+    choir = reported(admin, "Choir", 500, expenses)
+    pantry = reported(admin, "Pantry", 500, [expense_of("The Hall", "#7", 200, 130)])
+    youth = reported(admin, "Youth club", 500, [expense_of("HALL", "7", 240, 30)])
+    admin.send(deciding(pantry, 1, :accept(120)))
+
+    tab = open_account(admin, choir)
+    expect tab.texts(css(".verdict"))
+      == ["$260.00 claimed altogether, of a receipt for $200.00. That's $50.00 too much."]
+    expect tab.texts(css(".shared a")) == ["Pantry, grant no. 2", "Youth club, grant no. 3"]
+    expect tab.texts(css(".shared .detail")) == [
+      "$120.00 accepted so far. The reports give different costs, and the lowest counts.",
+      "$130.00 of $200.00, $120.00 accepted",
+      "$30.00 of $240.00, to review",
+    ]
+
+    // The bar is $250 long: $120 accepted and $130 undecided, with its mark at $200.
+    for (part, width) in [(".taken", "48%"), (".asked", "52%"), (".limit", "80%")] {
+      expect tab.attribute(css(part), "style")?.contains(width) == true
+    }
+
+    expect not tab.is_visible("Accept line 1") and tab.is_visible("Accept up to $80.00…")
+    tab.click("Accept part of line 1")
+    tab.click("Accept this amount")
+    tab.click("Youth club, grant no. 3")
+    expect tab.address() == "/desk/grants/{youth.id}#line-1"
+    expect tab.is_visible("No room is left to accept this.")
+  })
+}
+
+test "of two reviewers who both see room on a receipt, the second is told why not" {
+  play(() => {
+    admin = signed_in("admin")
+    choir = reported(admin, "Choir", 500, [expense_of("Hall", "7", 100, 60)])
+    pantry = reported(admin, "Pantry", 500, [expense_of("Hall", "7", 100, 60)])
+    (quick, slow) = (open_account(admin, choir), open_account(invited("bo", :reviewer).0, pantry))
+    slow.set_network(:late_request(2s))
+    slow.click("Accept line 1")
+    quick.click("Accept line 1")
+    wait(10s)
+    expect slow.has_text(css("body"), "That's more than the receipt has left.")
+    expect slow.is_visible("Accept up to $40.00…") and report_for(pantry).accepted == 0
+  })
+}
+
+test "an auditor reads the account, and is offered nothing to change" {
+  play(() => {
+    choir = reported(signed_in("admin"), "Choir", 500, [expense_of("Hall", "7", 100, 60)])
+    tab = open_account(invited("al", :auditor).0, choir)
+    expect tab.is_visible("Hall") and tab.count(css("main button")) == 0
+    tab.visit("/desk/grants/1/letter")
+    expect not tab.received_text().contains(choir.code)
+  })
+}
+
+test "a reviewer amends an award" {
+  play(() => {
+    admin = signed_in("admin")
+    tab = open_account(admin, reported(admin, "Choir", 500, []))
+    tab.click("Amend")
+    tab.type("Award", "650")
+    tab.click("Save")
+    expect tab.texts(css(".stats dd"))[0] == "$650.00"
+      and tab.is_visible("The report lists no expenses.")
+  })
+}
