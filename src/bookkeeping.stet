@@ -76,3 +76,14 @@ pub fn State.decide(
 ) {
   @put_line(@find_line(grant_id, number).decided(decision, words, now))
 }
+
+pub fn State.answer(
+  edit self,
+  pass: Pass,
+  number: Int,
+  expense: Expense?,
+  words: Words,
+  now: Moment,
+) {
+  @put_line(@own_line(pass, number).answered(expense, words, now))
+}

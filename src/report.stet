@@ -2,7 +2,7 @@
 // attention to who is signed in.
 import calls { Edit, Seen }
 import server/backend { Tx, User }
-import ../share/expense { Expense, Reason }
+import ../share/expense { Expense, Reason, Words }
 import ../share/money { Money }
 import ../share/sender { Sender }
 import ../share/terms { Terms }
@@ -81,4 +81,19 @@ export mutation send(
   db.own_grant(pass).check_is_draft()
   seen.check_unchanged(db.own_lines(pass).map(own_line))
   db.send_report(pass, Submission { sender, at: tx.now })
+}
+
+// With no `expense`, this withdraws the line.
+export mutation answer(
+  _: User?,
+  edit db: State,
+  edit tx: Tx,
+  code: Text,
+  seen: Seen<OwnLine>,
+  expense: Expense?,
+  words: Words,
+) by anyone {
+  (pass, number) = (db.pass_for(code), seen.value.number)
+  seen.check_unchanged(own_line(db.own_line(pass, number)))
+  db.answer(pass, number, expense, words, tx.now)
 }

@@ -5,6 +5,7 @@ import ./awards { Award, award }
 import ./letters
 import ./line { expense_of }
 import ./main { play }
+import ./review { deciding }
 
 with scenarios
 
@@ -17,6 +18,11 @@ fn add(grant: Award, expense: Expense) {
 fn send_lines(grant: Award, lines: List<OwnLine>) {
   sender = Sender { name: "Di", contact: "di@example.com" }
   anonymous().send(Server.report.send(grant.code, Seen.of(lines), sender))
+}
+
+pub fn answer_line(grant: Award, number: Int, expense: Expense?, words: Words) {
+  seen = Seen.of(report_for(grant).lines[number - 1])
+  anonymous().send(Server.report.answer(grant.code, seen, expense, words))
 }
 
 // Makes an award, and has its grantee send a report of these expenses.
@@ -101,5 +107,50 @@ test "a report takes 300 lines, and no more" {
     expect add(choir, expense_of("Hall", "301", 1, 1)) fails e and e.message.contains("up to 300")
     send_lines(choir, report_for(choir).lines)
     expect report_for(choir).claimed == 300
+  })
+}
+
+test "only a queried line can be answered, and only once" {
+  play(() => {
+    (admin, hall) = (signed_in("admin"), expense_of("Hall", "7", 100, 20))
+    choir = reported(admin, "Choir", 500, [hall, hall, hall, hall])
+    admin.send(deciding(choir, 1, :query, "Which evening?"))
+    admin.send(deciding(choir, 2, :accept(20)))
+    admin.send(deciding(choir, 3, :disallow))
+    answer_line(choir, 1, expense_of("Hall", "7", 100, 25), "The 4th")
+
+    for number in 1..=4 {
+      expect answer_line(
+        choir,
+        number,
+        each(none, some(expense_of("Hall", "7", 100, 99))),
+        "Oh",
+      ) fails e and e.message == "There's no open question about this line, so it can't be changed."
+    }
+
+    expect report_for(choir).claimed == 85
+  })
+}
+
+test "a corrected line is filed under its new receipt" {
+  play(() => {
+    admin = signed_in("admin")
+    choir = reported(admin, "Choir", 500, [expense_of("Hall", "7", 100, 100)])
+    pantry = reported(admin, "Pantry", 500, [expense_of("Florist", "31", 40, 40)])
+    admin.send(deciding(choir, 1, :accept(100)))
+    admin.send(deciding(pantry, 1, :query, "Was this for the hall?"))
+    answer_line(pantry, 1, expense_of("Hall", "7", 100, 40), "It was")
+    expect admin.send(deciding(pantry, 1, :accept(40))) fails e and e.code == "over_cost"
+  })
+}
+
+test "a reviewer can't accept a line that was corrected after they saw it" {
+  play(() => {
+    admin = signed_in("admin")
+    choir = reported(admin, "Choir", 500, [expense_of("Hall", "7", 100, 60)])
+    admin.send(deciding(choir, 1, :query, "Which evening?"))
+    late = deciding(choir, 1, :accept(60))
+    answer_line(choir, 1, expense_of("Casino", "7", 100, 60), "Here")
+    expect admin.send(late) fails e and e.code == "changed_elsewhere"
   })
 }

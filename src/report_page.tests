@@ -3,8 +3,10 @@ import test_tabs { BrowserTab, css, open_tab }
 import server/scenarios { wait }
 import ./account { signed_in }
 import ./awards { Award, award }
+import ./line { expense_of }
 import ./main { play }
-import ./report { report_for }
+import ./report { report_for, reported }
+import ./review { deciding }
 
 with scenarios, test_tabs
 
@@ -110,5 +112,30 @@ test "an expense is added once, whatever the network does" {
     add_expense(tab, "Hall", "7", "100", "60")
     wait(45s)
     expect report_for(choir).lines.size == 1 and tab.value("Supplier") == ""
+  })
+}
+
+test "only the queried lines reopen, to be corrected or withdrawn" {
+  play(() => {
+    admin = signed_in("admin")
+    expenses = ["Hall", "Printer", "Pianist"].map(supplier => expense_of(supplier, "7", 100, 60))
+    choir = reported(admin, "Choir", 500, expenses)
+    admin.send(deciding(choir, 2, :query, "Was it all for the concert?"))
+    admin.send(deciding(choir, 3, :query, "Wasn't she a volunteer?"))
+
+    tab = open_report(choir)
+    expect tab.has_text(css(".alert"), "2 questions") and tab.count(css(".entry button")) == 2
+    tab.click("Answer about line 2")
+    tab.type("Your answer", "Only half.")
+    tab.type("Part this grant paid", "30")
+    tab.click("Send the answer")
+    tab.click("Answer about line 3")
+    tab.type("Your answer", "She was.")
+    tab.click("Withdraw this line")
+    tab.click("Send the answer")
+
+    expect tab.texts(css(".stamp")) == ["To review", "Answered", "Withdrawn"]
+    expect tab.is_visible("It had said: Printer, receipt 7, $60.00 of $100.00")
+    expect tab.texts(css(".stats dd"))[1] == "$90.00" and tab.count(css(".entry button")) == 0
   })
 }

@@ -12,7 +12,7 @@ import server/members
 import server/private_rows { Private }
 import server/saved_state
 import server/store
-import ../share/expense { Expense, Reason }
+import ../share/expense { Expense, Reason, Words }
 import ../share/money { Money, dollars }
 import ../share/terms { Terms }
 import ./codes

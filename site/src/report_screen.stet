@@ -62,7 +62,7 @@ view OpenReport(code: Text, on.leave) {
     if report.submission is none {
       <DraftReport code={code} report={report}/>
     } else {
-      <SentReport report={report}/>
+      <SentReport code={code} report={report}/>
     }
   } else {
     <p class="muted" role="status">"Opening your report…"</p>

@@ -1,16 +1,86 @@
-// A report that has been sent, as its grantee sees it.
-import ../../src/report { Report }
+// A report that has been sent, as its grantee sees it. Only the queried lines can be changed.
+import calls
+import editing { Draft }
+import ../../share/expense { Expense, Words }
+import ../../src/report { OwnLine, Report }
+import ./expense_fields { ExpenseFields }
+import ./layout { WordsField }
 import ./ledger { BlankEntry, Entry, Ledger, TotalRow }
 
-pub view SentReport(report: Report) {
-  <p class="alert" role="status">
-    "Thank you. The foundation has your report, and any questions about it will appear here."
-  </p>
+pub view SentReport(code: Text, report: Report) {
+  <Progress report={report}/>
   <Ledger>
-    for line in report.lines { <Entry line={line}/> }
+    for line in report.lines {
+      <Entry line={line}>
+        if line.status is :queried { <OpenQuestion code={code} line={line}/> }
+      </Entry>
+    }
     if report.lines.is_empty() { <BlankEntry>"No expenses were listed."</BlankEntry> }
     view totals() {
       <TotalRow label="Total" claimed={report.claimed} accepted={report.accepted}/>
     }
   </Ledger>
+}
+
+view Progress(report: Report) {
+  live questions = report.lines.count(line => line.status is :queried)
+
+  if @questions > 0 {
+    <p class="alert warning" role="status">
+      "The foundation has {@questions.with_noun("question", "questions")} for you, marked below. Nothing else needs your attention."
+    </p>
+  } else {
+    <p class="alert" role="status">
+      "Thank you. The foundation has your report, and any questions about it will appear here."
+    </p>
+  }
+}
+
+view OpenQuestion(code: Text, line: OwnLine) {
+  var is_answering = false
+
+  if @is_answering {
+    <AnswerForm code={code} line={line} on.cancel={@is_answering = false}/>
+  } else {
+    <div class="row actions">
+      <button
+        class="primary small"
+        aria-label="Answer about line {line.number}"
+        on.click={@is_answering = true}
+      >
+        "Answer"
+      </button>
+    </div>
+  }
+}
+
+view AnswerForm(code: Text, line: OwnLine, on.cancel) {
+  live decision = calls.deciding_on(line)
+  var draft = Draft.of(line.expense)
+  var is_withdrawing = false
+
+  fn answer(expense: Expense, words: Words) {
+    await Server.report.answer(
+      code,
+      @decision.seen,
+      if @is_withdrawing { none } else { some(expense) },
+      words,
+    )
+  }
+
+  <form class="line-form" edits={edit @draft} key={line.number} on.submit={await answer(form)}>
+    <WordsField label="Your answer" required autofocus/>
+    if not @is_withdrawing {
+      <p class="muted">"Correct anything here that needs it."</p>
+      <ExpenseFields expense={edit @draft}/>
+    }
+    <label>
+      <input type="checkbox" checked={edit @is_withdrawing} on.change={@draft.set(line.expense)}/>
+      "Withdraw this line"
+    </label>
+    <div class="row">
+      <button class="primary">"Send the answer"</button>
+      <button type="button" class="ghost" on.click={on.cancel()}>"Cancel"</button>
+    </div>
+  </form>
 }
