@@ -28,7 +28,7 @@ pub view LineActions(grant_id: Int, reviewed: ReviewedLine) {
       on.decide={await decide(value, "")}
       on.open={@open_form = value}
     />
-        // allow(unchecked-edit): the amount is only a suggestion, and replaces nothing.
+    // allow(unchecked-edit): the amount is only a suggestion, and replaces nothing.
     some(:accept_part) => <form class="line-form" on.submit={await accept_part(form)}>
       <MoneyField label="Amount to accept" name="amount" value="{reviewed.room}" autofocus/>
       <WordsField label="Reason (optional). The grantee will see this."/>

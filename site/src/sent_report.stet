@@ -56,6 +56,8 @@ view OpenQuestion(code: Text, line: OwnLine) {
 
 view AnswerForm(code: Text, line: OwnLine, on.cancel) {
   live decision = calls.deciding_on(line)
+
+  // allow(unchecked-edit): the answer is refused if the line has changed since it was seen.
   var draft = Draft.of(line.expense)
   var is_withdrawing = false
 
