@@ -1,0 +1,42 @@
+import ../share/money { Amount }
+import ./line { expense_of }
+
+fn line_of(grant_id: Int, supplier: Str, number: Str, cost: Amount) -> Line {
+  Line { grant_id, number: 1, expense: expense_of(supplier, number, cost, 1) }
+}
+
+// Compares another grant's line with Hale & Sons Printing's receipt 2041, for $100, both ways
+// round.
+fn likeness_of(supplier: Str, number: Str, cost: Amount) -> Likeness? {
+  (first, second) =
+    (line_of(1, "Hale & Sons Printing", "2041", 100), line_of(2, supplier, number, cost))
+  expect between(first, second) == between(second, first)
+  between(first, second)
+}
+
+test "a similar supplier with the same number is alike, whatever the cost" {
+  supplier = each("Hale Printers", "Hael & Sons Printing", "J. Hale & Sons Printing", "Hale")
+  expect likeness_of(supplier, each("2041", "INV-002041", "No. 2O4l"), each(100, 75))
+    == :same_number
+}
+
+test "a slip in the number is alike if the cost is the same" {
+  number = each("2014", "2941", "241", "20411", "2041A")
+  expect likeness_of("Hale Printers", number, 100) == :slip_in_number
+  expect likeness_of("Hale Printers", number, 100.01) is none
+}
+
+test "the same number and cost are alike under any name, unless the number is short" {
+  expect likeness_of("The print shop on Mill St", "2041", 100) == :other_name
+  expect likeness_of("The print shop on Mill St", "2041", 99) is none
+  expect between(line_of(1, "Hall", "12", 50), line_of(2, "Pianist", "12", 50)) is none
+}
+
+test "a regular bill isn't mistaken for one receipt" {
+  expect likeness_of("Hale & Sons Printing", each("2042", "2188"), 100) is none
+  expect between(line_of(1, "Hall", "2027-01-05", 50), line_of(1, "Hall", "2027-02-05", 50)) is none
+}
+
+test "any two lines can be compared, and the order doesn't matter" (first: Line, second: Line) {
+  expect between(first, second) == between(second, first)
+}
