@@ -53,6 +53,7 @@ fn set_up_users(name: Str) -> Customer {
       "/_calls/people/*",
       "/_calls/awards/* except /_calls/awards/list",
       "/_calls/letters/*",
+      "/_calls/matching/*",
       "/_calls/review/* except /_calls/review/account",
     ],
     refused: [(signed_out, "/_calls/account/my_name"), (clerk, only_for_admins)],

@@ -74,7 +74,9 @@ pub fn State.decide(
   words: Reason,
   now: Moment,
 ) {
-  @put_line(@find_line(grant_id, number).decided(decision, words, now))
+  decided = @find_line(grant_id, number).decided(decision, words, now)
+  if decided.is_accepted() { @check_no_open_match(decided) }
+  @put_line(decided)
 }
 
 pub fn State.answer(

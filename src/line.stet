@@ -26,6 +26,13 @@ pub type Decision = accept(Amount) | disallow | query | reconsider
 
 pub fn Line.key(self) -> (Int, Int) { (@grant_id, @number) }
 
+// Which line a reviewer was looking at, and at which step.
+pub data SeenLine { grant_id: Int, number: Int, revision: Int }
+
+pub fn Line.seen(self) -> SeenLine {
+  SeenLine { grant_id: @grant_id, number: @number, revision: @revision }
+}
+
 pub fn Line.is_accepted(self) -> Bool { @status is :accepted(_) }
 
 pub fn Line.accepted(self) -> Money {

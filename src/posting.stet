@@ -86,5 +86,3 @@ fn State.lines_on(self, receipt: Str) -> List<Line> {
 }
 
 fn State.accepted_against(self, receipt: Str) -> Money { @receipt_totals.get(receipt) else 0 }
-
-fn State.receipt_for(self, expense: Expense) -> Text { Wording.of(expense).key() }

@@ -5,7 +5,7 @@ import ../share/expense { Reason }
 import ../share/money { Money }
 import ../share/terms { Terms }
 import ./grant { Grant, Submission }
-import ./line { Decision, Line }
+import ./line { Decision, Line, SeenLine }
 import ./margin { Margin }
 import ./receipt
 import ./report { OwnLine, own_line }
@@ -51,9 +51,6 @@ fn reviewed(db: State, desk: Desk, grant: Grant, line: Line) -> ReviewedLine {
   }
 }
 
-// Which line a reviewer was looking at, and at which step.
-pub data SeenLine { grant_id: Int, number: Int, revision: Int }
-
 export mutation decide(
   staff: Staff,
   edit db: State,
@@ -64,6 +61,6 @@ export mutation decide(
 ) {
   SeenLine { grant_id, number, .. } = seen.value
   current = db.sent_line(state.desk(User.of_staff(staff)), grant_id, number)
-  seen.check_unchanged(SeenLine { grant_id, number, revision: current.revision })
+  seen.check_unchanged(current.seen())
   db.decide(staff, grant_id, number, decision, words, tx.now)
 }

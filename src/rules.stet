@@ -9,7 +9,17 @@ pub State is saved_state.Stored {
 
   fn rules(before: State, after: State, edit tx: saved_state.Tx) {
     // A new table won't compile until it's listed here.
-    State { names, grants, last_grant_id: _, grant_codes, lines, receipt_totals: _ } = after
+    State {
+      names,
+      grants,
+      last_grant_id: _,
+      grant_codes,
+      lines,
+      receipt_totals: _,
+      links,
+      told_apart,
+    } = after
+
     is_reviewer = tx.role >= Role.reviewer.rank()
 
     only_own_name = names.all_changes(before.names, (member_id, _, _) => member_id == tx.user_id)
@@ -43,22 +53,34 @@ pub State is saved_state.Stored {
 
     kept_decisions = tx.keeps_rule("only a reviewer decides a line", is_reviewer or grantees_steps)
     proved require kept_decisions
+
+    same_rulings = links.all_changes(before.links, (_, _, _) => false)
+      and told_apart.all_changes(before.told_apart, (_, _, _) => false)
+    kept_rulings = tx.keeps_rule("only a reviewer matches receipts", is_reviewer or same_rulings)
+    proved require kept_rulings
+
+    // The limit on a receipt would mean nothing if a line could be filed under the wrong one.
+    new_lines_filed =
+      lines.all_changes(before.lines, (_, _, now) => { after.is_filed(now else return true) })
+
+    old_lines_moved = links.all_changes(before.links, (wording, was, _) => {
+      after.lines_on(was else wording).all(line => after.is_filed(line))
+    })
+
+    tx.guard_rule(
+      "lines that match are filed under one receipt",
+      new_lines_filed and old_lines_moved,
+    )
   }
 
   // These are true of all the rows, and a new release tests them on those that it starts with.
   fn invariants(before: State, after: State, edit checks: saved_state.Checks) {
-    State { grants, lines, receipt_totals, .. } = after
+    State { lines, receipt_totals, .. } = after
 
-    receipts_add_up = lines.totals_match(
-      before.lines,
-      key: line => line.receipt,
-      amount: line => line.accepted().units,
-      totals: receipt_totals,
-      totals_before: before.receipt_totals,
-      total: total => total.units,
+    kept_receipt_totals = checks.keeps_rule(
+      "a receipt's total is the sum of its accepted lines",
+      after.receipts_add_up(before),
     )
-    kept_receipt_totals =
-      checks.keeps_rule("a receipt's total is the sum of its accepted lines", receipts_add_up)
     proved require kept_receipt_totals
 
     // This could be broken by a line that's accepted, or by a total that rises past an older line.
@@ -77,16 +99,34 @@ pub State is saved_state.Stored {
     )
     proved require kept_within_cost
 
-    grants_add_up = lines.totals_match(
-      before.lines,
-      key: line => line.grant_id,
-      amount: line => line.accepted().units,
-      totals: grants,
-      totals_before: before.grants,
-      total: grant => grant.accepted.units,
+    kept_grant_totals = checks.keeps_rule(
+      "a grant's total is the sum of its accepted lines",
+      after.grants_add_up(before),
     )
-    kept_grant_totals =
-      checks.keeps_rule("a grant's total is the sum of its accepted lines", grants_add_up)
     proved require kept_grant_totals
   }
+}
+
+fn State.is_filed(self, line: Line) -> Bool { line.receipt == @receipt_for(line.expense) }
+
+fn State.receipts_add_up(self, before: State) -> Bool {
+  @lines.totals_match(
+    before.lines,
+    key: line => line.receipt,
+    amount: line => line.accepted().units,
+    totals: @receipt_totals,
+    totals_before: before.receipt_totals,
+    total: total => total.units,
+  )
+}
+
+fn State.grants_add_up(self, before: State) -> Bool {
+  @lines.totals_match(
+    before.lines,
+    key: line => line.grant_id,
+    amount: line => line.accepted().units,
+    totals: @grants,
+    totals_before: before.grants,
+    total: grant => grant.accepted.units,
+  )
 }

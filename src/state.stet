@@ -1,10 +1,9 @@
 // What the server saves. Rows are held in memory, and each change is synced to a log on disk before
 // the reply is sent.
 //
-// The tables are private to this module and its parts: access.stet says who may read them,
-// bookkeeping.stet and posting.stet change them, and rules.stet has what every change must keep
-// true.
-part access, bookkeeping, posting, rules
+// The tables are private to this module and its parts. access.stet says who may read them, and
+// rules.stet what every change must keep true. The other parts make the changes.
+part access, bookkeeping, filing, posting, rules
 
 import calls
 import server/backend { Staff, User }
@@ -17,7 +16,10 @@ import ../share/money { Money, dollars }
 import ../share/terms { Terms }
 import ./codes
 import ./grant { Grant, Submission }
+import ./likeness
+import ./likeness { Likeness }
 import ./line { Decision, Line }
+import ./receipt
 import ./roles { Role }
 import ./wording { Wording }
 
@@ -32,6 +34,11 @@ pub type State {
   grant_codes: store.Table<Int, Private<Text>, store.InMemory, CodeIndexes> = store.Table(),
   lines: store.Table<(Int, Int), Line, store.InMemory, LineIndexes> = store.Table(),
   receipt_totals: store.Table<Text, Money> = store.Table(),  // what's accepted against each receipt
+
+  // What reviewers have ruled: the receipt that a wording is linked to, and the pairs of wordings
+  // that only look alike.
+  links: store.Table<Text, Text> = store.Table(),
+  told_apart: store.Table<(Text, Text), Bool> = store.Table(),
 }
 
 pub State is store.Tables
@@ -48,10 +55,18 @@ CodeIndexes is store.Indexes<Int, Private<Text>> {
 }
 
 // A line's key is its grant and its number.
-data LineIndexes { receipt: store.Index<Text> }
+data LineIndexes {
+  receipt: store.Index<Text>,
+  cost: store.Index<Int>,
+  bare_number: store.Index<Text>,
+}
 
 LineIndexes is store.Indexes<(Int, Int), Line> {
-  fn add_keys(edit self, _key: (Int, Int), line: Line) { @receipt.add(line.receipt) }
+  fn add_keys(edit self, _key: (Int, Int), line: Line) {
+    @receipt.add(line.receipt)
+    @cost.add(line.expense.cost.units)
+    @bare_number.add(likeness.bare_number(Wording.of(line.expense)))
+  }
 }
 
 pub const database = saved_state.Database<State>.new()

@@ -115,3 +115,19 @@ test "the amounts accepted against one receipt never exceed its cost" {
     status: :accepted(room + 0.01),
   })) == "the amounts accepted against one receipt never exceed its cost"
 }
+
+test "only a reviewer matches receipts" {
+  rule = "only a reviewer matches receipts"
+  expect broken_rule(State {}, :reviewer, book => book.links.put("a", "b")) == ""
+  expect broken_rule(State {}, :auditor, book => book.links.put("a", "b")) == rule
+  expect broken_rule(State {}, :auditor, book => book.told_apart.put(("a", "b"), true)) == rule
+}
+
+test "lines that match are filed under one receipt" {
+  (rule, waiting) = ("lines that match are filed under one receipt", book_with_line(:waiting))
+  misfiled = Line { ..choir_line(:waiting), receipt: "elsewhere" }
+  expect broken_rule(waiting, :admin, book => book.lines.put((1, 1), misfiled)) == rule
+
+  wording = Wording.of(misfiled.expense).key()
+  expect broken_rule(waiting, :admin, book => book.links.put(wording, "elsewhere")) == rule
+}

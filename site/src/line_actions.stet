@@ -3,8 +3,8 @@ import calls
 import icons { Icon }
 import ../../share/expense { Reason }
 import ../../share/money { Amount, dollars }
-import ../../src/line { Decision }
-import ../../src/review { ReviewedLine, SeenLine }
+import ../../src/line { Decision, SeenLine }
+import ../../src/review { ReviewedLine }
 import ./layout { MoneyField, WordsField }
 
 type Form = accept_part | disallow | query

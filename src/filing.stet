@@ -1,0 +1,93 @@
+// Which lines count as one receipt: those that are worded alike, and those that a reviewer has
+// linked.
+part of state
+
+// A receipt goes by its wording's key, until that's linked to another.
+fn State.receipt_for(self, expense: Expense) -> Text {
+  key = Wording.of(expense).key()
+  @links.get(key) else key
+}
+
+// Makes two lines' receipts one.
+pub fn State.link(edit self, _staff: Staff, first: Line, second: Line) {
+  @check_fit_together(first.receipt, second.receipt)
+  @file_under(first.receipt, @lines_on(second.receipt))
+}
+
+fn State.check_fit_together(self, first: Str, second: Str) {
+  together = receipt.tally(@lines_on(first) + @lines_on(second))
+  if together.accepted > together.cost {
+    fail calls.invalid(
+      "As one receipt for {dollars(together.cost)}, it would have {dollars(together.accepted)} accepted against it. Reconsider one of its lines first."
+    )
+  }
+}
+
+// Takes a line out of its receipt, along with any other line that's worded the same.
+pub fn State.unlink(edit self, _staff: Staff, line: Line, new_id: Str) {
+  wording = Wording.of(line.expense)
+  @file_under(new_id, @lines_on(line.receipt).filter(other => Wording.of(other.expense) == wording))
+}
+
+pub fn State.set_told_apart(edit self, _staff: Staff, first: Line, second: Line, is_apart: Bool) {
+  key = pair_key(first, second)
+  if is_apart { @told_apart.put(key, true) } else { @told_apart.remove(key) }
+}
+
+fn State.file_under(edit self, receipt_id: Str, lines: [Line]) {
+  for line in lines {
+    invariant @keeps_within_cost(old self)
+
+    @links.put(Wording.of(line.expense).key(), receipt_id)
+    @put_line(@find_line(line.grant_id, line.number))
+  }
+}
+
+// Each accepted line's receipt is within its cost, or else no worse off than it was.
+spec fn State.keeps_within_cost(self, start: State) -> Bool {
+  every key: (Int, Int) {
+    if @lines.row(key) is some(line) and line.is_accepted() {
+      @accepted_against(line.receipt) <= line.expense.cost
+        or (start.lines.row(key) == some(line)
+          and @accepted_against(line.receipt) <= start.accepted_against(line.receipt))
+    }
+  }
+}
+
+// A ruling is about the two wordings, so it also covers later reports that use them.
+fn pair_key(first: Line, second: Line) -> (Text, Text) {
+  (a, b) = (Wording.of(first.expense).key(), Wording.of(second.expense).key())
+  if a < b { (a, b) } else { (b, a) }
+}
+
+// ## Near matches
+
+pub data NearMatch { other: Line, likeness: Likeness, is_told_apart: Bool }
+
+// The standing lines that may be on the same receipt as `line`, with one for each wording.
+fn State.find_near_matches(self, line: Line) -> List<NearMatch> {
+  bare_number = likeness.bare_number(Wording.of(line.expense))
+  candidates = @lines.all_with_key(it => it.bare_number, bare_number).values()
+    + @lines.all_with_key(it => it.cost, line.expense.cost.units).values()
+
+  var found = Map<(Text, Text), NearMatch>()
+  for other in candidates {
+    if other.receipt == line.receipt or not other.is_standing() { continue }
+    alike = likeness.between(line, other) else continue
+    key = pair_key(line, other)
+    if not found.has(key) {
+      found[key] = NearMatch { other, likeness: alike, is_told_apart: @told_apart.has(key) }
+    }
+  }
+
+  found.values()
+}
+
+// Without this, a typing slip would be enough to have a receipt paid twice.
+fn State.check_no_open_match(self, line: Line) {
+  if @find_near_matches(line).any(near => not near.is_told_apart) {
+    fail calls.invalid(
+      "Another line may be the same receipt. Say in the margin whether it is first."
+    ).with_code("open_match")
+  }
+}

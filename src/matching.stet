@@ -1,0 +1,41 @@
+// A reviewer's rulings on whether two lines are one receipt.
+import calls { Seen }
+import server/backend { Staff, Tx, User }
+import ./line { Line, SeenLine }
+import ./state { State }
+
+// Two lines as a reviewer saw them, and whether someone had ruled that they're different receipts.
+pub data Comparison { first: SeenLine, second: SeenLine, is_told_apart: Bool }
+
+export mutation link(staff: Staff, edit db: State, seen: Seen<Comparison>) {
+  (first, second) = lines_compared(db, staff, seen)
+  db.link(staff, first, second)
+}
+
+export mutation set_told_apart(
+  staff: Staff,
+  edit db: State,
+  seen: Seen<Comparison>,
+  is_apart: Bool,
+) {
+  (first, second) = lines_compared(db, staff, seen)
+  db.set_told_apart(staff, first, second, is_apart)
+}
+
+// Takes back a ruling that a line is on the same receipt as others that are worded differently.
+export mutation unlink(staff: Staff, edit db: State, edit tx: Tx, seen: Seen<SeenLine>) {
+  current = db.sent_line(state.desk(User.of_staff(staff)), seen.value.grant_id, seen.value.number)
+  seen.check_unchanged(current.seen())
+  db.unlink(staff, current, tx.new_id())
+}
+
+fn lines_compared(db: State, staff: Staff, seen: Seen<Comparison>) -> (Line, Line) {
+  desk = state.desk(User.of_staff(staff))
+  first = db.sent_line(desk, seen.value.first.grant_id, seen.value.first.number)
+  second = db.sent_line(desk, seen.value.second.grant_id, seen.value.second.number)
+  if first.receipt == second.receipt { fail calls.invalid("These already count as one receipt.") }
+
+  is_told_apart = db.are_told_apart(desk, first, second)
+  seen.check_unchanged(Comparison { first: first.seen(), second: second.seen(), is_told_apart })
+  (first, second)
+}

@@ -1,0 +1,135 @@
+import server/scenarios { TestClient }
+import ../share/expense { Expense }
+import ./account { signed_in }
+import ./awards { Award }
+import ./line { expense_of }
+import ./main { play }
+import ./margin { Margin }
+import ./report { reported }
+import ./review { deciding }
+
+with scenarios
+
+fn margin_of(reviewer: TestClient, grant: Award) -> Margin {
+  copy reviewer.send(Server.review.account(grant.id)).lines[0].margin
+}
+
+pub type Ruling = same | different
+
+fn send_ruling(reviewer: TestClient, seen: Seen<Comparison>, ruling: Ruling) {
+  match ruling {
+    :same => reviewer.send(Server.matching.link(seen))
+    :different => reviewer.send(Server.matching.set_told_apart(seen, true))
+  }
+}
+
+// Rules on the first lookalike of a report's first line.
+pub fn rule_on(reviewer: TestClient, grant: Award, ruling: Ruling) {
+  comparison = copy margin_of(reviewer, grant).lookalikes[0].comparison
+  send_ruling(reviewer, Seen.of(comparison), ruling)
+}
+
+// Two reports that each claim $60 of what looks like one $100 receipt.
+fn lookalikes(admin: TestClient) -> (Award, Award) {
+  (
+    reported(admin, "Choir", 500, [expense_of("Hale & Sons", "2041", 100, 60)]),
+    reported(admin, "Pantry", 500, [expense_of("Hale Printers", "INV-2041", 100, 60)]),
+  )
+}
+
+test "a line with a lookalike isn't accepted until a reviewer has ruled" {
+  play(() => {
+    admin = signed_in("admin")
+    (choir, pantry) = lookalikes(admin)
+    expect admin.send(deciding(each(choir, pantry), 1, :accept(1))) fails e
+      and e.code == "open_match"
+    rule_on(admin, pantry, :different)
+    for grant in [choir, pantry] { admin.send(deciding(grant, 1, :accept(60))) }
+  })
+}
+
+test "linked lines share one cost, with any later line in either wording" {
+  play(() => {
+    admin = signed_in("admin")
+    (choir, pantry) = lookalikes(admin)
+    rule_on(admin, choir, :same)
+    admin.send(deciding(choir, 1, :accept(60)))
+    expect admin.send(deciding(pantry, 1, :accept(40.01))) fails e and e.code == "over_cost"
+    admin.send(deciding(pantry, 1, :accept(40)))
+
+    (supplier, number) = each(("hale and sons", "2041"), ("HALE PRINTERS", "inv 2041"))
+    youth = reported(admin, "Youth club", 500, [expense_of(supplier, number, 100, 5)])
+    expect admin.send(deciding(youth, 1, :accept(0.01))) fails e and e.code == "over_cost"
+  })
+}
+
+test "a third wording joins both of the first two, and can leave them again" {
+  play(() => {
+    admin = signed_in("admin")
+    (choir, _) = lookalikes(admin)
+    rule_on(admin, choir, :same)
+    admin.send(deciding(choir, 1, :accept(60)))
+    youth = reported(admin, "Youth club", 500, [expense_of("Hale's", "2014", 100, 5)])
+    rule_on(admin, youth, :same)
+    expect margin_of(admin, choir).shared?.tally.claimed == 125
+    expect margin_of(admin, youth).shared?.tally.accepted == 60
+
+    admin.send(Server.matching.unlink(Seen.of(SeenLine {
+      grant_id: youth.id,
+      number: 1,
+      revision: 2,
+    })))
+
+    expect margin_of(admin, choir).shared?.tally.claimed == 120
+    expect margin_of(admin, youth).shared is none and margin_of(admin, youth).has_open_match
+  })
+}
+
+test "lines aren't linked while more than the cost is accepted between them" {
+  play(() => {
+    admin = signed_in("admin")
+    (choir, pantry) = lookalikes(admin)
+    rule_on(admin, choir, :different)
+    for grant in [choir, pantry] { admin.send(deciding(grant, 1, :accept(60))) }
+    expect rule_on(admin, choir, :same) fails e
+      and e.message.starts_with("As one receipt for $100.00, it would have $120.00 accepted")
+    admin.send(deciding(pantry, 1, :accept(40)))
+    rule_on(admin, choir, :same)
+    expect margin_of(admin, choir).is_linked
+  })
+}
+
+test "of two reviewers who rule at once, the second is refused" {
+  play(() => {
+    admin = signed_in("admin")
+    (choir, _) = lookalikes(admin)
+    seen = Seen.of(margin_of(admin, choir).lookalikes[0].comparison)
+    (first, second) = each((Ruling.same, Ruling.different), (:different, :same))
+    send_ruling(admin, seen, first)
+    expect send_ruling(admin, seen, second) fails _
+    expect margin_of(admin, choir).is_linked == (first is :same)
+  })
+}
+
+test "lines with the same supplier and number can't be told apart" {
+  play(() => {
+    (admin, hall) = (signed_in("admin"), expense_of("Hall", "7", 100, 60))
+    _ = reported(admin, "Choir", 500, [hall, hall])
+    first = SeenLine { grant_id: 1, number: 1, revision: 2 }
+    seen =
+      Seen.of(Comparison { first, second: SeenLine { ..first, number: 2 }, is_told_apart: false })
+    expect send_ruling(admin, seen, :different) fails e
+      and e.message == "These already count as one receipt."
+    admin.send(Server.matching.unlink(Seen.of(first)))
+    expect admin.send(Server.review.account(1)).lines[0].margin.shared is not none
+  })
+}
+
+test "text that grows a lot when it's normalized can still be saved and compared" {
+  play(() => {
+    (admin, odd) = (signed_in("admin"), expense_of("ﷺ".repeat(80), "ﷺ".repeat(40), 100, 60))
+    choir = reported(admin, "Choir", 500, [odd, Expense { ..odd, supplier: "ﷺ".repeat(79) }])
+    rule_on(admin, choir, :same)
+    expect margin_of(admin, choir).is_linked
+  })
+}
