@@ -122,3 +122,23 @@ test "a reviewer amends an award" {
       and tab.is_visible("The report lists no expenses.")
   })
 }
+
+test "a reviewer rules on a near match in the margin, and can change their mind" {
+  play(() => {
+    admin = signed_in("admin")
+    choir = reported(admin, "Choir", 500, [expense_of("Hale & Sons", "2041", 100, 60)])
+    _ = reported(admin, "Pantry", 500, [expense_of("Hale Printers", "2014", 100, 30)])
+    tab = open_account(admin, choir)
+    expect tab.texts(css(".verdict"))
+      == ["The same receipt? The cost is equal, and the number is one slip away."]
+    expect tab.is_visible("Hale Printers, receipt 2014") and not tab.is_visible("Accept line 1")
+
+    tab.click("Different")
+    expect tab.is_visible("Accept line 1") and tab.count(css(".verdict")) == 0
+    tab.click("Look again")
+    tab.click("Same receipt")
+    expect tab.texts(css(".verdict")) == ["$90.00 claimed altogether, of a receipt for $100.00."]
+    tab.click("Unmatch line 1")
+    expect tab.is_visible("Same receipt") and tab.count(css(".shared")) == 0
+  })
+}

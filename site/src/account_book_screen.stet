@@ -66,7 +66,9 @@ view Lines(book: Account, may_write: Bool) {
     for reviewed in book.lines {
       <Entry id="line-{reviewed.number}" line={reviewed.line}>
         if may_write { <LineActions grant_id={book.id} reviewed={reviewed}/> }
-        view margin() { <MarginNotes grant_id={book.id} reviewed={reviewed}/> }
+        view margin() {
+          <MarginNotes grant_id={book.id} reviewed={reviewed} may_rule={may_write}/>
+        }
       </Entry>
     }
     if book.submission is none {

@@ -51,7 +51,9 @@ view Buttons(reviewed: ReviewedLine, on.decide: Decision, on.open: Form) {
   <div class="row actions">
     match reviewed.line.status {
       :waiting => {
-        if Amount.of(reviewed.room) is some(room) {
+        if reviewed.margin.has_open_match {
+          <small class="muted">"To accept this, first answer the margin."</small>
+        } else if Amount.of(reviewed.room) is some(room) {
           if room == reviewed.line.expense.claimed {
             <button
               class="small accept"

@@ -1,15 +1,27 @@
 // What's written in the margin beside a line at the desk.
+import calls
 import ../../share/money { Money, dollars }
-import ../../src/margin { Claim, SharedReceipt }
+import ../../src/likeness { Likeness }
+import ../../src/line { SeenLine }
+import ../../src/margin { Claim, Lookalike, SharedReceipt }
+import ../../src/matching
 import ../../src/review { ReviewedLine }
 
-pub view MarginNotes(grant_id: Int, reviewed: ReviewedLine) {
-  if reviewed.margin.shared is some(shared) {
-    <SharedNote shared={shared} own_key={(grant_id, reviewed.number)}/>
+pub view MarginNotes(grant_id: Int, reviewed: ReviewedLine, may_rule: Bool) {
+  live margin = reviewed.margin
+  live seen = SeenLine { grant_id, number: reviewed.number, revision: reviewed.line.revision }
+
+  if @margin.shared is some(shared) {
+    <SharedNote shared={shared} own_key={(grant_id, reviewed.number)}>
+      if @margin.is_linked { <LinkNote line={@seen} may_rule={may_rule}/> }
+    </SharedNote>
+  }
+  for lookalike in @margin.lookalikes key (lookalike.claim.grant_id, lookalike.claim.number) {
+    <LookalikeNote lookalike={lookalike} may_rule={may_rule}/>
   }
 }
 
-view SharedNote(shared: SharedReceipt, own_key: (Int, Int)) {
+view SharedNote(shared: SharedReceipt, own_key: (Int, Int), children: view()) {
   live tally = shared.tally
   live others = shared.claims.filter(claim => (claim.grant_id, claim.number) != own_key)
 
@@ -26,12 +38,73 @@ view SharedNote(shared: SharedReceipt, own_key: (Int, Int)) {
     </p>
     <ul>
       for other in @others key (other.grant_id, other.number) {
-        <li>
+        <li class="mention">
           <ClaimLink claim={other} own_grant={own_key.0}/>
           <span class="detail">"{share_of(other)}, {outcome(other)}"</span>
         </li>
       }
     </ul>
+    children()
+  </div>
+}
+
+view LinkNote(line: SeenLine, may_rule: Bool) {
+  live decision = calls.deciding_on(line)
+
+  <p class="detail">
+    "A reviewer matched these by hand. "
+    if may_rule {
+      <button
+        class="link"
+        aria-label="Unmatch line {line.number}"
+        on.click={await Server.matching.unlink(@decision.seen)}
+      >
+        "Unmatch"
+      </button>
+    }
+  </p>
+}
+
+view LookalikeNote(lookalike: Lookalike, may_rule: Bool) {
+  live claim = lookalike.claim
+  live is_open = not lookalike.comparison.is_told_apart
+  live decision = calls.deciding_on(lookalike.comparison)
+
+  <div class="note lookalike" class.doubt={@is_open}>
+    if @is_open {
+      <p class="verdict">"The same receipt? {what_is_alike(lookalike.likeness)}"</p>
+    }
+    <p class="mention">
+      <ClaimLink claim={@claim} own_grant={lookalike.comparison.first.grant_id}/>
+      <span class="detail">
+        "{@claim.expense.supplier}, receipt {@claim.expense.receipt_number}"
+      </span>
+      if @is_open {
+        <span class="detail">"{share_of(@claim)}, {outcome(@claim)}"</span>
+      }
+    </p>
+    if not @is_open {
+      <p class="detail">
+        "Ruled a different receipt. "
+        if may_rule {
+          <button
+            class="link"
+            on.click={await Server.matching.set_told_apart(@decision.seen, false)}
+          >
+            "Look again"
+          </button>
+        }
+      </p>
+    } else if may_rule {
+      <div class="row actions">
+        <button class="small" on.click={await Server.matching.link(@decision.seen)}>
+          "Same receipt"
+        </button>
+        <button class="small" on.click={await Server.matching.set_told_apart(@decision.seen, true)}>
+          "Different"
+        </button>
+      </div>
+    }
   </div>
 }
 
@@ -55,6 +128,12 @@ pub view ClaimLink(claim: Claim, own_grant: Int? = none) {
       "{claim.grantee}, grant no. {claim.grant_id}"
     }
   </a>
+}
+
+table what_is_alike(likeness: Likeness) -> Str {
+  :same_number    => "The supplier and number are nearly the same."
+  :slip_in_number => "The cost is equal, and the number is one slip away."
+  :other_name     => "The number and cost are equal, under another name."
 }
 
 fn percent(part: Money, whole: Money) -> Int {
