@@ -34,7 +34,7 @@ test "only staff can tell what a member's email address is" with scenarios {
 
 // List what a lower role may use after `except`, so that a route that's added later is refused too.
 const only_for_admins = """
-  /_calls/people/* except /_calls/people/list /_calls/people/invite /_calls/people/withdraw
+  /_calls/closings/reopen /_calls/people/* except /_calls/people/list /_calls/people/invite /_calls/people/withdraw
   /_calls/people/set_disabled
   """
 
@@ -52,6 +52,7 @@ fn set_up_users(name: Str) -> Customer {
     staff_only: [
       "/_calls/people/*",
       "/_calls/awards/* except /_calls/awards/list",
+      "/_calls/closings/*",
       "/_calls/letters/*",
       "/_calls/matching/*",
       "/_calls/review/* except /_calls/review/account",

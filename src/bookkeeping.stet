@@ -12,14 +12,7 @@ pub fn State.add_grant(edit self, staff: Staff, terms: Terms, code: Text, now: M
 }
 
 pub fn State.set_terms(edit self, _staff: Staff, id: Int, terms: Terms) {
-  grant = @find_grant(id)
-  if terms.award < grant.accepted {
-    fail calls.invalid(
-      "The award can't be less than the {dollars(grant.accepted)} that's been accepted."
-    )
-  }
-
-  @grants.put(id, Grant { ..grant, terms })
+  @grants.put(id, @find_grant(id).amended(terms))
 }
 
 // The grant's old code stops working.
@@ -47,10 +40,12 @@ pub fn State.add_line(edit self, pass: Pass, expense: Expense) {
 }
 
 pub fn State.redraft_line(edit self, pass: Pass, number: Int, expense: Expense) {
+  @own_grant(pass).check_is_open()
   @put_line(@own_line(pass, number).redrafted(expense))
 }
 
 pub fn State.remove_line(edit self, pass: Pass, number: Int) {
+  @own_grant(pass).check_is_open()
   removed = @own_line(pass, number)
   removed.check_is_draft()
   @lines.remove(removed.key())
@@ -74,6 +69,7 @@ pub fn State.decide(
   words: Reason,
   now: Moment,
 ) {
+  @find_grant(grant_id).check_is_open()
   decided = @find_line(grant_id, number).decided(decision, words, now)
   if decided.is_accepted() { @check_no_open_match(decided) }
   @put_line(decided)
@@ -87,5 +83,32 @@ pub fn State.answer(
   words: Words,
   now: Moment,
 ) {
+  @own_grant(pass).check_is_open()
   @put_line(@own_line(pass, number).answered(expense, words, now))
+}
+
+// ## Closing
+
+pub fn State.close_grant(edit self, _staff: Staff, id: Int, now: Moment) {
+  if @has_undecided_lines(id) {
+    fail calls.invalid("Every line has to be decided before the grant is closed.")
+  }
+
+  @grants.put(id, @find_grant(id).closed(now))
+}
+
+pub fn State.set_repaid(edit self, _staff: Staff, id: Int, is_repaid: Bool) {
+  @grants.put(id, @find_grant(id).with_repayment(is_repaid))
+}
+
+pub fn State.reopen_grant(edit self, _staff: Staff, id: Int) {
+  @grants.put(id, @find_grant(id).reopened())
+}
+
+fn State.has_undecided_lines(self, id: Int) -> Bool {
+  claim result == any key: (Int, Int) {
+    key.0 == id and @lines.row(key) is some(line) and line.status is :waiting | :queried
+  }
+
+  @lines.all().under(id).values().any(line => line.is_undecided())
 }

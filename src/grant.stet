@@ -1,23 +1,94 @@
 // A grant, from its award to its closing.
 import calls
-import ../share/money { Money }
+import ../share/money { Money, dollars }
 import ../share/sender { Sender }
 import ../share/terms { Terms }
 
 pub data Submission { sender: Sender, at: Moment }
 
+pub data Closing { to_return: Money, at: Moment, is_repaid: Bool = false }
+
+// No Grant can exist, in memory or in the store, whose figures don't balance.
 pub data Grant {
   terms: Terms,
   awarded_at: Moment,
   last_line: Int = 0,  // the number of the latest line, which may since have been removed
   submission: Submission? = none,
   accepted: Money = 0,  // the total of its accepted lines
-} where accepted <= terms.award
+  closing: Closing? = none,
+}
+  where accepted <= terms.award
+    and (if closing is some(closed) { accepted + closed.to_return == terms.award } else { true })
 
 pub fn Grant.is_sent(self) -> Bool { @submission is not none }
+pub fn Grant.is_closed(self) -> Bool { @closing is not none }
+
+pub fn Grant.check_is_open(self) {
+  if @is_closed() {
+    fail calls.invalid("This grant has been closed, so it can't be changed.")
+  }
+}
 
 pub fn Grant.check_is_draft(self) {
+  @check_is_open()
   if @is_sent() {
     fail calls.invalid("This report has been sent, so only a line that's queried can be changed.")
   }
+}
+
+pub fn Grant.amended(self, terms: Terms) -> Grant {
+  @check_is_open()
+  if terms.award < @accepted {
+    fail calls.invalid(
+      "The award can't be less than the {dollars(@accepted)} that's been accepted."
+    )
+  }
+
+  Grant { ..self, terms }
+}
+
+// `change` is negative if an acceptance is taken back.
+pub fn Grant.with_more_accepted(self, change: Money) -> Grant {
+  claim succeeds == (@closing is none and @accepted + change <= @terms.award)
+
+  @check_is_open()
+  left = @terms.award - @accepted
+  if change > left {
+    fail calls.invalid("That's more than the award has left, which is {dollars(left)}.")
+  }
+
+  Grant { ..self, accepted: @accepted + change }
+}
+
+pub fn Grant.closed(self, now: Moment) -> Grant {
+  claim succeeds == (@closing is none)
+  claim if succeeds {
+    result.closing is some(closing)
+      and result.accepted == @accepted
+      and result.terms == @terms
+      and @accepted + closing.to_return == @terms.award
+  }
+
+  @check_is_open()
+  Grant { ..self, closing: Closing { to_return: @terms.award - @accepted, at: now } }
+}
+
+pub fn Grant.with_repayment(self, is_repaid: Bool) -> Grant {
+  closing = @closing else fail calls.invalid("This grant isn't closed, so nothing is owed yet.")
+  if closing.to_return == 0 {
+    fail calls.invalid("There's nothing to return on this grant.")
+  }
+
+  Grant { ..self, closing: Closing { ..closing, is_repaid } }
+}
+
+pub fn Grant.reopened(self) -> Grant {
+  // Closing again would ask for the same money a second time.
+  if @closing?.is_repaid == true {
+    fail calls.invalid(
+      "The money has been marked as returned. Take that back before you reopen it."
+    )
+  }
+
+  Grant { ..self, closing: none }
 }

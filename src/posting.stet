@@ -4,69 +4,54 @@ part of state
 
 fn State.put_line(edit self, line: Line) {
   filed = Line { ..line, receipt: @receipt_for(line.expense) }
-  @take_out(line.key())
+  was_accepted = @take_out(line.grant_id, line.number)
   if filed.is_accepted() { @check_room(filed) }
-  @add_to_totals(filed, filed.accepted())
+  @add_to_receipt(filed.receipt, filed.accepted())
+  @add_to_grant(filed.grant_id, filed.accepted() - was_accepted)
   @lines.put(filed.key(), filed)
 }
 
-fn State.take_out(edit self, key: (Int, Int)) {
-  previous = @lines.get(key) else return
-  @add_to_totals(previous, -previous.accepted())
-  @lines.remove(key)
+// Removes a line from the book and from its receipt's total. Returns what had been accepted on it.
+fn State.take_out(edit self, grant_id: Int, number: Int) -> Money {
+  if not @lines.has((grant_id, number)) { return 0 }
+  previous = @find_line(grant_id, number)
+  @add_to_receipt(previous.receipt, -previous.accepted())
+  @lines.remove(previous.key())
+  previous.accepted()
 }
 
-fn State.add_to_totals(edit self, line: Line, change: Money) {
-  if change == 0 { return }
-  @receipt_totals.put(line.receipt, @accepted_against(line.receipt) + change)
-  grant = @find_grant(line.grant_id)
-  @grants.put(line.grant_id, Grant { ..grant, accepted: grant.accepted + change })
+fn State.add_to_receipt(edit self, receipt: Str, change: Money) {
+  if change != 0 {
+    @receipt_totals.put(receipt, @accepted_against(receipt) + change)
+  }
 }
 
-// `line` isn't in the book yet. Only an acceptance comes here, so a grantee never gets these
-// refusals, which tell of other people's claims.
+fn State.add_to_grant(edit self, id: Int, change: Money) {
+  if change != 0 { @grants.put(id, @find_grant(id).with_more_accepted(change)) }
+}
+
+// `line` isn't in the book yet. Only an acceptance comes here, so a grantee never gets this
+// refusal, which tells of other people's claims.
 fn State.check_room(self, line: Line) {
   // The rules would all hold if every acceptance were refused, so this says exactly when one is.
-  spec total = @accepted_against(line.receipt) + line.accepted()
+  spec new_total = @accepted_against(line.receipt) + line.accepted()
   claim succeeds
-    == (total <= line.expense.cost
-      and @is_within_standing_costs(line.receipt, total)
-      and @grants.row(line.grant_id) is some(own)
-      and own.accepted + line.accepted() <= own.terms.award)
+    == (new_total <= line.expense.cost and every key: (Int, Int) {
+      if @lines.row(key) is some(other)
+          and other.receipt == line.receipt
+          and other.status is :accepted(_) | :waiting | :queried {
+        new_total <= other.expense.cost
+      }
+    })
 
-  elsewhere = @accepted_against(line.receipt)
-  cost = @lowest_cost(line.receipt, line.expense.cost)
-  if elsewhere + line.accepted() > cost {
+  (others, elsewhere) = (@lines_on(line.receipt), @accepted_against(line.receipt))
+  total = elsewhere + line.accepted()
+  if total > line.expense.cost
+      or others.any(other => other.is_standing() and total > other.expense.cost) {
+    cost = receipt.tally(others + [line]).cost
     fail calls.invalid(
       "That's more than the receipt has left. It cost {dollars(cost)}, and {dollars(elsewhere)} of it has been accepted on other lines."
     ).with_code("over_cost")
-  }
-
-  grant = @find_grant(line.grant_id)
-  left = grant.terms.award - grant.accepted
-  if line.accepted() > left {
-    fail calls.invalid("That's more than the award has left, which is {dollars(left)}.")
-  }
-}
-
-// Reports may disagree about what a receipt cost. The lowest cost counts, until its line is
-// corrected, withdrawn or disallowed.
-fn State.lowest_cost(self, receipt: Str, stated: Money) -> Money {
-  var lowest = stated
-  for other in @lines_on(receipt) {
-    if other.is_standing() { lowest = min(lowest, other.expense.cost) }
-  }
-
-  lowest
-}
-
-spec fn State.is_within_standing_costs(self, receipt: Str, total: Money) -> Bool {
-  every key: (Int, Int) {
-    if @lines.row(key) is some(line)
-        and line.receipt == receipt
-        and line.status is :accepted(_) | :waiting | :queried {
-      total <= line.expense.cost
-    }
   }
 }
 

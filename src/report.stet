@@ -6,7 +6,7 @@ import ../share/expense { Expense, Reason, Words }
 import ../share/money { Money }
 import ../share/sender { Sender }
 import ../share/terms { Terms }
-import ./grant { Submission }
+import ./grant { Closing, Submission }
 import ./line { Line, Message, Status }
 import ./state { State }
 
@@ -23,6 +23,7 @@ pub data OwnLine {
 pub data Report {
   terms: Terms,
   submission: Submission?,
+  closing: Closing?,
   lines: List<OwnLine>,
   claimed: Money,
   accepted: Money,
@@ -39,6 +40,7 @@ export query open(_: User?, db: State, code: Text) -> Report by anyone {
   Report {
     terms: grant.terms,
     submission: grant.submission,
+    closing: grant.closing,
     lines: lines.map(own_line),
     claimed: lines.sum(saved => saved.claimed()),
     accepted: lines.sum(saved => saved.accepted()),

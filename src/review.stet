@@ -4,6 +4,7 @@ import server/backend { Staff, Tx, User }
 import ../share/expense { Reason }
 import ../share/money { Money }
 import ../share/terms { Terms }
+import ./closings { Balance, balance_of }
 import ./grant { Grant, Submission }
 import ./line { Decision, Line, SeenLine }
 import ./margin { Margin }
@@ -24,7 +25,7 @@ pub data Account {
   submission: Submission?,
   lines: List<ReviewedLine>,
   claimed: Money,
-  accepted: Money,
+  balance: Balance,
 }
 
 export query account(user: User, db: State, id: Int) -> Account {
@@ -36,7 +37,7 @@ export query account(user: User, db: State, id: Int) -> Account {
     submission: grant.submission,
     lines: lines.map(line => reviewed(db, desk, grant, line)),
     claimed: lines.sum(line => line.claimed()),
-    accepted: grant.accepted,
+    balance: balance_of(grant),
   }
 }
 

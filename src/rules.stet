@@ -59,6 +59,41 @@ pub State is saved_state.Stored {
     kept_rulings = tx.keeps_rule("only a reviewer matches receipts", is_reviewer or same_rulings)
     proved require kept_rulings
 
+    same_closings = grants.all_changes(before.grants, (_, was, now) => was?.closing == now?.closing)
+    kept_closings = tx.keeps_rule("only a reviewer closes a grant", is_reviewer or same_closings)
+    proved require kept_closings
+
+    stay_closed = grants.all_changes(
+      before.grants,
+      (_, was, now) => was?.closing is none or now?.closing is not none,
+    )
+    tx.guard_rule("only an admin reopens a grant", tx.role >= Role.admin.rank() or stay_closed)
+
+    all_decided = grants.all_changes(before.grants, (id, was, now) => {
+      was?.closing is not none or now?.closing is none or not after.has_undecided_lines(id)
+    })
+
+    kept_all_decided = tx.keeps_rule("a grant isn't closed while a line is undecided", all_decided)
+    proved require kept_all_decided
+
+    // A closed grant's line can still be matched with a later report's.
+    closed_lines_stay = lines.all_changes(before.lines, ((grant_id, _), was, now) => {
+      before.grants.get(grant_id)?.closing is none
+        or (was is some(old_line)
+          and now is some(new_line)
+          and new_line == Line { ..old_line, receipt: new_line.receipt })
+    })
+
+    closed_terms_stay = grants.all_changes(
+      before.grants,
+      (_, was, now) => was?.closing is none or was?.terms == now?.terms,
+    )
+    kept_closed = tx.keeps_rule(
+      "a closed grant's award and lines don't change",
+      closed_lines_stay and closed_terms_stay,
+    )
+    proved require kept_closed
+
     // The limit on a receipt would mean nothing if a line could be filed under the wrong one.
     new_lines_filed =
       lines.all_changes(before.lines, (_, _, now) => { after.is_filed(now else return true) })

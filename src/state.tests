@@ -34,8 +34,8 @@ fn choir_line(status: Status, number: Int = 1, claimed: Amount = 60) -> Line {
 // Saves a line and its totals, without asking whether there's room for it.
 fn force_line(edit book: State, line: Line) {
   filed = Line { ..line, receipt: book.receipt_for(line.expense) }
-  book.take_out(filed.key())
-  book.add_to_totals(filed, filed.accepted())
+  book.add_to_grant(filed.grant_id, filed.accepted() - book.take_out(filed.grant_id, filed.number))
+  book.add_to_receipt(filed.receipt, filed.accepted())
   book.lines.put(filed.key(), filed)
 }
 
@@ -130,4 +130,31 @@ test "lines that match are filed under one receipt" {
 
   wording = Wording.of(misfiled.expense).key()
   expect broken_rule(waiting, :admin, book => book.links.put(wording, "elsewhere")) == rule
+}
+
+fn close(edit book: State) {
+  book.grants.put(1, book.find_grant(1).closed(Moment.epoch()))
+}
+
+test "only a reviewer closes a grant, and only once its lines are decided" {
+  decided = book_with_line(each(:accepted(60), :disallowed, :withdrawn))
+  expect broken_rule(decided, :reviewer, book => close(edit book)) == ""
+  expect broken_rule(decided, :auditor, book => close(edit book))
+    == "only a reviewer closes a grant"
+  expect broken_rule(book_with_line(each(:waiting, :queried)), :admin, book => close(edit book))
+    == "a grant isn't closed while a line is undecided"
+}
+
+test "only an admin reopens a grant, and until then its award and lines don't change" {
+  var closed = book_with_line(:disallowed)
+  close(edit closed)
+  reopened = closed.find_grant(1).reopened()
+  expect broken_rule(closed, :admin, book => book.grants.put(1, reopened)) == ""
+  expect broken_rule(closed, :reviewer, book => book.grants.put(1, reopened))
+    == "only an admin reopens a grant"
+
+  rule = "a closed grant's award and lines don't change"
+  raised = reopened.amended(terms_for(600)).closed(Moment.epoch())
+  expect broken_rule(closed, :admin, book => book.grants.put(1, raised)) == rule
+  expect broken_rule(closed, :admin, book => book.put_line(choir_line(:waiting))) == rule
 }

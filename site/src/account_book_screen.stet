@@ -48,7 +48,7 @@ view Figures(book: Account) {
   <dl class="stats">
     <div><dt>"Awarded"</dt><dd>{dollars(book.terms.award)}</dd></div>
     <div><dt>"Claimed"</dt><dd>{dollars(book.claimed)}</dd></div>
-    <div><dt>"Accepted"</dt><dd>{dollars(book.accepted)}</dd></div>
+    <div><dt>"Accepted"</dt><dd>{dollars(book.balance.accepted)}</dd></div>
     if book.submission is some(sent) {
       <div>
         <dt>"Report sent"</dt>
@@ -77,7 +77,7 @@ view Lines(book: Account, may_write: Bool) {
       <BlankEntry>"The report lists no expenses."</BlankEntry>
     }
     view totals() {
-      <TotalRow label="Total" claimed={book.claimed} accepted={book.accepted}/>
+      <TotalRow label="Total" claimed={book.claimed} accepted={book.balance.accepted}/>
     }
   </Ledger>
 }
