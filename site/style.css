@@ -52,3 +52,5 @@ fieldset[name=code] { display: contents }
 .actions .accept { background: var(--success-soft); color: var(--success); box-shadow: inset 0 0 0 1px color-mix(in srgb, var(--success) 35%, transparent) }
 .line-form { gap: .6rem; padding-block: .25rem }
 @media print { .actions, .line-form, main > header > :is(button, .button) { display: none } }
+
+.closing { align-self: start; justify-items: start; align-items: start }

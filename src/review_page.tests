@@ -2,7 +2,7 @@
 import test_tabs { BrowserTab, css }
 import server/scenarios { TestClient, becomes_true, wait }
 import ./account { signed_in }
-import ./awards { Award }
+import ./awards { Award, award }
 import ./line { expense_of }
 import ./main { play }
 import ./people { invited }
@@ -140,5 +140,58 @@ test "a reviewer rules on a near match in the margin, and can change their mind"
     expect tab.texts(css(".verdict")) == ["$90.00 claimed altogether, of a receipt for $100.00."]
     tab.click("Unmatch line 1")
     expect tab.is_visible("Same receipt") and tab.count(css(".shared")) == 0
+  })
+}
+
+test "a grant is closed, its balance comes back, and both sides see the same figures" {
+  play(() => {
+    admin = signed_in("admin")
+    choir = reported(admin, "Choir", 500, [
+      expense_of("Hall", "7", 200, 150.25), expense_of("Bar", "8", 9, 9),
+    ])
+    admin.send(deciding(choir, 2, :query, "Why?"))
+    (desk, grantee) = (open_account(admin, choir), open_report(choir))
+    expect desk.texts(css(".closing p"))
+      == ["1 line is still to review.", "1 line is waiting for the grantee's answer."]
+    expect not desk.is_visible("Close the grant")
+
+    admin.send(deciding(choir, 1, :accept(150.25)))
+    admin.send(deciding(choir, 2, :disallow))
+    wait(2s)
+    expect desk.texts(css(".total .accepted span")) == ["$150.25", "$349.75", "$500.00"]
+    desk.click("Close the grant")
+    expect desk.has_text(
+      css("dialog"),
+      "$150.25 accepted and $349.75 to be returned make up the award of $500.00.",
+    )
+    desk.click("Close it")
+    wait(2s)
+    expect desk.count(css(".entry button")) == 0 and not desk.is_visible("Amend")
+    expect grantee.is_visible("This grant is closed. Please return $349.75 to the foundation.")
+    for tab in [desk, grantee] {
+      expect tab.texts(css(".total .particulars")) == ["Total", "To be returned", "Award"]
+      expect tab.texts(css(".total .accepted span")) == ["$150.25", "$349.75", "$500.00"]
+    }
+
+    desk.click("Mark as returned")
+    expect becomes_true(
+      5s,
+      () => grantee.is_visible("This grant is closed, and you owe nothing. Thank you."),
+    )
+  })
+}
+
+test "a grant that's closed without a report can be reopened, and its grantee carries on" {
+  play(() => {
+    admin = signed_in("admin")
+    choir = award(admin, "Choir", 500)
+    (desk, grantee) = (open_account(admin, choir), open_report(choir))
+    desk.click("Close without a report")
+    desk.click("Close it")
+    expect becomes_true(5s, () => not grantee.is_visible("Add an expense"))
+    expect not open_account(invited("bo", :reviewer).0, choir).is_visible("Reopen")
+    desk.click("Reopen")
+    desk.click("Reopen it")
+    expect becomes_true(5s, () => grantee.is_visible("Add an expense"))
   })
 }

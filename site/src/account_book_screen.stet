@@ -5,22 +5,25 @@ import ../../share/money { dollars }
 import ../../src/account
 import ../../src/review { Account }
 import ./award_form { AmendDialog }
+import ./closing_panel { ClosingPanel }
 import ./layout { DeskLayout }
-import ./ledger { BlankEntry, Entry, Ledger, TotalRow }
+import ./ledger { BalanceRows, BlankEntry, Entry, Ledger, TotalRow }
 import ./line_actions { LineActions }
 import ./margin_notes { MarginNotes }
 
 view AccountBookScreen(id: Int) at "/desk/grants/{id}" in DeskLayout {
   live book = await Server.review.account(id)
   live may_review = await Server.account.may_review()
+  live is_admin = await Server.account.is_admin()
 
   <title>"{@book.terms.grantee}, grant no. {id}"</title>
-  <Heading book={@book} may_write={@may_review}/>
+  <Heading book={@book} may_review={@may_review}/>
   <Figures book={@book}/>
-  <Lines book={@book} may_write={@may_review}/>
+  <Lines book={@book} may_review={@may_review}/>
+  <ClosingPanel book={@book} may_review={@may_review} is_admin={@is_admin}/>
 }
 
-view Heading(book: Account, may_write: Bool) {
+view Heading(book: Account, may_review: Bool) {
   var is_amending = false
 
   <header>
@@ -29,10 +32,12 @@ view Heading(book: Account, may_write: Bool) {
       <h1>{book.terms.grantee}</h1>
       <p>{book.terms.purpose}</p>
     </hgroup>
-    if may_write {
-      <button class="ghost" on.click={@is_amending = true}>
-        <Icon name={icons.pencil}/>"Amend"
-      </button>
+    if may_review {
+      if book.balance.closing is none {
+        <button class="ghost" on.click={@is_amending = true}>
+          <Icon name={icons.pencil}/>"Amend"
+        </button>
+      }
       <a class="button ghost" href="/desk/grants/{book.id}/letter">
         <Icon name={icons.mail}/>
         "Letter and code"
@@ -61,13 +66,15 @@ view Figures(book: Account) {
   </dl>
 }
 
-view Lines(book: Account, may_write: Bool) {
+view Lines(book: Account, may_review: Bool) {
   <Ledger has_margin={true}>
     for reviewed in book.lines {
       <Entry id="line-{reviewed.number}" line={reviewed.line}>
-        if may_write { <LineActions grant_id={book.id} reviewed={reviewed}/> }
+        if may_review and book.balance.closing is none {
+          <LineActions grant_id={book.id} reviewed={reviewed}/>
+        }
         view margin() {
-          <MarginNotes grant_id={book.id} reviewed={reviewed} may_rule={may_write}/>
+          <MarginNotes grant_id={book.id} reviewed={reviewed} may_rule={may_review}/>
         }
       </Entry>
     }
@@ -78,6 +85,11 @@ view Lines(book: Account, may_write: Bool) {
     }
     view totals() {
       <TotalRow label="Total" claimed={book.claimed} accepted={book.balance.accepted}/>
+      <BalanceRows
+        award={book.terms.award}
+        accepted={book.balance.accepted}
+        closing={book.balance.closing}
+      />
     }
   </Ledger>
 }

@@ -2,6 +2,7 @@
 import locale
 import ../../share/expense { Expense }
 import ../../share/money { Money, dollars }
+import ../../src/grant { Closing }
 import ../../src/line { Message }
 import ../../src/report { OwnLine }
 
@@ -65,6 +66,19 @@ pub view TotalRow(label: Str, claimed: Money? = none, accepted: Money? = none, .
     <Figure class="accepted" label="Accepted" sum={accepted}/>
     <div class="margin"></div>
   </div>
+}
+
+// The rows under the total, which bring it up to the award.
+pub view BalanceRows(award: Money, accepted: Money, closing: Closing?) {
+  if closing is some(closed) {
+    <TotalRow
+      label={if closed.is_repaid { "Returned" } else { "To be returned" }}
+      accepted={closed.to_return}
+    />
+  } else {
+    <TotalRow label="Not yet accepted" accepted={award - accepted}/>
+  }
+  <TotalRow label="Award" accepted={award}/>
 }
 
 view Figure(label: Str, sum: Money?, ...div) {

@@ -59,7 +59,7 @@ view OpenReport(code: Text, on.leave) {
       <p>{report.terms.purpose}</p>
     </hgroup>
     <Figures report={report}/>
-    if report.submission is none {
+    if report.submission is none and report.closing is none {
       <DraftReport code={code} report={report}/>
     } else {
       <SentReport code={code} report={report}/>
@@ -75,7 +75,10 @@ view Figures(report: Report) {
   <dl class="stats">
     <div><dt>"Awarded"</dt><dd>{dollars(@award)}</dd></div>
     <div><dt>"Listed"</dt><dd>{dollars(report.claimed)}</dd></div>
-    if report.submission is some(sent) {
+    if report.closing is some(closing) {
+      <div><dt>"Accepted"</dt><dd>{dollars(report.accepted)}</dd></div>
+      <div><dt>"Closed"</dt><dd>{locale.moment_date(closing.at)}</dd></div>
+    } else if report.submission is some(sent) {
       <div><dt>"Accepted"</dt><dd>{dollars(report.accepted)}</dd></div>
       <div><dt>"Sent"</dt><dd>{locale.moment_date(sent.at)}</dd></div>
     } else {

@@ -1,11 +1,13 @@
-// A report that has been sent, as its grantee sees it. Only the queried lines can be changed.
+// A report that has been sent or closed, as its grantee sees it. Only a queried line can be
+// changed.
 import calls
 import editing { Draft }
 import ../../share/expense { Expense, Words }
+import ../../share/money { dollars }
 import ../../src/report { OwnLine, Report }
 import ./expense_fields { ExpenseFields }
 import ./layout { WordsField }
-import ./ledger { BlankEntry, Entry, Ledger, TotalRow }
+import ./ledger { BalanceRows, BlankEntry, Entry, Ledger, TotalRow }
 
 pub view SentReport(code: Text, report: Report) {
   <Progress report={report}/>
@@ -18,6 +20,13 @@ pub view SentReport(code: Text, report: Report) {
     if report.lines.is_empty() { <BlankEntry>"No expenses were listed."</BlankEntry> }
     view totals() {
       <TotalRow label="Total" claimed={report.claimed} accepted={report.accepted}/>
+      if report.closing is not none {
+        <BalanceRows
+          award={report.terms.award}
+          accepted={report.accepted}
+          closing={report.closing}
+        />
+      }
     }
   </Ledger>
 }
@@ -25,7 +34,17 @@ pub view SentReport(code: Text, report: Report) {
 view Progress(report: Report) {
   live questions = report.lines.count(line => line.status is :queried)
 
-  if @questions > 0 {
+  if report.closing is some(closing) {
+    if closing.to_return > 0 and not closing.is_repaid {
+      <p class="alert warning" role="status">
+        "This grant is closed. Please return {dollars(closing.to_return)} to the foundation."
+      </p>
+    } else {
+      <p class="alert success" role="status">
+        "This grant is closed, and you owe nothing. Thank you."
+      </p>
+    }
+  } else if @questions > 0 {
     <p class="alert warning" role="status">
       "The foundation has {@questions.with_noun("question", "questions")} for you, marked below. Nothing else needs your attention."
     </p>

@@ -1,0 +1,94 @@
+// The foot of a grant's account, where it's closed.
+import calls
+import icons { Icon }
+import locale
+import widgets/dialog
+import ../../share/money { dollars }
+import ../../src/closings { Balance }
+import ../../src/grant { Closing }
+import ../../src/review { Account }
+
+pub view ClosingPanel(book: Account, may_review: Bool, is_admin: Bool) {
+  <div class="card stack closing">
+    if book.balance.closing is some(closing) {
+      <Closed book={book} closing={closing} may_review={may_review} is_admin={is_admin}/>
+    } else {
+      <StillOpen book={book} may_review={may_review}/>
+    }
+  </div>
+}
+
+view StillOpen(book: Account, may_review: Bool) {
+  live decision = calls.deciding_on(book.balance)
+  live to_review = book.lines.count(reviewed => reviewed.line.status is :waiting)
+  live queried = book.lines.count(reviewed => reviewed.line.status is :queried)
+
+  action close() {
+    skip if running
+
+    if await dialog.confirm("Close this grant?", equation(book.balance), accept: "Close it") {
+      await Server.closings.close(book.id, @decision.seen)
+    }
+  }
+
+  <h2>"Closing"</h2>
+  if @to_review + @queried > 0 {
+    if @to_review > 0 {
+      <p>"{@to_review.with_noun("line is", "lines are")} still to review."</p>
+    }
+    if @queried > 0 {
+      <p>"{@queried.with_noun("line is", "lines are")} waiting for the grantee's answer."</p>
+    }
+  } else if book.balance.is_sent {
+    <p>"Every line is decided. {equation(book.balance)}"</p>
+    if may_review {
+      <button class="primary" on.click={close()}>
+        <Icon name={icons.stamp}/>"Close the grant"
+      </button>
+    }
+  } else {
+    <p>"If no report is coming, closing the grant asks for the whole award back."</p>
+    if may_review {
+      <button on.click={close()}>"Close without a report"</button>
+    }
+  }
+}
+
+view Closed(book: Account, closing: Closing, may_review: Bool, is_admin: Bool) {
+  live decision = calls.deciding_on(book.balance)
+
+  action reopen() {
+    skip if running
+
+    detail = "Its lines can then be decided again, and the sum to be returned may change."
+    if await dialog.confirm("Reopen this grant?", detail, accept: "Reopen it") {
+      await Server.closings.reopen(book.id, @decision.seen)
+    }
+  }
+
+  <h2>"Closed on {locale.moment_date(closing.at, :long)}"</h2>
+  <p>{equation(book.balance)}</p>
+  if closing.is_repaid { <p class="status success">"The money has come back."</p> }
+  <div class="row">
+    if may_review and closing.is_repaid {
+      <button
+        class="ghost"
+        on.click={await Server.closings.set_repaid(book.id, @decision.seen, false)}
+      >
+        "Mark as not returned"
+      </button>
+    } else if may_review and closing.to_return > 0 {
+      <button on.click={await Server.closings.set_repaid(book.id, @decision.seen, true)}>
+        "Mark as returned"
+      </button>
+    }
+    if is_admin and not closing.is_repaid {
+      <button class="ghost" on.click={reopen()}>"Reopen"</button>
+    }
+  </div>
+}
+
+fn equation(balance: Balance) -> Text {
+  to_return = balance.closing?.to_return else (balance.award - balance.accepted)
+  "{dollars(balance.accepted)} accepted and {dollars(to_return)} to be returned make up the award of {dollars(balance.award)}."
+}
