@@ -17,6 +17,7 @@
   --border: light-dark(#e2d7bd, #3d362b);
   --rule-blue: light-dark(#c5d3d9, #36414a);
   --rule-red: light-dark(#d69a8c, #7a463c);
+  --blue-ink: light-dark(#27477a, #a9c4f0);
   --red-ink: light-dark(#9a2f1f, #f0a392);
 }
 
@@ -54,3 +55,6 @@ fieldset[name=code] { display: contents }
 @media print { .actions, .line-form, main > header > :is(button, .button) { display: none } }
 
 .closing { align-self: start; justify-items: start; align-items: start }
+.daybook p { overflow-wrap: anywhere }
+.daybook hgroup svg { display: inline; vertical-align: -.1em }
+.written { color: var(--blue-ink); font: italic 1.02rem/1.35 var(--font-book); white-space: pre-line }

@@ -59,6 +59,11 @@ pub fn State.are_told_apart(self, _desk: Desk, first: Line, second: Line) -> Boo
   @told_apart.has(pair_key(first, second))
 }
 
+pub fn State.daybook_of(self, _desk: Desk, grant_id: Int) -> List<Entry> {
+  reader = private_rows.read_as(everyone_at_the_desk)
+  @daybook.all().under(grant_id).values().filter_map(stored => stored.read(reader))
+}
+
 // Whoever has a code can write in the grantee's name, so an auditor isn't shown one.
 pub fn State.code_of(self, _staff: Staff, grant_id: Int) -> Text {
   stored = @grant_codes.get(grant_id) else fail calls.not_found("There's no such grant.")

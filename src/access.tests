@@ -55,6 +55,7 @@ fn set_up_users(name: Str) -> Customer {
       "/_calls/closings/*",
       "/_calls/letters/*",
       "/_calls/matching/*",
+      "/_calls/notes/*",
       "/_calls/review/* except /_calls/review/account",
     ],
     refused: [(signed_out, "/_calls/account/my_name"), (clerk, only_for_admins)],

@@ -33,8 +33,14 @@ NewAward is backend.Change {
   }
 }
 
-export mutation amend(staff: Staff, edit db: State, id: Int, change: Edit<Terms>) -> Terms {
+export mutation amend(
+  staff: Staff,
+  edit db: State,
+  edit tx: Tx,
+  id: Int,
+  change: Edit<Terms>,
+) -> Terms {
   terms = change.over(db.grant(state.desk(User.of_staff(staff)), id).terms)
-  db.set_terms(staff, id, terms)
+  db.set_terms(staff, id, terms, tx.now)
   terms
 }

@@ -1,4 +1,5 @@
-// Every change to the book is made here.
+// The changes that can be made to a grant and its lines. Each is recorded in the daybook, apart
+// from the drafting of a report.
 part of state
 
 // ## Awards
@@ -7,18 +8,20 @@ pub fn State.add_grant(edit self, staff: Staff, terms: Terms, code: Text, now: M
   @last_grant_id += 1
   id = @last_grant_id
   @grants.insert(id, Grant { terms, awarded_at: now })
-  @set_code(staff, id, code)
+  @grant_codes.put(id, Private(reviewers, code))
+  @record(id, staff.id, now, :awarded(terms.award))
   id
 }
 
-pub fn State.set_terms(edit self, _staff: Staff, id: Int, terms: Terms) {
-  @grants.put(id, @find_grant(id).amended(terms))
+pub fn State.set_terms(edit self, staff: Staff, id: Int, terms: Terms, now: Moment) {
+  grant = @find_grant(id)
+  @grants.put(id, grant.amended(terms))
+  if terms != grant.terms { @record(id, staff.id, now, :amended(grant.terms, terms)) }
 }
 
-// The grant's old code stops working.
-pub fn State.set_code(edit self, _staff: Staff, id: Int, code: Text) {
-  _ = @find_grant(id)
+pub fn State.replace_code(edit self, staff: Staff, id: Int, code: Text, now: Moment) {
   @grant_codes.put(id, Private(reviewers, code))
+  @record(id, staff.id, now, :code_replaced)
 }
 
 // ## Drafts
@@ -56,13 +59,14 @@ pub fn State.send_report(edit self, pass: Pass, submission: Submission) {
   grant.check_is_draft()
   @grants.put(pass.grant_id, Grant { ..grant, submission })
   for draft in @own_lines(pass) { @put_line(@own_line(pass, draft.number).sent()) }
+  @record(pass.grant_id, none, submission.at, :sent)
 }
 
 // ## The review
 
 pub fn State.decide(
   edit self,
-  _staff: Staff,
+  staff: Staff,
   grant_id: Int,
   number: Int,
   decision: Decision,
@@ -73,6 +77,7 @@ pub fn State.decide(
   decided = @find_line(grant_id, number).decided(decision, words, now)
   if decided.is_accepted() { @check_no_open_match(decided) }
   @put_line(decided)
+  @record(grant_id, staff.id, now, :line_became(number, decided.status))
 }
 
 pub fn State.answer(
@@ -84,25 +89,31 @@ pub fn State.answer(
   now: Moment,
 ) {
   @own_grant(pass).check_is_open()
-  @put_line(@own_line(pass, number).answered(expense, words, now))
+  answered = @own_line(pass, number).answered(expense, words, now)
+  @put_line(answered)
+  @record(pass.grant_id, none, now, :line_became(number, answered.status))
 }
 
 // ## Closing
 
-pub fn State.close_grant(edit self, _staff: Staff, id: Int, now: Moment) {
+pub fn State.close_grant(edit self, staff: Staff, id: Int, now: Moment) {
   if @has_undecided_lines(id) {
     fail calls.invalid("Every line has to be decided before the grant is closed.")
   }
 
-  @grants.put(id, @find_grant(id).closed(now))
+  closed = @find_grant(id).closed(now)
+  @grants.put(id, closed)
+  @record(id, staff.id, now, :closed(closed.terms.award - closed.accepted))
 }
 
-pub fn State.set_repaid(edit self, _staff: Staff, id: Int, is_repaid: Bool) {
+pub fn State.set_repaid(edit self, staff: Staff, id: Int, is_repaid: Bool, now: Moment) {
   @grants.put(id, @find_grant(id).with_repayment(is_repaid))
+  @record(id, staff.id, now, :repaid(is_repaid))
 }
 
-pub fn State.reopen_grant(edit self, _staff: Staff, id: Int) {
+pub fn State.reopen_grant(edit self, staff: Staff, id: Int, now: Moment) {
   @grants.put(id, @find_grant(id).reopened())
+  @record(id, staff.id, now, :reopened)
 }
 
 fn State.has_undecided_lines(self, id: Int) -> Bool {
@@ -111,4 +122,16 @@ fn State.has_undecided_lines(self, id: Int) -> Bool {
   }
 
   @lines.all().under(id).values().any(line => line.is_undecided())
+}
+
+// ## The daybook
+
+pub fn State.add_note(edit self, staff: Staff, id: Int, line: Int?, words: Words, now: Moment) {
+  @record(id, staff.id, now, :note(line, words))
+}
+
+fn State.record(edit self, grant_id: Int, staff_id: Text?, at: Moment, event: Event) {
+  _ = @find_grant(grant_id)
+  key = (grant_id, @daybook.count_under(grant_id))
+  @daybook.insert(key, Private(everyone_at_the_desk, Entry { staff_id, at, event }))
 }

@@ -26,18 +26,19 @@ export mutation close(staff: Staff, edit db: State, edit tx: Tx, id: Int, seen: 
 export mutation set_repaid(
   staff: Staff,
   edit db: State,
+  edit tx: Tx,
   id: Int,
   seen: Seen<Balance>,
   is_repaid: Bool,
 ) {
   check_balance(db, staff, id, seen)
-  db.set_repaid(staff, id, is_repaid)
+  db.set_repaid(staff, id, is_repaid, tx.now)
 }
 
-export mutation reopen(staff: Staff, edit db: State, id: Int, seen: Seen<Balance>) {
+export mutation reopen(staff: Staff, edit db: State, edit tx: Tx, id: Int, seen: Seen<Balance>) {
   roles.check_at_least(staff.role, :admin)
   check_balance(db, staff, id, seen)
-  db.reopen_grant(staff, id)
+  db.reopen_grant(staff, id, tx.now)
 }
 
 fn check_balance(db: State, staff: Staff, id: Int, seen: Seen<Balance>) {

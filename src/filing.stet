@@ -9,9 +9,10 @@ fn State.receipt_for(self, expense: Expense) -> Text {
 }
 
 // Makes two lines' receipts one.
-pub fn State.link(edit self, _staff: Staff, first: Line, second: Line) {
+pub fn State.link(edit self, staff: Staff, first: Line, second: Line, now: Moment) {
   @check_fit_together(first.receipt, second.receipt)
   @file_under(first.receipt, @lines_on(second.receipt))
+  @record(first.grant_id, staff.id, now, :matched(first.number, second.grant_id, second.number))
 }
 
 fn State.check_fit_together(self, first: Str, second: Str) {
@@ -24,14 +25,32 @@ fn State.check_fit_together(self, first: Str, second: Str) {
 }
 
 // Takes a line out of its receipt, along with any other line that's worded the same.
-pub fn State.unlink(edit self, _staff: Staff, line: Line, new_id: Str) {
+pub fn State.unlink(edit self, staff: Staff, line: Line, new_id: Str, now: Moment) {
   wording = Wording.of(line.expense)
   @file_under(new_id, @lines_on(line.receipt).filter(other => Wording.of(other.expense) == wording))
+  @record(line.grant_id, staff.id, now, :match_undone(line.number))
 }
 
-pub fn State.set_told_apart(edit self, _staff: Staff, first: Line, second: Line, is_apart: Bool) {
-  key = pair_key(first, second)
-  if is_apart { @told_apart.put(key, true) } else { @told_apart.remove(key) }
+pub fn State.set_told_apart(
+  edit self,
+  staff: Staff,
+  first: Line,
+  second: Line,
+  is_apart: Bool,
+  now: Moment,
+) {
+  if is_apart {
+    @told_apart.put(pair_key(first, second), true)
+    @record(
+      first.grant_id,
+      staff.id,
+      now,
+      :told_apart(first.number, second.grant_id, second.number),
+    )
+  } else {
+    @told_apart.remove(pair_key(first, second))
+    @record(first.grant_id, staff.id, now, :match_undone(first.number))
+  }
 }
 
 fn State.file_under(edit self, receipt_id: Str, lines: [Line]) {

@@ -83,6 +83,8 @@ pub fn Grant.with_repayment(self, is_repaid: Bool) -> Grant {
 }
 
 pub fn Grant.reopened(self) -> Grant {
+  if not @is_closed() { fail calls.invalid("This grant is already open.") }
+
   // Closing again would ask for the same money a second time.
   if @closing?.is_repaid == true {
     fail calls.invalid(

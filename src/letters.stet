@@ -21,8 +21,8 @@ export mutation replace_code(_: Staff, id: Int, seen: Seen<Text>) -> After<NewCo
 data NewCode { id: Int, seen: Seen<Text>, code: Text }
 
 NewCode is backend.Change {
-  fn save(self, staff: Staff, edit db: State, edit _tx: Tx) {
+  fn save(self, staff: Staff, edit db: State, edit tx: Tx) {
     @seen.check_unchanged(db.code_of(staff, @id))
-    db.set_code(staff, @id, @code)
+    db.replace_code(staff, @id, @code, tx.now)
   }
 }

@@ -17,7 +17,7 @@ import ./routes
 import ./state { database }
 
 // Only these can look inside a private row, and each takes someone who has signed in.
-claim never uses private_rows.read_as except [state.State.code_of]
+claim never uses private_rows.read_as except [state.State.code_of, state.State.daybook_of]
 
 fn main() {
   system.private_file_modes()  // so that this machine's other users can't read what it saves

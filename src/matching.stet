@@ -7,26 +7,27 @@ import ./state { State }
 // Two lines as a reviewer saw them, and whether someone had ruled that they're different receipts.
 pub data Comparison { first: SeenLine, second: SeenLine, is_told_apart: Bool }
 
-export mutation link(staff: Staff, edit db: State, seen: Seen<Comparison>) {
+export mutation link(staff: Staff, edit db: State, edit tx: Tx, seen: Seen<Comparison>) {
   (first, second) = lines_compared(db, staff, seen)
-  db.link(staff, first, second)
+  db.link(staff, first, second, tx.now)
 }
 
 export mutation set_told_apart(
   staff: Staff,
   edit db: State,
+  edit tx: Tx,
   seen: Seen<Comparison>,
   is_apart: Bool,
 ) {
   (first, second) = lines_compared(db, staff, seen)
-  db.set_told_apart(staff, first, second, is_apart)
+  db.set_told_apart(staff, first, second, is_apart, tx.now)
 }
 
 // Takes back a ruling that a line is on the same receipt as others that are worded differently.
 export mutation unlink(staff: Staff, edit db: State, edit tx: Tx, seen: Seen<SeenLine>) {
   current = db.sent_line(state.desk(User.of_staff(staff)), seen.value.grant_id, seen.value.number)
   seen.check_unchanged(current.seen())
-  db.unlink(staff, current, tx.new_id())
+  db.unlink(staff, current, tx.new_id(), tx.now)
 }
 
 fn lines_compared(db: State, staff: Staff, seen: Seen<Comparison>) -> (Line, Line) {

@@ -8,6 +8,7 @@ import ./closings { Balance, balance_of }
 import ./grant { Grant, Submission }
 import ./line { Decision, Line, SeenLine }
 import ./margin { Margin }
+import ./notes { ShownEntry, entries_for }
 import ./receipt
 import ./report { OwnLine, own_line }
 import ./state { Desk, State }
@@ -26,6 +27,7 @@ pub data Account {
   lines: List<ReviewedLine>,
   claimed: Money,
   balance: Balance,
+  daybook: List<ShownEntry>,
 }
 
 export query account(user: User, db: State, id: Int) -> Account {
@@ -38,6 +40,7 @@ export query account(user: User, db: State, id: Int) -> Account {
     lines: lines.map(line => reviewed(db, desk, grant, line)),
     claimed: lines.sum(line => line.claimed()),
     balance: balance_of(grant),
+    daybook: entries_for(db, desk, id),
   }
 }
 

@@ -7,6 +7,7 @@ import ./awards
 import ./closings
 import ./letters
 import ./matching
+import ./notes
 import ./people
 import ./report
 import ./reset
@@ -27,6 +28,7 @@ pub fn add(edit router: backend.Router) {
   closings.add_routes(edit router)
   letters.add_routes(edit router)
   matching.add_routes(edit router)
+  notes.add_routes(edit router)
   people.add_routes(edit router)
   report.add_routes(edit router)
   reset.add_routes(edit router)

@@ -18,6 +18,7 @@ pub State is saved_state.Stored {
       receipt_totals: _,
       links,
       told_apart,
+      daybook,
     } = after
 
     is_reviewer = tx.role >= Role.reviewer.rank()
@@ -93,6 +94,10 @@ pub State is saved_state.Stored {
       closed_lines_stay and closed_terms_stay,
     )
     proved require kept_closed
+
+    only_added = daybook.all_old_rows(before.daybook, _ => false)
+    kept_daybook = tx.keeps_rule("nothing in a daybook is edited or removed", only_added)
+    proved require kept_daybook
 
     // The limit on a receipt would mean nothing if a line could be filed under the wrong one.
     new_lines_filed =

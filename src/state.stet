@@ -15,6 +15,7 @@ import ../share/expense { Expense, Reason, Words }
 import ../share/money { Money, dollars }
 import ../share/terms { Terms }
 import ./codes
+import ./daybook { Entry, Event }
 import ./grant { Grant, Submission }
 import ./likeness
 import ./likeness { Likeness }
@@ -39,12 +40,15 @@ pub type State {
   // that only look alike.
   links: store.Table<Text, Text> = store.Table(),
   told_apart: store.Table<(Text, Text), Bool> = store.Table(),
+
+  daybook: store.Table<(Int, Int), Private<Entry>> = store.Table(),  // by grant and position
 }
 
 pub State is store.Tables
 
-// The owner of the private rows that only reviewers may read.
+// The owners of the private rows.
 const reviewers = "reviewers"
+const everyone_at_the_desk = "desk"
 
 data CodeIndexes { fingerprint: store.Index<Text> }
 

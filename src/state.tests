@@ -158,3 +158,11 @@ test "only an admin reopens a grant, and until then its award and lines don't ch
   expect broken_rule(closed, :admin, book => book.grants.put(1, raised)) == rule
   expect broken_rule(closed, :admin, book => book.put_line(choir_line(:waiting))) == rule
 }
+
+test "nothing in a daybook is edited or removed" {
+  var before = book_with_line(:waiting)
+  before.record(1, "ann", Moment.epoch(), :sent)
+  expect broken_rule(before, :admin, book => book.record(1, "ann", Moment.epoch(), :reopened)) == ""
+  expect broken_rule(before, :admin, book => book.daybook.remove((1, 0)))
+    == "nothing in a daybook is edited or removed"
+}

@@ -6,10 +6,11 @@ import ../../src/account
 import ../../src/review { Account }
 import ./award_form { AmendDialog }
 import ./closing_panel { ClosingPanel }
+import ./daybook_panel { DaybookPanel }
 import ./layout { DeskLayout }
 import ./ledger { BalanceRows, BlankEntry, Entry, Ledger, TotalRow }
 import ./line_actions { LineActions }
-import ./margin_notes { MarginNotes }
+import ./margin_notes { MarginNotes, StaffNote }
 
 view AccountBookScreen(id: Int) at "/desk/grants/{id}" in DeskLayout {
   live book = await Server.review.account(id)
@@ -20,7 +21,10 @@ view AccountBookScreen(id: Int) at "/desk/grants/{id}" in DeskLayout {
   <Heading book={@book} may_review={@may_review}/>
   <Figures book={@book}/>
   <Lines book={@book} may_review={@may_review}/>
-  <ClosingPanel book={@book} may_review={@may_review} is_admin={@is_admin}/>
+  <div class="columns">
+    <ClosingPanel book={@book} may_review={@may_review} is_admin={@is_admin}/>
+    <DaybookPanel grant_id={id} entries={@book.daybook} may_review={@may_review}/>
+  </div>
 }
 
 view Heading(book: Account, may_review: Bool) {
@@ -75,6 +79,7 @@ view Lines(book: Account, may_review: Bool) {
         }
         view margin() {
           <MarginNotes grant_id={book.id} reviewed={reviewed} may_rule={may_review}/>
+          for note in book.daybook if note.line == reviewed.number { <StaffNote note={note}/> }
         }
       </Entry>
     }

@@ -1,13 +1,14 @@
 // The buttons under a line at the desk, and the small forms that they open.
 import calls
 import icons { Icon }
-import ../../share/expense { Reason }
+import ../../share/expense { Reason, Words }
 import ../../share/money { Amount, dollars }
 import ../../src/line { Decision, SeenLine }
+import ../../src/notes
 import ../../src/review { ReviewedLine }
 import ./layout { MoneyField, WordsField }
 
-type Form = accept_part | disallow | query
+type Form = accept_part | disallow | query | note
 
 pub view LineActions(grant_id: Int, reviewed: ReviewedLine) {
   live number = reviewed.number
@@ -21,6 +22,11 @@ pub view LineActions(grant_id: Int, reviewed: ReviewedLine) {
   }
 
   fn accept_part(amount: Amount, words: Reason) { await decide(:accept(amount), words) }
+
+  fn add_note(words: Words) {
+    await Server.notes.add(grant_id, @number, words)
+    @open_form = none
+  }
 
   match @open_form {
     none => <Buttons
@@ -41,6 +47,10 @@ pub view LineActions(grant_id: Int, reviewed: ReviewedLine) {
     some(:query) => <form class="line-form" on.submit={await decide(:query, form)}>
       <WordsField label="Your question. The grantee will see this." required autofocus/>
       <FormButtons label="Put the question" on.cancel={@open_form = none}/>
+    </form>
+    some(:note) => <form class="line-form" on.submit={await add_note(form)}>
+      <WordsField label="A note for the margin. Only staff will see this." required autofocus/>
+      <FormButtons label="Write it in the margin" on.cancel={@open_form = none}/>
     </form>
   }
 }
@@ -108,6 +118,9 @@ view Buttons(reviewed: ReviewedLine, on.decide: Decision, on.open: Form) {
         if reviewed.line.status is :queried { "Decide without an answer" } else { "Reconsider" }
       </button>
     }
+    <button class="link end" aria-label="Add a note to line {@number}" on.click={on.open(:note)}>
+      "Note…"
+    </button>
   </div>
 }
 

@@ -1,10 +1,12 @@
 // What's written in the margin beside a line at the desk.
 import calls
+import locale
 import ../../share/money { Money, dollars }
 import ../../src/likeness { Likeness }
 import ../../src/line { SeenLine }
 import ../../src/margin { Claim, Lookalike, SharedReceipt }
 import ../../src/matching
+import ../../src/notes { ShownEntry }
 import ../../src/review { ReviewedLine }
 
 pub view MarginNotes(grant_id: Int, reviewed: ReviewedLine, may_rule: Bool) {
@@ -19,6 +21,13 @@ pub view MarginNotes(grant_id: Int, reviewed: ReviewedLine, may_rule: Bool) {
   for lookalike in @margin.lookalikes key (lookalike.claim.grant_id, lookalike.claim.number) {
     <LookalikeNote lookalike={lookalike} may_rule={may_rule}/>
   }
+}
+
+pub view StaffNote(note: ShownEntry) {
+  <div class="note">
+    <p class="written">{note.text}</p>
+    <p class="detail">"{note.author}, {locale.moment_date(note.at)}"</p>
+  </div>
 }
 
 view SharedNote(shared: SharedReceipt, own_key: (Int, Int), children: view()) {

@@ -1,0 +1,50 @@
+// A grant's daybook has the staff's notes, and a record of who did what. No grantee sees it.
+import ../share/expense { Words }
+import ../share/money { Money, dollars }
+import ../share/terms { Terms }
+import ./line { Status }
+
+pub type Event =
+  | awarded(Money)
+  | amended(Terms, Terms)  // from and to
+  | code_replaced
+  | sent
+  | line_became(Int, Status)
+  | matched(Int, Int, Int)  // this report's line, and then the other's grant and line
+  | told_apart(Int, Int, Int)
+  | match_undone(Int)
+  | closed(Money)  // the sum to be returned
+  | repaid(Bool)
+  | reopened
+  | note(Int?, Words)  // on a line, or on the whole grant
+
+// `staff_id` is none for what the grantee did.
+pub data Entry { staff_id: Text?, at: Moment, event: Event }
+
+pub fn Entry.text(self) -> Text {
+  match @event {
+    :awarded(award) => "Entered an award of {dollars(award)}"
+    :amended(was, now) => "Amended the award, from {summary(was)}, to {summary(now)}"
+    :code_replaced => "Replaced the code"
+    :sent => "Sent the report"
+    :line_became(number, :waiting) if @staff_id is none => "Answered about line {number}"
+    :line_became(number, :waiting | :draft) => "Put line {number} back for review"
+    :line_became(number, :accepted(amount)) => "Accepted {dollars(amount)} on line {number}"
+    :line_became(number, :disallowed) => "Disallowed line {number}"
+    :line_became(number, :queried) => "Queried line {number}"
+    :line_became(number, :withdrawn) => "Withdrew line {number}"
+    :matched(number, grant, other) => "Matched line {number} with line {other} of grant no. {grant}"
+    :told_apart(number, grant, other) =>
+      "Told line {number} apart from line {other} of grant no. {grant}"
+    :match_undone(number) => "Took back a ruling on line {number}'s receipt"
+    :closed(to_return) => "Closed the grant, with {dollars(to_return)} to be returned"
+    :repaid(true) => "Marked the money as returned"
+    :repaid(false) => "Marked the money as not returned"
+    :reopened => "Reopened the grant"
+    :note(_, words) => words
+  }
+}
+
+fn summary(terms: Terms) -> Text {
+  "{dollars(terms.award)} to {terms.grantee} for “{terms.purpose}”, due {terms.report_due}"
+}

@@ -1,0 +1,39 @@
+// Staff notes, and the rest of a grant's daybook.
+import server/backend { Staff, Tx, User }
+import ../share/expense { Words }
+import ./account
+import ./state { Desk, State }
+
+pub data ShownEntry {
+  key position: Int,
+  author: Text,
+  at: Moment,
+  text: Text,
+  is_note: Bool,
+  line: Int?,  // the line that a note is about
+}
+
+// Gives the oldest first.
+pub fn entries_for(db: State, desk: Desk, grant_id: Int) -> List<ShownEntry> {
+  var shown = List<ShownEntry>()
+  for position, entry in db.daybook_of(desk, grant_id) {
+    shown.push(ShownEntry {
+      position,
+      author: if entry.staff_id is some(id) { account.name_of(db, id) } else { "The grantee" },
+      at: entry.at,
+      text: entry.text(),
+      is_note: entry.event is :note(_, _),
+      line: if entry.event is :note(line, _) { line } else { none },
+    })
+  }
+
+  shown
+}
+
+export mutation add(staff: Staff, edit db: State, edit tx: Tx, id: Int, line: Int?, words: Words) {
+  if line is some(number) {
+    _ = db.sent_line(state.desk(User.of_staff(staff)), id, number)
+  }
+
+  db.add_note(staff, id, line, words, tx.now)
+}
