@@ -58,3 +58,11 @@ fieldset[name=code] { display: contents }
 .daybook p { overflow-wrap: anywhere }
 .daybook hgroup svg { display: inline; vertical-align: -.1em }
 .written { color: var(--blue-ink); font: italic 1.02rem/1.35 var(--font-book); white-space: pre-line }
+
+/* The desk's tables. */
+.book-table { border: 1px solid var(--border); border-inline-start: 6px solid var(--primary); border-radius: 3px 8px 8px 3px; background: var(--card); --row-background: var(--card) }
+.book-table th { border-bottom: 3px double var(--rule-red); background: var(--card) }
+.book-table td { border-color: var(--rule-blue) }
+.name { font: 600 1.08rem/1.4 var(--font-book) }
+.sum { font: 1.05rem var(--font-book); font-variant-numeric: tabular-nums lining-nums }
+td small.flag { color: var(--red-ink); font: italic .95rem/1.5 var(--font-book) }

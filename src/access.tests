@@ -51,7 +51,7 @@ fn set_up_users(name: Str) -> Customer {
     staff: [copy admin, copy clerk],  // They may see every user's data.
     staff_only: [
       "/_calls/people/*",
-      "/_calls/awards/* except /_calls/awards/list",
+      "/_calls/awards/*",
       "/_calls/closings/*",
       "/_calls/letters/*",
       "/_calls/matching/*",

@@ -1,23 +1,11 @@
-// The desk's list of grants, and entering or correcting an award.
+// Entering an award, and correcting one.
 import calls { Edit }
-import fields
 import time
 import server/backend { After, Staff, Tx, User }
 import ../share/money { Money }
 import ../share/terms { Terms }
 import ./codes
 import ./state { State }
-
-pub data ListedGrant { id: Int, grantee: Text, purpose: Text, award: Money, report_due: time.Date }
-
-pub ListedGrant is fields.Fields
-
-export query list(user: User, db: State) -> List<ListedGrant> {
-  db.all_grants(state.desk(user)).map(((id, grant)) => {
-    Terms { grantee, purpose, award, report_due } = grant.terms
-    ListedGrant { id, grantee, purpose, award, report_due }
-  })
-}
 
 // A transaction can't draw random numbers, so the code is drawn first and `save` is the
 // transaction.

@@ -33,7 +33,7 @@ test "a reviewer enters an award, and gets its letter" with test_tabs {
     expect tab.texts(css(".letter strong"))[..2] == ["$1,200.50", "April 30, 2027"]
     expect tab.texts(css(".code")) == [admin.send(Server.letters.letter(1)).code]
     tab.click("Grants")
-    expect tab.has_text(css("tbody"), "Riverside Choir")
+    expect tab.texts(css("tbody .name")) == ["Riverside Choir"]
   })
 }
 

@@ -8,6 +8,10 @@ pub data Submission { sender: Sender, at: Moment }
 
 pub data Closing { to_return: Money, at: Moment, is_repaid: Bool = false }
 
+pub fn Closing.owed(self) -> Money {
+  if @is_repaid { 0 } else { @to_return }
+}
+
 // No Grant can exist, in memory or in the store, whose figures don't balance.
 pub data Grant {
   terms: Terms,

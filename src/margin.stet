@@ -35,6 +35,12 @@ pub fn beside(db: State, desk: Desk, line: Line) -> Margin {
   }
 }
 
+// Whether the margin has a shared receipt or an open question.
+pub fn is_flagged(db: State, desk: Desk, line: Line) -> Bool {
+  db.claims_on(desk, line.receipt).size > 1
+    or db.near_matches(desk, line).any(near => not near.is_told_apart)
+}
+
 pub fn shared_receipt(db: State, desk: Desk, lines: [Line]) -> SharedReceipt? {
   if lines.size < 2 { return none }
   tally = receipt.tally(lines)

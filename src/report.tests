@@ -15,7 +15,7 @@ fn add(grant: Award, expense: Expense) {
   anonymous().send(Server.report.add_line(grant.code, expense))
 }
 
-fn send_lines(grant: Award, lines: List<OwnLine>) {
+pub fn send_lines(grant: Award, lines: List<OwnLine>) {
   sender = Sender { name: "Di", contact: "di@example.com" }
   anonymous().send(Server.report.send(grant.code, Seen.of(lines), sender))
 }

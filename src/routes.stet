@@ -8,6 +8,7 @@ import ./closings
 import ./letters
 import ./matching
 import ./notes
+import ./overview
 import ./people
 import ./report
 import ./reset
@@ -29,6 +30,7 @@ pub fn add(edit router: backend.Router) {
   letters.add_routes(edit router)
   matching.add_routes(edit router)
   notes.add_routes(edit router)
+  overview.add_routes(edit router)
   people.add_routes(edit router)
   report.add_routes(edit router)
   reset.add_routes(edit router)

@@ -8,6 +8,7 @@ import ./account_screen
 import ./grants_screen
 import ./letter_screen
 import ./people_screen
+import ./receipts_screen
 import ./report_screen
 import ./reset_screens
 import ./sign_in { SignInForm }

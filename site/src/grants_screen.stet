@@ -1,15 +1,30 @@
 // The desk's first screen, which lists every grant.
 import icons { Icon }
-import extra/data_table { DataTable }
+import locale
+import extra/data_table { DataTable, FilterOption, Query }
 import ../../share/money { dollars }
 import ../../src/account
-import ../../src/awards { ListedGrant }
+import ../../src/overview { ListedGrant, Stage }
 import ./award_form { NewAwardDialog }
 import ./layout { DeskLayout }
 
-view GrantsScreen() at "/desk" in DeskLayout {
-  live grants = await Server.awards.list()
+view GrantsScreen(
+  edit search: Text = "",
+  edit filter: Text = "",
+  edit sort: Text = "",
+  edit page: Int = 1,
+  edit page_size: Int = 50,
+) at "/desk" in DeskLayout {
+  live grants = await Server.overview.grants()
   live may_review = await Server.account.may_review()
+  live query = Query {
+    search: @search,
+    filter: @filter,
+    sort: @sort,
+    page: @page,
+    page_size: @page_size,
+  }
+
   var is_adding = false
 
   <title>"Grants"</title>
@@ -21,30 +36,96 @@ view GrantsScreen() at "/desk" in DeskLayout {
       </button>
     }
   </header>
-  <GrantTable grants={@grants}/>
+  if @grants.is_empty() {
+    <p class="empty">"The book is empty. Each award that's entered gets a letter with its code."</p>
+  } else {
+    <Totals grants={@grants}/>
+    <GrantTable
+      grants={@grants}
+      query={@query}
+      on.query={(@search, @filter, @sort, @page, @page_size) = value.parts()}
+    />
+  }
   if @is_adding { <NewAwardDialog on.close={@is_adding = false}/> }
 }
 
-view GrantTable(grants: List<ListedGrant>) {
+view Totals(grants: List<ListedGrant>) {
+  live at_desk = grants.count(grant => grant.stage is :to_review | :ready_to_close)
+
+  <dl class="stats">
+    <div><dt>"On your desk"</dt><dd>{@at_desk.with_noun("report", "reports")}</dd></div>
+    <div><dt>"Awarded"</dt><dd>{dollars(grants.sum(grant => grant.award))}</dd></div>
+    <div><dt>"Accepted"</dt><dd>{dollars(grants.sum(grant => grant.accepted))}</dd></div>
+    <div><dt>"Owed back"</dt><dd>{dollars(grants.sum(grant => grant.owed else 0))}</dd></div>
+  </dl>
+}
+
+view GrantTable(grants: List<ListedGrant>, query: Query, on.query: Query) {
+  live stages =
+    Stage.all.map(stage => FilterOption { value: stage.name, label: stage_label(stage) })
   live columns = [
-    data_table.column("grantee", "Grant", cell_class: "wrap", also_shows: ["purpose"]),
+    data_table.column("grantee", "Grant", cell_class: "wrap", also_shows: ["purpose", "id"]),
+    data_table.column("stage", "Stage", options: @stages),
     data_table.column("report_due", "Report due"),
     data_table.column("award", "Award"),
+    data_table.column("accepted", "Accepted"),
+    data_table.column("owed", "Owed back"),
   ]
 
-  live table = data_table.table(grants, grant => "{grant.id}", @columns)
+  live table = data_table.table(
+    grants,
+    grant => "{grant.id}",
+    @columns,
+    query,
+    default_sort: "stage,report_due",
+    on.query: on.query(value),
+  )
 
-  <DataTable table={@table} label="Grants" empty="No awards have been entered yet.">
-    view cell(grant, field) {
-      match field {
-        "grantee" => <div>
-          <a class="row-link" href="/desk/grants/{grant.id}">{grant.grantee}</a> <small>
-            {grant.purpose}
-          </small>
-        </div>
-        "award" => "{dollars(grant.award)}"
-        else => "{@table.cell_text(grant, field)}"
-      }
-    }
+  <DataTable table={@table} label="Grants" class="book-table">
+    view cell(grant, field) { <GrantCell grant={grant} field={field}/> }
   </DataTable>
+}
+
+view GrantCell(grant: ListedGrant, field: Text) {
+  var today = locale.local_date(Clock.now())
+
+  match field {
+    "grantee" => <div>
+      <a class="row-link name" href="/desk/grants/{grant.id}">{grant.grantee}</a>
+      <small>"No. {grant.id} · {grant.purpose}"</small>
+    </div>
+    "stage" => <div>
+      <span class="badge {stage_tone(grant.stage)}">{stage_label(grant.stage)}</span>
+      if grant.flagged > 0 {
+        <small class="flag">{grant.flagged.with_noun("line to check", "lines to check")}</small>
+      }
+    </div>
+    "report_due" => <div>
+      {locale.date(grant.report_due)}
+      if grant.stage is :not_sent and @today is some(today) and grant.report_due < today {
+        <small class="flag">"Overdue"</small>
+      }
+    </div>
+    "award" => <span class="sum">{dollars(grant.award)}</span>
+    "accepted" => <span class="sum">{dollars(grant.accepted)}</span>
+    else => <span class="sum">
+      if grant.owed is some(owed) { {dollars(owed)} } else { "—" }
+    </span>
+  }
+}
+
+table stage_label(stage: Stage) -> Str {
+  :to_review      => "To review"
+  :ready_to_close => "Ready to close"
+  :queried        => "Awaiting an answer"
+  :not_sent       => "Awaiting the report"
+  :money_owed     => "Closed, money owed"
+  :closed         => "Closed"
+}
+
+table stage_tone(stage: Stage) -> Literal {
+  :to_review              => "hue-1"
+  :ready_to_close         => "success"
+  :queried or :money_owed => "warning"
+  :not_sent or :closed    => "quiet"
 }

@@ -34,6 +34,7 @@ pub view DeskLayout(children: view()) in Layout {
   live name = await Server.account.my_name()
   live may_review = await Server.account.may_review()
   live path = router.segments()
+  live is_receipts = @path.get(1) == "receipts"
 
   task live { await Server.follow_changes() }
 
@@ -41,9 +42,13 @@ pub view DeskLayout(children: view()) in Layout {
     <header>
       <Brand href="/desk"/>
       <nav>
-        <a href="/desk" aria-current={if @path.first() == "desk" { "page" }}>
+        <a href="/desk" aria-current={if @path.first() == "desk" and not @is_receipts { "page" }}>
           <Icon name={icons.library_big}/>
           "Grants"
+        </a>
+        <a href="/desk/receipts" aria-current={if @is_receipts { "page" }}>
+          <Icon name={icons.receipt_text}/>
+          "Shared receipts"
         </a>
         if @may_review {
           <a href="/people" aria-current={if @path.first() == "people" { "page" }}>

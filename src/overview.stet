@@ -1,0 +1,74 @@
+// The desk's lists: every grant, and every receipt that's claimed more than once.
+import fields
+import time
+import server/backend { User }
+import ../share/money { Money }
+import ./grant { Grant }
+import ./line { Line }
+import ./margin
+import ./margin { SharedReceipt }
+import ./state { Desk, State }
+
+// These are in order of how much they need the desk's attention.
+pub type Stage = to_review | ready_to_close | queried | not_sent | money_owed | closed
+
+pub data ListedGrant {
+  id: Int,
+  grantee: Text,
+  purpose: Text,
+  stage: Stage,
+  report_due: time.Date,
+  award: Money,
+  accepted: Money,
+  owed: Money?,  // what's still to come back, once it's closed
+  flagged: Int,  // how many of its undecided lines are shared, or may be
+}
+
+pub ListedGrant is fields.Fields
+
+export query grants(user: User, db: State) -> List<ListedGrant> {
+  desk = state.desk(user)
+  db.all_grants(desk).map(((id, grant)) => listed(db, desk, id, grant))
+}
+
+fn listed(db: State, desk: Desk, id: Int, grant: Grant) -> ListedGrant {
+  undecided = if grant.is_closed() {
+    []
+  } else {
+    db.sent_lines(desk, id).filter(line => line.is_undecided())
+  }
+
+  ListedGrant {
+    id,
+    grantee: grant.terms.grantee,
+    purpose: grant.terms.purpose,
+    stage: stage_of(grant, undecided),
+    report_due: grant.terms.report_due,
+    award: grant.terms.award,
+    accepted: grant.accepted,
+    owed: grant.closing.map(closing => closing.owed()),
+    flagged: undecided.count(line => margin.is_flagged(db, desk, line)),
+  }
+}
+
+fn stage_of(grant: Grant, undecided: [Line]) -> Stage {
+  if grant.closing is some(closing) {
+    return if closing.owed() > 0 { :money_owed } else { :closed }
+  }
+
+  if not grant.is_sent() { return :not_sent }
+  if undecided.any(line => line.status is :waiting) { return :to_review }
+  if undecided.is_empty() { :ready_to_close } else { :queried }
+}
+
+// Those that are furthest over their cost come first.
+export query shared_receipts(user: User, db: State) -> List<SharedReceipt> {
+  desk = state.desk(user)
+  var by_receipt = Map<Text, List<Line>>()
+  for (id, _) in db.all_grants(desk) {
+    for line in db.sent_lines(desk, id) { by_receipt.get_or_insert(line.receipt, []).push(line) }
+  }
+
+  shared = by_receipt.values().filter_map(lines => margin.shared_receipt(db, desk, lines))
+  shared.sorted_by(found => (-found.excess, -found.tally.undecided))
+}
