@@ -34,7 +34,8 @@ test "only staff can tell what a member's email address is" with scenarios {
 
 // List what a lower role may use after `except`, so that a route that's added later is refused too.
 const only_for_admins = """
-  /_calls/closings/reopen /_calls/people/* except /_calls/people/list /_calls/people/invite /_calls/people/withdraw
+  /_calls/closings/reopen /_calls/samples/*
+  /_calls/people/* except /_calls/people/list /_calls/people/invite /_calls/people/withdraw
   /_calls/people/set_disabled
   """
 
@@ -56,6 +57,7 @@ fn set_up_users(name: Str) -> Customer {
       "/_calls/letters/*",
       "/_calls/matching/*",
       "/_calls/notes/*",
+      "/_calls/samples/*",
       "/_calls/review/* except /_calls/review/account",
     ],
     refused: [(signed_out, "/_calls/account/my_name"), (clerk, only_for_admins)],

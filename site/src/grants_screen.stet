@@ -5,6 +5,7 @@ import extra/data_table { DataTable, FilterOption, Query }
 import ../../share/money { dollars }
 import ../../src/account
 import ../../src/overview { ListedGrant, Stage }
+import ../../src/samples
 import ./award_form { NewAwardDialog }
 import ./layout { DeskLayout }
 
@@ -17,6 +18,7 @@ view GrantsScreen(
 ) at "/desk" in DeskLayout {
   live grants = await Server.overview.grants()
   live may_review = await Server.account.may_review()
+  live is_admin = await Server.account.is_admin()
   live query = Query {
     search: @search,
     filter: @filter,
@@ -37,7 +39,7 @@ view GrantsScreen(
     }
   </header>
   if @grants.is_empty() {
-    <p class="empty">"The book is empty. Each award that's entered gets a letter with its code."</p>
+    <EmptyBook is_admin={@is_admin}/>
   } else {
     <Totals grants={@grants}/>
     <GrantTable
@@ -47,6 +49,20 @@ view GrantsScreen(
     />
   }
   if @is_adding { <NewAwardDialog on.close={@is_adding = false}/> }
+}
+
+view EmptyBook(is_admin: Bool) {
+  <div class="empty">
+    <Icon name={icons.book_open}/>
+    <h2>"The book is empty"</h2>
+    <p>"Each award that's entered gets a letter, with the code that opens its report."</p>
+    if is_admin {
+      <p>
+        "If this server is only for trying things, you can fill it with made-up awards. They can't be taken out again."
+      </p>
+      <button on.click={await Server.samples.load()}>"Load the sample awards"</button>
+    }
+  </div>
 }
 
 view Totals(grants: List<ListedGrant>) {
