@@ -14,6 +14,7 @@
   --popover: light-dark(#fffdf6, #26221b);
   --muted: light-dark(#f6f0e1, #2a251e);
   --secondary: light-dark(#f2ead7, #302a22);
+  --accent: light-dark(#f0e7d1, #342e25);
   --border: light-dark(#e2d7bd, #3d362b);
   --rule-blue: light-dark(#c5d3d9, #36414a);
   --rule-red: light-dark(#d69a8c, #7a463c);
@@ -25,7 +26,9 @@ h1 { font-size: 2rem; overflow-wrap: anywhere }
 h2 { font: 600 1.35rem/1.3 var(--font-book) }
 .brand { display: flex; gap: .5rem; align-items: center; color: inherit; font: 600 1.1rem var(--font-book); text-decoration: none }
 .eyebrow { color: var(--red-ink); font-size: .75rem; font-weight: 700; letter-spacing: .1em; text-transform: uppercase }
-.stats dd:first-of-type { font-family: var(--font-book); font-variant-numeric: lining-nums }
+.stats { margin-bottom: .5rem }
+.stats dd { overflow-wrap: anywhere }
+.stats dd:first-of-type { font-size: clamp(1.35rem, 4vw, 1.75rem); font-family: var(--font-book); font-variant-numeric: lining-nums }
 .fields { display: grid; grid-template-columns: 1fr 1fr; gap: .75rem; align-items: start }
 .fields > :nth-child(3) { grid-column: 1 / -1 }
 .columns > form { max-width: none; align-self: start }
@@ -33,7 +36,8 @@ h2 { font: 600 1.35rem/1.3 var(--font-book) }
 .short-form { max-width: 28rem }
 td small { display: block; color: var(--muted-foreground) }
 
-.door { max-width: 28rem; padding-top: 12vh }
+.door { --gap: 1.5rem; max-width: 26rem; margin-inline: auto; padding: 12vh 1rem 2rem }
+.shell .door > .brand { display: none }
 .door > .brand { justify-content: center }
 .sign-in { width: 100%; max-width: 24rem; margin-inline: auto }
 .signed-out { visibility: hidden }
@@ -48,20 +52,23 @@ fieldset[name=code] { display: contents }
 .public > header { display: flex; gap: 1rem; align-items: center; justify-content: space-between; min-height: 4rem; padding-inline: clamp(1rem, 3vw, 2rem) }
 
 /* The buttons and forms under a line. */
-.actions { --gap: .25rem .5rem; min-height: 1.5rem }
+.actions { --gap: .25rem .4rem; min-height: 1.5rem }
+.actions .ghost { padding-inline: .4rem }
 .actions .link { color: var(--muted-foreground); font-size: .85rem }
 .actions .accept { background: var(--success-soft); color: var(--success); box-shadow: inset 0 0 0 1px color-mix(in srgb, var(--success) 35%, transparent) }
+.line-form > p { margin: 0 }
+.public .alert { max-width: none }
 .line-form { gap: .6rem; padding-block: .25rem }
 @media print { .actions, .line-form, main > header > :is(button, .button) { display: none } }
 
 .closing { align-self: start; justify-items: start; align-items: start }
-.daybook p { overflow-wrap: anywhere }
+.daybook p, .closing p, .book-table p { margin: 0; overflow-wrap: anywhere }
 .daybook hgroup svg { display: inline; vertical-align: -.1em }
 .written { color: var(--blue-ink); font: italic 1.02rem/1.35 var(--font-book); white-space: pre-line }
 
 /* The desk's tables. */
-.book-table { border: 1px solid var(--border); border-inline-start: 6px solid var(--primary); border-radius: 3px 8px 8px 3px; background: var(--card); --row-background: var(--card) }
-.book-table th { border-bottom: 3px double var(--rule-red); background: var(--card) }
+.book-table { margin-inline: 0; padding-inline: .5rem; border: 1px solid var(--border); border-inline-start: 6px solid var(--primary); border-radius: 3px 8px 8px 3px; background: var(--card); --row-background: var(--card) }
+.book-table th { height: 3rem; background: var(--card) }
 .book-table td { border-color: var(--rule-blue) }
 .name { font: 600 1.08rem/1.4 var(--font-book) }
 .sum { font: 1.05rem var(--font-book); font-variant-numeric: tabular-nums lining-nums }

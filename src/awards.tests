@@ -12,7 +12,7 @@ pub data Award { id: Int, code: Text }
 
 pub fn terms_of(grantee: Str, amount: Amount) -> Terms {
   report_due = time.Date.of(2027, 4, 30) else panic("that's a date")
-  Terms { grantee, purpose: "{grantee}'s project", award: amount, report_due }
+  Terms { grantee, purpose: "Project", award: amount, report_due }
 }
 
 pub fn award(reviewer: TestClient, grantee: Str, amount: Amount) -> Award {

@@ -1,6 +1,7 @@
 // What the desk writes in the margin beside a line.
 import ../share/expense { Expense }
 import ../share/money { Money }
+import ../share/terms { Terms }
 import ./likeness { Likeness }
 import ./line { Line, Status }
 import ./matching { Comparison }
@@ -9,7 +10,14 @@ import ./state { Desk, NearMatch, State }
 import ./wording { Wording }
 
 // A line of any report, as it's mentioned in the margin.
-pub data Claim { grant_id: Int, number: Int, grantee: Text, expense: Expense, status: Status }
+pub data Claim {
+  grant_id: Int,
+  number: Int,
+  grantee: Text,
+  purpose: Text,
+  expense: Expense,
+  status: Status,
+}
 
 // A receipt that's on more than one line. `claims` has them all.
 pub data SharedReceipt { tally: Tally, excess: Money, claims: List<Claim> }
@@ -53,7 +61,8 @@ pub fn shared_receipt(db: State, desk: Desk, lines: [Line]) -> SharedReceipt? {
 
 fn claim_of(db: State, desk: Desk, line: Line) -> Claim {
   Line { grant_id, number, expense, status, .. } = line
-  Claim { grant_id, number, grantee: db.grant(desk, grant_id).terms.grantee, expense, status }
+  Terms { grantee, purpose, .. } = db.grant(desk, grant_id).terms
+  Claim { grant_id, number, grantee, purpose, expense, status }
 }
 
 fn lookalike_of(db: State, desk: Desk, line: Line, near: NearMatch) -> Lookalike {

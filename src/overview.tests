@@ -74,7 +74,7 @@ test "shared receipts are listed with their totals, and an overclaimed one comes
     expect tab.texts(css(".sum")) == ["$300.00", "$350.00", "$100.00", "$70.00", "$80.00", "$60.50"]
     expect tab.texts(css(".flag")) == ["$50.00 too much"]
     expect tab.texts(css("tbody a"))
-      == ["Spent, grant no. 1", "Fresh, grant no. 6", "Owing, grant no. 2", "Ready, grant no. 5"]
+      == ["Spent: Project", "Fresh: Project", "Owing: Project", "Ready: Project"]
   })
 }
 

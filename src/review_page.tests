@@ -65,7 +65,7 @@ test "the margin shows who else claims a receipt, and how much is claimed altoge
     tab = open_account(admin, choir)
     expect tab.texts(css(".verdict"))
       == ["$260.00 claimed altogether, of a receipt for $200.00. That's $50.00 too much."]
-    expect tab.texts(css(".shared a")) == ["Pantry, grant no. 2", "Youth club, grant no. 3"]
+    expect tab.texts(css(".shared a")) == ["Pantry: Project", "Youth club: Project"]
     expect tab.texts(css(".shared .detail")) == [
       "$120.00 accepted so far. The reports give different costs, and the lowest counts.",
       "$130.00 of $200.00, $120.00 accepted",
@@ -80,9 +80,9 @@ test "the margin shows who else claims a receipt, and how much is claimed altoge
     expect not tab.is_visible("Accept line 1") and tab.is_visible("Accept up to $80.00…")
     tab.click("Accept part of line 1")
     tab.click("Accept this amount")
-    tab.click("Youth club, grant no. 3")
+    tab.click("Youth club: Project")
     expect tab.address() == "/desk/grants/{youth.id}#line-1"
-    expect tab.is_visible("No room is left to accept this.")
+    expect tab.is_visible("No room is left.")
   })
 }
 
@@ -193,5 +193,17 @@ test "a grant that's closed without a report can be reopened, and its grantee ca
     desk.click("Reopen")
     desk.click("Reopen it")
     expect becomes_true(5s, () => grantee.is_visible("Add an expense"))
+  })
+}
+
+test "on a phone, a margin note comes before its line's buttons, and nothing is cut off" {
+  play(() => {
+    (admin, hall) = (signed_in("admin"), expense_of("Hall", "7", 100, 60))
+    _ = reported(admin, "Pantry", 500, [hall])
+    tab = open_account(admin, reported(admin, "Choir", 500, [hall]))
+    tab.resize(390, 800)
+    note = tab.bounding_box(css(".shared"))
+    expect note.height > 0.0 and note.y < tab.bounding_box("Accept line 1").y
+    expect not tab.overflows_horizontally(css("main"))
   })
 }

@@ -21,12 +21,15 @@ pub view Layout(children: view()) {
   if Server.session_ended { <title>"Sign in again"</title> }
 }
 
-// Goes around signing in, choosing a password and errors.
-pub view DoorLayout(children: view()) in Layout {
-  <main class="flow narrow door">
+// Goes around the screens for choosing a password.
+pub view DoorLayout(children: view()) in Layout { <main><Door>children()</Door></main> }
+
+// A narrow column under the app's name.
+pub view Door(children: view()) {
+  <div class="stack door">
     <Brand href="/"/>
     children()
-  </main>
+  </div>
 }
 
 // Goes around the screens that need an account.

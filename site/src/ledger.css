@@ -1,5 +1,5 @@
 .ledger {
-  --columns: 3rem minmax(0, 1fr) repeat(3, minmax(7.5rem, max-content));
+  --columns: 3rem minmax(0, 1fr) repeat(3, minmax(7rem, max-content));
   display: grid;
   grid-template-columns: var(--columns);
   padding-bottom: 1.25rem;
@@ -10,7 +10,7 @@
   box-shadow: 0 2px 0 -1px var(--card), 0 2px 0 var(--border), 0 10px 24px -16px #5b431c66;
 }
 
-.ledger.with-margin { grid-template-columns: var(--columns) 20rem }
+.ledger.with-margin { grid-template-columns: var(--columns) 19rem }
 .ledger:not(.with-margin) .margin { display: none }
 
 ol, .ruled { display: grid; grid-column: 1 / -1; grid-template-columns: subgrid }
@@ -35,11 +35,13 @@ ol { margin: 0; padding: 0; list-style: none; outline: 0 }
 
 .folio { color: var(--muted-foreground); font-family: var(--font-book); text-align: end }
 .entry > .folio { line-height: 1.6rem }
-.particulars { display: grid; gap: .4rem; align-content: start; overflow-wrap: anywhere }
-.heading { display: flex; flex-wrap: wrap; gap: .1rem .7rem; align-items: baseline }
+.particulars { display: grid; gap: .5rem; align-content: start; overflow-wrap: anywhere }
+p, h3 { margin: 0 }
+.controls:empty { display: none }
+.heading { display: flex; gap: .7rem; align-items: baseline }
 h3 { font: 600 1.12rem/1.6rem var(--font-book) }
-.receipt-number, .description, .blank { color: var(--muted-foreground) }
-.description { margin-top: -.3rem }
+.description, .blank { color: var(--muted-foreground) }
+.description { margin-top: -.4rem }
 .blank .particulars { padding-block: 2rem; font: italic 1.05rem var(--font-book) }
 .reason, .thread p { white-space: pre-line }
 
@@ -50,6 +52,7 @@ h3 { font: 600 1.12rem/1.6rem var(--font-book) }
 .entry .accepted span { font-weight: 600 }
 
 .stamp {
+  flex: none;
   margin-inline-start: auto;
   padding: .05rem .45rem;
   border: 1.5px solid;
@@ -87,16 +90,21 @@ ol + .total > .figure { border-top: 1px solid var(--foreground) }
   .ledger.with-margin { grid-template-columns: var(--columns) }
   .margin { grid-column: 2 / -1; border-inline-start: 1px solid var(--rule-red) }
   .entry .margin { border-top: 1px dotted var(--rule-red) }
-  .headings .margin, .margin:not(:has(*)) { display: none }
+  .headings .margin, .margin:empty { display: none }
 }
 
 @media (max-width: 44rem) {
   .ledger, .ledger.with-margin { grid-template-columns: repeat(3, minmax(0, 1fr)) }
-  .headings, .folio, :is(.blank, .total) .figure:not(:has(*)) { display: none }
+  .headings, .folio, :is(.blank, .total) .figure:empty { display: none }
   .particulars, .margin { grid-column: 1 / -1 }
   .ruled > * { border-inline-start: 0 }
-  .entry { border-bottom: 3px double var(--rule-blue) }
-  .entry .figure { padding-top: 0; text-align: start; white-space: normal; overflow-wrap: anywhere }
+  .entry { row-gap: .5rem; padding-block: .7rem; border-bottom: 3px double var(--rule-blue) }
+
+  /* The buttons go last, so that the figures and the margin are read before deciding. */
+  .entry .particulars { display: contents }
+  .entry .particulars > * { grid-column: 1 / -1; margin-inline: .8rem }
+  .controls { order: 1 }
+  .entry .figure { padding-block: 0; text-align: start; white-space: normal; overflow-wrap: anywhere }
   .figure small { position: static; display: block; clip-path: none; color: var(--muted-foreground) }
   .total { display: flex; align-items: end }
   .total .particulars { flex: 1; text-align: start }

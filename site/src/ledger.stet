@@ -31,13 +31,15 @@ pub view Entry(line: OwnLine, children: view(), margin: view(), ...li) {
     <div class="particulars">
       <div class="heading">
         <h3>{@expense.supplier}</h3>
-        <span class="receipt-number">"Receipt {@expense.receipt_number}"</span>
         if line.status is not :draft { <span class="stamp">{status_label(line)}</span> }
       </div>
-      if not @expense.description.is_blank() { <p class="description">{@expense.description}</p> }
+      <p class="description">
+        "Receipt {@expense.receipt_number}"
+        if not @expense.description.is_blank() { " · {@expense.description}" }
+      </p>
       if not line.messages.is_empty() { <Thread messages={line.messages}/> }
       if not line.reason.is_blank() { <p class="reason"><b>"Reason: "</b>{line.reason}</p> }
-      children()
+      <div class="controls">children()</div>
     </div>
     <Figure class="cost" label="Full cost" sum={@expense.cost}/>
     <Figure class="claimed" label="This grant" sum={@expense.claimed}/>

@@ -11,6 +11,7 @@
   overflow-wrap: anywhere;
 }
 
+.letter > * { margin: 0 }
 .letter h1 { font-size: 1.5rem }
 
 .code {

@@ -62,7 +62,7 @@ view Buttons(reviewed: ReviewedLine, on.decide: Decision, on.open: Form) {
     match reviewed.line.status {
       :waiting => {
         if reviewed.margin.has_open_match {
-          <small class="muted">"To accept this, first answer the margin."</small>
+          <small class="muted">"Answer the margin first."</small>
         } else if Amount.of(reviewed.room) is some(room) {
           if room == reviewed.line.expense.claimed {
             <button
@@ -90,7 +90,7 @@ view Buttons(reviewed: ReviewedLine, on.decide: Decision, on.open: Form) {
             </button>
           }
         } else {
-          <small class="muted">"No room is left to accept this."</small>
+          <small class="muted">"No room is left."</small>
         }
         <button
           class="small ghost"

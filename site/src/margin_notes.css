@@ -2,6 +2,7 @@
 .note.alarm, .share-bar.alarm { --ink: var(--red-ink) }
 .note.doubt { --ink: var(--warning) }
 .note + .note { padding-top: .6rem; border-top: 1px dotted var(--input) }
+p { margin: 0 }
 .verdict { color: var(--ink); font: italic 1.02rem/1.3 var(--font-book) }
 .detail { display: block; color: var(--muted-foreground); font-size: .82rem; line-height: 1.35 }
 ul { display: grid; gap: .3rem; margin: 0; padding: 0; list-style: none }

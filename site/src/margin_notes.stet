@@ -134,7 +134,7 @@ pub view ClaimLink(claim: Claim, own_grant: Int? = none) {
     if claim.grant_id == own_grant {
       "Line {claim.number} of this report"
     } else {
-      "{claim.grantee}, grant no. {claim.grant_id}"
+      "{claim.grantee}: {claim.purpose}"
     }
   </a>
 }
@@ -146,7 +146,7 @@ table what_is_alike(likeness: Likeness) -> Str {
 }
 
 fn percent(part: Money, whole: Money) -> Int {
-  if whole <= 0 { 0 } else { part.units * 100 / whole.units }
+  if whole <= 0 { 0 } else { (part.units * 100 + whole.units / 2) / whole.units }
 }
 
 fn share_of(claim: Claim) -> Text {
