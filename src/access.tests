@@ -1,25 +1,68 @@
+// Who can see and do what, by any route. These tests find each export by themselves.
+import calls { Edit, Seen }
 import server/access_test { Customer }
-import server/scenarios { anonymous }
+import server/scenarios { TestClient, anonymous }
 import server/two_worlds
 import ./account { joined, signed_in }
-import ./awards { award }
+import ./awards { Award, award }
+import ./line { expense_of }
 import ./main { play }
 import ./people { invited }
+import ./report { answer_line, report_for, reported, send_lines }
+import ./review { deciding }
+import ./notes
+import ./letters
 
-// This fails if a user can see or change what's another's, or use what's only for staff. It finds
-// each export by itself, so keep it when you replace the example. If the app is meant to share
-// something, list that here.
-test "each route keeps users apart" with scenarios {
+with scenarios
+
+test "each route refuses the people that it isn't for" {
   set_time_limit(5m)
-  access_test.run(play, set_up_users, [
-    :shared("/*"),  // Everyone at the desk reads the same book.
-  ])
+
+  // Everyone at the desk reads the same book. The tests below keep grantees apart.
+  access_test.run(play, set_up_users, [:shared("/*")])
 }
 
-// The test above lets a `:shared` route send anything. This one plays a scene twice, changing only
-// a secret, and fails if any route then sends an outsider something different. Copy it for each
-// thing that your app hides, such as a private title or a bid.
-test "only staff can tell what a member's email address is" with scenarios {
+// Each of these lists what a lower role may use after `except`, so that a route that's added later
+// is refused too.
+const for_everyone =
+  "/_calls/account/* /_calls/report/* /_calls/reset/* /_calls/session /_calls/sign_out"
+
+const only_for_the_desk = "/_calls/* except {for_everyone}"
+const only_for_reviewers = "{only_for_the_desk} /_calls/overview/* /_calls/review/account"
+const only_for_admins = """
+  /_calls/closings/reopen /_calls/samples/*
+  /_calls/people/* except /_calls/people/list /_calls/people/invite /_calls/people/withdraw
+  /_calls/people/set_disabled
+  """
+
+// This is called for each of two users, on one server.
+fn set_up_users(name: Str) -> Customer {
+  (auditor, signed_out, admin) = (joined(name), joined("old-{name}"), signed_in("admin"))
+  expect signed_out.post("/_calls/sign_out", "").status() == 204
+  ((clerk, _), (leaver, leaver_id)) =
+    (invited("clerk-{name}", :reviewer), invited("left-{name}", :reviewer))
+
+  grant =
+    reported(admin, name, 500, [expense_of(name, "7", 100, 60), expense_of(name, "07", 100, 5)])
+  admin.send(Server.notes.add(grant.id, 1, "About {name}"))
+  admin.send(Server.people.set_disabled(leaver_id, true))
+  Customer {
+    people: [auditor],
+    staff: [admin, copy clerk],
+    staff_only: [only_for_reviewers],
+    refused: [
+      (signed_out, "/_calls/account/my_name {only_for_the_desk}"),
+      (leaver, only_for_the_desk),
+      (clerk, only_for_admins),
+    ],
+  }
+}
+
+// ## Secrets
+// Each scene is played twice, changing only a secret, and fails if any route then sends an outsider
+// something different.
+
+test "only staff can tell what a member's email address is" {
   set_time_limit(5m)
   two_worlds.run(play, worlds => {
     (admin, (bo, _)) = (signed_in("admin"), invited("bo"))
@@ -32,35 +75,33 @@ test "only staff can tell what a member's email address is" with scenarios {
   })
 }
 
-// List what a lower role may use after `except`, so that a route that's added later is refused too.
-const only_for_admins = """
-  /_calls/closings/reopen /_calls/samples/*
-  /_calls/people/* except /_calls/people/list /_calls/people/invite /_calls/people/withdraw
-  /_calls/people/set_disabled
-  """
+test "a grantee can't tell that their receipt is used up, or that the staff have made a note" {
+  set_time_limit(5m)
+  two_worlds.run(play, worlds => {
+    admin = signed_in("admin")
+    choir = award(admin, "Choir", 500)
+    pantry = reported(admin, "Pantry", 500, [expense_of("Hall", "7", 100, 100)])
+    accepting = deciding(pantry, 1, :accept(100))
 
-// This is called for each of two users, on one server. If the test can't make an export work, it
-// prints a line to add here, and a release waits for that.
-fn set_up_users(name: Str) -> Customer {
-  (user, signed_out, admin) = (joined(name), joined("old-{name}"), signed_in("admin"))
-  expect signed_out.post("/_calls/sign_out", "").status() == 204
-  ((clerk, _), (leaver, leaver_id)) =
-    (invited("clerk-{name}", :reviewer), invited("left-{name}", :reviewer))
-  _ = award(admin, name, 500)
-  Customer {
-    people: [user],
-    staff: [copy admin, copy clerk],  // They may see every user's data.
-    staff_only: [
-      "/_calls/people/*",
-      "/_calls/awards/*",
-      "/_calls/closings/*",
-      "/_calls/letters/*",
-      "/_calls/matching/*",
-      "/_calls/notes/*",
-      "/_calls/samples/*",
-      "/_calls/review/* except /_calls/review/account",
-    ],
-    refused: [(signed_out, "/_calls/account/my_name"), (clerk, only_for_admins)],
-    leavers: [(leaver, admin.new_call(Server.people.set_disabled(leaver_id, true)))],
-  }
+    // The outsider is given every code that the scene or the owner has seen. So the pantry's is
+    // replaced, and the owner is an auditor, who can't read the new one.
+    admin.send(Server.letters.replace_code(pantry.id, Seen.of(pantry.code)))
+    _ = worlds.secretly(owner: invited("al", :auditor).0, outsiders: [anonymous()], () => {
+      admin.send(accepting)
+      admin.post_call(Server.notes.add(choir.id, none, "Watch this one"))
+    })
+
+    do_all_that_a_grantee_can(admin, choir)
+  })
+}
+
+fn do_all_that_a_grantee_can(admin: TestClient, grant: Award) {
+  (first, hall) = (expense_of("Hall", "8", 100, 10), expense_of("Hall", "7", 100, 100))
+  for _ in 0..2 { anonymous().send(Server.report.add_line(grant.code, first)) }
+  _ = anonymous().send(Server.report.change_line(grant.code, 1, Edit.of(first, hall)))
+  anonymous().send(Server.report.remove_line(grant.code, Seen.of(report_for(grant).lines[1])))
+  send_lines(grant, report_for(grant).lines)
+  admin.send(deciding(grant, 1, :query, "Which evening?"))
+  answer_line(grant, 1, hall, "The 4th")
+  expect report_for(grant).claimed == 100
 }

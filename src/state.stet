@@ -3,9 +3,10 @@
 //
 // The tables are private to this module and its parts. access.stet says who may read them, and
 // rules.stet what every change must keep true. The other parts make the changes.
-part access, bookkeeping, filing, posting, rules
+part access, bookkeeping, filing, posting, privacy, rules
 
 import calls
+import error
 import server/backend { Staff, User }
 import server/members
 import server/private_rows { Private }
@@ -21,6 +22,7 @@ import ./likeness
 import ./likeness { Likeness }
 import ./line { Decision, Line }
 import ./receipt
+import ./report
 import ./roles { Role }
 import ./wording { Wording }
 
