@@ -56,10 +56,11 @@ fieldset[name=code] { display: contents }
 .actions .ghost { padding-inline: .4rem }
 .actions .link { color: var(--muted-foreground); font-size: .85rem }
 .actions .accept { background: var(--success-soft); color: var(--success); box-shadow: inset 0 0 0 1px color-mix(in srgb, var(--success) 35%, transparent) }
+.clear-lines { justify-content: end; padding-block: .25rem }
 .line-form > p { margin: 0 }
 .public .alert { max-width: none }
 .line-form { gap: .6rem; padding-block: .25rem }
-@media print { .actions, .line-form, main > header > :is(button, .button) { display: none } }
+@media print { .actions, .clear-lines, .line-form, main > header > :is(button, .button) { display: none } }
 
 .closing { align-self: start; justify-items: start; align-items: start }
 .daybook p, .closing p, .book-table p { margin: 0; overflow-wrap: anywhere }

@@ -6,9 +6,10 @@ import ./awards { Award, award }
 import ./line { expense_of }
 import ./main { play }
 import ./people { invited }
-import ./report { report_for, reported }
+import ./report { answer_line, report_for, reported }
 import ./report_page { open_report }
 import ./review { deciding }
+import ./notes
 
 with scenarios, test_tabs
 
@@ -205,5 +206,41 @@ test "on a phone, a margin note comes before its line's buttons, and nothing is 
     note = tab.bounding_box(css(".shared"))
     expect note.height > 0.0 and note.y < tab.bounding_box("Accept line 1").y
     expect not tab.overflows_horizontally(css("main"))
+  })
+}
+
+test "the lines that raise no question are accepted together, and the rest are left" {
+  play(() => {
+    admin = signed_in("admin")
+    _ = reported(admin, "Pantry", 500, [
+      expense_of("Hall", "7", 100, 10), expense_of("Bakery Two", "7", 100, 10),
+    ])
+    suppliers = ["Printer", "Hall", "Bakery", "Florist", "Pianist", "Coach"]
+    choir = reported(
+      admin,
+      "Choir",
+      500,
+      suppliers.map(supplier => expense_of(supplier, "7", 100, 20.25)),
+    )
+    admin.send(Server.notes.add(choir.id, 4, "Ask about this"))
+    admin.send(deciding(choir, 5, :query, "Why?"))
+    answer_line(choir, 5, expense_of("Pianist", "7", 100, 20), "Because")
+
+    tab = open_account(admin, choir)
+    expect tab.is_visible("Lines 1 and 6 have nothing in the margin, and come to $40.50.")
+    tab.click("Accept these 2")
+    tab.click("Accept them")
+    expect tab.texts(css(".stamp"))
+      == ["Accepted", "To review", "To review", "To review", "Answered", "Accepted"]
+  })
+}
+
+test "lines that come to more than the award aren't offered together" {
+  play(() => {
+    admin = signed_in("admin")
+    choir = reported(admin, "Choir", 99.99, [
+      expense_of("Hall", "7", 50, 50), expense_of("Bar", "8", 50, 50),
+    ])
+    expect not open_account(admin, choir).is_visible("Accept these 2")
   })
 }

@@ -4,6 +4,7 @@ import locale
 import ../../share/money { dollars }
 import ../../src/account
 import ../../src/review { Account }
+import ./accept_clear { AcceptClearLines }
 import ./award_form { AmendDialog }
 import ./closing_panel { ClosingPanel }
 import ./daybook_panel { DaybookPanel }
@@ -21,6 +22,7 @@ view AccountBookScreen(id: Int) at "/desk/grants/{id}" in DeskLayout {
   <Heading book={@book} may_review={@may_review}/>
   <Figures book={@book}/>
   <Lines book={@book} may_review={@may_review}/>
+  if @may_review { <AcceptClearLines book={@book}/> }
   <div class="columns">
     <ClosingPanel book={@book} may_review={@may_review} is_admin={@is_admin}/>
     <DaybookPanel grant_id={id} entries={@book.daybook} may_review={@may_review}/>
