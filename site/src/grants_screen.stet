@@ -32,6 +32,11 @@ view GrantsScreen(
   <title>"Grants"</title>
   <header>
     <h1>"Grants"</h1>
+    if not @grants.is_empty() {
+      <a class="button ghost wide-only" href="/desk/grants.csv" rel="external" download="">
+        <Icon name={icons.download}/>"Spreadsheet"
+      </a>
+    }
     if @may_review {
       <button class="primary" on.click={@is_adding = true}>
         <Icon name={icons.plus}/>"New award"
