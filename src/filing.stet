@@ -85,9 +85,9 @@ pub data NearMatch { other: Line, likeness: Likeness, is_told_apart: Bool }
 
 // The standing lines that may be on the same receipt as `line`, with one for each wording.
 fn State.find_near_matches(self, line: Line) -> List<NearMatch> {
-  bare_number = likeness.bare_number(Wording.of(line.expense))
+  bare_number = likeness.bare_number(line.expense)
   candidates = @lines.all_with_key(it => it.bare_number, bare_number).values()
-    + @lines.all_with_key(it => it.cost, line.expense.cost.units).values()
+    + @lines.all_with_key(it => it.cost_and_stem, likeness.cost_and_stem(line.expense)).values()
 
   var found = Map<(Text, Text), NearMatch>()
   for other in candidates {

@@ -1,42 +1,53 @@
 // Spotting two lines that may be one receipt, though they aren't worded alike. It's only a guess,
 // so it raises a question for a reviewer and decides nothing.
 import spelling
+import ../share/expense { Expense }
 import ./line { Line }
-import ./wording { Wording }
+import ./wording
 
 pub type Likeness =
   | same_number     // from much the same supplier
-  | slip_in_number  // with the same cost, from much the same supplier
+  | slip_in_number  // with the same cost, from a supplier whose name begins the same
   | other_name      // for the same number and cost
 
-// Alike lines always share their cost or their `bare_number`, so only those need comparing.
+// Alike lines always share their `bare_number` or their `cost_and_stem`, so the store indexes those
+// and compares no others.
 pub fn between(first: Line, second: Line) -> Likeness? {
-  (a, b) = (Wording.of(first.expense), Wording.of(second.expense))
-  (a_number, b_number) = (bare_number(a), bare_number(b))
-  is_same_cost = first.expense.cost == second.expense.cost
+  (a, b) = (bare_number(first.expense), bare_number(second.expense))
+  if a == b {
+    if have_similar_suppliers(first, second) { return :same_number }
 
-  if not are_similar_names(a.supplier, b.supplier) {
     // Many suppliers have a receipt no. 12 for $50.
-    is_telling = is_same_cost and a_number == b_number and a_number.size >= 3
-    return if is_telling { :other_name } else { none }
+    return if first.expense.cost == second.expense.cost and a.size >= 3 {
+      :other_name
+    } else {
+      none
+    }
   }
 
-  if a_number == b_number { return :same_number }
-
   // Within one report, equal costs from one supplier are a regular bill such as rent.
-  is_slip = is_same_cost and first.grant_id != second.grant_id and is_one_slip(a_number, b_number)
+  is_slip = first.grant_id != second.grant_id
+    and is_one_slip(a, b)
+    and cost_and_stem(first.expense) == cost_and_stem(second.expense)
   if is_slip { :slip_in_number } else { none }
 }
 
+// The cost in pennies, and how the supplier's name begins.
+pub fn cost_and_stem(expense: Expense) -> (Int, Text) {
+  (expense.cost.units, wording.plain_name(expense.supplier).first_bytes(least_stem))
+}
+
 // Drops a prefix such as "INV-00", and reads a letter that looks like a digit as that digit.
-pub fn bare_number(wording: Wording) -> Text {
-  start = wording.number.bytes.find_where(byte => byte is '1'..='9') else return wording.number
-  wording.number[start..].replace("o", "0").replace("i", "1").replace("l", "1")
+pub fn bare_number(expense: Expense) -> Text {
+  number = wording.plain_number(expense.receipt_number)
+  start = number.bytes.find_where(byte => byte is '1'..='9') else return number
+  number[start..].replace("o", "0").replace("i", "1").replace("l", "1")
 }
 
 const least_stem = 4
 
-fn are_similar_names(a: Str, b: Str) -> Bool {
+fn have_similar_suppliers(first: Line, second: Line) -> Bool {
+  (a, b) = (wording.plain_name(first.expense.supplier), wording.plain_name(second.expense.supplier))
   if min(a.size, b.size) < least_stem { return a == b }
   a.bytes[..least_stem] == b.bytes[..least_stem]
     or a.contains(b)

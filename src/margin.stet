@@ -19,8 +19,8 @@ pub data Claim {
   status: Status,
 }
 
-// A receipt that's on more than one line. `claims` has them all.
-pub data SharedReceipt { tally: Tally, excess: Money, claims: List<Claim> }
+// A receipt that's on more than one line. `unlisted` counts the claims that there's no room for.
+pub data SharedReceipt { tally: Tally, excess: Money, claims: List<Claim>, unlisted: Int = 0 }
 
 // A line that may be on the same receipt.
 pub data Lookalike { claim: Claim, likeness: Likeness, comparison: Comparison }
@@ -32,13 +32,32 @@ pub data Margin {
   has_open_match: Bool,  // which stops the line from being accepted
 }
 
+// Without these limits, a report of 300 matching lines would have 90,000 notes.
+const max_claims = 6
+const max_lookalikes = 3
+
 pub fn beside(db: State, desk: Desk, line: Line) -> Margin {
-  (lines, wording) = (db.claims_on(desk, line.receipt), Wording.of(line.expense))
+  lines = db.claims_on(desk, line.receipt)
   near_matches = if line.is_standing() { db.near_matches(desk, line) } else { [] }
+
+  // Other reports' claims come first, and so do the questions that are still open.
+  var others = lines
+    .filter(other => other.key() != line.key())
+    .sorted_by(other => other.grant_id == line.grant_id)
+  var questions = near_matches.sorted_by(near => near.is_told_apart)
+  others.truncate(max_claims)
+  questions.truncate(max_lookalikes)
+
+  wording = Wording.of(line.expense)
+  unlisted = lines.size - 1 - others.size
   Margin {
-    shared: shared_receipt(db, desk, lines),
+    shared: if others.is_empty() {
+      none
+    } else {
+      SharedReceipt { ..shared_receipt(db, desk, lines, others), unlisted }
+    },
     is_linked: lines.any(other => Wording.of(other.expense) != wording),
-    lookalikes: near_matches.map(near => lookalike_of(db, desk, line, near)),
+    lookalikes: questions.map(near => lookalike_of(db, desk, line, near)),
     has_open_match: near_matches.any(near => not near.is_told_apart),
   }
 }
@@ -49,13 +68,13 @@ pub fn is_flagged(db: State, desk: Desk, line: Line) -> Bool {
     or db.near_matches(desk, line).any(near => not near.is_told_apart)
 }
 
-pub fn shared_receipt(db: State, desk: Desk, lines: [Line]) -> SharedReceipt? {
-  if lines.size < 2 { return none }
+// Adds up all of a receipt's `lines`, and names those that are `listed`.
+pub fn shared_receipt(db: State, desk: Desk, lines: [Line], listed: [Line]) -> SharedReceipt {
   tally = receipt.tally(lines)
   SharedReceipt {
     tally,
     excess: tally.excess(),
-    claims: lines.map(line => claim_of(db, desk, line)),
+    claims: listed.map(line => claim_of(db, desk, line)),
   }
 }
 

@@ -69,6 +69,8 @@ export query shared_receipts(user: User, db: State) -> List<SharedReceipt> {
     for line in db.sent_lines(desk, id) { by_receipt.get_or_insert(line.receipt, []).push(line) }
   }
 
-  shared = by_receipt.values().filter_map(lines => margin.shared_receipt(db, desk, lines))
+  shared = by_receipt.values()
+    .filter(lines => lines.size > 1)
+    .map(lines => margin.shared_receipt(db, desk, lines, lines))
   shared.sorted_by(found => (-found.excess, -found.tally.undecided))
 }

@@ -244,3 +244,17 @@ test "lines that come to more than the award aren't offered together" {
     expect not open_account(admin, choir).is_visible("Accept these 2")
   })
 }
+
+test "a margin that's too short for every claim still counts them all, and names other reports first" {
+  play(() => {
+    (admin, hall) = (signed_in("admin"), expense_of("Hall", "7", 100, 1))
+    choir = reported(admin, "Choir", 500, List.filled(8, hall))
+    _ = reported(admin, "Pantry", 500, [hall])
+    tab = open_account(admin, choir)
+    expect tab.texts(css("#line-1 .verdict"))
+      == ["$9.00 claimed altogether, of a receipt for $100.00."]
+    links = tab.texts(css("#line-1 .shared a"))
+    expect links[..2] == ["Pantry: Project", "Line 2 of this report"]
+      and links[6..] == ["And 2 more"]
+  })
+}

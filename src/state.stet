@@ -63,15 +63,15 @@ CodeIndexes is store.Indexes<Int, Private<Text>> {
 // A line's key is its grant and its number.
 data LineIndexes {
   receipt: store.Index<Text>,
-  cost: store.Index<Int>,
+  cost_and_stem: store.Index<(Int, Text)>,
   bare_number: store.Index<Text>,
 }
 
 LineIndexes is store.Indexes<(Int, Int), Line> {
   fn add_keys(edit self, _key: (Int, Int), line: Line) {
     @receipt.add(line.receipt)
-    @cost.add(line.expense.cost.units)
-    @bare_number.add(likeness.bare_number(Wording.of(line.expense)))
+    @cost_and_stem.add(likeness.cost_and_stem(line.expense))
+    @bare_number.add(likeness.bare_number(line.expense))
   }
 }
 

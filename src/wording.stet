@@ -16,12 +16,14 @@ const filler_words: [Str] = [
 ]
 
 pub fn Wording.of(expense: Expense) -> Wording {
-  names = words_in(expense.supplier).filter(word => not filler_words.has(word))
-  Wording {
-    supplier: joined(names, expense.supplier),
-    number: joined(words_in(expense.receipt_number), expense.receipt_number),
-  }
+  Wording { supplier: plain_name(expense.supplier), number: plain_number(expense.receipt_number) }
 }
+
+pub fn plain_name(supplier: Str) -> Text {
+  joined(words_in(supplier).filter(word => not filler_words.has(word)), supplier)
+}
+
+pub fn plain_number(number: Str) -> Text { joined(words_in(number), number) }
 
 // The size keeps the two parts apart, whatever they hold, and the hash keeps the key short.
 pub fn Wording.key(self) -> Text {

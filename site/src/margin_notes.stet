@@ -14,7 +14,7 @@ pub view MarginNotes(grant_id: Int, reviewed: ReviewedLine, may_rule: Bool) {
   live seen = SeenLine { grant_id, number: reviewed.number, revision: reviewed.line.revision }
 
   if @margin.shared is some(shared) {
-    <SharedNote shared={shared} own_key={(grant_id, reviewed.number)}>
+    <SharedNote shared={shared} own_grant={grant_id}>
       if @margin.is_linked { <LinkNote line={@seen} may_rule={may_rule}/> }
     </SharedNote>
   }
@@ -30,9 +30,8 @@ pub view StaffNote(note: ShownEntry) {
   </div>
 }
 
-view SharedNote(shared: SharedReceipt, own_key: (Int, Int), children: view()) {
+view SharedNote(shared: SharedReceipt, own_grant: Int, children: view()) {
   live tally = shared.tally
-  live others = shared.claims.filter(claim => (claim.grant_id, claim.number) != own_key)
 
   <div class="note shared" class.alarm={shared.excess > 0}>
     <p class="verdict">
@@ -46,11 +45,14 @@ view SharedNote(shared: SharedReceipt, own_key: (Int, Int), children: view()) {
       if @tally.costs_differ { " The reports give different costs, and the lowest counts." }
     </p>
     <ul>
-      for other in @others key (other.grant_id, other.number) {
+      for other in shared.claims key (other.grant_id, other.number) {
         <li class="mention">
-          <ClaimLink claim={other} own_grant={own_key.0}/>
+          <ClaimLink claim={other} own_grant={own_grant}/>
           <span class="detail">"{share_of(other)}, {outcome(other)}"</span>
         </li>
+      }
+      if shared.unlisted > 0 {
+        <li class="mention"><a href="/desk/receipts">"And {shared.unlisted} more"</a></li>
       }
     </ul>
     children()
