@@ -57,8 +57,14 @@ pub fn State.remove_line(edit self, pass: Pass, number: Int) {
 pub fn State.send_report(edit self, pass: Pass, submission: Submission) {
   grant = @own_grant(pass)
   grant.check_is_draft()
+  for draft in @own_lines(pass) {
+    invariant @keeps_within_cost(old self) and identical(@grants, old @grants)
+    invariant identical(@receipt_totals, old @receipt_totals)
+
+    @put_line(@own_line(pass, draft.number).sent())
+  }
+
   @grants.put(pass.grant_id, Grant { ..grant, submission })
-  for draft in @own_lines(pass) { @put_line(@own_line(pass, draft.number).sent()) }
   @record(pass.grant_id, none, submission.at, :sent)
 }
 

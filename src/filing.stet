@@ -55,7 +55,7 @@ pub fn State.set_told_apart(
 
 fn State.file_under(edit self, receipt_id: Str, lines: [Line]) {
   for line in lines {
-    invariant @keeps_within_cost(old self)
+    invariant @keeps_within_cost(old self) and identical(@grants, old @grants)
 
     @links.put(Wording.of(line.expense).key(), receipt_id)
     @put_line(@find_line(line.grant_id, line.number))

@@ -14,10 +14,14 @@ import server/private_rows
 import server/saved_state
 import ./people
 import ./routes
+import ./samples
 import ./state { database }
 
 // Only these can look inside a private row, and each takes someone who has signed in.
 claim never uses private_rows.read_as except [state.State.code_of, state.State.daybook_of]
+
+// Every other change is proved to keep the rules.
+claim never uses saved_state.Tx.skip_proof except [samples.Loading.save]
 
 fn main() {
   system.private_file_modes()  // so that this machine's other users can't read what it saves

@@ -55,17 +55,6 @@ fn State.check_room(self, line: Line) {
   }
 }
 
-// Whether `total` is within the cost that each of the receipt's accepted lines gives.
-fn State.covers(self, receipt: Str, total: Money) -> Bool {
-  claim result == every key: (Int, Int) {
-    if @lines.row(key) is some(line) and line.receipt == receipt and line.is_accepted() {
-      total <= line.expense.cost
-    }
-  }
-
-  @lines_on(receipt).all(line => not line.is_accepted() or total <= line.expense.cost)
-}
-
 fn State.lines_on(self, receipt: Str) -> List<Line> {
   @lines.all_with_key(it => it.receipt, receipt).values()
 }

@@ -15,7 +15,7 @@ export mutation load(staff: Staff) -> After<Loading, ()> {
   After(Loading { codes: List.filled_by(sample_awards.all.size, _ => codes.random()) })
 }
 
-data Loading { codes: List<Text> }
+pub data Loading { codes: List<Text> }
 
 Loading is backend.Change {
   fn save(self, staff: Staff, edit db: State, edit tx: Tx) {
