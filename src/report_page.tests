@@ -139,3 +139,52 @@ test "only the queried lines reopen, to be corrected or withdrawn" {
     expect tab.texts(css(".stats dd"))[1] == "$90.00" and tab.count(css(".entry button")) == 0
   })
 }
+
+test "the part that a grant paid starts as the full cost, unless it has been typed" {
+  play(() => {
+    tab = open_report(award(signed_in("admin"), "Choir", 500))
+    tab.type("Full cost", "80")
+    tab.press("tab")
+    expect tab.value("Part this grant paid") == "80.00"
+    tab.type("Part this grant paid", "30")
+    tab.type("Full cost", "90")
+    tab.press("tab")
+    expect tab.value("Part this grant paid") == "30"
+  })
+}
+
+test "the next grantee at the same computer sees nothing that the last one typed" {
+  play(() => {
+    admin = signed_in("admin")
+    (choir, pantry) = (award(admin, "Choir", 500), award(admin, "Pantry", 500))
+    tab = open_report(choir)
+    type_expense(tab, "Secret supplier", "7", "100", "60")
+    tab.type("Your name", "Secret person")
+    wait(5s)
+    tab.click("Leave this report")
+    if each(false, true) { tab.reload() }
+    expect tab.value("The code on your award letter") == "" and not tab.screen().contains("Secret")
+
+    tab.type("The code on your award letter", pantry.code)
+    tab.click("Open my report")
+    wait(5s)
+    expect tab.value("Supplier") == "" and tab.value("Your name") == ""
+    expect not tab.screen().contains("Secret")
+  })
+}
+
+test "a replaced code stops working in a tab that's already open" {
+  play(() => {
+    admin = signed_in("admin")
+    choir = award(admin, "Choir", 500)
+    (grantee, desk) = (open_report(choir), admin.open_tab("/desk/grants/{choir.id}/letter"))
+    desk.click("Replace the code")
+    desk.click("Replace it")
+    desk.click("Copy the code")
+    expect desk.copied() == desk.texts(css(".code"))[0] and desk.copied() != choir.code
+
+    wait(5s)
+    expect grantee.has_text(css("main"), "That code doesn't open a report.")
+    expect not grantee.is_visible("Choir")
+  })
+}

@@ -39,6 +39,11 @@ view StillOpen(book: Account, may_review: Bool) {
     if @queried > 0 {
       <p>"{@queried.with_noun("line is", "lines are")} waiting for the grantee's answer."</p>
     }
+    if @queried > 0 and book.submission is some(sent) {
+      <small class="muted">
+        "No mail is sent, so ask {sent.sender.name} to open the report: {sent.sender.contact}"
+      </small>
+    }
   } else if book.balance.is_sent {
     <p>"Every line is decided. {equation(book.balance)}"</p>
     if may_review {
