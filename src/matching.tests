@@ -133,3 +133,32 @@ test "text that grows a lot when it's normalized can still be saved and compared
     expect margin_of(admin, choir).is_linked
   })
 }
+
+test "a disallowed lookalike is no obstacle, until it's reconsidered" {
+  play(() => {
+    admin = signed_in("admin")
+    (choir, pantry) = lookalikes(admin)
+    admin.send(deciding(pantry, 1, :disallow))
+    admin.send(deciding(choir, 1, :accept(60)))
+    expect admin.send(deciding(pantry, 1, :accept(60))) fails e and e.code == "open_match"
+  })
+}
+
+test "each open question comes into the margin in turn, however many there are" {
+  play(() => {
+    admin = signed_in("admin")
+    choir = reported(admin, "Choir", 500, [expense_of("Hale", "2041", 100, 60)])
+    _ = reported(
+      admin,
+      "Pantry",
+      500,
+      ["A", "B", "C", "D", "E"].map(shop => expense_of("Hale {shop}", "2041", 100, 1)),
+    )
+    for _ in 0..5 {
+      expect margin_of(admin, choir).has_open_match
+      rule_on(admin, choir, :different)
+    }
+
+    admin.send(deciding(choir, 1, :accept(60)))
+  })
+}

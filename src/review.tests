@@ -83,6 +83,7 @@ test "no more is accepted than was awarded, and the award can't be cut below tha
     expenses = [expense_of("Hall", "7", 80, 80), expense_of("Printer", "9", 50, 50)]
     choir = reported(admin, "Choir", 100, expenses)
     admin.send(deciding(choir, 1, :accept(80)))
+    expect admin.send(Server.review.account(choir.id)).lines.map(line => line.room) == [80, 20]
     expect admin.send(deciding(choir, 2, :accept(20.01))) fails e
       and e.message == "That's more than the award has left, which is $20.00."
     admin.send(deciding(choir, 2, :accept(20)))

@@ -157,6 +157,8 @@ test "a grant is closed, its balance comes back, and both sides see the same fig
     expect not desk.is_visible("Close the grant")
 
     admin.send(deciding(choir, 1, :accept(150.25)))
+    wait(2s)
+    expect desk.texts(css(".closing p")) == ["1 line is waiting for the grantee's answer."]
     admin.send(deciding(choir, 2, :disallow))
     wait(2s)
     expect desk.texts(css(".total .accepted span")) == ["$150.25", "$349.75", "$500.00"]
