@@ -8,6 +8,8 @@
 - **Can a grantee add an expense after sending the report?** No, since only queried lines reopen.
 - **Does a code show what was decided?** Yes. We took a line's outcome, and a reason that the reviewer
   writes for the grantee, to be part of "its own report".
+- **How does a grantee learn of a question?** They see it when they next enter their code. No mail is
+  sent to grantees, so the desk shows the contact that came with the report.
 - **Which currency?** US dollars.
 
 ## Rules that must always hold
@@ -16,7 +18,8 @@ Who may do what:
   never shows staff notes, another grant, or that anyone else has claimed the same receipt.
 - An **auditor** signs in, and reads every report that has been sent, with its notes. They change
   nothing, and never see a code.
-- A **reviewer** also enters awards, prints letters, decides lines, writes notes and closes grants.
+- A **reviewer** also enters awards, prints letters, decides lines, matches receipts, writes notes,
+  closes grants and invites auditors.
 - An **admin** also gives out roles, reopens a closed grant and loads the sample awards.
 - Nobody gets an account without an invitation, and nobody at the desk sees an unsent draft.
 
@@ -31,5 +34,29 @@ The money:
 The review:
 - Once a report is sent, only a queried line can be changed, and no line is added or removed.
 - Only a reviewer accepts, disallows or queries a line.
+- A line that may be on another's receipt isn't accepted until a reviewer has said whether it is.
 - Nobody decides on a line, or closes a grant, that has changed since they saw it.
 - Nothing in a grant's daybook is edited or removed.
+
+## Other rules that a user would notice
+- Two lines are on one receipt if their supplier and number are the same, apart from case, accents,
+  spacing, punctuation and words such as "The" and "LLC". That includes two lines of one report.
+- Two lines are a near match if they have a similar supplier and the same number apart from a prefix;
+  or the same cost and number, of three characters or more, under any name; or, in different reports,
+  the same cost, names that begin alike and numbers that are one slip apart. A different last digit
+  isn't a slip. Disallowed and withdrawn lines aren't compared.
+- A ruling on a near match covers later lines with those wordings, and can be taken back. Two lines
+  can't be ruled the same while more than the cost is accepted between them.
+- "Claimed altogether" counts every sent line but a withdrawn one. "Too much" counts what's accepted
+  and what's undecided. The margin names up to six other claims and three near matches at a time.
+- A line can be accepted in part, and any decision can be changed until the grant is closed. The
+  grantee sees each decision as soon as it's made.
+- Lines with nothing in the margin and no past question can be accepted together.
+- In answering, a grantee may correct the line or withdraw it. A query reopens a withdrawn line.
+- A report may be late, be empty, or list more than the award. It can have up to 300 lines, and a
+  removed line's number isn't used again.
+- A grant can be closed with no report, and the whole award is then owed back. It can't be reopened
+  while its money is marked as returned.
+- An award can be amended while it's open, but not to less than has been accepted. It can't be deleted.
+- A code forgives case, spacing, and O, I or L for a digit. It works until it's replaced, even after
+  closing. The browser keeps it only until the tab is closed or the grantee leaves the report.
