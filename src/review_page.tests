@@ -260,3 +260,17 @@ test "a margin that's too short for every claim still counts them all, and names
       and links[6..] == ["And 2 more"]
   })
 }
+
+test "closing is refused if the figures change while the reviewer is being asked" {
+  play(() => {
+    admin = signed_in("admin")
+    choir = reported(admin, "Choir", 500, [expense_of("Hall", "7", 100, 60)])
+    admin.send(deciding(choir, 1, :accept(60)))
+    tab = open_account(admin, choir)
+    tab.click("Close the grant")
+    admin.send(deciding(choir, 1, :accept(10)))
+    wait(2s)
+    tab.click("Close it")
+    expect tab.has_text(css("body"), "changed since") and report_for(choir).closing is none
+  })
+}

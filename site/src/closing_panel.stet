@@ -1,5 +1,5 @@
 // The foot of a grant's account, where it's closed.
-import calls
+import calls { Seen }
 import icons { Icon }
 import locale
 import widgets/dialog
@@ -19,15 +19,15 @@ pub view ClosingPanel(book: Account, may_review: Bool, is_admin: Bool) {
 }
 
 view StillOpen(book: Account, may_review: Bool) {
-  live decision = calls.deciding_on(book.balance)
   live to_review = book.lines.count(reviewed => reviewed.line.status is :waiting)
   live queried = book.lines.count(reviewed => reviewed.line.status is :queried)
 
-  action close() {
+  action close(balance: Balance) {
     skip if running
 
-    if await dialog.confirm("Close this grant?", equation(book.balance), accept: "Close it") {
-      await Server.closings.close(book.id, @decision.seen)
+    if await dialog.confirm("Close this grant?", equation(balance), accept: "Close it") {
+      // allow(unchecked-edit): these are the very figures that the question spelled out.
+      await Server.closings.close(book.id, Seen.of(balance))
     }
   }
 
@@ -47,14 +47,14 @@ view StillOpen(book: Account, may_review: Bool) {
   } else if book.balance.is_sent {
     <p>"Every line is decided. {equation(book.balance)}"</p>
     if may_review {
-      <button class="primary" on.click={close()}>
+      <button class="primary" on.click={close(book.balance)}>
         <Icon name={icons.stamp}/>"Close the grant"
       </button>
     }
   } else {
     <p>"If no report is coming, closing the grant asks for the whole award back."</p>
     if may_review {
-      <button on.click={close()}>"Close without a report"</button>
+      <button on.click={close(book.balance)}>"Close without a report"</button>
     }
   }
 }
