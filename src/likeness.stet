@@ -1,6 +1,5 @@
 // Spotting two lines that may be one receipt, though they aren't worded alike. It's only a guess,
 // so it raises a question for a reviewer and decides nothing.
-import spelling
 import ../share/expense { Expense }
 import ./line { Line }
 import ./wording
@@ -52,13 +51,30 @@ fn have_similar_suppliers(first: Line, second: Line) -> Bool {
   a.bytes[..least_stem] == b.bytes[..least_stem]
     or a.contains(b)
     or b.contains(a)
-    or spelling.distance(a, b, if min(a.size, b.size) >= 8 { 2 } else { 1 }) is not none
+    or are_within_slips(a.bytes, b.bytes, if min(a.size, b.size) >= 8 { 2 } else { 1 })
 }
 
-// A character that's wrong, missing or swapped with the next. If only the last differs, it's more
-// likely to be the supplier's next invoice.
+// If only the last character differs, it's more likely to be the supplier's next invoice.
 fn is_one_slip(a: Str, b: Str) -> Bool {
   if min(a.size, b.size) < 3 { return false }
   is_next_invoice = a.bytes[..a.size - 1] == b.bytes[..b.size - 1]
-  not is_next_invoice and spelling.distance(a, b, 1) is not none
+  not is_next_invoice and are_within_slips(a.bytes, b.bytes, 1)
+}
+
+// A slip is a character that's wrong, missing, or swapped with the next. This goes by bytes, so one
+// in another alphabet may count as more than one.
+fn are_within_slips(a: [u8], b: [u8], slips: Int) -> Bool {
+  claim terminates
+
+  var same = 0
+  while same < min(a.size, b.size) and a[same] == b[same] { same += 1 }
+  (x, y) = (a[same..], b[same..])
+  if x.is_empty() or y.is_empty() { return x.size + y.size <= slips }
+  if slips <= 0 { return false }
+
+  is_swap = x.get(1) == y[0] and y.get(1) == x[0]
+  are_within_slips(x[1..], y[1..], slips - 1)
+    or are_within_slips(x[1..], y, slips - 1)
+    or are_within_slips(x, y[1..], slips - 1)
+    or (is_swap and are_within_slips(x[2..], y[2..], slips - 1))
 }

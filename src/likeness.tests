@@ -40,3 +40,16 @@ test "a regular bill isn't mistaken for one receipt" {
 test "any two lines can be compared, and the order doesn't matter" (first: Line, second: Line) {
   expect between(first, second) == between(second, first)
 }
+
+test "each kind of slip counts once" {
+  slipped: Str =
+    each("printers", "prlnters", "priters", "prinnters", "rpinters", "printesr", "printer")
+  expect are_within_slips("printers".bytes, slipped.bytes, 1)
+  expect are_within_slips("printers".bytes, slipped.bytes, 0) == (slipped == "printers")
+}
+
+test "slips add up" {
+  slipped: Str = each("rpintesr", "rinter", "printersss")
+  expect not are_within_slips("printers".bytes, slipped.bytes, 1)
+  expect are_within_slips("printers".bytes, slipped.bytes, 2)
+}

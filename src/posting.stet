@@ -36,23 +36,28 @@ fn State.check_room(self, line: Line) {
   // The rules would all hold if every acceptance were refused, so this says exactly when one is.
   spec new_total = @accepted_against(line.receipt) + line.accepted()
   claim succeeds
-    == (new_total <= line.expense.cost and every key: (Int, Int) {
-      if @lines.row(key) is some(other)
-          and other.receipt == line.receipt
-          and other.status is :accepted(_) | :waiting | :queried {
-        new_total <= other.expense.cost
-      }
-    })
+    == (new_total <= line.expense.cost and not @has_cost_below(line.receipt, new_total))
 
-  (others, elsewhere) = (@lines_on(line.receipt), @accepted_against(line.receipt))
+  elsewhere = @accepted_against(line.receipt)
   total = elsewhere + line.accepted()
-  if total > line.expense.cost
-      or others.any(other => other.is_standing() and total > other.expense.cost) {
-    cost = receipt.tally(others + [line]).cost
+  if total > line.expense.cost or @has_cost_below(line.receipt, total) {
+    cost = receipt.tally(@lines_on(line.receipt) + [line]).cost
     fail calls.invalid(
       "That's more than the receipt has left. It cost {dollars(cost)}, and {dollars(elsewhere)} of it has been accepted on other lines."
     ).with_code("over_cost")
   }
+}
+
+// Reports may disagree about what a receipt cost. Each counts until it's corrected or turned down.
+fn State.has_cost_below(self, receipt: Str, total: Money) -> Bool {
+  claim result == any key: (Int, Int) {
+    @lines.row(key) is some(line)
+      and line.receipt == receipt
+      and line.status is :accepted(_) | :waiting | :queried
+      and line.expense.cost < total
+  }
+
+  @lines_on(receipt).any(line => line.is_standing() and line.expense.cost < total)
 }
 
 fn State.lines_on(self, receipt: Str) -> List<Line> {
