@@ -18,10 +18,10 @@ Staff join by invitation, from **People**, and `stet run` prints the mail. Admin
     stet accept             # records the stored types, after they change
 
 ## What's proved, and what's only tested
-**Proved for every change but loading the samples,** and also checked before any change is saved (src/rules.stet):
+**Proved for every change but loading the samples,** which calls `skip_proof`. They're also checked before any change is saved, including that one (src/rules.stet):
 - The amounts accepted on the lines that are filed under one receipt never add up to more than the cost that any of those accepted lines gives.
 - A grant's accepted total is the sum of its accepted lines.
-- A grant isn't closed while a line is undecided, and a closed grant's award and lines don't change.
+- A grant isn't closed while a line is undecided, and a closed grant's award and lines don't change, though a line can still be matched with a later one.
 - Once a report is sent no line is added, and a sent line is never removed. Its expense changes only while it's queried.
 - Only a reviewer or an admin makes an award, issues a code, decides a line, matches receipts or closes a grant.
 - Nothing in a daybook is edited or removed.

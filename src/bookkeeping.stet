@@ -43,12 +43,12 @@ pub fn State.add_line(edit self, pass: Pass, expense: Expense) {
 }
 
 pub fn State.redraft_line(edit self, pass: Pass, number: Int, expense: Expense) {
-  @own_grant(pass).check_is_open()
+  @own_grant(pass).check_is_draft()
   @put_line(@own_line(pass, number).redrafted(expense))
 }
 
 pub fn State.remove_line(edit self, pass: Pass, number: Int) {
-  @own_grant(pass).check_is_open()
+  @own_grant(pass).check_is_draft()
   removed = @own_line(pass, number)
   removed.check_is_draft()
   @lines.remove(removed.key())

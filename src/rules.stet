@@ -196,13 +196,18 @@ fn has_same_closings(before: State, after: State) -> Bool {
 // ## Sent and closed reports
 
 fn rewrites_only_open_lines(before: State, after: State) -> Bool {
-  after.lines.all_changes(before.lines, (_, was, now) => match (was, now) {
-    (none, some(added)) => before.grants.get(added.grant_id)?.submission is none
-    (some(removed), none) => removed.status is :draft
-    (some(old_line), some(new_line)) =>
-      old_line.status is :draft | :queried or new_line.expense == old_line.expense
-    (none, none) => true
+  stays_sent = after.grants.all_changes(
+    before.grants,
+    (_, was, now) => was?.submission is none or was?.submission == now?.submission,
+  )
+  same_expenses = after.lines.all_changes(before.lines, ((grant_id, _), was, now) => {
+    before.grants.get(grant_id)?.submission is none
+      or (was is some(old_line)
+        and now is some(new_line)
+        and (old_line.status is :queried or new_line.expense == old_line.expense))
   })
+
+  stays_sent and same_expenses
 }
 
 fn closes_only_decided_grants(before: State, after: State) -> Bool {

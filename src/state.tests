@@ -64,10 +64,13 @@ test "once a report is sent, only a queried line can be changed" {
   corrected = choir_line(:waiting, claimed: 50)
   expect broken_rule(book_with_line(:queried), :auditor, book => book.put_line(corrected)) == ""
 
-  sent = book_with_line(each(:waiting, :accepted(60), :disallowed, :withdrawn))
+  sent = book_with_line(each(:draft, :waiting, :accepted(60), :disallowed, :withdrawn))
   expect broken_rule(sent, :admin, book => book.put_line(corrected)) == rule
   expect broken_rule(sent, :admin, book => book.put_line(choir_line(:waiting, number: 2))) == rule
   expect broken_rule(sent, :admin, book => book.lines.remove((1, 1))) == rule
+
+  unsent = Grant { ..sent.find_grant(1), submission: none }
+  expect broken_rule(sent, :admin, book => book.grants.put(1, unsent)) == rule
 }
 
 test "only a reviewer decides a line" {
