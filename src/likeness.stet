@@ -64,7 +64,7 @@ fn is_one_slip(a: Str, b: Str) -> Bool {
 // A slip is a character that's wrong, missing, or swapped with the next. This goes by bytes, so one
 // in another alphabet may count as more than one.
 fn are_within_slips(a: [u8], b: [u8], slips: Int) -> Bool {
-  claim terminates
+  decreases slips
 
   var same = 0
   while same < min(a.size, b.size) and a[same] == b[same] { same += 1 }
@@ -73,6 +73,8 @@ fn are_within_slips(a: [u8], b: [u8], slips: Int) -> Bool {
   if slips <= 0 { return false }
 
   is_swap = x.get(1) == y[0] and y.get(1) == x[0]
+
+  // allow(deep-input): each call uses up a slip, and there are at most two.
   are_within_slips(x[1..], y[1..], slips - 1)
     or are_within_slips(x[1..], y, slips - 1)
     or are_within_slips(x, y[1..], slips - 1)
