@@ -61,11 +61,14 @@ test "the margin shows who else claims a receipt, and how much is claimed altoge
     choir = reported(admin, "Choir", 500, expenses)
     pantry = reported(admin, "Pantry", 500, [expense_of("The Hall", "#7", 200, 130)])
     youth = reported(admin, "Youth club", 500, [expense_of("HALL", "7", 240, 30)])
-    admin.send(deciding(pantry, 1, :accept(120)))
-
     tab = open_account(admin, choir)
-    expect tab.texts(css(".verdict"))
-      == ["$260.00 claimed altogether, of a receipt for $200.00. That's $50.00 too much."]
+    expect tab.has_text(css(".verdict"), "That's $60.00 too much.")
+
+    admin.send(deciding(pantry, 1, :accept(120)))
+    wait(2s)
+    expect tab.texts(css(".verdict")) == [
+      "$260.00 claimed altogether, of a receipt for $200.00. Even after what's been turned down, that's $50.00 too much.",
+    ]
     expect tab.texts(css(".shared a")) == ["Pantry: Project", "Youth club: Project"]
     expect tab.texts(css(".shared .detail")) == [
       "$120.00 accepted so far. The reports give different costs, and the lowest counts.",

@@ -37,7 +37,7 @@ view SharedNote(shared: SharedReceipt, own_grant: Int, children: view()) {
     <p class="verdict">
       <b>{dollars(@tally.claimed)}</b>
       " claimed altogether, of a receipt for {dollars(@tally.cost)}."
-      if shared.excess > 0 { <b>" That's {dollars(shared.excess)} too much."</b> }
+      if shared.excess > 0 { <b>" {warning_about(shared)}"</b> }
     </p>
     <ShareBar shared={shared}/>
     <p class="detail">
@@ -145,6 +145,15 @@ table what_is_alike(likeness: Likeness) -> Str {
   :same_number    => "The supplier and number are nearly the same."
   :slip_in_number => "The cost is equal, and the number is one slip away."
   :other_name     => "The number and cost are equal, under another name."
+}
+
+// Once part of a claim has been turned down, the excess is less than the two figures suggest.
+fn warning_about(shared: SharedReceipt) -> Text {
+  if shared.excess == shared.tally.claimed - shared.tally.cost {
+    "That's {dollars(shared.excess)} too much."
+  } else {
+    "Even after what's been turned down, that's {dollars(shared.excess)} too much."
+  }
 }
 
 fn percent(part: Money, whole: Money) -> Int {
