@@ -95,6 +95,26 @@ test "a grantee can't tell that their receipt is used up, or that the staff have
   })
 }
 
+test "a grantee can't tell that any other grant exists, or what it claims" {
+  set_time_limit(5m)
+  two_worlds.run(play, worlds => {
+    admin = signed_in("admin")
+    choir = award(admin, "Choir", 500)
+    _ = worlds.secretly(owner: invited("al", :auditor).0, outsiders: [anonymous()], () => {
+      // These are on both of the choir's receipts, at another cost, and on a near match.
+      pantry = reported(admin, "Pantry", 500, [
+        expense_of("Hall", "7", 90, 90), expense_of("Hall", "8", 5, 5),
+        expense_of("Hall rental", "8", 100, 5),
+      ])
+      admin.send(deciding(pantry, 1, :accept(90)))
+      admin.send(deciding(pantry, 2, :query, "Which evening?"))
+      admin.post_call(Server.letters.replace_code(pantry.id, Seen.of(pantry.code)))
+    })
+
+    do_all_that_a_grantee_can(admin, choir)
+  })
+}
+
 fn do_all_that_a_grantee_can(admin: TestClient, grant: Award) {
   (first, hall) = (expense_of("Hall", "8", 100, 10), expense_of("Hall", "7", 100, 100))
   for _ in 0..2 { anonymous().send(Server.report.add_line(grant.code, first)) }
@@ -104,4 +124,6 @@ fn do_all_that_a_grantee_can(admin: TestClient, grant: Award) {
   admin.send(deciding(grant, 1, :query, "Which evening?"))
   answer_line(grant, 1, hall, "The 4th")
   expect report_for(grant).claimed == 100
+  admin.send(deciding(grant, 1, :query, "Was it yours?"))
+  answer_line(grant, 1, none, "No")
 }
