@@ -17,8 +17,15 @@ pub fn State.pass_for(self, code: Str) -> Pass {
 
 pub fn State.own_grant(self, pass: Pass) -> Grant { @find_grant(pass.grant_id) }
 
+// This goes by keys, since a proof can compare two books' keys, and can't compare their walks.
 pub fn State.own_lines(self, pass: Pass) -> List<Line> {
-  @lines.all().under(pass.grant_id).values()
+  claim identical(result, @unfiled_lines_at(@lines.keys_in(:under(pass.grant_id))))
+
+  @lines.keys_in(:under(pass.grant_id)).filter_map(key => @lines.get(key)?.unfiled())
+}
+
+spec fn State.unfiled_lines_at(self, keys: [(Int, Int)]) -> List<Line> {
+  keys.filter_map(key => @lines.row(key)?.unfiled())
 }
 
 pub fn State.own_line(self, pass: Pass, number: Int) -> Line { @find_line(pass.grant_id, number) }

@@ -26,6 +26,9 @@ pub type Decision = accept(Amount) | disallow | query | reconsider
 
 pub fn Line.key(self) -> (Int, Int) { (@grant_id, @number) }
 
+// Where a line is filed tells of a reviewer's ruling on other people's claims.
+pub fn Line.unfiled(self) -> Line { Line { ..self, receipt: "" } }
+
 // Which line a reviewer was looking at, and at which step.
 pub data SeenLine { grant_id: Int, number: Int, revision: Int }
 

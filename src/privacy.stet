@@ -1,6 +1,26 @@
 // Proves that a code reveals only its own report. Nothing calls this code.
 part of state
 
+// Either the code opens nothing in either book, or both have the same rows for its grant. They can
+// differ in all else: other grants and their lines, the totals, the rulings, the daybooks, and
+// which receipts this grant's own lines are filed under.
+spec fn have_same_report(a: State, b: State, code: Str) -> Bool {
+  a.grant_with_code(code) == b.grant_with_code(code)
+    and (if a.grant_with_code(code) is some(id) {
+      identical(a.grants.row(id), b.grants.row(id)) and have_same_lines(a, b, id)
+    })
+}
+
+spec fn have_same_lines(a: State, b: State, id: Int) -> Bool {
+  every number: Int {
+    identical(a.lines.row((id, number))?.unfiled(), b.lines.row((id, number))?.unfiled())
+  }
+}
+
+fn State.grant_with_code(self, code: Str) -> Int? {
+  @grant_codes.find(it => it.fingerprint, codes.fingerprint(code))?.0
+}
+
 type Outcome = replied(report.Report) | refused(calls.CallError) | failed(error.Error)
 
 // A refusal could give something away too, so it's compared like a reply.
@@ -13,45 +33,20 @@ fn outcome_of(db: State, user: User?, code: Text) -> Outcome {
   })
 }
 
-// What a code opens is the same whatever is in the daybooks, the receipts' totals, the reviewers'
-// rulings and the staff's names.
-pub fn desk_papers_change_no_report(
-  db: State,
-  take other: State,
-  user: User?,
-  code: Text,
-) -> ProofOnly<Bool> fails nothing {
+pub fn opening_tells_nothing_else(a: State, b: State, user: User?, code: Text) -> ProofOnly<Bool>
+    fails nothing {
+  proved require have_same_report(a, b, code)
   claim result
 
-  changed = State {
-    ..other,
-    grants: copy db.grants,
-    grant_codes: copy db.grant_codes,
-    lines: copy db.lines,
+  if a.grant_with_code(code) is some(id) {
+    (keys, other_keys) = (a.lines.keys_in(:under(id)), b.lines.keys_in(:under(id)))
+    proof same_keys(a, b, id)
+    prove identical(keys, other_keys)
+    proof same_lines_at(a, b, keys)
   }
 
-  (before, after) = (outcome_of(db, user, code), outcome_of(changed, user, code))
-  proof_only(identical(before, after))
-}
-
-// It's also the same whatever becomes of any other grant.
-pub fn other_grants_change_no_report(
-  edit db: State,
-  user: User?,
-  code: Text,
-  id: Int,
-  other: Grant,
-) -> ProofOnly<Bool> fails nothing {
-  claim result
-
-  if db.grant_codes.find(it => it.fingerprint, codes.fingerprint(code))?.0 == id {
-    return proof_only(true)
-  }
-
-  before = outcome_of(db, user, code)
-  db.grants.put(id, other)
-  after = outcome_of(db, user, code)
-  proof_only(identical(before, after))
+  (in_a, in_b) = (outcome_of(a, user, code), outcome_of(b, user, code))
+  proof_only(identical(in_a, in_b))
 }
 
 // Every line that it shows is saved under the grant whose code it is.
@@ -60,8 +55,15 @@ pub fn only_own_lines_are_shown(db: State, user: User?, code: Text) -> ProofOnly
   claim result
 
   opened = report.open(user, db, code) catch _ { return proof_only(true) }
-  (id, _) =
-    db.grant_codes.find(it => it.fingerprint, codes.fingerprint(code)) else return proof_only(false)
+  id = db.grant_with_code(code) else return proof_only(false)
+  lines = db.own_lines(Pass { grant_id: id })
+  prove identical(opened.lines, lines.map(report.own_line))
+  prove every line in lines {
+    any key: (Int, Int) {
+      key.0 == id and db.lines.row(key) is some(saved) and line == saved.unfiled()
+    }
+  }
+
   proof_only(
     every shown in opened.lines {
       any key: (Int, Int) {
@@ -69,4 +71,26 @@ pub fn only_own_lines_are_shown(db: State, user: User?, code: Text) -> ProofOnly
       }
     }
   )
+}
+
+// ## Lemmas
+
+proof fn same_keys(a: State, b: State, id: Int) {
+  require have_same_lines(a, b, id)
+  claim identical(a.lines.keys_in(:under(id)), b.lines.keys_in(:under(id)))
+
+  (keys, other_keys) = (a.lines.keys_in(:under(id)), b.lines.keys_in(:under(id)))
+  prove every key in keys { other_keys.has(key) }
+  prove every key in other_keys { keys.has(key) }
+  same_members_sorted(keys, other_keys, (first, second) => first < second)
+}
+
+proof fn same_lines_at(a: State, b: State, keys: [(Int, Int)]) {
+  require every key in keys {
+    identical(a.lines.row(key)?.unfiled(), b.lines.row(key)?.unfiled())
+  }
+
+  claim identical(a.unfiled_lines_at(keys), b.unfiled_lines_at(keys))
+
+  if keys.size > 0 { same_lines_at(a, b, keys[..keys.size - 1]) }
 }
