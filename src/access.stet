@@ -15,6 +15,14 @@ pub fn State.pass_for(self, code: Str) -> Pass {
   Pass { grant_id }
 }
 
+// A mutation gets its pass from here, and the rules then hold it to that code's report.
+pub fn State.use_code(edit self, code: Str) -> Pass {
+  pass = @pass_for(code)
+  count = @last_code_used.count + 1
+  @last_code_used = CodeUse { fingerprint: codes.fingerprint(code), count }
+  pass
+}
+
 pub fn State.own_grant(self, pass: Pass) -> Grant { @find_grant(pass.grant_id) }
 
 // This goes by keys, since a proof can compare two books' keys, and can't compare their walks.

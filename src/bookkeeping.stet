@@ -60,6 +60,9 @@ pub fn State.send_report(edit self, pass: Pass, submission: Submission) {
   for draft in @own_lines(pass) {
     invariant @keeps_within_cost(old self) and identical(@grants, old @grants)
     invariant identical(@receipt_totals, old @receipt_totals)
+    invariant every key: (Int, Int) {
+      key.0 == pass.grant_id or identical(@lines.row(key), (old @lines).row(key))
+    }
 
     @put_line(@own_line(pass, draft.number).sent())
   }

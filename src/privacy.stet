@@ -17,9 +17,7 @@ spec fn have_same_lines(a: State, b: State, id: Int) -> Bool {
   }
 }
 
-fn State.grant_with_code(self, code: Str) -> Int? {
-  @grant_codes.find(it => it.fingerprint, codes.fingerprint(code))?.0
-}
+fn State.grant_with_code(self, code: Str) -> Int? { @grant_opened_by(codes.fingerprint(code)) }
 
 type Outcome = replied(report.Report) | refused(calls.CallError) | failed(error.Error)
 

@@ -48,7 +48,8 @@ export query open(_: User?, db: State, code: Text) -> Report by anyone {
 }
 
 export mutation add_line(_: User?, edit db: State, code: Text, expense: Expense) by anyone {
-  db.add_line(db.pass_for(code), expense)
+  pass = db.use_code(code)
+  db.add_line(pass, expense)
 }
 
 export mutation change_line(
@@ -58,14 +59,14 @@ export mutation change_line(
   number: Int,
   change: Edit<Expense>,
 ) -> Expense by anyone {
-  pass = db.pass_for(code)
+  pass = db.use_code(code)
   expense = change.over(db.own_line(pass, number).expense)
   db.redraft_line(pass, number, expense)
   expense
 }
 
 export mutation remove_line(_: User?, edit db: State, code: Text, seen: Seen<OwnLine>) by anyone {
-  (pass, number) = (db.pass_for(code), seen.value.number)
+  (pass, number) = (db.use_code(code), seen.value.number)
   seen.check_unchanged(own_line(db.own_line(pass, number)))
   db.remove_line(pass, number)
 }
@@ -79,7 +80,7 @@ export mutation send(
   seen: Seen<List<OwnLine>>,
   sender: Sender,
 ) by anyone {
-  pass = db.pass_for(code)
+  pass = db.use_code(code)
   db.own_grant(pass).check_is_draft()
   seen.check_unchanged(db.own_lines(pass).map(own_line))
   db.send_report(pass, Submission { sender, at: tx.now })
@@ -95,7 +96,7 @@ export mutation answer(
   expense: Expense?,
   words: Words,
 ) by anyone {
-  (pass, number) = (db.pass_for(code), seen.value.number)
+  (pass, number) = (db.use_code(code), seen.value.number)
   seen.check_unchanged(own_line(db.own_line(pass, number)))
   db.answer(pass, number, expense, words, tx.now)
 }

@@ -22,6 +22,7 @@ pub State is saved_state.Stored {
       links: _,
       told_apart: _,
       daybook,
+      last_code_used,
     } = after
 
     (is_reviewer, is_admin) = (tx.role >= Role.reviewer.rank(), tx.role >= Role.admin.rank())
@@ -58,6 +59,20 @@ pub State is saved_state.Stored {
       is_reviewer or has_same_closings(before, after),
     )
     proved require kept_closings
+
+    // This holds a reviewer too, if they've opened a report by its code.
+    has_used_code = last_code_used.count != before.last_code_used.count
+    own_grant = if has_used_code {
+      before.grant_opened_by(last_code_used.fingerprint)
+    } else {
+      none
+    }
+
+    kept_own_report = tx.keeps_rule(
+      "a code changes only its own report, and without one only a reviewer changes any",
+      (is_reviewer and not has_used_code) or changes_no_other_grant(before, after, own_grant),
+    )
+    proved require kept_own_report
 
     kept_sent_lines = tx.keeps_rule(
       "once a report is sent, only a queried line can be changed",
@@ -191,6 +206,20 @@ fn has_same_rulings(before: State, after: State) -> Bool {
 
 fn has_same_closings(before: State, after: State) -> Bool {
   after.grants.all_changes(before.grants, (_, was, now) => was?.closing == now?.closing)
+}
+
+// ## What a code may change
+
+fn State.grant_opened_by(self, fingerprint: Str) -> Int? {
+  @grant_codes.find(it => it.fingerprint, fingerprint)?.0
+}
+
+fn changes_no_other_grant(before: State, after: State, own: Int?) -> Bool {
+  after.grants.all_changes(before.grants, (id, _, _) => own == id)
+    and after.lines.all_changes(before.lines, ((grant_id, _), _, _) => own == grant_id)
+    and after.daybook.all_changes(before.daybook, ((grant_id, _), _, _) => own == grant_id)
+    and after.receipt_totals.all_changes(before.receipt_totals, (_, _, _) => false)
+    and after.last_grant_id == before.last_grant_id
 }
 
 // ## Sent and closed reports

@@ -44,7 +44,13 @@ pub type State {
   told_apart: store.Table<(Text, Text), Bool> = store.Table(),
 
   daybook: store.Table<(Int, Int), Private<Entry>> = store.Table(),  // by grant and position
+
+  // A rule can't see a request, so this is how it learns which code a change was made with.
+  last_code_used: CodeUse = CodeUse {},
 }
+
+// `count` goes up with each use, so that a change can't pass off an earlier one's code as its own.
+data CodeUse { fingerprint: Text = "", count: Int = 0 }
 
 pub State is store.Tables
 

@@ -23,8 +23,17 @@ fn book_with_line(status: Status) -> State {
   var book = State {}
   submission = Submission { sender: Sender { name: "Di", contact: "555-0100" }, at: Moment.epoch() }
   book.grants.put(1, Grant { terms: terms_for(500), awarded_at: Moment.epoch(), submission })
+  book.grant_codes.put(1, Private(reviewers, Text("CHOIR")))
   book.put_line(choir_line(status))
   book
+}
+
+// The same as `broken_rule`, for a change that's made with a code.
+fn broken_with_code(before: State, role: Role, code: Str, make_edit: fn(edit State)) -> Text {
+  broken_rule(before, role, book => {
+    _ = book.use_code(code)
+    make_edit(edit book)
+  })
 }
 
 fn choir_line(status: Status, number: Int = 1, claimed: Amount = 60) -> Line {
@@ -62,7 +71,8 @@ test "only a reviewer issues a code" {
 test "once a report is sent, only a queried line can be changed" {
   rule = "once a report is sent, only a queried line can be changed"
   corrected = choir_line(:waiting, claimed: 50)
-  expect broken_rule(book_with_line(:queried), :auditor, book => book.put_line(corrected)) == ""
+  queried = book_with_line(:queried)
+  expect broken_with_code(queried, :auditor, "CHOIR", book => book.put_line(corrected)) == ""
 
   sent = book_with_line(each(:draft, :waiting, :accepted(60), :disallowed, :withdrawn))
   expect broken_rule(sent, :admin, book => book.put_line(corrected)) == rule
@@ -71,6 +81,48 @@ test "once a report is sent, only a queried line can be changed" {
 
   unsent = Grant { ..sent.find_grant(1), submission: none }
   expect broken_rule(sent, :admin, book => book.grants.put(1, unsent)) == rule
+}
+
+type ReportEdit = add_line | change_line | remove_line | change_grant | write_in_daybook
+
+fn edit_pantry_report(edit book: State, kind: ReportEdit) {
+  draft = book.find_line(2, 1)
+  match kind {
+    :add_line => book.put_line(Line { ..draft, number: 2 })
+    :change_line => book.put_line(draft.redrafted(expense_of("Casino", "9", 5, 5)))
+    :remove_line => book.lines.remove((2, 1))
+    :change_grant => book.grants.put(2, Grant { ..book.find_grant(2), last_line: 9 })
+    :write_in_daybook => book.record(2, none, Moment.epoch(), :sent)
+  }
+}
+
+const own_report_rule =
+  "a code changes only its own report, and without one only a reviewer changes any"
+
+test "a code changes only its own report, whoever is signed in" {
+  var before = book_with_line(:queried)
+  before.grants.put(2, Grant { terms: terms_for(900), awarded_at: Moment.epoch() })
+  before.grant_codes.put(2, Private(reviewers, Text("PANTRY")))
+  before.put_line(Line { grant_id: 2, number: 1, expense: expense_of("Shop", "1", 5, 5) })
+  (role, kind) = (each(Role.auditor, :admin), each(ReportEdit.all))
+  expect broken_with_code(before, role, "PANTRY", book => edit_pantry_report(edit book, kind)) == ""
+  expect broken_with_code(before, role, "CHOIR", book => edit_pantry_report(edit book, kind))
+    == own_report_rule
+  expect broken_with_code(before, role, "PANTRY", book => book.put_line(choir_line(:waiting)))
+    == own_report_rule
+
+  // The code that the last change used is no help to this one.
+  _ = before.use_code("PANTRY")
+  expect broken_rule(before, :auditor, book => edit_pantry_report(edit book, kind))
+    == own_report_rule
+}
+
+test "a code doesn't change a total, or the next grant's number" {
+  before = book_with_line(:queried)
+  expect broken_with_code(before, :auditor, "CHOIR", book => book.receipt_totals.put("a", 0))
+    == own_report_rule
+  expect broken_with_code(before, :auditor, "CHOIR", book => { book.last_grant_id += 1 })
+    == own_report_rule
 }
 
 test "only a reviewer decides a line" {
