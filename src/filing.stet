@@ -4,14 +4,24 @@ part of state
 
 // A receipt goes by its wording's key, until that's linked to another.
 fn State.receipt_for(self, expense: Expense) -> Text {
-  key = Wording.of(expense).key()
+  key = wording_key(expense)
   @links.get(key) else key
+}
+
+fn wording_key(expense: Expense) -> Text { Wording.of(expense).key() }
+
+// This includes a wording that no line has just now, since a later line may.
+fn State.wordings_of(self, receipt: Str) -> List<Text> {
+  var keys = @links.all().keys().filter(key => @links.get(key) == receipt)
+  if not @links.has(receipt) { keys.push(receipt) }
+  keys
 }
 
 // Makes two lines' receipts one.
 pub fn State.link(edit self, staff: Staff, first: Line, second: Line, now: Moment) {
   @check_fit_together(first.receipt, second.receipt)
-  @file_under(first.receipt, @lines_on(second.receipt))
+  for key in @wordings_of(second.receipt) { @links.put(key, first.receipt) }
+  @refile(@lines_on(second.receipt))
   @record(first.grant_id, staff.id, now, :matched(first.number, second.grant_id, second.number))
 }
 
@@ -26,8 +36,9 @@ fn State.check_fit_together(self, first: Str, second: Str) {
 
 // Takes a line out of its receipt, along with any other line that's worded the same.
 pub fn State.unlink(edit self, staff: Staff, line: Line, new_id: Str, now: Moment) {
-  wording = Wording.of(line.expense)
-  @file_under(new_id, @lines_on(line.receipt).filter(other => Wording.of(other.expense) == wording))
+  key = wording_key(line.expense)
+  @links.put(key, new_id)
+  @refile(@lines_on(line.receipt).filter(other => wording_key(other.expense) == key))
   @record(line.grant_id, staff.id, now, :match_undone(line.number))
 }
 
@@ -53,11 +64,10 @@ pub fn State.set_told_apart(
   }
 }
 
-fn State.file_under(edit self, receipt_id: Str, lines: [Line]) {
+fn State.refile(edit self, lines: [Line]) {
   for line in lines {
     invariant @keeps_within_cost(old self) and identical(@grants, old @grants)
 
-    @links.put(Wording.of(line.expense).key(), receipt_id)
     @put_line(@find_line(line.grant_id, line.number))
   }
 }
@@ -75,7 +85,7 @@ spec fn State.keeps_within_cost(self, start: State) -> Bool {
 
 // A ruling is about the two wordings, so it also covers later reports that use them.
 fn pair_key(first: Line, second: Line) -> (Text, Text) {
-  (a, b) = (Wording.of(first.expense).key(), Wording.of(second.expense).key())
+  (a, b) = (wording_key(first.expense), wording_key(second.expense))
   if a < b { (a, b) } else { (b, a) }
 }
 

@@ -5,7 +5,7 @@ import ./awards { Award }
 import ./line { expense_of }
 import ./main { play }
 import ./margin { Margin }
-import ./report { reported }
+import ./report { answer_line, report_for, reported }
 import ./review { deciding }
 
 with scenarios
@@ -82,6 +82,27 @@ test "a third wording joins both of the first two, and can leave them again" {
 
     expect margin_of(admin, choir).shared?.tally.claimed == 120
     expect margin_of(admin, youth).shared is none and margin_of(admin, youth).has_open_match
+  })
+}
+
+test "a ruling outlasts a later one, even while no line has one of its wordings" {
+  play(() => {
+    admin = signed_in("admin")
+    (choir, pantry) = lookalikes(admin)
+    rule_on(admin, choir, :same)
+
+    // One of the two is corrected to another receipt, and the other is linked to a third wording.
+    (leaver, stayer) = each((choir, pantry), (pantry, choir))
+    wording = copy report_for(leaver).lines[0].expense
+    admin.send(deciding(leaver, 1, :query, "Is this the right receipt?"))
+    answer_line(leaver, 1, expense_of("Florist", "31", 40, 40), "No, this is")
+    youth = reported(admin, "Youth club", 500, [expense_of("Hale's", "2014", 100, 5)])
+    rule_on(admin, youth, :same)
+    admin.send(deciding(stayer, 1, :accept(60)))
+
+    garden = reported(admin, "Garden", 500, [wording])
+    expect admin.send(deciding(garden, 1, :accept(40.01))) fails e and e.code == "over_cost"
+    admin.send(deciding(garden, 1, :accept(40)))
   })
 }
 
