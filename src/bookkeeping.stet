@@ -60,6 +60,7 @@ pub fn State.send_report(edit self, pass: Pass, submission: Submission) {
   for draft in @own_lines(pass) {
     invariant @keeps_within_cost(old self) and identical(@grants, old @grants)
     invariant identical(@receipt_totals, old @receipt_totals)
+    invariant if (old self).is_all_filed() { @is_all_filed() }
     invariant every key: (Int, Int) {
       key.0 == pass.grant_id or identical(@lines.row(key), (old @lines).row(key))
     }

@@ -3,25 +3,52 @@
 part of state
 
 // A receipt goes by its wording's key, until that's linked to another.
-fn State.receipt_for(self, expense: Expense) -> Text {
-  key = wording_key(expense)
-  @links.get(key) else key
-}
+fn State.receipt_for(self, expense: Expense) -> Text { @receipt_of(wording_key(expense)) }
+
+fn State.receipt_of(self, key: Str) -> Text { @links.get(key) else key }
 
 fn wording_key(expense: Expense) -> Text { Wording.of(expense).key() }
 
 // This includes a wording that no line has just now, since a later line may.
 fn State.wordings_of(self, receipt: Str) -> List<Text> {
+  claim every key in result { @receipt_of(key) == receipt }
+
   var keys = @links.all().keys().filter(key => @links.get(key) == receipt)
   if not @links.has(receipt) { keys.push(receipt) }
   keys
 }
 
+fn State.lines_worded(self, wording: Str) -> List<Line> {
+  claim every key: (Int, Int) {
+    if @lines.row(key) is some(line) and line.receipt == @receipt_of(wording) {
+      if wording_key(line.expense) returns its_wording {
+        its_wording != wording or result.has(line)
+      }
+    }
+  }
+
+  @lines_on(@receipt_of(wording)).filter(line => wording_key(line.expense) == wording)
+}
+
 // Makes two lines' receipts one.
 pub fn State.link(edit self, staff: Staff, first: Line, second: Line, now: Moment) {
   @check_fit_together(first.receipt, second.receipt)
-  for key in @wordings_of(second.receipt) { @links.put(key, first.receipt) }
-  @refile(@lines_on(second.receipt))
+  for key in @wordings_of(second.receipt) {
+    invariant every other: Text {
+      @receipt_of(other) == (old self).receipt_of(other)
+        or (old self).receipt_of(other) == second.receipt
+    }
+
+    @links.put(key, first.receipt)
+  }
+
+  moving = @lines_on(second.receipt)
+  prove every key: (Int, Int) {
+    if @lines.row(key) is some(line) and line.receipt == second.receipt { moving.has(line) }
+  }
+
+  prove if (old self).is_all_filed() { @is_all_filed_but(moving) }
+  @refile(moving)
   @record(first.grant_id, staff.id, now, :matched(first.number, second.grant_id, second.number))
 }
 
@@ -36,9 +63,11 @@ fn State.check_fit_together(self, first: Str, second: Str) {
 
 // Takes a line out of its receipt, along with any other line that's worded the same.
 pub fn State.unlink(edit self, staff: Staff, line: Line, new_id: Str, now: Moment) {
-  key = wording_key(line.expense)
-  @links.put(key, new_id)
-  @refile(@lines_on(line.receipt).filter(other => wording_key(other.expense) == key))
+  wording = wording_key(line.expense)
+  moving = @lines_worded(wording)
+  @links.put(wording, new_id)
+  prove if (old self).is_all_filed() { @is_all_filed_but(moving) }
+  @refile(moving)
   @record(line.grant_id, staff.id, now, :match_undone(line.number))
 }
 
@@ -65,10 +94,19 @@ pub fn State.set_told_apart(
 }
 
 fn State.refile(edit self, lines: [Line]) {
-  for line in lines {
+  for done, line in lines {
     invariant @keeps_within_cost(old self) and identical(@grants, old @grants)
+    invariant if (old self).is_all_filed_but(lines) { @is_all_filed_but(lines[done..]) }
 
     @put_line(@find_line(line.grant_id, line.number))
+  }
+}
+
+spec fn State.is_all_filed_but(self, left: [Line]) -> Bool {
+  every key: (Int, Int) {
+    if @lines.row(key) is some(line) {
+      line.key() == key and (@has_right_receipt(line) or any other in left { other.key() == key })
+    }
   }
 }
 

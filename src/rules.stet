@@ -30,7 +30,6 @@ pub State is saved_state.Stored {
     only_own_name = names.all_changes(before.names, (member_id, _, _) => member_id == tx.user_id)
     tx.guard_rule("only a reviewer can set someone else's name", is_reviewer or only_own_name)
     tx.guard_rule("only an admin reopens a grant", is_admin or reopens_nothing(before, after))
-    tx.guard_rule("lines that match are filed under one receipt", files_rightly(before, after))
 
     kept_terms = tx.keeps_rule(
       "only a reviewer makes or changes an award",
@@ -95,6 +94,11 @@ pub State is saved_state.Stored {
     only_added = daybook.all_old_rows(before.daybook, _ => false)
     kept_daybook = tx.keeps_rule("nothing in a daybook is edited or removed", only_added)
     proved require kept_daybook
+
+    // `invariants` checks this at a start, and for a change that skips its proof.
+    if not tx.skips_proof {
+      proved require if before.is_all_filed() { after.is_all_filed() }
+    }
   }
 
   // These are true of all the rows, and a new release tests them on those that it starts with.
@@ -116,6 +120,8 @@ pub State is saved_state.Stored {
       grants_add_up(before, after),
     )
     proved require kept_grant_totals
+
+    checks.guard_rule("lines that match are filed under one receipt", files_rightly(before, after))
   }
 }
 
@@ -169,8 +175,15 @@ fn State.covers(self, receipt: Str, total: Money) -> Bool {
   @lines_on(receipt).all(line => not line.is_accepted() or total <= line.expense.cost)
 }
 
+// ## Filing
+
 // The limit on a receipt would mean nothing if a line could be filed under the wrong one.
 fn files_rightly(before: State, after: State) -> Bool {
+  // A start has an empty `before`, so every line is filed rightly before the first change.
+  claim if result and before.lines.size() == 0 { after.is_all_filed() }
+
+  if before.lines.size() == 0 { return after.is_each_line_filed() }
+
   new_lines_filed =
     after.lines.all_changes(before.lines, (_, _, now) => after.is_filed(now else return true))
   old_lines_moved = after.links.all_changes(before.links, (wording, was, _) => {
@@ -180,7 +193,42 @@ fn files_rightly(before: State, after: State) -> Bool {
   new_lines_filed and old_lines_moved
 }
 
-fn State.is_filed(self, line: Line) -> Bool { line.receipt == @receipt_for(line.expense) }
+fn State.is_each_line_filed(self) -> Bool {
+  claim if result { @is_all_filed() }
+
+  @lines.all().to_list().all(((key, line)) => line.key() == key and @is_filed(line))
+}
+
+fn State.is_filed(self, line: Line) -> Bool {
+  claim if result { @has_right_receipt(line) }
+
+  line.receipt == @receipt_for(line.expense)
+}
+
+spec fn State.is_all_filed(self) -> Bool {
+  every key: (Int, Int) {
+    if @lines.row(key) is some(line) { line.key() == key and @has_right_receipt(line) }
+  }
+}
+
+spec fn State.has_right_receipt(self, line: Line) -> Bool {
+  if wording_key(line.expense) returns wording { line.receipt == @receipt_of(wording) }
+}
+
+pub proof fn an_empty_book_is_all_filed() { claim State {}.is_all_filed() }
+
+// Nobody can have a receipt paid twice by giving it another cost, share or description, or by
+// claiming it from another grant.
+pub fn one_receipt_is_filed_once(db: State, first: (Int, Int), second: (Int, Int)) -> Bool
+    fails nothing {
+  proved require db.is_all_filed()
+  claim result
+
+  (some(a), some(b)) = (db.lines.get(first), db.lines.get(second)) else return true
+  if a.expense.supplier != b.expense.supplier { return true }
+  if a.expense.receipt_number != b.expense.receipt_number { return true }
+  wording_key(a.expense) == wording_key(b.expense) and a.receipt == b.receipt
+}
 
 // ## What only a reviewer may change
 

@@ -187,6 +187,14 @@ test "lines that match are filed under one receipt" {
   expect broken_rule(waiting, :admin, book => book.links.put(wording, "elsewhere")) == rule
 }
 
+test "a release doesn't start on a line that's misfiled, or saved under another's key" {
+  (rule, saved) = ("lines that match are filed under one receipt", book_with_line(:waiting))
+  line = saved.find_line(1, 1)
+  expect broken_rule(State {}, :admin, book => book.lines.put((1, 1), line)) == ""
+  expect broken_rule(State {}, :admin, book => book.lines.put((1, 2), line)) == rule
+  expect broken_rule(State {}, :admin, book => book.lines.put((1, 1), line.unfiled())) == rule
+}
+
 fn close(edit book: State) {
   book.grants.put(1, book.find_grant(1).closed(Moment.epoch()))
 }
