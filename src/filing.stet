@@ -63,8 +63,9 @@ fn State.check_fit_together(self, first: Str, second: Str) {
 
 // Takes a line out of its receipt, along with any other line that's worded the same.
 pub fn State.unlink(edit self, staff: Staff, line: Line, new_id: Str, now: Moment) {
+  // The accepted lines go first, or an undecided one with a lower cost would leave them no room.
   wording = wording_key(line.expense)
-  moving = @lines_worded(wording)
+  moving = @lines_worded(wording).sorted_by(other => not other.is_accepted())
   @links.put(wording, new_id)
   prove if (old self).is_all_filed() { @is_all_filed_but(moving) }
   @refile(moving)

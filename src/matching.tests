@@ -1,11 +1,11 @@
-import server/scenarios { TestClient }
+import server/scenarios { TestClient, anonymous }
 import ../share/expense { Expense }
 import ./account { signed_in }
-import ./awards { Award }
+import ./awards { Award, award }
 import ./line { expense_of }
 import ./main { play }
 import ./margin { Margin }
-import ./report { answer_line, report_for, reported }
+import ./report { answer_line, report_for, reported, send_lines }
 import ./review { deciding }
 
 with scenarios
@@ -103,6 +103,22 @@ test "a ruling outlasts a later one, even while no line has one of its wordings"
     garden = reported(admin, "Garden", 500, [wording])
     expect admin.send(deciding(garden, 1, :accept(40.01))) fails e and e.code == "over_cost"
     admin.send(deciding(garden, 1, :accept(40)))
+  })
+}
+
+test "a ruling can be taken back while an undecided line gives a lower cost" {
+  play(() => {
+    admin = signed_in("admin")
+    youth = award(admin, "Youth club", 500)
+    (choir, _) = lookalikes(admin)
+    rule_on(admin, choir, :same)
+    admin.send(deciding(choir, 1, :accept(60)))
+    anonymous().send(Server.report.add_line(youth.code, expense_of("Hale & Sons", "2041", 50, 5)))
+    send_lines(youth, report_for(youth).lines)
+
+    seen = SeenLine { grant_id: choir.id, number: 1, revision: 3 }
+    admin.send(Server.matching.unlink(Seen.of(seen)))
+    expect not margin_of(admin, choir).is_linked
   })
 }
 
