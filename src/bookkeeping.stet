@@ -85,8 +85,8 @@ pub fn State.decide(
 ) {
   @find_grant(grant_id).check_is_open()
   decided = @find_line(grant_id, number).decided(decision, words, now)
-  if decided.is_accepted() { @check_no_open_match(decided) }
   @put_line(decided)
+  if decided.is_accepted() { @check_no_open_match(@find_line(grant_id, number)) }
   @record(grant_id, staff.id, now, :line_became(number, decided.status))
 }
 

@@ -12,6 +12,8 @@ pub type Likeness =
 // Alike lines always share their `bare_number` or their `cost_and_stem`, so the store indexes those
 // and compares no others.
 pub fn between(first: Line, second: Line) -> Likeness? {
+  claim if result is not none { are_indexed_together(first, second) }
+
   (a, b) = (bare_number(first.expense), bare_number(second.expense))
   if a == b {
     if have_similar_suppliers(first, second) { return :same_number }
@@ -29,6 +31,11 @@ pub fn between(first: Line, second: Line) -> Likeness? {
     and is_one_slip(a, b)
     and cost_and_stem(first.expense) == cost_and_stem(second.expense)
   if is_slip { :slip_in_number } else { none }
+}
+
+pub spec fn are_indexed_together(first: Line, second: Line) -> Bool {
+  bare_number(first.expense) == bare_number(second.expense)
+    or cost_and_stem(first.expense) == cost_and_stem(second.expense)
 }
 
 // The cost in pennies, and how the supplier's name begins.

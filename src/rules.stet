@@ -79,6 +79,12 @@ pub State is saved_state.Stored {
     )
     proved require kept_sent_lines
 
+    kept_matches = tx.keeps_rule(
+      "a line isn't accepted while it has a near match that nobody has ruled on",
+      accepts_no_open_match(before, after),
+    )
+    proved require kept_matches
+
     kept_all_decided = tx.keeps_rule(
       "a grant isn't closed while a line is undecided",
       closes_only_decided_grants(before, after),
@@ -228,6 +234,14 @@ pub fn one_receipt_is_filed_once(db: State, first: (Int, Int), second: (Int, Int
   if a.expense.supplier != b.expense.supplier { return true }
   if a.expense.receipt_number != b.expense.receipt_number { return true }
   wording_key(a.expense) == wording_key(b.expense) and a.receipt == b.receipt
+}
+
+// A near match that's sent later doesn't undo an acceptance, but has to be ruled on itself.
+fn accepts_no_open_match(before: State, after: State) -> Bool {
+  after.lines.all_changes(before.lines, (_, was, now) => {
+    line = now else return true
+    not line.is_accepted() or was?.status == line.status or not after.has_open_match(line)
+  })
 }
 
 // ## What only a reviewer may change

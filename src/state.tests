@@ -187,6 +187,33 @@ test "lines that match are filed under one receipt" {
   expect broken_rule(waiting, :admin, book => book.links.put(wording, "elsewhere")) == rule
 }
 
+test "a line isn't accepted while it has a near match that nobody has ruled on" {
+  rule = "a line isn't accepted while it has a near match that nobody has ruled on"
+
+  // One is found by its number, and the other by its cost and how its supplier's name begins.
+  (mine, theirs) = (
+    expense_of("Hale", "2041", 100, 60),
+    each(expense_of("Hale Printers", "INV-2041", 75, 5), expense_of("Hale", "2014", 100, 5)),
+  )
+  status = each(Status.waiting, :queried, :accepted(5), :disallowed, :withdrawn, :draft)
+  (line, other) = (
+    Line { grant_id: 1, number: 1, expense: mine, status: each(:waiting, :accepted(10)) },
+    Line { grant_id: 2, number: 1, expense: theirs, status },
+  )
+
+  var before = book_with_line(:waiting)
+  before.grants.put(2, Grant { terms: terms_for(900), awarded_at: Moment.epoch() })
+  for saved in [line, other] { before.put_line(saved) }
+
+  accepted = Line { ..line, status: :accepted(60) }
+  is_compared = status is :waiting | :queried | :accepted(_)
+  expect broken_rule(before, :admin, book => book.put_line(accepted))
+    == if is_compared { rule } else { "" }
+
+  before.told_apart.put(pair_key(other, line), true)
+  expect broken_rule(before, :admin, book => book.put_line(accepted)) == ""
+}
+
 test "a release doesn't start on a line that's misfiled, or saved under another's key" {
   (rule, saved) = ("lines that match are filed under one receipt", book_with_line(:waiting))
   line = saved.find_line(1, 1)
