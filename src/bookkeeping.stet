@@ -57,15 +57,20 @@ pub fn State.remove_line(edit self, pass: Pass, number: Int) {
 pub fn State.send_report(edit self, pass: Pass, submission: Submission) {
   grant = @own_grant(pass)
   grant.check_is_draft()
-  for draft in @own_lines(pass) {
+  for (_, number) in @lines.keys_in(:under(pass.grant_id)) {
     invariant @keeps_within_cost(old self) and identical(@grants, old @grants)
     invariant identical(@receipt_totals, old @receipt_totals)
     invariant if (old self).is_all_filed() { @is_all_filed() }
     invariant every key: (Int, Int) {
-      key.0 == pass.grant_id or identical(@lines.row(key), (old @lines).row(key))
+      identical(@lines.row(key), (old @lines).row(key))
+        or (key.0 == pass.grant_id
+          and (old @lines).row(key) is some(draft)
+          and draft.status is :draft
+          and @lines.row(key) is some(sent)
+          and sent.status is :waiting)
     }
 
-    @put_line(@own_line(pass, draft.number).sent())
+    @put_line(@own_line(pass, number).sent())
   }
 
   @grants.put(pass.grant_id, Grant { ..grant, submission })

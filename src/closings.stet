@@ -36,7 +36,7 @@ export mutation set_repaid(
 }
 
 export mutation reopen(staff: Staff, edit db: State, edit tx: Tx, id: Int, seen: Seen<Balance>) {
-  roles.check_at_least(staff.role, :admin)
+  roles.check_at_least(tx.role, :admin)
   check_balance(db, staff, id, seen)
   db.reopen_grant(staff, id, tx.now)
 }

@@ -97,7 +97,10 @@ pub fn State.set_told_apart(
 fn State.refile(edit self, lines: [Line]) {
   for done, line in lines {
     invariant @keeps_within_cost(old self) and identical(@grants, old @grants)
-    invariant every key: (Int, Int) { @lines.row(key)?.status == (old @lines).row(key)?.status }
+    invariant every key: (Int, Int) {
+      @lines.row(key)?.unfiled() == (old @lines).row(key)?.unfiled()
+    }
+
     invariant if (old self).is_all_filed_but(lines) { @is_all_filed_but(lines[done..]) }
 
     @put_line(@find_line(line.grant_id, line.number))

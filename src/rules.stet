@@ -29,7 +29,6 @@ pub State is saved_state.Stored {
 
     only_own_name = names.all_changes(before.names, (member_id, _, _) => member_id == tx.user_id)
     tx.guard_rule("only a reviewer can set someone else's name", is_reviewer or only_own_name)
-    tx.guard_rule("only an admin reopens a grant", is_admin or reopens_nothing(before, after))
 
     kept_terms = tx.keeps_rule(
       "only a reviewer makes or changes an award",
@@ -59,6 +58,10 @@ pub State is saved_state.Stored {
     )
     proved require kept_closings
 
+    kept_reopenings =
+      tx.keeps_rule("only an admin reopens a grant", is_admin or reopens_nothing(before, after))
+    proved require kept_reopenings
+
     // This holds a reviewer too, if they've opened a report by its code.
     has_used_code = last_code_used.count != before.last_code_used.count
     own_grant = if has_used_code {
@@ -78,6 +81,20 @@ pub State is saved_state.Stored {
       rewrites_only_open_lines(before, after),
     )
     proved require kept_sent_lines
+
+    kept_drafts = tx.keeps_rule(
+      "a line is a draft until its report is sent, and never after",
+      keeps_drafts_until_sent(before, after),
+    )
+    proved require kept_drafts
+
+    tx.guard_rule("a report is sent with all its lines", sends_whole_reports(before, after))
+
+    kept_revisions = tx.keeps_rule(
+      "a line's revision goes up whenever it changes",
+      counts_revisions(before, after),
+    )
+    proved require kept_revisions
 
     kept_matches = tx.keeps_rule(
       "a line isn't accepted while it has a near match that nobody has ruled on",
@@ -299,6 +316,37 @@ fn rewrites_only_open_lines(before: State, after: State) -> Bool {
   })
 
   stays_sent and same_expenses
+}
+
+// The desk is shown every line but a draft, and closing doesn't wait for one. So a line that left
+// its draft early would be seen, and one that went back would escape the review.
+fn keeps_drafts_until_sent(before: State, after: State) -> Bool {
+  after.lines.all_changes(before.lines, ((grant_id, _), was, now) => {
+    line = now else return true
+    if was?.status is none | some(:draft) {
+      line.status is :draft or after.grants.get(grant_id)?.submission is not none
+    } else {
+      line.status is not :draft
+    }
+  })
+}
+
+fn sends_whole_reports(before: State, after: State) -> Bool {
+  after.grants.all_changes(before.grants, (id, was, now) => {
+    was?.submission is not none or now?.submission is none or not after.has_drafts(id)
+  })
+}
+
+fn State.has_drafts(self, id: Int) -> Bool {
+  @lines.all().under(id).values().any(line => line.status is :draft)
+}
+
+// A decision names the revision that the reviewer saw, which is only any use if this holds.
+fn counts_revisions(before: State, after: State) -> Bool {
+  after.lines.all_changes(before.lines, (_, was, now) => {
+    (some(old_line), some(new_line)) = (was, now) else return true
+    new_line.revision > old_line.revision or new_line.unfiled() == old_line.unfiled()
+  })
 }
 
 fn closes_only_decided_grants(before: State, after: State) -> Bool {

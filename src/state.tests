@@ -40,6 +40,11 @@ fn choir_line(status: Status, number: Int = 1, claimed: Amount = 60) -> Line {
   Line { grant_id: 1, number, expense: expense_of("Hall", "7", 100, claimed), status }
 }
 
+// The same line, one step later.
+fn next_choir_line(status: Status, claimed: Amount = 60) -> Line {
+  Line { ..choir_line(status, claimed: claimed), revision: 2 }
+}
+
 // Saves a line and its totals, without asking whether there's room for it.
 fn force_line(edit book: State, line: Line) {
   filed = Line { ..line, receipt: book.receipt_for(line.expense) }
@@ -70,7 +75,7 @@ test "only a reviewer issues a code" {
 
 test "once a report is sent, only a queried line can be changed" {
   rule = "once a report is sent, only a queried line can be changed"
-  corrected = choir_line(:waiting, claimed: 50)
+  corrected = next_choir_line(:waiting, claimed: 50)
   queried = book_with_line(:queried)
   expect broken_with_code(queried, :auditor, "CHOIR", book => book.put_line(corrected)) == ""
 
@@ -81,6 +86,32 @@ test "once a report is sent, only a queried line can be changed" {
 
   unsent = Grant { ..sent.find_grant(1), submission: none }
   expect broken_rule(sent, :admin, book => book.grants.put(1, unsent)) == rule
+}
+
+test "a line is a draft until its report is sent, and never after" {
+  rule = "a line is a draft until its report is sent, and never after"
+  expect broken_with_code(book_with_line(:queried), :auditor, "CHOIR", book => {
+    book.put_line(next_choir_line(:draft))
+  }) == rule
+
+  var unsent = book_with_line(:draft)
+  sent = unsent.find_grant(1)
+  unsent.grants.put(1, Grant { ..sent, submission: none })
+  expect broken_rule(unsent, :admin, book => book.put_line(next_choir_line(:waiting))) == rule
+  expect broken_rule(unsent, :admin, book => book.grants.put(1, sent))
+    == "a report is sent with all its lines"
+  expect broken_rule(unsent, :admin, book => {
+    book.put_line(next_choir_line(:waiting))
+    book.grants.put(1, sent)
+  }) == ""
+}
+
+test "a line's revision goes up whenever it changes" {
+  waiting = book_with_line(:waiting)
+  changed = each(choir_line(:disallowed), Line { ..choir_line(:waiting), reason: "Late" })
+  expect broken_rule(waiting, :admin, book => book.put_line(changed))
+    == "a line's revision goes up whenever it changes"
+  expect broken_rule(waiting, :admin, book => book.put_line(Line { ..changed, revision: 2 })) == ""
 }
 
 type ReportEdit = add_line | change_line | remove_line | change_grant | write_in_daybook
@@ -126,7 +157,7 @@ test "a code doesn't change a total, or the next grant's number" {
 }
 
 test "only a reviewer decides a line" {
-  decided = choir_line(each(:accepted(60), :disallowed, :queried))
+  decided = next_choir_line(each(:accepted(60), :disallowed, :queried))
   waiting = book_with_line(:waiting)
   expect broken_rule(waiting, :reviewer, book => book.put_line(decided)) == ""
   expect broken_rule(waiting, :auditor, book => book.put_line(decided))
@@ -162,11 +193,13 @@ test "the amounts accepted against one receipt never exceed its cost" {
 
   expect broken_rule(before, :admin, book => force_line(edit book, Line {
     ..second,
+    revision: 2,
     status: :accepted(room),
   })) == ""
 
   expect broken_rule(before, :admin, book => force_line(edit book, Line {
     ..second,
+    revision: 2,
     status: :accepted(room + 0.01),
   })) == "the amounts accepted against one receipt never exceed its cost"
 }
@@ -205,7 +238,7 @@ test "a line isn't accepted while it has a near match that nobody has ruled on" 
   before.grants.put(2, Grant { terms: terms_for(900), awarded_at: Moment.epoch() })
   for saved in [line, other] { before.put_line(saved) }
 
-  accepted = Line { ..line, status: :accepted(60) }
+  accepted = Line { ..line, status: :accepted(60), revision: 2 }
   is_compared = status is :waiting | :queried | :accepted(_)
   expect broken_rule(before, :admin, book => book.put_line(accepted))
     == if is_compared { rule } else { "" }
@@ -215,7 +248,7 @@ test "a line isn't accepted while it has a near match that nobody has ruled on" 
 }
 
 test "a release doesn't start on a line that's misfiled, or saved under another's key" {
-  (rule, saved) = ("lines that match are filed under one receipt", book_with_line(:waiting))
+  (rule, saved) = ("lines that match are filed under one receipt", book_with_line(:draft))
   line = saved.find_line(1, 1)
   expect broken_rule(State {}, :admin, book => book.lines.put((1, 1), line)) == ""
   expect broken_rule(State {}, :admin, book => book.lines.put((1, 2), line)) == rule
@@ -246,7 +279,7 @@ test "only an admin reopens a grant, and until then its award and lines don't ch
   rule = "a closed grant's award and lines don't change"
   raised = reopened.amended(terms_for(600)).closed(Moment.epoch())
   expect broken_rule(closed, :admin, book => book.grants.put(1, raised)) == rule
-  expect broken_rule(closed, :admin, book => book.put_line(choir_line(:waiting))) == rule
+  expect broken_rule(closed, :admin, book => book.put_line(next_choir_line(:waiting))) == rule
 }
 
 test "nothing in a daybook is edited or removed" {
