@@ -1,110 +1,354 @@
-// Random reviews, checked against a plain model that adds up what the grantees are shown.
-import calls { Seen }
-import server/scenarios { TestClient }
+// Random reviews, checked against a plain model that's written from NOTES.md. The model says
+// whether each step is allowed, and what the grantees and the desk are then shown.
+import calls { Edit, Seen }
+import random
+import server/scenarios { Reply, TestClient, anonymous, kill, start }
 import ../share/expense { Expense }
 import ../share/money { Amount, Money }
+import ../share/sender { Sender }
 import ./account { signed_in }
-import ./awards { Award }
-import ./closings { close_grant }
-import ./line { SeenLine, expense_of }
+import ./awards { Award, award, terms_of }
+import ./line { Decision, SeenLine, Status, expense_of }
 import ./main { play }
 import ./matching { Comparison }
-import ./report { OwnLine, answer_line, report_for, reported }
-import ./review { deciding }
+import ./report { OwnLine, report_for }
+import ./review
+import ./closings
 
-type Three = Int where 0 <= it < 3
+with scenarios
 
-// Three suppliers, whose receipts look nothing like each other.
-data Claimed { supplier: Three, is_padded: Bool, thirds: Three }
+// ## The model
 
-type Move = accept | disallow | correct(Claimed) | link(Three) | unlink | close
-
-fn expense_for(claimed: Claimed) -> Expense {
-  cost: Amount = if claimed.is_padded { 150 } else { 100 }
-  part = Money.units(3333) * (claimed.thirds + 1)
-  expense_of(["Hall", "Printer", "Bakery"][claimed.supplier], "7", cost, part)
+// Each wording has two spellings. The first two are a near match, and the third is a slip from
+// them.
+table Shop | supplier: Str   | other_spelling: Str | number: Str {
+  sons     | "Hale & Sons"   | "hale and sons ltd" | "2041"
+  printers | "Hale Printers" | "HALE PRINTERS"     | "INV-2041"
+  slipped  | "Hale's"        | "The Hales"         | "2014"
+  bakery   | "Bakery"        | "Bakery, LLC"       | "7"
 }
 
-// Three grants with one line each. `receipt_of` says which receipt each supplier's name stands for.
-type Model { grants: List<Award>, receipt_of: Map<Text, Int> = Map(), receipts_made: Int = 0 }
+data ModelLine { grant: Int, number: Int, shop: Shop, expense: Expense, status: Status = :draft }
 
-fn Model.line(self, grant: Int) -> OwnLine { copy report_for(@grants[grant]).lines[0] }
-
-fn Model.seen(self, grant: Int) -> SeenLine {
-  SeenLine { grant_id: @grants[grant].id, number: 1, revision: @line(grant).revision }
+data ModelGrant {
+  letter: Award,
+  award: Amount,
+  lines_added: Int = 0,
+  is_sent: Bool = false,
+  is_closed: Bool = false,
+  is_repaid: Bool = false,
 }
 
-fn Model.receipt(self, line: OwnLine) -> Text {
-  if @receipt_of.get(line.expense.supplier) is some(made) {
-    "{made}"
-  } else {
-    line.expense.supplier
+type Model {
+  grants: List<ModelGrant> = [],
+  lines: List<ModelLine> = [],
+  receipts: List<Int> = [0, 1, 2, 3],  // by shop
+  receipts_made: Int = 4,
+  told_apart: Set<(Shop, Shop)> = Set(),
+}
+
+fn ModelLine.accepted(self) -> Money {
+  if @status is :accepted(amount) { amount } else { 0 }
+}
+
+fn ModelLine.claimed(self) -> Money {
+  if @status is :withdrawn { 0 } else { @expense.claimed }
+}
+
+fn ModelLine.stands(self) -> Bool { @status is :waiting | :queried | :accepted(_) }
+
+fn Model.lines_of(self, grant: Int) -> List<ModelLine> {
+  @lines.filter(line => line.grant == grant)
+}
+
+fn Model.accepted_for(self, grant: Int) -> Money { @lines_of(grant).sum(line => line.accepted()) }
+
+fn Model.receipt(self, line: ModelLine) -> Int { @receipts[Int(line.shop)] }
+
+// The sent lines on a line's receipt.
+fn Model.sharing(self, line: ModelLine) -> List<ModelLine> {
+  @lines.filter(other => other.status is not :draft and @receipt(other) == @receipt(line))
+}
+
+fn Model.room(self, line: ModelLine) -> Money {
+  others = @sharing(line).filter(other => other != line and other.stands())
+  cost = (others + [line]).map(other => other.expense.cost).min() else panic("there's a line")
+  on_receipt = cost - others.sum(other => other.accepted())
+  in_award = @grants[line.grant].award - @accepted_for(line.grant) + line.accepted()
+  max(0, min(line.claimed(), min(on_receipt, in_award)))
+}
+
+fn look_alike(a: ModelLine, b: ModelLine) -> Bool {
+  if a.shop is :bakery or b.shop is :bakery { return false }
+  if a.shop is not :slipped and b.shop is not :slipped { return true }
+  a.grant != b.grant and a.expense.cost == b.expense.cost
+}
+
+fn Model.has_open_match(self, line: ModelLine) -> Bool {
+  @lines.any(other => {
+    other.stands()
+      and @receipt(other) != @receipt(line)
+      and look_alike(line, other)
+      and not @told_apart.has((line.shop, other.shop))
+  })
+}
+
+// ## Steps
+
+type Kind =
+  | add
+  | redraft
+  | remove
+  | send
+  | accept
+  | disallow
+  | query
+  | reconsider
+  | answer
+  | withdraw
+  | link
+  | tell_apart
+  | look_again
+  | unlink
+  | amend
+  | close
+  | repay
+  | unrepay
+  | reopen
+
+// A step uses the parts that its kind needs. `at` and `other` are positions in the model's lines.
+data Step { kind: Kind, grant: Int, at: Int, other: Int, shop: Shop, expense: Expense, sum: Amount }
+
+fn Model.allows(self, step: Step) -> Bool {
+  (grant, line, other) = (@grants[step.grant], @lines[step.at], @lines[step.other])
+  is_open = not grant.is_closed
+  is_sent = line.status is not :draft
+  are_separate = is_sent and other.status is not :draft and @receipt(line) != @receipt(other)
+  match step.kind {
+    :add | :redraft | :remove | :send => is_open and not grant.is_sent
+    :accept => is_open and is_sent and step.sum <= @room(line) and not @has_open_match(line)
+    :disallow | :reconsider => is_open and is_sent and line.status is not :withdrawn
+    :query => is_open and is_sent
+    :answer | :withdraw => is_open and line.status is :queried
+    :link => {
+      together = @sharing(line) + @sharing(other)
+      total = together.sum(one => one.accepted())
+      are_separate and together.all(one => not one.stands() or total <= one.expense.cost)
+    }
+    :tell_apart | :look_again => are_separate
+    :unlink => is_sent
+    :amend => is_open and step.sum >= @accepted_for(step.grant)
+    :close => is_open and @lines_of(step.grant).all(one => one.status is not :waiting | :queried)
+    :repay | :unrepay => grant.is_closed and @accepted_for(step.grant) < grant.award
+    :reopen => grant.is_closed and not grant.is_repaid
   }
 }
 
-fn Model.lines_sharing(self, line: OwnLine) -> List<OwnLine> {
-  [0, 1, 2].map(grant => @line(grant)).filter(other => @receipt(other) == @receipt(line))
-}
-
-fn Model.make_one_receipt(edit self, lines: [OwnLine]) {
-  @receipts_made += 1
-  for line in lines { @receipt_of[line.expense.supplier] = @receipts_made }
-}
-
-fn Model.make(edit self, admin: TestClient, which: Int, move: Move) {
-  (grant, line) = (copy @grants[which], @line(which))
-  if report_for(grant).closing is not none and move is not :link(_) | :unlink { return }
-
-  match move {
-    // The room that the desk is offered is exactly what the server allows.
-    :accept => {
-      room = admin.send(Server.review.account(grant.id)).lines[0].room
-      expect admin.send(deciding(grant, 1, :accept(room + 0.01))) fails _
-      if room > 0 { admin.send(deciding(grant, 1, :accept(room))) }
+fn Model.apply(edit self, step: Step) {
+  Step { kind, grant, at, shop, expense, sum, .. } = step
+  (line, other) = (copy @lines[at], copy @lines[step.other])
+  match kind {
+    :add => {
+      @grants[grant].lines_added += 1
+      @lines.push(ModelLine { grant, number: @grants[grant].lines_added, shop, expense })
     }
-    :disallow => admin.send(deciding(grant, 1, :disallow))
-    :correct(claimed) => {
-      admin.send(deciding(grant, 1, :query, "Why?"))
-      answer_line(grant, 1, expense_for(claimed), "So")
-    }
-    :link(other) => {
-      seen = Seen.of(Comparison { first: @seen(which), second: @seen(other), is_told_apart: false })
-      admin.send(Server.matching.link(seen)) catch _ { return }
-      @make_one_receipt(@lines_sharing(line) + @lines_sharing(@line(other)))
-    }
-    :unlink => {
-      admin.send(Server.matching.unlink(Seen.of(@seen(which)))) catch _ { return }
-      @make_one_receipt([line])
-    }
-    :close => expect (close_grant(admin, grant) fails _) == (line.status is :waiting)
-  }
-}
-
-fn accepted_on(line: OwnLine) -> Money {
-  if line.status is :accepted(amount) { amount } else { 0 }
-}
-
-test "whatever the desk does, no receipt is overpaid and every closed grant balances" (
-  start: [Claimed; 3],
-  moves: [(Three, Move); 10],
-) with scenarios {
-  set_time_limit(5m)
-  play(() => {
-    admin = signed_in("admin")
-    var model = Model {
-      grants: start.map(claimed => reported(admin, "Choir", 90, [expense_for(claimed)])),
-    }
-
-    for (which, move) in moves {
-      model.make(admin, which, move)
-      for i, grant in model.grants {
-        line = model.line(i)
-        total = model.lines_sharing(line).sum(accepted_on)
-        expect accepted_on(line) == 0 or total <= line.expense.cost
-        if report_for(grant).closing is some(closing) {
-          expect accepted_on(line) + closing.to_return == 90
-        }
+    :redraft => @lines[at] = ModelLine { ..line, shop, expense }
+    :remove => _ = @lines.remove(at)
+    :send => {
+      @grants[grant].is_sent = true
+      for edit draft in @lines {
+        if draft.grant == grant { draft.status = :waiting }
       }
     }
+    :accept => @lines[at].status = :accepted(sum)
+    :disallow => @lines[at].status = :disallowed
+    :query => @lines[at].status = :queried
+    :reconsider => @lines[at].status = :waiting
+    :answer => @lines[at] = ModelLine { ..line, shop, expense, status: :waiting }
+    :withdraw => @lines[at].status = :withdrawn
+    :link => {
+      (kept, merged) = (@receipt(line), @receipt(other))
+      @receipts = @receipts.map(receipt => if receipt == merged { kept } else { receipt })
+    }
+    :tell_apart | :look_again => for pair in [(line.shop, other.shop), (other.shop, line.shop)] {
+      if kind is :tell_apart {
+        _ = @told_apart.add(pair)
+      } else {
+        _ = @told_apart.swap_remove(pair)
+      }
+    }
+    :unlink => {
+      @receipts[Int(line.shop)] = @receipts_made
+      @receipts_made += 1
+    }
+    :amend => @grants[grant].award = sum
+    :close | :reopen => @grants[grant].is_closed = kind is :close
+    :repay | :unrepay => @grants[grant].is_repaid = kind is :repay
+  }
+}
+
+// ## The server
+
+fn Model.shown(self, line: ModelLine) -> OwnLine {
+  lines = report_for(@grants[line.grant].letter).lines
+  copy lines.first_where(one => one.number == line.number) else panic("the server has lost a line")
+}
+
+fn Model.seen(self, line: ModelLine) -> SeenLine {
+  grant_id = @grants[line.grant].letter.id
+  SeenLine { grant_id, number: line.number, revision: @shown(line).revision }
+}
+
+fn Model.send(self, admin: TestClient, step: Step) -> Reply {
+  (grant, line, other) = (@grants[step.grant], @lines[step.at], @lines[step.other])
+  (id, code, grantee) = (grant.letter.id, grant.letter.code, anonymous())
+  match step.kind {
+    :add => grantee.post_call(Server.report.add_line(code, step.expense))
+    :redraft => {
+      change = Edit.of(line.expense, step.expense)
+      grantee.post_call(Server.report.change_line(code, line.number, change))
+    }
+    :remove => grantee.post_call(Server.report.remove_line(code, Seen.of(@shown(line))))
+    :send => {
+      sender = Sender { name: "Di", contact: "di@example.com" }
+      grantee.post_call(Server.report.send(code, Seen.of(report_for(grant.letter).lines), sender))
+    }
+    :answer | :withdraw => {
+      expense: Expense? = if step.kind is :answer { step.expense } else { none }
+      grantee.post_call(Server.report.answer(code, Seen.of(@shown(line)), expense, "So"))
+    }
+    :accept => @decide(admin, line, :accept(step.sum))
+    :disallow => @decide(admin, line, :disallow)
+    :query => @decide(admin, line, :query)
+    :reconsider => @decide(admin, line, :reconsider)
+    :link | :tell_apart | :look_again => {
+      is_told_apart = @told_apart.has((line.shop, other.shop))
+      seen = Seen.of(Comparison { first: @seen(line), second: @seen(other), is_told_apart })
+      if step.kind is :link { return admin.post_call(Server.matching.link(seen)) }
+      admin.post_call(Server.matching.set_told_apart(seen, step.kind is :tell_apart))
+    }
+    :unlink => admin.post_call(Server.matching.unlink(Seen.of(@seen(line))))
+    :amend => {
+      change = Edit.of(terms_of("Choir", grant.award), terms_of("Choir", step.sum))
+      admin.post_call(Server.awards.amend(id, change))
+    }
+    :close | :reopen | :repay | :unrepay => {
+      seen = Seen.of(admin.send(Server.review.account(id)).balance)
+      admin.post_call(match step.kind {
+        :close => Server.closings.close(id, seen)
+        :reopen => Server.closings.reopen(id, seen)
+        else => Server.closings.set_repaid(id, seen, step.kind is :repay)
+      })
+    }
+  }
+}
+
+fn Model.decide(self, admin: TestClient, line: ModelLine, decision: Decision) -> Reply {
+  admin.post_call(Server.review.decide(Seen.of(@seen(line)), decision, "Why?"))
+}
+
+fn Model.compare(self, admin: TestClient) {
+  for index, grant in @grants {
+    (lines, report) = (@lines_of(index), report_for(grant.letter))
+    expect report.lines.map(line => (line.number, line.expense, line.status))
+      == lines.map(line => (line.number, line.expense, line.status))
+    expect report.terms.award == grant.award and (report.submission is not none) == grant.is_sent
+    expect report.claimed == lines.sum(line => line.claimed())
+    expect report.accepted == @accepted_for(index) and report.accepted <= grant.award
+    expect (report.closing is not none) == grant.is_closed
+    if report.closing is some(closing) {
+      expect report.accepted + closing.to_return == grant.award
+      expect closing.is_repaid == grant.is_repaid
+    }
+
+    account = admin.send(Server.review.account(grant.letter.id))
+    expect account.balance.accepted == @accepted_for(index)
+    expect account.lines.size == if grant.is_sent { lines.size } else { 0 }
+    for i, reviewed in account.lines {
+      (line, sharing) = (lines[i], @sharing(lines[i]))
+      accepted = sharing.sum(other => other.accepted())
+      expect line.accepted() == 0 or accepted <= line.expense.cost
+      expect reviewed.room == @room(line)
+      expect reviewed.margin.has_open_match == (line.stands() and @has_open_match(line))
+      expect (reviewed.margin.shared is not none) == (sharing.size > 1)
+      if reviewed.margin.shared is some(shared) {
+        expect shared.tally.accepted == accepted
+        expect shared.tally.claimed == sharing.sum(other => other.claimed())
+      }
+    }
+  }
+}
+
+// ## Playing at random
+
+// Deciding is the commonest step, or few grants would ever be ready to close.
+const weighted_kinds: List<Kind> =
+  Kind.all + [:accept, :accept, :accept, :accept, :disallow, :query, :tell_apart, :link, :close]
+
+fn Model.draw(self, edit rng: random.Rng, kind: Kind) -> Step {
+  (at, shop) = (rng.below(@lines.size), Shop.all[rng.below(4)])
+  costs: [Amount] = [100, 100, 100, 150, 70]
+  supplier = if rng.below(2) == 0 { shop.supplier } else { shop.other_spelling }
+  claimed = Money.units(3333) * (rng.below(2) + 1)
+  expense = expense_of(supplier, shop.number, costs[rng.below(5)], claimed)
+
+  // These are at each limit, and a penny past it.
+  line = @lines[at]
+  (room, accepted) = (@room(line), @accepted_for(line.grant))
+  sums: [Money] = if kind is :amend {
+    [accepted, accepted - 0.01, 90, 200]
+  } else {
+    [room, room, room + 0.01, 10]
+  }
+
+  sum = max(sums[rng.below(4)], 0.01)
+  Step { kind, grant: line.grant, at, other: rng.below(@lines.size), shop, expense, sum }
+}
+
+// Returns each kind of step that was tried, and whether it was allowed.
+fn review_at_random(seed: Int, steps: Int) -> Set<(Kind, Bool)> {
+  var rng = random.new(seed), model = Model {}, tried = Set<(Kind, Bool)>()
+  admin = signed_in("admin")
+  for grant in 0..4 {
+    (letter, expense) = (award(admin, "Choir", 120), expense_of("Bakery", "7", 100, 50))
+    anonymous().send(Server.report.add_line(letter.code, expense))
+    model.grants.push(ModelGrant { letter, award: 120, lines_added: 1 })
+    model.lines.push(ModelLine { grant, number: 1, shop: :bakery, expense })
+  }
+
+  // The reports are drafted first, and most of them sent.
+  opening: List<Kind> = List.filled(8, Kind.add) + [:redraft, :remove, :send, :send, :send, :send]
+  for count in 0..steps {
+    kind = opening.get(count) else weighted_kinds[rng.below(weighted_kinds.size)]
+    step = model.draw(edit rng, kind)
+    if kind is :remove and model.lines_of(step.grant).size == 1 { continue }
+
+    // A refusal has to be a mutation's own, and not a broken rule or a panic.
+    (is_allowed, status) = (model.allows(step), model.send(admin, step).status())
+    expect (step, status == 200) == (step, is_allowed) and status is 200 | 400 | 404
+    _ = tried.add((kind, is_allowed))
+    if is_allowed { model.apply(step) }
+    if count == steps / 2 {
+      kill()
+      start([])
+    }
+
+    model.compare(admin)
+  }
+
+  tried
+}
+
+test "the server allows and shows just what a plain model does" (seed: u16) {
+  set_time_limit(5m)
+  play(() => { _ = review_at_random(seed, steps: 100) })
+}
+
+test "a long review has every kind of step, both allowed and refused" {
+  set_time_limit(5m)
+  play(() => {
+    tried = review_at_random(1, steps: 500)
+    expect Kind.all.filter(kind => not tried.has((kind, true))) == []
+    expect Kind.all.filter(kind => not tried.has((kind, false))) == []
   })
 }
