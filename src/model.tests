@@ -281,12 +281,26 @@ fn Model.compare(self, admin: TestClient) {
 
 // ## Playing at random
 
-// Deciding is the commonest step, or few grants would ever be ready to close.
-const weighted_kinds: List<Kind> =
-  Kind.all + [:accept, :accept, :accept, :accept, :disallow, :query, :tell_apart, :link, :close]
+// Returns a kind of step that suits a line's stage, or now and then any kind at all.
+fn Model.draw_kind(self, edit rng: random.Rng, line: ModelLine) -> Kind {
+  kinds: [Kind] = if rng.below(4) == 0 {
+    Kind.all
+  } else if @grants[line.grant].is_closed {
+    [:repay, :unrepay, :reopen, :link]
+  } else {
+    match line.status {
+      :draft => [:add, :redraft, :remove, :send, :send, :accept]
+      :waiting => [:accept, :accept, :accept, :tell_apart, :link, :query, :disallow]
+      :queried => [:answer, :answer, :withdraw, :accept]
+      else => [:close, :close, :query, :accept, :link, :unlink, :amend]
+    }
+  }
 
-fn Model.draw(self, edit rng: random.Rng, kind: Kind) -> Step {
-  (at, shop) = (rng.below(@lines.size), Shop.all[rng.below(4)])
+  kinds[rng.below(kinds.size)]
+}
+
+fn Model.draw(self, edit rng: random.Rng, at: Int, kind: Kind) -> Step {
+  shop = Shop.all[rng.below(4)]
   costs: [Amount] = [100, 100, 100, 150, 70]
   supplier = if rng.below(2) == 0 { shop.supplier } else { shop.other_spelling }
   claimed = Money.units(3333) * (rng.below(2) + 1)
@@ -316,11 +330,12 @@ fn review_at_random(seed: Int, steps: Int) -> Set<(Kind, Bool)> {
     model.lines.push(ModelLine { grant, number: 1, shop: :bakery, expense })
   }
 
-  // The reports are drafted first, and most of them sent.
-  opening: List<Kind> = List.filled(8, Kind.add) + [:redraft, :remove, :send, :send, :send, :send]
+  // Drafts don't last long, so their steps come first.
+  opening = List.filled(7, Kind.add) + [:redraft, :remove, :unlink]
   for count in 0..steps {
-    kind = opening.get(count) else weighted_kinds[rng.below(weighted_kinds.size)]
-    step = model.draw(edit rng, kind)
+    at = rng.below(model.lines.size)
+    kind = opening.get(count) else model.draw_kind(edit rng, model.lines[at])
+    step = model.draw(edit rng, at, kind)
     if kind is :remove and model.lines_of(step.grant).size == 1 { continue }
 
     // A refusal has to be a mutation's own, and not a broken rule or a panic.
