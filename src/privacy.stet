@@ -4,7 +4,7 @@ part of state
 // Either the code opens nothing in either book, or both have the same rows for its grant. They can
 // differ in all else: other grants and their lines, the totals, the rulings, the daybooks, and
 // which receipts this grant's own lines are filed under.
-spec fn have_same_report(a: State, b: State, code: Str) -> Bool {
+spec fn have_same_report(a: State, b: State, code: Text) -> Bool {
   a.grant_with_code(code) == b.grant_with_code(code)
     and (if a.grant_with_code(code) is some(id) {
       identical(a.grants.row(id), b.grants.row(id)) and have_same_lines(a, b, id)
@@ -19,11 +19,11 @@ spec fn have_same_lines(a: State, b: State, id: Int) -> Bool {
 
 fn State.grant_with_code(self, code: Str) -> Int? { @grant_opened_by(codes.fingerprint(code)) }
 
-type Outcome = replied(report.Report) | refused(calls.CallError) | failed(error.Error)
+type Outcome<T> = replied(T) | refused(calls.CallError) | failed(error.Error)
 
 // A refusal could give something away too, so it's compared like a reply.
-fn outcome_of(db: State, user: User?, code: Text) -> Outcome {
-  :replied(report.open(user, db, code) catch failure {
+fn outcome<T>(call: fn() -> T fails calls.CallError | error.Error) -> Outcome<T> {
+  :replied(call() catch failure {
     return match failure {
       calls.CallError(refusal) => :refused(refusal)
       error.Error(fault) => :failed(fault)
@@ -43,7 +43,8 @@ pub fn opening_tells_nothing_else(a: State, b: State, user: User?, code: Text) -
     proof same_lines_at(a, b, keys)
   }
 
-  (in_a, in_b) = (outcome_of(a, user, code), outcome_of(b, user, code))
+  in_a = outcome(() => report.open(user, a, code))
+  in_b = outcome(() => report.open(user, b, code))
   proof_only(identical(in_a, in_b))
 }
 
@@ -69,6 +70,84 @@ pub fn only_own_lines_are_shown(db: State, user: User?, code: Text) -> ProofOnly
       }
     }
   )
+}
+
+// ## Saving
+// Each of these gets the same reply or refusal in both books, and leaves them with the same report.
+// So no series of them tells the books apart. Sending a report is left to src/access.tests.
+
+spec fn are_alike<T>(in_a: Outcome<T>, in_b: Outcome<T>, a: State, b: State, code: Text) -> Bool {
+  identical(in_a, in_b) and (if in_a is :replied(_) { have_same_report(a, b, code) })
+}
+
+pub fn adding_tells_nothing_else(
+  edit a: State,
+  edit b: State,
+  user: User?,
+  code: Text,
+  expense: Expense,
+) -> ProofOnly<Bool> fails nothing {
+  proved require have_same_report(a, b, code)
+  claim result
+
+  if a.grant_with_code(code) is some(id) {
+    (keys, other_keys) = (a.lines.keys_in(:under(id)), b.lines.keys_in(:under(id)))
+    proof same_keys(a, b, id)
+    prove identical(keys, other_keys)
+  }
+
+  in_a = outcome(() => report.add_line(user, edit a, code, expense))
+  in_b = outcome(() => report.add_line(user, edit b, code, expense))
+  proof_only(are_alike(in_a, in_b, a, b, code))
+}
+
+pub fn changing_tells_nothing_else(
+  edit a: State,
+  edit b: State,
+  user: User?,
+  code: Text,
+  number: Int,
+  change: calls.Edit<Expense>,
+) -> ProofOnly<Bool> fails nothing {
+  proved require have_same_report(a, b, code)
+  claim result
+
+  in_a = outcome(() => report.change_line(user, edit a, code, number, change))
+  in_b = outcome(() => report.change_line(user, edit b, code, number, change))
+  proof_only(are_alike(in_a, in_b, a, b, code))
+}
+
+pub fn removing_tells_nothing_else(
+  edit a: State,
+  edit b: State,
+  user: User?,
+  code: Text,
+  seen: calls.Seen<report.OwnLine>,
+) -> ProofOnly<Bool> fails nothing {
+  proved require have_same_report(a, b, code)
+  claim result
+
+  in_a = outcome(() => report.remove_line(user, edit a, code, seen))
+  in_b = outcome(() => report.remove_line(user, edit b, code, seen))
+  proof_only(are_alike(in_a, in_b, a, b, code))
+}
+
+pub fn answering_tells_nothing_else(
+  edit a: State,
+  edit b: State,
+  edit tx: saved_state.Tx,
+  user: User?,
+  code: Text,
+  seen: calls.Seen<report.OwnLine>,
+  expense: Expense?,
+  words: Words,
+) -> ProofOnly<Bool> fails nothing {
+  proved require have_same_report(a, b, code)
+  claim result
+
+  in_a = outcome(() => report.answer(user, edit a, edit tx, code, seen, expense, words))
+  in_b = outcome(() => report.answer(user, edit b, edit tx, code, seen, expense, words))
+  proof_only(are_alike(in_a, in_b, a, b, code))
 }
 
 // ## Lemmas
