@@ -1,7 +1,7 @@
 // Who can see and do what, by any route. These tests find each export by themselves.
 import calls { Edit, Seen }
 import server/access_test { Customer }
-import server/scenarios { TestClient, anonymous }
+import server/scenarios { Reply, TestClient, anonymous }
 import server/two_worlds
 import ./account { joined, signed_in }
 import ./awards { Award, award }
@@ -12,6 +12,7 @@ import ./report { answer_line, report_for, reported, send_lines }
 import ./review { deciding }
 import ./notes
 import ./letters
+import ./overview
 
 with scenarios
 
@@ -113,6 +114,40 @@ test "a grantee can't tell that any other grant exists, or what it claims" {
 
     do_all_that_a_grantee_can(admin, choir)
   })
+}
+
+// A reviewer can read a code, and so open a draft as its grantee. So this can't use two_worlds,
+// whose outsiders would do that.
+test "nothing that the desk reads depends on a draft, or has a code in it" {
+  play(() => {
+    (admin, (auditor, _)) = (signed_in("admin"), invited("al", :auditor))
+    choir = reported(admin, "Choir", 500, [expense_of("Hall", "7", 100, 60)])
+    pantry = award(admin, "Pantry", 500)
+    before = all_that_the_desk_reads(auditor)
+    for supplier in ["Hall", "Hall rental", "Florist", "Florist"] {
+      anonymous().send(Server.report.add_line(pantry.code, expense_of(supplier, "7", 5, 5)))
+    }
+
+    expect all_that_the_desk_reads(auditor) == before
+    expect all_that_the_desk_reads(admin) == before
+
+    send_lines(pantry, report_for(pantry).lines)
+    for i, body in all_that_the_desk_reads(auditor) {
+      expect body != before[i] and not body.contains(choir.code) and not body.contains(pantry.code)
+    }
+  })
+}
+
+fn all_that_the_desk_reads(client: TestClient) -> List<Text> {
+  replies: List<Reply> = [
+    client.post_call(Server.overview.grants()),
+    client.post_call(Server.overview.shared_receipts()),
+    client.post_call(Server.review.account(1)),
+    client.post_call(Server.review.account(2)),
+    client.get("/desk/grants.csv"),
+  ]
+
+  replies.map(reply => Text(reply.body))
 }
 
 fn do_all_that_a_grantee_can(admin: TestClient, grant: Award) {
