@@ -41,6 +41,8 @@ pub fn Grant.check_is_draft(self) {
 }
 
 pub fn Grant.amended(self, terms: Terms) -> Grant {
+  claim succeeds == (@closing is none and @accepted <= terms.award)
+
   @check_is_open()
   if terms.award < @accepted {
     fail calls.invalid(
@@ -87,6 +89,8 @@ pub fn Grant.with_repayment(self, is_repaid: Bool) -> Grant {
 }
 
 pub fn Grant.reopened(self) -> Grant {
+  claim succeeds == (@closing is some(closing) and not closing.is_repaid)
+
   if not @is_closed() { fail calls.invalid("This grant is already open.") }
 
   // Closing again would ask for the same money a second time.

@@ -3,7 +3,7 @@
 //
 // The tables are private to this module and its parts. access.stet says who may read them, and
 // rules.stet what every change must keep true. The other parts make the changes.
-part access, bookkeeping, filing, posting, privacy, rules
+part access, bookkeeping, deciding, filing, posting, privacy, rules
 
 import calls
 import error
@@ -15,14 +15,16 @@ import server/store
 import ../share/expense { Expense, Reason, Words }
 import ../share/money { Money, dollars }
 import ../share/terms { Terms }
+import ./closings
 import ./codes
 import ./daybook { Entry, Event }
 import ./grant { Grant, Submission }
 import ./likeness
 import ./likeness { Likeness }
-import ./line { Decision, Line }
+import ./line { Decision, Line, SeenLine }
 import ./receipt
 import ./report
+import ./review
 import ./roles { Role }
 import ./wording { Wording }
 
