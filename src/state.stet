@@ -3,7 +3,7 @@
 //
 // The tables are private to this module and its parts. access.stet says who may read them, and
 // rules.stet what every change must keep true. The other parts make the changes.
-part access, bookkeeping, deciding, filing, posting, privacy, rules
+part access, bookkeeping, deciding, filing, near_matches, posting, privacy, rules
 
 import calls
 import error
