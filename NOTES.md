@@ -10,12 +10,17 @@
   writes for the grantee, to be part of "its own report".
 - **How does a grantee learn of a question?** They see it when they next enter their code. No mail is
   sent to grantees, so the desk shows the contact that came with the report.
+- **Does taking back a ruling undo the acceptances that followed it?** No. The question returns to the
+  margin and blocks any further acceptance, but the grant can still be closed.
+- **May a reviewer read a draft by its code?** They can, since they print the letter. The desk's own
+  screens never show one.
 - **Which currency?** US dollars.
 
 ## Rules that must always hold
 Who may do what:
 - A **grantee** has no account. Their code opens their own report and the questions put to it. It
   never shows staff notes, another grant, or that anyone else has claimed the same receipt.
+  It changes only its own report, whoever is signed in.
 - An **auditor** signs in, and reads every report that has been sent, with its notes. They change
   nothing, and never see a code.
 - A **reviewer** also enters awards, prints letters, decides lines, matches receipts, writes notes,
@@ -33,6 +38,7 @@ The money:
 
 The review:
 - Once a report is sent, only a queried line can be changed, and no line is added or removed.
+- A report is sent with all its lines, and a sent line never becomes a draft again.
 - Only a reviewer accepts, disallows or queries a line.
 - A line that may be on another's receipt isn't accepted until a reviewer has said whether it is.
 - Nobody decides on a line, or closes a grant, that has changed since they saw it.

@@ -18,30 +18,41 @@ Staff join by invitation, from **People**, and `stet run` prints the mail. Admin
     stet accept             # records the stored types, after they change
 
 ## What's proved, and what's only tested
-**Proved for every change but loading the samples,** which calls `skip_proof`. They're also checked before any change is saved, including that one (src/rules.stet):
+**Proved for every change but loading the samples,** which calls `skip_proof` and only loads fixed data. They're also checked before any change is saved, including that one (src/rules.stet):
 - The amounts accepted on the lines that are filed under one receipt never add up to more than the cost that any of those accepted lines gives.
+- Every line is filed under the receipt for its wording, or the one that a reviewer has linked that wording to. So two lines with identical suppliers and numbers are on one receipt, whatever their costs or grants.
 - A grant's accepted total is the sum of its accepted lines.
+- A line isn't accepted, or its accepted amount changed, while an accepted or undecided line is a near match that nobody has ruled on. The search for those misses no line.
+- A change that's made with a code touches only that code's grant, lines and daybook, and no receipt's total. Without a code, only a reviewer or an admin changes any of those. This trusts a mutation to pass `use_code` the code that it was sent, and a reviewer is only held to it by a mutation that does.
 - A grant isn't closed while a line is undecided, and a closed grant's award and lines don't change, though a line can still be matched with a later one.
 - Once a report is sent no line is added, and a sent line is never removed. Its expense changes only while it's queried.
-- Only a reviewer or an admin makes an award, issues a code, decides a line, matches receipts or closes a grant.
+- A line stays a draft until its report is sent, and never becomes one again. Its revision goes up whenever anything but its filing changes.
+- Only a reviewer or an admin makes an award, issues a code, decides a line, matches receipts or closes a grant. Only an admin reopens one.
 - Nothing in a daybook is edited or removed.
 
-**Proved of single functions:**
-- Closing an open grant's row always succeeds, and accepted spending plus the money to be returned then equals the award (src/grant.stet).
-- The test of a receipt's room refuses an acceptance exactly when the total would pass the cost on that line, or on another that's accepted or undecided (src/posting.stet).
-- What a code opens doesn't depend on the notes, the tables of rulings and totals, or any other grant's award, and each line in it is one of its own grant's (src/privacy.stet).
+A new release also checks the first three of those on the rows that it starts with, and won't start if one is false.
 
-**Checked on every save, but not proved:** that each grant balances and stays within its award, that no more is accepted than a line claims, that lines with matching or linked wording are filed under one receipt, and that only an admin reopens a grant.
+**Proved of the calls that exist today,** so a new one needs a proof of its own:
+- A code reveals only its own report (src/privacy.stet). Take any two books that have the same rows for that grant, however their other grants, lines, notes, totals and rulings differ. Opening the report gets the same reply or refusal in both. So does adding, changing, removing or answering a line, which also leaves the two reports the same. That says nothing of timing or panics, and a decision that the grantee is shown may itself have been made because of someone else's claim.
+- A decision succeeds only on the revision that the reviewer saw, and saves what they asked for, which is never more than the line claims. Closing succeeds only on the award and the accepted total that they saw, and what's to be returned is then the difference (src/deciding.stet).
+
+**Proved of single functions:**
+- Closing an open grant's row always succeeds, and accepted spending plus the money to be returned then equals the award. An award can be amended exactly when it's open and the new sum covers what's accepted, and a grant reopened exactly when it's closed and not marked as repaid (src/grant.stet).
+- The test of a receipt's room refuses an acceptance exactly when the total would pass the cost on that line, or on another that's accepted or undecided (src/posting.stet).
+
+**Checked on every save, but not proved of every change:** that each grant balances and stays within its award, that no line claims more than its cost or has more accepted than it claims, that sending a report leaves none of its lines a draft, and that only a reviewer sets someone else's name.
 
 **Only tested:**
-- Which wordings count as the same or as near matches, and that a near match blocks an acceptance. This is a guess from what was typed. It misses a receipt that's given a quite different number, and nothing can tell that a lone receipt's cost is false.
-- That a grantee's saves and refusals give nothing away, that the desk sees no draft, and that an auditor sees no code.
-- The figures in the margin, the lists and the spreadsheet, everything on the page, and what happens with stale screens, races, lost replies and restarts.
+- Which wordings count as the same or as near matches. This is a guess from what was typed. It misses a receipt that's given a quite different number, and nothing can tell that a lone receipt's cost is false.
+- That a ruling links or parts the wordings that it's about, and covers later lines.
+- That a valid request is accepted. src/model.tests plays long random reviews, with every kind of step on a report, a ruling or a closing, and expects the server to allow, refuse and show just what a plain model does.
+- That sending a report gives nothing away, and nor does any other route that a grantee can reach. That the desk's screens show nothing of a draft, and that an auditor sees no code.
+- The figures in the margin, the lists and the spreadsheet, everything on the page, and what happens with other stale screens, races, lost replies and restarts.
 
-The proofs take Stet's store on trust. Codes are saved as they are, so that a letter can be printed again, so guard the data folder and its backups.
+The proofs take Stet's store on trust, and are about calls that return. Codes are saved as they are, so that a letter can be printed again, so guard the data folder and its backups.
 
 ## Finding your way
-- src/state.stet is what's saved. Its parts say who may read it (access), what must stay true (rules) and how it changes (bookkeeping, posting and filing).
+- src/state.stet is what's saved. Its parts say who may read it (access), what must stay true (rules) and how it changes (bookkeeping, posting, filing and near_matches). The parts privacy and deciding are only proofs.
 - src/report.stet is all that a grantee can call. src/routes.stet lists the other files of queries and mutations.
 - src/wording.stet and src/likeness.stet match receipts.
 - site/ is the page, and share/ has the types that both sides use.
