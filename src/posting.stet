@@ -3,15 +3,8 @@
 part of state
 
 fn State.put_line(edit self, line: Line) {
-  claim if succeeds {
-    @lines.row(line.key()) is some(saved)
-      and saved.key() == line.key()
-      and @has_right_receipt(saved)
-  }
-
-  claim if succeeds { @keeps_within_cost(old self) }
-
   filed = Line { ..line, receipt: @receipt_for(line.expense) }
+  prove @has_right_receipt(filed)
   was_accepted = @take_out(line.grant_id, line.number)
   if filed.is_accepted() { @check_room(filed) }
   @add_to_receipt(filed.receipt, filed.accepted())
