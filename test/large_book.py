@@ -61,6 +61,11 @@ def check(client):
     assert client.timed("review/account", id=same)["lines"][0]["margin"]["shared"]["excess"] == 250
     assert client.timed("review/account", id=alike)["lines"][0]["margin"]["has_open_match"]
 
+    # This character is 18 once it's normalized.
+    long = report(client, [("ﷺ" * 77 + f"{line}", "ﷺ" * 40) for line in range(300)])
+    assert len(client.timed("overview/grants")) == 153
+    assert client.timed("review/account", id=long)["lines"][0]["margin"]["has_open_match"]
+
 
 def wait_until_listening(port):
     for _ in range(300):
