@@ -1,4 +1,5 @@
-"""Fills a real server, and fails if one of the desk's screens is refused or gets a figure wrong."""
+"""Fills a real server, and fails if one of the desk's screens is refused, slow, or wrong."""
+import contextlib
 import http.client
 import json
 import os
@@ -29,7 +30,9 @@ class Client:
     def timed(self, export, **arguments):
         start = time.monotonic()
         result = self.call(export, **arguments)
-        print(f"{export} {arguments}: {time.monotonic() - start:.2f} s, {self.reply_size} bytes")
+        seconds = time.monotonic() - start
+        print(f"{export} {arguments}: {seconds:.2f} s, {self.reply_size} bytes")
+        assert seconds < 3, "that's too long, since each save runs it again"
         assert self.reply_size < 3_000_000, "that's too much for a page to draw"
         return result
 
@@ -48,8 +51,7 @@ def report(client, receipts):
     return grant_id
 
 
-def check(client):
-    client.call("account/sign_in", email="admin@example.com", password="a-long-password")
+def check_years_of_grants(client):
     for grant in range(150):
         report(client, [(f"{line}{line} Supplies", f"{grant}-{line}") for line in range(10)])
 
@@ -61,10 +63,29 @@ def check(client):
     assert client.timed("review/account", id=same)["lines"][0]["margin"]["shared"]["excess"] == 250
     assert client.timed("review/account", id=alike)["lines"][0]["margin"]["has_open_match"]
 
-    # This character is 18 once it's normalized.
-    long = report(client, [("ﷺ" * 77 + f"{line}", "ﷺ" * 40) for line in range(300)])
-    assert len(client.timed("overview/grants")) == 153
-    assert client.timed("review/account", id=long)["lines"][0]["margin"]["has_open_match"]
+
+# Text that's slow to normalize: many words, accents, and a character that turns into 18.
+FILLERS = ["a b ", "é", "ﷺ"]
+
+# Each way that a report's lines can all be compared with each other. These give a line's supplier
+# and number, and then whether it has an open match.
+SHAPES = {
+    "one receipt": (lambda text, line: (text, text[:40]), False),
+    "alike suppliers": (lambda text, line: (f"{text[:77]}{line}", text[:40]), True),
+    "unlike suppliers": (lambda text, line: (chr(0x4E00 + line) * 4 + text[: line % 77], "7"), False),
+    "other numbers": (lambda text, line: (text, f"1{text[:36]}{line}"), False),
+}
+
+
+def check_worst_report(client, filler, shape):
+    receipt_of, has_open_match = SHAPES[shape]
+    text = (filler * 80)[:80]
+    grant_id = report(client, [receipt_of(text, line) for line in range(300)])
+    print(f"{shape}, in {filler!a}")
+    assert len(client.timed("overview/grants")) == 1
+    assert len(client.timed("overview/shared_receipts")) == (shape == "one receipt")
+    lines = client.timed("review/account", id=grant_id)["lines"]
+    assert len(lines) == 300 and lines[0]["margin"]["has_open_match"] == has_open_match
 
 
 def wait_until_listening(port):
@@ -75,7 +96,8 @@ def wait_until_listening(port):
             time.sleep(0.1)
 
 
-def main():
+@contextlib.contextmanager
+def admin_of_new_server():
     with socket.socket() as probe:
         probe.bind(("127.0.0.1", 0))
         port = probe.getsockname()[1]
@@ -90,10 +112,18 @@ def main():
         server = subprocess.Popen(sys.argv[1], env=os.environ | settings, stderr=subprocess.DEVNULL)
         try:
             wait_until_listening(port)
-            check(Client(port))
+            client = Client(port)
+            client.call("account/sign_in", email="admin@example.com", password="a-long-password")
+            yield client
         finally:
             server.terminate()
             server.wait()
 
 
-main()
+with admin_of_new_server() as admin:
+    check_years_of_grants(admin)
+
+for filler in FILLERS:
+    for shape in SHAPES:
+        with admin_of_new_server() as admin:
+            check_worst_report(admin, filler, shape)
