@@ -51,17 +51,13 @@ pub fn State.all_grants(self, _desk: Desk) -> List<(Int, Grant)> { @grants.all()
 
 pub fn State.grant(self, _desk: Desk, id: Int) -> Grant { @find_grant(id) }
 
-// A draft is the grantee's own business until it's sent, so none of the next four gives one.
+// A draft is the grantee's own business until it's sent, so none of the next three gives one.
 pub fn State.sent_lines(self, _desk: Desk, grant_id: Int) -> List<Line> {
   @lines.all().under(grant_id).values().filter(line => line.status is not :draft)
 }
 
 pub fn State.claims_on(self, _desk: Desk, receipt: Str) -> List<Line> {
   @lines_on(receipt).filter(line => line.status is not :draft)
-}
-
-pub fn State.near_matches(self, _desk: Desk, line: Line) -> List<NearMatch> {
-  @find_near_matches(line)
 }
 
 pub fn State.sent_line(self, _desk: Desk, grant_id: Int, number: Int) -> Line {

@@ -130,6 +130,9 @@ spec fn State.keeps_within_cost(self, start: State) -> Bool {
 
 // A ruling is about the two wordings, so it also covers later reports that use them.
 fn pair_key(first: Line, second: Line) -> (Text, Text) {
-  (a, b) = (wording_key(first.expense), wording_key(second.expense))
+  pair_of(wording_key(first.expense), wording_key(second.expense))
+}
+
+fn pair_of(a: Str, b: Str) -> (Text, Text) {
   if a < b { (a, b) } else { (b, a) }
 }

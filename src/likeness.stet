@@ -9,27 +9,40 @@ pub type Likeness =
   | slip_in_number  // with the same cost, from a supplier whose name begins the same
   | other_name      // for the same number and cost
 
+// All that a line is compared by. Normalizing text is the slow part, so a line that's compared with
+// many others is sketched once.
+pub type Sketch { grant_id: Int, supplier: Text, number: Text, cost_and_stem: (Int, Text) }
+
+pub fn Sketch.of(line: Line) -> Sketch {
+  Sketch {
+    grant_id: line.grant_id,
+    supplier: wording.plain_name(line.expense.supplier),
+    number: bare_number(line.expense),
+    cost_and_stem: cost_and_stem(line.expense),
+  }
+}
+
 // Alike lines always share their `bare_number` or their `cost_and_stem`, so the store indexes those
 // and compares no others.
 pub fn between(first: Line, second: Line) -> Likeness? {
   claim if result is not none { are_indexed_together(first, second) }
 
-  (a, b) = (bare_number(first.expense), bare_number(second.expense))
-  if a == b {
-    if have_similar_suppliers(first, second) { return :same_number }
+  between_sketches(Sketch.of(first), Sketch.of(second))
+}
+
+pub fn between_sketches(a: Sketch, b: Sketch) -> Likeness? {
+  if a.number == b.number {
+    if are_similar_names(a.supplier, b.supplier) { return :same_number }
 
     // Many suppliers have a receipt no. 12 for $50.
-    return if first.expense.cost == second.expense.cost and a.size >= 3 {
-      :other_name
-    } else {
-      none
-    }
+    has_same_cost = a.cost_and_stem.0 == b.cost_and_stem.0
+    return if has_same_cost and a.number.size >= 3 { :other_name } else { none }
   }
 
   // Within one report, equal costs from one supplier are a regular bill such as rent.
-  is_slip = first.grant_id != second.grant_id
-    and is_one_slip(a, b)
-    and cost_and_stem(first.expense) == cost_and_stem(second.expense)
+  is_slip = a.grant_id != b.grant_id
+    and a.cost_and_stem == b.cost_and_stem
+    and is_one_slip(a.number, b.number)
   if is_slip { :slip_in_number } else { none }
 }
 
@@ -52,8 +65,7 @@ pub fn bare_number(expense: Expense) -> Text {
 
 const least_stem = 4
 
-fn have_similar_suppliers(first: Line, second: Line) -> Bool {
-  (a, b) = (wording.plain_name(first.expense.supplier), wording.plain_name(second.expense.supplier))
+fn are_similar_names(a: Str, b: Str) -> Bool {
   if min(a.size, b.size) < least_stem { return a == b }
   a.bytes[..least_stem] == b.bytes[..least_stem]
     or a.contains(b)

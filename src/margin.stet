@@ -6,8 +6,7 @@ import ./likeness { Likeness }
 import ./line { Line, Status }
 import ./matching { Comparison }
 import ./receipt { Tally }
-import ./state { Desk, NearMatch, State }
-import ./wording { Wording }
+import ./state { Desk, Matcher, NearMatch, State }
 
 // A line of any report, as it's mentioned in the margin.
 pub data Claim {
@@ -36,9 +35,9 @@ pub data Margin {
 const max_claims = 6
 const max_lookalikes = 3
 
-pub fn beside(db: State, desk: Desk, line: Line) -> Margin {
+pub fn beside(db: State, desk: Desk, edit matcher: Matcher, line: Line) -> Margin {
   lines = db.claims_on(desk, line.receipt)
-  near_matches = if line.is_standing() { db.near_matches(desk, line) } else { [] }
+  near_matches = if line.is_standing() { matcher.near_matches(db, line) } else { [] }
 
   // Other reports' claims come first, and so do the questions that are still open.
   var others = lines
@@ -48,7 +47,6 @@ pub fn beside(db: State, desk: Desk, line: Line) -> Margin {
   others.truncate(max_claims)
   questions.truncate(max_lookalikes)
 
-  wording = Wording.of(line.expense)
   unlisted = lines.size - 1 - others.size
   Margin {
     shared: if others.is_empty() {
@@ -56,16 +54,16 @@ pub fn beside(db: State, desk: Desk, line: Line) -> Margin {
     } else {
       SharedReceipt { ..shared_receipt(db, desk, lines, others), unlisted }
     },
-    is_linked: lines.any(other => Wording.of(other.expense) != wording),
+    is_linked: matcher.is_linked(db, line.receipt),
     lookalikes: questions.map(near => lookalike_of(db, desk, line, near)),
     has_open_match: near_matches.any(near => not near.is_told_apart),
   }
 }
 
 // Whether the margin has a shared receipt or an open question.
-pub fn is_flagged(db: State, desk: Desk, line: Line) -> Bool {
+pub fn is_flagged(db: State, desk: Desk, edit matcher: Matcher, line: Line) -> Bool {
   db.claims_on(desk, line.receipt).size > 1
-    or db.near_matches(desk, line).any(near => not near.is_told_apart)
+    or matcher.near_matches(db, line).any(near => not near.is_told_apart)
 }
 
 // Adds up all of a receipt's `lines`, and names those that are `listed`.
@@ -86,11 +84,11 @@ fn claim_of(db: State, desk: Desk, line: Line) -> Claim {
 
 fn lookalike_of(db: State, desk: Desk, line: Line, near: NearMatch) -> Lookalike {
   Lookalike {
-    claim: claim_of(db, desk, near.other),
+    claim: claim_of(db, desk, db.sent_line(desk, near.other.grant_id, near.other.number)),
     likeness: near.likeness,
     comparison: Comparison {
       first: line.seen(),
-      second: near.other.seen(),
+      second: near.other,
       is_told_apart: near.is_told_apart,
     },
   }

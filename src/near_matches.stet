@@ -1,22 +1,5 @@
-// Finding the lines that may be on the same receipt as another, though they're filed apart.
+// Keeping a line from being accepted while another that's filed apart may be on the same receipt.
 part of state
-
-pub data NearMatch { other: Line, likeness: Likeness, is_told_apart: Bool }
-
-// The standing lines that may be on the same receipt as `line`, with one for each wording.
-fn State.find_near_matches(self, line: Line) -> List<NearMatch> {
-  var found = Map<(Text, Text), NearMatch>()
-  for other in @candidates_for(line) {
-    if other.receipt == line.receipt or not other.is_standing() { continue }
-    alike = likeness.between(line, other) else continue
-    key = pair_key(line, other)
-    if not found.has(key) {
-      found[key] = NearMatch { other, likeness: alike, is_told_apart: @told_apart.has(key) }
-    }
-  }
-
-  found.values()
-}
 
 // The lines that share one of its index keys, which are all that could be alike.
 fn State.candidates_for(self, line: Line) -> List<Line> {

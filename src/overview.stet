@@ -7,7 +7,7 @@ import ./grant { Grant }
 import ./line { Line }
 import ./margin
 import ./margin { SharedReceipt }
-import ./state { Desk, State }
+import ./state { Desk, Matcher, State }
 
 // These are in order of how much they need the desk's attention.
 pub type Stage = to_review | ready_to_close | queried | not_sent | money_owed | closed
@@ -28,10 +28,11 @@ pub ListedGrant is fields.Fields
 
 export query grants(user: User, db: State) -> List<ListedGrant> {
   desk = state.desk(user)
-  db.all_grants(desk).map(((id, grant)) => listed(db, desk, id, grant))
+  var matcher = desk.matcher()
+  db.all_grants(desk).map(((id, grant)) => listed(db, desk, edit matcher, id, grant))
 }
 
-fn listed(db: State, desk: Desk, id: Int, grant: Grant) -> ListedGrant {
+fn listed(db: State, desk: Desk, edit matcher: Matcher, id: Int, grant: Grant) -> ListedGrant {
   undecided = if grant.is_closed() {
     []
   } else {
@@ -47,7 +48,7 @@ fn listed(db: State, desk: Desk, id: Int, grant: Grant) -> ListedGrant {
     award: grant.terms.award,
     accepted: grant.accepted,
     owed: grant.closing.map(closing => closing.owed()),
-    flagged: undecided.count(line => margin.is_flagged(db, desk, line)),
+    flagged: undecided.count(line => margin.is_flagged(db, desk, edit matcher, line)),
   }
 }
 

@@ -11,7 +11,7 @@ import ./margin { Margin }
 import ./notes { ShownEntry, entries_for }
 import ./receipt
 import ./report { OwnLine, own_line }
-import ./state { Desk, State }
+import ./state { Desk, Matcher, State }
 
 pub data ReviewedLine {
   key number: Int,
@@ -33,25 +33,32 @@ pub data Account {
 export query account(user: User, db: State, id: Int) -> Account {
   desk = state.desk(user)
   (grant, lines) = (db.grant(desk, id), db.sent_lines(desk, id))
+  var matcher = desk.matcher()
   Account {
     id,
     terms: grant.terms,
     submission: grant.submission,
-    lines: lines.map(line => reviewed(db, desk, grant, line)),
+    lines: lines.map(line => reviewed(db, desk, edit matcher, grant, line)),
     claimed: lines.sum(line => line.claimed()),
     balance: balance_of(grant),
     daybook: entries_for(db, desk, id),
   }
 }
 
-fn reviewed(db: State, desk: Desk, grant: Grant, line: Line) -> ReviewedLine {
+fn reviewed(
+  db: State,
+  desk: Desk,
+  edit matcher: Matcher,
+  grant: Grant,
+  line: Line,
+) -> ReviewedLine {
   on_receipt = receipt.room_for(line, db.claims_on(desk, line.receipt))
   in_award = grant.terms.award - grant.accepted + line.accepted()
   ReviewedLine {
     number: line.number,
     line: own_line(line),
     room: min(line.claimed(), min(on_receipt, in_award)),
-    margin: margin.beside(db, desk, line),
+    margin: margin.beside(db, desk, edit matcher, line),
   }
 }
 

@@ -3,7 +3,7 @@
 //
 // The tables are private to this module and its parts. access.stet says who may read them, and
 // rules.stet what every change must keep true. The other parts make the changes.
-part access, bookkeeping, deciding, filing, near_matches, posting, privacy, rules
+part access, bookkeeping, deciding, filing, matcher, near_matches, posting, privacy, rules
 
 import calls
 import error
@@ -20,7 +20,7 @@ import ./codes
 import ./daybook { Entry, Event }
 import ./grant { Grant, Submission }
 import ./likeness
-import ./likeness { Likeness }
+import ./likeness { Likeness, Sketch }
 import ./line { Decision, Line, SeenLine }
 import ./receipt
 import ./report

@@ -1,0 +1,66 @@
+// Finding the near matches of many lines at once, as the desk's screens do. Every line of a report
+// may have to be compared with every other, so each one's text is normalized only once.
+part of state
+
+// Remembers what it has worked out, so it's only good until the next change.
+pub type Matcher {
+  by_number: Map<Text, List<Candidate>> = Map(),
+  by_stem: Map<(Int, Text), List<Candidate>> = Map(),
+  linked_receipts: Map<Text, Bool> = Map(),
+}
+
+data Candidate { seen: SeenLine, receipt: Text, wording: Text, sketch: Sketch }
+
+pub data NearMatch { other: SeenLine, likeness: Likeness, is_told_apart: Bool }
+
+// Only the desk can have one, since it tells of other people's claims.
+pub fn Desk.matcher(self) -> Matcher { Matcher {} }
+
+// The standing lines that may be on the same receipt as `line`, with one for each wording.
+pub fn Matcher.near_matches(edit self, db: State, line: Line) -> List<NearMatch> {
+  (number, stem) = index_keys(line)
+  if not @by_number.has(number) {
+    @by_number[number] = candidates(db.lines.all_with_key(it => it.bare_number, number).values())
+  }
+
+  if not @by_stem.has(stem) {
+    @by_stem[stem] = candidates(db.lines.all_with_key(it => it.cost_and_stem, stem).values())
+  }
+
+  own = candidate(line)
+  var found = List<NearMatch>(), wordings = Set<Text>()
+  for group in [@by_number[number][..], @by_stem[stem][..]] {
+    for other in group {
+      if other.receipt == own.receipt { continue }
+      alike = likeness.between_sketches(own.sketch, other.sketch) else continue
+      if wordings.add(other.wording) {
+        is_told_apart = db.told_apart.has(pair_of(own.wording, other.wording))
+        found.push(NearMatch { other: other.seen, likeness: alike, is_told_apart })
+      }
+    }
+  }
+
+  found
+}
+
+// Whether a receipt has sent lines in more than one wording, which takes a reviewer's ruling.
+pub fn Matcher.is_linked(edit self, db: State, receipt: Str) -> Bool {
+  if @linked_receipts.get(receipt) is some(known) { return known }
+  sent = db.lines_on(receipt).filter(line => line.status is not :draft)
+  is_linked = Set.of(sent.map(line => wording_key(line.expense))).size > 1
+  @linked_receipts[receipt] = is_linked
+  is_linked
+}
+
+fn candidates(lines: [Line]) -> List<Candidate> {
+  lines.filter(line => line.is_standing()).map(candidate)
+}
+
+fn candidate(line: Line) -> Candidate {
+  Candidate {
+    seen: line.seen(),
+    receipt: line.receipt,
+    wording: wording_key(line.expense),
+    sketch: Sketch.of(line),
+  }
+}
