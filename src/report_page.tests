@@ -173,6 +173,21 @@ test "the next grantee at the same computer sees nothing that the last one typed
   })
 }
 
+test "what a grantee had typed before a reload isn't quoted to the next one" {
+  play(() => {
+    admin = signed_in("admin")
+    (choir, pantry) = (award(admin, "Choir", 500), award(admin, "Pantry", 500))
+    tab = open_report(choir)
+    tab.type("Supplier", "Secret supplier")
+    tab.reload()
+    wait(5s)
+    tab.click("Leave this report")
+    tab.type("The code on your award letter", pantry.code)
+    tab.click("Open my report")
+    expect tab.is_visible("Pantry") and not tab.screen().contains("Secret")
+  })
+}
+
 test "a replaced code stops working in a tab that's already open" {
   play(() => {
     admin = signed_in("admin")
