@@ -1,11 +1,14 @@
 // The grantee's screens.
+import calls { Seen }
 import test_tabs { BrowserTab, css, open_tab }
-import server/scenarios { wait }
+import server/scenarios { TestClient, anonymous, wait }
 import ./account { signed_in }
 import ./awards { Award, award }
+import ./closings { close_grant }
+import ./letters
 import ./line { expense_of }
 import ./main { play }
-import ./report { report_for, reported }
+import ./report { report_for, reported, send_lines }
 import ./review { deciding }
 
 with scenarios, test_tabs
@@ -173,18 +176,60 @@ test "the next grantee at the same computer sees nothing that the last one typed
   })
 }
 
-test "what a grantee had typed before a reload isn't quoted to the next one" {
+type Typing = new_expense | changed_expense | sender | answer
+type Interruption = nothing | reload | other_screen | grant_closed | code_replaced
+
+// Opens a report, and types a secret in one of its forms.
+fn type_secret(admin: TestClient, grant: Award, typing: Typing) -> BrowserTab {
+  anonymous().send(Server.report.add_line(grant.code, expense_of("Hall", "7", 100, 60)))
+  if typing is :answer {
+    send_lines(grant, report_for(grant).lines)
+    admin.send(deciding(grant, 1, :query, "Why?"))
+  }
+
+  tab = open_report(grant)
+  match typing {
+    :new_expense => tab.type("Supplier", "Secret")
+    :sender => tab.type("Your name", "Secret")
+    :changed_expense => {
+      tab.click("Change line 1")
+      tab.type(css("dialog .fields > :first-child input"), "Secret")
+    }
+    :answer => {
+      tab.click("Answer about line 1")
+      tab.type("Your answer", "Secret")
+    }
+  }
+
+  tab
+}
+
+test "leaving a report leaves none of its typing behind, whatever had become of the form" {
+  set_time_limit(120s)
+  (typing, interruption) = (each(Typing.all), each(Interruption.all))
   play(() => {
     admin = signed_in("admin")
-    (choir, pantry) = (award(admin, "Choir", 500), award(admin, "Pantry", 500))
-    tab = open_report(choir)
-    tab.type("Supplier", "Secret supplier")
-    tab.reload()
+    choir = award(admin, "Choir", 500)
+    tab = type_secret(admin, choir, typing)
+    match interruption {
+      :nothing => if typing is :changed_expense { tab.click("Cancel") }
+      :reload => tab.reload()
+      :other_screen => for address in ["/desk", "/"] { tab.visit(address) }
+      :grant_closed => {
+        if typing is :answer { admin.send(deciding(choir, 1, :disallow)) }
+        close_grant(admin, choir)
+      }
+      :code_replaced => admin.send(Server.letters.replace_code(choir.id, Seen.of(choir.code)))
+    }
+
     wait(5s)
     tab.click("Leave this report")
-    tab.type("The code on your award letter", pantry.code)
-    tab.click("Open my report")
-    expect tab.is_visible("Pantry") and not tab.screen().contains("Secret")
+    for _ in 0..2 {
+      wait(5s)
+      expect tab.is_visible("Open my report") and not tab.screen().contains("Secret")
+      expect tab.stored_keys(:session) == [] and tab.stored_keys(:unsent) == []
+      tab.reload()
+    }
   })
 }
 
