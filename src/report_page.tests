@@ -230,6 +230,12 @@ test "leaving a report leaves none of its typing behind, whatever had become of 
       expect tab.stored_keys(:session) == [] and tab.stored_keys(:unsent) == []
       tab.reload()
     }
+
+    if interruption is :other_screen {
+      for _ in 0..2 { tab.back() }
+      wait(5s)
+      expect tab.is_visible("Open my report") and not tab.screen().contains("Secret")
+    }
   })
 }
 

@@ -21,13 +21,19 @@ view ReportScreen() at "/" in Layout {
     @code = new_code
   }
 
+  // A notice may be quoting what was typed, and it would stay for the next person to read.
+  fn leave() {
+    keep_code(none)
+    Nav.reload()
+  }
+
   <div class="public">
     <header>
       <Brand href="/"/>
       if @code is none {
         <a href="/desk">"Staff sign-in"</a>
       } else {
-        <button class="ghost" aria-label="Leave this report" on.click={keep_code(none)}>
+        <button class="ghost" aria-label="Leave this report" on.click={leave()}>
           <Icon name={icons.log_out}/>
           <span class="wide-only">"Leave this report"</span>
         </button>
@@ -35,7 +41,7 @@ view ReportScreen() at "/" in Layout {
     </header>
     <main class="flow">
       if @code is some(code) {
-        <OpenReport code={code} key={code} on.leave={keep_code(none)}/>
+        <OpenReport code={code} key={code} on.leave={leave()}/>
       } else {
         <Welcome on.open={keep_code(value)}/>
       }
