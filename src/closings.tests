@@ -73,6 +73,29 @@ test "a closed grant still holds its share of a receipt, even under another word
   })
 }
 
+test "a grant isn't closed while a receipt may have been paid twice" {
+  play(() => {
+    admin = signed_in("admin")
+    choir = closed_grant(admin)
+    pantry = reported(admin, "Pantry", 500, [expense_of("Hall rental", "7", 100, 60)])
+    rule_on(admin, pantry, :different)
+    admin.send(deciding(pantry, 1, :accept(60)))
+
+    // The reviewer has second thoughts, and can't say that they're one receipt, with $120 on it.
+    comparison =
+      copy admin.send(Server.review.account(pantry.id)).lines[0].margin.lookalikes[0].comparison
+    admin.send(Server.matching.set_told_apart(Seen.of(comparison), false))
+    expect rule_on(admin, pantry, :same) fails _
+    expect close_grant(admin, pantry) fails e and e.code == "open_match"
+
+    admin.send(deciding(pantry, 1, :reconsider))
+    rule_on(admin, pantry, :same)
+    admin.send(deciding(pantry, 1, :accept(40)))
+    close_grant(admin, pantry)
+    expect report_for(choir).accepted + report_for(pantry).accepted == 100
+  })
+}
+
 test "closing with no report returns the whole award, and ends the draft" {
   play(() => {
     admin = signed_in("admin")
