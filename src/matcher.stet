@@ -11,7 +11,7 @@ pub type Matcher {
 
 data Candidate { seen: SeenLine, receipt: Text, wording: Text, sketch: Sketch }
 
-pub data NearMatch { other: SeenLine, likeness: Likeness, is_told_apart: Bool }
+pub data NearMatch { other: SeenLine, receipt: Text, likeness: Likeness, is_told_apart: Bool }
 
 // Only the desk can have one, since it tells of other people's claims.
 pub fn Desk.matcher(self) -> Matcher { Matcher {} }
@@ -35,12 +35,30 @@ pub fn Matcher.near_matches(edit self, db: State, line: Line) -> List<NearMatch>
       alike = likeness.between_sketches(own.sketch, other.sketch) else continue
       if wordings.add(other.wording) {
         is_told_apart = db.told_apart.has(pair_of(own.wording, other.wording))
-        found.push(NearMatch { other: other.seen, likeness: alike, is_told_apart })
+        found.push(NearMatch {
+          other: other.seen,
+          receipt: other.receipt,
+          likeness: alike,
+          is_told_apart,
+        })
       }
     }
   }
 
   found
+}
+
+// Whether money is accepted both on `line` and on a receipt that may be the same one, as it is when
+// a ruling is taken back after both were accepted.
+pub fn Matcher.may_be_paid_twice(edit self, db: State, line: Line) -> Bool {
+  line.is_accepted()
+    and @near_matches(db, line)
+      .any(near => not near.is_told_apart and db.accepted_against(near.receipt) > 0)
+}
+
+fn State.may_have_paid_twice(self, grant_id: Int) -> Bool {
+  var matcher = Matcher {}
+  @lines.all().under(grant_id).values().any(line => matcher.may_be_paid_twice(self, line))
 }
 
 // Whether a receipt has sent lines in more than one wording, which takes a reviewer's ruling.

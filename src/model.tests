@@ -84,13 +84,21 @@ fn look_alike(a: ModelLine, b: ModelLine) -> Bool {
   a.grant != b.grant and a.expense.cost == b.expense.cost
 }
 
-fn Model.has_open_match(self, line: ModelLine) -> Bool {
-  @lines.any(other => {
+fn Model.open_matches(self, line: ModelLine) -> List<ModelLine> {
+  @lines.filter(other => {
     other.stands()
       and @receipt(other) != @receipt(line)
       and look_alike(line, other)
       and not @told_apart.has((line.shop, other.shop))
   })
+}
+
+fn Model.has_open_match(self, line: ModelLine) -> Bool { not @open_matches(line).is_empty() }
+
+fn Model.holds_up_closing(self, line: ModelLine) -> Bool {
+  if line.status is :waiting | :queried { return true }
+  line.accepted() > 0
+    and @open_matches(line).any(other => @sharing(other).any(one => one.accepted() > 0))
 }
 
 // ## Steps
@@ -138,7 +146,7 @@ fn Model.allows(self, step: Step) -> Bool {
     :tell_apart | :look_again => are_separate
     :unlink => is_sent
     :amend => is_open and step.sum >= @accepted_for(step.grant)
-    :close => is_open and @lines_of(step.grant).all(one => one.status is not :waiting | :queried)
+    :close => is_open and not @lines_of(step.grant).any(one => @holds_up_closing(one))
     :repay | :unrepay => grant.is_closed and @accepted_for(step.grant) < grant.award
     :reopen => grant.is_closed and not grant.is_repaid
   }

@@ -108,6 +108,12 @@ pub State is saved_state.Stored {
     )
     proved require kept_all_decided
 
+    kept_doubts = tx.keeps_rule(
+      "a grant isn't closed while a receipt may have been paid twice",
+      closes_nothing_in_doubt(before, after),
+    )
+    proved require kept_doubts
+
     kept_closed = tx.keeps_rule(
       "a closed grant's award and lines don't change",
       leaves_closed_grants(before, after),
@@ -352,6 +358,12 @@ fn counts_revisions(before: State, after: State) -> Bool {
 fn closes_only_decided_grants(before: State, after: State) -> Bool {
   after.grants.all_changes(before.grants, (id, was, now) => {
     was?.closing is not none or now?.closing is none or not after.has_undecided_lines(id)
+  })
+}
+
+fn closes_nothing_in_doubt(before: State, after: State) -> Bool {
+  after.grants.all_changes(before.grants, (id, was, now) => {
+    was?.closing is not none or now?.closing is none or not after.may_have_paid_twice(id)
   })
 }
 

@@ -268,6 +268,21 @@ test "only a reviewer closes a grant, and only once its lines are decided" {
     == "a grant isn't closed while a line is undecided"
 }
 
+test "a grant isn't closed while a receipt may have been paid twice" {
+  status = each(Status.accepted(5), :waiting, :queried, :disallowed)
+  other = Line { grant_id: 2, number: 1, expense: expense_of("Hall rental", "7", 100, 5), status }
+  var before = book_with_line(:accepted(60))
+  before.grants.put(2, Grant { terms: terms_for(900), awarded_at: Moment.epoch() })
+  before.put_line(other)
+
+  rule = "a grant isn't closed while a receipt may have been paid twice"
+  expect broken_rule(before, :admin, book => close(edit book))
+    == if status is :accepted(_) { rule } else { "" }
+
+  before.told_apart.put(pair_key(other, before.find_line(1, 1)), true)
+  expect broken_rule(before, :admin, book => close(edit book)) == ""
+}
+
 test "only an admin reopens a grant, and until then its award and lines don't change" {
   var closed = book_with_line(:disallowed)
   close(edit closed)
