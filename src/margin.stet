@@ -28,7 +28,8 @@ pub data Margin {
   shared: SharedReceipt?,
   is_linked: Bool,  // whether a reviewer has linked it to a line that's worded differently
   lookalikes: List<Lookalike>,
-  has_open_match: Bool,  // which stops the line from being accepted
+  has_open_match: Bool,     // which stops the line from being accepted
+  may_be_paid_twice: Bool,  // which stops its grant from being closed
 }
 
 // Without these limits, a report of 300 matching lines would have 90,000 notes.
@@ -57,6 +58,7 @@ pub fn beside(db: State, desk: Desk, edit matcher: Matcher, line: Line) -> Margi
     is_linked: matcher.is_linked(db, line.receipt),
     lookalikes: questions.map(near => lookalike_of(db, desk, line, near)),
     has_open_match: near_matches.any(near => not near.is_told_apart),
+    may_be_paid_twice: matcher.may_be_paid_twice(db, line),
   }
 }
 

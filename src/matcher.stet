@@ -56,9 +56,14 @@ pub fn Matcher.may_be_paid_twice(edit self, db: State, line: Line) -> Bool {
       .any(near => not near.is_told_apart and db.accepted_against(near.receipt) > 0)
 }
 
+// This is a loop because the proof of its rule can't follow a closure that edits the matcher.
 fn State.may_have_paid_twice(self, grant_id: Int) -> Bool {
   var matcher = Matcher {}
-  @lines.all().under(grant_id).values().any(line => matcher.may_be_paid_twice(self, line))
+  for line in @lines.all().under(grant_id).values() {
+    if matcher.may_be_paid_twice(self, line) { return true }
+  }
+
+  false
 }
 
 // Whether a receipt has sent lines in more than one wording, which takes a reviewer's ruling.

@@ -21,7 +21,7 @@ pub data ListedGrant {
   award: Money,
   accepted: Money,
   owed: Money?,  // what's still to come back, once it's closed
-  flagged: Int,  // how many of its undecided lines are shared, or may be
+  flagged: Int,  // its undecided lines that are or may be shared, and any that may be paid twice
 }
 
 pub ListedGrant is fields.Fields
@@ -33,22 +33,19 @@ export query grants(user: User, db: State) -> List<ListedGrant> {
 }
 
 fn listed(db: State, desk: Desk, edit matcher: Matcher, id: Int, grant: Grant) -> ListedGrant {
-  undecided = if grant.is_closed() {
-    []
-  } else {
-    db.sent_lines(desk, id).filter(line => line.is_undecided())
-  }
-
+  lines = if grant.is_closed() { [] } else { db.sent_lines(desk, id) }
+  undecided = lines.filter(line => line.is_undecided())
+  in_doubt = lines.count(line => matcher.may_be_paid_twice(db, line))
   ListedGrant {
     id,
     grantee: grant.terms.grantee,
     purpose: grant.terms.purpose,
-    stage: stage_of(grant, undecided),
+    stage: if in_doubt > 0 { :to_review } else { stage_of(grant, undecided) },
     report_due: grant.terms.report_due,
     award: grant.terms.award,
     accepted: grant.accepted,
     owed: grant.closing.map(closing => closing.owed()),
-    flagged: undecided.count(line => margin.is_flagged(db, desk, edit matcher, line)),
+    flagged: in_doubt + undecided.count(line => margin.is_flagged(db, desk, edit matcher, line)),
   }
 }
 

@@ -147,6 +147,28 @@ test "a reviewer rules on a near match in the margin, and can change their mind"
   })
 }
 
+test "taking back a ruling on two accepted lines brings their grants back to the desk" {
+  play(() => {
+    admin = signed_in("admin")
+    choir = reported(admin, "Choir", 500, [expense_of("Hale & Sons", "2041", 100, 60)])
+    pantry = reported(admin, "Pantry", 500, [expense_of("Hale Printers", "2041", 100, 60)])
+    (tab, list) = (open_account(admin, choir), admin.open_tab("/desk"))
+    tab.click("Different")
+    for grant in [choir, pantry] { admin.send(deciding(grant, 1, :accept(60))) }
+    wait(2s)
+    expect list.texts(css("tbody .badge")) == ["Ready to close", "Ready to close"]
+
+    tab.reload()
+    tab.click("Look again")
+    wait(2s)
+    expect tab.texts(css(".closing p"))
+      == ["1 accepted line may have been paid twice. Answer the margin first."]
+    expect not tab.is_visible("Close the grant")
+    expect list.texts(css("tbody .badge")) == ["To review", "To review"]
+    expect list.texts(css(".flag")) == ["1 line to check", "1 line to check"]
+  })
+}
+
 test "a grant is closed, its balance comes back, and both sides see the same figures" {
   play(() => {
     admin = signed_in("admin")

@@ -21,6 +21,7 @@ pub view ClosingPanel(book: Account, may_review: Bool, is_admin: Bool) {
 view StillOpen(book: Account, may_review: Bool) {
   live to_review = book.lines.count(reviewed => reviewed.line.status is :waiting)
   live queried = book.lines.count(reviewed => reviewed.line.status is :queried)
+  live in_doubt = book.lines.count(reviewed => reviewed.margin.may_be_paid_twice)
 
   action close(balance: Balance) {
     skip if running
@@ -32,7 +33,12 @@ view StillOpen(book: Account, may_review: Bool) {
   }
 
   <h2>"Closing"</h2>
-  if @to_review + @queried > 0 {
+  if @to_review + @queried + @in_doubt > 0 {
+    if @in_doubt > 0 {
+      <p>
+        "{@in_doubt.with_noun("accepted line", "accepted lines")} may have been paid twice. Answer the margin first."
+      </p>
+    }
     if @to_review > 0 {
       <p>"{@to_review.with_noun("line is", "lines are")} still to review."</p>
     }
