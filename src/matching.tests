@@ -48,6 +48,16 @@ test "a line with a lookalike isn't accepted until a reviewer has ruled" {
   })
 }
 
+test "a receipt from the Co-op isn't paid again to someone who writes Coop" {
+  play(() => {
+    admin = signed_in("admin")
+    choir = reported(admin, "Choir", 500, [expense_of("The Co-op", "57", 100, 100)])
+    admin.send(deciding(choir, 1, :accept(100)))
+    pantry = reported(admin, "Pantry", 500, [expense_of("Coop", "57", 100, 100)])
+    expect admin.send(deciding(pantry, 1, :accept(100))) fails e and e.code == "open_match"
+  })
+}
+
 test "linked lines share one cost, with any later line in either wording" {
   play(() => {
     admin = signed_in("admin")
