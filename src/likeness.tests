@@ -20,6 +20,40 @@ test "a similar supplier with the same number is alike, whatever the cost" {
     == :same_number
 }
 
+// Some of these are dropped when they stand alone.
+type Piece = co | op | the | inc | ltd | company | pet | b | q | market
+type Gap = nothing | space | hyphen | dot | comma
+
+table Gap.text(self) -> Str {
+  :nothing => ""
+  :space   => " "
+  :hyphen  => "-"
+  :dot     => "."
+  :comma   => ", "
+}
+
+test "a name is alike however it's spaced and punctuated" (
+  first: Piece,
+  rest: [(Piece, Gap, Gap); 4],
+) {
+  var (one, other) = (Text(first.name), Text(first.name))
+  for (piece, gap, other_gap) in rest {
+    one.add(gap.text() + piece.name)
+    other.add(other_gap.text() + piece.name)
+    expect between(line_of(1, one, "7", 100), line_of(2, other, "7", 75)) == :same_number
+  }
+}
+
+test "a name of three letters or more is alike with another word after it" {
+  (name, word) = (each("CVS", "UPS", "Hale", "Co-op Hall"), each("Pharmacy", "Store 12"))
+  expect between(line_of(1, name, "7", 100), line_of(2, "{name} {word}", "7", 75)) == :same_number
+}
+
+test "short names aren't all alike" {
+  (name, other) = each(("CVS", "UPS"), ("The Hall", "The Hub"), ("A", "Art shop"), ("Co", "Ltd"))
+  expect between(line_of(1, name, "7", 100), line_of(2, other, "7", 100)) is none
+}
+
 test "a slip in the number is alike if the cost is the same" {
   number = each("2014", "2941", "241", "20411", "2041A")
   expect likeness_of("Hale Printers", number, 100) == :slip_in_number
