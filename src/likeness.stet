@@ -11,12 +11,19 @@ pub type Likeness =
 
 // All that a line is compared by. Normalizing text is the slow part, so a line that's compared with
 // many others is sketched once.
-pub type Sketch { grant_id: Int, supplier: Text, number: Text, cost_and_stem: (Int, Text) }
+pub type Sketch {
+  grant_id: Int,
+  supplier: Text,
+  squeezed_supplier: Text,
+  number: Text,
+  cost_and_stem: (Int, Text),
+}
 
 pub fn Sketch.of(line: Line) -> Sketch {
   Sketch {
     grant_id: line.grant_id,
     supplier: wording.plain_name(line.expense.supplier),
+    squeezed_supplier: wording.squeezed_name(line.expense.supplier),
     number: bare_number(line.expense),
     cost_and_stem: cost_and_stem(line.expense),
   }
@@ -32,7 +39,9 @@ pub fn between(first: Line, second: Line) -> Likeness? {
 
 pub fn between_sketches(a: Sketch, b: Sketch) -> Likeness? {
   if a.number == b.number {
-    if are_similar_names(a.supplier, b.supplier) { return :same_number }
+    if a.squeezed_supplier == b.squeezed_supplier or are_similar_names(a.supplier, b.supplier) {
+      return :same_number
+    }
 
     // Many suppliers have a receipt no. 12 for $50.
     has_same_cost = a.cost_and_stem.0 == b.cost_and_stem.0
@@ -66,7 +75,8 @@ pub fn bare_number(expense: Expense) -> Text {
 const least_stem = 4
 
 fn are_similar_names(a: Str, b: Str) -> Bool {
-  if min(a.size, b.size) < least_stem { return a == b }
+  if min(a.size, b.size) < 3 { return a == b }
+  if min(a.size, b.size) < least_stem { return a.starts_with(b) or b.starts_with(a) }
   a.bytes[..least_stem] == b.bytes[..least_stem]
     or a.contains(b)
     or b.contains(a)

@@ -11,8 +11,9 @@ import ../share/expense { Expense }
 // A supplier and a receipt number, without case, accents, spaces or punctuation.
 pub data Wording { supplier: Text, number: Text }
 
+// A word comes before any other that it contains.
 const filler_words: [Str] = [
-  "the", "and", "inc", "incorporated", "llc", "ltd", "limited", "co", "company", "corp",
+  "the", "and", "incorporated", "inc", "llc", "ltd", "limited", "company", "corp", "co",
 ]
 
 pub fn Wording.of(expense: Expense) -> Wording {
@@ -21,6 +22,15 @@ pub fn Wording.of(expense: Expense) -> Wording {
 
 pub fn plain_name(supplier: Str) -> Text {
   joined(words_in(supplier).filter(word => not filler_words.has(word)), supplier)
+}
+
+// "Co-op" and "Coop" have different plain names, since only one has the word "co". This drops such
+// a word's letters wherever they are, so spacing can't change it.
+pub fn squeezed_name(supplier: Str) -> Text {
+  letters = joined(words_in(supplier), supplier)
+  var rest = copy letters
+  for word in filler_words { rest = rest.replace(word, "") }
+  if rest.is_empty() { letters } else { rest }
 }
 
 pub fn plain_number(number: Str) -> Text { joined(words_in(number), number) }
