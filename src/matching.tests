@@ -58,6 +58,25 @@ test "a receipt from the Co-op isn't paid again to someone who writes Coop" {
   })
 }
 
+test "a receipt that goes by its date isn't paid again when that's written another way" {
+  play(() => {
+    admin = signed_in("admin")
+    choir = reported(admin, "Choir", 500, [expense_of("Hall", "2027-03-04", 100, 100)])
+    admin.send(deciding(choir, 1, :accept(100)))
+    pantry = reported(admin, "Pantry", 500, [expense_of("Hall", "March 4, 2027", 100, 100)])
+    expect admin.send(deciding(pantry, 1, :accept(100))) fails e and e.code == "open_match"
+  })
+}
+
+test "one report's rent for two months raises no question" {
+  play(() => {
+    admin = signed_in("admin")
+    rent = ["Jan 1, 2027", "Feb 1, 2027"].map(day => expense_of("Hall", day, 100, 100))
+    choir = reported(admin, "Choir", 500, rent)
+    expect margin_of(admin, choir).lookalikes.is_empty()
+  })
+}
+
 test "linked lines share one cost, with any later line in either wording" {
   play(() => {
     admin = signed_in("admin")
