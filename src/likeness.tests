@@ -1,3 +1,4 @@
+import time
 import ../share/money { Amount }
 import ./line { expense_of }
 
@@ -69,6 +70,57 @@ test "the same number and cost are alike under any name, unless the number is sh
 test "a regular bill isn't mistaken for one receipt" {
   expect likeness_of("Hale & Sons Printing", each("2042", "2188"), 100) is none
   expect between(line_of(1, "Hall", "2027-01-05", 50), line_of(1, "Hall", "2027-02-05", 50)) is none
+}
+
+type DayOfYear = Int where 0 <= it < 365
+
+const months: [Str] = [
+  "January", "February", "March", "April", "May", "June", "July", "August", "September", "October",
+  "November", "December",
+]
+
+// The ways that people write a day in 2027. The first six name its month.
+fn spellings_of(day_of_year: DayOfYear) -> List<Text> {
+  date = time.Date.of(2027, 1, 1)?.plus_days(day_of_year) else panic("that's a date")
+  (month, day, name) = (Int(date.month), Int(date.day), months[date.month - 1])
+  [
+    "{name} {day}, 2027",
+    "{name.first_bytes(3)}. {day} '27",
+    "{day} {name.upper_ascii()} 2027",
+    "{day}th of {name}",
+    "{name.first_bytes(4)} {day}",
+    "{day.zero_pad(2)}{name.first_bytes(3)}27",
+    "{date}",
+    "{month}/{day}/2027",
+    "{month.zero_pad(2)}-{day.zero_pad(2)}-27",
+    "{month}/{day}",
+    if day > 12 { "{day}.{month}.2027" } else { "{month}.{day}.2027" },
+  ]
+}
+
+test "one day is alike however it's written, in one report or two" (day: DayOfYear, is_own: Bool) {
+  spellings = spellings_of(day)
+  for one in spellings {
+    for other in spellings {
+      second = line_of(if is_own { 1 } else { 2 }, "Hall hire", other, 50)
+      expect between(line_of(1, "Hall", one, 50), second) is not none
+    }
+  }
+}
+
+test "in one report, days in two months aren't alike" (day: DayOfYear, other: DayOfYear) {
+  (first, second) = (spellings_of(day), spellings_of(other))
+  if first[0].first_bytes(3) == second[0].first_bytes(3) { return }
+  for i in 0..6 {
+    expect between(line_of(1, "Hall", first[i], 50), line_of(1, "Hall", second[i], 50)) is none
+  }
+}
+
+test "a date is only alike for the same year and cost, but a month may be a slip" {
+  hall = line_of(1, "Hall", "Jan 4, 2027", 50)
+  expect between(hall, line_of(2, "Hall", "1/4/2026", 50)) is none
+  expect between(hall, line_of(2, "Hall", "1/4/2027", 60)) is none
+  expect between(hall, line_of(2, "Hall", "Jun 4, 2027", 50)) is not none
 }
 
 test "any two lines can be compared, and the order doesn't matter" (first: Line, second: Line) {
