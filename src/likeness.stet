@@ -2,11 +2,13 @@
 // so it raises a question for a reviewer and decides nothing.
 import ../share/expense { Expense }
 import ./line { Line }
+import ./receipt_date { ReceiptDate }
 import ./wording
 
 pub type Likeness =
   | same_number     // from much the same supplier
   | slip_in_number  // with the same cost, from a supplier whose name begins the same
+  | same_date       // in place of a number, with the cost and supplier as for a slip
   | other_name      // for the same number and cost
 
 // All that a line is compared by. Normalizing text is the slow part, so a line that's compared with
@@ -16,6 +18,7 @@ pub type Sketch {
   supplier: Text,
   squeezed_supplier: Text,
   number: Text,
+  date: ReceiptDate?,
   cost_and_stem: (Int, Text),
 }
 
@@ -25,6 +28,7 @@ pub fn Sketch.of(line: Line) -> Sketch {
     supplier: wording.plain_name(line.expense.supplier),
     squeezed_supplier: wording.squeezed_name(line.expense.supplier),
     number: bare_number(line.expense),
+    date: receipt_date.read(line.expense.receipt_number),
     cost_and_stem: cost_and_stem(line.expense),
   }
 }
@@ -38,7 +42,7 @@ pub fn between(first: Line, second: Line) -> Likeness? {
 }
 
 pub fn between_sketches(a: Sketch, b: Sketch) -> Likeness? {
-  if a.number == b.number {
+  if a.number == b.number and not name_other_months(a, b) {
     if a.squeezed_supplier == b.squeezed_supplier or are_similar_names(a.supplier, b.supplier) {
       return :same_number
     }
@@ -48,11 +52,18 @@ pub fn between_sketches(a: Sketch, b: Sketch) -> Likeness? {
     return if has_same_cost and a.number.size >= 3 { :other_name } else { none }
   }
 
+  if a.cost_and_stem != b.cost_and_stem { return none }
+  if a.date is some(date) and b.date is some(other) and date.may_be(other) { return :same_date }
+
   // Within one report, equal costs from one supplier are a regular bill such as rent.
-  is_slip = a.grant_id != b.grant_id
-    and a.cost_and_stem == b.cost_and_stem
-    and is_one_slip(a.number, b.number)
+  is_slip = a.grant_id != b.grant_id and (a.number == b.number or is_one_slip(a.number, b.number))
   if is_slip { :slip_in_number } else { none }
+}
+
+// "Jan 1" and "Feb 1" have one bare number, but what it drops from them is no mere prefix.
+fn name_other_months(a: Sketch, b: Sketch) -> Bool {
+  (some(date), some(other)) = (a.date, b.date) else return false
+  date.names_month and other.names_month and date.month != other.month
 }
 
 pub spec fn are_indexed_together(first: Line, second: Line) -> Bool {

@@ -144,6 +144,7 @@ pub view ClaimLink(claim: Claim, own_grant: Int? = none) {
 table what_is_alike(likeness: Likeness) -> Str {
   :same_number    => "The supplier and number are nearly the same."
   :slip_in_number => "The cost is equal, and the number is one slip away."
+  :same_date      => "The cost is equal, and the date is the same."
   :other_name     => "The number and cost are equal, under another name."
 }
 
