@@ -228,3 +228,21 @@ test "each open question comes into the margin in turn, however many there are" 
     admin.send(deciding(choir, 1, :accept(60)))
   })
 }
+
+test "a ruling on the last two of five lookalikes can be taken back" {
+  play(() => {
+    admin = signed_in("admin")
+    expenses = ["A", "B", "C", "D", "E"].map(shop => expense_of("Hale {shop}", "2041", 100, 1))
+    choir = reported(admin, "Choir", 500, expenses)
+    for i in 0..5 {
+      for _ in i + 1..5 {
+        margin = copy admin.send(Server.review.account(choir.id)).lines[i].margin
+        send_ruling(admin, Seen.of(margin.lookalikes[0].comparison), :different)
+      }
+    }
+
+    lines = admin.send(Server.review.account(choir.id)).lines
+    expect lines[3].margin.lookalikes.any(shown => shown.claim.number == 5)
+      or lines[4].margin.lookalikes.any(shown => shown.claim.number == 4)
+  })
+}
