@@ -229,20 +229,25 @@ test "each open question comes into the margin in turn, however many there are" 
   })
 }
 
-test "a ruling on the last two of five lookalikes can be taken back" {
+test "every ruling stays in both lines' margins, beside up to three open questions" {
+  size = each(2, 5, 7)
   play(() => {
     admin = signed_in("admin")
-    expenses = ["A", "B", "C", "D", "E"].map(shop => expense_of("Hale {shop}", "2041", 100, 1))
+    expenses = List.filled_by(size, i => expense_of("Hale {i}", "2041", 100, 1))
     choir = reported(admin, "Choir", 500, expenses)
-    for i in 0..5 {
-      for _ in i + 1..5 {
-        margin = copy admin.send(Server.review.account(choir.id)).lines[i].margin
-        send_ruling(admin, Seen.of(margin.lookalikes[0].comparison), :different)
+    var rulings = List.filled(size, 0)
+    loop {
+      margins = admin.send(Server.review.account(choir.id)).lines.map(line => copy line.margin)
+      for i, margin in margins {
+        ruled = margin.lookalikes.count(shown => shown.comparison.is_told_apart)
+        expect ruled == rulings[i]
+        expect margin.lookalikes.size - ruled == min(size - 1 - ruled, 3)
       }
-    }
 
-    lines = admin.send(Server.review.account(choir.id)).lines
-    expect lines[3].margin.lookalikes.any(shown => shown.claim.number == 5)
-      or lines[4].margin.lookalikes.any(shown => shown.claim.number == 4)
+      margin = margins.first_where(one => one.has_open_match) else break
+      comparison = margin.lookalikes[0].comparison
+      send_ruling(admin, Seen.of(comparison), :different)
+      for line in [comparison.first, comparison.second] { rulings[line.number - 1] += 1 }
+    }
   })
 }
