@@ -32,21 +32,23 @@ pub data Margin {
   may_be_paid_twice: Bool,  // which stops its grant from being closed
 }
 
-// Without these limits, a report of 300 matching lines would have 90,000 notes.
+// Without these limits, a report of 300 matching lines would have 90,000 notes. Rulings need none,
+// since a reviewer makes each by hand, and one that wasn't shown couldn't be taken back.
 const max_claims = 6
-const max_lookalikes = 3
+const max_questions = 3
 
 pub fn beside(db: State, desk: Desk, edit matcher: Matcher, line: Line) -> Margin {
   lines = db.claims_on(desk, line.receipt)
   near_matches = if line.is_standing() { matcher.near_matches(db, line) } else { [] }
 
-  // Other reports' claims come first, and so do the questions that are still open.
+  // Other reports' claims come first.
   var others = lines
     .filter(other => other.key() != line.key())
     .sorted_by(other => other.grant_id == line.grant_id)
-  var questions = near_matches.sorted_by(near => near.is_told_apart)
+  var questions = near_matches.filter(near => not near.is_told_apart)
+  rulings = near_matches.filter(near => near.is_told_apart)
   others.truncate(max_claims)
-  questions.truncate(max_lookalikes)
+  questions.truncate(max_questions)
 
   unlisted = lines.size - 1 - others.size
   Margin {
@@ -56,8 +58,8 @@ pub fn beside(db: State, desk: Desk, edit matcher: Matcher, line: Line) -> Margi
       SharedReceipt { ..shared_receipt(db, desk, lines, others), unlisted }
     },
     is_linked: matcher.is_linked(db, line.receipt),
-    lookalikes: questions.map(near => lookalike_of(db, desk, line, near)),
-    has_open_match: near_matches.any(near => not near.is_told_apart),
+    lookalikes: (questions + rulings).map(near => lookalike_of(db, desk, line, near)),
+    has_open_match: not questions.is_empty(),
     may_be_paid_twice: matcher.may_be_paid_twice(db, line),
   }
 }
