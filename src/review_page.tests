@@ -72,6 +72,7 @@ test "the margin shows who else claims a receipt, and how much is claimed altoge
     expect tab.texts(css(".shared a")) == ["Pantry: Project", "Youth club: Project"]
     expect tab.texts(css(".shared .detail")) == [
       "$120.00 accepted so far. The reports give different costs, and the lowest counts.",
+      "Written as receipt #7",
       "$130.00 of $200.00, $120.00 accepted",
       "$30.00 of $240.00, to review",
     ]
@@ -87,6 +88,21 @@ test "the margin shows who else claims a receipt, and how much is claimed altoge
     tab.click("Youth club: Project")
     expect tab.address() == "/desk/grants/{youth.id}#line-1"
     expect tab.is_visible("No room is left.")
+  })
+}
+
+test "two dates with the same digits can be seen to differ, and a correction parts them" {
+  play(() => {
+    admin = signed_in("admin")
+    rent = ["1/12/2027", "11/2/2027"].map(day => expense_of("Hall", day, 50, 50))
+    choir = reported(admin, "Choir", 500, rent)
+    admin.send(deciding(choir, 1, :accept(50)))
+    expect open_account(admin, choir)
+      .has_text(css("#line-2 .shared"), "Written as receipt 1/12/2027")
+
+    admin.send(deciding(choir, 2, :query, "Please write the month as a word."))
+    answer_line(choir, 2, expense_of("Hall", "Nov 2, 2027", 50, 50), "Done")
+    admin.send(deciding(choir, 2, :accept(50)))
   })
 }
 

@@ -94,7 +94,7 @@ view NewExpenseForm(code: Text) {
     <hgroup>
       <h2>"Add an expense"</h2>
       <p>
-        "If a receipt has no number, use its date. If other money paid for some of it, still give its full cost."
+        "If a receipt has no number, use its date, as in “Jan 12, 2027”. If other money paid for some of it, still give its full cost."
       </p>
     </hgroup>
     <ExpenseFields expense={edit @draft} id="new-supplier"/>

@@ -1,6 +1,7 @@
 // What's written in the margin beside a line at the desk.
 import calls
 import locale
+import ../../share/expense { Expense }
 import ../../share/money { Money, dollars }
 import ../../src/likeness { Likeness }
 import ../../src/line { SeenLine }
@@ -14,7 +15,7 @@ pub view MarginNotes(grant_id: Int, reviewed: ReviewedLine, may_rule: Bool) {
   live seen = SeenLine { grant_id, number: reviewed.number, revision: reviewed.line.revision }
 
   if @margin.shared is some(shared) {
-    <SharedNote shared={shared} own_grant={grant_id}>
+    <SharedNote shared={shared} own_grant={grant_id} own={reviewed.line.expense}>
       if @margin.is_linked { <LinkNote line={@seen} may_rule={may_rule}/> }
     </SharedNote>
   }
@@ -30,7 +31,7 @@ pub view StaffNote(note: ShownEntry) {
   </div>
 }
 
-view SharedNote(shared: SharedReceipt, own_grant: Int, children: view()) {
+view SharedNote(shared: SharedReceipt, own_grant: Int, own: Expense, children: view()) {
   live tally = shared.tally
 
   <div class="note shared" class.alarm={shared.excess > 0}>
@@ -48,6 +49,10 @@ view SharedNote(shared: SharedReceipt, own_grant: Int, children: view()) {
       for other in shared.claims key (other.grant_id, other.number) {
         <li class="mention">
           <ClaimLink claim={other} own_grant={own_grant}/>
+          // Punctuation is ignored, so only a reader can tell 1/12/27 from 11/2/27.
+          if other.expense.receipt_number != own.receipt_number {
+            <span class="detail">"Written as receipt {other.expense.receipt_number}"</span>
+          }
           <span class="detail">"{share_of(other)}, {outcome(other)}"</span>
         </li>
       }
