@@ -62,6 +62,12 @@ pub State is saved_state.Stored {
       tx.keeps_rule("only an admin reopens a grant", is_admin or reopens_nothing(before, after))
     proved require kept_reopenings
 
+    kept_repayments = tx.keeps_rule(
+      "a grant isn't reopened while its money is marked as returned",
+      reopens_nothing_repaid(before, after),
+    )
+    proved require kept_repayments
+
     // This holds a reviewer too, if they've opened a report by its code.
     has_used_code = last_code_used.count != before.last_code_used.count
     own_grant = if has_used_code {
@@ -95,6 +101,12 @@ pub State is saved_state.Stored {
       counts_revisions(before, after),
     )
     proved require kept_revisions
+
+    kept_messages = tx.keeps_rule(
+      "a line's questions and answers are only added to",
+      keeps_messages(before, after),
+    )
+    proved require kept_messages
 
     kept_matches = tx.keeps_rule(
       "a line isn't accepted while it has a near match that nobody has ruled on",
@@ -355,6 +367,14 @@ fn counts_revisions(before: State, after: State) -> Bool {
   })
 }
 
+fn keeps_messages(before: State, after: State) -> Bool {
+  after.lines.all_changes(before.lines, (_, was, now) => {
+    (some(old_line), some(new_line)) = (was, now) else return true
+    (said, all_said) = (old_line.messages, new_line.messages)
+    old_line.status is :draft or (said.size <= all_said.size and all_said[..said.size] == said)
+  })
+}
+
 fn closes_only_decided_grants(before: State, after: State) -> Bool {
   after.grants.all_changes(before.grants, (id, was, now) => {
     was?.closing is not none or now?.closing is none or not after.has_undecided_lines(id)
@@ -387,5 +407,13 @@ fn reopens_nothing(before: State, after: State) -> Bool {
   after.grants.all_changes(
     before.grants,
     (_, was, now) => was?.closing is none or now?.closing is not none,
+  )
+}
+
+// Closing it again would ask for the same money a second time.
+fn reopens_nothing_repaid(before: State, after: State) -> Bool {
+  after.grants.all_changes(
+    before.grants,
+    (_, was, now) => was?.closing?.is_repaid != true or now?.closing is not none,
   )
 }

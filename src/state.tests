@@ -114,6 +114,23 @@ test "a line's revision goes up whenever it changes" {
   expect broken_rule(waiting, :admin, book => book.put_line(Line { ..changed, revision: 2 })) == ""
 }
 
+test "a line's questions and answers are only added to" {
+  var before = book_with_line(:waiting)
+  queried = before.find_line(1, 1).decided(:query, "Why?", Moment.epoch())
+  before.put_line(queried)
+  var answered = queried.answered(queried.expense, "Because", Moment.epoch())
+  expect broken_with_code(before, :auditor, "CHOIR", book => book.put_line(answered)) == ""
+
+  if each(true, false) {
+    answered.messages.clear()
+  } else {
+    answered.messages[0].words = "Well done"
+  }
+
+  expect broken_with_code(before, :auditor, "CHOIR", book => book.put_line(answered))
+    == "a line's questions and answers are only added to"
+}
+
 type ReportEdit = add_line | change_line | remove_line | change_grant | write_in_daybook
 
 fn edit_pantry_report(edit book: State, kind: ReportEdit) {
@@ -295,6 +312,14 @@ test "only an admin reopens a grant, and until then its award and lines don't ch
   raised = reopened.amended(terms_for(600)).closed(Moment.epoch())
   expect broken_rule(closed, :admin, book => book.grants.put(1, raised)) == rule
   expect broken_rule(closed, :admin, book => book.put_line(next_choir_line(:waiting))) == rule
+}
+
+test "a grant isn't reopened while its money is marked as returned" {
+  var before = book_with_line(:disallowed)
+  open = before.find_grant(1)
+  before.grants.put(1, open.closed(Moment.epoch()).with_repayment(true))
+  expect broken_rule(before, :admin, book => book.grants.put(1, open))
+    == "a grant isn't reopened while its money is marked as returned"
 }
 
 test "nothing in a daybook is edited or removed" {
