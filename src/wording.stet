@@ -11,9 +11,8 @@ import ../share/expense { Expense }
 // A supplier and a receipt number, without case, accents, spaces or punctuation.
 pub data Wording { supplier: Text, number: Text }
 
-// A word comes before any other that it contains.
 const filler_words: [Str] = [
-  "the", "and", "incorporated", "inc", "llc", "ltd", "limited", "company", "corp", "co",
+  "the", "and", "inc", "incorporated", "llc", "ltd", "limited", "co", "company", "corp",
 ]
 
 pub fn Wording.of(expense: Expense) -> Wording {
@@ -29,7 +28,9 @@ pub fn plain_name(supplier: Str) -> Text {
 pub fn squeezed_name(supplier: Str) -> Text {
   letters = joined(words_in(supplier), supplier)
   var rest = copy letters
-  for word in filler_words { rest = rest.replace(word, "") }
+
+  // The longest go first, or "company" would leave "mpany".
+  for word in filler_words.sorted_by(word => -word.size) { rest = rest.replace(word, "") }
   if rest.is_empty() { letters } else { rest }
 }
 
