@@ -2,18 +2,28 @@
 
 ## Open questions
 - **What is a receipt's cost when two reports disagree?** The foundation never sees the paper, so the
-  lowest cost is the limit until its line is corrected, withdrawn or disallowed.
+  lowest cost is the limit until its line is corrected, withdrawn or disallowed. That lets two things
+  through. If $200 is accepted of a receipt for "$300", and a later report says that it cost $100, the
+  margin warns but the first grant can still be closed. And disallowing the $100 line, for any reason,
+  makes $300 the limit. The alternative is for a reviewer to record each disputed receipt's cost.
 - **Can two receipts have the same supplier and number?** They count as one here, and nobody can
-  overrule that. If they really are two, query a line and ask for the date to be added to its number.
+  overrule that. Punctuation is ignored, so this includes the dates 1/12/2027 and 11/2/2027. If they
+  really are two, query a line and ask for its date, with the month as a word. The alternative is to
+  make such numbers only a near match, which means refiling the saved lines.
+- **Should a reviewer be able to match any two lines?** She can only rule on a pair that the margin
+  offers. If one report gives a receipt's number and another its date, both can be accepted in full.
+  If she notices, she has to query one or accept less.
 - **Can a grantee add an expense after sending the report?** No, since only queried lines reopen.
 - **Does a code show what was decided?** Yes. We took a line's outcome, and a reason that the reviewer
   writes for the grantee, to be part of "its own report".
 - **How does a grantee learn of a question?** They see it when they next enter their code. No mail is
   sent to grantees, so the desk shows the contact that came with the report.
 - **Does taking back a ruling undo the acceptances that followed it?** No. The question returns to the
-  margin and blocks any further acceptance, but the grant can still be closed.
-- **May a reviewer read a draft by its code?** They can, since they print the letter. The desk's own
-  screens never show one.
+  margin, and blocks any further acceptance, and closing too if both have money accepted. A grant
+  that's already closed stays so, and only its margin shows the question.
+- **May a reviewer use a grantee's code?** They can, since they print the letter. So they can read a
+  draft, or send and answer in the grantee's name, and the daybook then says "The grantee". The
+  alternative is to show a code only once, and replace it when a letter is lost.
 - **Which currency?** US dollars.
 
 ## Rules that must always hold
@@ -26,35 +36,41 @@ Who may do what:
 - A **reviewer** also enters awards, prints letters, decides lines, matches receipts, writes notes,
   closes grants and invites auditors.
 - An **admin** also gives out roles, reopens a closed grant and loads the sample awards.
-- Nobody gets an account without an invitation, and nobody at the desk sees an unsent draft.
+- Nobody gets an account without an invitation, and the desk's screens never show an unsent draft.
 
 The money:
 - The amounts accepted against one receipt never exceed its cost, across all grants.
 - No line claims more than its receipt cost, and no more is accepted than the line claims.
 - No more is accepted for a grant than its award.
 - At closing, accepted spending plus the money to be returned equals the award, to the penny.
-- A grant isn't closed while one of its lines awaits a decision or an answer.
+- A grant isn't closed while one of its lines awaits a decision or an answer, or while one that's
+  accepted has an open near match with a receipt that has money accepted on it.
 - A closed grant's award and lines don't change.
 
 The review:
 - Once a report is sent, only a queried line can be changed, and no line is added or removed.
 - A report is sent with all its lines, and a sent line never becomes a draft again.
+- A line's questions and answers are never edited or removed.
 - Only a reviewer accepts, disallows or queries a line.
 - A line that may be on another's receipt isn't accepted until a reviewer has said whether it is.
-- Nobody decides on a line, or closes a grant, that has changed since they saw it.
+- Nobody decides on a line that has changed since they saw it, or closes a grant on figures that have.
 - Nothing in a grant's daybook is edited or removed.
 
 ## Other rules that a user would notice
 - Two lines are on one receipt if their supplier and number are the same, apart from case, accents,
   spacing, punctuation and words such as "The" and "LLC". That includes two lines of one report.
+  If spacing makes or hides such a word, as in "Co-op" and "Coop", they're a near match instead.
 - Two lines are a near match if they have a similar supplier and the same number apart from a prefix;
   or the same cost and number, of three characters or more, under any name; or, in different reports,
   the same cost, names that begin alike and numbers that are one slip apart. A different last digit
   isn't a slip. Disallowed and withdrawn lines aren't compared.
+- So are two lines with the same cost, names that begin alike, and one date for a number, however it's
+  written. In figures the month comes first, unless it's over 12. A month's name isn't a prefix, so
+  "Jan 1" and "Feb 1" are only a slip apart.
 - A ruling on a near match covers later lines with those wordings, and can be taken back. Two lines
   can't be ruled the same while more than the cost is accepted between them.
 - "Claimed altogether" counts every sent line but a withdrawn one. "Too much" counts what's accepted
-  and what's undecided. The margin names up to six other claims and three near matches at a time.
+  and what's undecided. The margin names up to six other claims, three open questions and every ruling.
 - A line can be accepted in part, and any decision can be changed until the grant is closed. The
   grantee sees each decision as soon as it's made.
 - Lines with nothing in the margin and no past question can be accepted together.
@@ -66,3 +82,4 @@ The review:
 - An award can be amended while it's open, but not to less than has been accepted. It can't be deleted.
 - A code forgives case, spacing, and O, I or L for a digit. It works until it's replaced, even after
   closing. The browser keeps it only until the tab is closed or the grantee leaves the report.
+  Leaving also discards whatever was typed and not saved.

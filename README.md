@@ -19,16 +19,17 @@ Staff join by invitation, from **People**, and `stet run` prints the mail. Admin
 
 ## What's proved, and what's only tested
 **Proved for every change but loading the samples,** which calls `skip_proof` and only loads fixed data. They're also checked before any change is saved, including that one (src/rules.stet):
-- The amounts accepted on the lines that are filed under one receipt never add up to more than the cost that any of those accepted lines gives.
+- The amounts accepted on the lines that are filed under one receipt never add up to more than the cost that any of those accepted lines gives. A line that's sent later, or disallowed, may give a lower one.
 - Every line is filed under the receipt for its wording, or the one that a reviewer has linked that wording to. So two lines with identical suppliers and numbers are on one receipt, whatever their costs or grants.
 - A grant's accepted total is the sum of its accepted lines.
 - A line isn't accepted, or its accepted amount changed, while an accepted or undecided line is a near match that nobody has ruled on. The search for those misses no line.
 - A change that's made with a code touches only that code's grant, lines and daybook, and no receipt's total. Without a code, only a reviewer or an admin changes any of those. This trusts a mutation to pass `use_code` the code that it was sent, and a reviewer is only held to it by a mutation that does.
 - A grant isn't closed while a line is undecided, and a closed grant's award and lines don't change, though a line can still be matched with a later one.
+- A grant isn't closed while the search for receipts that may be paid twice finds one of its lines. That search is only tested.
 - Once a report is sent no line is added, and a sent line is never removed. Its expense changes only while it's queried.
 - A line stays a draft until its report is sent, and never becomes one again. Its revision goes up whenever anything but its filing changes.
-- Only a reviewer or an admin makes an award, issues a code, decides a line, matches receipts or closes a grant. Only an admin reopens one.
-- Nothing in a daybook is edited or removed.
+- Only a reviewer or an admin makes an award, issues a code, decides a line, matches receipts or closes a grant. Only an admin reopens one, and not while its money is marked as returned.
+- Nothing in a daybook is edited or removed, and nor is a question or an answer on a sent line.
 
 A new release also checks the first three of those on the rows that it starts with, and won't start if one is false.
 
@@ -43,18 +44,19 @@ A new release also checks the first three of those on the rows that it starts wi
 **Checked on every save, but not proved of every change:** that each grant balances and stays within its award, that no line claims more than its cost or has more accepted than it claims, that sending a report leaves none of its lines a draft, and that only a reviewer sets someone else's name.
 
 **Only tested:**
-- Which wordings count as the same or as near matches. This is a guess from what was typed. It misses a receipt that's given a quite different number, and nothing can tell that a lone receipt's cost is false.
+- Which wordings count as the same or as near matches. This is a guess from what was typed. It misses a receipt that's given a quite different number, or its number in one report and its date in another, and nothing can tell that a lone receipt's cost is false.
 - That a ruling links or parts the wordings that it's about, and covers later lines.
 - That a valid request is accepted. src/model.tests plays long random reviews, with every kind of step on a report, a ruling or a closing, and expects the server to allow, refuse and show just what a plain model does.
 - That sending a report gives nothing away, and nor does any other route that a grantee can reach. That the desk's screens show nothing of a draft, and that an auditor sees no code.
+- That the desk's screens stay quick, whatever a report's 300 lines say (test/large_book.py).
 - The figures in the margin, the lists and the spreadsheet, everything on the page, and what happens with other stale screens, races, lost replies and restarts.
 
 The proofs take Stet's store on trust, and are about calls that return. Codes are saved as they are, so that a letter can be printed again, so guard the data folder and its backups.
 
 ## Finding your way
-- src/state.stet is what's saved. Its parts say who may read it (access), what must stay true (rules) and how it changes (bookkeeping, posting, filing and near_matches). The parts privacy and deciding are only proofs.
+- src/state.stet is what's saved. Its parts say who may read it (access), what must stay true (rules) and how it changes (bookkeeping, posting, filing and near_matches). The part matcher finds near matches for whole screens, and for closing. The parts privacy and deciding are only proofs.
 - src/report.stet is all that a grantee can call. src/routes.stet lists the other files of queries and mutations.
-- src/wording.stet and src/likeness.stet match receipts.
+- src/wording.stet, src/receipt_date.stet and src/likeness.stet match receipts.
 - site/ is the page, and share/ has the types that both sides use.
 
 The page uses Stet's look, data tables, dialogs, toasts and icons. The account book is a list and not an extra/data_table, because its lines keep their order and hold threads, forms and margin notes, with totals ruled off beneath. A grantee's name is a plain field and not a combobox, since nothing is grouped by it.
