@@ -64,9 +64,9 @@ The review:
   or the same cost and number, of three characters or more, under any name; or, in different reports,
   the same cost, names that begin alike and numbers that are one slip apart. A different last digit
   isn't a slip. Disallowed and withdrawn lines aren't compared.
-- So are two lines with the same cost, names that begin alike, and one date for a number, however it's
-  written. In figures the month comes first, unless it's over 12. A month's name isn't a prefix, so
-  "Jan 1" and "Feb 1" are only a slip apart.
+- Two lines are also a near match if they have the same cost, names that begin alike, and one date for
+  a number, however it's written. In figures the month comes first, unless it's over 12. A month's
+  name isn't a prefix, so "Jan 1" and "Feb 1" are only a slip apart.
 - A ruling on a near match covers later lines with those wordings, and can be taken back. Two lines
   can't be ruled the same while more than the cost is accepted between them.
 - "Claimed altogether" counts every sent line but a withdrawn one. "Too much" counts what's accepted

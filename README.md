@@ -48,7 +48,7 @@ A new release also checks the first three of those on the rows that it starts wi
 - That a ruling links or parts the wordings that it's about, and covers later lines.
 - That a valid request is accepted. src/model.tests plays long random reviews, with every kind of step on a report, a ruling or a closing, and expects the server to allow, refuse and show just what a plain model does.
 - That sending a report gives nothing away, and nor does any other route that a grantee can reach. That the desk's screens show nothing of a draft, and that an auditor sees no code.
-- That the desk's screens stay quick, whatever a report's 300 lines say (test/large_book.py).
+- That the desk's screens stay quick with a report of 300 lines, in the slowest kinds that we could think of (test/large_book.py).
 - The figures in the margin, the lists and the spreadsheet, everything on the page, and what happens with other stale screens, races, lost replies and restarts.
 
 The proofs take Stet's store on trust, and are about calls that return. Codes are saved as they are, so that a letter can be printed again, so guard the data folder and its backups.
