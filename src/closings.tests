@@ -6,8 +6,9 @@ import ./awards { Award, award, terms_of }
 import ./line { expense_of }
 import ./main { play }
 import ./matching { rule_on }
+import ./overview { Stage }
 import ./people { invited }
-import ./report { report_for, reported }
+import ./report { answer_line, report_for, reported, send_lines }
 import ./review { deciding }
 
 with scenarios
@@ -155,5 +156,71 @@ test "only an admin reopens a grant, and not while its money is marked as return
     admin.send(deciding(choir, 1, :accept(10)))
     close_grant(admin, choir)
     expect report_for(choir).closing?.to_return == 490
+  })
+}
+
+// ## A disputed cost
+
+fn stage_of(reviewer: TestClient, grant: Award) -> Stage {
+  reviewer.send(Server.overview.grants())[grant.id - 1].stage
+}
+
+// The choir has $200 accepted of a receipt for "$300", and the pantry's draft says that it's $100.
+fn dispute_in_draft(admin: TestClient) -> (Award, Award) {
+  choir = reported(admin, "Choir", 1000, [expense_of("Hall", "231", 300, 200)])
+  admin.send(deciding(choir, 1, :accept(200)))
+  pantry = award(admin, "Pantry", 1000)
+  anonymous().send(Server.report.add_line(pantry.code, expense_of("Hall", "231", 100, 100)))
+  (choir, pantry)
+}
+
+pub fn dispute(admin: TestClient) -> (Award, Award) {
+  (choir, pantry) = dispute_in_draft(admin)
+  send_lines(pantry, report_for(pantry).lines)
+  (choir, pantry)
+}
+
+test "a lower cost in a later report holds up the closing, until it's corrected" {
+  play(() => {
+    admin = signed_in("admin")
+    (choir, pantry) = dispute_in_draft(admin)
+    expect stage_of(admin, choir) is :ready_to_close
+    before = report_for(choir)
+
+    send_lines(pantry, report_for(pantry).lines)
+    expect close_grant(admin, choir) fails e and e.code == "over_cost"
+    expect stage_of(admin, choir) is :to_review and report_for(choir) == before
+
+    admin.send(deciding(pantry, 1, :query, "Was that the whole cost?"))
+    expect close_grant(admin, choir) fails e and e.code == "over_cost"
+    expect stage_of(admin, choir) is :to_review and report_for(choir) == before
+
+    answer_line(pantry, 1, expense_of("Hall", "231", 300, 100), "No, our share")
+    close_grant(admin, choir)
+    expect report_for(choir).closing?.to_return == 800
+  })
+}
+
+test "a grant closes once its acceptance is within the lower cost, which may be undecided" {
+  play(() => {
+    admin = signed_in("admin")
+    (choir, _) = dispute(admin)
+    expect admin.send(deciding(choir, 1, :accept(100.01))) fails e and e.code == "over_cost"
+    admin.send(deciding(choir, 1, :accept(100)))
+    close_grant(admin, choir)
+    expect report_for(choir).closing?.to_return == 900
+  })
+}
+
+test "a disallowed cost holds nothing up, and a lower one doesn't reopen a closed grant" {
+  play(() => {
+    admin = signed_in("admin")
+    (choir, pantry) = dispute(admin)
+    admin.send(deciding(pantry, 1, :disallow))
+    close_grant(admin, choir)
+
+    youth = reported(admin, "Youth club", 1000, [expense_of("Hall", "231", 50, 50)])
+    expect report_for(choir).closing?.to_return == 800 and stage_of(admin, choir) is :money_owed
+    expect admin.send(Server.review.account(youth.id)).lines[0].room == 0
   })
 }
