@@ -144,6 +144,22 @@ fn State.has_undecided_lines(self, id: Int) -> Bool {
   @lines.all().under(id).values().any(line => line.is_undecided())
 }
 
+// The grant's first accepted line whose receipt has more accepted than its cost.
+fn State.line_over_cost(self, id: Int) -> Line? {
+  // The rules and the code both count on this.
+  claim if result is some(line) { line.is_accepted() and @is_over_cost(line.receipt) }
+  claim every key: (Int, Int) {
+    if result is none and key.0 == id and @lines.row(key) is some(line) and line.is_accepted() {
+      not @is_over_cost(line.receipt)
+    }
+  }
+
+  copy @lines.all()
+    .under(id)
+    .values()
+    .first_where(line => line.is_accepted() and @is_over_cost(line.receipt))
+}
+
 // ## The daybook
 
 pub fn State.add_note(edit self, staff: Staff, id: Int, line: Int?, words: Words, now: Moment) {

@@ -14,6 +14,7 @@ import ./matching { Comparison }
 import ./report { OwnLine, report_for }
 import ./review
 import ./closings
+import ./overview
 
 with scenarios
 
@@ -95,8 +96,13 @@ fn Model.open_matches(self, line: ModelLine) -> List<ModelLine> {
 
 fn Model.has_open_match(self, line: ModelLine) -> Bool { not @open_matches(line).is_empty() }
 
+fn Model.is_over_cost(self, line: ModelLine) -> Bool {
+  total = @sharing(line).sum(other => other.accepted())
+  line.accepted() > 0 and @sharing(line).any(other => other.stands() and other.expense.cost < total)
+}
+
 fn Model.holds_up_closing(self, line: ModelLine) -> Bool {
-  if line.status is :waiting | :queried { return true }
+  if line.status is :waiting | :queried or @is_over_cost(line) { return true }
   line.accepted() > 0
     and @open_matches(line).any(other => @sharing(other).any(one => one.accepted() > 0))
 }
@@ -256,8 +262,15 @@ fn Model.decide(self, admin: TestClient, line: ModelLine, decision: Decision) ->
 }
 
 fn Model.compare(self, admin: TestClient) {
+  listed = admin.send(Server.overview.grants())
   for index, grant in @grants {
     (lines, report) = (@lines_of(index), report_for(grant.letter))
+    if grant.is_sent and not grant.is_closed {
+      expect (listed[index].stage is :ready_to_close)
+        == not lines.any(one => @holds_up_closing(one))
+      expect listed[index].stage is :to_review or not lines.any(one => @is_over_cost(one))
+    }
+
     expect report.lines.map(line => (line.number, line.expense, line.status))
       == lines.map(line => (line.number, line.expense, line.status))
     expect report.terms.award == grant.award and (report.submission is not none) == grant.is_sent
@@ -309,10 +322,13 @@ fn Model.draw_kind(self, edit rng: random.Rng, line: ModelLine) -> Kind {
 
 fn Model.draw(self, edit rng: random.Rng, at: Int, kind: Kind) -> Step {
   shop = Shop.all[rng.below(4)]
-  costs: [Amount] = [100, 100, 100, 150, 70]
+
+  // A lower cost that comes in an answer may be under what's been accepted already.
+  costs: [Amount] = if kind is :answer { [100, 150, 70, 20, 20] } else { [100, 100, 100, 150, 70] }
+  cost = costs[rng.below(5)]
   supplier = if rng.below(2) == 0 { shop.supplier } else { shop.other_spelling }
-  claimed = Money.units(3333) * (rng.below(2) + 1)
-  expense = expense_of(supplier, shop.number, costs[rng.below(5)], claimed)
+  claimed = min(Money.units(3333) * (rng.below(2) + 1), cost)
+  expense = expense_of(supplier, shop.number, cost, claimed)
 
   // These are at each limit, and a penny past it.
   line = @lines[at]

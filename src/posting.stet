@@ -49,6 +49,11 @@ fn State.check_room(self, line: Line) {
   }
 }
 
+// No acceptance makes this true, but a lower cost that's sent or reconsidered afterwards can.
+fn State.is_over_cost(self, receipt: Str) -> Bool {
+  @has_cost_below(receipt, @accepted_against(receipt))
+}
+
 // Reports may disagree about what a receipt cost. Each counts until it's corrected or turned down.
 fn State.has_cost_below(self, receipt: Str, total: Money) -> Bool {
   claim result == any key: (Int, Int) {

@@ -126,6 +126,12 @@ pub State is saved_state.Stored {
     )
     proved require kept_doubts
 
+    kept_costs = tx.keeps_rule(
+      "a grant isn't closed while one of its receipts has more accepted than its cost",
+      closes_nothing_over_cost(before, after),
+    )
+    proved require kept_costs
+
     kept_closed = tx.keeps_rule(
       "a closed grant's award and lines don't change",
       leaves_closed_grants(before, after),
@@ -384,6 +390,12 @@ fn closes_only_decided_grants(before: State, after: State) -> Bool {
 fn closes_nothing_in_doubt(before: State, after: State) -> Bool {
   after.grants.all_changes(before.grants, (id, was, now) => {
     was?.closing is not none or now?.closing is none or not after.may_have_paid_twice(id)
+  })
+}
+
+fn closes_nothing_over_cost(before: State, after: State) -> Bool {
+  after.grants.all_changes(before.grants, (id, was, now) => {
+    was?.closing is not none or now?.closing is none or after.line_over_cost(id) is none
   })
 }
 

@@ -300,6 +300,23 @@ test "a grant isn't closed while a receipt may have been paid twice" {
   expect broken_rule(before, :admin, book => close(edit book)) == ""
 }
 
+test "a grant isn't closed while one of its receipts has more accepted than its cost" {
+  status = each(Status.waiting, :queried, :disallowed, :withdrawn, :draft)
+  (own_status, cost): (Status, Amount) = (each(:accepted(60), :disallowed), each(59.99, 60))
+  var before = book_with_line(own_status)
+  before.grants.put(2, Grant { terms: terms_for(900), awarded_at: Moment.epoch() })
+  before.put_line(Line {
+    grant_id: 2,
+    number: 1,
+    expense: expense_of("Hall", "7", cost, 5),
+    status,
+  })
+
+  rule = "a grant isn't closed while one of its receipts has more accepted than its cost"
+  is_over = own_status is :accepted(_) and status is :waiting | :queried and cost < 60
+  expect broken_rule(before, :admin, book => close(edit book)) == if is_over { rule } else { "" }
+}
+
 test "only an admin reopens a grant, and until then its award and lines don't change" {
   var closed = book_with_line(:disallowed)
   close(edit closed)
