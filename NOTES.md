@@ -1,11 +1,6 @@
 # Notes
 
 ## Open questions
-- **What is a receipt's cost when two reports disagree?** The foundation never sees the paper, so the
-  lowest cost is the limit until its line is corrected, withdrawn or disallowed. That lets two things
-  through. If $200 is accepted of a receipt for "$300", and a later report says that it cost $100, the
-  margin warns but the first grant can still be closed. And disallowing the $100 line, for any reason,
-  makes $300 the limit. The alternative is for a reviewer to record each disputed receipt's cost.
 - **Can two receipts have the same supplier and number?** They count as one here, and nobody can
   overrule that. Punctuation is ignored, so this includes the dates 1/12/2027 and 11/2/2027. If they
   really are two, query a line and ask for its date, with the month as a word. The alternative is to
@@ -39,7 +34,10 @@ Who may do what:
 - Nobody gets an account without an invitation, and the desk's screens never show an unsent draft.
 
 The money:
-- The amounts accepted against one receipt never exceed its cost, across all grants.
+- A receipt's cost is the lowest that an accepted or undecided line gives.
+- No acceptance or ruling takes the amounts accepted against one receipt over its cost, across all
+  grants. Only a lower cost that comes afterwards can, and sending or answering is never refused for it.
+- No grant is closed while one of its accepted lines is on a receipt with more accepted than its cost.
 - No line claims more than its receipt cost, and no more is accepted than the line claims.
 - No more is accepted for a grant than its award.
 - At closing, accepted spending plus the money to be returned equals the award, to the penny.
@@ -71,6 +69,8 @@ The review:
   can't be ruled the same while more than the cost is accepted between them.
 - "Claimed altogether" counts every sent line but a withdrawn one. "Too much" counts what's accepted
   and what's undecided. The margin names up to six other claims, three open questions and every ruling.
+- A grant that's held up by a lower cost is listed as "To review", and its page says which line and
+  why. A grant that's already closed stays so.
 - A line can be accepted in part, and any decision can be changed until the grant is closed. The
   grantee sees each decision as soon as it's made.
 - Lines with nothing in the margin and no past question can be accepted together.

@@ -25,6 +25,7 @@ Staff join by invitation, from **People**, and `stet run` prints the mail. Admin
 - A line isn't accepted, or its accepted amount changed, while an accepted or undecided line is a near match that nobody has ruled on. The search for those misses no line.
 - A change that's made with a code touches only that code's grant, lines and daybook, and no receipt's total. Without a code, only a reviewer or an admin changes any of those. This trusts a mutation to pass `use_code` the code that it was sent, and a reviewer is only held to it by a mutation that does.
 - A grant isn't closed while a line is undecided, and a closed grant's award and lines don't change, though a line can still be matched with a later one.
+- A grant isn't closed while one of its accepted lines is on a receipt with more accepted than the cost that any accepted or undecided line gives.
 - A grant isn't closed while the search for receipts that may be paid twice finds one of its lines. That search is only tested.
 - Once a report is sent no line is added, and a sent line is never removed. Its expense changes only while it's queried.
 - A line stays a draft until its report is sent, and never becomes one again. Its revision goes up whenever anything but its filing changes.

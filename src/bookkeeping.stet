@@ -124,6 +124,12 @@ pub fn State.close_grant(edit self, staff: Staff, id: Int, now: Moment) {
       "An accepted line may be on a receipt that's been accepted elsewhere. Answer its margin first."
     ).with_code("open_match")
   }
+
+  if @line_over_cost(id) is some(line) {
+    fail calls.invalid(
+      "Line {line.number}'s receipt has more accepted against it than the lowest cost that's given for it."
+    ).with_code("over_cost")
+  }
 }
 
 pub fn State.set_repaid(edit self, staff: Staff, id: Int, is_repaid: Bool, now: Moment) {

@@ -1,6 +1,7 @@
 import calls { Edit, ExportCall }
 import tasks
 import server/scenarios { TestClient, anonymous, kill, start }
+import ../share/sender { Sender }
 import ./account { signed_in }
 import ./awards { Award, award, terms_of }
 import ./line { expense_of }
@@ -174,7 +175,7 @@ fn dispute_in_draft(admin: TestClient) -> (Award, Award) {
   (choir, pantry)
 }
 
-pub fn dispute(admin: TestClient) -> (Award, Award) {
+fn dispute(admin: TestClient) -> (Award, Award) {
   (choir, pantry) = dispute_in_draft(admin)
   send_lines(pantry, report_for(pantry).lines)
   (choir, pantry)
@@ -209,6 +210,25 @@ test "a grant closes once its acceptance is within the lower cost, which may be 
     admin.send(deciding(choir, 1, :accept(100)))
     close_grant(admin, choir)
     expect report_for(choir).closing?.to_return == 900
+  })
+}
+
+test "if a grant is closed just as a lower cost is sent, the sending always succeeds" {
+  play(() => {
+    simulate(only: [], () => {
+      admin = signed_in("admin")
+      (choir, pantry) = dispute_in_draft(admin)
+      sender = Sender { name: "Di", contact: "di@example.com" }
+      requests: List<ExportCall<()>> = [
+        Server.closings.close(choir.id, seen_balance(admin, choir)),
+        Server.report.send(pantry.code, Seen.of(report_for(pantry).lines), sender),
+      ]
+
+      clients = [copy admin, anonymous()]
+      statuses = tasks.map_index(2, i => clients[i].post_call(requests[i]).status())
+      expect (statuses[0], stage_of(admin, choir)) is (200, :money_owed) | (400, :to_review)
+      expect statuses[1] == 200
+    })
   })
 }
 

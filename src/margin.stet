@@ -24,12 +24,16 @@ pub data SharedReceipt { tally: Tally, excess: Money, claims: List<Claim>, unlis
 // A line that may be on the same receipt.
 pub data Lookalike { claim: Claim, likeness: Likeness, comparison: Comparison }
 
+// More is accepted against an accepted line's receipt than the cost that `lowest` gives.
+pub data Overrun { accepted: Money, lowest: Claim }
+
 pub data Margin {
   shared: SharedReceipt?,
   is_linked: Bool,  // whether a reviewer has linked it to a line that's worded differently
   lookalikes: List<Lookalike>,
   has_open_match: Bool,     // which stops the line from being accepted
   may_be_paid_twice: Bool,  // which stops its grant from being closed
+  overrun: Overrun?,        // which does too
 }
 
 // Without these limits, a report of 300 matching lines would have 90,000 notes. Rulings need none,
@@ -61,6 +65,7 @@ pub fn beside(db: State, desk: Desk, edit matcher: Matcher, line: Line) -> Margi
     lookalikes: (questions + rulings).map(near => lookalike_of(db, desk, line, near)),
     has_open_match: not questions.is_empty(),
     may_be_paid_twice: matcher.may_be_paid_twice(db, line),
+    overrun: if db.is_accepted_over_cost(desk, line) { overrun_of(db, desk, lines) } else { none },
   }
 }
 
@@ -78,6 +83,12 @@ pub fn shared_receipt(db: State, desk: Desk, lines: [Line], listed: [Line]) -> S
     excess: tally.excess(),
     claims: listed.map(line => claim_of(db, desk, line)),
   }
+}
+
+fn overrun_of(db: State, desk: Desk, lines: [Line]) -> Overrun {
+  standing = lines.filter(line => line.is_standing())
+  lowest = standing.min_by(line => line.expense.cost) else panic("an accepted line is standing")
+  Overrun { accepted: lines.sum(line => line.accepted()), lowest: claim_of(db, desk, lowest) }
 }
 
 fn claim_of(db: State, desk: Desk, line: Line) -> Claim {

@@ -355,7 +355,7 @@ fn review_at_random(seed: Int, steps: Int) -> Set<(Kind, Bool)> {
   }
 
   // Drafts don't last long, so their steps come first.
-  opening = List.filled(7, Kind.add) + [:redraft, :remove, :unlink]
+  opening = List.filled(7, Kind.add) + [:redraft, :remove, :unlink, :look_again]
   for count in 0..steps {
     at = rng.below(model.lines.size)
     kind = opening.get(count) else model.draw_kind(edit rng, model.lines[at])

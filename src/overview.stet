@@ -21,7 +21,8 @@ pub data ListedGrant {
   award: Money,
   accepted: Money,
   owed: Money?,  // what's still to come back, once it's closed
-  flagged: Int,  // its undecided lines that are or may be shared, and any that may be paid twice
+  // its undecided lines that are or may be shared, and accepted ones that are in doubt
+  flagged: Int,
 }
 
 pub ListedGrant is fields.Fields
@@ -35,7 +36,8 @@ export query grants(user: User, db: State) -> List<ListedGrant> {
 fn listed(db: State, desk: Desk, edit matcher: Matcher, id: Int, grant: Grant) -> ListedGrant {
   lines = if grant.is_closed() { [] } else { db.sent_lines(desk, id) }
   undecided = lines.filter(line => line.is_undecided())
-  in_doubt = lines.count(line => matcher.may_be_paid_twice(db, line))
+  in_doubt =
+    lines.count(line => db.is_accepted_over_cost(desk, line) or matcher.may_be_paid_twice(db, line))
   ListedGrant {
     id,
     grantee: grant.terms.grantee,

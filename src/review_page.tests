@@ -185,6 +185,34 @@ test "taking back a ruling on two accepted lines brings their grants back to the
   })
 }
 
+test "a disputed cost brings a grant back to the desk, and its page says which line and why" {
+  play(() => {
+    admin = signed_in("admin")
+    expenses = [expense_of("Printer", "8", 40, 40), expense_of("Hall", "231", 300, 200)]
+    choir = reported(admin, "Choir", 1000, expenses)
+    for i, expense in expenses { admin.send(deciding(choir, i + 1, :accept(expense.claimed))) }
+    (tab, list) = (open_account(admin, choir), admin.open_tab("/desk?search=choir"))
+    tab.click("Close the grant")
+
+    // The lowest cost of all is disallowed, so it isn't the one to name.
+    pantry = reported(admin, "Pantry", 1000, [
+      expense_of("Hall", "231", 150, 5), expense_of("Hall", "231", 100, 5),
+      expense_of("Hall", "231", 20, 5),
+    ])
+    admin.send(deciding(pantry, 3, :disallow))
+    tab.click("Close it")
+    wait(2s)
+    expect tab.has_text(css("body"), "Line 2's receipt has more accepted against it")
+    expect tab.texts(css(".closing p")) == [
+      "Line 2 holds this up. Its receipt has $200.00 accepted against it, but Pantry: Project gives the cost as $100.00.",
+    ]
+    expect tab.attribute(css(".closing a"), "href") == "/desk/grants/{pantry.id}#line-2"
+    expect not tab.is_visible("Close the grant") and report_for(choir).closing is none
+    expect list.texts(css("tbody .badge")) == ["To review"]
+    expect list.texts(css(".flag")) == ["1 line to check"]
+  })
+}
+
 test "a grant is closed, its balance comes back, and both sides see the same figures" {
   play(() => {
     admin = signed_in("admin")

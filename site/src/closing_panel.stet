@@ -6,7 +6,9 @@ import widgets/dialog
 import ../../share/money { dollars }
 import ../../src/closings { Balance }
 import ../../src/grant { Closing }
+import ../../src/margin { Overrun }
 import ../../src/review { Account }
+import ./margin_notes { ClaimLink }
 
 pub view ClosingPanel(book: Account, may_review: Bool, is_admin: Bool) {
   <div class="card stack closing">
@@ -22,6 +24,7 @@ view StillOpen(book: Account, may_review: Bool) {
   live to_review = book.lines.count(reviewed => reviewed.line.status is :waiting)
   live queried = book.lines.count(reviewed => reviewed.line.status is :queried)
   live in_doubt = book.lines.count(reviewed => reviewed.margin.may_be_paid_twice)
+  live over_cost = book.lines.count(reviewed => reviewed.margin.overrun is not none)
 
   action close(balance: Balance) {
     skip if running
@@ -33,7 +36,15 @@ view StillOpen(book: Account, may_review: Bool) {
   }
 
   <h2>"Closing"</h2>
-  if @to_review + @queried + @in_doubt > 0 {
+  if @to_review + @queried + @in_doubt + @over_cost > 0 {
+    for reviewed in book.lines {
+      if reviewed.margin.overrun is some(overrun) {
+        <OverrunNote grant_id={book.id} number={reviewed.number} overrun={overrun}/>
+      }
+    }
+    if @over_cost > 0 {
+      <small class="muted">"Accept less, or have the lower cost corrected or disallowed."</small>
+    }
     if @in_doubt > 0 {
       <p>
         "{@in_doubt.with_noun("accepted line", "accepted lines")} may have been paid twice. Answer the margin first."
@@ -63,6 +74,14 @@ view StillOpen(book: Account, may_review: Bool) {
       <button on.click={close(book.balance)}>"Close without a report"</button>
     }
   }
+}
+
+view OverrunNote(grant_id: Int, number: Int, overrun: Overrun) {
+  <p>
+    "Line {number} holds this up. Its receipt has {dollars(overrun.accepted)} accepted against it, but "
+    <ClaimLink claim={overrun.lowest} own_grant={grant_id}/>
+    " gives the cost as {dollars(overrun.lowest.expense.cost)}."
+  </p>
 }
 
 view Closed(book: Account, closing: Closing, may_review: Bool, is_admin: Bool) {
