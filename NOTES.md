@@ -71,6 +71,8 @@ The review:
   and what's undecided. The margin names up to six other claims, three open questions and every ruling.
 - A grant that's held up by a lower cost is listed as "To review", and its page says which line and
   why. A grant that's already closed stays so.
+- A disallowed line's cost is no limit. The margin goes on giving it, as long as an accepted or
+  undecided line gives a higher one.
 - A line can be accepted in part, and any decision can be changed until the grant is closed. The
   grantee sees each decision as soon as it's made.
 - Lines with nothing in the margin and no past question can be accepted together.

@@ -19,7 +19,13 @@ pub data Claim {
 }
 
 // A receipt that's on more than one line. `unlisted` counts the claims that there's no room for.
-pub data SharedReceipt { tally: Tally, excess: Money, claims: List<Claim>, unlisted: Int = 0 }
+pub data SharedReceipt {
+  tally: Tally,
+  excess: Money,
+  disallowed_costs: List<Money>,
+  claims: List<Claim>,
+  unlisted: Int = 0,
+}
 
 // A line that may be on the same receipt.
 pub data Lookalike { claim: Claim, likeness: Likeness, comparison: Comparison }
@@ -81,6 +87,7 @@ pub fn shared_receipt(db: State, desk: Desk, lines: [Line], listed: [Line]) -> S
   SharedReceipt {
     tally,
     excess: tally.excess(),
+    disallowed_costs: receipt.disallowed_costs(lines),
     claims: listed.map(line => claim_of(db, desk, line)),
   }
 }

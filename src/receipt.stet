@@ -26,6 +26,14 @@ pub fn tally(lines: [Line]) -> Tally {
 // How far over its cost the receipt would be, if its undecided lines were all accepted in full.
 pub fn Tally.excess(self) -> Money { max(@accepted + @undecided - @cost, 0) }
 
+// The costs that would be a limit on a standing line, if their own lines weren't disallowed.
+pub fn disallowed_costs(lines: [Line]) -> List<Money> {
+  standing = lines.filter(line => line.is_standing())
+  highest = standing.map(line => line.expense.cost).max() else return []
+  lower = lines.filter(line => line.status is :disallowed and line.expense.cost < highest)
+  Set.of(lower.map(line => Money(line.expense.cost))).into_list().sorted()
+}
+
 // How much of the receipt is left for one of its lines, whose own share doesn't count against it.
 pub fn room_for(line: Line, lines: [Line]) -> Money {
   others = lines.filter(other => other.key() != line.key())

@@ -23,3 +23,14 @@ test "a tally counts each line by its status" {
 test "a receipt whose lines have all been turned down still has a cost" {
   expect tally([line_of(1, 100, 50, :disallowed), line_of(2, 90, 50, :withdrawn)]).cost == 90
 }
+
+test "a disallowed line's cost is remembered if it's lower than a standing line's" {
+  turned_down: List<Line> = [
+    line_of(2, 100, 5, :disallowed), line_of(3, 70, 5, :disallowed),
+    line_of(4, 100, 5, :disallowed), line_of(5, 300, 5, :disallowed), line_of(6, 10, 5, :withdrawn),
+  ]
+  standing: List<Line> = [line_of(1, 300, 200, each(:accepted(200), :waiting, :queried))]
+  expect disallowed_costs(standing + turned_down) == [70, 100]
+  expect disallowed_costs(standing + turned_down + [line_of(7, 50, 5, :waiting)]) == [70, 100]
+  expect disallowed_costs(turned_down) == []
+}

@@ -213,6 +213,33 @@ test "a disputed cost brings a grant back to the desk, and its page says which l
   })
 }
 
+test "the margin goes on giving a disallowed line's lower cost, even if it can't list that line" {
+  play(() => {
+    admin = signed_in("admin")
+    choir = reported(admin, "Choir", 1000, [expense_of("Hall", "231", 300, 200)])
+    admin.send(deciding(choir, 1, :accept(200)))
+    others = each(0, 6)
+    _ = reported(admin, "Garden", 1000, List.filled(others, expense_of("Hall", "231", 300, 1)))
+    pantry = reported(admin, "Pantry", 1000, [expense_of("Hall", "231", 100, 100)])
+    tab = open_account(admin, choir)
+    expect tab.count(css(".shared .detail b")) == 0
+
+    admin.send(deciding(pantry, 1, :disallow))
+    wait(2s)
+    expect tab.has_text(css(".verdict"), "of a receipt for $300.00.")
+    tab.click("Close the grant")
+    tab.click("Close it")
+    expect report_for(choir).closing?.to_return == 800
+    expect tab.texts(css(".shared .detail b")) == ["A disallowed line gave a lower cost, $100.00."]
+
+    youth = reported(admin, "Youth club", 1000, [expense_of("Hall", "231", 50, 50)])
+    admin.send(deciding(youth, 1, :disallow))
+    wait(2s)
+    expect tab.texts(css(".shared .detail b"))
+      == ["Disallowed lines gave lower costs, $50.00 and $100.00."]
+  })
+}
+
 test "a grant is closed, its balance comes back, and both sides see the same figures" {
   play(() => {
     admin = signed_in("admin")

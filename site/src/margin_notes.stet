@@ -44,6 +44,7 @@ view SharedNote(shared: SharedReceipt, own_grant: Int, own: Expense, children: v
     <p class="detail">
       "{dollars(@tally.accepted)} accepted so far."
       if @tally.costs_differ { " The reports give different costs, and the lowest counts." }
+      if not shared.disallowed_costs.is_empty() { <b>" {as_disallowed(shared.disallowed_costs)}"</b> }
     </p>
     <ul>
       for other in shared.claims key (other.grant_id, other.number) {
@@ -159,6 +160,15 @@ fn warning_about(shared: SharedReceipt) -> Text {
     "That's {dollars(shared.excess)} too much."
   } else {
     "Even after what's been turned down, that's {dollars(shared.excess)} too much."
+  }
+}
+
+fn as_disallowed(costs: [Money]) -> Text {
+  sums = locale.list(costs.map(dollars))
+  if costs.size == 1 {
+    "A disallowed line gave a lower cost, {sums}."
+  } else {
+    "Disallowed lines gave lower costs, {sums}."
   }
 }
 
