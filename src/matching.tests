@@ -1,12 +1,14 @@
 import server/scenarios { TestClient, anonymous }
 import ../share/expense { Expense }
+import ../share/money { Amount }
 import ./account { signed_in }
 import ./awards { Award, award }
+import ./closings { close_grant }
 import ./line { expense_of }
 import ./main { play }
 import ./margin { Margin }
 import ./report { answer_line, report_for, reported, send_lines }
-import ./review { deciding }
+import ./review { ReviewedLine, deciding }
 
 with scenarios
 
@@ -74,6 +76,49 @@ test "one report's rent for two months raises no question" {
     rent = ["Jan 1, 2027", "Feb 1, 2027"].map(day => expense_of("Hall", day, 100, 100))
     choir = reported(admin, "Choir", 500, rent)
     expect margin_of(admin, choir).lookalikes.is_empty()
+  })
+}
+
+test "two months' rent is accepted and closed, though the dates have the same digits" {
+  play(() => {
+    admin = signed_in("admin")
+    rent = ["1/12/2027", "11/2/2027"].map(day => expense_of("Hall", day, 400, 400))
+    choir = reported(admin, "Choir", 1000, rent)
+    for reviewed in admin.send(Server.review.account(choir.id)).lines {
+      expect reviewed.margin.shared is none and reviewed.margin.lookalikes.is_empty()
+    }
+
+    for number in 1..=2 { admin.send(deciding(choir, number, :accept(400))) }
+    close_grant(admin, choir)
+    expect report_for(choir).closing?.to_return == 200
+  })
+}
+
+test "the same digits in another report are one receipt, a near match or neither, by their day" {
+  // The last two are the choir's lines that it shares a receipt with, and that it's a near match
+  // of.
+  (number, cost, same, alike): (Str, Amount, List<Int>, List<Int>) = each(
+    ("1-12-2027", 400, [1], []),
+    ("11/2/2027", 240, [], []),
+    ("11/2/2027", 400, [], [1]),
+    ("1122027", 400, [], [1]),
+    ("2041", 400, [2], []),
+  )
+
+  play(() => {
+    admin = signed_in("admin")
+    _ = reported(
+      admin,
+      "Choir",
+      1000,
+      ["1/12/2027", "20-41"].map(one => expense_of("Hall", one, 400, 400)),
+    )
+    pantry = reported(admin, "Pantry", 1000, [expense_of("Hall", number, cost, cost)])
+    ReviewedLine { margin, room, .. } = admin.send(Server.review.account(pantry.id)).lines[0]
+    expect (margin.shared?.claims else []).map(other => other.number) == same
+    expect margin.shared is none or margin.shared?.tally.claimed == 800
+    expect margin.lookalikes.map(other => other.claim.number) == alike
+    expect room == cost
   })
 }
 
