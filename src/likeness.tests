@@ -116,6 +116,47 @@ test "in one report, days in two months aren't alike" (day: DayOfYear, other: Da
   }
 }
 
+fn key_of(number: Str) -> Text { wording.Wording.of(expense_of("Hall", number, 1, 1)).key() }
+
+test "no two days of a year are one receipt, however they're written" {
+  var days = Map<Text, Int>()
+  for day in 0..365 {
+    for spelling in spellings_of(day) {
+      expect (spelling, days.get_or_insert(key_of(spelling), day)) == (spelling, day)
+    }
+  }
+}
+
+// Few enough figures that many of their groupings are dates.
+type Figure = Int where 0 <= it <= 3
+
+test "numbers that differ only in their gaps are one, alike or a slip apart, by the days they give" (
+  first: Figure,
+  rest: [(Figure, Gap, Gap); 5],
+) {
+  var (one, other) = ("{first}", "{first}")
+  for (figure, gap, other_gap) in rest {
+    one.add("{gap.text()}{figure}")
+    other.add("{other_gap.text()}{figure}")
+    (day, other_day) = (receipt_date.read(one), receipt_date.read(other))
+    expect (key_of(one) == key_of(other)) == (day == other_day)
+    if day == other_day { continue }
+
+    hall = line_of(1, "Hall", one, 50)
+    others = [
+      line_of(1, "Hall", other, 50),
+      line_of(2, "Hall", other, 50),
+      line_of(2, "Hall", other, 60),
+    ]
+    found = others.map(line => between(hall, line))
+    if day is none or other_day is none {
+      expect found.all(likeness => likeness == :same_number)
+    } else {
+      expect found == [none, some(:slip_in_number), none]
+    }
+  }
+}
+
 test "a date is only alike for the same year and cost, but a month may be a slip" {
   hall = line_of(1, "Hall", "Jan 4, 2027", 50)
   expect between(hall, line_of(2, "Hall", "1/4/2026", 50)) is none

@@ -21,13 +21,20 @@ with scenarios
 // ## The model
 
 // Each wording has two spellings. The first two are a near match, and the third is a slip from
-// them.
-table Shop | supplier: Str   | other_spelling: Str | number: Str {
-  sons     | "Hale & Sons"   | "hale and sons ltd" | "2041"
-  printers | "Hale Printers" | "HALE PRINTERS"     | "INV-2041"
-  slipped  | "Hale's"        | "The Hales"         | "2014"
-  bakery   | "Bakery"        | "Bakery, LLC"       | "7"
+// them. The two dates are a slip apart, and each is a near match of their digits.
+table Shop | supplier: Str   | number: Str | other_supplier: Str | other_number: Str {
+  sons     | "Hale & Sons"   | "2041"      | "hale and sons ltd" | "20-41"
+  printers | "Hale Printers" | "INV-2041"  | "HALE PRINTERS"     | "inv 2041"
+  slipped  | "Hale's"        | "2014"      | "The Hales"         | "#2014"
+  january  | "Rooms"         | "1/12/2027" | "The Rooms"         | "1-12-2027"
+  november | "Rooms"         | "11/2/2027" | "ROOMS"             | "11.2.2027"
+  digits   | "Rooms"         | "1122027"   | "Rooms Inc."        | "112 2027"
+  bakery   | "Bakery"        | "7"         | "Bakery, LLC"       | "7"
 }
+
+// A review draws on just one of these, so that its lines often meet.
+const numbered: List<Shop> = [:sons, :printers, :slipped, :bakery]
+const dated: List<Shop> = [:january, :november, :digits, :bakery]
 
 data ModelLine { grant: Int, number: Int, shop: Shop, expense: Expense, status: Status = :draft }
 
@@ -41,10 +48,11 @@ data ModelGrant {
 }
 
 type Model {
+  shops: List<Shop>,
   grants: List<ModelGrant> = [],
   lines: List<ModelLine> = [],
-  receipts: List<Int> = [0, 1, 2, 3],  // by shop
-  receipts_made: Int = 4,
+  receipts: List<Int> = [0, 1, 2, 3, 4, 5, 6],  // by shop
+  receipts_made: Int = 7,
   told_apart: Set<(Shop, Shop)> = Set(),
 }
 
@@ -80,9 +88,12 @@ fn Model.room(self, line: ModelLine) -> Money {
 }
 
 fn look_alike(a: ModelLine, b: ModelLine) -> Bool {
-  if a.shop is :bakery or b.shop is :bakery { return false }
-  if a.shop is not :slipped and b.shop is not :slipped { return true }
-  a.grant != b.grant and a.expense.cost == b.expense.cost
+  match (a.shop, b.shop) {
+    (:bakery, _) | (_, :bakery) => false
+    (:slipped, _) | (_, :slipped) | (:january, :november) | (:november, :january) =>
+      a.grant != b.grant and a.expense.cost == b.expense.cost
+    else => true
+  }
 }
 
 fn Model.open_matches(self, line: ModelLine) -> List<ModelLine> {
@@ -321,14 +332,19 @@ fn Model.draw_kind(self, edit rng: random.Rng, line: ModelLine) -> Kind {
 }
 
 fn Model.draw(self, edit rng: random.Rng, at: Int, kind: Kind) -> Step {
-  shop = Shop.all[rng.below(4)]
+  shop = @shops[rng.below(@shops.size)]
 
   // A lower cost that comes in an answer may be under what's been accepted already.
   costs: [Amount] = if kind is :answer { [100, 150, 70, 20, 20] } else { [100, 100, 100, 150, 70] }
   cost = costs[rng.below(5)]
-  supplier = if rng.below(2) == 0 { shop.supplier } else { shop.other_spelling }
+  (supplier, number) = if rng.below(2) == 0 {
+    (shop.supplier, shop.number)
+  } else {
+    (shop.other_supplier, shop.other_number)
+  }
+
   claimed = min(Money.units(3333) * (rng.below(2) + 1), cost)
-  expense = expense_of(supplier, shop.number, cost, claimed)
+  expense = expense_of(supplier, number, cost, claimed)
 
   // These are at each limit, and a penny past it.
   line = @lines[at]
@@ -344,8 +360,8 @@ fn Model.draw(self, edit rng: random.Rng, at: Int, kind: Kind) -> Step {
 }
 
 // Returns each kind of step that was tried, and whether it was allowed.
-fn review_at_random(seed: Int, steps: Int) -> Set<(Kind, Bool)> {
-  var rng = random.new(seed), model = Model {}, tried = Set<(Kind, Bool)>()
+fn review_at_random(seed: Int, shops: List<Shop>, steps: Int) -> Set<(Kind, Bool)> {
+  var rng = random.new(seed), model = Model { shops }, tried = Set<(Kind, Bool)>()
   admin = signed_in("admin")
   for grant in 0..4 {
     (letter, expense) = (award(admin, "Choir", 120), expense_of("Bakery", "7", 100, 50))
@@ -380,13 +396,14 @@ fn review_at_random(seed: Int, steps: Int) -> Set<(Kind, Bool)> {
 
 test "the server allows and shows just what a plain model does" (seed: u16) {
   set_time_limit(5m)
-  play(() => { _ = review_at_random(seed, steps: 100) })
+  shops = each(numbered, dated)
+  play(() => { _ = review_at_random(seed, shops, steps: 100) })
 }
 
 test "a long review has every kind of step, both allowed and refused" {
   set_time_limit(5m)
   play(() => {
-    tried = review_at_random(1, steps: 500)
+    tried = review_at_random(1, numbered, steps: 500)
     expect Kind.all.filter(kind => not tried.has((kind, true))) == []
     expect Kind.all.filter(kind => not tried.has((kind, false))) == []
   })
