@@ -1,10 +1,6 @@
 # Notes
 
 ## Open questions
-- **Can two receipts have the same supplier and number?** They count as one here, and nobody can
-  overrule that. Punctuation is ignored, so this includes the dates 1/12/2027 and 11/2/2027. If they
-  really are two, query a line and ask for its date, with the month as a word. The alternative is to
-  make such numbers only a near match, which means refiling the saved lines.
 - **Should a reviewer be able to match any two lines?** She can only rule on a pair that the margin
   offers. If one report gives a receipt's number and another its date, both can be accepted in full.
   If she notices, she has to query one or accept less.
@@ -58,6 +54,10 @@ The review:
 - Two lines are on one receipt if their supplier and number are the same, apart from case, accents,
   spacing, punctuation and words such as "The" and "LLC". That includes two lines of one report.
   If spacing makes or hides such a word, as in "Co-op" and "Coop", they're a near match instead.
+  If they're really two receipts, a query parts them.
+- Numbers that differ only in spacing or punctuation, but read as different days, are different
+  numbers that are one slip apart, as 1/12/2027 and 11/2/2027 are. If only one of them reads as a
+  date, they're a near match.
 - Two lines are a near match if they have a similar supplier and the same number apart from a prefix;
   or the same cost and number, of three characters or more, under any name; or, in different reports,
   the same cost, names that begin alike and numbers that are one slip apart. A different last digit

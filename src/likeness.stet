@@ -18,6 +18,7 @@ pub type Sketch {
   supplier: Text,
   squeezed_supplier: Text,
   number: Text,
+  whole_number: Text,  // with its prefix
   date: ReceiptDate?,
   cost_and_stem: (Int, Text),
 }
@@ -28,6 +29,7 @@ pub fn Sketch.of(line: Line) -> Sketch {
     supplier: wording.plain_name(line.expense.supplier),
     squeezed_supplier: wording.squeezed_name(line.expense.supplier),
     number: bare_number(line.expense),
+    whole_number: wording.plain_number(line.expense.receipt_number),
     date: receipt_date.read(line.expense.receipt_number),
     cost_and_stem: cost_and_stem(line.expense),
   }
@@ -42,7 +44,7 @@ pub fn between(first: Line, second: Line) -> Likeness? {
 }
 
 pub fn between_sketches(a: Sketch, b: Sketch) -> Likeness? {
-  if a.number == b.number and not name_other_months(a, b) {
+  if a.number == b.number and not give_other_days(a, b) {
     if a.squeezed_supplier == b.squeezed_supplier or are_similar_names(a.supplier, b.supplier) {
       return :same_number
     }
@@ -60,9 +62,11 @@ pub fn between_sketches(a: Sketch, b: Sketch) -> Likeness? {
   if is_slip { :slip_in_number } else { none }
 }
 
-// "Jan 1" and "Feb 1" have one bare number, but what it drops from them is no mere prefix.
-fn name_other_months(a: Sketch, b: Sketch) -> Bool {
+// "Jan 1" and "Feb 1" have one bare number, and so do 1/12 and 11/2, since it drops the very thing
+// that tells them apart.
+fn give_other_days(a: Sketch, b: Sketch) -> Bool {
   (some(date), some(other)) = (a.date, b.date) else return false
+  if a.whole_number == b.whole_number { return date != other }
   date.names_month and other.names_month and date.month != other.month
 }
 

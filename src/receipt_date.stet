@@ -37,6 +37,10 @@ pub fn ReceiptDate.may_be(self, other: ReceiptDate) -> Bool {
     and (@year is none or other.year is none or @year == other.year)
 }
 
+pub fn ReceiptDate.in_figures(self) -> Text {
+  if @year is some(year) { "{@month}/{@day}/{year}" } else { "{@month}/{@day}" }
+}
+
 fn month_named(word: Str) -> Int? {
   if word.size < 3 { return none }
   (try months.find_where(month => month.starts_with(word))) + 1

@@ -91,16 +91,15 @@ test "the margin shows who else claims a receipt, and how much is claimed altoge
   })
 }
 
-test "two dates with the same digits can be seen to differ, and a correction parts them" {
+test "two numbers with the same digits can be seen to differ, and a correction parts them" {
   play(() => {
     admin = signed_in("admin")
-    rent = ["1/12/2027", "11/2/2027"].map(day => expense_of("Hall", day, 50, 50))
+    rent = ["20-41", "204-1"].map(number => expense_of("Hall", number, 50, 50))
     choir = reported(admin, "Choir", 500, rent)
     admin.send(deciding(choir, 1, :accept(50)))
-    expect open_account(admin, choir)
-      .has_text(css("#line-2 .shared"), "Written as receipt 1/12/2027")
+    expect open_account(admin, choir).has_text(css("#line-2 .shared"), "Written as receipt 20-41")
 
-    admin.send(deciding(choir, 2, :query, "Please write the month as a word."))
+    admin.send(deciding(choir, 2, :query, "Please give its date."))
     answer_line(choir, 2, expense_of("Hall", "Nov 2, 2027", 50, 50), "Done")
     admin.send(deciding(choir, 2, :accept(50)))
   })

@@ -7,16 +7,22 @@ import sha256
 import text_search
 import unicode
 import ../share/expense { Expense }
+import ./receipt_date { ReceiptDate }
 
-// A supplier and a receipt number, without case, accents, spaces or punctuation.
-pub data Wording { supplier: Text, number: Text }
+// A supplier and a receipt number, without case, accents, spaces or punctuation. That would make
+// 1/12/27 and 11/2/27 the same, so it also has the date that the number reads as.
+pub data Wording { supplier: Text, number: Text, date: ReceiptDate? }
 
 const filler_words: [Str] = [
   "the", "and", "inc", "incorporated", "llc", "ltd", "limited", "co", "company", "corp",
 ]
 
 pub fn Wording.of(expense: Expense) -> Wording {
-  Wording { supplier: plain_name(expense.supplier), number: plain_number(expense.receipt_number) }
+  Wording {
+    supplier: plain_name(expense.supplier),
+    number: plain_number(expense.receipt_number),
+    date: receipt_date.read(expense.receipt_number),
+  }
 }
 
 pub fn plain_name(supplier: Str) -> Text {
@@ -36,9 +42,10 @@ pub fn squeezed_name(supplier: Str) -> Text {
 
 pub fn plain_number(number: Str) -> Text { joined(words_in(number), number) }
 
-// The size keeps the two parts apart, whatever they hold, and the hash keeps the key short.
+// The size keeps the last two parts apart, whatever they hold, and the hash keeps the key short.
 pub fn Wording.key(self) -> Text {
-  codec.hex(sha256.sha256("{@supplier.size}:{@supplier}:{@number}"))
+  day = if @date is some(date) { date.in_figures() } else { "undated" }
+  codec.hex(sha256.sha256("{day}:{@supplier.size}:{@supplier}:{@number}"))
 }
 
 fn words_in(text: Str) -> List<Text> {

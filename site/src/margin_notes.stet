@@ -44,13 +44,15 @@ view SharedNote(shared: SharedReceipt, own_grant: Int, own: Expense, children: v
     <p class="detail">
       "{dollars(@tally.accepted)} accepted so far."
       if @tally.costs_differ { " The reports give different costs, and the lowest counts." }
-      if not shared.disallowed_costs.is_empty() { <b>" {as_disallowed(shared.disallowed_costs)}"</b> }
+      if not shared.disallowed_costs.is_empty() {
+        <b>" {as_disallowed(shared.disallowed_costs)}"</b>
+      }
     </p>
     <ul>
       for other in shared.claims key (other.grant_id, other.number) {
         <li class="mention">
           <ClaimLink claim={other} own_grant={own_grant}/>
-          // Punctuation is ignored, so only a reader can tell 1/12/27 from 11/2/27.
+          // Punctuation is ignored, so only a reader can tell 20-41 from 204-1.
           if other.expense.receipt_number != own.receipt_number {
             <span class="detail">"Written as receipt {other.expense.receipt_number}"</span>
           }
