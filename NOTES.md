@@ -31,8 +31,8 @@ Who may do what:
 
 The money:
 - A receipt's cost is the lowest that an accepted or undecided line gives.
-- No acceptance or ruling takes the amounts accepted against one receipt over its cost, across all
-  grants. Only a lower cost that comes afterwards can, and sending or answering is never refused for it.
+- No acceptance, ruling or upgrade takes the amounts accepted against one receipt over its cost, across
+  all grants. Only a lower cost that comes later can, and sending or answering is never refused for it.
 - No grant is closed while one of its accepted lines is on a receipt with more accepted than its cost.
 - No line claims more than its receipt cost, and no more is accepted than the line claims.
 - No more is accepted for a grant than its award.
@@ -58,6 +58,9 @@ The review:
 - Numbers that differ only in spacing or punctuation, but read as different days, are different
   numbers that are one slip apart, as 1/12/2027 and 11/2/2027 are. If only one of them reads as a
   date, they're a near match.
+- In data from an earlier release, such numbers are parted as the server starts, which may raise a
+  question in the margin. If their receipt had been matched with another wording they all stay on it,
+  and "Unmatch" parts them.
 - Two lines are a near match if they have a similar supplier and the same number apart from a prefix;
   or the same cost and number, of three characters or more, under any name; or, in different reports,
   the same cost, names that begin alike and numbers that are one slip apart. A different last digit

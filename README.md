@@ -34,6 +34,8 @@ Staff join by invitation, from **People**, and `stet run` prints the mail. Admin
 
 A new release also checks the first three of those on the rows that it starts with, and won't start if one is false.
 
+The one-time upgrade of saved data (src/upgrade.stet) is proved to keep the first and the third. In place of the rest, it's checked as it's made: it must file every line rightly, and change nothing but the filing and the rulings. That it keeps what each ruling meant is only tested, on generated books and on one that the last release saved (test/old_book.py).
+
 **Proved of the calls that exist today,** so a new one needs a proof of its own:
 - A code reveals only its own report (src/privacy.stet). Take any two books that have the same rows for that grant, however their other grants, lines, notes, totals and rulings differ. Opening the report gets the same reply or refusal in both. So does adding, changing, removing or answering a line, which also leaves the two reports the same. That says nothing of timing or panics, and a decision that the grantee is shown may itself have been made because of someone else's claim.
 - A decision succeeds only on the revision that the reviewer saw, and saves what they asked for, which is never more than the line claims. Closing succeeds only on the award and the accepted total that they saw, and what's to be returned is then the difference (src/deciding.stet).
@@ -69,5 +71,6 @@ For a hosting service, run `stet release --verify --target x86_64-linux-gnu` and
 - HOST=0.0.0.0 serves other machines, and PORT is 8080 by default. HOSTS lists the names that people call it by, separated by commas, such as notes.example.com or a router's nas.lan or nas.fritz.box. The server refuses any other, apart from an address or a local name such as localhost.
 - STET_BEHIND_PROXY=https says that a proxy in front of it handles TLS. With no proxy, as on a local network, set it to `none`. Passwords and cookies then travel unencrypted.
 - DATA is the folder that it saves in, which has to be on a disk that lasts. After the first start, set DATA_THERE=1, so that it won't start empty if that disk is missing. Back it up with `out/backup --from FOLDER --to NEW_FOLDER`, and never with cp.
+- Back up before you first start this release on older data. It refiles every line as it starts, and an earlier release can't open the result.
 - ADMIN_EMAIL and ADMIN_PASSWORD add an admin. Use an address that's yours, since its mail can reset the password. If no admin can sign in, a new address adds another.
 - SMTP is the mail relay's HOST:PORT, and SMTP_LOGIN is user:password@HOST if it needs a login. MAIL_FROM is the sender's address, and SITE_URL is where a mail's links lead.

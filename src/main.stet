@@ -11,6 +11,7 @@ import server/config
 import server/earlier_pages
 import server/http
 import server/private_rows
+import server/rules
 import server/saved_state
 import ./people
 import ./routes
@@ -32,6 +33,7 @@ fn main() {
   with saved_state.Store = database.open(state.store_options) {
     // After a deploy, a returning visitor then downloads only what has changed in the scripts.
     earlier_pages.remember(edit page, database.upload_folder().path)
+    database.change(rules.no_caller(), (db, _) => db.add_dates_to_keys())
     people.add_first_admin()
 
     // Up to four cores serve requests. They share what's provided above, and each has its own

@@ -21,9 +21,16 @@ pub State is saved_state.Stored {
       receipt_totals: _,
       links: _,
       told_apart: _,
+      has_dated_keys,
       daybook,
       last_code_used,
     } = after
+
+    // No reviewer makes the upgrade, so it has a rule of its own, which allows very little.
+    if has_dated_keys != before.has_dated_keys {
+      tx.guard_rule("the upgrade is made once, and only refiles", is_upgrade(before, after))
+      return
+    }
 
     (is_reviewer, is_admin) = (tx.role >= Role.reviewer.rank(), tx.role >= Role.admin.rank())
 
@@ -168,7 +175,10 @@ pub State is saved_state.Stored {
     )
     proved require kept_grant_totals
 
-    checks.guard_rule("lines that match are filed under one receipt", files_rightly(before, after))
+    checks.guard_rule(
+      "lines that match are filed under one receipt",
+      files_rightly(before, after) or after.awaits_upgrade(),
+    )
   }
 }
 
@@ -275,6 +285,17 @@ pub fn one_receipt_is_filed_once(db: State, first: (Int, Int), second: (Int, Int
   if a.expense.supplier != b.expense.supplier { return true }
   if a.expense.receipt_number != b.expense.receipt_number { return true }
   wording_key(a.expense) == wording_key(b.expense) and a.receipt == b.receipt
+}
+
+fn is_upgrade(before: State, after: State) -> Bool {
+  after.has_dated_keys
+    and after.is_each_line_filed()
+    and after.lines.all_changes(before.lines, (_, was, now) => was?.unfiled() == now?.unfiled())
+    and after.grants.all_changes(before.grants, (_, was, now) => was == now)
+    and after.names.all_changes(before.names, (_, _, _) => false)
+    and after.daybook.all_changes(before.daybook, (_, _, _) => false)
+    and after.last_grant_id == before.last_grant_id
+    and has_same_codes(before, after)
 }
 
 // A near match that's sent later doesn't undo an acceptance, but has to be ruled on itself.

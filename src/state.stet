@@ -3,7 +3,7 @@
 //
 // The tables are private to this module and its parts. access.stet says who may read them, and
 // rules.stet what every change must keep true. The other parts make the changes.
-part access, bookkeeping, deciding, filing, matcher, near_matches, posting, privacy, rules
+part access, bookkeeping, deciding, filing, matcher, near_matches, posting, privacy, rules, upgrade
 
 import calls
 import error
@@ -44,6 +44,7 @@ pub type State {
   // that only look alike.
   links: store.Table<Text, Text> = store.Table(),
   told_apart: store.Table<(Text, Text), Bool> = store.Table(),
+  has_dated_keys: Bool = false,  // true once upgrade.stet has refiled what was saved before
 
   daybook: store.Table<(Int, Int), Private<Entry>> = store.Table(),  // by grant and position
 

@@ -48,6 +48,11 @@ pub fn Wording.key(self) -> Text {
   codec.hex(sha256.sha256("{day}:{@supplier.size}:{@supplier}:{@number}"))
 }
 
+// What `key` was before it had the date. Only upgrade.stet needs it.
+pub fn Wording.old_key(self) -> Text {
+  codec.hex(sha256.sha256("{@supplier.size}:{@supplier}:{@number}"))
+}
+
 fn words_in(text: Str) -> List<Text> {
   // A dot doesn't end a word, so that "L.L.C." is one.
   plain = text_search.fold(unicode.nfkc(text)).replace(".", "")

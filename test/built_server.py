@@ -1,0 +1,74 @@
+"""Starts the built server, whose path is the script's argument, and calls it."""
+import contextlib
+import http.client
+import json
+import os
+import shutil
+import socket
+import subprocess
+import sys
+import tempfile
+import time
+import uuid
+
+
+class Client:
+    def __init__(self, port):
+        self.connection = http.client.HTTPConnection("127.0.0.1", port, timeout=60)
+        self.headers = {"Content-Type": "application/json", "Origin": f"http://127.0.0.1:{port}"}
+
+    def call(self, export, **arguments):
+        headers = {**self.headers, "Idempotency-Key": str(uuid.uuid4())}
+        self.connection.request("POST", f"/_calls/{export}", json.dumps(arguments), headers)
+        reply = self.connection.getresponse()
+        body = reply.read()
+        assert reply.status < 300, (export, reply.status, body[:300])
+        if cookie := reply.getheader("Set-Cookie"):
+            self.headers["Cookie"] = cookie.split(";")[0]
+        self.reply_size = len(body)
+        return json.loads(body) if body else None
+
+    def timed(self, export, **arguments):
+        start = time.monotonic()
+        result = self.call(export, **arguments)
+        seconds = time.monotonic() - start
+        print(f"{export} {arguments}: {seconds:.2f} s, {self.reply_size} bytes")
+        assert seconds < 3, "that's too long, since each save runs it again"
+        assert self.reply_size < 3_000_000, "that's too much for a page to draw"
+        return result
+
+
+def wait_until_listening(port):
+    for _ in range(300):
+        try:
+            return socket.create_connection(("127.0.0.1", port)).close()
+        except OSError:
+            time.sleep(0.1)
+
+
+@contextlib.contextmanager
+def admin_of_new_server(saved=None):
+    """`saved` is an archive of the data to start on."""
+    with socket.socket() as probe:
+        probe.bind(("127.0.0.1", 0))
+        port = probe.getsockname()[1]
+
+    with tempfile.TemporaryDirectory() as folder:
+        if saved:
+            shutil.unpack_archive(saved, folder)
+
+        settings = {
+            "PORT": str(port),
+            "DATA": folder,
+            "ADMIN_EMAIL": "admin@example.com",
+            "ADMIN_PASSWORD": "a-long-password",
+        }
+        server = subprocess.Popen(sys.argv[1], env=os.environ | settings, stderr=subprocess.DEVNULL)
+        try:
+            wait_until_listening(port)
+            client = Client(port)
+            client.call("account/sign_in", email="admin@example.com", password="a-long-password")
+            yield client
+        finally:
+            server.terminate()
+            server.wait()

@@ -1,0 +1,44 @@
+"""Opens old_book.tar.gz, which the server saved as it was at commit 96d62c9.
+
+Each grant is for $1,000, and each line claims its full cost.
+1. Hall 1/12/2027, which is accepted, and Hall 11/2/2027, each for $400.
+2. Staples 2041 for $100, with $60 accepted.
+3. Staples INV-2041 for $100, which was ruled the same as that.
+4. Florist 3/4/2027 for $300, closed with $200 accepted.
+5. Florist 3-4-2027 for $100, so that receipt is over its cost.
+6. Rooms 1/12/2027, which is accepted, and Rooms 11/2/2027, each for $250.
+7. Rooms 2027-01-12 for $250, which was ruled the same as those.
+8. Coach 5/6/2027 and Coach May 6, 2027, each for $90, which were ruled different.
+"""
+from built_server import admin_of_new_server
+
+with admin_of_new_server(saved="old_book.tar.gz") as admin:
+
+    def line(grant_id, number):
+        return admin.call("review/account", id=grant_id)["lines"][number - 1]
+
+    def seen(grant_id, number):
+        revision = line(grant_id, number)["line"]["revision"]
+        return {"grant_id": grant_id, "number": number, "revision": revision}
+
+    def accept(grant_id, number, amount):
+        admin.call("review/decide", seen=seen(grant_id, number), decision={"accept": amount}, words="")
+
+    grants = admin.call("overview/grants")
+    assert [grant["accepted"] for grant in grants] == [400, 60, 0, 200, 0, 250, 0, 0]
+    assert [grant["id"] for grant in grants if grant["stage"] == "money_owed"] == [4]
+    assert grants[3]["owed"] == 800
+    assert [line(grant_id, 1)["room"] for grant_id in (3, 5, 7)] == [40, 0, 0]
+
+    # The upgrade has parted the days that nobody had ruled on.
+    accept(1, 2, 400)
+
+    # Those on a linked receipt take one ruling, which leaves the link as it was.
+    assert line(6, 2)["room"] == 0 and line(6, 2)["margin"]["is_linked"]
+    admin.call("matching/unlink", seen=seen(6, 2))
+    accept(6, 2, 250)
+    assert line(7, 1)["room"] == 0
+
+    assert line(8, 1)["margin"]["lookalikes"][0]["comparison"]["is_told_apart"]
+    accept(8, 1, 90)
+    accept(8, 2, 90)
