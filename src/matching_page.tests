@@ -1,0 +1,77 @@
+// Matching two lines by hand, when the margin hasn't guessed that they're one receipt.
+import test_tabs { BrowserTab, css }
+import server/scenarios { TestClient }
+import ./account { signed_in }
+import ./awards { Award }
+import ./line { expense_of }
+import ./main { play }
+import ./report { reported }
+import ./review { deciding }
+import ./review_page { open_account }
+
+with scenarios, test_tabs
+
+// One report gives a receipt's number, and another its date.
+fn costco_twice(admin: TestClient) -> (Award, Award) {
+  (
+    reported(admin, "Choir", 1000, [expense_of("Costco", "558213", 87.12, 87.12)]),
+    reported(admin, "Pantry", 1000, [expense_of("Costco", "3/14/2027", 87.12, 87.12)]),
+  )
+}
+
+// Opens the dialog at a report's first line, and picks the first that each search finds.
+fn choose(tab: BrowserTab, report: Str, line: Str) {
+  tab.click("Match line 1")
+  for (field, words) in [("The other report", report), ("Its line", line)] {
+    tab.type(field, words)
+    tab.press_in(field, "enter")
+  }
+}
+
+test "a reviewer matches a receipt's date with its number, and they then share its cost" {
+  play(() => {
+    admin = signed_in("admin")
+    (choir, pantry) = costco_twice(admin)
+    admin.send(deciding(choir, 1, :accept(50)))
+    tab = open_account(admin, pantry)
+    expect tab.count(css(".margin .note")) == 0
+    choose(tab, "choir", "558")
+    expect tab.texts(css(".chosen dd")) == ["Choir", "Costco", "558213", "$87.12"]
+    tab.click("Rule them one receipt")
+
+    expect tab.count(css("dialog[open]")) == 0
+    expect tab.is_visible("Matched line 1 with line 1 of grant no. 1")
+    for shown in [tab, open_account(admin, choir)] {
+      expect shown.has_text(css(".verdict"), "$174.24 claimed altogether, of a receipt for $87.12.")
+    }
+
+    expect admin.send(deciding(pantry, 1, :accept(37.13))) fails e and e.code == "over_cost"
+    admin.send(deciding(pantry, 1, :accept(37.12)))
+    youth = reported(admin, "Youth club", 1000, [expense_of("Costco", "3/14/2027", 87.12, 87.12)])
+    expect open_account(admin, youth).is_visible("No room is left.")
+  })
+}
+
+test "two lines that are accepted in full aren't matched until one is put back, and it can be undone" {
+  play(() => {
+    admin = signed_in("admin")
+    (choir, pantry) = costco_twice(admin)
+    for grant in [choir, pantry] { admin.send(deciding(grant, 1, :accept(87.12))) }
+    tab = open_account(admin, pantry)
+    choose(tab, "choir", "558")
+    tab.click("Rule them one receipt")
+    expect tab.has_text(
+      css("dialog[open]"),
+      "As one receipt for $87.12, it would have $174.24 accepted against it.",
+    )
+
+    tab.click("Cancel")
+    tab.click("Reconsider line 1")
+    choose(tab, "choir", "558")
+    tab.click("Rule them one receipt")
+    expect tab.is_visible("No room is left.")
+    tab.click("Unmatch line 1")
+    tab.click("Accept line 1")
+    expect tab.texts(css(".entry .accepted span")) == ["$87.12"]
+  })
+}
