@@ -3,9 +3,10 @@ import test_tabs { BrowserTab, css }
 import server/scenarios { TestClient }
 import ./account { signed_in }
 import ./awards { Award }
+import ./closings { close_grant }
 import ./line { expense_of }
 import ./main { play }
-import ./report { reported }
+import ./report { answer_line, report_for, reported }
 import ./review { deciding }
 import ./review_page { open_account }
 
@@ -73,5 +74,38 @@ test "two lines that are accepted in full aren't matched until one is put back, 
     tab.click("Unmatch line 1")
     tab.click("Accept line 1")
     expect tab.texts(css(".entry .accepted span")) == ["$87.12"]
+  })
+}
+
+type Fate = waiting | queried | accepted | disallowed | withdrawn | closed
+
+fn bring_to(admin: TestClient, grant: Award, fate: Fate) {
+  match fate {
+    :waiting => return
+    :queried | :withdrawn => admin.send(deciding(grant, 1, :query, "Why?"))
+    :accepted | :closed => admin.send(deciding(grant, 1, :accept(40)))
+    :disallowed => admin.send(deciding(grant, 1, :disallow))
+  }
+
+  if fate is :withdrawn { answer_line(grant, 1, none, "Sorry") }
+  if fate is :closed { close_grant(admin, grant) }
+}
+
+test "any sent line can be matched with any other and unmatched, and neither grantee can tell" {
+  (own_fate, other_fate) = (each(Fate.all), each(Fate.all))
+  play(() => {
+    admin = signed_in("admin")
+    (choir, pantry) = costco_twice(admin)
+    bring_to(admin, pantry, own_fate)
+    bring_to(admin, choir, other_fate)
+    reports = [choir, pantry].map(report_for)
+
+    tab = open_account(admin, pantry)
+    choose(tab, "choir", "costco")
+    tab.click("Rule them one receipt")
+    expect tab.texts(css(".shared a")) == ["Choir: Project"]
+    expect [choir, pantry].map(report_for) == reports
+    tab.click("Unmatch line 1")
+    expect tab.count(css(".margin .note")) == 0
   })
 }
