@@ -1,9 +1,6 @@
 # Notes
 
 ## Open questions
-- **Should a reviewer be able to match any two lines?** She can only rule on a pair that the margin
-  offers. If one report gives a receipt's number and another its date, both can be accepted in full.
-  If she notices, she has to query one or accept less.
 - **Can a grantee add an expense after sending the report?** No, since only queried lines reopen.
 - **Does a code show what was decided?** Yes. We took a line's outcome, and a reason that the reviewer
   writes for the grantee, to be part of "its own report".
@@ -68,7 +65,11 @@ The review:
 - Two lines are also a near match if they have the same cost, names that begin alike, and one date for
   a number, however it's written. In figures the month comes first, unless it's over 12. A month's
   name isn't a prefix, so "Jan 1" and "Feb 1" are only a slip apart.
-- A ruling on a near match covers later lines with those wordings, and can be taken back. Two lines
+- A reviewer can rule any two sent lines one receipt, in any grants, open or closed, whether or not
+  they're a near match. She sees the other's grantee, supplier, number and cost before she confirms.
+  A draft's line can't be chosen, or told from one that doesn't exist.
+- A ruling covers later lines with those wordings, goes in the daybook of the grant that it was made
+  from, and can be taken back. It's refused if either line has changed since it was seen. Two lines
   can't be ruled the same while more than the cost is accepted between them.
 - "Claimed altogether" counts every sent line but a withdrawn one. "Too much" counts what's accepted
   and what's undecided. The margin names up to six other claims, three open questions and every ruling.

@@ -2,7 +2,7 @@
 
 A public spending report for small grantees, and a private review desk that notices when one receipt is claimed against several grants.
 
-A grantee opens `/`, enters the code on their award letter, lists their receipts and sends the report. At `/desk` a reviewer reads it in a ruled account book, whose margin shows who else has claimed each receipt. She accepts, disallows or queries each line, and then closes the grant. NOTES.md has the rules, and the questions that the brief left open.
+A grantee opens `/`, enters the code on their award letter, lists their receipts and sends the report. At `/desk` a reviewer reads it in a ruled account book, whose margin shows who else has claimed each receipt. If it has missed one, **Match…** lets her pick the other line. She accepts, disallows or queries each line, and then closes the grant. NOTES.md has the rules, and the questions that the brief left open.
 
 ## Starting it
 It needs Stet, and Node 22.15 or later.
@@ -47,7 +47,7 @@ The one-time upgrade of saved data (src/upgrade.stet) is proved to keep the firs
 **Checked on every save, but not proved of every change:** that each grant balances and stays within its award, that no line claims more than its cost or has more accepted than it claims, that sending a report leaves none of its lines a draft, and that only a reviewer sets someone else's name.
 
 **Only tested:**
-- Which wordings count as the same or as near matches. This is a guess from what was typed. It misses a receipt that's given a quite different number, or its number in one report and its date in another, and nothing can tell that a lone receipt's cost is false.
+- Which wordings count as the same or as near matches. This is a guess from what was typed. It misses a receipt that's given a quite different number, or its number in one report and its date in another, unless a reviewer matches them by hand. Nothing can tell that a lone receipt's cost is false.
 - That a ruling links or parts the wordings that it's about, and covers later lines.
 - That a valid request is accepted. src/model.tests plays long random reviews, with every kind of step on a report, a ruling or a closing, and expects the server to allow, refuse and show just what a plain model does.
 - That sending a report gives nothing away, and nor does any other route that a grantee can reach. That the desk's screens show nothing of a draft, and that an auditor sees no code.
@@ -62,7 +62,7 @@ The proofs take Stet's store on trust, and are about calls that return. Codes ar
 - src/wording.stet, src/receipt_date.stet and src/likeness.stet match receipts.
 - site/ is the page, and share/ has the types that both sides use.
 
-The page uses Stet's look, data tables, dialogs, toasts and icons. The account book is a list and not an extra/data_table, because its lines keep their order and hold threads, forms and margin notes, with totals ruled off beneath. A grantee's name is a plain field and not a combobox, since nothing is grouped by it.
+The page uses Stet's look, data tables, dialogs, comboboxes, toasts and icons. The account book is a list and not an extra/data_table, because its lines keep their order and hold threads, forms and margin notes, with totals ruled off beneath. A grantee's name is a plain field and not a combobox, since nothing is grouped by it.
 
 ## Putting it online
 Stet's pages are experimental, and `stet doc KNOWN.pages` lists their known bugs.

@@ -5,8 +5,9 @@ import server/scenarios { Reply, TestClient, anonymous }
 import server/two_worlds
 import ./account { joined, signed_in }
 import ./awards { Award, award }
-import ./line { expense_of }
+import ./line { SeenLine, expense_of }
 import ./main { play }
+import ./matching { Comparison }
 import ./people { invited }
 import ./report { answer_line, report_for, reported, send_lines }
 import ./review { deciding }
@@ -136,6 +137,42 @@ test "nothing that the desk reads depends on a draft, or has a code in it" {
       expect body != before[i] and not body.contains(choir.code) and not body.contains(pantry.code)
     }
   })
+}
+
+test "in matching by hand, a draft's line is just like one that doesn't exist" {
+  play(() => {
+    admin = signed_in("admin")
+    _ = reported(admin, "Choir", 500, [expense_of("Hall", "7", 100, 60)])
+    pantry = award(admin, "Pantry", 500)
+    before = attempts_to_match(admin)
+    for supplier in ["Hall", "Florist"] {
+      anonymous().send(Server.report.add_line(pantry.code, expense_of(supplier, "7", 5, 5)))
+    }
+
+    expect attempts_to_match(admin) == before
+    expect before.map(((status, _)) => status) == [200, 200] + List.filled(8, 404)
+  })
+}
+
+// Tries the first grant's first line with the second's first two.
+fn attempts_to_match(admin: TestClient) -> List<(Int, Text)> {
+  var replies: List<Reply> = [
+    admin.post_call(Server.matching.sent_reports()),
+    admin.post_call(Server.matching.choices(1, 1, 2)),
+  ]
+
+  for number in 1..=2 {
+    sent = SeenLine { grant_id: 1, number: 1, revision: 2 }
+    draft = SeenLine { grant_id: 2, number, revision: 1 }
+    replies.push(admin.post_call(Server.matching.choices(2, number, 1)))
+    replies.push(admin.post_call(Server.matching.unlink(Seen.of(draft))))
+    for (first, second) in [(sent, draft), (draft, sent)] {
+      seen = Seen.of(Comparison { first, second, is_told_apart: false })
+      replies.push(admin.post_call(Server.matching.link(seen)))
+    }
+  }
+
+  replies.map(reply => (reply.status(), Text(reply.body)))
 }
 
 fn all_that_the_desk_reads(client: TestClient) -> List<Text> {

@@ -98,7 +98,7 @@ fn overrun_of(db: State, desk: Desk, lines: [Line]) -> Overrun {
   Overrun { accepted: lines.sum(line => line.accepted()), lowest: claim_of(db, desk, lowest) }
 }
 
-fn claim_of(db: State, desk: Desk, line: Line) -> Claim {
+pub fn claim_of(db: State, desk: Desk, line: Line) -> Claim {
   Line { grant_id, number, expense, status, .. } = line
   Terms { grantee, purpose, .. } = db.grant(desk, grant_id).terms
   Claim { grant_id, number, grantee, purpose, expense, status }

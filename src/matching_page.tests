@@ -1,14 +1,17 @@
 // Matching two lines by hand, when the margin hasn't guessed that they're one receipt.
+import calls { Seen }
 import test_tabs { BrowserTab, css }
-import server/scenarios { TestClient }
+import server/scenarios { TestClient, anonymous, wait }
 import ./account { signed_in }
-import ./awards { Award }
+import ./awards { Award, award }
 import ./closings { close_grant }
 import ./line { expense_of }
 import ./main { play }
+import ./people { invited }
 import ./report { answer_line, report_for, reported }
 import ./review { deciding }
 import ./review_page { open_account }
+import ./matching
 
 with scenarios, test_tabs
 
@@ -107,5 +110,70 @@ test "any sent line can be matched with any other and unmatched, and neither gra
     expect [choir, pantry].map(report_for) == reports
     tab.click("Unmatch line 1")
     expect tab.count(css(".margin .note")) == 0
+  })
+}
+
+test "a reviewer is offered every sent report and every other line, and no draft" {
+  play(() => {
+    admin = signed_in("admin")
+    rent = ["7", "8", "9"].map(number => expense_of("Hall", number, 100, 60))
+    choir = reported(admin, "Choir", 1000, rent)
+    _ = reported(admin, "Pantry", 1000, rent[..1])
+    garden = award(admin, "Garden", 1000)
+    anonymous().send(Server.report.add_line(garden.code, rent[0]))
+
+    tab = open_account(admin, choir)
+    tab.click("Match line 2")
+    tab.click("The other report")
+    expect tab.texts(css("[role=option]")) == ["No. 2, Pantry: Project", "No. 1, Choir: Project"]
+    tab.click("No. 1, Choir: Project")
+    tab.click("Its line")
+    expect tab.texts(css("[role=option]"))
+      == ["Line 1: Hall, receipt 7, for $100.00", "Line 3: Hall, receipt 9, for $100.00"]
+    tab.click("Line 3: Hall, receipt 9, for $100.00")
+    expect tab.texts(css(".chosen dd")) == ["Choir", "Hall", "9", "$100.00"]
+
+    tab.type(each("The other report", "Its line"), "zz")
+    expect not tab.is_visible("Rule them one receipt")
+  })
+}
+
+test "a match is refused if either line changes once it's chosen" {
+  play(() => {
+    admin = signed_in("admin")
+    (choir, pantry) = costco_twice(admin)
+    changing = each(choir, pantry)
+    admin.send(deciding(changing, 1, :query, "Is this right?"))
+    tab = open_account(admin, pantry)
+    choose(tab, "choir", "costco")
+
+    // The page may hear of the change before the press, or only afterwards.
+    if each(true, false) {
+      answer_line(changing, 1, expense_of("Florist", "31", 40, 40), "No")
+      wait(2s)
+      tab.click("Rule them one receipt")
+    } else {
+      tab.set_network(:late_request(2s))
+      tab.click("Rule them one receipt")
+      answer_line(changing, 1, expense_of("Florist", "31", 40, 40), "No")
+    }
+
+    wait(10s)
+    expect tab.has_text(css("dialog[open]"), "changed")
+    expect admin.send(Server.review.account(pantry.id)).lines[0].margin.shared is none
+  })
+}
+
+test "an auditor is offered no way to match, and is refused if they try" {
+  play(() => {
+    (admin, (auditor, _)) = (signed_in("admin"), invited("al", :auditor))
+    (choir, pantry) = costco_twice(admin)
+    bring_to(admin, pantry, each(:waiting, :closed))
+    expect open_account(auditor, pantry).count(css(".entry button")) == 0
+
+    choosing = Server.matching.choices(pantry.id, 1, choir.id)
+    seen = Seen.of(admin.send(choosing)[0].comparison)
+    expect auditor.send(choosing) fails e and e.kind is :forbidden
+    expect auditor.send(Server.matching.link(seen)) fails e and e.kind is :forbidden
   })
 }

@@ -264,7 +264,7 @@ test "a grant is closed, its balance comes back, and both sides see the same fig
     )
     desk.click("Close it")
     wait(2s)
-    expect desk.count(css(".entry button")) == 0 and not desk.is_visible("Amend")
+    expect desk.texts(css(".entry button")) == ["Match…", "Match…"] and not desk.is_visible("Amend")
     expect grantee.is_visible("This grant is closed. Please return $349.75 to the foundation.")
     for tab in [desk, grantee] {
       expect tab.texts(css(".total .particulars")) == ["Total", "To be returned", "Award"]

@@ -27,6 +27,7 @@ def check_years_of_grants(client):
     assert client.timed("overview/shared_receipts")[0]["tally"]["claimed"] == 300
     assert client.timed("review/account", id=same)["lines"][0]["margin"]["shared"]["excess"] == 250
     assert client.timed("review/account", id=alike)["lines"][0]["margin"]["has_open_match"]
+    assert len(client.timed("matching/sent_reports")) == 152
 
 
 # Text that's slow to normalize: many words, accents, and a character that turns into 18.
@@ -51,6 +52,7 @@ def check_worst_report(client, filler, shape):
     assert len(client.timed("overview/shared_receipts")) == (shape == "one receipt")
     lines = client.timed("review/account", id=grant_id)["lines"]
     assert len(lines) == 300 and lines[0]["margin"]["has_open_match"] == has_open_match
+    assert len(client.timed("matching/choices", grant_id=grant_id, number=1, other_grant=grant_id)) == 299
 
 
 with admin_of_new_server() as admin:

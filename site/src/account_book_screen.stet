@@ -12,6 +12,7 @@ import ./layout { DeskLayout }
 import ./ledger { BalanceRows, BlankEntry, Entry, Ledger, TotalRow }
 import ./line_actions { LineActions }
 import ./margin_notes { MarginNotes, StaffNote }
+import ./match_dialog { MatchButton }
 
 view AccountBookScreen(id: Int) at "/desk/grants/{id}" in DeskLayout {
   live book = await Server.review.account(id)
@@ -78,6 +79,8 @@ view Lines(book: Account, may_review: Bool) {
       <Entry id="line-{reviewed.number}" line={reviewed.line}>
         if may_review and book.balance.closing is none {
           <LineActions grant_id={book.id} reviewed={reviewed}/>
+        } else if may_review {
+          <div class="row actions"><MatchButton grant_id={book.id} line={reviewed.line}/></div>
         }
         view margin() {
           <MarginNotes grant_id={book.id} reviewed={reviewed} may_rule={may_review}/>

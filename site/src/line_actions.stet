@@ -7,6 +7,7 @@ import ../../src/line { Decision, SeenLine }
 import ../../src/notes
 import ../../src/review { ReviewedLine }
 import ./layout { MoneyField, WordsField }
+import ./match_dialog { MatchButton }
 
 type Form = accept_part | disallow | query | note
 
@@ -30,6 +31,7 @@ pub view LineActions(grant_id: Int, reviewed: ReviewedLine) {
 
   match @open_form {
     none => <Buttons
+      grant_id={grant_id}
       reviewed={reviewed}
       on.decide={await decide(value, "")}
       on.open={@open_form = value}
@@ -55,7 +57,7 @@ pub view LineActions(grant_id: Int, reviewed: ReviewedLine) {
   }
 }
 
-view Buttons(reviewed: ReviewedLine, on.decide: Decision, on.open: Form) {
+view Buttons(grant_id: Int, reviewed: ReviewedLine, on.decide: Decision, on.open: Form) {
   live number = reviewed.number
 
   <div class="row actions">
@@ -121,6 +123,7 @@ view Buttons(reviewed: ReviewedLine, on.decide: Decision, on.open: Form) {
     <button class="link end" aria-label="Add a note to line {@number}" on.click={on.open(:note)}>
       "Note…"
     </button>
+    <MatchButton grant_id={grant_id} line={reviewed.line}/>
   </div>
 }
 
