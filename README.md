@@ -18,8 +18,9 @@ Staff join by invitation, from **People**, and `stet run` prints the mail. Admin
     stet accept             # records the stored types, after they change
 
 ## What's proved, and what's only tested
-**Proved for every change but loading the samples,** which calls `skip_proof` and only loads fixed data. They're also checked before any change is saved, including that one (src/rules.stet):
+**Proved for every change but two:** the upgrade, which is described below, and loading the samples, which calls `skip_proof` and only loads fixed data. They're also checked before a change is saved, including the samples (src/rules.stet):
 - The amounts accepted on the lines that are filed under one receipt never add up to more than the cost that any of those accepted lines gives. A line that's sent later, or disallowed, may give a lower one.
+- A line isn't accepted, or its accepted amount changed, if its receipt's total would then be over the cost that an undecided line gives.
 - Every line is filed under the receipt for its wording, or the one that a reviewer has linked that wording to. So two lines with identical suppliers and numbers are on one receipt, whatever their costs or grants.
 - A grant's accepted total is the sum of its accepted lines.
 - A line isn't accepted, or its accepted amount changed, while an accepted or undecided line is a near match that nobody has ruled on. The search for those misses no line.
@@ -32,9 +33,9 @@ Staff join by invitation, from **People**, and `stet run` prints the mail. Admin
 - Only a reviewer or an admin makes an award, issues a code, decides a line, matches receipts or closes a grant. Only an admin reopens one, and not while its money is marked as returned.
 - Nothing in a daybook is edited or removed, and nor is a question or an answer on a sent line.
 
-A new release also checks the first three of those on the rows that it starts with, and won't start if one is false.
+A new release also checks the accepted lines' costs, the filing and the totals on the rows that it starts with, and won't start if one is wrong.
 
-The one-time upgrade of saved data (src/upgrade.stet) is proved to keep the first and the third. In place of the rest, it's checked as it's made: it must file every line rightly, and change nothing but the filing and the rulings. That it keeps what each ruling meant is only tested, on generated books and on one that the last release saved (test/old_book.py).
+The one-time upgrade of saved data (src/upgrade.stet) is proved to keep the totals right, and within the accepted lines' costs. In place of the other rules, it's checked as it's made: it must file every line rightly, and change nothing but the filing and the rulings. That it keeps what each ruling meant is only tested, on generated books and on one that the last release saved (test/old_book.py).
 
 **Proved of the calls that exist today,** so a new one needs a proof of its own:
 - A code reveals only its own report (src/privacy.stet). Take any two books that have the same rows for that grant, however their other grants, lines, notes, totals and rulings differ. Opening the report gets the same reply or refusal in both. So does adding, changing, removing or answering a line, which also leaves the two reports the same. That says nothing of timing or panics, and a decision that the grantee is shown may itself have been made because of someone else's claim.
@@ -44,7 +45,7 @@ The one-time upgrade of saved data (src/upgrade.stet) is proved to keep the firs
 - Closing an open grant's row always succeeds, and accepted spending plus the money to be returned then equals the award. An award can be amended exactly when it's open and the new sum covers what's accepted, and a grant reopened exactly when it's closed and not marked as repaid (src/grant.stet).
 - The test of a receipt's room refuses an acceptance exactly when the total would pass the cost on that line, or on another that's accepted or undecided (src/posting.stet).
 
-**Checked on every save, but not proved of every change:** that each grant balances and stays within its award, that no line claims more than its cost or has more accepted than it claims, that sending a report leaves none of its lines a draft, and that only a reviewer sets someone else's name.
+**Checked on every save, but not proved of every change:** that each grant balances and stays within its award, that no line claims more than its cost or has more accepted than it claims, that no ruling or upgrade takes a receipt over the lowest cost that an accepted or undecided line gives, that sending a report leaves none of its lines a draft, and that only a reviewer sets someone else's name.
 
 **Only tested:**
 - Which wordings count as the same or as near matches. This is a guess from what was typed. It misses a receipt that's given a quite different number, or its number in one report and its date in another, unless a reviewer matches them by hand. Nothing can tell that a lone receipt's cost is false.

@@ -26,6 +26,11 @@ pub State is saved_state.Stored {
       last_code_used,
     } = after
 
+    tx.guard_rule(
+      "no ruling or upgrade takes a receipt over its cost",
+      refiles_within_cost(before, after),
+    )
+
     // No reviewer makes the upgrade, so it has a rule of its own, which allows very little.
     if has_dated_keys != before.has_dated_keys {
       tx.guard_rule("the upgrade is made once, and only refiles", is_upgrade(before, after))
@@ -120,6 +125,12 @@ pub State is saved_state.Stored {
       accepts_no_open_match(before, after),
     )
     proved require kept_matches
+
+    kept_lowest_cost = tx.keeps_rule(
+      "no acceptance takes a receipt over the cost that an undecided line gives",
+      accepts_within_undecided_costs(before, after),
+    )
+    proved require kept_lowest_cost
 
     kept_all_decided = tx.keeps_rule(
       "a grant isn't closed while a line is undecided",
@@ -230,6 +241,37 @@ fn State.covers(self, receipt: Str, total: Money) -> Bool {
   }
 
   @lines_on(receipt).all(line => not line.is_accepted() or total <= line.expense.cost)
+}
+
+// This isn't true of all the rows, as `stays_within_cost` is, since a lower cost may come later.
+fn accepts_within_undecided_costs(before: State, after: State) -> Bool {
+  after.lines.all_changes(before.lines, (_, was, now) => {
+    line = now else return true
+    not line.is_accepted() or was?.status == line.status or after.fits_undecided_costs(line.receipt)
+  })
+}
+
+fn State.fits_undecided_costs(self, receipt: Str) -> Bool {
+  claim result == every key: (Int, Int) {
+    if @lines.row(key) is some(line)
+        and line.receipt == receipt
+        and line.status is :waiting | :queried {
+      @accepted_against(receipt) <= line.expense.cost
+    }
+  }
+
+  total = @accepted_against(receipt)
+  @lines_on(receipt).all(line => not line.is_undecided() or total <= line.expense.cost)
+}
+
+// A line that's only refiled may be on a receipt that's over its cost just if it was already.
+fn refiles_within_cost(before: State, after: State) -> Bool {
+  after.lines.all_changes(before.lines, (_, was, now) => {
+    (some(old_line), some(new_line)) = (was, now) else return true
+    new_line.revision != old_line.revision
+      or not after.is_over_cost(new_line.receipt)
+      or before.is_over_cost(old_line.receipt)
+  })
 }
 
 // ## Filing

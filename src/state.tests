@@ -221,6 +221,40 @@ test "the amounts accepted against one receipt never exceed its cost" {
   })) == "the amounts accepted against one receipt never exceed its cost"
 }
 
+test "no acceptance takes a receipt over the cost that an undecided line gives" {
+  status = each(Status.waiting, :queried, :disallowed, :withdrawn, :draft)
+  var before = book_with_line(:waiting)
+  before.put_line(Line { grant_id: 1, number: 2, expense: expense_of("Hall", "7", 50, 5), status })
+
+  rule = "no acceptance takes a receipt over the cost that an undecided line gives"
+  expect broken_rule(before, :admin, book => force_line(edit book, next_choir_line(:accepted(50))))
+    == ""
+  expect broken_rule(
+    before,
+    :admin,
+    book => force_line(edit book, next_choir_line(:accepted(50.01))),
+  ) == if status is :waiting | :queried { rule } else { "" }
+}
+
+test "no ruling or upgrade takes a receipt over its cost" {
+  (cost, is_upgrade): (Amount, Bool) = (each(59.99, 60), each(false, true))
+  other = Line {
+    grant_id: 1,
+    number: 2,
+    expense: expense_of("Rooms", "9", cost, 5),
+    status: :waiting,
+  }
+
+  var before = book_with_line(:accepted(60))
+  before.put_line(other)
+
+  expect broken_rule(before, :admin, book => {
+    book.has_dated_keys = is_upgrade
+    book.links.put(wording_key(other.expense), book.find_line(1, 1).receipt)
+    book.put_line(other)
+  }) == if cost < 60 { "no ruling or upgrade takes a receipt over its cost" } else { "" }
+}
+
 test "only a reviewer matches receipts" {
   rule = "only a reviewer matches receipts"
   expect broken_rule(State {}, :reviewer, book => book.links.put("a", "b")) == ""
