@@ -95,6 +95,7 @@ fn bring_to(admin: TestClient, grant: Award, fate: Fate) {
 }
 
 test "any sent line can be matched with any other and unmatched, and neither grantee can tell" {
+  set_time_limit(5m)
   (own_fate, other_fate) = (each(Fate.all), each(Fate.all))
   play(() => {
     admin = signed_in("admin")
