@@ -1,24 +1,13 @@
 # Notes
 
 ## Open questions
-- **Can a grantee add an expense after sending the report?** No, since only queried lines reopen.
-- **Does a code show what was decided?** Yes. We took a line's outcome, and a reason that the reviewer
-  writes for the grantee, to be part of "its own report".
-- **How does a grantee learn of a question?** They see it when they next enter their code. No mail is
-  sent to grantees, so the desk shows the contact that came with the report.
-- **Does taking back a ruling undo the acceptances that followed it?** No. The question returns to the
-  margin, and blocks any further acceptance, and closing too if both have money accepted. A grant
-  that's already closed stays so, and only its margin shows the question.
-- **May a reviewer use a grantee's code?** They can, since they print the letter. So they can read a
-  draft, or send and answer in the grantee's name, and the daybook then says "The grantee". The
-  alternative is to show a code only once, and replace it when a letter is lost.
-- **Which currency?** US dollars.
+None.
 
 ## Rules that must always hold
 Who may do what:
 - A **grantee** has no account. Their code opens their own report and the questions put to it. It
-  never shows staff notes, another grant, or that anyone else has claimed the same receipt.
-  It changes only its own report, whoever is signed in.
+  never shows staff notes, another grant, another report's cost, a match, or that anyone else has
+  claimed the same receipt. It changes only its own report, whoever is signed in.
 - An **auditor** signs in, and reads every report that has been sent, with its notes. They change
   nothing, and never see a code.
 - A **reviewer** also enters awards, prints letters, decides lines, matches receipts, writes notes,
@@ -71,14 +60,18 @@ The review:
 - A ruling covers later lines with those wordings, goes in the daybook of the grant that it was made
   from, and can be taken back. It's refused if either line has changed since it was seen. Two lines
   can't be ruled the same while more than the cost is accepted between them.
+- Taking back a ruling undoes no acceptance and reopens no grant. If the lines are a near match, the
+  question returns to the margin.
 - "Claimed altogether" counts every sent line but a withdrawn one. "Too much" counts what's accepted
   and what's undecided. The margin names up to six other claims, three open questions and every ruling.
 - A grant that's held up by a lower cost is listed as "To review", and its page says which line and
   why. A grant that's already closed stays so.
 - A disallowed line's cost is no limit. The margin goes on giving it, as long as an accepted or
   undecided line gives a higher one.
-- A line can be accepted in part, and any decision can be changed until the grant is closed. The
-  grantee sees each decision as soon as it's made.
+- A line can be accepted in part, and any decision can be changed until the grant is closed.
+- A code shows its own lines' decisions and reasons, as soon as they're made.
+- Grantees get no mail. They see a question when they next enter their code, so the desk shows the
+  contact that came with the report.
 - Lines with nothing in the margin and no past question can be accepted together.
 - In answering, a grantee may correct the line or withdraw it. A query reopens a withdrawn line.
 - A report may be late, be empty, or list more than the award. It can have up to 300 lines, and a
@@ -89,3 +82,6 @@ The review:
 - A code forgives case, spacing, and O, I or L for a digit. It works until it's replaced, even after
   closing. The browser keeps it only until the tab is closed or the grantee leaves the report.
   Leaving also discards whatever was typed and not saved.
+- A reviewer may use a code, and so read a draft, or send and answer. "The grantee" in a daybook means
+  whoever used the code.
+- Amounts are US dollars.

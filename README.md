@@ -2,7 +2,9 @@
 
 A public spending report for small grantees, and a private review desk that notices when one receipt is claimed against several grants.
 
-A grantee opens `/`, enters the code on their award letter, lists their receipts and sends the report. At `/desk` a reviewer reads it in a ruled account book, whose margin shows who else has claimed each receipt. If it has missed one, **Match…** lets her pick the other line. She accepts, disallows or queries each line, and then closes the grant. NOTES.md has the rules, and the questions that the brief left open.
+A grantee opens `/`, enters the code on their award letter, lists their receipts and sends the report. At `/desk` a reviewer reads it in a ruled account book, whose margin shows who else has claimed each receipt. If it has missed one, **Match…** lets her pick the other line. She accepts, disallows or queries each line, and then closes the grant. NOTES.md has the rules.
+
+Each grant has a daybook of who did what. "The grantee" there means whoever used the code, who may be a reviewer, since they print the letters.
 
 ## Starting it
 It needs Stet, and Node 22.15 or later.
@@ -49,16 +51,16 @@ The one-time upgrade of saved data (src/upgrade.stet) is proved to keep the tota
 
 **Only tested:**
 - Which wordings count as the same or as near matches. This is a guess from what was typed. It misses a receipt that's given a quite different number, or its number in one report and its date in another, unless a reviewer matches them by hand. Nothing can tell that a lone receipt's cost is false.
-- That a ruling links or parts the wordings that it's about, and covers later lines.
+- That a ruling links or parts the wordings that it's about, and covers later lines. That it's refused if either line has changed.
 - That a valid request is accepted. src/model.tests plays long random reviews, with every kind of step on a report, a ruling or a closing, and expects the server to allow, refuse and show just what a plain model does.
-- That sending a report gives nothing away, and nor does any other route that a grantee can reach. That the desk's screens show nothing of a draft, and that an auditor sees no code.
+- That sending a report gives nothing away, and nor does any other route that a grantee can reach. That the desk's screens show nothing of a draft, that one can't be matched or told from a line that doesn't exist, and that an auditor sees no code.
 - That the desk's screens stay quick with a report of 300 lines, in the slowest kinds that we could think of (test/large_book.py).
 - The figures in the margin, the lists and the spreadsheet, everything on the page, and what happens with other stale screens, races, lost replies and restarts.
 
 The proofs take Stet's store on trust, and are about calls that return. Codes are saved as they are, so that a letter can be printed again, so guard the data folder and its backups.
 
 ## Finding your way
-- src/state.stet is what's saved. Its parts say who may read it (access), what must stay true (rules) and how it changes (bookkeeping, posting, filing and near_matches). The part matcher finds near matches for whole screens, and for closing. The parts privacy and deciding are only proofs.
+- src/state.stet is what's saved. Its parts say who may read it (access), what must stay true (rules) and how it changes (bookkeeping, posting, filing, near_matches and upgrade). The part matcher finds near matches for whole screens, and for closing. The parts privacy and deciding are only proofs.
 - src/report.stet is all that a grantee can call. src/routes.stet lists the other files of queries and mutations.
 - src/wording.stet, src/receipt_date.stet and src/likeness.stet match receipts.
 - site/ is the page, and share/ has the types that both sides use.
