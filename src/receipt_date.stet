@@ -14,6 +14,9 @@ const ignored_words: [Str] = ["st", "nd", "rd", "th", "of"]
 
 // In figures the month is taken to come before the day, unless it's over 12.
 pub fn read(typed: Str) -> ReceiptDate? {
+  // Other proofs go by this in place of the body, which is too much for those that refile lines.
+  claim if result is some(date) { 1 <= date.month <= 12 and 1 <= date.day <= 31 }
+
   parts = parts_of(typed).filter(part => not ignored_words.has(part))
   words = parts.filter(part => part.parse_digits(10) is none)
   var numbers = parts.filter_map(part => part.parse_digits(10))
