@@ -5,15 +5,16 @@ None.
 
 ## Rules that must always hold
 Who may do what:
-- A **grantee** has no account. Their code opens their own report and the questions put to it. It
-  never shows staff notes, another grant, another report's cost, a match, or that anyone else has
-  claimed the same receipt. It changes only its own report, whoever is signed in.
+- A **grantee** has no account. Their code opens their own report, and the questions and the
+  invitation put to it. It never shows staff notes, another grant, another report's cost, a match, or
+  that anyone else has claimed the same receipt. It changes only its own report, whoever is signed in.
 - An **auditor** signs in, and reads every report that has been sent, with its notes. They change
   nothing, and never see a code.
 - A **reviewer** also enters awards, prints letters, decides lines, matches receipts, writes notes,
-  closes grants and invites auditors.
+  invites more lines, withdraws such an invitation, closes grants and invites auditors.
 - An **admin** also gives out roles, reopens a closed grant and loads the sample awards.
-- Nobody gets an account without an invitation, and the desk's screens never show an unsent draft.
+- Nobody gets an account without being invited.
+- An unsent line counts for nothing at the desk, in any figure, margin, list or spreadsheet.
 
 The money:
 - A receipt's cost is the lowest that an accepted or undecided line gives.
@@ -25,15 +26,24 @@ The money:
 - At closing, accepted spending plus the money to be returned equals the award, to the penny.
 - A grant isn't closed while one of its lines awaits a decision or an answer, or while one that's
   accepted has an open near match with a receipt that has money accepted on it.
+- No grant is closed while an invitation to add lines is open.
 - A closed grant's award and lines don't change.
 
 The review:
-- Once a report is sent, only a queried line can be changed, and no line is added or removed.
-- A report is sent with all its lines, and a sent line never becomes a draft again.
+- A sent line can be changed only while it's queried, and is never removed. An invitation makes no
+  difference to that.
+- A line joins a sent report only under an open invitation. With none, its unsent lines can't be
+  added to, changed, removed or sent.
+- An invitation is made on the sent report of an open grant, which has one open at most. It ends when
+  the new lines are sent, or it's withdrawn.
+- A report is sent with all its lines, and so are the new lines together. A sent line never becomes a
+  draft again.
 - A line's questions and answers are never edited or removed.
 - Only a reviewer accepts, disallows or queries a line.
 - A line that may be on another's receipt isn't accepted until a reviewer has said whether it is.
 - Nobody decides on a line that has changed since they saw it, or closes a grant on figures that have.
+- Nobody sends new lines, or withdraws an invitation, unless the invitation is the one that they saw.
+  Sending also needs the new lines to be as they saw them, whatever has become of the earlier ones.
 - Nothing in a grant's daybook is edited or removed.
 
 ## Other rules that a user would notice
@@ -50,7 +60,8 @@ The review:
 - Two lines are a near match if they have a similar supplier and the same number apart from a prefix;
   or the same cost and number, of three characters or more, under any name; or, in different reports,
   the same cost, names that begin alike and numbers that are one slip apart. A different last digit
-  isn't a slip. Disallowed and withdrawn lines aren't compared.
+  isn't a slip. Disallowed and withdrawn lines aren't compared. Lines that weren't sent together count
+  as being in different reports.
 - Two lines are also a near match if they have the same cost, names that begin alike, and one date for
   a number, however it's written. In figures the month comes first, unless it's over 12. A month's
   name isn't a prefix, so "Jan 1" and "Feb 1" are only a slip apart.
@@ -70,12 +81,23 @@ The review:
   undecided line gives a higher one.
 - A line can be accepted in part, and any decision can be changed until the grant is closed.
 - A code shows its own lines' decisions and reasons, as soon as they're made.
-- Grantees get no mail. They see a question when they next enter their code, so the desk shows the
-  contact that came with the report.
+- Grantees get no mail. They see a question or an invitation when they next enter their code, so the
+  desk shows the latest contact that they sent, even with "nothing to add".
 - Lines with nothing in the margin and no past question can be accepted together.
 - In answering, a grantee may correct the line or withdraw it. A query reopens a withdrawn line.
-- A report may be late, be empty, or list more than the award. It can have up to 300 lines, and a
-  removed line's number isn't used again.
+- A report may be late, be empty, or list more than the award. It can have up to 300 lines, sent or
+  not, and a removed line's number isn't used again.
+- An invitation has a message of up to 1,000 characters and a due date, which may be any day. Its
+  lines may be late, and sending none means "nothing to add". A grant may have any number in turn.
+- While one is open, the grant is "Awaiting more lines", unless it's "To review" or "Awaiting an
+  answer". At any of those stages, it's "Overdue" from the day after the invitation's date.
+- A grantee's new lines are totalled apart from those already sent. If the invitation is withdrawn
+  they're kept for the next one, marked "Not sent", outside the totals, and don't hold up closing.
+- With no invitation, a sent report tells its grantee to ask the foundation if they've left something out.
+- A new line shows both sides the day that it was added, which is the day that it was sent, and not
+  the day that it was typed. The report keeps its first date.
+- The daybook has each invitation with its message and date, each withdrawal, and each sending under
+  an invitation with its sender and how many lines it had.
 - A grant can be closed with no report, and the whole award is then owed back. It can't be reopened
   while its money is marked as returned.
 - An award can be amended while it's open, but not to less than has been accepted. It can't be deleted.
