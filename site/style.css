@@ -53,9 +53,10 @@ fieldset[name=code] { display: contents }
 
 /* The buttons and forms under a line. */
 .actions { --gap: .25rem .4rem; min-height: 1.5rem }
-.actions .ghost { padding-inline: .4rem }
+.actions .pair { --gap: .4rem; flex-wrap: nowrap }
+.actions .ghost { padding-inline: .2rem }
 .actions .link { color: var(--muted-foreground); font-size: .85rem }
-.actions .accept { background: var(--success-soft); color: var(--success); box-shadow: inset 0 0 0 1px color-mix(in srgb, var(--success) 35%, transparent) }
+.actions .accept { padding-inline: .5rem; background: var(--success-soft); color: var(--success); box-shadow: inset 0 0 0 1px color-mix(in srgb, var(--success) 35%, transparent) }
 .clear-lines { justify-content: end; padding-block: .25rem }
 .line-form > p { margin: 0 }
 .public .alert { max-width: none }

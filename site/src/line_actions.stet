@@ -120,10 +120,12 @@ view Buttons(grant_id: Int, reviewed: ReviewedLine, on.decide: Decision, on.open
         if reviewed.line.status is :queried { "Decide without an answer" } else { "Reconsider" }
       </button>
     }
-    <button class="link end" aria-label="Add a note to line {@number}" on.click={on.open(:note)}>
-      "Note…"
-    </button>
-    <MatchButton grant_id={grant_id} line={reviewed.line}/>
+    <div class="row end pair">
+      <button class="link" aria-label="Add a note to line {@number}" on.click={on.open(:note)}>
+        "Note…"
+      </button>
+      <MatchButton grant_id={grant_id} line={reviewed.line}/>
+    </div>
   </div>
 }
 
