@@ -8,6 +8,7 @@ import ./awards { Award, award }
 import ./line { SeenLine, expense_of }
 import ./main { play }
 import ./matching { Comparison }
+import ./more_lines { inviting, withdrawing }
 import ./people { invited }
 import ./report { answer_line, report_for, reported, send_lines }
 import ./review { deciding }
@@ -47,6 +48,9 @@ fn set_up_users(name: Str) -> Customer {
   grant =
     reported(admin, name, 500, [expense_of(name, "7", 100, 60), expense_of(name, "07", 100, 5)])
   admin.send(Server.notes.add(grant.id, 1, "About {name}"))
+  admin.send(inviting(grant))
+  admin.send(withdrawing(grant))
+  admin.send(inviting(grant))
   admin.send(Server.people.set_disabled(leaver_id, true))
   Customer {
     people: [auditor],

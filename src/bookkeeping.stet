@@ -77,6 +77,26 @@ pub fn State.send_report(edit self, pass: Pass, submission: Submission) {
   @record(pass.grant_id, none, submission.at, :sent)
 }
 
+// ## More lines
+
+pub fn State.invite_lines(
+  edit self,
+  staff: Staff,
+  id: Int,
+  message: Words,
+  due: time.Date,
+  now: Moment,
+) {
+  @grants.put(id, @find_grant(id).invited(message, due))
+  @record(id, staff.id, now, :invited(message, due))
+}
+
+// Any unsent lines are kept for the next invitation.
+pub fn State.withdraw_invitation(edit self, staff: Staff, id: Int, now: Moment) {
+  @grants.put(id, Grant { ..@find_grant(id), invitation: none })
+  @record(id, staff.id, now, :invitation_withdrawn)
+}
+
 // ## The review
 
 pub fn State.decide(

@@ -162,7 +162,7 @@ test "only an admin reopens a grant, and not while its money is marked as return
 
 // ## A disputed cost
 
-fn stage_of(reviewer: TestClient, grant: Award) -> Stage {
+pub fn stage_of(reviewer: TestClient, grant: Award) -> Stage {
   reviewer.send(Server.overview.grants())[grant.id - 1].stage
 }
 

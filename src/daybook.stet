@@ -1,4 +1,5 @@
 // A grant's daybook has the staff's notes, and a record of who did what. No grantee sees it.
+import time
 import ../share/expense { Words }
 import ../share/money { Money, dollars }
 import ../share/terms { Terms }
@@ -17,6 +18,8 @@ pub type Event =
   | repaid(Bool)
   | reopened
   | note(Int?, Words)  // on a line, or on the whole grant
+  | invited(Words, time.Date)
+  | invitation_withdrawn
 
 // `staff_id` is none for what the grantee did.
 pub data Entry { staff_id: Text?, at: Moment, event: Event }
@@ -42,6 +45,8 @@ pub fn Entry.text(self) -> Text {
     :repaid(false) => "Marked the money as not returned"
     :reopened => "Reopened the grant"
     :note(_, words) => words
+    :invited(message, due) => "Invited more lines, due {due}: “{message}”"
+    :invitation_withdrawn => "Withdrew the invitation to add lines"
   }
 }
 

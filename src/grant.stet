@@ -1,10 +1,15 @@
 // A grant, from its award to its closing.
 import calls
+import time
+import ../share/expense { Words }
 import ../share/money { Money, dollars }
 import ../share/sender { Sender }
 import ../share/terms { Terms }
 
 pub data Submission { sender: Sender, at: Moment }
+
+// A reviewer's request for more lines. Its number tells it from another that reads the same.
+pub data Invitation { number: Int, message: Words, due: time.Date }
 
 pub data Closing { to_return: Money, at: Moment, is_repaid: Bool = false }
 
@@ -12,7 +17,8 @@ pub fn Closing.owed(self) -> Money {
   if @is_repaid { 0 } else { @to_return }
 }
 
-// No Grant can exist, in memory or in the store, whose figures don't balance.
+// No Grant can exist, in memory or in the store, whose figures don't balance, or that's closed
+// with an invitation open.
 pub data Grant {
   terms: Terms,
   awarded_at: Moment,
@@ -20,9 +26,12 @@ pub data Grant {
   submission: Submission? = none,
   accepted: Money = 0,  // the total of its accepted lines
   closing: Closing? = none,
+  last_invitation: Int = 0,        // the number of the latest, which may have ended
+  invitation: Invitation? = none,  // the one that's open
 }
   where accepted <= terms.award
     and (if closing is some(closed) { accepted + closed.to_return == terms.award } else { true })
+    and (closing is none or invitation is none)
 
 pub fn Grant.is_sent(self) -> Bool { @submission is not none }
 pub fn Grant.is_closed(self) -> Bool { @closing is not none }
@@ -66,8 +75,28 @@ pub fn Grant.with_more_accepted(self, change: Money) -> Grant {
   Grant { ..self, accepted: @accepted + change }
 }
 
+pub fn Grant.invited(self, message: Words, due: time.Date) -> Grant {
+  claim succeeds == (@submission is not none and @closing is none and @invitation is none)
+
+  @check_is_open()
+  if not @is_sent() {
+    fail calls.invalid("This report hasn't been sent, so the grantee can still add to it.")
+  }
+
+  if @invitation is not none { fail calls.invalid("More lines have already been invited.") }
+
+  number = @last_invitation + 1
+  Grant { ..self, last_invitation: number, invitation: Invitation { number, message, due } }
+}
+
+pub fn Grant.open_invitation(self) -> Invitation {
+  invitation = @invitation
+    else fail calls.invalid("The invitation to add lines has ended.").with_code("no_invitation")
+  invitation
+}
+
 pub fn Grant.closed(self, now: Moment) -> Grant {
-  claim succeeds == (@closing is none)
+  claim succeeds == (@closing is none and @invitation is none)
   claim if succeeds {
     result.closing is some(closing)
       and result.accepted == @accepted
@@ -76,6 +105,12 @@ pub fn Grant.closed(self, now: Moment) -> Grant {
   }
 
   @check_is_open()
+  if @invitation is not none {
+    fail calls.invalid(
+      "More lines have been invited. Wait for them, or withdraw the invitation, before closing."
+    ).with_code("open_invitation")
+  }
+
   Grant { ..self, closing: Closing { to_return: @terms.award - @accepted, at: now } }
 }
 

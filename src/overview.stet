@@ -10,7 +10,7 @@ import ./margin { SharedReceipt }
 import ./state { Desk, Matcher, State }
 
 // These are in order of how much they need the desk's attention.
-pub type Stage = to_review | ready_to_close | queried | not_sent | money_owed | closed
+pub type Stage = to_review | ready_to_close | queried | invited | not_sent | money_owed | closed
 
 pub data ListedGrant {
   id: Int,
@@ -58,7 +58,8 @@ fn stage_of(grant: Grant, undecided: [Line]) -> Stage {
 
   if not grant.is_sent() { return :not_sent }
   if undecided.any(line => line.status is :waiting) { return :to_review }
-  if undecided.is_empty() { :ready_to_close } else { :queried }
+  if not undecided.is_empty() { return :queried }
+  if grant.invitation is none { :ready_to_close } else { :invited }
 }
 
 // Those that are furthest over their cost come first.

@@ -6,7 +6,7 @@ import ../share/expense { Expense, Reason, Words }
 import ../share/money { Money }
 import ../share/sender { Sender }
 import ../share/terms { Terms }
-import ./grant { Closing, Submission }
+import ./grant { Closing, Invitation, Submission }
 import ./line { Line, Message, Status }
 import ./state { State }
 
@@ -24,6 +24,7 @@ pub data Report {
   terms: Terms,
   submission: Submission?,
   closing: Closing?,
+  invitation: Invitation?,
   lines: List<OwnLine>,
   claimed: Money,
   accepted: Money,
@@ -41,6 +42,7 @@ export query open(_: User?, db: State, code: Text) -> Report by anyone {
     terms: grant.terms,
     submission: grant.submission,
     closing: grant.closing,
+    invitation: grant.invitation,
     lines: lines.map(own_line),
     claimed: lines.sum(saved => saved.claimed()),
     accepted: lines.sum(saved => saved.accepted()),

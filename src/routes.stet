@@ -8,6 +8,7 @@ import ./awards
 import ./closings
 import ./letters
 import ./matching
+import ./more_lines
 import ./notes
 import ./overview
 import ./people
@@ -32,6 +33,7 @@ pub fn add(edit router: backend.Router) {
   closings.add_routes(edit router)
   letters.add_routes(edit router)
   matching.add_routes(edit router)
+  more_lines.add_routes(edit router)
   notes.add_routes(edit router)
   overview.add_routes(edit router)
   people.add_routes(edit router)

@@ -70,6 +70,12 @@ pub State is saved_state.Stored {
     )
     proved require kept_closings
 
+    kept_inviters = tx.keeps_rule(
+      "only a reviewer invites more lines, or withdraws an invitation",
+      is_reviewer or has_same_invitations(before, after),
+    )
+    proved require kept_inviters
+
     kept_reopenings =
       tx.keeps_rule("only an admin reopens a grant", is_admin or reopens_nothing(before, after))
     proved require kept_reopenings
@@ -108,6 +114,12 @@ pub State is saved_state.Stored {
 
     tx.guard_rule("a report is sent with all its lines", sends_whole_reports(before, after))
 
+    kept_invitations = tx.keeps_rule(
+      "invitations are made one at a time, on a sent report, each under a new number",
+      invites_in_turn(before, after),
+    )
+    proved require kept_invitations
+
     kept_revisions = tx.keeps_rule(
       "a line's revision goes up whenever it changes",
       counts_revisions(before, after),
@@ -137,6 +149,12 @@ pub State is saved_state.Stored {
       closes_only_decided_grants(before, after),
     )
     proved require kept_all_decided
+
+    kept_invited_open = tx.keeps_rule(
+      "a grant isn't closed while an invitation is open",
+      closes_nothing_invited(before, after),
+    )
+    proved require kept_invited_open
 
     kept_doubts = tx.keeps_rule(
       "a grant isn't closed while a receipt may have been paid twice",
@@ -374,6 +392,10 @@ fn has_same_closings(before: State, after: State) -> Bool {
   after.grants.all_changes(before.grants, (_, was, now) => was?.closing == now?.closing)
 }
 
+fn has_same_invitations(before: State, after: State) -> Bool {
+  after.grants.all_changes(before.grants, (_, was, now) => was?.invitation == now?.invitation)
+}
+
 // ## What a code may change
 
 fn State.grant_opened_by(self, fingerprint: Str) -> Int? {
@@ -428,6 +450,20 @@ fn State.has_drafts(self, id: Int) -> Bool {
   @lines.all().under(id).values().any(line => line.status is :draft)
 }
 
+// Sending and withdrawing name the invitation that was seen, which is only any use if this holds.
+fn invites_in_turn(before: State, after: State) -> Bool {
+  after.grants.all_changes(before.grants, (_, was, now) => {
+    (some(old_grant), some(new_grant)) = (was, now) else return now?.invitation is none
+    if new_grant.invitation is some(made) and old_grant.invitation != made {
+      old_grant.submission is not none
+        and old_grant.invitation is none
+        and old_grant.last_invitation < made.number <= new_grant.last_invitation
+    } else {
+      old_grant.last_invitation == new_grant.last_invitation
+    }
+  })
+}
+
 // A decision names the revision that the reviewer saw, which is only any use if this holds.
 fn counts_revisions(before: State, after: State) -> Bool {
   after.lines.all_changes(before.lines, (_, was, now) => {
@@ -447,6 +483,14 @@ fn keeps_messages(before: State, after: State) -> Bool {
 fn closes_only_decided_grants(before: State, after: State) -> Bool {
   after.grants.all_changes(before.grants, (id, was, now) => {
     was?.closing is not none or now?.closing is none or not after.has_undecided_lines(id)
+  })
+}
+
+// Grant's type rules out a row that has both, and this rules out ending one to make the other.
+fn closes_nothing_invited(before: State, after: State) -> Bool {
+  after.grants.all_changes(before.grants, (_, was, now) => {
+    (was?.invitation is none or now?.closing is none)
+      and (was?.closing is none or now?.invitation is none)
   })
 }
 

@@ -1,5 +1,5 @@
 // Made-up awards for trying the desk. Between them they have a receipt that's fairly split, one
-// that's overclaimed, a near match, questions, and a grant at each stage.
+// that's overclaimed, a near match, questions, and a grant at each stage but "Awaiting more lines".
 import ../share/expense { Description, Expense, Reason, ReceiptNumber, Supplier, Words }
 import ../share/money { Amount }
 import ../share/sender { Sender }

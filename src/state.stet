@@ -7,6 +7,7 @@ part access, bookkeeping, deciding, filing, matcher, near_matches, posting, priv
 
 import calls
 import error
+import time
 import server/backend { Staff, User }
 import server/members
 import server/private_rows { Private }

@@ -403,6 +403,64 @@ test "nothing in a daybook is edited or removed" {
     == "nothing in a daybook is edited or removed"
 }
 
+// ## More lines
+
+fn invite(edit book: State) {
+  grant = book.find_grant(1)
+  book.grants.put(1, grant.invited("Anything else?", grant.terms.report_due))
+}
+
+fn end_invitation(edit book: State) {
+  book.grants.put(1, Grant { ..book.find_grant(1), invitation: none })
+}
+
+fn invited_book(status: Status) -> State {
+  var book = book_with_line(status)
+  invite(edit book)
+  book
+}
+
+test "only a reviewer invites more lines, or withdraws an invitation" {
+  rule = "only a reviewer invites more lines, or withdraws an invitation"
+  (sent, invited) = (book_with_line(:waiting), invited_book(:waiting))
+  expect broken_rule(sent, :reviewer, book => invite(edit book)) == ""
+  expect broken_rule(invited, :reviewer, book => end_invitation(edit book)) == ""
+  expect broken_with_code(sent, :auditor, "CHOIR", book => invite(edit book)) == rule
+  expect broken_with_code(invited, :auditor, "CHOIR", book => end_invitation(edit book)) == rule
+}
+
+test "invitations are made one at a time, on a sent report, each under a new number" {
+  rule = "invitations are made one at a time, on a sent report, each under a new number"
+  var before = invited_book(:waiting)
+  first = before.find_grant(1)
+  ended = Grant { ..first, invitation: none }
+  second = ended.invited("And now?", first.terms.report_due)
+  (was, now) = each(
+    (first, second),
+    (ended, first),
+    (ended, Grant { ..ended, last_invitation: 0 }),
+    (ended, Grant { ..second, last_invitation: 1 }),
+    (Grant { ..ended, submission: none }, Grant { ..second, submission: none }),
+  )
+
+  before.grants.put(1, was)
+  expect broken_rule(before, :admin, book => book.grants.put(1, now)) == rule
+}
+
+test "a grant isn't closed while an invitation is open" {
+  rule = "a grant isn't closed while an invitation is open"
+  var before = invited_book(:disallowed)
+  invited = before.find_grant(1)
+  expect broken_rule(before, :admin, book => {
+    end_invitation(edit book)
+    close(edit book)
+  }) == rule
+
+  before = book_with_line(:disallowed)
+  close(edit before)
+  expect broken_rule(before, :admin, book => book.grants.put(1, invited)) == rule
+}
+
 // ## The upgrade
 
 // Three that had one key, another date, a number, and another spelling of the first.

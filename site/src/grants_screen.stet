@@ -139,14 +139,15 @@ table stage_label(stage: Stage) -> Str {
   :to_review      => "To review"
   :ready_to_close => "Ready to close"
   :queried        => "Awaiting an answer"
+  :invited        => "Awaiting more lines"
   :not_sent       => "Awaiting the report"
   :money_owed     => "Closed, money owed"
   :closed         => "Closed"
 }
 
 table stage_tone(stage: Stage) -> Literal {
-  :to_review              => "hue-1"
-  :ready_to_close         => "success"
-  :queried or :money_owed => "warning"
-  :not_sent or :closed    => "quiet"
+  :to_review                          => "hue-1"
+  :ready_to_close                     => "success"
+  :queried or :invited or :money_owed => "warning"
+  :not_sent or :closed                => "quiet"
 }
