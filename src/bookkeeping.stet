@@ -31,7 +31,7 @@ const max_lines = 300
 
 pub fn State.add_line(edit self, pass: Pass, expense: Expense) {
   var grant = @own_grant(pass)
-  grant.check_is_draft()
+  grant.check_takes_lines()
   if @lines.count_under(pass.grant_id) >= max_lines {
     fail calls.invalid("A report can have up to {max_lines} lines. Please call the foundation.")
   }
@@ -43,12 +43,12 @@ pub fn State.add_line(edit self, pass: Pass, expense: Expense) {
 }
 
 pub fn State.redraft_line(edit self, pass: Pass, number: Int, expense: Expense) {
-  @own_grant(pass).check_is_draft()
+  @own_grant(pass).check_takes_lines()
   @put_line(@own_line(pass, number).redrafted(expense))
 }
 
 pub fn State.remove_line(edit self, pass: Pass, number: Int) {
-  @own_grant(pass).check_is_draft()
+  @own_grant(pass).check_takes_lines()
   removed = @own_line(pass, number)
   removed.check_is_draft()
   @lines.remove(removed.key())
@@ -57,6 +57,12 @@ pub fn State.remove_line(edit self, pass: Pass, number: Int) {
 pub fn State.send_report(edit self, pass: Pass, submission: Submission) {
   grant = @own_grant(pass)
   grant.check_is_draft()
+  @send_drafts(pass, none)
+  @grants.put(pass.grant_id, Grant { ..grant, submission })
+  @record(pass.grant_id, none, submission.at, :sent)
+}
+
+fn State.send_drafts(edit self, pass: Pass, added: Addition?) {
   for (_, number) in @lines.keys_in(:under(pass.grant_id)) {
     invariant @keeps_within_cost(old self) and identical(@grants, old @grants)
     invariant identical(@receipt_totals, old @receipt_totals)
@@ -67,14 +73,13 @@ pub fn State.send_report(edit self, pass: Pass, submission: Submission) {
           and (old @lines).row(key) is some(draft)
           and draft.status is :draft
           and @lines.row(key) is some(sent)
-          and sent.status is :waiting)
+          and sent.status is :waiting
+          and sent.added == added)
     }
 
-    @put_line(@own_line(pass, number).sent())
+    line = @own_line(pass, number)
+    if line.status is :draft { @put_line(line.sent(added)) }
   }
-
-  @grants.put(pass.grant_id, Grant { ..grant, submission })
-  @record(pass.grant_id, none, submission.at, :sent)
 }
 
 // ## More lines
@@ -95,6 +100,16 @@ pub fn State.invite_lines(
 pub fn State.withdraw_invitation(edit self, staff: Staff, id: Int, now: Moment) {
   @grants.put(id, Grant { ..@find_grant(id), invitation: none })
   @record(id, staff.id, now, :invitation_withdrawn)
+}
+
+pub fn State.send_more(edit self, pass: Pass, sender: Sender, now: Moment) {
+  grant = @own_grant(pass)
+  invitation = grant.open_invitation().number
+  count = @own_lines(pass).count(line => line.status is :draft)
+  @send_drafts(pass, Addition { invitation, at: now })
+  follow_up = FollowUp { invitation, sender }
+  @grants.put(pass.grant_id, Grant { ..grant, invitation: none, follow_up })
+  @record(pass.grant_id, none, now, :sent_more(sender, count))
 }
 
 // ## The review

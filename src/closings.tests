@@ -14,7 +14,7 @@ import ./review { deciding }
 
 with scenarios
 
-fn seen_balance(reviewer: TestClient, grant: Award) -> Seen<Balance> {
+pub fn seen_balance(reviewer: TestClient, grant: Award) -> Seen<Balance> {
   Seen.of(reviewer.send(Server.review.account(grant.id)).balance)
 }
 

@@ -2,6 +2,7 @@
 import time
 import ../share/expense { Words }
 import ../share/money { Money, dollars }
+import ../share/sender { Sender }
 import ../share/terms { Terms }
 import ./line { Status }
 
@@ -20,6 +21,7 @@ pub type Event =
   | note(Int?, Words)  // on a line, or on the whole grant
   | invited(Words, time.Date)
   | invitation_withdrawn
+  | sent_more(Sender, Int)  // how many lines
 
 // `staff_id` is none for what the grantee did.
 pub data Entry { staff_id: Text?, at: Moment, event: Event }
@@ -47,6 +49,9 @@ pub fn Entry.text(self) -> Text {
     :note(_, words) => words
     :invited(message, due) => "Invited more lines, due {due}: “{message}”"
     :invitation_withdrawn => "Withdrew the invitation to add lines"
+    :sent_more(sender, 0) => "Sent no more lines, from {sender.name}, {sender.contact}"
+    :sent_more(sender, count) =>
+      "Sent {count.with_noun("more line", "more lines")}, from {sender.name}, {sender.contact}"
   }
 }
 

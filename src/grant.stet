@@ -11,6 +11,9 @@ pub data Submission { sender: Sender, at: Moment }
 // A reviewer's request for more lines. Its number tells it from another that reads the same.
 pub data Invitation { number: Int, message: Words, due: time.Date }
 
+// Who answered an invitation, with new lines or with none.
+pub data FollowUp { invitation: Int, sender: Sender }
+
 pub data Closing { to_return: Money, at: Moment, is_repaid: Bool = false }
 
 pub fn Closing.owed(self) -> Money {
@@ -28,6 +31,7 @@ pub data Grant {
   closing: Closing? = none,
   last_invitation: Int = 0,        // the number of the latest, which may have ended
   invitation: Invitation? = none,  // the one that's open
+  follow_up: FollowUp? = none,  // the latest
 }
   where accepted <= terms.award
     and (if closing is some(closed) { accepted + closed.to_return == terms.award } else { true })
@@ -46,6 +50,18 @@ pub fn Grant.check_is_draft(self) {
   @check_is_open()
   if @is_sent() {
     fail calls.invalid("This report has been sent, so only a line that's queried can be changed.")
+  }
+}
+
+// Whether its unsent lines can be added to, changed or removed.
+pub fn Grant.check_takes_lines(self) {
+  claim succeeds == (@closing is none and (@submission is none or @invitation is not none))
+
+  @check_is_open()
+  if @is_sent() and @invitation is none {
+    fail calls.invalid(
+      "This report has been sent, so only a line that's queried can be changed. If you've left something out, ask the foundation."
+    )
   }
 }
 

@@ -11,6 +11,9 @@ pub type Speaker = foundation | grantee
 // said.
 pub data Message { speaker: Speaker, words: Words, at: Moment, replaced: Expense? = none }
 
+// The invitation under which a line joined a sent report, and when it was sent.
+pub data Addition { invitation: Int, at: Moment }
+
 pub data Line {
   grant_id: Int,
   number: Int,
@@ -20,6 +23,7 @@ pub data Line {
   reason: Reason = "",  // what the grantee is told about the decision
   messages: List<Message> = [],
   revision: Int = 1,  // goes up at each step, so that a screen that's behind can be told
+  added: Addition? = none,  // none for a draft, and for a line that came with the report
 } where if status is :accepted(amount) { amount <= expense.claimed } else { true }
 
 pub type Decision = accept(Amount) | disallow | query | reconsider
@@ -99,13 +103,13 @@ pub fn Line.redrafted(self, expense: Expense) -> Line {
 
 pub fn Line.check_is_draft(self) {
   if @status is not :draft {
-    fail calls.invalid("This report has been sent, so only a line that's queried can be changed.")
+    fail calls.invalid("This line has been sent, so it can be changed only if it's queried.")
   }
 }
 
-pub fn Line.sent(self) -> Line {
+pub fn Line.sent(self, added: Addition?) -> Line {
   @check_is_draft()
-  @moved_to(:waiting, "")
+  Line { ..@moved_to(:waiting, ""), added }
 }
 
 // With no `expense`, the grantee withdraws the line.

@@ -1,12 +1,13 @@
-import calls { ExportCall }
-import server/scenarios { TestClient, anonymous, kill, start }
+import calls { Edit, ExportCall }
+import server/scenarios { TestClient, anonymous, kill, start, wait }
+import ../share/expense { Expense }
 import ./account { signed_in }
 import ./awards { Award, award }
-import ./closings { close_grant, stage_of }
+import ./closings { close_grant, seen_balance, stage_of }
 import ./line { expense_of }
 import ./main { play }
 import ./people { invited }
-import ./report { answer_line, report_for, reported }
+import ./report { add, answer_line, report_for, reported, send_lines, sending_more }
 import ./review { deciding }
 
 with scenarios
@@ -133,5 +134,162 @@ test "a line to review, or a query, comes before an invitation in the list" {
     // A lower cost in another report needs a review too.
     _ = reported(admin, "Pantry", 1000, [expense_of("Hall", "231", 100, 100)])
     expect stage_of(admin, choir) is :to_review
+  })
+}
+
+// ## The grantee's side
+
+pub fn music() -> Expense { expense_of("Music", "17", 250, 250) }
+pub fn bus() -> Expense { expense_of("Bus", "5", 200, 200) }
+
+fn change(grant: Award, number: Int, expense: Expense) {
+  edited = Edit.of(report_for(grant).lines[number - 1].expense, expense)
+  _ = anonymous().send(Server.report.change_line(grant.code, number, edited))
+}
+
+fn remove(grant: Award, number: Int) {
+  seen = Seen.of(report_for(grant).lines[number - 1])
+  anonymous().send(Server.report.remove_line(grant.code, seen))
+}
+
+// The choir has been invited, and has drafted line 3.
+pub fn drafted_report(reviewer: TestClient) -> Award {
+  choir = decided_report(reviewer)
+  reviewer.send(inviting(choir))
+  add(choir, music())
+  choir
+}
+
+test "new lines are reviewed like any other, within the same award" {
+  play(() => {
+    admin = signed_in("admin")
+    choir = decided_report(admin)
+    first = report_for(choir)
+    expect add(choir, music()) fails e and e.message.contains("ask the foundation")
+    admin.send(inviting(choir))
+    for expense in [music(), bus()] { add(choir, expense) }
+    anonymous().send(sending_more(choir))
+
+    account = admin.send(Server.review.account(choir.id))
+    expect account.lines.map(line => (line.number, line.line.added_at is not none))
+      == [(1, false), (2, false), (3, true), (4, true)]
+    expect account.claimed == 1350 and stage_of(admin, choir) is :to_review
+    expect report_for(choir).lines[..2] == first.lines and account.submission == first.submission
+    expect later_entries(admin, choir)[1] == "The grantee: Sent 2 more lines, from Eve, 555-0199"
+
+    admin.send(deciding(choir, 3, :accept(250)))
+    expect admin.send(deciding(choir, 4, :accept(150.01))) fails e
+      and e.message == "That's more than the award has left, which is $150.00."
+    admin.send(deciding(choir, 4, :accept(150)))
+    expect add(choir, music()) fails e and e.message.contains("ask the foundation")
+    close_grant(admin, choir)
+    expect report_for(choir).closing?.to_return == 0
+  })
+}
+
+test "only the new lines can be changed or removed, and the report can't be sent again" {
+  play(() => {
+    choir = drafted_report(signed_in("admin"))
+    refusal = "This line has been sent, so it can be changed only if it's queried."
+    for number in 1..=2 {
+      expect change(choir, number, bus()) fails e and e.message == refusal
+      expect remove(choir, number) fails e and e.message == refusal
+    }
+
+    expect send_lines(choir, report_for(choir).lines) fails e and e.message.contains("been sent")
+    change(choir, 3, bus())
+    expect report_for(choir).lines[2].expense == bus()
+    remove(choir, 3)
+    add(choir, music())
+    expect report_for(choir).lines.map(line => line.number) == [1, 2, 4]
+  })
+}
+
+test "a query and its answer leave the new lines unsent, and don't stop a screen from sending" {
+  play(() => {
+    admin = signed_in("admin")
+    choir = drafted_report(admin)
+    late = sending_more(choir)
+    admin.send(deciding(choir, 2, :query, "Was it for the concert?"))
+    expect stage_of(admin, choir) is :queried
+    answer_line(choir, 2, none, "No")
+    expect stage_of(admin, choir) is :invited and report_for(choir).lines[2].status is :draft
+    anonymous().send(late)
+    expect report_for(choir).lines.map(line => line.status)
+      == [:accepted(600), :withdrawn, :waiting]
+  })
+}
+
+test "new lines aren't sent if another volunteer has added, changed or removed one" {
+  play(() => {
+    choir = drafted_report(signed_in("admin"))
+    late = sending_more(choir)
+    match each(0..3) {
+      0 => add(choir, bus())
+      1 => change(choir, 3, bus())
+      else => remove(choir, 3)
+    }
+
+    expect anonymous().send(late) fails e and e.code == "changed_elsewhere"
+  })
+}
+
+test "a withdrawn invitation's lines are kept, through a closing, for the next one" {
+  play(() => {
+    admin = signed_in("admin")
+    choir = drafted_report(admin)
+    late = sending_more(choir)
+    admin.send(withdrawing(choir))
+    expect change(choir, 3, bus()) fails e and e.message.contains("ask the foundation")
+    expect remove(choir, 3) fails e and e.message.contains("ask the foundation")
+    expect anonymous().send(late) fails e and e.code == "no_invitation"
+    expect report_for(choir).claimed == 900 and report_for(choir).lines[2].status is :draft
+    close_grant(admin, choir)
+    expect report_for(choir).closing?.to_return == 400
+
+    admin.send(Server.closings.reopen(choir.id, seen_balance(admin, choir)))
+    admin.send(inviting(choir))
+    anonymous().send(sending_more(choir))
+    admin.send(deciding(choir, 3, :accept(250)))
+    close_grant(admin, choir)
+    expect report_for(choir).closing?.to_return == 150
+  })
+}
+
+test "“nothing to add” ends the invitation that was seen, and no other" {
+  play(() => {
+    admin = signed_in("admin")
+    choir = decided_report(admin)
+    admin.send(inviting(choir))
+    for_first = sending_more(choir)
+    admin.send(withdrawing(choir))
+    admin.send(inviting(choir))
+    expect anonymous().send(for_first) fails e and e.code == "changed_elsewhere"
+
+    late_withdrawal = withdrawing(choir)
+    anonymous().send(sending_more(choir))
+    expect stage_of(admin, choir) is :ready_to_close
+    expect admin.send(late_withdrawal) fails e and e.code == "no_invitation"
+    expect later_entries(admin, choir) == [
+      "Admin: Invited more lines, due 2027-03-15: “Please list other spending.”",
+      "Admin: Withdrew the invitation to add lines",
+      "Admin: Invited more lines, due 2027-03-15: “Please list other spending.”",
+      "The grantee: Sent no more lines, from Eve, 555-0199",
+    ]
+  })
+}
+
+test "the limit of 300 counts sent and unsent lines, and the last may be sent late" {
+  set_time_limit(5m)
+  play(() => {
+    admin = signed_in("admin")
+    expenses = List.filled_by(299, i => expense_of("Hall", "{i}", 1, 1))
+    choir = reported(admin, "Choir", 1000, expenses)
+    admin.send(inviting(choir, due: "2027-03-01"))
+    wait(24h)
+    add(choir, music())
+    expect add(choir, bus()) fails e and e.message.contains("up to 300")
+    anonymous().send(sending_more(choir))
+    expect report_for(choir).claimed == 549 and report_for(choir).lines[299].number == 300
   })
 }

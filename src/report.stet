@@ -18,6 +18,7 @@ pub data OwnLine {
   reason: Reason,
   messages: List<Message>,
   revision: Int,
+  added_at: Moment?,  // when it was sent, if that was under an invitation
 }
 
 pub data Report {
@@ -26,13 +27,13 @@ pub data Report {
   closing: Closing?,
   invitation: Invitation?,
   lines: List<OwnLine>,
-  claimed: Money,
+  claimed: Money,  // which leaves out a sent report's unsent lines
   accepted: Money,
 }
 
 pub fn own_line(saved: Line) -> OwnLine {
-  Line { number, expense, status, reason, messages, revision, .. } = saved
-  OwnLine { number, expense, status, reason, messages, revision }
+  Line { number, expense, status, reason, messages, revision, added, .. } = saved
+  OwnLine { number, expense, status, reason, messages, revision, added_at: added?.at }
 }
 
 export query open(_: User?, db: State, code: Text) -> Report by anyone {
@@ -44,7 +45,9 @@ export query open(_: User?, db: State, code: Text) -> Report by anyone {
     closing: grant.closing,
     invitation: grant.invitation,
     lines: lines.map(own_line),
-    claimed: lines.sum(saved => saved.claimed()),
+    claimed: lines.sum(saved => {
+      if grant.is_sent() and saved.status is :draft { 0 } else { saved.claimed() }
+    }),
     accepted: lines.sum(saved => saved.accepted()),
   }
 }
@@ -86,6 +89,25 @@ export mutation send(
   db.own_grant(pass).check_is_draft()
   seen.check_unchanged(db.own_lines(pass).map(own_line))
   db.send_report(pass, Submission { sender, at: tx.now })
+}
+
+// All that sending under an invitation depends on. An earlier line may change meanwhile.
+pub data NewLines { invitation: Invitation, lines: List<OwnLine> }
+
+// With no new lines, this says that there's nothing to add.
+export mutation send_more(
+  _: User?,
+  edit db: State,
+  edit tx: Tx,
+  code: Text,
+  seen: Seen<NewLines>,
+  sender: Sender,
+) by anyone {
+  pass = db.use_code(code)
+  invitation = db.own_grant(pass).open_invitation()
+  lines = db.own_lines(pass).map(own_line).filter(line => line.status is :draft)
+  seen.check_unchanged(NewLines { invitation, lines })
+  db.send_more(pass, sender, tx.now)
 }
 
 // With no `expense`, this withdraws the line.

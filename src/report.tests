@@ -1,3 +1,4 @@
+import calls { ExportCall }
 import server/scenarios { TestClient, anonymous, kill, start }
 import ../share/money { Amount }
 import ./account { signed_in }
@@ -11,13 +12,21 @@ with scenarios
 
 pub fn report_for(grant: Award) -> Report { anonymous().send(Server.report.open(grant.code)) }
 
-fn add(grant: Award, expense: Expense) {
+pub fn add(grant: Award, expense: Expense) {
   anonymous().send(Server.report.add_line(grant.code, expense))
 }
 
 pub fn send_lines(grant: Award, lines: List<OwnLine>) {
   sender = Sender { name: "Di", contact: "di@example.com" }
   anonymous().send(Server.report.send(grant.code, Seen.of(lines), sender))
+}
+
+// The call that sends the new lines, under the invitation, as they both are now.
+pub fn sending_more(grant: Award) -> ExportCall<()> {
+  report = report_for(grant)
+  invitation = report.invitation else panic("no invitation is open")
+  seen = NewLines { invitation, lines: report.lines.filter(line => line.status is :draft) }
+  Server.report.send_more(grant.code, Seen.of(seen), Sender { name: "Eve", contact: "555-0199" })
 }
 
 pub fn answer_line(grant: Award, number: Int, expense: Expense?, words: Words) {
@@ -70,10 +79,11 @@ test "a sent report can't be added to, changed, cut or sent again" {
     change =
       Server.report.change_line(choir.code, 1, Edit.of(hall, expense_of("Hall", "7", 100, 99)))
     refusal = "This report has been sent, so only a line that's queried can be changed."
-    expect add(choir, hall) fails e and e.message == refusal
-    expect anonymous().send(change) fails e and e.message == refusal
+    with_advice = "{refusal} If you've left something out, ask the foundation."
+    expect add(choir, hall) fails e and e.message == with_advice
+    expect anonymous().send(change) fails e and e.message == with_advice
     expect anonymous().send(Server.report.remove_line(choir.code, Seen.of(lines[0]))) fails e
-      and e.message == refusal
+      and e.message == with_advice
     expect send_lines(choir, lines) fails e and e.message == refusal
   })
 }

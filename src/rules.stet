@@ -72,7 +72,7 @@ pub State is saved_state.Stored {
 
     kept_inviters = tx.keeps_rule(
       "only a reviewer invites more lines, or withdraws an invitation",
-      is_reviewer or has_same_invitations(before, after),
+      is_reviewer or only_answers_invitations(before, after),
     )
     proved require kept_inviters
 
@@ -101,10 +101,22 @@ pub State is saved_state.Stored {
     proved require kept_own_report
 
     kept_sent_lines = tx.keeps_rule(
-      "once a report is sent, only a queried line can be changed",
+      "once a report is sent, only a queried line or an invited draft can be changed",
       rewrites_only_open_lines(before, after),
     )
     proved require kept_sent_lines
+
+    kept_joining = tx.keeps_rule(
+      "a line joins a sent report only in answer to its open invitation",
+      joins_only_when_invited(before, after),
+    )
+    proved require kept_joining
+
+    kept_earlier_lines = tx.keeps_rule(
+      "making or ending an invitation changes no earlier line",
+      invitations_leave_sent_lines(before, after),
+    )
+    proved require kept_earlier_lines
 
     kept_drafts = tx.keeps_rule(
       "a line is a draft until its report is sent, and never after",
@@ -392,8 +404,11 @@ fn has_same_closings(before: State, after: State) -> Bool {
   after.grants.all_changes(before.grants, (_, was, now) => was?.closing == now?.closing)
 }
 
-fn has_same_invitations(before: State, after: State) -> Bool {
-  after.grants.all_changes(before.grants, (_, was, now) => was?.invitation == now?.invitation)
+fn only_answers_invitations(before: State, after: State) -> Bool {
+  after.grants.all_changes(
+    before.grants,
+    (_, was, now) => was?.invitation == now?.invitation or is_answered(was, now),
+  )
 }
 
 // ## What a code may change
@@ -418,13 +433,46 @@ fn rewrites_only_open_lines(before: State, after: State) -> Bool {
     (_, was, now) => was?.submission is none or was?.submission == now?.submission,
   )
   same_expenses = after.lines.all_changes(before.lines, ((grant_id, _), was, now) => {
-    before.grants.get(grant_id)?.submission is none
-      or (was is some(old_line)
-        and now is some(new_line)
-        and (old_line.status is :queried or new_line.expense == old_line.expense))
+    grant = before.grants.get(grant_id)
+    if grant?.submission is none { return true }
+    if was?.status is none | some(:draft) {
+      return grant?.invitation is not none or was?.unfiled() == now?.unfiled()
+    }
+
+    was is some(old_line)
+      and now is some(new_line)
+      and (old_line.status is :queried or new_line.expense == old_line.expense)
   })
 
   stays_sent and same_expenses
+}
+
+// Near matches go by which lines were sent together, so a line's mark has to be right, and to stay.
+fn joins_only_when_invited(before: State, after: State) -> Bool {
+  after.lines.all_changes(before.lines, ((grant_id, _), was, now) => {
+    line = now else return true
+    if was?.status is not (none | some(:draft)) { return line.added == was?.added }
+    grant = before.grants.get(grant_id)
+    line.status is :draft
+      or grant?.submission is none
+      or (is_answered(grant, after.grants.get(grant_id))
+        and line.added?.invitation == grant?.invitation?.number)
+  })
+}
+
+// Whether an invitation was open, and a sending has ended it.
+fn is_answered(was: Grant?, now: Grant?) -> Bool {
+  was?.invitation is some(invitation)
+    and now?.invitation is none
+    and now?.follow_up?.invitation == invitation.number
+}
+
+fn invitations_leave_sent_lines(before: State, after: State) -> Bool {
+  after.lines.all_changes(before.lines, ((grant_id, _), was, now) => {
+    was?.status is none | some(:draft)
+      or was == now
+      or before.grants.get(grant_id)?.invitation == after.grants.get(grant_id)?.invitation
+  })
 }
 
 // The desk is shown every line but a draft, and closing doesn't wait for one. So a line that left
@@ -442,7 +490,8 @@ fn keeps_drafts_until_sent(before: State, after: State) -> Bool {
 
 fn sends_whole_reports(before: State, after: State) -> Bool {
   after.grants.all_changes(before.grants, (id, was, now) => {
-    was?.submission is not none or now?.submission is none or not after.has_drafts(id)
+    is_first = was?.submission is none and now?.submission is not none
+    not (is_first or is_answered(was, now)) or not after.has_drafts(id)
   })
 }
 

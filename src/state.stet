@@ -15,14 +15,15 @@ import server/saved_state
 import server/store
 import ../share/expense { Expense, Reason, Words }
 import ../share/money { Money, dollars }
+import ../share/sender { Sender }
 import ../share/terms { Terms }
 import ./closings
 import ./codes
 import ./daybook { Entry, Event }
-import ./grant { Grant, Submission }
+import ./grant { FollowUp, Grant, Submission }
 import ./likeness
 import ./likeness { Likeness, Sketch }
-import ./line { Decision, Line, SeenLine }
+import ./line { Addition, Decision, Line, SeenLine }
 import ./receipt
 import ./report
 import ./review

@@ -73,8 +73,11 @@ test "only a reviewer issues a code" {
     == "only a reviewer issues a code"
 }
 
+const sent_lines_rule =
+  "once a report is sent, only a queried line or an invited draft can be changed"
+
 test "once a report is sent, only a queried line can be changed" {
-  rule = "once a report is sent, only a queried line can be changed"
+  rule = sent_lines_rule
   corrected = next_choir_line(:waiting, claimed: 50)
   queried = book_with_line(:queried)
   expect broken_with_code(queried, :auditor, "CHOIR", book => book.put_line(corrected)) == ""
@@ -445,6 +448,73 @@ test "invitations are made one at a time, on a sent report, each under a new num
 
   before.grants.put(1, was)
   expect broken_rule(before, :admin, book => book.grants.put(1, now)) == rule
+}
+
+fn answer_invitation(edit book: State) {
+  follow_up = FollowUp { invitation: 1, sender: Sender { name: "Eve", contact: "555-0199" } }
+  book.grants.put(1, Grant { ..book.find_grant(1), invitation: none, follow_up })
+}
+
+fn sent_under(invitation: Int) -> Line {
+  Line { ..next_choir_line(:waiting), added: Addition { invitation, at: Moment.epoch() } }
+}
+
+test "a sent report's drafts are added, changed or removed only under an invitation" {
+  (is_invited, change) = (each(true, false), each(0..3))
+  before = if is_invited { invited_book(:draft) } else { book_with_line(:draft) }
+  expect broken_with_code(before, :auditor, "CHOIR", book => match change {
+    0 => book.put_line(choir_line(:draft, number: 2))
+    1 => book.put_line(next_choir_line(:draft, claimed: 50))
+    else => book.lines.remove((1, 1))
+  }) == if is_invited { "" } else { sent_lines_rule }
+}
+
+test "an invitation never lets an earlier line change" {
+  status = each(Status.waiting, :accepted(50), :disallowed, :withdrawn)
+  invited = invited_book(status)
+  expect broken_rule(invited, :admin, book => book.put_line(next_choir_line(status, claimed: 50)))
+    == sent_lines_rule
+  expect broken_rule(invited, :admin, book => book.lines.remove((1, 1))) == sent_lines_rule
+}
+
+test "making or ending an invitation changes no earlier line" {
+  step = each(0..3)
+  before = if step == 0 { book_with_line(:queried) } else { invited_book(:queried) }
+  expect broken_rule(before, :admin, book => {
+    book.put_line(next_choir_line(:waiting))
+    match step {
+      0 => invite(edit book)
+      1 => end_invitation(edit book)
+      else => answer_invitation(edit book)
+    }
+  }) == "making or ending an invitation changes no earlier line"
+}
+
+test "a line joins a sent report only in answer to its open invitation" {
+  rule = "a line joins a sent report only in answer to its open invitation"
+  invited = invited_book(:draft)
+  (line, broken): (Line, Str) =
+    each((sent_under(1), ""), (sent_under(2), rule), (next_choir_line(:waiting), rule))
+  expect broken_with_code(invited, :auditor, "CHOIR", book => {
+    book.put_line(line)
+    answer_invitation(edit book)
+  }) == broken
+
+  is_withdrawn = each(true, false)
+  expect broken_rule(invited, :admin, book => {
+    book.put_line(sent_under(1))
+    if is_withdrawn { end_invitation(edit book) }
+  }) == rule
+
+  // A line that came with the report can't be marked as a later one.
+  expect broken_rule(invited_book(:queried), :admin, book => book.put_line(sent_under(1))) == rule
+}
+
+test "new lines are sent together, and only a withdrawal leaves one unsent" {
+  invited = invited_book(:draft)
+  expect broken_rule(invited, :admin, book => end_invitation(edit book)) == ""
+  expect broken_with_code(invited, :auditor, "CHOIR", book => answer_invitation(edit book))
+    == "a report is sent with all its lines"
 }
 
 test "a grant isn't closed while an invitation is open" {
