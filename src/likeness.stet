@@ -14,7 +14,7 @@ pub type Likeness =
 // All that a line is compared by. Normalizing text is the slow part, so a line that's compared with
 // many others is sketched once.
 pub type Sketch {
-  grant_id: Int,
+  sending: (Int, Int?),  // its grant, and the invitation that it was sent under
   supplier: Text,
   squeezed_supplier: Text,
   number: Text,
@@ -25,7 +25,7 @@ pub type Sketch {
 
 pub fn Sketch.of(line: Line) -> Sketch {
   Sketch {
-    grant_id: line.grant_id,
+    sending: (line.grant_id, line.added?.invitation),
     supplier: wording.plain_name(line.expense.supplier),
     squeezed_supplier: wording.squeezed_name(line.expense.supplier),
     number: bare_number(line.expense),
@@ -57,8 +57,9 @@ pub fn between_sketches(a: Sketch, b: Sketch) -> Likeness? {
   if a.cost_and_stem != b.cost_and_stem { return none }
   if a.date is some(date) and b.date is some(other) and date.may_be(other) { return :same_date }
 
-  // Within one report, equal costs from one supplier are a regular bill such as rent.
-  is_slip = a.grant_id != b.grant_id and (a.number == b.number or is_one_slip(a.number, b.number))
+  // Among lines that were sent together, equal costs from one supplier are a regular bill such as
+  // rent. Later on, a grantee may forget what they've listed, and type it again.
+  is_slip = a.sending != b.sending and (a.number == b.number or is_one_slip(a.number, b.number))
   if is_slip { :slip_in_number } else { none }
 }
 

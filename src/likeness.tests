@@ -1,6 +1,6 @@
 import time
 import ../share/money { Amount }
-import ./line { expense_of }
+import ./line { Addition, expense_of }
 
 fn line_of(grant_id: Int, supplier: Str, number: Str, cost: Amount) -> Line {
   Line { grant_id, number: 1, expense: expense_of(supplier, number, cost, 1) }
@@ -70,6 +70,19 @@ test "the same number and cost are alike under any name, unless the number is sh
 test "a regular bill isn't mistaken for one receipt" {
   expect likeness_of("Hale & Sons Printing", each("2042", "2188"), 100) is none
   expect between(line_of(1, "Hall", "2027-01-05", 50), line_of(1, "Hall", "2027-02-05", 50)) is none
+}
+
+test "a slip is alike unless both lines were sent together, even if they were sent at one moment" {
+  sendings: [Addition?] = [
+    none,
+    Addition { invitation: 1, at: Moment.epoch() },
+    Addition { invitation: 2, at: Moment.epoch() },
+  ]
+  (one, other, other_grant) = (each(0..3), each(0..3), each(1, 2))
+  first = Line { ..line_of(1, "Hale", "2041", 100), added: sendings[one] }
+  second = Line { ..line_of(other_grant, "Hale", "2014", 100), added: sendings[other] }
+  were_sent_together = other_grant == 1 and one == other
+  expect between(first, second) == if were_sent_together { none } else { some(:slip_in_number) }
 }
 
 type DayOfYear = Int where 0 <= it < 365

@@ -6,6 +6,7 @@ import ./awards { Award, award }
 import ./closings { close_grant, seen_balance, stage_of }
 import ./line { expense_of }
 import ./main { play }
+import ./matching { rule_on }
 import ./people { invited }
 import ./report { add, answer_line, report_for, reported, send_lines, sending_more }
 import ./review { deciding }
@@ -291,5 +292,56 @@ test "the limit of 300 counts sent and unsent lines, and the last may be sent la
     expect add(choir, bus()) fails e and e.message.contains("up to 300")
     anonymous().send(sending_more(choir))
     expect report_for(choir).claimed == 549 and report_for(choir).lines[299].number == 300
+  })
+}
+
+// ## Receipts
+
+fn hale(number: Str) -> Expense { expense_of("Hale", number, 412.80, 412.80) }
+
+fn send_invited(reviewer: TestClient, grant: Award, expenses: [Expense]) {
+  reviewer.send(inviting(grant))
+  for expense in expenses { add(grant, expense) }
+  anonymous().send(sending_more(grant))
+}
+
+test "a new line that's a slip from an earlier one isn't accepted until that's ruled on" {
+  play(() => {
+    admin = signed_in("admin")
+    came_first = each(true, false)
+    choir = reported(admin, "Choir", 1000, if came_first { [hale("2041")] } else { [] })
+    if not came_first { send_invited(admin, choir, [hale("2041")]) }
+    admin.send(deciding(choir, 1, :accept(412.80)))
+    send_invited(admin, choir, [hale("2014")])
+
+    found = copy admin.send(Server.review.account(choir.id)).lines[1].margin.lookalikes
+    expect found.map(near => (near.claim.number, near.likeness)) == [(1, :slip_in_number)]
+    expect admin.send(deciding(choir, 2, :accept(412.80))) fails e and e.code == "open_match"
+    rule_on(admin, choir, :different)
+    admin.send(deciding(choir, 2, :accept(412.80)))
+  })
+}
+
+test "lines that were sent together aren't a slip apart, in the report or under one invitation" {
+  play(() => {
+    (admin, both) = (signed_in("admin"), [hale("2041"), hale("2014")])
+    came_first = each(true, false)
+    choir = reported(admin, "Choir", 1000, if came_first { both[..] } else { [] })
+    if not came_first { send_invited(admin, choir, both) }
+    margins = admin.send(Server.review.account(choir.id)).lines.map(line => line.margin)
+    expect margins.size == 2
+    expect margins.all(margin => margin.shared is none and margin.lookalikes.is_empty())
+  })
+}
+
+test "a new line that repeats an earlier one is on the same receipt" {
+  play(() => {
+    admin = signed_in("admin")
+    choir = reported(admin, "Choir", 1000, [hale("2041")])
+    admin.send(deciding(choir, 1, :accept(412.80)))
+    send_invited(admin, choir, [hale("2041")])
+    repeated = copy admin.send(Server.review.account(choir.id)).lines[1]
+    expect repeated.margin.shared?.tally.claimed == 825.60 and repeated.room == 0
+    expect admin.send(deciding(choir, 2, :accept(0.01))) fails e and e.code == "over_cost"
   })
 }
