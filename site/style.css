@@ -57,14 +57,14 @@ fieldset[name=code] { display: contents }
 .actions .ghost { padding-inline: .2rem }
 .actions .link { color: var(--muted-foreground); font-size: .85rem }
 .actions .accept { padding-inline: .5rem; background: var(--success-soft); color: var(--success); box-shadow: inset 0 0 0 1px color-mix(in srgb, var(--success) 35%, transparent) }
-.clear-lines { justify-content: end; padding-block: .25rem }
+.clear-lines, .invite-lines { justify-content: end; padding-block: .25rem }
 .line-form > p { margin: 0 }
 .public .alert { max-width: none }
 .line-form { gap: .6rem; padding-block: .25rem }
-@media print { .actions, .clear-lines, .line-form, main > header > :is(button, .button) { display: none } }
+@media print { .actions, .clear-lines, .invite-lines, .line-form, main > header > :is(button, .button) { display: none } }
 
 .closing { align-self: start; justify-items: start; align-items: start }
-.daybook p, .closing p, .book-table p { margin: 0; overflow-wrap: anywhere }
+.daybook p, .closing p, .invitation p, .book-table p, .whom-to-tell { margin: 0; overflow-wrap: anywhere }
 .daybook hgroup svg { display: inline; vertical-align: -.1em }
 .written { color: var(--blue-ink); font: italic 1.02rem/1.35 var(--font-book); white-space: pre-line }
 

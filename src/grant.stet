@@ -40,6 +40,10 @@ pub data Grant {
 pub fn Grant.is_sent(self) -> Bool { @submission is not none }
 pub fn Grant.is_closed(self) -> Bool { @closing is not none }
 
+pub fn Grant.latest_sender(self) -> Sender? {
+  if @follow_up is some(later) { later.sender } else { @submission?.sender }
+}
+
 pub fn Grant.check_is_open(self) {
   if @is_closed() {
     fail calls.invalid("This grant has been closed, so it can't be changed.")

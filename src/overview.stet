@@ -18,6 +18,7 @@ pub data ListedGrant {
   purpose: Text,
   stage: Stage,
   report_due: time.Date,
+  lines_due: time.Date?,  // the date on its open invitation
   award: Money,
   accepted: Money,
   owed: Money?,  // what's still to come back, once it's closed
@@ -44,6 +45,7 @@ fn listed(db: State, desk: Desk, edit matcher: Matcher, id: Int, grant: Grant) -
     purpose: grant.terms.purpose,
     stage: if in_doubt > 0 { :to_review } else { stage_of(grant, undecided) },
     report_due: grant.terms.report_due,
+    lines_due: grant.invitation?.due,
     award: grant.terms.award,
     accepted: grant.accepted,
     owed: grant.closing.map(closing => closing.owed()),

@@ -3,9 +3,10 @@ import calls { Seen }
 import server/backend { Staff, Tx, User }
 import ../share/expense { Reason }
 import ../share/money { Money }
+import ../share/sender { Sender }
 import ../share/terms { Terms }
 import ./closings { Balance, balance_of }
-import ./grant { Grant, Submission }
+import ./grant { Grant, Invitation, Submission }
 import ./line { Decision, Line, SeenLine }
 import ./margin { Margin }
 import ./notes { ShownEntry, entries_for }
@@ -24,6 +25,8 @@ pub data Account {
   id: Int,
   terms: Terms,
   submission: Submission?,
+  contact: Sender?,  // the latest, which is none until the report is sent
+  invitation: Invitation?,
   lines: List<ReviewedLine>,
   claimed: Money,
   balance: Balance,
@@ -38,6 +41,8 @@ export query account(user: User, db: State, id: Int) -> Account {
     id,
     terms: grant.terms,
     submission: grant.submission,
+    contact: grant.latest_sender(),
+    invitation: grant.invitation,
     lines: lines.map(line => reviewed(db, desk, edit matcher, grant, line)),
     claimed: lines.sum(line => line.claimed()),
     balance: balance_of(grant),

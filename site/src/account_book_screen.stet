@@ -8,6 +8,7 @@ import ./accept_clear { AcceptClearLines }
 import ./award_form { AmendDialog }
 import ./closing_panel { ClosingPanel }
 import ./daybook_panel { DaybookPanel }
+import ./invitation_panel { InvitationPanel }
 import ./layout { DeskLayout }
 import ./ledger { BalanceRows, BlankEntry, Entry, Ledger, TotalRow }
 import ./line_actions { LineActions }
@@ -24,6 +25,7 @@ view AccountBookScreen(id: Int) at "/desk/grants/{id}" in DeskLayout {
   <Figures book={@book}/>
   <Lines book={@book} may_review={@may_review}/>
   if @may_review { <AcceptClearLines book={@book}/> }
+  <InvitationPanel book={@book} may_review={@may_review}/>
   <div class="columns">
     <ClosingPanel book={@book} may_review={@may_review} is_admin={@is_admin}/>
     <DaybookPanel grant_id={id} entries={@book.daybook} may_review={@may_review}/>
@@ -65,7 +67,12 @@ view Figures(book: Account) {
       <div>
         <dt>"Report sent"</dt>
         <dd>{locale.moment_date(sent.at)}</dd>
-        <dd>"{sent.sender.name}, {sent.sender.contact}"</dd>
+        if book.contact is some(latest) and latest != sent.sender {
+          <dd>"By {sent.sender.name}"</dd>
+          <dd>"Latest contact: {latest.name}, {latest.contact}"</dd>
+        } else {
+          <dd>"{sent.sender.name}, {sent.sender.contact}"</dd>
+        }
       </div>
     } else {
       <div><dt>"Report due"</dt><dd>{locale.date(book.terms.report_due)}</dd></div>

@@ -8,6 +8,7 @@ import ../../src/closings { Balance }
 import ../../src/grant { Closing }
 import ../../src/margin { Overrun }
 import ../../src/review { Account }
+import ./invitation_panel { WhomToTell }
 import ./margin_notes { ClaimLink }
 
 pub view ClosingPanel(book: Account, may_review: Bool, is_admin: Bool) {
@@ -36,7 +37,7 @@ view StillOpen(book: Account, may_review: Bool) {
   }
 
   <h2>"Closing"</h2>
-  if @to_review + @queried + @in_doubt + @over_cost > 0 {
+  if @to_review + @queried + @in_doubt + @over_cost > 0 or book.invitation is not none {
     for reviewed in book.lines {
       if reviewed.margin.overrun is some(overrun) {
         <OverrunNote grant_id={book.id} number={reviewed.number} overrun={overrun}/>
@@ -56,10 +57,11 @@ view StillOpen(book: Account, may_review: Bool) {
     if @queried > 0 {
       <p>"{@queried.with_noun("line is", "lines are")} waiting for the grantee's answer."</p>
     }
-    if @queried > 0 and book.submission is some(sent) {
-      <small class="muted">
-        "No mail is sent, so ask {sent.sender.name} to open the report: {sent.sender.contact}"
-      </small>
+    if @queried > 0 and book.contact is some(contact) { <WhomToTell contact={contact}/> }
+    if book.invitation is not none {
+      <p>
+        "More lines have been invited, so it can't be closed until the grantee replies or the invitation is withdrawn."
+      </p>
     }
   } else if book.balance.is_sent {
     <p>"Every line is decided. {equation(book.balance)}"</p>

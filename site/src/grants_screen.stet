@@ -1,6 +1,7 @@
 // The desk's first screen, which lists every grant.
 import icons { Icon }
 import locale
+import time
 import extra/data_table { DataTable, FilterOption, Query }
 import ../../share/money { dollars }
 import ../../src/account
@@ -123,7 +124,8 @@ view GrantCell(grant: ListedGrant, field: Text) {
     </div>
     "report_due" => <div>
       {locale.date(grant.report_due)}
-      if grant.stage is :not_sent and @today is some(today) and grant.report_due < today {
+      if grant.lines_due is some(due) { <small>"More lines by {locale.date(due)}"</small> }
+      if awaited_by(grant) is some(due) and @today is some(today) and due < today {
         <small class="flag">"Overdue"</small>
       }
     </div>
@@ -133,6 +135,11 @@ view GrantCell(grant: ListedGrant, field: Text) {
       if grant.owed is some(owed) { {dollars(owed)} } else { "—" }
     </span>
   }
+}
+
+// The day by which the grantee is to send something, if they are.
+fn awaited_by(grant: ListedGrant) -> time.Date? {
+  if grant.stage is :not_sent { grant.report_due } else { grant.lines_due }
 }
 
 table stage_label(stage: Stage) -> Str {

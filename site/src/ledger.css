@@ -42,6 +42,7 @@ p, h3 { margin: 0 }
 h3 { font: 600 1.12rem/1.6rem var(--font-book) }
 .description, .blank { color: var(--muted-foreground) }
 .description { margin-top: -.4rem }
+.added { margin-top: -.4rem; color: var(--blue-ink); font: italic .95rem var(--font-book) }
 .blank .particulars { padding-block: 2rem; font: italic 1.05rem var(--font-book) }
 .reason, .thread p { white-space: pre-line }
 

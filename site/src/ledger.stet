@@ -37,6 +37,7 @@ pub view Entry(line: OwnLine, children: view(), margin: view(), ...li) {
         "Receipt {@expense.receipt_number}"
         if not @expense.description.is_blank() { " · {@expense.description}" }
       </p>
+      if line.added_at is some(at) { <p class="added">"Added {locale.moment_date(at)}"</p> }
       if not line.messages.is_empty() { <Thread messages={line.messages}/> }
       if not line.reason.is_blank() { <p class="reason"><b>"Reason: "</b>{line.reason}</p> }
       <div class="controls">children()</div>
