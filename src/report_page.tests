@@ -8,6 +8,7 @@ import ./closings { close_grant }
 import ./letters
 import ./line { expense_of }
 import ./main { play }
+import ./more_lines { inviting, withdrawing }
 import ./report { report_for, reported, send_lines }
 import ./review { deciding }
 
@@ -20,22 +21,22 @@ pub fn open_report(grant: Award) -> BrowserTab {
   tab
 }
 
-fn type_expense(tab: BrowserTab, supplier: Str, number: Str, cost: Str, part: Str) {
+pub fn type_expense(tab: BrowserTab, supplier: Str, number: Str, cost: Str, part: Str) {
   tab.type("Supplier", supplier)
   tab.type("Receipt number", number)
   tab.type("Full cost", cost)
   tab.type("Part this grant paid", part)
 }
 
-fn add_expense(tab: BrowserTab, supplier: Str, number: Str, cost: Str, part: Str) {
+pub fn add_expense(tab: BrowserTab, supplier: Str, number: Str, cost: Str, part: Str) {
   type_expense(tab, supplier, number, cost, part)
   tab.click("Add to the report")
 }
 
-fn press_send(tab: BrowserTab) {
+pub fn press_send(tab: BrowserTab, button: Str = "Send the report") {
   tab.type("Your name", "Di")
   tab.type("Email or phone", "555-0100")
-  tab.click("Send the report")
+  tab.click(button)
 }
 
 test "a grantee lists, changes and removes expenses, and sends the report" {
@@ -176,7 +177,7 @@ test "the next grantee at the same computer sees nothing that the last one typed
   })
 }
 
-type Typing = new_expense | changed_expense | sender | answer
+type Typing = new_expense | changed_expense | sender | answer | invited_expense
 type Interruption = nothing | reload | other_screen | grant_closed | code_replaced
 
 // Opens a report, and types a secret in one of its forms.
@@ -187,9 +188,14 @@ fn type_secret(admin: TestClient, grant: Award, typing: Typing) -> BrowserTab {
     admin.send(deciding(grant, 1, :query, "Why?"))
   }
 
+  if typing is :invited_expense {
+    send_lines(grant, report_for(grant).lines)
+    admin.send(inviting(grant))
+  }
+
   tab = open_report(grant)
   match typing {
-    :new_expense => tab.type("Supplier", "Secret")
+    :new_expense | :invited_expense => tab.type("Supplier", "Secret")
     :sender => tab.type("Your name", "Secret")
     :changed_expense => {
       tab.click("Change line 1")
@@ -216,7 +222,8 @@ test "leaving a report leaves none of its typing behind, whatever had become of 
       :reload => tab.reload()
       :other_screen => for address in ["/desk", "/"] { tab.visit(address) }
       :grant_closed => {
-        if typing is :answer { admin.send(deciding(choir, 1, :disallow)) }
+        if typing is :answer | :invited_expense { admin.send(deciding(choir, 1, :disallow)) }
+        if typing is :invited_expense { admin.send(withdrawing(choir)) }
         close_grant(admin, choir)
       }
       :code_replaced => admin.send(Server.letters.replace_code(choir.id, Seen.of(choir.code)))

@@ -26,7 +26,7 @@ pub view DraftReport(code: Text, report: Report) {
   </div>
 }
 
-view DraftLine(code: Text, line: OwnLine) {
+pub view DraftLine(code: Text, line: OwnLine, marks_draft: Bool = false) {
   live decision = calls.deciding_on(line)
   var is_editing = false
 
@@ -39,7 +39,7 @@ view DraftLine(code: Text, line: OwnLine) {
     }
   }
 
-  <Entry line={line}>
+  <Entry line={line} marks_draft={marks_draft}>
     if @is_editing {
       <LineEditor code={code} line={line} on.close={@is_editing = false}/>
     } else {
@@ -77,7 +77,7 @@ view LineEditor(code: Text, line: OwnLine, on.close) {
   </dialog.AlertDialog>
 }
 
-view NewExpenseForm(code: Text) {
+pub view NewExpenseForm(code: Text) {
   var draft = Draft<Expense>.blank()
 
   <form
@@ -111,27 +111,32 @@ view SendForm(code: Text, report: Report) {
   action send(sender: Sender) {
     skip if running
 
-    // Nothing can be added afterwards, so an expense that was typed and not added would be lost.
-    if form_state.is_dirty("new-expense") {
-      fail calls.invalid(
-        "There's an expense above that you haven't added. Add it or clear it first."
-      )
-    }
-
+    check_nothing_left_typed()
     if await dialog.confirm("Send the report?", what_is_sent(report), accept: "Send it") {
       await Server.report.send(code, @decision.seen, sender)
     }
   }
 
   <form class="card" on.submit={send(form)}>
-    <hgroup>
-      <h2>"When everything is listed"</h2>
-      <p>"Tell us whom to contact if we have a question."</p>
-    </hgroup>
-    <Field label="Your name" name="name" autocomplete="name" required/>
-    <Field label="Email or phone" name="contact" required/>
+    <SenderFields/>
     <footer><button><Icon name={icons.send}/>"Send the report"</button></footer>
   </form>
+}
+
+pub view SenderFields() {
+  <hgroup>
+    <h2>"When everything is listed"</h2>
+    <p>"Tell us whom to contact if we have a question."</p>
+  </hgroup>
+  <Field label="Your name" name="name" autocomplete="name" required/>
+  <Field label="Email or phone" name="contact" required/>
+}
+
+// Sending takes the form away, so an expense that was typed and not added would be lost.
+pub fn check_nothing_left_typed() {
+  if form_state.is_dirty("new-expense") {
+    fail calls.invalid("There's an expense above that you haven't added. Add it or clear it first.")
+  }
 }
 
 fn what_is_sent(report: Report) -> Text {
@@ -146,5 +151,5 @@ fn what_is_sent(report: Report) -> Text {
 
   listed =
     "It lists {report.lines.size.with_noun("expense", "expenses")}, for {dollars(report.claimed)}."
-  "{listed}{balance} You can't add to it afterwards."
+  "{listed}{balance} You can't add to it afterwards, unless the foundation invites you to."
 }

@@ -7,7 +7,7 @@ import ../../src/line { Message }
 import ../../src/report { OwnLine }
 
 // `children` are its entries, and `totals` the rows that are ruled off under them.
-pub view Ledger(children: view(), totals: view(), has_margin: Bool = false) {
+pub view Ledger(children: view(), totals: view(), has_margin: Bool = false, label: Str = "Expenses") {
   <div class="ledger" class.with-margin={has_margin}>
     <div class="ruled headings" aria-hidden="true">
       <div class="folio">"No."</div>
@@ -17,13 +17,14 @@ pub view Ledger(children: view(), totals: view(), has_margin: Bool = false) {
       <div class="figure accepted">"Accepted"</div>
       <div class="margin">"In the margin"</div>
     </div>
-    <ol aria-label="Expenses" tabindex="-1">children()</ol>
+    <ol aria-label={label} tabindex="-1">children()</ol>
     totals()
   </div>
 }
 
-// `children` are the buttons or the form that go under the line.
-pub view Entry(line: OwnLine, children: view(), margin: view(), ...li) {
+// `children` are the buttons or the form that go under the line. A draft needs a mark only in a
+// report that has been sent.
+pub view Entry(line: OwnLine, children: view(), margin: view(), marks_draft: Bool = false, ...li) {
   live expense = line.expense
 
   <li class="ruled entry" data-status={status_name(line)} tabindex="-1" ...>
@@ -31,7 +32,7 @@ pub view Entry(line: OwnLine, children: view(), margin: view(), ...li) {
     <div class="particulars">
       <div class="heading">
         <h3>{@expense.supplier}</h3>
-        if line.status is not :draft { <span class="stamp">{status_label(line)}</span> }
+        if marks_draft or line.status is not :draft { <span class="stamp">{status_label(line)}</span> }
       </div>
       <p class="description">
         "Receipt {@expense.receipt_number}"
@@ -138,7 +139,7 @@ fn status_label(line: OwnLine) -> Text {
   match line.status {
     :waiting => if line.messages.last()?.speaker == :grantee { "Answered" } else { "To review" }
     :accepted(amount) => if amount < line.expense.claimed { "Accepted in part" } else { "Accepted" }
-    :draft => "Draft"
+    :draft => "Not sent"
     :queried => "Queried"
     :disallowed => "Disallowed"
     :withdrawn => "Withdrawn"

@@ -1,23 +1,28 @@
 // A report that has been sent or closed, as its grantee sees it. Only a queried line can be
-// changed.
+// changed, and new ones take an invitation.
 import calls
 import editing { Draft }
 import ../../share/expense { Expense, Words }
 import ../../share/money { dollars }
-import ../../src/report { OwnLine, Report }
+import ../../src/report { NewLines, OwnLine, Report }
 import ./expense_fields { ExpenseFields }
 import ./layout { WordsField }
 import ./ledger { BalanceRows, BlankEntry, Entry, Ledger, TotalRow }
+import ./new_lines { InvitationNotice, InvitedLines, KeptLines }
 
 pub view SentReport(code: Text, report: Report) {
+  live listed = report.lines.filter(line => not is_new(report, line))
+  live new_lines = report.lines.filter(line => is_new(report, line))
+
   <Progress report={report}/>
+  if report.invitation is some(invitation) { <InvitationNotice invitation={invitation}/> }
   <Ledger>
-    for line in report.lines {
+    for line in @listed {
       <Entry line={line}>
         if line.status is :queried { <OpenQuestion code={code} line={line}/> }
       </Entry>
     }
-    if report.lines.is_empty() { <BlankEntry>"No expenses were listed."</BlankEntry> }
+    if @listed.is_empty() { <BlankEntry>"No expenses were listed."</BlankEntry> }
     view totals() {
       <TotalRow label="Total" claimed={report.claimed} accepted={report.accepted}/>
       if report.closing is not none {
@@ -29,6 +34,17 @@ pub view SentReport(code: Text, report: Report) {
       }
     }
   </Ledger>
+  if report.invitation is some(invitation) {
+    <InvitedLines code={code} new={NewLines { invitation, lines: @new_lines }}/>
+  } else if report.submission is not none {
+    <p class="muted">"If you've left something out, ask the foundation to invite more lines."</p>
+    if not @new_lines.is_empty() { <KeptLines lines={@new_lines}/> }
+  }
+}
+
+// A grant may have been closed with no report, and its drafts are then all that it has to list.
+fn is_new(report: Report, line: OwnLine) -> Bool {
+  report.submission is not none and line.status is :draft
 }
 
 view Progress(report: Report) {
@@ -46,9 +62,10 @@ view Progress(report: Report) {
     }
   } else if @questions > 0 {
     <p class="alert warning" role="status">
-      "The foundation has {@questions.with_noun("question", "questions")} for you, marked below. Nothing else needs your attention."
+      "The foundation has {@questions.with_noun("question", "questions")} for you, marked below."
+      if report.invitation is none { " Nothing else needs your attention." }
     </p>
-  } else {
+  } else if report.invitation is none {
     <p class="alert" role="status">
       "Thank you. The foundation has your report, and any questions about it will appear here."
     </p>
