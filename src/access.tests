@@ -8,9 +8,10 @@ import ./awards { Award, award }
 import ./line { SeenLine, expense_of }
 import ./main { play }
 import ./matching { Comparison }
-import ./more_lines { inviting, withdrawing }
+import ./closings { close_grant, stage_of }
+import ./more_lines { decided_report, inviting, withdrawing }
 import ./people { invited }
-import ./report { answer_line, report_for, reported, send_lines }
+import ./report { add, answer_line, report_for, reported, send_lines, sending_more }
 import ./review { deciding }
 import ./notes
 import ./letters
@@ -114,6 +115,7 @@ test "a grantee can't tell that any other grant exists, or what it claims" {
       ])
       admin.send(deciding(pantry, 1, :accept(90)))
       admin.send(deciding(pantry, 2, :query, "Which evening?"))
+      admin.send(inviting(pantry))
       admin.post_call(Server.letters.replace_code(pantry.id, Seen.of(pantry.code)))
     })
 
@@ -140,6 +142,62 @@ test "nothing that the desk reads depends on a draft, or has a code in it" {
     for i, body in all_that_the_desk_reads(auditor) {
       expect body != before[i] and not body.contains(choir.code) and not body.contains(pantry.code)
     }
+  })
+}
+
+// The pantry has $200 accepted of a receipt that it says cost $300.
+fn accepted_music(admin: TestClient) -> Award {
+  pantry = reported(admin, "Pantry", 1000, [expense_of("Music", "17", 300, 200)])
+  admin.send(deciding(pantry, 1, :accept(200)))
+  pantry
+}
+
+test "an invited line counts for nothing at the desk until it's sent" {
+  play(() => {
+    admin = signed_in("admin")
+    (choir, pantry) = (decided_report(admin), accepted_music(admin))
+    admin.send(inviting(choir))
+    choosing = Server.matching.choices(pantry.id, 1, choir.id)
+    (before, choices) = (all_that_the_desk_reads(admin), admin.send(choosing))
+
+    // These would dispute the pantry's cost, be a near match, and repeat the choir's own line.
+    for (supplier, number) in [("Music", "17"), ("Music shop", "17"), ("Hall", "231")] {
+      add(choir, expense_of(supplier, number, 100, 100))
+      expect all_that_the_desk_reads(admin) == before and admin.send(choosing) == choices
+    }
+
+    draft = SeenLine { grant_id: choir.id, number: 3, revision: 1 }
+    for call in [
+      Server.matching.link(Seen.of(Comparison { ..choices[0].comparison, second: draft })),
+      Server.notes.add(choir.id, 3, "Hm"),
+      deciding(choir, 3, :disallow),
+    ] {
+      expect admin.send(call) fails e and e.message == "That line isn't in the report."
+    }
+
+    expect stage_of(admin, pantry) is :ready_to_close
+    close_grant(admin, pantry)
+  })
+}
+
+test "a new line's lower cost tells its sender nothing of the grant that it holds up" {
+  set_time_limit(5m)
+  two_worlds.run(play, worlds => {
+    admin = signed_in("admin")
+    choir = decided_report(admin)
+    _ = worlds.secretly(owner: invited("al", :auditor).0, outsiders: [anonymous()], () => {
+      pantry = accepted_music(admin)
+      admin.post_call(Server.letters.replace_code(pantry.id, Seen.of(pantry.code)))
+    })
+
+    admin.send(inviting(choir))
+    music = expense_of("Music", "17", 100, 100)
+    for _ in 0..2 { add(choir, music) }
+    anonymous().send(Server.report.remove_line(choir.code, Seen.of(report_for(choir).lines[3])))
+    anonymous().send(sending_more(choir))
+    admin.send(deciding(choir, 3, :query, "Was that the whole cost?"))
+    answer_line(choir, 3, music, "It was")
+    expect report_for(choir).claimed == 1000
   })
 }
 
@@ -202,4 +260,11 @@ fn do_all_that_a_grantee_can(admin: TestClient, grant: Award) {
   expect report_for(grant).claimed == 100
   admin.send(deciding(grant, 1, :query, "Was it yours?"))
   answer_line(grant, 1, none, "No")
+
+  admin.send(inviting(grant))
+  add(grant, first)
+  admin.send(withdrawing(grant))
+  admin.send(inviting(grant))
+  anonymous().send(sending_more(grant))
+  expect report_for(grant).claimed == 10
 }

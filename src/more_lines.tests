@@ -1,4 +1,5 @@
 import calls { Edit, ExportCall }
+import tasks
 import server/scenarios { TestClient, anonymous, kill, start, wait }
 import ../share/expense { Expense }
 import ./account { signed_in }
@@ -343,5 +344,71 @@ test "a new line that repeats an earlier one is on the same receipt" {
     repeated = copy admin.send(Server.review.account(choir.id)).lines[1]
     expect repeated.margin.shared?.tally.claimed == 825.60 and repeated.room == 0
     expect admin.send(deciding(choir, 2, :accept(0.01))) fails e and e.code == "over_cost"
+  })
+}
+
+test "a new line's lower cost holds up another grant, from when it's sent" {
+  play(() => {
+    admin = signed_in("admin")
+    choir = decided_report(admin)
+    pantry = reported(admin, "Pantry", 1000, [expense_of("Music", "17", 300, 200)])
+    admin.send(deciding(pantry, 1, :accept(200)))
+    admin.send(inviting(choir))
+    add(choir, expense_of("Music", "17", 100, 100))
+    expect stage_of(admin, pantry) is :ready_to_close
+
+    anonymous().send(sending_more(choir))
+    expect stage_of(admin, pantry) is :to_review
+    expect close_grant(admin, pantry) fails e and e.code == "over_cost"
+    expect admin.send(Server.review.account(choir.id)).lines[2].room == 0
+  })
+}
+
+// ## At the same time
+
+// Returns whether each call succeeded. One that didn't has to have been refused in the usual way.
+fn race(clients: [TestClient], requests: [ExportCall<()>]) -> List<Bool> {
+  statuses = tasks.map_index(requests.size, i => clients[i].post_call(requests[i]).status())
+  expect statuses.all(status => status is 200 | 400)
+  statuses.map(status => status == 200)
+}
+
+test "if two reviewers invite as a third closes the grant, only one of them succeeds" {
+  play(() => {
+    simulate(only: [], () => {
+      reviewers = [signed_in("admin"), invited("bo", :reviewer).0, invited("cy", :reviewer).0]
+      choir = decided_report(reviewers[0])
+      closing = Server.closings.close(choir.id, seen_balance(reviewers[0], choir))
+      worked = race(reviewers, [inviting(choir), closing, inviting(choir)])
+      expect worked.count(it => it) == 1
+      expect (report_for(choir).closing is none, report_for(choir).invitation is none)
+        == (not worked[1], worked[1])
+    })
+  })
+}
+
+test "if two volunteers send as the invitation is withdrawn, only one of them succeeds" {
+  play(() => {
+    simulate(only: [], () => {
+      admin = signed_in("admin")
+      choir = drafted_report(admin)
+      requests = [sending_more(choir), withdrawing(choir), sending_more(choir)]
+      worked = race([anonymous(), copy admin, anonymous()], requests)
+      expect worked.count(it => it) == 1 and later_entries(admin, choir).size == 2
+      expect report_for(choir).lines[2].status == if worked[1] { :draft } else { :waiting }
+    })
+  })
+}
+
+test "if one volunteer adds a line as another sends, only one of them succeeds" {
+  play(() => {
+    simulate(only: [], () => {
+      choir = drafted_report(signed_in("admin"))
+      adding = Server.report.add_line(choir.code, bus())
+      worked = race([anonymous(), anonymous()], [sending_more(choir), adding])
+      expect worked[0] != worked[1]
+      expect report_for(choir).lines[2..].map(line => line.status.name).join(" ")
+        == if worked[0] { "waiting" } else { "draft draft" }
+    })
   })
 }
