@@ -8,10 +8,12 @@ import ../share/money { Amount, Money }
 import ../share/sender { Sender }
 import ./account { signed_in }
 import ./awards { Award, award, terms_of }
+import ./grant { Invitation }
 import ./line { Decision, SeenLine, Status, expense_of }
 import ./main { play }
 import ./matching { Comparison }
-import ./report { OwnLine, report_for }
+import ./more_lines { day, inviting }
+import ./report { NewLines, OwnLine, report_for }
 import ./review
 import ./closings
 import ./overview
@@ -36,13 +38,22 @@ table Shop | supplier: Str   | number: Str | other_supplier: Str | other_number:
 const numbered: List<Shop> = [:sons, :printers, :slipped, :bakery]
 const dated: List<Shop> = [:january, :november, :digits, :bakery]
 
-data ModelLine { grant: Int, number: Int, shop: Shop, expense: Expense, status: Status = :draft }
+data ModelLine {
+  grant: Int,
+  number: Int,
+  shop: Shop,
+  expense: Expense,
+  status: Status = :draft,
+  sent_under: Int = 0,  // how many invitations its grant had had when it was sent
+}
 
 data ModelGrant {
   letter: Award,
   award: Amount,
   lines_added: Int = 0,
   is_sent: Bool = false,
+  invitations: Int = 0,
+  is_invited: Bool = false,
   is_closed: Bool = false,
   is_repaid: Bool = false,
 }
@@ -91,7 +102,7 @@ fn look_alike(a: ModelLine, b: ModelLine) -> Bool {
   match (a.shop, b.shop) {
     (:bakery, _) | (_, :bakery) => false
     (:slipped, _) | (_, :slipped) | (:january, :november) | (:november, :january) =>
-      a.grant != b.grant and a.expense.cost == b.expense.cost
+      (a.grant != b.grant or a.sent_under != b.sent_under) and a.expense.cost == b.expense.cost
     else => true
   }
 }
@@ -131,6 +142,9 @@ type Kind =
   | reconsider
   | answer
   | withdraw
+  | invite
+  | uninvite
+  | send_more
   | link
   | tell_apart
   | look_again
@@ -150,7 +164,11 @@ fn Model.allows(self, step: Step) -> Bool {
   is_sent = line.status is not :draft
   are_separate = is_sent and other.status is not :draft and @receipt(line) != @receipt(other)
   match step.kind {
-    :add | :redraft | :remove | :send => is_open and not grant.is_sent
+    :add => is_open and (grant.is_invited or not grant.is_sent)
+    :redraft | :remove => is_open and (grant.is_invited or not grant.is_sent) and not is_sent
+    :send => is_open and not grant.is_sent
+    :invite => is_open and grant.is_sent and not grant.is_invited
+    :uninvite | :send_more => grant.is_invited
     :accept => is_open and is_sent and step.sum <= @room(line) and not @has_open_match(line)
     :disallow | :reconsider => is_open and is_sent and line.status is not :withdrawn
     :query => is_open and is_sent
@@ -163,7 +181,11 @@ fn Model.allows(self, step: Step) -> Bool {
     :tell_apart | :look_again => are_separate
     :unlink => is_sent
     :amend => is_open and step.sum >= @accepted_for(step.grant)
-    :close => is_open and not @lines_of(step.grant).any(one => @holds_up_closing(one))
+    :close => {
+      is_open
+        and not grant.is_invited
+        and not @lines_of(step.grant).any(one => @holds_up_closing(one))
+    }
     :repay | :unrepay => grant.is_closed and @accepted_for(step.grant) < grant.award
     :reopen => grant.is_closed and not grant.is_repaid
   }
@@ -179,12 +201,21 @@ fn Model.apply(edit self, step: Step) {
     }
     :redraft => @lines[at] = ModelLine { ..line, shop, expense }
     :remove => _ = @lines.remove(at)
-    :send => {
+    :send | :send_more => {
       @grants[grant].is_sent = true
+      @grants[grant].is_invited = false
       for edit draft in @lines {
-        if draft.grant == grant { draft.status = :waiting }
+        if draft.grant == grant and draft.status is :draft {
+          draft.status = :waiting
+          draft.sent_under = @grants[grant].invitations
+        }
       }
     }
+    :invite => {
+      @grants[grant].is_invited = true
+      @grants[grant].invitations += 1
+    }
+    :uninvite => @grants[grant].is_invited = false
     :accept => @lines[at].status = :accepted(sum)
     :disallow => @lines[at].status = :disallowed
     :query => @lines[at].status = :queried
@@ -224,9 +255,19 @@ fn Model.seen(self, line: ModelLine) -> SeenLine {
   SeenLine { grant_id, number: line.number, revision: @shown(line).revision }
 }
 
+// The grant's latest invitation, which may have ended.
+fn ModelGrant.invitation(self) -> Invitation {
+  Invitation {
+    number: @invitations,
+    message: "Please list other spending.",
+    due: day("2027-03-15"),
+  }
+}
+
 fn Model.send(self, admin: TestClient, step: Step) -> Reply {
   (grant, line, other) = (@grants[step.grant], @lines[step.at], @lines[step.other])
   (id, code, grantee) = (grant.letter.id, grant.letter.code, anonymous())
+  sender = Sender { name: "Di", contact: "di@example.com" }
   match step.kind {
     :add => grantee.post_call(Server.report.add_line(code, step.expense))
     :redraft => {
@@ -235,8 +276,14 @@ fn Model.send(self, admin: TestClient, step: Step) -> Reply {
     }
     :remove => grantee.post_call(Server.report.remove_line(code, Seen.of(@shown(line))))
     :send => {
-      sender = Sender { name: "Di", contact: "di@example.com" }
       grantee.post_call(Server.report.send(code, Seen.of(report_for(grant.letter).lines), sender))
+    }
+    :invite => admin.post_call(inviting(grant.letter))
+    :uninvite => admin.post_call(Server.more_lines.withdraw(id, Seen.of(grant.invitation())))
+    :send_more => {
+      drafts = @lines_of(step.grant).filter(one => one.status is :draft)
+      seen = NewLines { invitation: grant.invitation(), lines: drafts.map(one => @shown(one)) }
+      grantee.post_call(Server.report.send_more(code, Seen.of(seen), sender))
     }
     :answer | :withdraw => {
       expense: Expense? = if step.kind is :answer { step.expense } else { none }
@@ -276,16 +323,21 @@ fn Model.compare(self, admin: TestClient) {
   listed = admin.send(Server.overview.grants())
   for index, grant in @grants {
     (lines, report) = (@lines_of(index), report_for(grant.letter))
+    sent = lines.filter(line => line.status is not :draft)
     if grant.is_sent and not grant.is_closed {
-      expect (listed[index].stage is :ready_to_close)
-        == not lines.any(one => @holds_up_closing(one))
+      is_settled = not lines.any(one => @holds_up_closing(one))
+      expect (listed[index].stage is :ready_to_close) == (is_settled and not grant.is_invited)
+      expect (listed[index].stage is :invited) == (is_settled and grant.is_invited)
       expect listed[index].stage is :to_review or not lines.any(one => @is_over_cost(one))
     }
 
     expect report.lines.map(line => (line.number, line.expense, line.status))
       == lines.map(line => (line.number, line.expense, line.status))
     expect report.terms.award == grant.award and (report.submission is not none) == grant.is_sent
-    expect report.claimed == lines.sum(line => line.claimed())
+    expect report.lines.map(line => line.added_at is not none)
+      == lines.map(line => line.sent_under > 0)
+    expect report.invitation == if grant.is_invited { some(grant.invitation()) } else { none }
+    expect report.claimed == (if grant.is_sent { sent } else { lines }).sum(line => line.claimed())
     expect report.accepted == @accepted_for(index) and report.accepted <= grant.award
     expect (report.closing is not none) == grant.is_closed
     if report.closing is some(closing) {
@@ -295,9 +347,10 @@ fn Model.compare(self, admin: TestClient) {
 
     account = admin.send(Server.review.account(grant.letter.id))
     expect account.balance.accepted == @accepted_for(index)
-    expect account.lines.size == if grant.is_sent { lines.size } else { 0 }
+    expect account.lines.map(line => line.number) == sent.map(line => line.number)
+    expect account.claimed == sent.sum(line => line.claimed())
     for i, reviewed in account.lines {
-      (line, sharing) = (lines[i], @sharing(lines[i]))
+      (line, sharing) = (sent[i], @sharing(sent[i]))
       accepted = sharing.sum(other => other.accepted())
       expect line.accepted() == 0 or accepted <= line.expense.cost
       expect reviewed.room == @room(line)
@@ -319,12 +372,14 @@ fn Model.draw_kind(self, edit rng: random.Rng, line: ModelLine) -> Kind {
     Kind.all
   } else if @grants[line.grant].is_closed {
     [:repay, :unrepay, :reopen, :link]
+  } else if @grants[line.grant].is_invited and rng.below(4) > 0 {
+    [:add, :add, :add, :redraft, :remove, :send_more, :send_more, :uninvite, :close]
   } else {
     match line.status {
-      :draft => [:add, :redraft, :remove, :send, :send, :accept]
-      :waiting => [:accept, :accept, :accept, :tell_apart, :link, :query, :disallow]
+      :draft => [:add, :redraft, :remove, :send, :send, :accept, :invite]
+      :waiting => [:accept, :accept, :accept, :tell_apart, :link, :query, :disallow, :invite]
       :queried => [:answer, :answer, :withdraw, :accept]
-      else => [:close, :close, :query, :accept, :link, :unlink, :amend]
+      else => [:close, :close, :query, :accept, :link, :unlink, :amend, :invite, :invite]
     }
   }
 
@@ -397,7 +452,7 @@ fn review_at_random(seed: Int, shops: List<Shop>, steps: Int) -> Set<(Kind, Bool
 test "the server allows and shows just what a plain model does" (seed: u16) {
   set_time_limit(5m)
   shops = each(numbered, dated)
-  play(() => { _ = review_at_random(seed, shops, steps: 100) })
+  play(() => { _ = review_at_random(seed, shops, steps: 150) })
 }
 
 test "a long review has every kind of step, both allowed and refused" {
