@@ -17,11 +17,19 @@ class Client:
         self.connection = http.client.HTTPConnection("127.0.0.1", port, timeout=60)
         self.headers = {"Content-Type": "application/json", "Origin": f"http://127.0.0.1:{port}"}
 
-    def call(self, export, **arguments):
+    def post(self, export, arguments):
         headers = {**self.headers, "Idempotency-Key": str(uuid.uuid4())}
         self.connection.request("POST", f"/_calls/{export}", json.dumps(arguments), headers)
         reply = self.connection.getresponse()
-        body = reply.read()
+        return reply, reply.read()
+
+    def refusal(self, export, **arguments):
+        reply, body = self.post(export, arguments)
+        assert reply.status == 400, (export, reply.status, body[:300])
+        return body.decode()
+
+    def call(self, export, **arguments):
+        reply, body = self.post(export, arguments)
         assert reply.status < 300, (export, reply.status, body[:300])
         if cookie := reply.getheader("Set-Cookie"):
             self.headers["Cookie"] = cookie.split(";")[0]
@@ -36,6 +44,18 @@ class Client:
         assert seconds < 3, "that's too long, since each save runs it again"
         assert self.reply_size < 3_000_000, "that's too much for a page to draw"
         return result
+
+    def send_invited(self, grant_id, expenses, message="Please list other spending."):
+        """Invites more lines, and then sends these as the grantee."""
+        self.call("more_lines/invite", id=grant_id, words=message, due="2027-05-31")
+        code = self.call("letters/letter", id=grant_id)["code"]
+        for expense in expenses:
+            self.call("report/add_line", code=code, expense=expense)
+
+        report = self.call("report/open", code=code)
+        drafts = [line for line in report["lines"] if line["status"] == "draft"]
+        seen = {"invitation": report["invitation"], "lines": drafts}
+        self.call("report/send_more", code=code, seen=seen, sender={"name": "Eve", "contact": "555"})
 
 
 def wait_until_listening(port):

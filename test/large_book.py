@@ -55,6 +55,29 @@ def check_worst_report(client, filler, shape):
     assert len(client.timed("matching/choices", grant_id=grant_id, number=1, other_grant=grant_id)) == 299
 
 
+def check_invited_lines(client, filler, per_invitation):
+    """Lines that weren't sent together are also searched for slips, of which these have many."""
+    text = (filler * 1000)[:1000]
+    grant_id = report(client, [])
+    expenses = [
+        {
+            "supplier": text[:80],
+            "receipt_number": f"1{text[:37]}{chr(0x4E00 + line // 10)}{line % 10}",
+            "description": text[:200],
+            "cost": 50,
+            "claimed": 1,
+        }
+        for line in range(300)
+    ]
+    for first in range(0, 300, per_invitation):
+        client.send_invited(grant_id, expenses[first : first + per_invitation], message=text)
+
+    print(f"{per_invitation} to an invitation, in {filler!a}")
+    assert len(client.timed("overview/grants")) == 1
+    lines = client.timed("review/account", id=grant_id)["lines"]
+    assert len(lines) == 300 and lines[0]["margin"]["has_open_match"] == (per_invitation == 1)
+
+
 with admin_of_new_server() as admin:
     check_years_of_grants(admin)
 
@@ -62,3 +85,7 @@ for filler in FILLERS:
     for shape in SHAPES:
         with admin_of_new_server() as admin:
             check_worst_report(admin, filler, shape)
+
+    for per_invitation in (1, 300):
+        with admin_of_new_server() as admin:
+            check_invited_lines(admin, filler, per_invitation)
