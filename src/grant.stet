@@ -20,8 +20,8 @@ pub fn Closing.owed(self) -> Money {
   if @is_repaid { 0 } else { @to_return }
 }
 
-// No Grant can exist, in memory or in the store, whose figures don't balance, or that's closed
-// with an invitation open.
+// No Grant can exist, in memory or in the store, whose figures don't balance, or that has an
+// invitation open while it's unsent or closed.
 pub data Grant {
   terms: Terms,
   awarded_at: Moment,
@@ -35,7 +35,7 @@ pub data Grant {
 }
   where accepted <= terms.award
     and (if closing is some(closed) { accepted + closed.to_return == terms.award } else { true })
-    and (closing is none or invitation is none)
+    and (invitation is none or (submission is not none and closing is none))
 
 pub fn Grant.is_sent(self) -> Bool { @submission is not none }
 pub fn Grant.is_closed(self) -> Bool { @closing is not none }

@@ -443,7 +443,7 @@ test "invitations are made one at a time, on a sent report, each under a new num
     (ended, first),
     (ended, Grant { ..ended, last_invitation: 0 }),
     (ended, Grant { ..second, last_invitation: 1 }),
-    (Grant { ..ended, submission: none }, Grant { ..second, submission: none }),
+    (Grant { ..ended, submission: none }, second),
   )
 
   before.grants.put(1, was)
