@@ -63,23 +63,42 @@ pub fn State.send_report(edit self, pass: Pass, submission: Submission) {
 }
 
 fn State.send_drafts(edit self, pass: Pass, added: Addition?) {
-  for (_, number) in @lines.keys_in(:under(pass.grant_id)) {
+  claim succeeds
+  claim every key: (Int, Int) {
+    if key.0 == pass.grant_id and (old @lines).row(key) is some(line) and line.status is :draft {
+      @lines.row(key) is some(sent) and is_sent_from(sent, line, added)
+    } else {
+      identical(@lines.row(key), (old @lines).row(key))
+    }
+  }
+
+  keys = @lines.keys_in(:under(pass.grant_id))
+  for done, (_, number) in keys {
     invariant @keeps_within_cost(old self) and identical(@grants, old @grants)
     invariant identical(@receipt_totals, old @receipt_totals)
     invariant if (old self).is_all_filed() { @is_all_filed() }
     invariant every key: (Int, Int) {
-      identical(@lines.row(key), (old @lines).row(key))
-        or (key.0 == pass.grant_id
-          and (old @lines).row(key) is some(draft)
-          and draft.status is :draft
-          and @lines.row(key) is some(sent)
-          and sent.status is :waiting
-          and sent.added == added)
+      if keys[..done].has(key) and (old @lines).row(key) is some(line) and line.status is :draft {
+        @lines.row(key) is some(sent) and is_sent_from(sent, line, added)
+      } else {
+        identical(@lines.row(key), (old @lines).row(key))
+      }
     }
 
-    line = @own_line(pass, number)
-    if line.status is :draft { @put_line(line.sent(added)) }
+    own = @own_line(pass, number)
+    if own.status is :draft { @put_line(own.sent(added)) }
   }
+}
+
+spec fn is_sent_from(sent: Line, draft: Line, added: Addition?) -> Bool {
+  sent.revision == draft.revision + 1 and identical(sent, Line {
+    ..draft,
+    receipt: sent.receipt,
+    status: :waiting,
+    reason: "",
+    revision: sent.revision,
+    added,
+  })
 }
 
 // ## More lines

@@ -44,3 +44,47 @@ pub fn a_grant_is_closed_as_seen(
     and closing.to_return == seen.value.award - seen.value.accepted
     and not closing.is_repaid
 }
+
+pub fn an_invitation_is_withdrawn_as_seen(
+  edit db: State,
+  edit tx: saved_state.Tx,
+  staff: Staff,
+  id: Int,
+  seen: calls.Seen<Invitation>,
+) -> ProofOnly<Bool> fails nothing {
+  claim result
+
+  before = copy db
+  more_lines.withdraw(staff, edit db, edit tx, id, seen) catch _ { return proof_only(true) }
+  proof_only(
+    before.grants.row(id)?.invitation == seen.value
+      and db.grants.row(id)?.invitation is none
+      and identical(db.lines, before.lines)
+  )
+}
+
+pub fn new_lines_are_sent_as_seen(
+  edit db: State,
+  edit tx: saved_state.Tx,
+  user: User?,
+  code: Text,
+  seen: calls.Seen<report.NewLines>,
+  sender: Sender,
+) -> ProofOnly<Bool> fails nothing {
+  claim result
+
+  before = copy db
+  report.send_more(user, edit db, edit tx, code, seen, sender) catch _ { return proof_only(true) }
+  id = before.grant_with_code(code) else return proof_only(false)
+  shown = before.own_lines(Pass { grant_id: id }).map(report.own_line)
+  proof_only(
+    before.grants.row(id)?.invitation == seen.value.invitation
+      and seen.value.lines == shown.filter(line => line.status is :draft)
+      and db.grants.row(id)?.invitation is none
+      and every number: Int {
+        if before.lines.row((id, number))?.status is some(:draft) {
+          db.lines.row((id, number))?.status is some(:waiting)
+        }
+      }
+  )
+}

@@ -31,7 +31,7 @@ pub data Grant {
   closing: Closing? = none,
   last_invitation: Int = 0,        // the number of the latest, which may have ended
   invitation: Invitation? = none,  // the one that's open
-  follow_up: FollowUp? = none,  // the latest
+  follow_up: FollowUp? = none,     // the latest
 }
   where accepted <= terms.award
     and (if closing is some(closed) { accepted + closed.to_return == terms.award } else { true })

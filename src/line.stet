@@ -22,7 +22,7 @@ pub data Line {
   status: Status = :draft,
   reason: Reason = "",  // what the grantee is told about the decision
   messages: List<Message> = [],
-  revision: Int = 1,  // goes up at each step, so that a screen that's behind can be told
+  revision: Int = 1,        // goes up at each step, so that a screen that's behind can be told
   added: Addition? = none,  // none for a draft, and for a line that came with the report
 } where if status is :accepted(amount) { amount <= expense.claimed } else { true }
 

@@ -150,6 +150,30 @@ pub fn answering_tells_nothing_else(
   proof_only(are_alike(in_a, in_b, a, b, code))
 }
 
+pub fn sending_more_tells_nothing_else(
+  edit a: State,
+  edit b: State,
+  edit tx: saved_state.Tx,
+  user: User?,
+  code: Text,
+  seen: calls.Seen<report.NewLines>,
+  sender: Sender,
+) -> ProofOnly<Bool> fails nothing {
+  proved require have_same_report(a, b, code)
+  claim result
+
+  if a.grant_with_code(code) is some(id) {
+    (keys, other_keys) = (a.lines.keys_in(:under(id)), b.lines.keys_in(:under(id)))
+    proof same_keys(a, b, id)
+    prove identical(keys, other_keys)
+    proof same_lines_at(a, b, keys)
+  }
+
+  in_a = outcome(() => report.send_more(user, edit a, edit tx, code, seen, sender))
+  in_b = outcome(() => report.send_more(user, edit b, edit tx, code, seen, sender))
+  proof_only(are_alike(in_a, in_b, a, b, code))
+}
+
 // ## Lemmas
 
 proof fn same_keys(a: State, b: State, id: Int) {

@@ -20,10 +20,11 @@ import ../share/terms { Terms }
 import ./closings
 import ./codes
 import ./daybook { Entry, Event }
-import ./grant { FollowUp, Grant, Submission }
+import ./grant { FollowUp, Grant, Invitation, Submission }
 import ./likeness
 import ./likeness { Likeness, Sketch }
 import ./line { Addition, Decision, Line, SeenLine }
+import ./more_lines
 import ./receipt
 import ./report
 import ./review

@@ -13,6 +13,7 @@ pub view InvitationPanel(book: Account, may_review: Bool) {
   var is_inviting = false
 
   contact = book.contact else return
+
   if book.invitation is some(invitation) {
     <OpenInvitation id={book.id} invitation={invitation} contact={contact} may_review={may_review}/>
   } else if may_review and book.balance.closing is none {

@@ -7,7 +7,12 @@ import ../../src/line { Message }
 import ../../src/report { OwnLine }
 
 // `children` are its entries, and `totals` the rows that are ruled off under them.
-pub view Ledger(children: view(), totals: view(), has_margin: Bool = false, label: Str = "Expenses") {
+pub view Ledger(
+  children: view(),
+  totals: view(),
+  has_margin: Bool = false,
+  label: Str = "Expenses",
+) {
   <div class="ledger" class.with-margin={has_margin}>
     <div class="ruled headings" aria-hidden="true">
       <div class="folio">"No."</div>
@@ -32,7 +37,9 @@ pub view Entry(line: OwnLine, children: view(), margin: view(), marks_draft: Boo
     <div class="particulars">
       <div class="heading">
         <h3>{@expense.supplier}</h3>
-        if marks_draft or line.status is not :draft { <span class="stamp">{status_label(line)}</span> }
+        if marks_draft or line.status is not :draft {
+          <span class="stamp">{status_label(line)}</span>
+        }
       </div>
       <p class="description">
         "Receipt {@expense.receipt_number}"

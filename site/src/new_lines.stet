@@ -24,11 +24,15 @@ pub view InvitationNotice(invitation: Invitation) {
 pub view InvitedLines(code: Text, new: NewLines) {
   <h2 id="new-lines">"New lines"</h2>
   <Ledger label="New lines">
-    for line in new.lines { <DraftLine code={code} line={line} marks_draft={true}/> }
+    for line in new.lines {
+      <DraftLine code={code} line={line} marks_draft={true}/>
+    }
     if new.lines.is_empty() {
       <BlankEntry>"Nothing new is listed yet. Add a receipt below."</BlankEntry>
     }
-    view totals() { <TotalRow label="Total of the new lines" claimed={total_of(new)}/> }
+    view totals() {
+      <TotalRow label="Total of the new lines" claimed={total_of(new)}/>
+    }
   </Ledger>
   <div class="columns">
     <NewExpenseForm code={code}/>
