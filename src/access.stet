@@ -53,14 +53,20 @@ pub fn State.grant(self, _desk: Desk, id: Int) -> Grant { @find_grant(id) }
 
 // A draft is the grantee's own business until it's sent, so none of the next three gives one.
 pub fn State.sent_lines(self, _desk: Desk, grant_id: Int) -> List<Line> {
+  claim every line in result { line.status is not :draft }
+
   @lines.all().under(grant_id).values().filter(line => line.status is not :draft)
 }
 
 pub fn State.claims_on(self, _desk: Desk, receipt: Str) -> List<Line> {
+  claim every line in result { line.status is not :draft }
+
   @lines_on(receipt).filter(line => line.status is not :draft)
 }
 
 pub fn State.sent_line(self, _desk: Desk, grant_id: Int, number: Int) -> Line {
+  claim if succeeds { result.status is not :draft }
+
   found = @find_line(grant_id, number)
   if found.status is :draft { fail calls.not_found("That line isn't in the report.") }
   found

@@ -74,7 +74,7 @@ pub fn only_own_lines_are_shown(db: State, user: User?, code: Text) -> ProofOnly
 
 // ## Saving
 // Each of these gets the same reply or refusal in both books, and leaves them with the same report.
-// So no series of them tells the books apart. Sending a report is left to src/access.tests.
+// So no series of them tells the books apart.
 
 spec fn are_alike<T>(in_a: Outcome<T>, in_b: Outcome<T>, a: State, b: State, code: Text) -> Bool {
   identical(in_a, in_b) and (if in_a is :replied(_) { have_same_report(a, b, code) })
@@ -147,6 +147,30 @@ pub fn answering_tells_nothing_else(
 
   in_a = outcome(() => report.answer(user, edit a, edit tx, code, seen, expense, words))
   in_b = outcome(() => report.answer(user, edit b, edit tx, code, seen, expense, words))
+  proof_only(are_alike(in_a, in_b, a, b, code))
+}
+
+pub fn sending_tells_nothing_else(
+  edit a: State,
+  edit b: State,
+  edit tx: saved_state.Tx,
+  user: User?,
+  code: Text,
+  seen: calls.Seen<List<report.OwnLine>>,
+  sender: Sender,
+) -> ProofOnly<Bool> fails nothing {
+  proved require have_same_report(a, b, code)
+  claim result
+
+  if a.grant_with_code(code) is some(id) {
+    (keys, other_keys) = (a.lines.keys_in(:under(id)), b.lines.keys_in(:under(id)))
+    proof same_keys(a, b, id)
+    prove identical(keys, other_keys)
+    proof same_lines_at(a, b, keys)
+  }
+
+  in_a = outcome(() => report.send(user, edit a, edit tx, code, seen, sender))
+  in_b = outcome(() => report.send(user, edit b, edit tx, code, seen, sender))
   proof_only(are_alike(in_a, in_b, a, b, code))
 }
 
