@@ -453,10 +453,9 @@ fn joins_only_when_invited(before: State, after: State) -> Bool {
     line = now else return true
     if was?.status is not (none | some(:draft)) { return line.added == was?.added }
     grant = before.grants.get(grant_id)
-    line.status is :draft
-      or grant?.submission is none
-      or (is_answered(grant, after.grants.get(grant_id))
-        and line.added?.invitation == grant?.invitation?.number)
+    if line.status is :draft { return true }
+    line.added?.invitation == grant?.invitation?.number
+      and (grant?.submission is none or is_answered(grant, after.grants.get(grant_id)))
   })
 }
 

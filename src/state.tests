@@ -508,6 +508,13 @@ test "a line joins a sent report only in answer to its open invitation" {
 
   // A line that came with the report can't be marked as a later one.
   expect broken_rule(invited_book(:queried), :admin, book => book.put_line(sent_under(1))) == rule
+  var unsent = book_with_line(:draft)
+  sent = unsent.find_grant(1)
+  unsent.grants.put(1, Grant { ..sent, submission: none })
+  expect broken_rule(unsent, :admin, book => {
+    book.put_line(sent_under(1))
+    book.grants.put(1, sent)
+  }) == rule
 }
 
 test "new lines are sent together, and only a withdrawal leaves one unsent" {
