@@ -2,7 +2,7 @@
 
 A public spending report for small grantees, and a private review desk that notices when one receipt is claimed against several grants.
 
-A grantee opens `/`, enters the code on their award letter, lists their receipts and sends the report. At `/desk` a reviewer reads it in a ruled account book, whose margin shows who else has claimed each receipt. If it has missed one, **Match…** lets her pick the other line. She accepts, disallows or queries each line, and then closes the grant. NOTES.md has the rules.
+A grantee opens `/`, enters the code on their award letter, lists their receipts and sends the report. At `/desk` a reviewer reads it in a ruled account book, whose margin shows who else has claimed each receipt. If it has missed one, **Match…** lets her pick the other line. She accepts, disallows or queries each line, and then closes the grant. If something was disallowed or left out, **Invite more lines…** lets the grantee add to a sent report, without reopening the rest. NOTES.md has the rules.
 
 Each grant has a daybook of who did what. "The grantee" there means whoever used the code, who may be a reviewer, since they print the letters.
 
@@ -27,12 +27,14 @@ Staff join by invitation, from **People**, and `stet run` prints the mail. Admin
 - A grant's accepted total is the sum of its accepted lines.
 - A line isn't accepted, or its accepted amount changed, while an accepted or undecided line is a near match that nobody has ruled on. The search for those misses no line.
 - A change that's made with a code touches only that code's grant, lines and daybook, and no receipt's total. Without a code, only a reviewer or an admin changes any of those. This trusts a mutation to pass `use_code` the code that it was sent, and a reviewer is only held to it by a mutation that does.
-- A grant isn't closed while a line is undecided, and a closed grant's award and lines don't change, though a line can still be matched with a later one.
+- A grant isn't closed while a line is undecided or an invitation to add lines is open, and a closed grant's award and lines don't change, though a line can still be matched with a later one.
 - A grant isn't closed while one of its accepted lines is on a receipt with more accepted than the cost that any accepted or undecided line gives.
 - A grant isn't closed while the search for receipts that may be paid twice finds one of its lines. That search is only tested.
-- Once a report is sent no line is added, and a sent line is never removed. Its expense changes only while it's queried.
-- A line stays a draft until its report is sent, and never becomes one again. Its revision goes up whenever anything but its filing changes.
-- Only a reviewer or an admin makes an award, issues a code, decides a line, matches receipts or closes a grant. Only an admin reopens one, and not while its money is marked as returned.
+- A sent line is never removed, and its expense changes only while it's queried, with or without an invitation. Making, answering or withdrawing one changes no earlier line at all.
+- A sent report's unsent lines are added to, changed or removed only while an invitation is open. One joins the report only in the sending that ends that invitation, and is marked with it for good.
+- An invitation is made only on a sent report that has none open, and under a new number. An open one is never edited.
+- A line is a draft for as long as its report is unsent, and a sent line never becomes one again. Its revision goes up whenever anything but its filing changes.
+- Only a reviewer or an admin makes an award, issues a code, decides a line, matches receipts, invites more lines, withdraws an invitation or closes a grant. Only an admin reopens one, and not while its money is marked as returned.
 - Nothing in a daybook is edited or removed, and nor is a question or an answer on a sent line.
 
 A new release also checks the accepted lines' costs, the filing and the totals on the rows that it starts with, and won't start if one is wrong.
@@ -40,22 +42,25 @@ A new release also checks the accepted lines' costs, the filing and the totals o
 The one-time upgrade of saved data (src/upgrade.stet) is proved to keep the totals right, and within the accepted lines' costs. In place of the other rules, it's checked as it's made: it must file every line rightly, and change nothing but the filing and the rulings. That it keeps what each ruling meant is only tested, on generated books and on one that the last release saved (test/old_book.py).
 
 **Proved of the calls that exist today,** so a new one needs a proof of its own:
-- A code reveals only its own report (src/privacy.stet). Take any two books that have the same rows for that grant, however their other grants, lines, notes, totals and rulings differ. Opening the report gets the same reply or refusal in both. So does adding, changing, removing or answering a line, which also leaves the two reports the same. That says nothing of timing or panics, and a decision that the grantee is shown may itself have been made because of someone else's claim.
+- A code reveals only its own report (src/privacy.stet). Take any two books that have the same rows for that grant, which include its invitation, however their other grants, lines, notes, totals and rulings differ. Opening the report gets the same reply or refusal in both. So does adding, changing, removing or answering a line, or sending the report or its new lines, which also leaves the two reports the same. That says nothing of timing or panics, and a decision that the grantee is shown may itself have been made because of someone else's claim.
 - A decision succeeds only on the revision that the reviewer saw, and saves what they asked for, which is never more than the line claims. Closing succeeds only on the award and the accepted total that they saw, and what's to be returned is then the difference (src/deciding.stet).
+- Withdrawing succeeds only on the invitation that the reviewer saw, and changes no line. Sending new lines succeeds only on the invitation and the unsent lines that the sender saw. It ends the invitation, and puts every one of them up for review (src/deciding.stet).
 
 **Proved of single functions:**
-- Closing an open grant's row always succeeds, and accepted spending plus the money to be returned then equals the award. An award can be amended exactly when it's open and the new sum covers what's accepted, and a grant reopened exactly when it's closed and not marked as repaid (src/grant.stet).
+- Closing a grant's row succeeds exactly when it's open and has no invitation, and accepted spending plus the money to be returned then equals the award. More lines can be invited exactly when it's sent, open and has no invitation. An award can be amended exactly when it's open and the new sum covers what's accepted, and a grant reopened exactly when it's closed and not marked as repaid (src/grant.stet).
 - The test of a receipt's room refuses an acceptance exactly when the total would pass the cost on that line, or on another that's accepted or undecided (src/posting.stet).
+- The three functions that give the desk a report's lines, a receipt's lines or one line never give an unsent one (src/access.stet).
 
-**Checked on every save, but not proved of every change:** that each grant balances and stays within its award, that no line claims more than its cost or has more accepted than it claims, that no ruling or upgrade takes a receipt over the lowest cost that an accepted or undecided line gives, that sending a report leaves none of its lines a draft, and that only a reviewer sets someone else's name.
+**Checked on every save, but not proved of every change:** that each grant balances and stays within its award, that no line claims more than its cost or has more accepted than it claims, that no ruling or upgrade takes a receipt over the lowest cost that an accepted or undecided line gives, that sending a report or its new lines leaves none of them a draft, and that only a reviewer sets someone else's name.
 
 **Only tested:**
-- Which wordings count as the same or as near matches. This is a guess from what was typed. It misses a receipt that's given a quite different number, or its number in one report and its date in another, unless a reviewer matches them by hand. Nothing can tell that a lone receipt's cost is false.
+- Which wordings count as the same or as near matches, including between lines that weren't sent together. This is a guess from what was typed. It misses a receipt that's given a quite different number, or its number in one report and its date in another, unless a reviewer matches them by hand. Nothing can tell that a lone receipt's cost is false.
 - That a ruling links or parts the wordings that it's about, and covers later lines. That it's refused if either line has changed.
-- That a valid request is accepted. src/model.tests plays long random reviews, with every kind of step on a report, a ruling or a closing, and expects the server to allow, refuse and show just what a plain model does.
-- That sending a report gives nothing away, and nor does any other route that a grantee can reach. That the desk's screens show nothing of a draft, that one can't be matched or told from a line that doesn't exist, and that an auditor sees no code.
+- That a valid request is accepted. src/model.tests plays long random reviews, with every kind of step on a report, an invitation, a ruling or a closing, and expects the server to allow, refuse and show just what a plain model does.
+- That no other route that a grantee can reach gives anything away. That the desk's screens show nothing of an unsent line, that one can't be matched or told from a line that doesn't exist, and that an auditor sees no code.
 - That the desk's screens stay quick with a report of 300 lines, in the slowest kinds that we could think of (test/large_book.py).
-- The figures in the margin, the lists and the spreadsheet, everything on the page, and what happens with other stale screens, races, lost replies and restarts.
+- That data from before invitations opens as it was (test/uninvited_book.py).
+- The figures in the margin, the lists and the spreadsheet, what the daybook says, the day on a new line, everything on the page, and what happens with other stale screens, races, lost replies and restarts.
 
 The proofs take Stet's store on trust, and are about calls that return. Codes are saved as they are, so that a letter can be printed again, so guard the data folder and its backups.
 
@@ -74,6 +79,6 @@ For a hosting service, run `stet release --verify --target x86_64-linux-gnu` and
 - HOST=0.0.0.0 serves other machines, and PORT is 8080 by default. HOSTS lists the names that people call it by, separated by commas, such as notes.example.com or a router's nas.lan or nas.fritz.box. The server refuses any other, apart from an address or a local name such as localhost.
 - STET_BEHIND_PROXY=https says that a proxy in front of it handles TLS. With no proxy, as on a local network, set it to `none`. Passwords and cookies then travel unencrypted.
 - DATA is the folder that it saves in, which has to be on a disk that lasts. After the first start, set DATA_THERE=1, so that it won't start empty if that disk is missing. Back it up with `out/backup --from FOLDER --to NEW_FOLDER`, and never with cp.
-- Back up before you first start this release on older data. It refiles every line as it starts, and an earlier release can't open the result.
+- Back up before you first start this release on older data. An earlier release can't open what it saves, and if the data is from before dates were told apart, it refiles every line as it starts.
 - ADMIN_EMAIL and ADMIN_PASSWORD add an admin. Use an address that's yours, since its mail can reset the password. If no admin can sign in, a new address adds another.
 - SMTP is the mail relay's HOST:PORT, and SMTP_LOGIN is user:password@HOST if it needs a login. MAIL_FROM is the sender's address, and SITE_URL is where a mail's links lead.
