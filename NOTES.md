@@ -1,7 +1,13 @@
 # Notes
 
 ## Open questions
-None.
+- **May a filled-in reason tell a grantee of someone else's claim, or of a match?** The ticket asks for
+  "This receipt's cost is given as…" whenever the receipt was the limit. But its figures may be another
+  report's, and a code never shows those. That rule is kept, so no reason is filled in if the receipt has
+  money accepted on another grant, or only another report gives its lowest cost. The same goes for a
+  line of the same report that's on the receipt only by a reviewer's ruling, since a code never shows a
+  match. Those grantees still see no explanation unless the reviewer types one. Even a vague sentence
+  would give it away, whereas a blank looks like any other part acceptance.
 
 ## Rules that must always hold
 Who may do what:
@@ -44,6 +50,9 @@ The review:
 - Nobody decides on a line that has changed since they saw it, or closes a grant on figures that have.
 - Nobody sends new lines, or withdraws an invitation, unless the invitation is the one that they saw.
   Sending also needs the new lines to be as they saw them, whatever has become of the earlier ones.
+- A reason that the reviewer typed is never replaced or added to.
+- A reason that's filled in was true when the line was accepted. It's worked out from that grant's own
+  report alone, and makes no difference to what can be accepted or is to be returned.
 - Nothing in a grant's daybook is edited or removed.
 
 ## Other rules that a user would notice
@@ -81,6 +90,13 @@ The review:
   undecided line gives a higher one.
 - A line can be accepted in part, and any decision can be changed until the grant is closed.
 - A code shows its own lines' decisions and reasons, as soon as they're made.
+- If a reviewer accepts all of a line's room, which is less than it claims, and gives no reason or only
+  spaces, one is filled in. No other decision gets one, and nor does one from an earlier release.
+  - If the award was the limit, or both allowed the same: "Only $150.00 of the award was left."
+  - If the receipt was: "This receipt's cost is given as $300.00, and $200.00 of it had already been
+    accepted." That leaves out the line's own amount, and ends after the cost if nothing had been
+    accepted. It's given only if the report's own sent lines with that wording account for both figures.
+- A filled-in reason keeps its figures until the line is reconsidered or decided again.
 - Grantees get no mail. They see a question or an invitation when they next enter their code, so the
   desk shows the latest contact that they sent, even with "nothing to add".
 - Lines with nothing in the margin and no past question can be accepted together.
@@ -98,6 +114,7 @@ The review:
   the day that it was typed. The report keeps its first date.
 - The daybook has each invitation with its message and date, each withdrawal, and each sending under
   an invitation with its sender and how many lines it had.
+- The daybook writes a due date as "Mar 15, 2027", in old entries too.
 - A grant can be closed with no report, and the whole award is then owed back. It can't be reopened
   while its money is marked as returned.
 - An award can be amended while it's open, but not to less than has been accepted. It can't be deleted.
