@@ -1,5 +1,6 @@
 // A grant's daybook has the staff's notes, and a record of who did what. No grantee sees it.
 import time
+import zone
 import ../share/expense { Words }
 import ../share/money { Money, dollars }
 import ../share/sender { Sender }
@@ -47,7 +48,7 @@ pub fn Entry.text(self) -> Text {
     :repaid(false) => "Marked the money as not returned"
     :reopened => "Reopened the grant"
     :note(_, words) => words
-    :invited(message, due) => "Invited more lines, due {due}: “{message}”"
+    :invited(message, due) => "Invited more lines, due {written(due)}: “{message}”"
     :invitation_withdrawn => "Withdrew the invitation to add lines"
     :sent_more(sender, 0) => "Sent no more lines, from {sender.name}, {sender.contact}"
     :sent_more(sender, count) =>
@@ -56,5 +57,8 @@ pub fn Entry.text(self) -> Text {
 }
 
 fn summary(terms: Terms) -> Text {
-  "{dollars(terms.award)} to {terms.grantee} for “{terms.purpose}”, due {terms.report_due}"
+  "{dollars(terms.award)} to {terms.grantee} for “{terms.purpose}”, due {written(terms.report_due)}"
 }
+
+// As the page's `locale.date` writes it.
+fn written(day: time.Date) -> Text { zone.format("%b %-d, %-Y", day.start_of_day()) }

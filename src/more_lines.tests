@@ -58,7 +58,7 @@ test "an invitation holds up the closing, even after a restart, until it's withd
     expect report_for(choir).invitation is none and stage_of(admin, choir) is :ready_to_close
     close_grant(admin, choir)
     expect later_entries(invited("al", :auditor).0, choir) == [
-      "Admin: Invited more lines, due 2027-03-15: “Please list other spending.”",
+      "Admin: Invited more lines, due Mar 15, 2027: “Please list other spending.”",
       "Admin: Withdrew the invitation to add lines",
       "Admin: Closed the grant, with $400.00 to be returned",
     ]
@@ -273,9 +273,9 @@ test "“nothing to add” ends the invitation that was seen, and no other" {
     expect stage_of(admin, choir) is :ready_to_close
     expect admin.send(late_withdrawal) fails e and e.code == "no_invitation"
     expect later_entries(admin, choir) == [
-      "Admin: Invited more lines, due 2027-03-15: “Please list other spending.”",
+      "Admin: Invited more lines, due Mar 15, 2027: “Please list other spending.”",
       "Admin: Withdrew the invitation to add lines",
-      "Admin: Invited more lines, due 2027-03-15: “Please list other spending.”",
+      "Admin: Invited more lines, due Mar 15, 2027: “Please list other spending.”",
       "The grantee: Sent no more lines, from Eve, 555-0199",
     ]
   })

@@ -54,7 +54,7 @@ test "inviting isn't offered on an unsent report or a closed grant, and an audit
     admin.send(inviting(choir))
     tab = open_account(auditor, choir)
     expect tab.has_text(css(".invitation"), "Please list other spending.")
-    expect tab.has_text(css(".daybook"), "Invited more lines, due 2027-03-15")
+    expect tab.has_text(css(".daybook"), "Invited more lines, due Mar 15, 2027")
     expect not tab.is_visible("Withdraw the invitation")
 
     admin.send(withdrawing(choir))

@@ -1,10 +1,14 @@
+import calls { Edit }
 import test_tabs { css }
 import server/scenarios { wait }
+import ../share/terms { Terms }
 import ./account { signed_in }
+import ./awards { award, terms_of }
 import ./closings { close_grant }
 import ./line { expense_of }
 import ./main { play }
 import ./matching { rule_on }
+import ./more_lines { day }
 import ./people { invited }
 import ./report { answer_line, reported }
 import ./report_page { open_report }
@@ -62,6 +66,26 @@ test "the daybook says who did what" {
 
     expect tab.texts(css(".daybook small")).reversed().map(byline => Text(byline.cut(',').0))
       == ["Admin", "The grantee", "bo", "bo", "The grantee", "bo", "Admin"]
+  })
+}
+
+test "the daybook writes an amended award's due dates as the rest of the page does" {
+  play(() => {
+    (due, written) = each(
+      ("2027-03-15", "Mar 15, 2027"),
+      ("2027-09-01", "Sep 1, 2027"),
+      ("9999-12-31", "Dec 31, 9999"),
+      ("0027-01-01", "Jan 1, 27"),
+    )
+    admin = signed_in("admin")
+    (choir, first) = (award(admin, "Choir", 500), terms_of("Choir", 500))
+    change = Edit.of(first, Terms { ..first, award: 600, report_due: day(due) })
+    _ = admin.send(Server.awards.amend(choir.id, change))
+
+    tab = open_account(admin, choir)
+    expect tab.texts(css(".stats dd")).has(written)
+    expect tab.texts(css(".daybook li p"))[0]
+      == "Amended the award, from $500.00 to Choir for “Project”, due Apr 30, 2027, to $600.00 to Choir for “Project”, due {written}"
   })
 }
 
