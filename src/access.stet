@@ -3,7 +3,7 @@ part of state
 
 // ## Grantees
 
-// Someone who has given a grant's code. Only `pass_for` makes one, and it opens only that grant.
+// Someone who has given a grant's code. Only `pass_for` gives one out, and it opens only that grant.
 pub check Pass { grant_id: Int }
 
 pub fn State.pass_for(self, code: Str) -> Pass {

@@ -143,10 +143,21 @@ pub fn State.decide(
   now: Moment,
 ) {
   @find_grant(grant_id).check_is_open()
-  decided = @find_line(grant_id, number).decided(decision, words, now)
+  line = @find_line(grant_id, number)
+  decided = line.decided(decision, @words_for(line, decision, words), now)
   @put_line(decided)
   if decided.is_accepted() { @check_no_open_match(@find_line(grant_id, number)) }
   @record(grant_id, staff.id, now, :line_became(number, decided.status))
+}
+
+// What the reviewer typed, unless that's blank and the line is cut short for want of room.
+fn State.words_for(self, line: Line, decision: Decision, typed: Reason) -> Reason {
+  :accept(amount) = decision else return typed
+  if not typed.is_blank() or amount >= line.expense.claimed { return typed }
+
+  // The grantee will read this, so it goes by only what their code opens.
+  pass = Pass { grant_id: line.grant_id }
+  shortfall.of(amount, line, @own_grant(pass), @own_lines(pass))?.reason() else typed
 }
 
 pub fn State.answer(

@@ -5,6 +5,7 @@ import ../share/expense { Words }
 import ../share/money { Money, dollars }
 import ../share/sender { Sender }
 import ../share/terms { Terms }
+import ./line { Line }
 
 pub data Submission { sender: Sender, at: Moment }
 
@@ -43,6 +44,9 @@ pub fn Grant.is_closed(self) -> Bool { @closing is not none }
 pub fn Grant.latest_sender(self) -> Sender? {
   if @follow_up is some(later) { later.sender } else { @submission?.sender }
 }
+
+// How much of the award is left for one of its lines, whose own share doesn't count against it.
+pub fn Grant.left_for(self, line: Line) -> Money { @terms.award - @accepted + line.accepted() }
 
 pub fn Grant.check_is_open(self) {
   if @is_closed() {

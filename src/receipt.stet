@@ -36,8 +36,14 @@ pub fn disallowed_costs(lines: [Line]) -> List<Money> {
 
 // How much of the receipt is left for one of its lines, whose own share doesn't count against it.
 pub fn room_for(line: Line, lines: [Line]) -> Money {
+  (cost, accepted) = cost_and_accepted(line, lines)
+  max(cost - accepted, 0)
+}
+
+// The receipt's cost if `line` were to be accepted, and what its other lines have had accepted.
+pub fn cost_and_accepted(line: Line, lines: [Line]) -> (Money, Money) {
   others = lines.filter(other => other.key() != line.key())
   costs = others.filter(other => other.is_standing()).map(other => other.expense.cost)
   cost = min(line.expense.cost, costs.min() else line.expense.cost)
-  max(cost - others.sum(other => other.accepted()), 0)
+  (cost, others.sum(other => other.accepted()))
 }

@@ -58,11 +58,10 @@ fn reviewed(
   line: Line,
 ) -> ReviewedLine {
   on_receipt = receipt.room_for(line, db.claims_on(desk, line.receipt))
-  in_award = grant.terms.award - grant.accepted + line.accepted()
   ReviewedLine {
     number: line.number,
     line: own_line(line),
-    room: min(line.claimed(), min(on_receipt, in_award)),
+    room: min(line.claimed(), min(on_receipt, grant.left_for(line))),
     margin: margin.beside(db, desk, edit matcher, line),
   }
 }

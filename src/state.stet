@@ -29,6 +29,7 @@ import ./receipt
 import ./report
 import ./review
 import ./roles { Role }
+import ./shortfall
 import ./wording { Wording }
 
 pub type UserName = Text
