@@ -3,7 +3,7 @@ part of state
 
 // ## Grantees
 
-// Someone who has given a grant's code. Only `pass_for` gives one out, and it opens only that grant.
+// What a grant's code opens, which is only that grant. Only `pass_for` gives one out.
 pub check Pass { grant_id: Int }
 
 pub fn State.pass_for(self, code: Str) -> Pass {

@@ -4,7 +4,7 @@ import calls { Edit, Seen }
 import random
 import server/scenarios { Reply, TestClient, anonymous, kill, start }
 import ../share/expense { Expense }
-import ../share/money { Amount, Money }
+import ../share/money { Amount, Money, dollars }
 import ../share/sender { Sender }
 import ./account { signed_in }
 import ./awards { Award, award, terms_of }
@@ -44,6 +44,7 @@ data ModelLine {
   shop: Shop,
   expense: Expense,
   status: Status = :draft,
+  reason: Text = "",
   sent_under: Int = 0,  // how many invitations its grant had had when it was sent
 }
 
@@ -96,6 +97,26 @@ fn Model.room(self, line: ModelLine) -> Money {
   on_receipt = cost - others.sum(other => other.accepted())
   in_award = @grants[line.grant].award - @accepted_for(line.grant) + line.accepted()
   max(0, min(line.claimed(), min(on_receipt, in_award)))
+}
+
+// The reason that a line is left with, if `sum` is accepted on it now.
+fn Model.reason(self, line: ModelLine, sum: Money, typed: Text) -> Text {
+  if not typed.is_blank() or sum != @room(line) or sum == line.expense.claimed { return typed }
+  in_award = @grants[line.grant].award - @accepted_for(line.grant) + line.accepted()
+  if sum == in_award { return "Only {dollars(sum)} of the award was left." }
+
+  others = @sharing(line).filter(other => other != line and other.stands())
+  accepted = others.sum(other => other.accepted())
+  cost = sum + accepted
+
+  // A code shows nothing of another report, or of a ruling.
+  own = others.filter(other => other.grant == line.grant and other.shop == line.shop)
+  if others.any(other => other.accepted() > 0 and not own.has(other)) { return typed }
+  if not (own + [line]).any(one => one.expense.cost == cost) { return typed }
+
+  given = "This receipt's cost is given as {dollars(cost)}"
+  if accepted == 0 { return "{given}." }
+  "{given}, and {dollars(accepted)} of it had already been accepted."
 }
 
 fn look_alike(a: ModelLine, b: ModelLine) -> Bool {
@@ -156,7 +177,16 @@ type Kind =
   | reopen
 
 // A step uses the parts that its kind needs. `at` and `other` are positions in the model's lines.
-data Step { kind: Kind, grant: Int, at: Int, other: Int, shop: Shop, expense: Expense, sum: Amount }
+data Step {
+  kind: Kind,
+  grant: Int,
+  at: Int,
+  other: Int,
+  shop: Shop,
+  expense: Expense,
+  sum: Amount,
+  words: Text,
+}
 
 fn Model.allows(self, step: Step) -> Bool {
   (grant, line, other) = (@grants[step.grant], @lines[step.at], @lines[step.other])
@@ -192,7 +222,7 @@ fn Model.allows(self, step: Step) -> Bool {
 }
 
 fn Model.apply(edit self, step: Step) {
-  Step { kind, grant, at, shop, expense, sum, .. } = step
+  Step { kind, grant, at, shop, expense, sum, words, .. } = step
   (line, other) = (copy @lines[at], copy @lines[step.other])
   match kind {
     :add => {
@@ -216,10 +246,13 @@ fn Model.apply(edit self, step: Step) {
       @grants[grant].invitations += 1
     }
     :uninvite => @grants[grant].is_invited = false
-    :accept => @lines[at].status = :accepted(sum)
-    :disallow => @lines[at].status = :disallowed
-    :query => @lines[at].status = :queried
-    :reconsider => @lines[at].status = :waiting
+    :accept => {
+      reason = @reason(line, sum, words)
+      @lines[at] = ModelLine { ..line, status: :accepted(sum), reason }
+    }
+    :disallow => @lines[at] = ModelLine { ..line, status: :disallowed, reason: words }
+    :query => @lines[at] = ModelLine { ..line, status: :queried, reason: "" }
+    :reconsider => @lines[at] = ModelLine { ..line, status: :waiting, reason: "" }
     :answer => @lines[at] = ModelLine { ..line, shop, expense, status: :waiting }
     :withdraw => @lines[at].status = :withdrawn
     :link => {
@@ -289,10 +322,10 @@ fn Model.send(self, admin: TestClient, step: Step) -> Reply {
       expense: Expense? = if step.kind is :answer { step.expense } else { none }
       grantee.post_call(Server.report.answer(code, Seen.of(@shown(line)), expense, "So"))
     }
-    :accept => @decide(admin, line, :accept(step.sum))
-    :disallow => @decide(admin, line, :disallow)
-    :query => @decide(admin, line, :query)
-    :reconsider => @decide(admin, line, :reconsider)
+    :accept => @decide(admin, line, :accept(step.sum), step.words)
+    :disallow => @decide(admin, line, :disallow, step.words)
+    :query => @decide(admin, line, :query, "Why?")
+    :reconsider => @decide(admin, line, :reconsider, step.words)
     :link | :tell_apart | :look_again => {
       is_told_apart = @told_apart.has((line.shop, other.shop))
       seen = Seen.of(Comparison { first: @seen(line), second: @seen(other), is_told_apart })
@@ -315,8 +348,8 @@ fn Model.send(self, admin: TestClient, step: Step) -> Reply {
   }
 }
 
-fn Model.decide(self, admin: TestClient, line: ModelLine, decision: Decision) -> Reply {
-  admin.post_call(Server.review.decide(Seen.of(@seen(line)), decision, "Why?"))
+fn Model.decide(self, admin: TestClient, line: ModelLine, decision: Decision, words: Str) -> Reply {
+  admin.post_call(Server.review.decide(Seen.of(@seen(line)), decision, words))
 }
 
 fn Model.compare(self, admin: TestClient) {
@@ -333,6 +366,7 @@ fn Model.compare(self, admin: TestClient) {
 
     expect report.lines.map(line => (line.number, line.expense, line.status))
       == lines.map(line => (line.number, line.expense, line.status))
+    expect report.lines.map(line => Text(line.reason)) == lines.map(line => line.reason)
     expect report.terms.award == grant.award and (report.submission is not none) == grant.is_sent
     expect report.lines.map(line => line.added_at is not none)
       == lines.map(line => line.sent_under > 0)
@@ -353,7 +387,7 @@ fn Model.compare(self, admin: TestClient) {
       (line, sharing) = (sent[i], @sharing(sent[i]))
       accepted = sharing.sum(other => other.accepted())
       expect line.accepted() == 0 or accepted <= line.expense.cost
-      expect reviewed.room == @room(line)
+      expect reviewed.room == @room(line) and reviewed.line.reason == line.reason
       expect reviewed.margin.has_open_match == (line.stands() and @has_open_match(line))
       expect (reviewed.margin.shared is not none) == (sharing.size > 1)
       if reviewed.margin.shared is some(shared) {
@@ -386,7 +420,7 @@ fn Model.draw_kind(self, edit rng: random.Rng, line: ModelLine) -> Kind {
   kinds[rng.below(kinds.size)]
 }
 
-fn Model.draw(self, edit rng: random.Rng, at: Int, kind: Kind) -> Step {
+fn Model.draw(self, edit rng: random.Rng, at: Int, kind: Kind, words: Str) -> Step {
   shop = @shops[rng.below(@shops.size)]
 
   // A lower cost that comes in an answer may be under what's been accepted already.
@@ -411,7 +445,7 @@ fn Model.draw(self, edit rng: random.Rng, at: Int, kind: Kind) -> Step {
   }
 
   sum = max(sums[rng.below(4)], 0.01)
-  Step { kind, grant: line.grant, at, other: rng.below(@lines.size), shop, expense, sum }
+  Step { kind, grant: line.grant, at, other: rng.below(@lines.size), shop, expense, sum, words }
 }
 
 // Returns each kind of step that was tried, and whether it was allowed.
@@ -430,7 +464,7 @@ fn review_at_random(seed: Int, shops: List<Shop>, steps: Int) -> Set<(Kind, Bool
   for count in 0..steps {
     at = rng.below(model.lines.size)
     kind = opening.get(count) else model.draw_kind(edit rng, model.lines[at])
-    step = model.draw(edit rng, at, kind)
+    step = model.draw(edit rng, at, kind, words: ["", "  ", "Why?"][count % 3])
     if kind is :remove and model.lines_of(step.grant).size == 1 { continue }
 
     // A refusal has to be a mutation's own, and not a broken rule or a panic.

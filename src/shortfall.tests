@@ -7,6 +7,7 @@ import ./awards { Award, terms_of }
 import ./closings { close_grant }
 import ./line { Decision, expense_of }
 import ./main { play }
+import ./matching { rule_on }
 import ./more_lines { inviting }
 import ./report { add, report_for, reported, sending_more }
 import ./report_page { open_report }
@@ -184,5 +185,69 @@ test "a line that's decided again doesn't count its own amount" {
     admin.send(deciding(choir, 2, :accept(40), "For now"))
     admin.send(deciding(choir, 2, :accept(room)))
     expect reasons(choir) == ["", reason]
+  })
+}
+
+// ## What a reason mustn't give away
+
+test "a line that another report cuts short looks just like one that the reviewer chose to" {
+  play(() => {
+    admin = signed_in("admin")
+    (theirs, decision, room) = each(
+      (hall(300, 60), Decision.accept(60), Amount(40)),
+      (hall(250, 10), Decision.reconsider, Amount(50)),
+      (hall(250, 10), Decision.accept(10), Amount(40)),
+    )
+    pantry = reported(admin, "Pantry", 1000, [theirs])
+    admin.send(deciding(pantry, 1, decision))
+    choir = listed_twice(admin)
+    expect admin.send(Server.review.account(choir.id)).lines[1].room == room
+    admin.send(deciding(choir, 2, :accept(room)))
+
+    rent = expense_of("Rooms", "9", 300, 200)
+    alone = reported(admin, "Choir", 1000, [rent, rent])
+    admin.send(deciding(alone, 1, :accept(200)))
+    admin.send(deciding(alone, 2, :accept(room)))
+    expect reasons(choir) == ["", ""] and reasons(alone) == ["", ""]
+  })
+}
+
+test "a reason is given as usual if another report's claim makes no difference to it" {
+  play(() => {
+    admin = signed_in("admin")
+    (cost, decision) = each(
+      (Amount(300), Decision.reconsider),
+      (Amount(400), Decision.query),
+      (Amount(250), Decision.disallow),
+    )
+    pantry = reported(admin, "Pantry", 1000, [hall(cost, 50)])
+    admin.send(deciding(pantry, 1, decision, "Why?"))
+    choir = listed_twice(admin)
+    admin.send(deciding(choir, 2, :accept(100)))
+    expect reasons(choir) == ["", shared_receipt]
+  })
+}
+
+test "the award is the reason, though another grant has left the receipt with just as little" {
+  play(() => {
+    admin = signed_in("admin")
+    pantry = reported(admin, "Pantry", 1000, [hall(300, 200)])
+    admin.send(deciding(pantry, 1, :accept(200)))
+    choir = reported(admin, "Choir", 100, [hall(300, 200)])
+    admin.send(deciding(choir, 1, :accept(100)))
+    expect reasons(choir) == ["Only $100.00 of the award was left."]
+  })
+}
+
+test "no reason tells that a reviewer has matched two of a report's lines" {
+  play(() => {
+    admin = signed_in("admin")
+    lookalike = expense_of("Hall rental", "231", 300, 200)
+    choir = reported(admin, "Choir", 1000, [hall(300, 200), lookalike])
+    rule_on(admin, choir, :same)
+    admin.send(deciding(choir, 1, :accept(200)))
+    expect admin.send(Server.review.account(choir.id)).lines[1].room == 100
+    admin.send(deciding(choir, 2, :accept(100)))
+    expect reasons(choir) == ["", ""]
   })
 }
