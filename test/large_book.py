@@ -2,13 +2,13 @@
 from built_server import admin_of_new_server
 
 
-def report(client, receipts):
-    """Makes an award, and sends a report that claims $1 of each $50 receipt."""
+def report(client, receipts, claimed=1):
+    """Makes an award, and sends a report that claims this much of each $50 receipt."""
     terms = {"grantee": "Choir", "purpose": "Concerts", "award": 500, "report_due": "2027-04-30"}
     grant_id = client.call("awards/add", terms=terms)
     code = client.call("letters/letter", id=grant_id)["code"]
     for supplier, number in receipts:
-        expense = {"supplier": supplier, "receipt_number": number, "cost": 50, "claimed": 1}
+        expense = {"supplier": supplier, "receipt_number": number, "cost": 50, "claimed": claimed}
         client.call("report/add_line", code=code, expense=expense)
 
     lines = client.call("report/open", code=code)["lines"]
@@ -78,6 +78,19 @@ def check_invited_lines(client, filler, per_invitation):
     assert len(lines) == 300 and lines[0]["margin"]["has_open_match"] == (per_invitation == 1)
 
 
+def check_filled_in_reason(client, filler):
+    """Working out a reason reads the wording of every line in the report."""
+    text = (filler * 80)[:80]
+    grant_id = report(client, [(text, text[:40])] * 300, claimed=30)
+    print(f"a reason, in {filler!a}")
+    for number, amount in [(1, 30), (300, 20)]:
+        seen = {"grant_id": grant_id, "number": number, "revision": 2}
+        client.timed("review/decide", seen=seen, decision={"accept": amount}, words="")
+
+    reason = client.call("review/account", id=grant_id)["lines"][-1]["line"]["reason"]
+    assert reason == "This receipt's cost is given as $50.00, and $30.00 of it had already been accepted."
+
+
 with admin_of_new_server() as admin:
     check_years_of_grants(admin)
 
@@ -89,3 +102,6 @@ for filler in FILLERS:
     for per_invitation in (1, 300):
         with admin_of_new_server() as admin:
             check_invited_lines(admin, filler, per_invitation)
+
+    with admin_of_new_server() as admin:
+        check_filled_in_reason(admin, filler)

@@ -1,0 +1,22 @@
+"""Opens unexplained_book.tar.gz, which the server saved as it was at commit 5122cd6.
+
+Its one grant is for $1,000. Hall 231 for $850 is accepted in full, and Bus 5 for $200 has $150
+accepted, with no reason. More lines are invited, by March 15, 2027.
+"""
+from built_server import admin_of_new_server
+
+with admin_of_new_server(saved="unexplained_book.tar.gz") as admin:
+    code = admin.call("letters/letter", id=1)["code"]
+    book, report = admin.call("review/account", id=1), admin.call("report/open", code=code)
+    for lines in (report["lines"], [reviewed["line"] for reviewed in book["lines"]]):
+        assert [line["status"] for line in lines] == [{"accepted": 850}, {"accepted": 150}]
+        assert [line["reason"] for line in lines] == ["", ""]
+
+    invited = "Invited more lines, due Mar 15, 2027: “Please list other spending.”"
+    assert book["daybook"][-1]["text"] == invited
+
+    # It gets one only if it's decided again.
+    seen = {"grant_id": 1, "number": 2, "revision": report["lines"][1]["revision"]}
+    admin.call("review/decide", seen=seen, decision={"accept": 150}, words="")
+    reason = admin.call("report/open", code=code)["lines"][1]["reason"]
+    assert reason == "Only $150.00 of the award was left."
