@@ -26,6 +26,25 @@ pub fn a_line_is_decided_as_seen(
   was.revision == seen.value.revision and now.expense == was.expense and is_as_asked
 }
 
+pub fn only_a_blank_reason_is_filled_in(
+  edit db: State,
+  edit tx: saved_state.Tx,
+  staff: Staff,
+  seen: calls.Seen<SeenLine>,
+  decision: Decision,
+  words: Reason,
+) -> Bool fails nothing {
+  claim result
+
+  review.decide(staff, edit db, edit tx, seen, decision, words) catch _ { return true }
+  line = db.lines.get((seen.value.grant_id, seen.value.number)) else return false
+  match decision {
+    :accept(amount) => line.reason == words or (words.is_blank() and amount < line.expense.claimed)
+    :disallow => line.reason == words
+    :query | :reconsider => line.reason == ""
+  }
+}
+
 pub fn a_grant_is_closed_as_seen(
   edit db: State,
   edit tx: saved_state.Tx,

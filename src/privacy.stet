@@ -198,6 +198,34 @@ pub fn sending_more_tells_nothing_else(
   proof_only(are_alike(in_a, in_b, a, b, code))
 }
 
+// ## Reasons
+
+// Another report may get a decision refused. But if it's made in both books, the grantee is shown
+// the same in both, and so a reason that's filled in, or left out, tells them nothing more.
+pub fn a_reason_tells_nothing_else(
+  edit a: State,
+  edit b: State,
+  edit tx: saved_state.Tx,
+  staff: Staff,
+  seen: calls.Seen<SeenLine>,
+  decision: Decision,
+  words: Reason,
+) -> ProofOnly<Bool> fails nothing {
+  proved require identical(a.grants.row(seen.value.grant_id), b.grants.row(seen.value.grant_id))
+  proved require have_same_lines(a, b, seen.value.grant_id)
+  claim result
+
+  id = seen.value.grant_id
+  (keys, other_keys) = (a.lines.keys_in(:under(id)), b.lines.keys_in(:under(id)))
+  proof same_keys(a, b, id)
+  prove identical(keys, other_keys)
+  proof same_lines_at(a, b, keys)
+
+  review.decide(staff, edit a, edit tx, seen, decision, words) catch _ { return proof_only(true) }
+  review.decide(staff, edit b, edit tx, seen, decision, words) catch _ { return proof_only(true) }
+  proof_only(identical(a.grants.row(id), b.grants.row(id)) and have_same_lines(a, b, id))
+}
+
 // ## Lemmas
 
 proof fn same_keys(a: State, b: State, id: Int) {

@@ -42,6 +42,20 @@ pub fn room_for(line: Line, lines: [Line]) -> Money {
 
 // The receipt's cost if `line` were to be accepted, and what its other lines have had accepted.
 pub fn cost_and_accepted(line: Line, lines: [Line]) -> (Money, Money) {
+  // A reason and its proof both count on this, so only these would notice a mistake in it.
+  claim result.1 == lines.filter(other => other.key() != line.key()).sum(other => other.accepted())
+  claim result.0 <= line.expense.cost and every other in lines {
+    if other.key() != line.key() and other.status is :accepted(_) | :waiting | :queried {
+      result.0 <= other.expense.cost
+    }
+  }
+
+  claim result.0 == line.expense.cost or any other in lines {
+    other.key() != line.key()
+      and other.status is :accepted(_) | :waiting | :queried
+      and result.0 == other.expense.cost
+  }
+
   others = lines.filter(other => other.key() != line.key())
   costs = others.filter(other => other.is_standing()).map(other => other.expense.cost)
   cost = min(line.expense.cost, costs.min() else line.expense.cost)
