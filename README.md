@@ -2,7 +2,7 @@
 
 A public spending report for small grantees, and a private review desk that notices when one receipt is claimed against several grants.
 
-A grantee opens `/`, enters the code on their award letter, lists their receipts and sends the report. At `/desk` a reviewer reads it in a ruled account book, whose margin shows who else has claimed each receipt. If it has missed one, **Match…** lets her pick the other line. She accepts, disallows or queries each line, and then closes the grant. If something was disallowed or left out, **Invite more lines…** lets the grantee add to a sent report, without reopening the rest. NOTES.md has the rules.
+A grantee opens `/`, enters the code on their award letter, lists their receipts and sends the report. At `/desk` a reviewer reads it in a ruled account book, whose margin shows who else has claimed each receipt. If it has missed one, **Match…** lets her pick the other line. She accepts, disallows or queries each line, and then closes the grant. If she cuts a line short for want of room and gives no reason, one is filled in, unless it would tell the grantee of someone else's claim or of a match. If something was disallowed or left out, **Invite more lines…** lets the grantee add to a sent report, without reopening the rest. NOTES.md has the rules.
 
 Each grant has a daybook of who did what. "The grantee" there means whoever used the code, who may be a reviewer, since they print the letters.
 
@@ -43,12 +43,15 @@ The one-time upgrade of saved data (src/upgrade.stet) is proved to keep the tota
 
 **Proved of the calls that exist today,** so a new one needs a proof of its own:
 - A code reveals only its own report (src/privacy.stet). Take any two books that have the same rows for that grant, which include its invitation, however their other grants, lines, notes, totals and rulings differ. Opening the report gets the same reply or refusal in both. So does adding, changing, removing or answering a line, or sending the report or its new lines, which also leaves the two reports the same. That says nothing of timing or panics, and a decision that the grantee is shown may itself have been made because of someone else's claim.
-- A decision succeeds only on the revision that the reviewer saw, and saves what they asked for, which is never more than the line claims. Closing succeeds only on the award and the accepted total that they saw, and what's to be returned is then the difference (src/deciding.stet).
+- A filled-in reason reveals nothing else either (src/privacy.stet). If the same decision succeeds in two such books, it leaves the two reports the same, reasons included.
+- A reason that's typed for an acceptance or a disallowing is saved just as it was typed. One is filled in only if that's blank, and a line is accepted for less than it claims (src/deciding.stet).
+- A decision succeeds only on the revision that the reviewer saw, and saves the status and amount that they asked for, which is never more than the line claims. Closing succeeds only on the award and the accepted total that they saw, and what's to be returned is then the difference (src/deciding.stet).
 - Withdrawing succeeds only on the invitation that the reviewer saw, and changes no line. Sending new lines succeeds only on the invitation and the unsent lines that the sender saw. It ends the invitation, and puts every one of them up for review (src/deciding.stet).
 
 **Proved of single functions:**
 - Closing a grant's row succeeds exactly when it's open and has no invitation, and accepted spending plus the money to be returned then equals the award. More lines can be invited exactly when it's sent, open and has no invitation. An award can be amended exactly when it's open and the new sum covers what's accepted, and a grant reopened exactly when it's closed and not marked as repaid (src/grant.stet).
 - The test of a receipt's room refuses an acceptance exactly when the total would pass the cost on that line, or on another that's accepted or undecided (src/posting.stet).
+- A filled-in reason's figures are true of any amount that fits, whatever lines the receipt has besides the report's own. The amount is then all the room that there was, and a tie goes to the award. An amount that takes all the room always gets a reason, unless only the receipt is the limit and it has such other lines (src/shortfall.stet). Finding the report's lines with that wording, and writing the figures as a sentence, are only tested.
 - The three functions that give the desk a report's lines, a receipt's lines or one line never give an unsent one (src/access.stet).
 
 **Checked on every save, but not proved of every change:** that each grant balances and stays within its award, that no line claims more than its cost or has more accepted than it claims, that no ruling or upgrade takes a receipt over the lowest cost that an accepted or undecided line gives, that sending a report or its new lines leaves none of them a draft, and that only a reviewer sets someone else's name.
@@ -59,7 +62,7 @@ The one-time upgrade of saved data (src/upgrade.stet) is proved to keep the tota
 - That a valid request is accepted. src/model.tests plays long random reviews, with every kind of step on a report, an invitation, a ruling or a closing, and expects the server to allow, refuse and show just what a plain model does.
 - That no other route that a grantee can reach gives anything away. That the desk's screens show nothing of an unsent line, that one can't be matched or told from a line that doesn't exist, and that an auditor sees no code.
 - That the desk's screens stay quick with a report of 300 lines, in the slowest kinds that we could think of (test/large_book.py).
-- That data from before invitations opens as it was (test/uninvited_book.py).
+- That data from before invitations, or from before reasons were filled in, opens as it was (test/uninvited_book.py and test/unexplained_book.py).
 - The figures in the margin, the lists and the spreadsheet, what the daybook says, the day on a new line, everything on the page, and what happens with other stale screens, races, lost replies and restarts.
 
 The proofs take Stet's store on trust, and are about calls that return. Codes are saved as they are, so that a letter can be printed again, so guard the data folder and its backups.
@@ -67,7 +70,7 @@ The proofs take Stet's store on trust, and are about calls that return. Codes ar
 ## Finding your way
 - src/state.stet is what's saved. Its parts say who may read it (access), what must stay true (rules) and how it changes (bookkeeping, posting, filing, near_matches and upgrade). The part matcher finds near matches for whole screens, and for closing. The parts privacy and deciding are only proofs.
 - src/report.stet is all that a grantee can call. src/routes.stet lists the other files of queries and mutations.
-- src/wording.stet, src/receipt_date.stet and src/likeness.stet match receipts.
+- src/wording.stet, src/receipt_date.stet and src/likeness.stet match receipts. src/shortfall.stet says why a line was cut short.
 - site/ is the page, and share/ has the types that both sides use.
 
 The page uses Stet's look, data tables, dialogs, comboboxes, toasts and icons. The account book is a list and not an extra/data_table, because its lines keep their order and hold threads, forms and margin notes, with totals ruled off beneath. A grantee's name is a plain field and not a combobox, since nothing is grouped by it.
