@@ -51,7 +51,7 @@ The one-time upgrade of saved data (src/upgrade.stet) is proved to keep the tota
 **Proved of single functions:**
 - Closing a grant's row succeeds exactly when it's open and has no invitation, and accepted spending plus the money to be returned then equals the award. More lines can be invited exactly when it's sent, open and has no invitation. An award can be amended exactly when it's open and the new sum covers what's accepted, and a grant reopened exactly when it's closed and not marked as repaid (src/grant.stet).
 - The test of a receipt's room refuses an acceptance exactly when the total would pass the cost on that line, or on another that's accepted or undecided (src/posting.stet).
-- A filled-in reason's figures are true of any amount that fits, whatever lines the receipt has besides the report's own. The amount is then all the room that there was, and a tie goes to the award. An amount that takes all the room always gets a reason, unless only the receipt is the limit and it has such other lines (src/shortfall.stet). Finding the report's lines with that wording, and writing the figures as a sentence, are only tested.
+- A filled-in reason's figures are true of any amount that fits, whatever lines the receipt has besides the report's own. The amount is then all the room that there was, and a tie goes to the award. The limit is always found for such an amount, unless it's the receipt alone and that has such other lines (src/shortfall.stet). Finding the report's lines with that wording, writing the figures as a sentence, and saving that on the line are only tested.
 - The three functions that give the desk a report's lines, a receipt's lines or one line never give an unsent one (src/access.stet).
 
 **Checked on every save, but not proved of every change:** that each grant balances and stays within its award, that no line claims more than its cost or has more accepted than it claims, that no ruling or upgrade takes a receipt over the lowest cost that an accepted or undecided line gives, that sending a report or its new lines leaves none of them a draft, and that only a reviewer sets someone else's name.
