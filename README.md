@@ -20,47 +20,83 @@ Staff join by invitation, from **People**, and `stet run` prints the mail. Admin
     stet accept             # records the stored types, after they change
 
 ## What's proved, and what's only tested
-**Proved for every change but two:** the upgrade, which is described below, and loading the samples, which calls `skip_proof` and only loads fixed data. They're also checked before a change is saved, including the samples (src/rules.stet):
-- The amounts accepted on the lines that are filed under one receipt never add up to more than the cost that any of those accepted lines gives. A line that's sent later, or disallowed, may give a lower one.
-- A line isn't accepted, or its accepted amount changed, if its receipt's total would then be over the cost that an undecided line gives.
-- Every line is filed under the receipt for its wording, or the one that a reviewer has linked that wording to. So two lines with identical suppliers and numbers are on one receipt, whatever their costs or grants.
+The proofs are about the server. Two gaps run through them all:
+- **A "receipt" below means the lines that the program, or a reviewer, has put together.** Which lines those are, and which are near matches, is a guess from what was typed, and is only tested. A receipt that it misses can be paid twice. REVIEWS.md has some that it misses.
+- **Most rules say what can't happen.** That a valid request is accepted is only tested.
+
+### Proved of every change
+These are also checked before a change is saved (src/rules.stet). Loading the samples calls `skip_proof`, so it's only checked. The upgrade of old data is described further down.
+
+The money:
+- No more is accepted against a receipt, across all grants, than the cost that any of its accepted lines gives. A line that's sent later, or disallowed, may give a lower cost.
+- No acceptance takes a receipt over the cost that an undecided line gives.
+- Two lines with identical suppliers and numbers are on one receipt, whatever their costs or grants. Every line is filed by its supplier and number, and by the matches that are saved for them.
 - A grant's accepted total is the sum of its accepted lines.
-- A line isn't accepted, or its accepted amount changed, while an accepted or undecided line is a near match that nobody has ruled on. The search for those misses no line.
-- A change that's made with a code touches only that code's grant, lines and daybook, and no receipt's total. Without a code, only a reviewer or an admin changes any of those. This trusts a mutation to pass `use_code` the code that it was sent, and a reviewer is only held to it by a mutation that does.
-- A grant isn't closed while a line is undecided or an invitation to add lines is open, and a closed grant's award and lines don't change, though a line can still be matched with a later one.
-- A grant isn't closed while one of its accepted lines is on a receipt with more accepted than the cost that any accepted or undecided line gives.
-- A grant isn't closed while the search for receipts that may be paid twice finds one of its lines. That search is only tested.
-- A sent line is never removed, and its expense changes only while it's queried, with or without an invitation. Making, answering or withdrawing one changes no earlier line at all.
-- A sent report's unsent lines are added to, changed or removed only while an invitation is open. One joins the report only in the sending that ends that invitation, and is marked with it for good.
-- An invitation is made only on a sent report that has none open, and under a new number. An open one is never edited.
-- A line is a draft for as long as its report is unsent, and a sent line never becomes one again. Its revision goes up whenever anything but its filing changes.
-- Only a reviewer or an admin makes an award, issues a code, decides a line, matches receipts, invites more lines, withdraws an invitation or closes a grant. Only an admin reopens one, and not while its money is marked as returned.
+- A line isn't accepted while it has a near match that nobody has ruled on, among all the accepted and undecided lines.
+
+Closing:
+- A grant isn't closed while a line is undecided, or an invitation to add lines is open.
+- Nor is it while one of its accepted lines is on a receipt with more accepted than an accepted or undecided line says that it cost.
+- Nor is it while the search for receipts that may be paid twice finds one of its lines. That search is only tested.
+- A closed grant's award and lines don't change, though a line can still be matched or unmatched.
+
+Reports:
+- A line is a draft until it's sent, and never becomes one again.
+- A sent line is never removed, and its expense changes only while it's queried.
+- A sent report's unsent lines can be added to, changed or removed only while an invitation is open. They join the report only when the grantee answers it, and stay marked with it.
+- An invitation is made only on a sent report that has none open. It's never edited, and its number isn't used again. Making, answering or withdrawing it changes no earlier line.
+- Any change to a line, apart from which receipt it's on, raises its revision number. That's how a stale screen is noticed.
 - Nothing in a daybook is edited or removed, and nor is a question or an answer on a sent line.
 
-A new release also checks the accepted lines' costs, the filing and the totals on the rows that it starts with, and won't start if one is wrong.
+Who may do what:
+- A change that's made with a code touches no other grant, and no receipt's total. Without a code, only a reviewer or an admin changes a grant, its lines or its daybook. This trusts each of the grantee's calls to hand its code to `use_code`.
+- Only a reviewer or an admin makes an award, issues a code, decides a line, matches receipts, invites more lines, withdraws an invitation or closes a grant.
+- Only an admin reopens a grant, and not while its money is marked as returned.
 
-The one-time upgrade of saved data (src/upgrade.stet) is proved to keep the totals right, and within the accepted lines' costs. In place of the other rules, it's checked as it's made: it must file every line rightly, and change nothing but the filing and the rulings. That it keeps what each ruling meant is only tested, on generated books and on one that the last release saved (test/old_book.py).
+### Proved of the calls that exist today
+A new call needs a proof of its own.
 
-**Proved of the calls that exist today,** so a new one needs a proof of its own:
-- A code reveals only its own report (src/privacy.stet). Take any two books that have the same rows for that grant, which include its invitation, however their other grants, lines, notes, totals and rulings differ. Opening the report gets the same reply or refusal in both. So does adding, changing, removing or answering a line, or sending the report or its new lines, which also leaves the two reports the same. That says nothing of timing or panics, and a decision that the grantee is shown may itself have been made because of someone else's claim.
-- A filled-in reason reveals nothing else either (src/privacy.stet). If the same decision succeeds in two such books, it leaves the two reports the same, reasons included.
-- A reason that's typed for an acceptance or a disallowing is saved just as it was typed. One is filled in only if that's blank, and a line is accepted for less than it claims (src/deciding.stet).
-- A decision succeeds only on the revision that the reviewer saw, and saves the status and amount that they asked for, which is never more than the line claims. Closing succeeds only on the award and the accepted total that they saw, and what's to be returned is then the difference (src/deciding.stet).
-- Withdrawing succeeds only on the invitation that the reviewer saw, and changes no line. Sending new lines succeeds only on the invitation and the unsent lines that the sender saw. It ends the invitation, and puts every one of them up for review (src/deciding.stet).
+What a code reveals (src/privacy.stet):
+- What a grantee is shown, or refused, depends only on what's saved for their own grant and its lines. Other grants, staff notes, totals and rulings make no difference. That covers opening the report, adding, changing, removing or answering a line, and sending.
+- Deciding a line shows them nothing from outside their report, beyond what the reviewer chose and typed. That includes a reason that's filled in. That a note or a match leaves no trace in their report is only tested.
+- This says nothing of timing or panics. And the reviewer may have made her decision because of someone else's claim.
 
-**Proved of single functions:**
-- Closing a grant's row succeeds exactly when it's open and has no invitation, and accepted spending plus the money to be returned then equals the award. More lines can be invited exactly when it's sent, open and has no invitation. An award can be amended exactly when it's open and the new sum covers what's accepted, and a grant reopened exactly when it's closed and not marked as repaid (src/grant.stet).
-- The test of a receipt's room refuses an acceptance exactly when the total would pass the cost on that line, or on another that's accepted or undecided (src/posting.stet).
-- A filled-in reason's figures are true of any amount that fits, whatever lines the receipt has besides the report's own. The amount is then all the room that there was, and a tie goes to the award. The limit is always found for such an amount, unless it's the receipt alone and that has such other lines (src/shortfall.stet). Finding the report's lines with that wording, writing the figures as a sentence, and saving that on the line are only tested.
+Deciding and sending (src/deciding.stet). "Saw" means what the page tells the server that it showed:
+- A line is decided only if it hasn't changed since the reviewer saw it, though its margin may have. It gets the decision and the amount that she asked for, which is never more than it claims.
+- A reason that she types for accepting or disallowing is saved just as she typed it. One is filled in only if she leaves it blank, and accepts less than the line claims.
+- A grant is closed only on the award and the accepted total that she saw. Accepted spending plus the money to be returned then equals the award, to the penny.
+- An invitation is withdrawn only if it's the one that she saw, and no line changes.
+- New lines are sent only if they and the invitation are as the sender saw them. That ends the invitation, and puts them all up for review.
+
+### Proved of single functions
+Each of these is one step of a request, which another step may still refuse.
+- A grant's own record allows each of these exactly when it should (src/grant.stet):
+  - Closing, if it's open and has no invitation.
+  - Inviting more lines, if it's sent, open and has no invitation.
+  - Amending the award, if it's open and the new sum covers what's accepted.
+  - Reopening, if it's closed and its money isn't marked as returned.
+- An acceptance is refused for its receipt exactly when the total would pass the cost on that line, or on another that's accepted or undecided (src/posting.stet).
+- A filled-in reason has true figures, whatever other reports claim of the receipt. It's given only for all the room that there was, and a tie goes to the award. One is always found if the award was the limit, or if the receipt was and has only this report's lines, worded alike (src/shortfall.stet). Finding those lines, writing the sentence and saving it are only tested.
 - The three functions that give the desk a report's lines, a receipt's lines or one line never give an unsent one (src/access.stet).
 
-**Checked on every save, but not proved of every change:** that each grant balances and stays within its award, that no line claims more than its cost or has more accepted than it claims, that no ruling or upgrade takes a receipt over the lowest cost that an accepted or undecided line gives, that sending a report or its new lines leaves none of them a draft, and that only a reviewer sets someone else's name.
+### Saved data and new releases
+A new release checks the accepted lines' costs, the filing and the totals in the data that it starts with, and won't start if one is wrong.
 
-**Only tested:**
-- Which wordings count as the same or as near matches, including between lines that weren't sent together. This is a guess from what was typed. It misses a receipt that's given a quite different number, or its number in one report and its date in another, unless a reviewer matches them by hand. Nothing can tell that a lone receipt's cost is false.
-- That a ruling links or parts the wordings that it's about, and covers later lines. That it's refused if either line has changed.
+The one-time upgrade of old data (src/upgrade.stet) is proved to keep the totals right, and within the accepted lines' costs. It's checked, as it's made, to file every line rightly and to change nothing but the filing and the rulings. That it keeps what each ruling meant is only tested, on generated books and on one that an earlier release saved (test/old_book.py).
+
+### Checked on every save, but not proved of every change
+- Each grant balances, and stays within its award.
+- No line claims more than its cost, or has more accepted than it claims.
+- No ruling or upgrade takes a receipt over the lowest cost that an accepted or undecided line gives.
+- Sending a report, or its new lines, leaves none of them a draft.
+- Only a reviewer sets someone else's name.
+
+### Only tested
+- Which wordings count as the same, or as near matches. Unless a reviewer matches them by hand, it misses a receipt that's given a quite different number, or its number in one report and its date in another. It also misses some ways of writing a date or a prefix. Nothing can tell that a lone receipt's cost is false.
+- That matching and unmatching join or part the right lines, and cover later ones. That a ruling is refused if either line has changed.
 - That a valid request is accepted. src/model.tests plays long random reviews, with every kind of step on a report, an invitation, a ruling or a closing, and expects the server to allow, refuse and show just what a plain model does.
-- That no other route that a grantee can reach gives anything away. That the desk's screens show nothing of an unsent line, that one can't be matched or told from a line that doesn't exist, and that an auditor sees no code.
+- That a wrong or replaced code opens nothing, and that no other route that a grantee can reach gives anything away.
+- That the desk's screens show nothing of an unsent line, that one can't be matched or told from a line that doesn't exist, and that an auditor sees no code.
 - That the desk's screens stay quick with a report of 300 lines, in the slowest kinds that we could think of (test/large_book.py).
 - That data from before invitations, or from before reasons were filled in, opens as it was (test/uninvited_book.py and test/unexplained_book.py).
 - The figures in the margin, the lists and the spreadsheet, what the daybook says, the day on a new line, everything on the page, and what happens with other stale screens, races, lost replies and restarts.
