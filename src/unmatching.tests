@@ -6,7 +6,7 @@ import ./account { signed_in }
 import ./awards { Award }
 import ./line { expense_of }
 import ./main { play }
-import ./report { reported }
+import ./report { report_for, reported }
 import ./review { ReviewedLine, deciding }
 import ./review_page { open_account }
 import ./matching
@@ -105,5 +105,70 @@ test "a choice is refused if its line has changed, and can then be made again" {
 
     choose(tab, "Bus, receipt 77")
     expect sharers(admin, choir) == [pantry.id]
+  })
+}
+
+// ## Any receipt
+
+// No two of these are a near match. There are more of them than a margin names.
+const suppliers: List<Text> = [
+  "Hall", "Bus", "Costco", "Florist", "Pianist", "Printer", "Bakery", "Zoo",
+]
+
+// Sends a report of one line, has every other one accepted, and puts it on the others' receipt.
+fn add_sharer(admin: TestClient, edit grants: List<Award>, supplier: Str) {
+  grant = reported(admin, "Choir", 1000, [expense_of(supplier, "7", 300, 1)])
+  if grants.size % 2 == 0 { admin.send(deciding(grant, 1, :accept(1))) }
+  if not grants.is_empty() and sharers(admin, grant).is_empty() {
+    match_by_hand(admin, grants[grants.size / 2], grant)
+  }
+
+  grants.push(grant)
+}
+
+// Each line claims $1, so its margin's total counts the lines on its receipt.
+fn lines_on_receipt(admin: TestClient, grant: Award) -> Int {
+  (first_line(admin, grant).margin.shared?.tally.claimed.units else 100) / 100
+}
+
+test "a wording leaves only if it's chosen or one of two, and no decision changes" {
+  set_time_limit(5m)
+  receipts: [List<Text>] = [
+    ["Hall", "Bus"], ["Hall", "Bus", "Bus"], ["Hall", "Bus", "Costco"],
+    ["Hall", "Bus", "Costco", "Bus"], suppliers,
+  ]
+  shown = receipts[each(0..receipts.size)]
+  wordings = Set.of(shown).into_list()
+  own = each(0, shown.size - 1)
+  chosen = if wordings.size > 2 { some(wordings[each(0, 1, wordings.size - 1)]) } else { none }
+
+  // This line joins the receipt from another screen, and the page hasn't heard of it yet.
+  unseen: Text? = each(none, some("Hall"), some("Garage"))
+
+  play(() => {
+    admin = signed_in("admin")
+    var grants = List<Award>(), lines = copy shown
+    for supplier in shown { add_sharer(admin, edit grants, supplier) }
+    tab = open_account(admin, grants[own])
+    if unseen is some(supplier) {
+      add_sharer(admin, edit grants, supplier)
+      lines.push(supplier)
+    }
+
+    reports = grants.map(report_for)
+    expect tab.has_text(css(".verdict"), "${shown.size}.00 claimed altogether")
+    tab.click("Unmatch line 1")
+    if chosen is some(supplier) {
+      expect grants.all(grant => lines_on_receipt(admin, grant) == lines.size)
+      choose(tab, "{supplier}, receipt")
+    }
+
+    leaver = if Set.of(lines).size == 2 { some(lines[own]) } else { chosen }
+    for i, grant in grants {
+      expect lines_on_receipt(admin, grant)
+        == lines.count(other => (other == leaver) == (lines[i] == leaver))
+    }
+
+    expect grants.map(report_for) == reports
   })
 }
