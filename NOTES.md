@@ -47,6 +47,7 @@ The review:
 - A line's questions and answers are never edited or removed.
 - Only a reviewer accepts, disallows or queries a line.
 - A line that may be on another's receipt isn't accepted until a reviewer has said whether it is.
+- "Unmatch" parts only the wording that the reviewer chose, or one of just two, and undoes no acceptance.
 - Nobody decides on a line that has changed since they saw it, or closes a grant on figures that have.
 - Nobody sends new lines, or withdraws an invitation, unless the invitation is the one that they saw.
   Sending also needs the new lines to be as they saw them, whatever has become of the earlier ones.
@@ -80,6 +81,11 @@ The review:
 - A ruling covers later lines with those wordings, goes in the daybook of the grant that it was made
   from, and can be taken back. It's refused if either line has changed since it was seen. Two lines
   can't be ruled the same while more than the cost is accepted between them.
+- If a receipt's sent lines have three or more wordings, "Unmatch" shows each with its grantee,
+  supplier and number, and she chooses one or cancels. Every line with that wording leaves, and the
+  rest stay one receipt. It goes in the daybook of the line that was shown, which is the page's own
+  report's wherever that has the wording. It's refused if that line has changed or left the receipt.
+- With two wordings it asks nothing, and is refused if a third has joined since the page was drawn.
 - Taking back a ruling undoes no acceptance and reopens no grant. If the lines are a near match, the
   question returns to the margin.
 - "Claimed altogether" counts every sent line but a withdrawn one. "Too much" counts what's accepted

@@ -212,7 +212,7 @@ test "in matching by hand, a draft's line is just like one that doesn't exist" {
     }
 
     expect attempts_to_match(admin) == before
-    expect before.map(((status, _)) => status) == [200, 200] + List.filled(8, 404)
+    expect before.map(((status, _)) => status) == [200, 200] + List.filled(14, 404)
   })
 }
 
@@ -227,10 +227,13 @@ fn attempts_to_match(admin: TestClient) -> List<(Int, Text)> {
     sent = SeenLine { grant_id: 1, number: 1, revision: 2 }
     draft = SeenLine { grant_id: 2, number, revision: 1 }
     replies.push(admin.post_call(Server.matching.choices(2, number, 1)))
+    replies.push(admin.post_call(Server.matching.leavers(2, number)))
     replies.push(admin.post_call(Server.matching.unlink(Seen.of(draft))))
     for (first, second) in [(sent, draft), (draft, sent)] {
       seen = Seen.of(Comparison { first, second, is_told_apart: false })
       replies.push(admin.post_call(Server.matching.link(seen)))
+      unlinking = Server.matching.unlink_chosen(first.grant_id, first.number, Seen.of(second))
+      replies.push(admin.post_call(unlinking))
     }
   }
 

@@ -9,6 +9,16 @@ fn State.receipt_of(self, key: Str) -> Text { @links.get(key) else key }
 
 fn wording_key(expense: Expense) -> Text { Wording.of(expense).key() }
 
+// Groups the lines that are worded alike, in the order that they're given.
+pub fn by_wording(lines: [Line]) -> List<List<Line>> {
+  var groups = Map<Text, List<Line>>()
+  for line in lines {
+    groups.get_or_insert(wording_key(line.expense), []).push(line)
+  }
+
+  groups.values()
+}
+
 // This includes a wording that no line has just now, since a later line may.
 fn State.wordings_of(self, receipt: Str) -> List<Text> {
   claim every key in result { @receipt_of(key) == receipt }

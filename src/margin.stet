@@ -35,7 +35,8 @@ pub data Overrun { accepted: Money, lowest: Claim }
 
 pub data Margin {
   shared: SharedReceipt?,
-  is_linked: Bool,  // whether a reviewer has linked it to a line that's worded differently
+  is_linked: Bool,     // whether a reviewer has linked it to a line that's worded differently
+  needs_choice: Bool,  // whether she has to say which wording leaves, to take that back
   lookalikes: List<Lookalike>,
   has_open_match: Bool,     // which stops the line from being accepted
   may_be_paid_twice: Bool,  // which stops its grant from being closed
@@ -67,12 +68,18 @@ pub fn beside(db: State, desk: Desk, edit matcher: Matcher, line: Line) -> Margi
     } else {
       SharedReceipt { ..shared_receipt(db, desk, lines, others), unlisted }
     },
-    is_linked: matcher.is_linked(db, line.receipt),
+    is_linked: matcher.wording_count(db, line.receipt) > 1,
+    needs_choice: needs_choice(db, edit matcher, line),
     lookalikes: (questions + rulings).map(near => lookalike_of(db, desk, line, near)),
     has_open_match: not questions.is_empty(),
     may_be_paid_twice: matcher.may_be_paid_twice(db, line),
     overrun: if db.is_accepted_over_cost(desk, line) { overrun_of(db, desk, lines) } else { none },
   }
+}
+
+// With two wordings, it makes no difference which one leaves.
+pub fn needs_choice(db: State, edit matcher: Matcher, line: Line) -> Bool {
+  matcher.wording_count(db, line.receipt) > 2
 }
 
 // Whether the margin has a shared receipt or an open question.

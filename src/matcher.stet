@@ -6,7 +6,7 @@ part of state
 pub type Matcher {
   by_number: Map<Text, List<Candidate>> = Map(),
   by_stem: Map<(Int, Text), List<Candidate>> = Map(),
-  linked_receipts: Map<Text, Bool> = Map(),
+  wording_counts: Map<Text, Int> = Map(),
 }
 
 data Candidate { seen: SeenLine, receipt: Text, wording: Text, sketch: Sketch }
@@ -66,13 +66,13 @@ fn State.may_have_paid_twice(self, grant_id: Int) -> Bool {
   false
 }
 
-// Whether a receipt has sent lines in more than one wording, which takes a reviewer's ruling.
-pub fn Matcher.is_linked(edit self, db: State, receipt: Str) -> Bool {
-  if @linked_receipts.get(receipt) is some(known) { return known }
+// How many wordings a receipt's sent lines have. More than one takes a reviewer's ruling.
+pub fn Matcher.wording_count(edit self, db: State, receipt: Str) -> Int {
+  if @wording_counts.get(receipt) is some(known) { return known }
   sent = db.lines_on(receipt).filter(line => line.status is not :draft)
-  is_linked = Set.of(sent.map(line => wording_key(line.expense))).size > 1
-  @linked_receipts[receipt] = is_linked
-  is_linked
+  count = by_wording(sent).size
+  @wording_counts[receipt] = count
+  count
 }
 
 fn candidates(lines: [Line]) -> List<Candidate> {

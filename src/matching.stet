@@ -59,13 +59,6 @@ export mutation set_told_apart(
   db.set_told_apart(staff, first, second, is_apart, tx.now)
 }
 
-// Takes back a ruling that a line is on the same receipt as others that are worded differently.
-export mutation unlink(staff: Staff, edit db: State, edit tx: Tx, seen: Seen<SeenLine>) {
-  current = db.sent_line(state.desk(User.of_staff(staff)), seen.value.grant_id, seen.value.number)
-  seen.check_unchanged(current.seen())
-  db.unlink(staff, current, tx.new_id(), tx.now)
-}
-
 fn lines_compared(db: State, staff: Staff, seen: Seen<Comparison>) -> (Line, Line) {
   desk = state.desk(User.of_staff(staff))
   first = db.sent_line(desk, seen.value.first.grant_id, seen.value.first.number)
@@ -79,4 +72,58 @@ fn lines_compared(db: State, staff: Staff, seen: Seen<Comparison>) -> (Line, Lin
 fn comparison_of(db: State, desk: Desk, first: Line, second: Line) -> Comparison {
   is_told_apart = db.are_told_apart(desk, first, second)
   Comparison { first: first.seen(), second: second.seen(), is_told_apart }
+}
+
+// ## Unmatching
+
+// Parts a receipt's two wordings.
+export mutation unlink(staff: Staff, edit db: State, edit tx: Tx, seen: Seen<SeenLine>) {
+  desk = state.desk(User.of_staff(staff))
+  line = db.sent_line(desk, seen.value.grant_id, seen.value.number)
+  seen.check_unchanged(line.seen())
+  var matcher = desk.matcher()
+  if margin.needs_choice(db, edit matcher, line) {
+    fail calls.invalid(
+      "This receipt now has more than two wordings. Press “Unmatch” again, and choose which leaves."
+    ).with_code("needs_choice")
+  }
+
+  db.unlink(staff, line, tx.new_id(), tx.now)
+}
+
+// One of a receipt's wordings, as one of its lines has it. The `others` would leave with that line.
+pub data Leaver { key line: SeenLine, claim: Claim, others: List<Claim> }
+
+// Gives every wording on a line's receipt, by that line or its report wherever they have it.
+export query leavers(staff: Staff, db: State, grant_id: Int, number: Int) -> List<Leaver> {
+  desk = state.desk(User.of_staff(staff))
+  own = db.sent_line(desk, grant_id, number)
+  lines = db.claims_on(desk, own.receipt)
+    .sorted_by(line => (line.grant_id != grant_id, line.key() != own.key()))
+  state.by_wording(lines).map(alike => Leaver {
+    line: alike[0].seen(),
+    claim: margin.claim_of(db, desk, alike[0]),
+    others: alike[1..].map(line => margin.claim_of(db, desk, line)),
+  })
+}
+
+// Takes the wording that's `chosen` out of the receipt that the given line is on.
+export mutation unlink_chosen(
+  staff: Staff,
+  edit db: State,
+  edit tx: Tx,
+  grant_id: Int,
+  number: Int,
+  chosen: Seen<SeenLine>,
+) {
+  desk = state.desk(User.of_staff(staff))
+  line = db.sent_line(desk, chosen.value.grant_id, chosen.value.number)
+  chosen.check_unchanged(line.seen())
+
+  // A line keeps its revision when it's refiled, and it may have been matched elsewhere since.
+  if line.receipt != db.sent_line(desk, grant_id, number).receipt {
+    fail calls.invalid("That line is no longer on this receipt.")
+  }
+
+  db.unlink(staff, line, tx.new_id(), tx.now)
 }

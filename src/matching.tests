@@ -148,12 +148,9 @@ test "a third wording joins both of the first two, and can leave them again" {
     expect margin_of(admin, choir).shared?.tally.claimed == 125
     expect margin_of(admin, youth).shared?.tally.accepted == 60
 
-    admin.send(Server.matching.unlink(Seen.of(SeenLine {
-      grant_id: youth.id,
-      number: 1,
-      revision: 2,
-    })))
-
+    chosen = Seen.of(SeenLine { grant_id: youth.id, number: 1, revision: 2 })
+    expect admin.send(Server.matching.unlink(chosen)) fails e and e.code == "needs_choice"
+    admin.send(Server.matching.unlink_chosen(choir.id, 1, chosen))
     expect margin_of(admin, choir).shared?.tally.claimed == 120
     expect margin_of(admin, youth).shared is none and margin_of(admin, youth).has_open_match
   })

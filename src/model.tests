@@ -91,6 +91,10 @@ fn Model.sharing(self, line: ModelLine) -> List<ModelLine> {
   @lines.filter(other => other.status is not :draft and @receipt(other) == @receipt(line))
 }
 
+fn Model.needs_choice(self, line: ModelLine) -> Bool {
+  Set.of(@sharing(line).map(other => other.shop)).size >= 3
+}
+
 fn Model.room(self, line: ModelLine) -> Money {
   others = @sharing(line).filter(other => other != line and other.stands())
   cost = (others + [line]).map(other => other.expense.cost).min() else panic("there's a line")
@@ -332,7 +336,12 @@ fn Model.send(self, admin: TestClient, step: Step) -> Reply {
       if step.kind is :link { return admin.post_call(Server.matching.link(seen)) }
       admin.post_call(Server.matching.set_told_apart(seen, step.kind is :tell_apart))
     }
-    :unlink => admin.post_call(Server.matching.unlink(Seen.of(@seen(line))))
+    :unlink => {
+      (seen, sharing) = (Seen.of(@seen(line)), @sharing(line))
+      if not @needs_choice(line) { return admin.post_call(Server.matching.unlink(seen)) }
+      page = @seen(sharing[step.other % sharing.size])
+      admin.post_call(Server.matching.unlink_chosen(page.grant_id, page.number, seen))
+    }
     :amend => {
       change = Edit.of(terms_of("Choir", grant.award), terms_of("Choir", step.sum))
       admin.post_call(Server.awards.amend(id, change))
@@ -390,6 +399,7 @@ fn Model.compare(self, admin: TestClient) {
       expect reviewed.room == @room(line) and reviewed.line.reason == line.reason
       expect reviewed.margin.has_open_match == (line.stands() and @has_open_match(line))
       expect (reviewed.margin.shared is not none) == (sharing.size > 1)
+      expect reviewed.margin.needs_choice == @needs_choice(line)
       if reviewed.margin.shared is some(shared) {
         expect shared.tally.accepted == accepted
         expect shared.tally.claimed == sharing.sum(other => other.claimed())

@@ -1,12 +1,13 @@
 // Taking back a match, when a receipt may have more than two wordings.
 import calls { Seen }
+import tasks
 import test_tabs { BrowserTab, css }
 import server/scenarios { TestClient, wait }
 import ./account { signed_in }
-import ./awards { Award }
+import ./awards { Award, award }
 import ./line { expense_of }
 import ./main { play }
-import ./report { report_for, reported }
+import ./report { add, report_for, reported }
 import ./review { ReviewedLine, deciding }
 import ./review_page { open_account }
 import ./matching
@@ -105,6 +106,58 @@ test "a choice is refused if its line has changed, and can then be made again" {
 
     choose(tab, "Bus, receipt 77")
     expect sharers(admin, choir) == [pantry.id]
+  })
+}
+
+test "a choice is refused if its line has been matched elsewhere since" {
+  play(() => {
+    admin = signed_in("admin")
+    (choir, _, youth) = three_wordings(admin)
+    garden = sent_by(admin, "Garden", "Coach hire", "3/2/2027")
+    tab = open_account(admin, choir)
+    tab.click("Unmatch line 1")
+    other_tab = open_account(admin, youth)
+    other_tab.click("Unmatch line 1")
+    choose(other_tab, "Bus, receipt 77")
+    match_by_hand(admin, youth, garden)
+
+    choose(tab, "Bus, receipt 77")
+    expect tab.has_text(css("dialog[open]"), "That line is no longer on this receipt.")
+    expect tab.count(css("dialog label")) == 2 and sharers(admin, youth) == [garden.id]
+  })
+}
+
+test "of two reviewers who choose one wording at once, the second is refused" {
+  play(() => {
+    simulate(only: [], () => {
+      admin = signed_in("admin")
+      (choir, pantry, _) = three_wordings(admin)
+      bus = Seen.of(admin.send(Server.matching.leavers(choir.id, 1))[2].line)
+      requests = [choir, pantry].map(grant => Server.matching.unlink_chosen(grant.id, 1, bus))
+      statuses = tasks.map_index(2, i => admin.post_call(requests[i]).status())
+      expect statuses.sorted() == [200, 400] and sharers(admin, choir) == [pantry.id]
+    })
+  })
+}
+
+test "a wording is shown once, by the page's own line if that has it, and never by a draft" {
+  play(() => {
+    admin = signed_in("admin")
+    _ = three_wordings(admin)
+    garden = sent_by(admin, "Garden", "The Bus Co.", "#77")
+    add(award(admin, "Library", 1000), expense_of("Costco", "558213", 300, 300))
+    tab = open_account(admin, garden)
+    tab.click("Unmatch line 1")
+    expect tab.texts(css("dialog label small")) == [
+      "Garden: Project, line 1",
+      "With 1 more line worded alike, from Youth club",
+      "Choir: Project, line 1",
+      "Pantry: Project, line 1",
+    ]
+
+    choose(tab, "The Bus Co., receipt #77")
+    expect tab.texts(css(".shared a")) == ["Youth club: Project"]
+    expect last_entry(admin, garden) == "Took back a ruling on line 1's receipt"
   })
 }
 

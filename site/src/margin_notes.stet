@@ -6,9 +6,10 @@ import ../../share/money { Money, dollars }
 import ../../src/likeness { Likeness }
 import ../../src/line { SeenLine }
 import ../../src/margin { Claim, Lookalike, SharedReceipt }
-import ../../src/matching
+import ../../src/matching { Leaver }
 import ../../src/notes { ShownEntry }
 import ../../src/review { ReviewedLine }
+import ./unmatch_dialog { UnmatchDialog }
 
 pub view MarginNotes(grant_id: Int, reviewed: ReviewedLine, may_rule: Bool) {
   live margin = reviewed.margin
@@ -16,7 +17,9 @@ pub view MarginNotes(grant_id: Int, reviewed: ReviewedLine, may_rule: Bool) {
 
   if @margin.shared is some(shared) {
     <SharedNote shared={shared} own_grant={grant_id} own={reviewed.line.expense}>
-      if @margin.is_linked { <LinkNote line={@seen} may_rule={may_rule}/> }
+      if @margin.is_linked {
+        <LinkNote line={@seen} needs_choice={@margin.needs_choice} may_rule={may_rule}/>
+      }
     </SharedNote>
   }
   for lookalike in @margin.lookalikes key (lookalike.claim.grant_id, lookalike.claim.number) {
@@ -67,21 +70,29 @@ view SharedNote(shared: SharedReceipt, own_grant: Int, own: Expense, children: v
   </div>
 }
 
-view LinkNote(line: SeenLine, may_rule: Bool) {
+view LinkNote(line: SeenLine, needs_choice: Bool, may_rule: Bool) {
   live decision = calls.deciding_on(line)
+  var leavers: List<Leaver>? = none
+
+  fn unmatch() {
+    if needs_choice {
+      @leavers = await Server.matching.leavers(line.grant_id, line.number)
+    } else {
+      await Server.matching.unlink(@decision.seen)
+    }
+  }
 
   <p class="detail">
     "A reviewer matched these by hand. "
     if may_rule {
-      <button
-        class="link"
-        aria-label="Unmatch line {line.number}"
-        on.click={await Server.matching.unlink(@decision.seen)}
-      >
-        "Unmatch"
+      <button class="link" aria-label="Unmatch line {line.number}" on.click={await unmatch()}>
+        if needs_choice { "Unmatch…" } else { "Unmatch" }
       </button>
     }
   </p>
+  if @leavers is some(leavers) {
+    <UnmatchDialog from={line} leavers={leavers} on.close={@leavers = none}/>
+  }
 }
 
 view LookalikeNote(lookalike: Lookalike, may_rule: Bool) {
