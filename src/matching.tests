@@ -70,6 +70,47 @@ test "a receipt that goes by its date isn't paid again when that's written anoth
   })
 }
 
+// Whether two reports' lines, each a supplier and a number, are held up until there's a ruling.
+fn is_questioned(
+  first: (Str, Str),
+  second: (Str, Str),
+  cost: Amount = 300,
+  other_cost: Amount? = none,
+) -> Bool {
+  var is_held_up = false
+  play(() => {
+    admin = signed_in("admin")
+    grants = [(first, cost), (second, other_cost else cost)].map((((supplier, number), sum)) => {
+      reported(admin, "Choir", 1000, [expense_of(supplier, number, sum, sum)])
+    })
+
+    is_held_up = margin_of(admin, grants[0]).has_open_match
+    if is_held_up {
+      for grant in grants {
+        expect admin.send(deciding(grant, 1, :accept(1))) fails e and e.code == "open_match"
+      }
+
+      rule_on(admin, grants[1], :different)
+    }
+
+    for grant in grants { admin.send(deciding(grant, 1, :accept(1))) }
+  })
+
+  is_held_up
+}
+
+test "leading zeros count toward a number's three characters" {
+  expect is_questioned(("Jane Doe", "INV-0042"), ("Doe Piano Studio", "INV-0042"))
+  expect is_questioned(("St Mark's Hall", "0087"), ("Saint Mark's Hall", "0087"))
+  expect is_questioned(("Hale", "INV-0042"), ("Hale", "INV-0024"))
+  expect is_questioned(("Hale", "1042"), ("Hale", "042"))
+  expect is_questioned(("Hale", "0042"), ("Hale", "42"))
+
+  expect not is_questioned(("Hale", "INV-0042"), ("Hale", "INV-0043"))
+  expect not is_questioned(("Hale", "INV-42"), ("Bus", "INV-42"))
+  expect not is_questioned(("Hale", "0042"), ("Bus", "42"))
+}
+
 test "one report's rent for two months raises no question" {
   play(() => {
     admin = signed_in("admin")
