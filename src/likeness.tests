@@ -67,6 +67,58 @@ test "the same number and cost are alike under any name, unless the number is sh
   expect between(line_of(1, "Hall", "12", 50), line_of(2, "Pianist", "12", 50)) is none
 }
 
+const figures: List<Text> = ["0", "2", "4"]
+
+// Every number of up to four of those figures, but for nought.
+fn small_numbers() -> List<Text> {
+  var numbers = List<Text>(), longest: List<Text> = [""]
+  for _ in 0..4 {
+    longest = longest.flat_map(start => figures.map(figure => start + figure))
+    numbers.extend(longest)
+  }
+
+  numbers.filter(number => number.to_int() != 0)
+}
+
+// All that one slip can make of a number. A different last figure is the next invoice.
+fn slips_of(number: Str) -> Set<Text> {
+  var slips = figures.map(figure => "{number}{figure}")
+  for i in 0..number.size {
+    (before, after) = (number[..i], number[i + 1..])
+    slips.push("{before}{after}")
+    slips.extend(figures.map(figure => "{before}{figure}{number[i..]}"))
+    if after.is_empty() { break }
+    slips.extend(figures.map(figure => "{before}{figure}{after}"))
+    slips.push("{before}{after[..1]}{number[i..i + 1]}{after[1..]}")
+  }
+
+  Set.of(slips)
+}
+
+fn without_zeros(number: Str) -> Text { "{number.to_int() else panic("that's a number")}" }
+
+test "numbers of three figures or more are compared, whichever figures and whatever the prefix" {
+  (prefix, other_prefix) = each(("", ""), ("INV-", "INV-"), ("No. ", "#"))
+  numbers = small_numbers()
+  for one in numbers {
+    (slips, bare_slips) = (slips_of(one), slips_of(without_zeros(one)))
+    hale = line_of(1, "Hale", prefix + one, 300)
+    for other in numbers {
+      (is_same, are_long) = (one.to_int() == other.to_int(), min(one.size, other.size) >= 3)
+      is_slip = are_long and (slips.has(other) or bare_slips.has(without_zeros(other)))
+      expected: [Likeness?] = if is_same {
+        [:same_number, if are_long { :other_name } else { none }]
+      } else {
+        [if is_slip { :slip_in_number } else { none }, none]
+      }
+
+      found =
+        ["Hale", "Bus"].map(name => between(hale, line_of(2, name, other_prefix + other, 300)))
+      expect (one, other, found[..]) == (one, other, expected)
+    }
+  }
+}
+
 test "a regular bill isn't mistaken for one receipt" {
   expect likeness_of("Hale & Sons Printing", each("2042", "2188"), 100) is none
   expect between(line_of(1, "Hall", "2027-01-05", 50), line_of(1, "Hall", "2027-02-05", 50)) is none
