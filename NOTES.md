@@ -72,6 +72,9 @@ The review:
   the same cost, names that begin alike and numbers that are one slip apart. A different last digit
   isn't a slip. Disallowed and withdrawn lines aren't compared. Lines that weren't sent together count
   as being in different reports.
+- A slip needs numbers of three characters or more too. Leading zeros count toward the three, and a
+  prefix's letters don't. A slip is looked for both with the zeros and without, so 042 is a slip from
+  1042, and 0042 from 024. Between two dates, it's looked for only without them.
 - Two lines are also a near match if they have the same cost, names that begin alike, and one date for
   a number, however it's written. In figures the month comes first, unless it's over 12. A month's
   name isn't a prefix, so "Jan 1" and "Feb 1" are only a slip apart.

@@ -18,18 +18,22 @@ pub type Sketch {
   supplier: Text,
   squeezed_supplier: Text,
   number: Text,
-  whole_number: Text,  // with its prefix
+  padded_number: Text,  // with its leading zeros
+  whole_number: Text,   // with its prefix
   date: ReceiptDate?,
   cost_and_stem: (Int, Text),
 }
 
 pub fn Sketch.of(line: Line) -> Sketch {
+  number = bare_number(line.expense)
+  whole_number = wording.plain_number(line.expense.receipt_number)
   Sketch {
     sending: (line.grant_id, line.added?.invitation),
     supplier: wording.plain_name(line.expense.supplier),
     squeezed_supplier: wording.squeezed_name(line.expense.supplier),
-    number: bare_number(line.expense),
-    whole_number: wording.plain_number(line.expense.receipt_number),
+    number,
+    padded_number: leading_zeros(whole_number) + number,
+    whole_number,
     date: receipt_date.read(line.expense.receipt_number),
     cost_and_stem: cost_and_stem(line.expense),
   }
@@ -51,7 +55,11 @@ pub fn between_sketches(a: Sketch, b: Sketch) -> Likeness? {
 
     // Many suppliers have a receipt no. 12 for $50.
     has_same_cost = a.cost_and_stem.0 == b.cost_and_stem.0
-    return if has_same_cost and a.number.size >= 3 { :other_name } else { none }
+    return if has_same_cost and are_long(a.padded_number, b.padded_number) {
+      :other_name
+    } else {
+      none
+    }
   }
 
   if a.cost_and_stem != b.cost_and_stem { return none }
@@ -59,8 +67,20 @@ pub fn between_sketches(a: Sketch, b: Sketch) -> Likeness? {
 
   // Among lines that were sent together, equal costs from one supplier are a regular bill such as
   // rent. Later on, a grantee may forget what they've listed, and type it again.
-  is_slip = a.sending != b.sending and (a.number == b.number or is_one_slip(a.number, b.number))
+  is_slip = a.sending != b.sending and are_one_slip_apart(a, b)
   if is_slip { :slip_in_number } else { none }
+}
+
+fn are_one_slip_apart(a: Sketch, b: Sketch) -> Bool {
+  // A date's leading zero is only one way of writing it.
+  if a.date is not none and b.date is not none {
+    return a.number == b.number
+      or (are_long(a.number, b.number) and is_one_slip(a.number, b.number))
+  }
+
+  // 002041 is a slip from 2014 only without its zeros, and 042 from 1042 only with them.
+  are_long(a.padded_number, b.padded_number)
+    and (is_one_slip(a.number, b.number) or is_one_slip(a.padded_number, b.padded_number))
 }
 
 // "Jan 1" and "Feb 1" have one bare number, and so do 1/12 and 11/2, since it drops the very thing
@@ -88,6 +108,17 @@ pub fn bare_number(expense: Expense) -> Text {
   number[start..].replace("o", "0").replace("i", "1").replace("l", "1")
 }
 
+// The zeros that `bare_number` drops from the end of a prefix.
+fn leading_zeros(number: Str) -> Text {
+  end = number.bytes.find_where(byte => byte is '1'..='9') else return ""
+  var start = end
+  while start > 0 and number[start - 1] == '0' { start -= 1 }
+  number[start..end]
+}
+
+// Shorter numbers are too often alike by chance.
+fn are_long(a: Str, b: Str) -> Bool { min(a.size, b.size) >= 3 }
+
 const least_stem = 4
 
 fn are_similar_names(a: Str, b: Str) -> Bool {
@@ -101,7 +132,6 @@ fn are_similar_names(a: Str, b: Str) -> Bool {
 
 // If only the last character differs, it's more likely to be the supplier's next invoice.
 fn is_one_slip(a: Str, b: Str) -> Bool {
-  if min(a.size, b.size) < 3 { return false }
   is_next_invoice = a.bytes[..a.size - 1] == b.bytes[..b.size - 1]
   not is_next_invoice and are_within_slips(a.bytes, b.bytes, 1)
 }

@@ -222,6 +222,11 @@ test "numbers that differ only in their gaps are one, alike or a slip apart, by 
   }
 }
 
+test "a leading zero doesn't bring two dates within a slip" {
+  (one, other) = each(("01/5", "02/5"), ("01/5/27", "10/15/27"))
+  expect between(line_of(1, "Hall", one, 50), line_of(2, "Hall", other, 50)) is none
+}
+
 test "a date is only alike for the same year and cost, but a month may be a slip" {
   hall = line_of(1, "Hall", "Jan 4, 2027", 50)
   expect between(hall, line_of(2, "Hall", "1/4/2026", 50)) is none
