@@ -111,6 +111,15 @@ test "leading zeros count toward a number's three characters" {
   expect not is_questioned(("Hale", "0042"), ("Bus", "42"))
 }
 
+test "a three-letter name begins like any name that starts with it" {
+  expect is_questioned(("CVS", "Mar 9, 2027"), ("CVS Pharmacy", "3/9/2027"))
+  expect is_questioned(("UPS", "Mar 9, 2027"), ("The UPS Store", "3/9/2027"))
+  expect is_questioned(("Ace", "558213"), ("Ace Hardware", "558123"))
+
+  expect not is_questioned(("Ace Taxi", "558213"), ("Ace Hardware", "558123"))
+  expect not is_questioned(("CVS", "Mar 9, 2027"), ("CVS Pharmacy", "3/9/2027"), other_cost: 299)
+}
+
 test "one report's rent for two months raises no question" {
   play(() => {
     admin = signed_in("admin")
