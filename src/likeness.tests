@@ -55,6 +55,32 @@ test "short names aren't all alike" {
   expect between(line_of(1, name, "7", 100), line_of(2, other, "7", 100)) is none
 }
 
+// Every way to write up to `size` of these characters.
+fn strings_of(characters: [Text], size: Int) -> List<Text> {
+  var all = List<Text>(), longest: List<Text> = [""]
+  for _ in 0..size {
+    longest = longest.flat_map(start => characters.map(next => start + next))
+    all.extend(longest)
+  }
+
+  all
+}
+
+test "names that begin alike let a slip or a date be noticed, whatever their lengths" {
+  (number, other_number, kind): (Str, Str, Likeness) =
+    each(("558213", "558123", :slip_in_number), ("Mar 9, 2027", "3/9/2027", :same_date))
+  names = strings_of(["b", "d"], 5)
+  for one in names {
+    for other in names {
+      shared = min(4, min(one.size, other.size))
+      are_alike = one == other or (shared >= 3 and one[..shared] == other[..shared])
+      (first, second) = (line_of(1, one, number, 300), line_of(2, other, other_number, 300))
+      expect (one, other, between(first, second))
+        == (one, other, if are_alike { some(kind) } else { none })
+    }
+  }
+}
+
 test "a slip in the number is alike if the cost is the same" {
   number = each("2014", "2941", "241", "20411", "2041A")
   expect likeness_of("Hale Printers", number, 100) == :slip_in_number
@@ -68,17 +94,6 @@ test "the same number and cost are alike under any name, unless the number is sh
 }
 
 const figures: List<Text> = ["0", "2", "4"]
-
-// Every number of up to four of those figures, but for nought.
-fn small_numbers() -> List<Text> {
-  var numbers = List<Text>(), longest: List<Text> = [""]
-  for _ in 0..4 {
-    longest = longest.flat_map(start => figures.map(figure => start + figure))
-    numbers.extend(longest)
-  }
-
-  numbers.filter(number => number.to_int() != 0)
-}
 
 // All that one slip can make of a number. A different last figure is the next invoice.
 fn slips_of(number: Str) -> Set<Text> {
@@ -99,7 +114,7 @@ fn without_zeros(number: Str) -> Text { "{number.to_int() else panic("that's a n
 
 test "numbers of three figures or more are compared, whichever figures and whatever the prefix" {
   (prefix, other_prefix) = each(("", ""), ("INV-", "INV-"), ("No. ", "#"))
-  numbers = small_numbers()
+  numbers = strings_of(figures, 4).filter(number => number.to_int() != 0)
   for one in numbers {
     (slips, bare_slips) = (slips_of(one), slips_of(without_zeros(one)))
     hale = line_of(1, "Hale", prefix + one, 300)
