@@ -72,6 +72,8 @@ The review:
   the same cost, names that begin alike and numbers that are one slip apart. A different last digit
   isn't a slip. Disallowed and withdrawn lines aren't compared. Lines that weren't sent together count
   as being in different reports.
+- Names begin alike if they're the same or share their first four letters, or if one has just three
+  and the other starts with it.
 - A slip needs numbers of three characters or more too. Leading zeros count toward the three, and a
   prefix's letters don't. A slip is looked for both with the zeros and without, so 042 is a slip from
   1042, and 0042 from 024. Between two dates, it's looked for only without them.

@@ -62,7 +62,7 @@ pub fn between_sketches(a: Sketch, b: Sketch) -> Likeness? {
     }
   }
 
-  if a.cost_and_stem != b.cost_and_stem { return none }
+  if a.cost_and_stem != b.cost_and_stem or not begin_alike(a.supplier, b.supplier) { return none }
   if a.date is some(date) and b.date is some(other) and date.may_be(other) { return :same_date }
 
   // Among lines that were sent together, equal costs from one supplier are a regular bill such as
@@ -96,7 +96,7 @@ pub spec fn are_indexed_together(first: Line, second: Line) -> Bool {
     or cost_and_stem(first.expense) == cost_and_stem(second.expense)
 }
 
-// The cost in pennies, and how the supplier's name begins.
+// The cost in pennies, and the part of the supplier's name that all who `begin_alike` share.
 pub fn cost_and_stem(expense: Expense) -> (Int, Text) {
   (expense.cost.units, wording.plain_name(expense.supplier).first_bytes(least_stem))
 }
@@ -119,12 +119,19 @@ fn leading_zeros(number: Str) -> Text {
 // Shorter numbers are too often alike by chance.
 fn are_long(a: Str, b: Str) -> Bool { min(a.size, b.size) >= 3 }
 
-const least_stem = 4
+const least_stem = 3
+const full_stem = 4
+
+// Ace begins like Ace Taxi and like Ace Hardware, though those two don't begin alike.
+fn begin_alike(a: Str, b: Str) -> Bool {
+  size = if min(a.size, b.size) == least_stem { least_stem } else { full_stem }
+  a.first_bytes(size) == b.first_bytes(size)
+}
 
 fn are_similar_names(a: Str, b: Str) -> Bool {
-  if min(a.size, b.size) < 3 { return a == b }
-  if min(a.size, b.size) < least_stem { return a.starts_with(b) or b.starts_with(a) }
-  a.bytes[..least_stem] == b.bytes[..least_stem]
+  if min(a.size, b.size) < least_stem { return a == b }
+  if min(a.size, b.size) < full_stem { return a.starts_with(b) or b.starts_with(a) }
+  a.bytes[..full_stem] == b.bytes[..full_stem]
     or a.contains(b)
     or b.contains(a)
     or are_within_slips(a.bytes, b.bytes, if min(a.size, b.size) >= 8 { 2 } else { 1 })
