@@ -1,12 +1,15 @@
 // Accepting together the lines that have nothing in the margin, while the margin may be changing.
+import calls { Seen }
 import test_tabs { BrowserTab, css }
 import server/scenarios { TestClient, wait }
 import ../share/expense { Expense }
 import ./account { signed_in }
-import ./awards { Award }
+import ./awards { Award, award }
 import ./line { expense_of }
 import ./main { play }
-import ./report { reported }
+import ./matching { rule_on }
+import ./report { add, answer_line, reported }
+import ./review { deciding }
 import ./review_page { open_account }
 import ./notes
 
@@ -46,5 +49,77 @@ test "a line that gets a note or a second claim while she's asked is left, and s
     )
     tab.click("Accept line 3")
     expect tab.texts(css(".stamp")) == List.filled(5, "Accepted")
+  })
+}
+
+// What another screen may do about a line.
+table Meanwhile       | leaves_it: Bool {
+  note                | true
+  same_receipt        | true
+  disallowed_claim    | true
+  near_match          | true
+  told_apart          | true
+  matched_by_hand     | true
+  queried             | true
+  answered            | true
+  disallowed          | true
+  note_on_grant       | false
+  note_on_other_grant | false
+  draft_claim         | false
+}
+
+fn bring_about(admin: TestClient, choir: Award, number: Int, meanwhile: Meanwhile) {
+  expense = copy five_expenses()[number - 1]
+  match meanwhile {
+    :note => admin.send(Server.notes.add(choir.id, number, "Hm"))
+    :note_on_grant => admin.send(Server.notes.add(choir.id, none, "Hm"))
+    :draft_claim => add(award(admin, "Pantry", 1000), expense)
+    :same_receipt | :disallowed_claim => {
+      pantry = reported(admin, "Pantry", 1000, [expense])
+      if meanwhile is :disallowed_claim { admin.send(deciding(pantry, 1, :disallow)) }
+    }
+    :near_match | :told_apart => {
+      pantry = reported(admin, "Pantry", 1000, [Expense { ..expense, receipt_number: "INV-7" }])
+      if meanwhile is :told_apart { rule_on(admin, pantry, :different) }
+    }
+    :matched_by_hand | :note_on_other_grant => {
+      pantry = reported(admin, "Pantry", 1000, [expense_of("Bus", "77", 10, 10)])
+      choice = copy admin.send(Server.matching.choices(pantry.id, 1, choir.id))[number - 1]
+      admin.send(
+        if meanwhile is :matched_by_hand {
+          Server.matching.link(Seen.of(choice.comparison))
+        } else {
+          Server.notes.add(pantry.id, 1, "Hm")
+        }
+      )
+    }
+    :queried | :answered => {
+      admin.send(deciding(choir, number, :query, "Why?"))
+      if meanwhile is :answered { answer_line(choir, number, expense, "Because") }
+    }
+    :disallowed => admin.send(deciding(choir, number, :disallow))
+  }
+}
+
+test "whatever reaches a line before its turn, just the lines that are still clear are accepted" {
+  set_time_limit(5m)
+  (meanwhile, number, has_agreed) = (each(Meanwhile.all), each(1, 5), each(false, true))
+  play(() => {
+    admin = signed_in("admin")
+    choir = reported(admin, "Choir", 1000, five_expenses())
+    tab = ask_to_accept(admin, choir)
+    if has_agreed {
+      tab.set_network(:late_request(1s))
+      tab.click("Accept them")
+    }
+
+    bring_about(admin, choir, number, meanwhile)
+    if not has_agreed { tab.click("Accept them") }
+    wait(10s)
+
+    lines = admin.send(Server.review.account(choir.id)).lines
+    left = lines.filter(reviewed => reviewed.line.status != :accepted(10))
+    expect left.map(reviewed => reviewed.number) == if meanwhile.leaves_it { [number] } else { [] }
+    expect tab.screen().contains("Line {number} was left") == meanwhile.leaves_it
   })
 }
