@@ -47,6 +47,7 @@ The review:
 - A line's questions and answers are never edited or removed.
 - Only a reviewer accepts, disallows or queries a line.
 - A line that may be on another's receipt isn't accepted until a reviewer has said whether it is.
+- Accepting lines together never accepts one that has something in its margin.
 - "Unmatch" parts only the wording that the reviewer chose, or one of just two, and undoes no acceptance.
 - Nobody decides on a line that has changed since they saw it, or closes a grant on figures that have.
 - Nobody sends new lines, or withdraws an invitation, unless the invitation is the one that they saw.
@@ -110,7 +111,9 @@ The review:
 - A filled-in reason keeps its figures until the line is reconsidered or decided again.
 - Grantees get no mail. They see a question or an invitation when they next enter their code, so the
   desk shows the latest contact that they sent, even with "nothing to add".
-- Lines with nothing in the margin and no past question can be accepted together.
+- Lines with nothing in the margin and no past question can be accepted together. One that has changed
+  by its turn, or has anything in its margin by then, is left as it is. The others are accepted, and a
+  notice names those that were left, until it's dismissed.
 - In answering, a grantee may correct the line or withdraw it. A query reopens a withdrawn line.
 - A report may be late, be empty, or list more than the award. It can have up to 300 lines, sent or
   not, and a removed line's number isn't used again.

@@ -1,11 +1,12 @@
 // Accepting together the lines that have nothing in the margin, while the margin may be changing.
-import calls { Seen }
+import calls { Edit, Seen }
+import tasks
 import test_tabs { BrowserTab, css }
 import server/scenarios { TestClient, wait }
 import ../share/expense { Expense }
 import ./account { signed_in }
-import ./awards { Award, award }
-import ./line { expense_of }
+import ./awards { Award, award, terms_of }
+import ./line { SeenLine, expense_of }
 import ./main { play }
 import ./matching { rule_on }
 import ./report { add, answer_line, reported }
@@ -49,6 +50,52 @@ test "a line that gets a note or a second claim while she's asked is left, and s
     )
     tab.click("Accept line 3")
     expect tab.texts(css(".stamp")) == List.filled(5, "Accepted")
+  })
+}
+
+test "she's told of every line that was left, even if a later one is refused" {
+  play(() => {
+    admin = signed_in("admin")
+    choir = reported(admin, "Choir", 1000, five_expenses())
+    tab = ask_to_accept(admin, choir)
+    for number in [1, 3] { admin.send(Server.notes.add(choir.id, number, "Hm")) }
+    cut = Edit.of(terms_of("Choir", 1000), terms_of("Choir", 25))
+    _ = admin.send(Server.awards.amend(choir.id, cut))
+    tab.click("Accept them")
+    expect tab.texts(css(".stamp"))
+      == ["To review", "Accepted", "To review", "Accepted", "To review"]
+    expect tab.has_text(css("body"), "Lines 1 and 3 were left")
+    expect tab.has_text(css("body"), "That's more than the award has left")
+  })
+}
+
+test "a line whose reply is lost isn't said to have been left" {
+  play(() => {
+    admin = signed_in("admin")
+    tab = ask_to_accept(admin, reported(admin, "Choir", 1000, five_expenses()))
+    tab.set_network(:lost_reply(1))
+    tab.click("Accept them")
+    wait(1m)
+    expect tab.texts(css(".stamp")) == List.filled(5, "Accepted")
+    expect not tab.screen().contains("left")
+  })
+}
+
+test "a note that races with the acceptance either stops it or comes after it" {
+  play(() => {
+    simulate(only: [], () => {
+      admin = signed_in("admin")
+      choir = reported(admin, "Choir", 1000, five_expenses()[..1])
+      seen = Seen.of(SeenLine { grant_id: choir.id, number: 1, revision: 2 })
+      _ = tasks.map_index(2, i => if i == 0 {
+        admin.post_call(Server.review.accept_if_clear(seen))
+      } else {
+        admin.post_call(Server.notes.add(choir.id, 1, "Hm"))
+      })
+
+      written = admin.send(Server.review.account(choir.id)).daybook[2..].map(entry => entry.text)
+      expect written == ["Hm"] or written == ["Accepted $10.00 on line 1", "Hm"]
+    })
   })
 }
 

@@ -45,6 +45,7 @@ data ModelLine {
   expense: Expense,
   status: Status = :draft,
   reason: Text = "",
+  was_queried: Bool = false,
   sent_under: Int = 0,  // how many invitations its grant had had when it was sent
 }
 
@@ -142,6 +143,14 @@ fn Model.open_matches(self, line: ModelLine) -> List<ModelLine> {
 }
 
 fn Model.has_open_match(self, line: ModelLine) -> Bool { not @open_matches(line).is_empty() }
+
+// Even a near match that's been ruled different is in the margin.
+fn Model.is_clear(self, line: ModelLine) -> Bool {
+  line.status is :waiting
+    and not line.was_queried
+    and @sharing(line) == [line]
+    and not @lines.any(other => other != line and other.stands() and look_alike(line, other))
+}
 
 fn Model.is_over_cost(self, line: ModelLine) -> Bool {
   total = @sharing(line).sum(other => other.accepted())
@@ -255,7 +264,7 @@ fn Model.apply(edit self, step: Step) {
       @lines[at] = ModelLine { ..line, status: :accepted(sum), reason }
     }
     :disallow => @lines[at] = ModelLine { ..line, status: :disallowed, reason: words }
-    :query => @lines[at] = ModelLine { ..line, status: :queried, reason: "" }
+    :query => @lines[at] = ModelLine { ..line, status: :queried, reason: "", was_queried: true }
     :reconsider => @lines[at] = ModelLine { ..line, status: :waiting, reason: "" }
     :answer => @lines[at] = ModelLine { ..line, shop, expense, status: :waiting }
     :withdraw => @lines[at].status = :withdrawn
@@ -400,6 +409,7 @@ fn Model.compare(self, admin: TestClient) {
       expect reviewed.margin.has_open_match == (line.stands() and @has_open_match(line))
       expect (reviewed.margin.shared is not none) == (sharing.size > 1)
       expect reviewed.margin.needs_choice == @needs_choice(line)
+      expect reviewed.is_clear == @is_clear(line)
       if reviewed.margin.shared is some(shared) {
         expect shared.tally.accepted == accepted
         expect shared.tally.claimed == sharing.sum(other => other.claimed())

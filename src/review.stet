@@ -19,6 +19,7 @@ pub data ReviewedLine {
   line: OwnLine,
   room: Money,  // the most that can be accepted on it now
   margin: Margin,
+  is_clear: Bool,  // whether it can be accepted together with others
 }
 
 pub data Account {
@@ -36,6 +37,7 @@ pub data Account {
 export query account(user: User, db: State, id: Int) -> Account {
   desk = state.desk(user)
   (grant, lines) = (db.grant(desk, id), db.sent_lines(desk, id))
+  daybook = entries_for(db, desk, id)
   var matcher = desk.matcher()
   Account {
     id,
@@ -43,10 +45,10 @@ export query account(user: User, db: State, id: Int) -> Account {
     submission: grant.submission,
     contact: grant.latest_sender(),
     invitation: grant.invitation,
-    lines: lines.map(line => reviewed(db, desk, edit matcher, grant, line)),
+    lines: lines.map(line => reviewed(db, desk, edit matcher, grant, daybook, line)),
     claimed: lines.sum(line => line.claimed()),
     balance: balance_of(grant),
-    daybook: entries_for(db, desk, id),
+    daybook,
   }
 }
 
@@ -55,15 +57,27 @@ fn reviewed(
   desk: Desk,
   edit matcher: Matcher,
   grant: Grant,
+  daybook: [ShownEntry],
   line: Line,
 ) -> ReviewedLine {
   on_receipt = receipt.room_for(line, db.claims_on(desk, line.receipt))
+  beside = margin.beside(db, desk, edit matcher, line)
   ReviewedLine {
     number: line.number,
     line: own_line(line),
     room: min(line.claimed(), min(on_receipt, grant.left_for(line))),
-    margin: margin.beside(db, desk, edit matcher, line),
+    margin: beside,
+    is_clear: is_clear(line, beside, daybook),
   }
+}
+
+// A line that has been asked about or noted deserves a look of its own.
+fn is_clear(line: Line, beside: Margin, daybook: [ShownEntry]) -> Bool {
+  line.status is :waiting
+    and line.messages.is_empty()
+    and beside.shared is none
+    and beside.lookalikes.is_empty()
+    and not daybook.any(entry => entry.line == line.number)
 }
 
 export mutation decide(
@@ -78,4 +92,24 @@ export mutation decide(
   current = db.sent_line(state.desk(User.of_staff(staff)), grant_id, number)
   seen.check_unchanged(current.seen())
   db.decide(staff, grant_id, number, decision, words, tx.now)
+}
+
+// Accepts in full one of the lines that are being accepted together. Returns false, and leaves it,
+// if it has changed or is no longer clear.
+export mutation accept_if_clear(
+  staff: Staff,
+  edit db: State,
+  edit tx: Tx,
+  seen: Seen<SeenLine>,
+) -> Bool {
+  SeenLine { grant_id, number, .. } = seen.value
+  desk = state.desk(User.of_staff(staff))
+  line = db.sent_line(desk, grant_id, number)
+  seen.check_unchanged(line.seen()) catch _ { return false }
+
+  var matcher = desk.matcher()
+  beside = margin.beside(db, desk, edit matcher, line)
+  if not is_clear(line, beside, entries_for(db, desk, grant_id)) { return false }
+  db.decide(staff, grant_id, number, :accept(line.expense.claimed), "", tx.now)
+  true
 }

@@ -3,15 +3,16 @@ import calls { Seen }
 import icons { Icon }
 import locale
 import widgets/dialog
+import widgets/toasts
 import ../../share/money { dollars }
 import ../../src/line { SeenLine }
 import ../../src/review { Account, ReviewedLine }
 
 pub view AcceptClearLines(book: Account) {
-  live clear = book.lines.filter(reviewed => is_clear(book, reviewed))
+  live clear = book.lines.filter(reviewed => reviewed.is_clear)
   live total = @clear.sum(reviewed => reviewed.line.expense.claimed)
 
-  // Each is an ordinary decision, which the server refuses if its line has changed meanwhile.
+  // A margin may fill at any moment, so the server looks at each one as it accepts that line.
   action accept(lines: List<ReviewedLine>, detail: Text) {
     skip if running
 
@@ -23,9 +24,8 @@ pub view AcceptClearLines(book: Account) {
       return
     }
 
+    var left = List<ReviewedLine>()
     for reviewed in lines {
-      // Another report may have put a note in its margin since.
-      if not @clear.any(still => still.number == reviewed.number) { continue }
       seen = SeenLine {
         grant_id: book.id,
         number: reviewed.number,
@@ -33,8 +33,15 @@ pub view AcceptClearLines(book: Account) {
       }
 
       // allow(unchecked-edit): these are the lines as they were when the question was asked.
-      await Server.review.decide(Seen.of(seen), :accept(reviewed.line.expense.claimed), "")
+      is_accepted = await Server.review.accept_if_clear(Seen.of(seen)) catch refusal {
+        tell_of(left)
+        fail refusal
+      }
+
+      if not is_accepted { left.push(reviewed) }
     }
+
+    tell_of(left)
   }
 
   if @clear.size > 1 and book.balance.accepted + @total <= book.terms.award {
@@ -54,13 +61,16 @@ pub view AcceptClearLines(book: Account) {
   }
 }
 
-// A line that has been asked about or noted deserves a look of its own.
-fn is_clear(book: Account, reviewed: ReviewedLine) -> Bool {
-  reviewed.line.status is :waiting
-    and reviewed.line.messages.is_empty()
-    and reviewed.margin.shared is none
-    and reviewed.margin.lookalikes.is_empty()
-    and not book.daybook.any(entry => entry.line == reviewed.number)
+// This stays until it's dismissed, since a long report takes a while and she may have looked away.
+fn tell_of(left: [ReviewedLine]) {
+  if left.is_empty() { return }
+  text = if left.size == 1 {
+    "Line {numbers_of(left)} was left, since it has changed or now has something in its margin."
+  } else {
+    "Lines {numbers_of(left)} were left, since each has changed or now has something in its margin."
+  }
+
+  toasts.show(text, kind: :warning, duration: 0s)
 }
 
 fn numbers_of(lines: [ReviewedLine]) -> Text {
