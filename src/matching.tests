@@ -1,3 +1,5 @@
+import time
+import zone
 import server/scenarios { TestClient, anonymous }
 import ../share/expense { Expense }
 import ../share/money { Amount }
@@ -118,6 +120,37 @@ test "a three-letter name begins like any name that starts with it" {
 
   expect not is_questioned(("Ace Taxi", "558213"), ("Ace Hardware", "558123"))
   expect not is_questioned(("CVS", "Mar 9, 2027"), ("CVS Pharmacy", "3/9/2027"), other_cost: 299)
+}
+
+test "dates that name their months raise no question if both the month and the day differ" {
+  expect not is_questioned(("Hall", "Jan 5, 2027"), ("Hall", "Jul 6, 2027"))
+
+  expect is_questioned(("Hall", "Jan 5, 2027"), ("Hall", "Oct 5, 2027"))
+  expect is_questioned(("Hall", "Jan 5, 2027"), ("Hall", "Jan 6, 2027"))
+  expect is_questioned(("Hall", "3/9/2027"), ("Hall", "9/3/2027"))
+  expect is_questioned(("Hall", "1/12/2027"), ("Hall", "11/2/2027"))
+}
+
+test "a year's weekly rent in two reports is questioned only where the day of the month is the same" {
+  first = time.Date.of(2027, 1, 5) else panic("that's a date")
+  rent = List.filled_by(52, week => {
+    tuesday = first.start_of_day() + 168h * week
+    expense_of("St Mark's Hall", zone.format("%b %-d, %Y", tuesday), 35, 35)
+  })
+
+  play(() => {
+    admin = signed_in("admin")
+    _ = reported(admin, "Choir", 1000, rent[..26])
+    autumn = reported(admin, "Choir", 1000, rent[26..])
+    lines = admin.send(Server.review.account(autumn.id)).lines
+    expect lines.sum(reviewed => reviewed.margin.lookalikes.size) == 17
+    expect lines.count(reviewed => not reviewed.margin.has_open_match) == 13
+    for reviewed in lines {
+      for other in reviewed.margin.lookalikes {
+        expect other.claim.expense.receipt_number[3..] == reviewed.line.expense.receipt_number[3..]
+      }
+    }
+  })
 }
 
 test "one report's rent for two months raises no question" {
