@@ -159,9 +159,13 @@ const months: [Str] = [
   "November", "December",
 ]
 
+fn date_of(day_of_year: DayOfYear) -> time.Date {
+  time.Date.of(2027, 1, 1)?.plus_days(day_of_year) else panic("that's a date")
+}
+
 // The ways that people write a day in 2027. The first six name its month.
 fn spellings_of(day_of_year: DayOfYear) -> List<Text> {
-  date = time.Date.of(2027, 1, 1)?.plus_days(day_of_year) else panic("that's a date")
+  date = date_of(day_of_year)
   (month, day, name) = (Int(date.month), Int(date.day), months[date.month - 1])
   [
     "{name} {day}, 2027",
@@ -193,6 +197,34 @@ test "in one report, days in two months aren't alike" (day: DayOfYear, other: Da
   if first[0].first_bytes(3) == second[0].first_bytes(3) { return }
   for i in 0..6 {
     expect between(line_of(1, "Hall", first[i], 50), line_of(1, "Hall", second[i], 50)) is none
+  }
+}
+
+test "in two reports, days that name their months are never alike if both parts differ" (
+  day: DayOfYear,
+  other: DayOfYear,
+) {
+  if date_of(day).month == date_of(other).month or date_of(day).day == date_of(other).day { return }
+  for one in spellings_of(day)[..6] {
+    for two in spellings_of(other)[..6] {
+      found = between(line_of(1, "Hall", one, 50), line_of(2, "Hall", two, 50))
+      expect (one, two, found) == (one, two, none)
+    }
+  }
+}
+
+test "in two reports, a wrong month's name or one wrong figure of the day is a slip" (
+  day: DayOfYear,
+) {
+  date = date_of(day)
+  hall = line_of(1, "Hall", spellings_of(day)[0], 50)
+  for other in 0..365 {
+    if other == day { continue }
+    that = date_of(other)
+    is_figure = that.month == date.month and that.day % 10 == date.day % 10
+    if that.day == date.day or is_figure {
+      expect between(hall, line_of(2, "Hall", spellings_of(other)[0], 50)) == :slip_in_number
+    }
   }
 }
 
