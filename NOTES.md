@@ -80,7 +80,8 @@ The review:
   1042, and 0042 from 024. Between two dates, it's looked for only without them.
 - Two lines are also a near match if they have the same cost, names that begin alike, and one date for
   a number, however it's written. In figures the month comes first, unless it's over 12. A month's
-  name isn't a prefix, so "Jan 1" and "Feb 1" are only a slip apart.
+  name isn't a prefix, so "Jan 1" and "Feb 1" are only a slip apart. Two dates that name their months,
+  and differ in both month and day, raise no question.
 - A reviewer can rule any two sent lines one receipt, in any grants, open or closed, whether or not
   they're a near match. She sees the other's grantee, supplier, number and cost before she confirms.
   A draft's line can't be chosen, or told from one that doesn't exist.

@@ -72,8 +72,11 @@ pub fn between_sketches(a: Sketch, b: Sketch) -> Likeness? {
 }
 
 fn are_one_slip_apart(a: Sketch, b: Sketch) -> Bool {
-  // A date's leading zero is only one way of writing it.
-  if a.date is not none and b.date is not none {
+  if a.date is some(date) and b.date is some(other) {
+    // A bare number has lost its month's name, so another name is a slip by itself.
+    if name_other_months(date, other) and date.day != other.day { return false }
+
+    // A date's leading zero is only one way of writing it.
     return a.number == b.number
       or (are_long(a.number, b.number) and is_one_slip(a.number, b.number))
   }
@@ -88,6 +91,10 @@ fn are_one_slip_apart(a: Sketch, b: Sketch) -> Bool {
 fn give_other_days(a: Sketch, b: Sketch) -> Bool {
   (some(date), some(other)) = (a.date, b.date) else return false
   if a.whole_number == b.whole_number { return date != other }
+  name_other_months(date, other)
+}
+
+fn name_other_months(date: ReceiptDate, other: ReceiptDate) -> Bool {
   date.names_month and other.names_month and date.month != other.month
 }
 
