@@ -153,6 +153,13 @@ test "a year's weekly rent in two reports is questioned only where the day of th
   })
 }
 
+test "fares of under $10 aren't searched for slips, but have the other near matches" {
+  expect not is_questioned(("Metro", "10412"), ("Metro", "10142"), cost: 9.99)
+  expect is_questioned(("Metro", "10412"), ("Metro", "10142"), cost: 10)
+  expect is_questioned(("Metro", "10412"), ("Metro", "T-10412"), cost: 2.75)
+  expect is_questioned(("Metro", "Mar 9, 2027"), ("Metro", "3/9/2027"), cost: 2.75)
+}
+
 test "one report's rent for two months raises no question" {
   play(() => {
     admin = signed_in("admin")

@@ -2,13 +2,13 @@
 from built_server import admin_of_new_server
 
 
-def report(client, receipts, claimed=1):
-    """Makes an award, and sends a report that claims this much of each $50 receipt."""
+def report(client, receipts, claimed=1, cost=50):
+    """Makes an award, and sends a report that claims this much of each receipt."""
     terms = {"grantee": "Choir", "purpose": "Concerts", "award": 500, "report_due": "2027-04-30"}
     grant_id = client.call("awards/add", terms=terms)
     code = client.call("letters/letter", id=grant_id)["code"]
     for supplier, number in receipts:
-        expense = {"supplier": supplier, "receipt_number": number, "cost": 50, "claimed": claimed}
+        expense = {"supplier": supplier, "receipt_number": number, "cost": cost, "claimed": claimed}
         client.call("report/add_line", code=code, expense=expense)
 
     lines = client.call("report/open", code=code)["lines"]
@@ -28,6 +28,15 @@ def check_years_of_grants(client):
     assert client.timed("review/account", id=same)["lines"][0]["margin"]["shared"]["excess"] == 250
     assert client.timed("review/account", id=alike)["lines"][0]["margin"]["has_open_match"]
     assert len(client.timed("matching/sent_reports")) == 152
+
+
+def check_bus_fares(client):
+    for first in (10000, 10300, 10600):
+        report(client, [("Metro", str(first + line)) for line in range(300)], claimed=2.75, cost=2.75)
+
+    assert [grant["flagged"] for grant in client.timed("overview/grants")] == [0, 0, 0]
+    assert all(reviewed["is_clear"] for reviewed in client.timed("review/account", id=3)["lines"])
+    assert client.timed("review/accept_if_clear", seen={"grant_id": 3, "number": 1, "revision": 2})
 
 
 # Text that's slow to normalize: many words, accents, and a character that turns into 18.
@@ -93,6 +102,9 @@ def check_filled_in_reason(client, filler):
 
 with admin_of_new_server() as admin:
     check_years_of_grants(admin)
+
+with admin_of_new_server() as admin:
+    check_bus_fares(admin)
 
 for filler in FILLERS:
     for shape in SHAPES:
