@@ -1,5 +1,5 @@
 import time
-import ../share/money { Amount }
+import ../share/money { Amount, Money }
 import ./line { Addition, expense_of }
 
 fn line_of(grant_id: Int, supplier: Str, number: Str, cost: Amount) -> Line {
@@ -131,6 +131,33 @@ test "numbers of three figures or more are compared, whichever figures and whate
         ["Hale", "Bus"].map(name => between(hale, line_of(2, name, other_prefix + other, 300)))
       expect (one, other, found[..]) == (one, other, expected)
     }
+  }
+}
+
+type Pennies = Int where 1 <= it <= 2000
+
+test "every kind of slip needs a full cost of $10, and no other likeness does" (drawn: Pennies) {
+  (supplier, number, other_number, kind): (Str, Str, Str, Likeness) = each(
+    ("Metro", "10412", "10142", :slip_in_number),
+    ("Metro", "0042", "0024", :slip_in_number),
+    ("Metro", "1/12/2027", "11/2/2027", :slip_in_number),
+    ("Metro", "Jan 5, 2027", "Oct 5, 2027", :slip_in_number),
+    ("Metro", "10412", "T-10412", :same_number),
+    ("Metro", "Mar 9, 2027", "3/9/2027", :same_date),
+    ("Bus", "10412", "10412", :other_name),
+  )
+
+  for pennies in [drawn, 999, 1000] {
+    cost = Money.units(pennies)
+    first = Line { grant_id: 1, number: 1, expense: expense_of("Metro", number, cost, 0.01) }
+    second = Line {
+      grant_id: 2,
+      number: 1,
+      expense: expense_of(supplier, other_number, cost, cost),
+    }
+
+    is_spared = kind is :slip_in_number and pennies < 1000
+    expect between(first, second) == if is_spared { none } else { some(kind) }
   }
 }
 
