@@ -70,7 +70,7 @@ The review:
   and "Unmatch" parts them.
 - Two lines are a near match if they have a similar supplier and the same number apart from a prefix;
   or the same cost and number, of three characters or more, under any name; or, in different reports,
-  the same cost, names that begin alike and numbers that are one slip apart. A different last digit
+  the same cost of $10.00 or more, names that begin alike and numbers that are one slip apart. A different last digit
   isn't a slip. Disallowed and withdrawn lines aren't compared. Lines that weren't sent together count
   as being in different reports.
 - Names begin alike if they're the same or share their first four letters, or if one has just three

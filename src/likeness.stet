@@ -1,6 +1,7 @@
 // Spotting two lines that may be one receipt, though they aren't worded alike. It's only a guess,
 // so it raises a question for a reviewer and decides nothing.
 import ../share/expense { Expense }
+import ../share/money { Money }
 import ./line { Line }
 import ./receipt_date { ReceiptDate }
 import ./wording
@@ -67,9 +68,12 @@ pub fn between_sketches(a: Sketch, b: Sketch) -> Likeness? {
 
   // Among lines that were sent together, equal costs from one supplier are a regular bill such as
   // rent. Later on, a grantee may forget what they've listed, and type it again.
-  is_slip = a.sending != b.sending and are_one_slip_apart(a, b)
-  if is_slip { :slip_in_number } else { none }
+  if a.sending == b.sending or a.cost_and_stem.0 < least_cost_for_slips.units { return none }
+  if are_one_slip_apart(a, b) { :slip_in_number } else { none }
 }
+
+// Cheap things such as fares are bought by the hundred, with numbers that run in sequence.
+const least_cost_for_slips: Money = 10
 
 fn are_one_slip_apart(a: Sketch, b: Sketch) -> Bool {
   if a.date is some(date) and b.date is some(other) {

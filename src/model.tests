@@ -127,8 +127,11 @@ fn Model.reason(self, line: ModelLine, sum: Money, typed: Text) -> Text {
 fn look_alike(a: ModelLine, b: ModelLine) -> Bool {
   match (a.shop, b.shop) {
     (:bakery, _) | (_, :bakery) => false
-    (:slipped, _) | (_, :slipped) | (:january, :november) | (:november, :january) =>
-      (a.grant != b.grant or a.sent_under != b.sent_under) and a.expense.cost == b.expense.cost
+    (:slipped, _) | (_, :slipped) | (:january, :november) | (:november, :january) => (a.grant
+          != b.grant
+        or a.sent_under != b.sent_under)
+      and a.expense.cost == b.expense.cost
+      and a.expense.cost >= 10
     else => true
   }
 }
