@@ -64,6 +64,21 @@ def check_worst_report(client, filler, shape):
     assert len(client.timed("matching/choices", grant_id=grant_id, number=1, other_grant=grant_id)) == 299
 
 
+def check_many_wordings(client, filler):
+    """All of a report's lines are worded differently, and matched by hand."""
+    text = (filler * 80)[:80]
+    grant_id = report(client, [(f"{text[:77]}{line}", text[:40]) for line in range(300)])
+    seen = [{"grant_id": grant_id, "number": number, "revision": 2} for number in range(1, 301)]
+    for other in seen[1:]:
+        client.call("matching/link", seen={"first": seen[0], "second": other, "is_told_apart": False})
+
+    print(f"many wordings, in {filler!a}")
+    assert len(client.timed("matching/leavers", grant_id=grant_id, number=1)) == 300
+    client.timed("matching/unlink_chosen", grant_id=grant_id, number=1, chosen=seen[-1])
+    assert not client.timed("review/accept_if_clear", seen=seen[-1])
+    assert client.timed("review/account", id=grant_id)["lines"][0]["margin"]["needs_choice"]
+
+
 def check_invited_lines(client, filler, per_invitation):
     """Lines that weren't sent together are also searched for slips, of which these have many."""
     text = (filler * 1000)[:1000]
@@ -117,3 +132,6 @@ for filler in FILLERS:
 
     with admin_of_new_server() as admin:
         check_filled_in_reason(admin, filler)
+
+with admin_of_new_server() as admin:
+    check_many_wordings(admin, FILLERS[0])
