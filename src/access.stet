@@ -60,6 +60,11 @@ pub fn State.sent_lines(self, _desk: Desk, grant_id: Int) -> List<Line> {
 
 pub fn State.claims_on(self, _desk: Desk, receipt: Str) -> List<Line> {
   claim every line in result { line.status is not :draft }
+  claim every key: (Int, Int) {
+    if @lines.row(key) is some(line) and line.receipt == receipt and line.status is not :draft {
+      result.has(line)
+    }
+  }
 
   @lines_on(receipt).filter(line => line.status is not :draft)
 }

@@ -107,3 +107,60 @@ pub fn new_lines_are_sent_as_seen(
       }
   )
 }
+
+pub fn only_the_chosen_wording_is_refiled(
+  edit db: State,
+  edit tx: saved_state.Tx,
+  staff: Staff,
+  grant_id: Int,
+  number: Int,
+  chosen: calls.Seen<SeenLine>,
+) -> ProofOnly<Bool> fails nothing {
+  proved require db.is_all_filed()
+  claim result
+
+  before = copy db
+  matching.unlink_chosen(staff, edit db, edit tx, grant_id, number, chosen) catch _ {
+    return proof_only(true)
+  }
+
+  leaver =
+    before.lines.get((chosen.value.grant_id, chosen.value.number)) else return proof_only(false)
+  proof_only(
+    leaver.revision == chosen.value.revision
+      and before.lines.row((grant_id, number))?.receipt == leaver.receipt
+      and db.has_refiled_only(before, leaver)
+  )
+}
+
+pub fn only_a_clear_line_is_accepted_together(
+  edit db: State,
+  edit tx: saved_state.Tx,
+  staff: Staff,
+  seen: calls.Seen<SeenLine>,
+) -> ProofOnly<Bool> fails nothing {
+  proved require db.is_all_filed()
+  claim result
+
+  before = copy db
+  key = (seen.value.grant_id, seen.value.number)
+  is_accepted = review.accept_if_clear(staff, edit db, edit tx, seen) catch _ {
+    return proof_only(true)
+  }
+
+  if not is_accepted { return proof_only(identical(db, before)) }
+  line = before.lines.get(key) else return proof_only(false)
+  entries = before.daybook_of(desk(User.of_staff(staff)), line.grant_id)
+  proof_only(
+    line.revision == seen.value.revision
+      and db.lines.row(key)?.status == :accepted(line.expense.claimed)
+      and every entry in entries {
+        if entry.event is :note(about, _) { about != line.number }
+      }
+      and every other_key: (Int, Int) {
+        if before.lines.row(other_key) is some(other) and other.receipt == line.receipt {
+          other_key == key or other.status is :draft
+        }
+      }
+  )
+}

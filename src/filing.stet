@@ -73,6 +73,8 @@ fn State.check_fit_together(self, first: Str, second: Str) {
 
 // Takes a line out of its receipt, along with any other line that's worded the same.
 pub fn State.unlink(edit self, staff: Staff, line: Line, new_id: Str, now: Moment) {
+  claim if succeeds and (old self).is_all_filed() { @has_refiled_only(old self, line) }
+
   wording = wording_key(line.expense)
 
   // The accepted lines go first, or an undecided one with a lower cost would leave them no room.
@@ -81,6 +83,18 @@ pub fn State.unlink(edit self, staff: Staff, line: Line, new_id: Str, now: Momen
   prove if (old self).is_all_filed() { @is_all_filed_but(moving) }
   @refile(moving)
   @record(line.grant_id, staff.id, now, :match_undone(line.number))
+}
+
+// No line's decision has changed, and any that's worded differently from `leaver` is where it was.
+spec fn State.has_refiled_only(self, start: State, leaver: Line) -> Bool {
+  every key: (Int, Int) {
+    @lines.row(key)?.unfiled() == start.lines.row(key)?.unfiled()
+      and if start.lines.row(key) is some(line) and wording_key(line.expense) returns own {
+        if wording_key(leaver.expense) returns leaving {
+          own == leaving or @lines.row(key)?.receipt == line.receipt
+        }
+      }
+  }
 }
 
 pub fn State.set_told_apart(

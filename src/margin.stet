@@ -49,6 +49,10 @@ const max_claims = 6
 const max_questions = 3
 
 pub fn beside(db: State, desk: Desk, edit matcher: Matcher, line: Line) -> Margin {
+  claim if succeeds and result.shared is none {
+    every other in db.claims_on(desk, line.receipt) { other.key() == line.key() }
+  }
+
   lines = db.claims_on(desk, line.receipt)
   near_matches = if line.is_standing() { matcher.near_matches(db, line) } else { [] }
 

@@ -15,8 +15,18 @@ pub data ShownEntry {
 
 // Gives the oldest first.
 pub fn entries_for(db: State, desk: Desk, grant_id: Int) -> List<ShownEntry> {
+  claim every entry in db.daybook_of(desk, grant_id) {
+    if entry.event is :note(line, _) { result.any(one => one.line == line) }
+  }
+
+  entries = db.daybook_of(desk, grant_id)
   var shown = List<ShownEntry>()
-  for position, entry in db.daybook_of(desk, grant_id) {
+  for position, entry in entries {
+    invariant shown.size == position
+    invariant every i in 0..position {
+      if entries[i].event is :note(line, _) { shown[i].line == line }
+    }
+
     shown.push(ShownEntry {
       position,
       author: if entry.staff_id is some(id) { account.name_of(db, id) } else { "The grantee" },

@@ -24,6 +24,7 @@ import ./grant { FollowUp, Grant, Invitation, Submission }
 import ./likeness
 import ./likeness { Likeness, Sketch }
 import ./line { Addition, Decision, Line, SeenLine }
+import ./matching
 import ./more_lines
 import ./receipt
 import ./report
