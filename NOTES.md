@@ -1,13 +1,7 @@
 # Notes
 
 ## Open questions
-- **May a filled-in reason tell a grantee of someone else's claim, or of a match?** The ticket asks for
-  "This receipt's cost is given as…" whenever the receipt was the limit. But its figures may be another
-  report's, and a code never shows those. That rule is kept, so no reason is filled in if the receipt has
-  money accepted on another grant, or only another report gives its lowest cost. The same goes for a
-  line of the same report that's on the receipt only by a reviewer's ruling, since a code never shows a
-  match. Those grantees still see no explanation unless the reviewer types one. Even a vague sentence
-  would give it away, whereas a blank looks like any other part acceptance.
+None.
 
 ## Rules that must always hold
 Who may do what:
@@ -22,7 +16,7 @@ Who may do what:
 - Nobody gets an account without being invited.
 - An unsent line counts for nothing at the desk, in any figure, margin, list or spreadsheet.
 
-The money:
+The money, where a receipt means the lines that the program or a reviewer has put together:
 - A receipt's cost is the lowest that an accepted or undecided line gives.
 - No acceptance, ruling or upgrade takes the amounts accepted against one receipt over its cost, across
   all grants. Only a lower cost that comes later can, and sending or answering is never refused for it.
@@ -46,15 +40,17 @@ The review:
   draft again.
 - A line's questions and answers are never edited or removed.
 - Only a reviewer accepts, disallows or queries a line.
-- A line that may be on another's receipt isn't accepted until a reviewer has said whether it is.
+- A line that has a near match isn't accepted until a reviewer has said whether they're one receipt.
 - Accepting lines together never accepts one that has something in its margin.
-- "Unmatch" parts only the wording that the reviewer chose, or one of just two, and undoes no acceptance.
+- "Unmatch" parts only the wording that the reviewer chose, or one of just two, and undoes no
+  acceptance.
 - Nobody decides on a line that has changed since they saw it, or closes a grant on figures that have.
 - Nobody sends new lines, or withdraws an invitation, unless the invitation is the one that they saw.
   Sending also needs the new lines to be as they saw them, whatever has become of the earlier ones.
 - A reason that the reviewer typed is never replaced or added to.
 - A reason that's filled in was true when the line was accepted. It's worked out from that grant's own
   report alone, and makes no difference to what can be accepted or is to be returned.
+- A reason that's filled in never tells of someone else's claim, or of a match.
 - Nothing in a grant's daybook is edited or removed.
 
 ## Other rules that a user would notice
@@ -68,35 +64,46 @@ The review:
 - In data from an earlier release, such numbers are parted as the server starts, which may raise a
   question in the margin. If their receipt had been matched with another wording they all stay on it,
   and "Unmatch" parts them.
-- Two lines are a near match if they have a similar supplier and the same number apart from a prefix;
-  or the same cost and number, of three characters or more, under any name; or, in different reports,
-  the same cost of $10.00 or more, names that begin alike and numbers that are one slip apart. A different last digit
-  isn't a slip. Disallowed and withdrawn lines aren't compared. Lines that weren't sent together count
-  as being in different reports.
+- Two lines are a near match in just these ways, so some receipts are missed, as README.md says.
+  Disallowed and withdrawn lines aren't compared.
+  - A similar supplier and the same number apart from a prefix, at any cost.
+  - The same cost and number, of three characters or more, under any name.
+  - The same cost, names that begin alike, and one date for a number, in any spellings that it reads.
+  - In different reports, the same full cost of $10.00 or more, names that begin alike, and numbers of
+    three characters or more that are one slip apart. Lines that weren't sent together count as being
+    in different reports.
+- A prefix is all that comes before the first digit from 1 to 9. Leading zeros count toward a number's
+  three characters, and a prefix's letters don't. A number with no such digit is taken whole.
 - Names begin alike if they're the same or share their first four letters, or if one has just three
   and the other starts with it.
-- A slip needs numbers of three characters or more too. Leading zeros count toward the three, and a
-  prefix's letters don't. A slip is looked for both with the zeros and without, so 042 is a slip from
-  1042, and 0042 from 024. Between two dates, it's looked for only without them.
-- Two lines are also a near match if they have the same cost, names that begin alike, and one date for
-  a number, however it's written. In figures the month comes first, unless it's over 12. A month's
-  name isn't a prefix, so "Jan 1" and "Feb 1" are only a slip apart. Two dates that name their months,
-  and differ in both month and day, raise no question.
+- A slip is one character that's wrong, missing or swapped with the next, but not a different last
+  one. It's looked for both with leading zeros and without, so 042 is a slip from 1042, and 0042 from
+  024. Between two dates, it's looked for only without them.
+- A number reads as a date if it's a month and a day, with or without a year, set apart and with no
+  other words but "of" or an ending such as "th". In figures the month comes first, unless it's over 12.
+- In such a date a month's name isn't a prefix, so "Jan 1" and "Feb 1" are only a slip apart. Two that
+  name their months, and differ in both month and day, raise no question. In a number that doesn't
+  read as a date it can be one, so "Jan 2027" and "Feb 2027" from one supplier are a near match.
+- A near match that's new in a release holds up acceptance and closing like any other. It undoes no
+  acceptance, and reopens no grant.
 - A reviewer can rule any two sent lines one receipt, in any grants, open or closed, whether or not
   they're a near match. She sees the other's grantee, supplier, number and cost before she confirms.
   A draft's line can't be chosen, or told from one that doesn't exist.
-- A ruling covers later lines with those wordings, goes in the daybook of the grant that it was made
-  from, and can be taken back. It's refused if either line has changed since it was seen. Two lines
+- A ruling covers any line with those wordings, then or later and at any cost, and so not one that's
+  corrected to another wording. It goes in the daybook of the grant that it was made from, and can be
+  taken back from the margin. It's refused if either line has changed since it was seen. Two lines
   can't be ruled the same while more than the cost is accepted between them.
 - If a receipt's sent lines have three or more wordings, "Unmatch" shows each with its grantee,
   supplier and number, and she chooses one or cancels. Every line with that wording leaves, and the
   rest stay one receipt. It goes in the daybook of the line that was shown, which is the page's own
   report's wherever that has the wording. It's refused if that line has changed or left the receipt.
-- With two wordings it asks nothing, and is refused if a third has joined since the page was drawn.
+- With two wordings, "Unmatch" asks nothing, and is refused if a third has joined unseen.
 - Taking back a ruling undoes no acceptance and reopens no grant. If the lines are a near match, the
-  question returns to the margin.
+  question returns to the margin. But if they were ruled different before they were matched,
+  "Unmatch" brings back that ruling instead.
 - "Claimed altogether" counts every sent line but a withdrawn one. "Too much" counts what's accepted
-  and what's undecided. The margin names up to six other claims, three open questions and every ruling.
+  and what's undecided. The margin names up to six other claims, three open questions, and every
+  ruling of "Different" on a near match. One on lines that aren't a near match now is kept, unseen.
 - A grant that's held up by a lower cost is listed as "To review", and its page says which line and
   why. A grant that's already closed stays so.
 - A disallowed line's cost is no limit. The margin goes on giving it, as long as an accepted or
@@ -109,6 +116,7 @@ The review:
   - If the receipt was: "This receipt's cost is given as $300.00, and $200.00 of it had already been
     accepted." That leaves out the line's own amount, and ends after the cost if nothing had been
     accepted. It's given only if the report's own sent lines with that wording account for both figures.
+    Otherwise the reason stays blank, like that of any other part acceptance.
 - A filled-in reason keeps its figures until the line is reconsidered or decided again.
 - Grantees get no mail. They see a question or an invitation when they next enter their code, so the
   desk shows the latest contact that they sent, even with "nothing to add".
@@ -121,7 +129,8 @@ The review:
 - An invitation has a message of up to 1,000 characters and a due date, which may be any day. Its
   lines may be late, and sending none means "nothing to add". A grant may have any number in turn.
 - While one is open, the grant is "Awaiting more lines", unless it's "To review" or "Awaiting an
-  answer". At any of those stages, it's "Overdue" from the day after the invitation's date.
+  answer". At any of those stages, it's "Overdue" from the day after the invitation's date. A list
+  that's left open goes by the day that it was opened.
 - A grantee's new lines are totalled apart from those already sent. If the invitation is withdrawn
   they're kept for the next one, marked "Not sent", outside the totals, and don't hold up closing.
 - With no invitation, a sent report tells its grantee to ask the foundation if they've left something out.

@@ -2,7 +2,7 @@
 
 A public spending report for small grantees, and a private review desk that notices when one receipt is claimed against several grants.
 
-A grantee opens `/`, enters the code on their award letter, lists their receipts and sends the report. At `/desk` a reviewer reads it in a ruled account book, whose margin shows who else has claimed each receipt. If it has missed one, **Match…** lets her pick the other line. She accepts, disallows or queries each line, and then closes the grant. If she cuts a line short for want of room and gives no reason, one is filled in, unless it would tell the grantee of someone else's claim or of a match. If something was disallowed or left out, **Invite more lines…** lets the grantee add to a sent report, without reopening the rest. NOTES.md has the rules.
+A grantee opens `/`, enters the code on their award letter, lists their receipts and sends the report. At `/desk` a reviewer reads it in a ruled account book, whose margin shows who else has claimed each receipt. If it has missed one, **Match…** lets her pick the other line. **Unmatch** takes a match back, and asks which wording leaves if there are three or more. She accepts, disallows or queries each line, and then closes the grant. If she cuts a line short for want of room and gives no reason, one is filled in, unless it would tell the grantee of someone else's claim or of a match. If something was disallowed or left out, **Invite more lines…** lets the grantee add to a sent report, without reopening the rest. NOTES.md has the rules.
 
 Each grant has a daybook of who did what. "The grantee" there means whoever used the code, who may be a reviewer, since they print the letters.
 
@@ -19,9 +19,24 @@ Staff join by invitation, from **People**, and `stet run` prints the mail. Admin
     stet test --scripts     # runs the tests, and the built server too
     stet accept             # records the stored types, after they change
 
+## Receipts that it can miss
+Matching goes by what was typed. In each of these cases the margin raises no question, and one receipt can be paid twice unless a reviewer matches the lines by hand. NOTES.md has what it does look for.
+- **Another number.** The numbers are quite different, or one report gives the number and another the date.
+- **A slip under $10.00.** Metro 10412 and Metro 10142 aren't compared at $9.99. Nor is a slip looked for between lines that were sent together, or that give different costs.
+- **A short number,** of one or two characters, under another name or with a slip.
+- **A prefix that has a digit from 1 to 9,** as in INV-2027-0412 and 0412, or A1B-2041 and 2041.
+- **A date that it can't read.** That's one with a weekday, a time or "the", or with no gaps: "Tue Mar 9, 2027", "3/9/27 2:14pm", "the 9th of March 2027" or 20270309.
+- **A date in figures with the day first,** up to the 12th. It takes 09/03/2027 for September, and not for "9 March 2027".
+- **One date in two spellings,** if the costs differ or the names don't begin alike. The costs differ when a grantee gives their share as the full cost.
+- **A correction to a matched line.** A ruling goes by the wording, so a line that's corrected from Costco to Costco Wholesale leaves its match with no warning.
+- **A near match of a disallowed or withdrawn line.** Those aren't compared, even if they're matched with a line that was paid.
+- **An old ruling of "Different".** It still holds after a cost is corrected to match. It also comes back, in place of the question, if the lines are matched and then unmatched.
+
+Nothing can tell that a lone receipt's cost is false.
+
 ## What's proved, and what's only tested
 The proofs are about the server. Two gaps run through them all:
-- **A "receipt" below means the lines that the program, or a reviewer, has put together.** Which lines those are, and which are near matches, is a guess from what was typed, and is only tested. A receipt that it misses can be paid twice. REVIEWS.md has some that it misses.
+- **A "receipt" below means the lines that the program, or a reviewer, has put together.** Which lines those are, and which are near matches, is a guess from what was typed, and is only tested. One that it misses, as above, can be paid twice.
 - **Most rules say what can't happen.** That a valid request is accepted is only tested.
 
 ### Proved of every change
@@ -64,6 +79,8 @@ What a code reveals (src/privacy.stet):
 Deciding and sending (src/deciding.stet). "Saw" means what the page tells the server that it showed:
 - A line is decided only if it hasn't changed since the reviewer saw it, though its margin may have. It gets the decision and the amount that she asked for, which is never more than it claims.
 - A reason that she types for accepting or disallowing is saved just as she typed it. One is filled in only if she leaves it blank, and accepts less than the line claims.
+- A line that's accepted together with others is as she saw it, and is accepted in full. At that moment it has no staff note, and no other sent line is on its receipt. If it's left, nothing changes. That a ruling of "Different" leaves it too is only tested.
+- Choosing a wording in "Unmatch" works only if its line is as she saw it, and is on the receipt that she was unmatching. No line that's worded differently changes receipts, and no decision changes. Those last two also hold of "Unmatch" with two wordings (src/filing.stet).
 - A grant is closed only on the award and the accepted total that she saw. Accepted spending plus the money to be returned then equals the award, to the penny.
 - An invitation is withdrawn only if it's the one that she saw, and no line changes.
 - New lines are sent only if they and the invitation are as the sender saw them. That ends the invitation, and puts them all up for review.
@@ -92,13 +109,13 @@ The one-time upgrade of old data (src/upgrade.stet) is proved to keep the totals
 - Only a reviewer sets someone else's name.
 
 ### Only tested
-- Which wordings count as the same, or as near matches. Unless a reviewer matches them by hand, it misses a receipt that's given a quite different number, or its number in one report and its date in another. It also misses some ways of writing a date or a prefix. Nothing can tell that a lone receipt's cost is false.
-- That matching and unmatching join or part the right lines, and cover later ones. That a ruling is refused if either line has changed.
+- Which wordings count as the same, or as near matches.
+- That matching joins the right lines, that an unmatched wording does leave, and that both cover later lines. That "Unmatch" asks, and shows every wording, when there are three or more. That any other ruling is refused if either line has changed.
 - That a valid request is accepted. src/model.tests plays long random reviews, with every kind of step on a report, an invitation, a ruling or a closing, and expects the server to allow, refuse and show just what a plain model does.
 - That a wrong or replaced code opens nothing, and that no other route that a grantee can reach gives anything away.
 - That the desk's screens show nothing of an unsent line, that one can't be matched or told from a line that doesn't exist, and that an auditor sees no code.
 - That the desk's screens stay quick with a report of 300 lines, in the slowest kinds that we could think of (test/large_book.py).
-- That data from before invitations, or from before reasons were filled in, opens as it was (test/uninvited_book.py and test/unexplained_book.py).
+- That data from before invitations, from before reasons were filled in, or from before three-letter names were compared, opens as it was (test/uninvited_book.py, test/unexplained_book.py and test/unquestioned_book.py).
 - The figures in the margin, the lists and the spreadsheet, what the daybook says, the day on a new line, everything on the page, and what happens with other stale screens, races, lost replies and restarts.
 
 The proofs take Stet's store on trust, and are about calls that return. Codes are saved as they are, so that a letter can be printed again, so guard the data folder and its backups.
@@ -119,5 +136,6 @@ For a hosting service, run `stet release --verify --target x86_64-linux-gnu` and
 - STET_BEHIND_PROXY=https says that a proxy in front of it handles TLS. With no proxy, as on a local network, set it to `none`. Passwords and cookies then travel unencrypted.
 - DATA is the folder that it saves in, which has to be on a disk that lasts. After the first start, set DATA_THERE=1, so that it won't start empty if that disk is missing. Back it up with `out/backup --from FOLDER --to NEW_FOLDER`, and never with cp.
 - Back up before you first start this release on older data. An earlier release can't open what it saves, and if the data is from before dates were told apart, it refiles every line as it starts.
+- This release finds near matches that earlier ones didn't, so an open grant may go back to "To review". A closed one stays closed, and shows the question only in its margin.
 - ADMIN_EMAIL and ADMIN_PASSWORD add an admin. Use an address that's yours, since its mail can reset the password. If no admin can sign in, a new address adds another.
 - SMTP is the mail relay's HOST:PORT, and SMTP_LOGIN is user:password@HOST if it needs a login. MAIL_FROM is the sender's address, and SITE_URL is where a mail's links lead.
