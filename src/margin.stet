@@ -66,14 +66,15 @@ pub fn beside(db: State, desk: Desk, edit matcher: Matcher, line: Line) -> Margi
   questions.truncate(max_questions)
 
   unlisted = lines.size - 1 - others.size
+  wordings = matcher.wording_count(db, line.receipt)
   Margin {
     shared: if others.is_empty() {
       none
     } else {
       SharedReceipt { ..shared_receipt(db, desk, lines, others), unlisted }
     },
-    is_linked: matcher.wording_count(db, line.receipt) > 1,
-    needs_choice: needs_choice(db, edit matcher, line),
+    is_linked: wordings > 1,
+    needs_choice: needs_choice(wordings),
     lookalikes: (questions + rulings).map(near => lookalike_of(db, desk, line, near)),
     has_open_match: not questions.is_empty(),
     may_be_paid_twice: matcher.may_be_paid_twice(db, line),
@@ -82,9 +83,7 @@ pub fn beside(db: State, desk: Desk, edit matcher: Matcher, line: Line) -> Margi
 }
 
 // With two wordings, it makes no difference which one leaves.
-pub fn needs_choice(db: State, edit matcher: Matcher, line: Line) -> Bool {
-  matcher.wording_count(db, line.receipt) > 2
-}
+pub fn needs_choice(wordings: Int) -> Bool { wordings > 2 }
 
 // Whether the margin has a shared receipt or an open question.
 pub fn is_flagged(db: State, desk: Desk, edit matcher: Matcher, line: Line) -> Bool {

@@ -81,8 +81,7 @@ export mutation unlink(staff: Staff, edit db: State, edit tx: Tx, seen: Seen<See
   desk = state.desk(User.of_staff(staff))
   line = db.sent_line(desk, seen.value.grant_id, seen.value.number)
   seen.check_unchanged(line.seen())
-  var matcher = desk.matcher()
-  if margin.needs_choice(db, edit matcher, line) {
+  if margin.needs_choice(state.by_wording(db.claims_on(desk, line.receipt)).size) {
     fail calls.invalid(
       "This receipt now has more than two wordings. Press “Unmatch” again, and choose which leaves."
     ).with_code("needs_choice")
