@@ -6,11 +6,11 @@ import server/scenarios { TestClient, wait }
 import ../share/expense { Expense }
 import ./account { signed_in }
 import ./awards { Award, award, terms_of }
-import ./line { SeenLine, expense_of }
+import ./line { expense_of }
 import ./main { play }
-import ./matching { rule_on }
+import ./matching { match_by_hand, rule_on }
 import ./report { add, answer_line, reported }
-import ./review { deciding }
+import ./review { account_of, deciding, seen_line }
 import ./review_page { open_account }
 import ./notes
 
@@ -86,14 +86,14 @@ test "a note that races with the acceptance either stops it or comes after it" {
     simulate(only: [], () => {
       admin = signed_in("admin")
       choir = reported(admin, "Choir", 1000, five_expenses()[..1])
-      seen = Seen.of(SeenLine { grant_id: choir.id, number: 1, revision: 2 })
+      seen = Seen.of(seen_line(choir))
       _ = tasks.map_index(2, i => if i == 0 {
         admin.post_call(Server.review.accept_if_clear(seen))
       } else {
         admin.post_call(Server.notes.add(choir.id, 1, "Hm"))
       })
 
-      written = admin.send(Server.review.account(choir.id)).daybook[2..].map(entry => entry.text)
+      written = account_of(admin, choir).daybook[2..].map(entry => entry.text)
       expect written == ["Hm"] or written == ["Accepted $10.00 on line 1", "Hm"]
     })
   })
@@ -131,14 +131,11 @@ fn bring_about(admin: TestClient, choir: Award, number: Int, meanwhile: Meanwhil
     }
     :matched_by_hand | :note_on_other_grant => {
       pantry = reported(admin, "Pantry", 1000, [expense_of("Bus", "77", 10, 10)])
-      choice = copy admin.send(Server.matching.choices(pantry.id, 1, choir.id))[number - 1]
-      admin.send(
-        if meanwhile is :matched_by_hand {
-          Server.matching.link(Seen.of(choice.comparison))
-        } else {
-          Server.notes.add(pantry.id, 1, "Hm")
-        }
-      )
+      if meanwhile is :matched_by_hand {
+        match_by_hand(admin, pantry, choir, number)
+      } else {
+        admin.send(Server.notes.add(pantry.id, 1, "Hm"))
+      }
     }
     :queried | :answered => {
       admin.send(deciding(choir, number, :query, "Why?"))
@@ -164,7 +161,7 @@ test "whatever reaches a line before its turn, just the lines that are still cle
     if not has_agreed { tab.click("Accept them") }
     wait(10s)
 
-    lines = admin.send(Server.review.account(choir.id)).lines
+    lines = account_of(admin, choir).lines
     left = lines.filter(reviewed => reviewed.line.status != :accepted(10))
     expect left.map(reviewed => reviewed.number) == if meanwhile.leaves_it { [number] } else { [] }
     expect tab.screen().contains("Line {number} was left") == meanwhile.leaves_it

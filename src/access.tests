@@ -5,14 +5,14 @@ import server/scenarios { Reply, TestClient, anonymous }
 import server/two_worlds
 import ./account { joined, signed_in }
 import ./awards { Award, award }
-import ./line { SeenLine, expense_of }
+import ./line { Line, expense_of }
 import ./main { play }
 import ./matching { Comparison }
 import ./closings { close_grant, stage_of }
 import ./more_lines { decided_report, inviting, withdrawing }
 import ./people { invited }
 import ./report { add, answer_line, report_for, reported, send_lines, sending_more }
-import ./review { deciding }
+import ./review { deciding, seen_line }
 import ./notes
 import ./letters
 import ./overview
@@ -166,7 +166,7 @@ test "an invited line counts for nothing at the desk until it's sent" {
       expect all_that_the_desk_reads(admin) == before and admin.send(choosing) == choices
     }
 
-    draft = SeenLine { grant_id: choir.id, number: 3, revision: 1 }
+    draft = seen_line(choir, 3)
     for call in [
       Server.matching.link(Seen.of(Comparison { ..choices[0].comparison, second: draft })),
       Server.notes.add(choir.id, 3, "Hm"),
@@ -204,30 +204,30 @@ test "a new line's lower cost tells its sender nothing of the grant that it hold
 test "in matching by hand, a draft's line is just like one that doesn't exist" {
   play(() => {
     admin = signed_in("admin")
-    _ = reported(admin, "Choir", 500, [expense_of("Hall", "7", 100, 60)])
+    choir = reported(admin, "Choir", 500, [expense_of("Hall", "7", 100, 60)])
     pantry = award(admin, "Pantry", 500)
-    before = attempts_to_match(admin)
+    before = attempts_to_match(admin, choir, pantry)
     for supplier in ["Hall", "Florist"] {
       anonymous().send(Server.report.add_line(pantry.code, expense_of(supplier, "7", 5, 5)))
     }
 
-    expect attempts_to_match(admin) == before
+    expect attempts_to_match(admin, choir, pantry) == before
     expect before.map(((status, _)) => status) == [200, 200] + List.filled(14, 404)
   })
 }
 
-// Tries the first grant's first line with the second's first two.
-fn attempts_to_match(admin: TestClient) -> List<(Int, Text)> {
+// Tries the choir's first line with the pantry's first two, which are new drafts if they exist.
+fn attempts_to_match(admin: TestClient, choir: Award, pantry: Award) -> List<(Int, Text)> {
   var replies: List<Reply> = [
     admin.post_call(Server.matching.sent_reports()),
-    admin.post_call(Server.matching.choices(1, 1, 2)),
+    admin.post_call(Server.matching.choices(choir.id, 1, pantry.id)),
   ]
 
   for number in 1..=2 {
-    sent = SeenLine { grant_id: 1, number: 1, revision: 2 }
-    draft = SeenLine { grant_id: 2, number, revision: 1 }
-    replies.push(admin.post_call(Server.matching.choices(2, number, 1)))
-    replies.push(admin.post_call(Server.matching.leavers(2, number)))
+    sent = seen_line(choir)
+    draft = Line { grant_id: pantry.id, number, expense: expense_of("Hall", "7", 5, 5) }.seen()
+    replies.push(admin.post_call(Server.matching.choices(pantry.id, number, choir.id)))
+    replies.push(admin.post_call(Server.matching.leavers(pantry.id, number)))
     replies.push(admin.post_call(Server.matching.unlink(Seen.of(draft))))
     for (first, second) in [(sent, draft), (draft, sent)] {
       seen = Seen.of(Comparison { first, second, is_told_apart: false })

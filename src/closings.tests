@@ -10,12 +10,12 @@ import ./matching { rule_on }
 import ./overview { Stage }
 import ./people { invited }
 import ./report { answer_line, report_for, reported, send_lines }
-import ./review { deciding }
+import ./review { account_of, deciding, reviewed_line }
 
 with scenarios
 
 pub fn seen_balance(reviewer: TestClient, grant: Award) -> Seen<Balance> {
-  Seen.of(reviewer.send(Server.review.account(grant.id)).balance)
+  Seen.of(account_of(reviewer, grant).balance)
 }
 
 pub fn close_grant(reviewer: TestClient, grant: Award) {
@@ -84,8 +84,7 @@ test "a grant isn't closed while a receipt may have been paid twice" {
     admin.send(deciding(pantry, 1, :accept(60)))
 
     // The reviewer has second thoughts, and can't say that they're one receipt, with $120 on it.
-    comparison =
-      copy admin.send(Server.review.account(pantry.id)).lines[0].margin.lookalikes[0].comparison
+    comparison = reviewed_line(admin, pantry).margin.lookalikes[0].comparison
     admin.send(Server.matching.set_told_apart(Seen.of(comparison), false))
     expect rule_on(admin, pantry, :same) fails _
     expect close_grant(admin, pantry) fails e and e.code == "open_match"
@@ -241,6 +240,6 @@ test "a disallowed cost holds nothing up, and a lower one doesn't reopen a close
 
     youth = reported(admin, "Youth club", 1000, [expense_of("Hall", "231", 50, 50)])
     expect report_for(choir).closing?.to_return == 800 and stage_of(admin, choir) is :money_owed
-    expect admin.send(Server.review.account(youth.id)).lines[0].room == 0
+    expect reviewed_line(admin, youth).room == 0
   })
 }

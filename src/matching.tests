@@ -8,15 +8,10 @@ import ./awards { Award, award }
 import ./closings { close_grant }
 import ./line { expense_of }
 import ./main { play }
-import ./margin { Margin }
 import ./report { answer_line, report_for, reported, send_lines }
-import ./review { ReviewedLine, deciding }
+import ./review { ReviewedLine, account_of, deciding, reviewed_line, seen_line }
 
 with scenarios
-
-fn margin_of(reviewer: TestClient, grant: Award) -> Margin {
-  copy reviewer.send(Server.review.account(grant.id)).lines[0].margin
-}
 
 pub type Ruling = same | different
 
@@ -29,8 +24,14 @@ fn send_ruling(reviewer: TestClient, seen: Seen<Comparison>, ruling: Ruling) {
 
 // Rules on the first lookalike of a report's first line.
 pub fn rule_on(reviewer: TestClient, grant: Award, ruling: Ruling) {
-  comparison = copy margin_of(reviewer, grant).lookalikes[0].comparison
+  comparison = copy reviewed_line(reviewer, grant).margin.lookalikes[0].comparison
   send_ruling(reviewer, Seen.of(comparison), ruling)
+}
+
+// Rules that one report's first line is on the same receipt as a line of another report.
+pub fn match_by_hand(reviewer: TestClient, grant: Award, other: Award, other_number: Int = 1) {
+  choices = reviewer.send(Server.matching.choices(grant.id, 1, other.id))
+  send_ruling(reviewer, Seen.of(choices[other_number - 1].comparison), :same)
 }
 
 // Two reports that each claim $60 of what looks like one $100 receipt.
@@ -86,7 +87,7 @@ fn is_questioned(
       reported(admin, "Choir", 1000, [expense_of(supplier, number, sum, sum)])
     })
 
-    is_held_up = margin_of(admin, grants[0]).has_open_match
+    is_held_up = reviewed_line(admin, grants[0]).margin.has_open_match
     if is_held_up {
       for grant in grants {
         expect admin.send(deciding(grant, 1, :accept(1))) fails e and e.code == "open_match"
@@ -142,7 +143,7 @@ test "a year's weekly rent in two reports is questioned only where the day of th
     admin = signed_in("admin")
     _ = reported(admin, "Choir", 1000, rent[..26])
     autumn = reported(admin, "Choir", 1000, rent[26..])
-    lines = admin.send(Server.review.account(autumn.id)).lines
+    lines = account_of(admin, autumn).lines
     expect lines.sum(reviewed => reviewed.margin.lookalikes.size) == 17
     expect lines.count(reviewed => not reviewed.margin.has_open_match) == 13
     for reviewed in lines {
@@ -165,7 +166,7 @@ test "one report's rent for two months raises no question" {
     admin = signed_in("admin")
     rent = ["Jan 1, 2027", "Feb 1, 2027"].map(day => expense_of("Hall", day, 100, 100))
     choir = reported(admin, "Choir", 500, rent)
-    expect margin_of(admin, choir).lookalikes.is_empty()
+    expect reviewed_line(admin, choir).margin.lookalikes.is_empty()
   })
 }
 
@@ -174,7 +175,7 @@ test "two months' rent is accepted and closed, though the dates have the same di
     admin = signed_in("admin")
     rent = ["1/12/2027", "11/2/2027"].map(day => expense_of("Hall", day, 400, 400))
     choir = reported(admin, "Choir", 1000, rent)
-    for reviewed in admin.send(Server.review.account(choir.id)).lines {
+    for reviewed in account_of(admin, choir).lines {
       expect reviewed.margin.shared is none and reviewed.margin.lookalikes.is_empty()
     }
 
@@ -204,7 +205,7 @@ test "the same digits in another report are one receipt, a near match or neither
       ["1/12/2027", "20-41"].map(one => expense_of("Hall", one, 400, 400)),
     )
     pantry = reported(admin, "Pantry", 1000, [expense_of("Hall", number, cost, cost)])
-    ReviewedLine { margin, room, .. } = admin.send(Server.review.account(pantry.id)).lines[0]
+    ReviewedLine { margin, room, .. } = reviewed_line(admin, pantry)
     expect (margin.shared?.claims else []).map(other => other.number) == same
     expect margin.shared is none or margin.shared?.tally.claimed == 800
     expect margin.lookalikes.map(other => other.claim.number) == alike
@@ -235,14 +236,15 @@ test "a third wording joins both of the first two, and can leave them again" {
     admin.send(deciding(choir, 1, :accept(60)))
     youth = reported(admin, "Youth club", 500, [expense_of("Hale's", "2014", 100, 5)])
     rule_on(admin, youth, :same)
-    expect margin_of(admin, choir).shared?.tally.claimed == 125
-    expect margin_of(admin, youth).shared?.tally.accepted == 60
+    expect reviewed_line(admin, choir).margin.shared?.tally.claimed == 125
+    expect reviewed_line(admin, youth).margin.shared?.tally.accepted == 60
 
-    chosen = Seen.of(SeenLine { grant_id: youth.id, number: 1, revision: 2 })
+    chosen = Seen.of(seen_line(youth))
     expect admin.send(Server.matching.unlink(chosen)) fails e and e.code == "needs_choice"
     admin.send(Server.matching.unlink_chosen(choir.id, 1, chosen))
-    expect margin_of(admin, choir).shared?.tally.claimed == 120
-    expect margin_of(admin, youth).shared is none and margin_of(admin, youth).has_open_match
+    expect reviewed_line(admin, choir).margin.shared?.tally.claimed == 120
+    expect reviewed_line(admin, youth).margin.shared is none
+      and reviewed_line(admin, youth).margin.has_open_match
   })
 }
 
@@ -277,9 +279,8 @@ test "a ruling can be taken back while an undecided line gives a lower cost" {
     anonymous().send(Server.report.add_line(youth.code, expense_of("Hale & Sons", "2041", 50, 5)))
     send_lines(youth, report_for(youth).lines)
 
-    seen = SeenLine { grant_id: choir.id, number: 1, revision: 3 }
-    admin.send(Server.matching.unlink(Seen.of(seen)))
-    expect not margin_of(admin, choir).is_linked
+    admin.send(Server.matching.unlink(Seen.of(seen_line(choir))))
+    expect not reviewed_line(admin, choir).margin.is_linked
   })
 }
 
@@ -293,7 +294,7 @@ test "lines aren't linked while more than the cost is accepted between them" {
       and e.message.starts_with("As one receipt for $100.00, it would have $120.00 accepted")
     admin.send(deciding(pantry, 1, :accept(40)))
     rule_on(admin, choir, :same)
-    expect margin_of(admin, choir).is_linked
+    expect reviewed_line(admin, choir).margin.is_linked
   })
 }
 
@@ -301,25 +302,24 @@ test "of two reviewers who rule at once, the second is refused" {
   play(() => {
     admin = signed_in("admin")
     (choir, _) = lookalikes(admin)
-    seen = Seen.of(margin_of(admin, choir).lookalikes[0].comparison)
+    seen = Seen.of(reviewed_line(admin, choir).margin.lookalikes[0].comparison)
     (first, second) = each((Ruling.same, Ruling.different), (:different, :same))
     send_ruling(admin, seen, first)
     expect send_ruling(admin, seen, second) fails _
-    expect margin_of(admin, choir).is_linked == (first is :same)
+    expect reviewed_line(admin, choir).margin.is_linked == (first is :same)
   })
 }
 
 test "lines with the same supplier and number can't be told apart" {
   play(() => {
     (admin, hall) = (signed_in("admin"), expense_of("Hall", "7", 100, 60))
-    _ = reported(admin, "Choir", 500, [hall, hall])
-    first = SeenLine { grant_id: 1, number: 1, revision: 2 }
-    seen =
-      Seen.of(Comparison { first, second: SeenLine { ..first, number: 2 }, is_told_apart: false })
+    choir = reported(admin, "Choir", 500, [hall, hall])
+    (first, second) = (seen_line(choir, 1), seen_line(choir, 2))
+    seen = Seen.of(Comparison { first, second, is_told_apart: false })
     expect send_ruling(admin, seen, :different) fails e
       and e.message == "These already count as one receipt."
     admin.send(Server.matching.unlink(Seen.of(first)))
-    expect admin.send(Server.review.account(1)).lines[0].margin.shared is not none
+    expect reviewed_line(admin, choir).margin.shared is not none
   })
 }
 
@@ -328,7 +328,7 @@ test "text that grows a lot when it's normalized can still be saved and compared
     (admin, odd) = (signed_in("admin"), expense_of("ﷺ".repeat(80), "ﷺ".repeat(40), 100, 60))
     choir = reported(admin, "Choir", 500, [odd, Expense { ..odd, supplier: "ﷺ".repeat(79) }])
     rule_on(admin, choir, :same)
-    expect margin_of(admin, choir).is_linked
+    expect reviewed_line(admin, choir).margin.is_linked
   })
 }
 
@@ -353,7 +353,7 @@ test "each open question comes into the margin in turn, however many there are" 
       ["A", "B", "C", "D", "E"].map(shop => expense_of("Hale {shop}", "2041", 100, 1)),
     )
     for _ in 0..5 {
-      expect margin_of(admin, choir).has_open_match
+      expect reviewed_line(admin, choir).margin.has_open_match
       rule_on(admin, choir, :different)
     }
 
@@ -369,7 +369,7 @@ test "every ruling stays in both lines' margins, beside up to three open questio
     choir = reported(admin, "Choir", 500, expenses)
     var rulings = List.filled(size, 0)
     loop {
-      margins = admin.send(Server.review.account(choir.id)).lines.map(line => copy line.margin)
+      margins = account_of(admin, choir).lines.map(line => copy line.margin)
       for i, margin in margins {
         ruled = margin.lookalikes.count(shown => shown.comparison.is_told_apart)
         expect ruled == rulings[i]

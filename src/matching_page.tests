@@ -9,7 +9,7 @@ import ./line { expense_of }
 import ./main { play }
 import ./people { invited }
 import ./report { answer_line, report_for, reported }
-import ./review { deciding }
+import ./review { deciding, reviewed_line }
 import ./review_page { open_account }
 import ./matching
 
@@ -161,7 +161,7 @@ test "a match is refused if either line changes once it's chosen" {
 
     wait(10s)
     expect tab.has_text(css("dialog[open]"), "changed")
-    expect admin.send(Server.review.account(pantry.id)).lines[0].margin.shared is none
+    expect reviewed_line(admin, pantry).margin.shared is none
   })
 }
 

@@ -14,9 +14,9 @@ import ./main { play }
 import ./matching { Comparison }
 import ./more_lines { day, inviting }
 import ./report { NewLines, OwnLine, report_for }
-import ./review
 import ./closings
 import ./overview
+import ./review { account_of }
 
 with scenarios
 
@@ -359,7 +359,7 @@ fn Model.send(self, admin: TestClient, step: Step) -> Reply {
       admin.post_call(Server.awards.amend(id, change))
     }
     :close | :reopen | :repay | :unrepay => {
-      seen = Seen.of(admin.send(Server.review.account(id)).balance)
+      seen = Seen.of(account_of(admin, grant.letter).balance)
       admin.post_call(match step.kind {
         :close => Server.closings.close(id, seen)
         :reopen => Server.closings.reopen(id, seen)
@@ -400,7 +400,7 @@ fn Model.compare(self, admin: TestClient) {
       expect closing.is_repaid == grant.is_repaid
     }
 
-    account = admin.send(Server.review.account(grant.letter.id))
+    account = account_of(admin, grant.letter)
     expect account.balance.accepted == @accepted_for(index)
     expect account.lines.map(line => line.number) == sent.map(line => line.number)
     expect account.claimed == sent.sum(line => line.claimed())

@@ -10,7 +10,7 @@ import ./main { play }
 import ./matching { rule_on }
 import ./people { invited }
 import ./report { add, answer_line, report_for, reported, send_lines, sending_more }
-import ./review { deciding }
+import ./review { account_of, deciding, reviewed_line }
 
 with scenarios
 
@@ -37,7 +37,7 @@ pub fn decided_report(reviewer: TestClient) -> Award {
 
 // What has happened since `decided_report`.
 fn later_entries(reader: TestClient, grant: Award) -> List<Text> {
-  entries = reader.send(Server.review.account(grant.id)).daybook
+  entries = account_of(reader, grant).daybook
   entries[4..].map(entry => "{entry.author}: {entry.text}")
 }
 
@@ -172,7 +172,7 @@ test "new lines are reviewed like any other, within the same award" {
     for expense in [music(), bus()] { add(choir, expense) }
     anonymous().send(sending_more(choir))
 
-    account = admin.send(Server.review.account(choir.id))
+    account = account_of(admin, choir)
     expect account.lines.map(line => (line.number, line.line.added_at is not none))
       == [(1, false), (2, false), (3, true), (4, true)]
     expect account.claimed == 1350 and stage_of(admin, choir) is :to_review
@@ -315,7 +315,7 @@ test "a new line that's a slip from an earlier one isn't accepted until that's r
     admin.send(deciding(choir, 1, :accept(412.80)))
     send_invited(admin, choir, [hale("2014")])
 
-    found = copy admin.send(Server.review.account(choir.id)).lines[1].margin.lookalikes
+    found = reviewed_line(admin, choir, 2).margin.lookalikes
     expect found.map(near => (near.claim.number, near.likeness)) == [(1, :slip_in_number)]
     expect admin.send(deciding(choir, 2, :accept(412.80))) fails e and e.code == "open_match"
     rule_on(admin, choir, :different)
@@ -329,7 +329,7 @@ test "lines that were sent together aren't a slip apart, in the report or under 
     came_first = each(true, false)
     choir = reported(admin, "Choir", 1000, if came_first { both[..] } else { [] })
     if not came_first { send_invited(admin, choir, both) }
-    margins = admin.send(Server.review.account(choir.id)).lines.map(line => line.margin)
+    margins = account_of(admin, choir).lines.map(line => line.margin)
     expect margins.size == 2
     expect margins.all(margin => margin.shared is none and margin.lookalikes.is_empty())
   })
@@ -341,7 +341,7 @@ test "a new line that repeats an earlier one is on the same receipt" {
     choir = reported(admin, "Choir", 1000, [hale("2041")])
     admin.send(deciding(choir, 1, :accept(412.80)))
     send_invited(admin, choir, [hale("2041")])
-    repeated = copy admin.send(Server.review.account(choir.id)).lines[1]
+    repeated = reviewed_line(admin, choir, 2)
     expect repeated.margin.shared?.tally.claimed == 825.60 and repeated.room == 0
     expect admin.send(deciding(choir, 2, :accept(0.01))) fails e and e.code == "over_cost"
   })
@@ -360,7 +360,7 @@ test "a new line's lower cost holds up another grant, from when it's sent" {
     anonymous().send(sending_more(choir))
     expect stage_of(admin, pantry) is :to_review
     expect close_grant(admin, pantry) fails e and e.code == "over_cost"
-    expect admin.send(Server.review.account(choir.id)).lines[2].room == 0
+    expect reviewed_line(admin, choir, 3).room == 0
   })
 }
 

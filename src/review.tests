@@ -10,10 +10,23 @@ import ./report { report_for, reported }
 
 with scenarios
 
+pub fn account_of(reader: TestClient, grant: Award) -> Account {
+  reader.send(Server.review.account(grant.id))
+}
+
+// These two count lines by their places, so they suit a report that has had none removed.
+pub fn reviewed_line(reader: TestClient, grant: Award, number: Int = 1) -> ReviewedLine {
+  copy account_of(reader, grant).lines[number - 1]
+}
+
+// A line as it is now. It's read with the code, so that a test can name a draft too.
+pub fn seen_line(grant: Award, number: Int = 1) -> SeenLine {
+  SeenLine { grant_id: grant.id, number, revision: report_for(grant).lines[number - 1].revision }
+}
+
 // The call that decides a line as it is now.
 pub fn deciding(grant: Award, number: Int, decision: Decision, words: Str = "") -> ExportCall<()> {
-  revision = report_for(grant).lines[number - 1].revision
-  Server.review.decide(Seen.of(SeenLine { grant_id: grant.id, number, revision }), decision, words)
+  Server.review.decide(Seen.of(seen_line(grant, number)), decision, words)
 }
 
 test "two grants share a receipt up to its cost, and not a penny over" {
@@ -70,8 +83,8 @@ test "the desk sees nothing of a draft, even in the margin" {
     choir = reported(admin, "Choir", 500, [expense_of("Hall", "7", 100, 60)])
     pantry = award(admin, "Pantry", 500)
     anonymous().send(Server.report.add_line(pantry.code, expense_of("Hall", "7", 5, 5)))
-    expect admin.send(Server.review.account(pantry.id)).lines.is_empty()
-    shown = admin.send(Server.review.account(choir.id)).lines
+    expect account_of(admin, pantry).lines.is_empty()
+    shown = account_of(admin, choir).lines
     expect shown[0].margin.shared is none and shown[0].room == 60
     admin.send(deciding(choir, 1, :accept(60)))
   })
@@ -83,7 +96,7 @@ test "no more is accepted than was awarded, and the award can't be cut below tha
     expenses = [expense_of("Hall", "7", 80, 80), expense_of("Printer", "9", 50, 50)]
     choir = reported(admin, "Choir", 100, expenses)
     admin.send(deciding(choir, 1, :accept(80)))
-    expect admin.send(Server.review.account(choir.id)).lines.map(line => line.room) == [80, 20]
+    expect account_of(admin, choir).lines.map(line => line.room) == [80, 20]
     expect admin.send(deciding(choir, 2, :accept(20.01))) fails e
       and e.message == "That's more than the award has left, which is $20.00."
     admin.send(deciding(choir, 2, :accept(20)))

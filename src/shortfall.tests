@@ -11,7 +11,7 @@ import ./matching { rule_on }
 import ./more_lines { inviting }
 import ./report { add, report_for, reported, sending_more }
 import ./report_page { open_report }
-import ./review { deciding }
+import ./review { deciding, reviewed_line }
 import ./review_page { open_account }
 
 with scenarios, test_tabs
@@ -201,7 +201,7 @@ test "a line that another report cuts short looks just like one that the reviewe
     pantry = reported(admin, "Pantry", 1000, [theirs])
     admin.send(deciding(pantry, 1, decision))
     choir = listed_twice(admin)
-    expect admin.send(Server.review.account(choir.id)).lines[1].room == room
+    expect reviewed_line(admin, choir, 2).room == room
     admin.send(deciding(choir, 2, :accept(room)))
 
     rent = expense_of("Rooms", "9", 300, 200)
@@ -246,7 +246,7 @@ test "no reason tells that a reviewer has matched two of a report's lines" {
     choir = reported(admin, "Choir", 1000, [hall(300, 200), lookalike])
     rule_on(admin, choir, :same)
     admin.send(deciding(choir, 1, :accept(200)))
-    expect admin.send(Server.review.account(choir.id)).lines[1].room == 100
+    expect reviewed_line(admin, choir, 2).room == 100
     admin.send(deciding(choir, 2, :accept(100)))
     expect reasons(choir) == ["", ""]
   })

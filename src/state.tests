@@ -40,9 +40,13 @@ fn choir_line(status: Status, number: Int = 1, claimed: Amount = 60) -> Line {
   Line { grant_id: 1, number, expense: expense_of("Hall", "7", 100, claimed), status }
 }
 
+fn next_step(line: Line, status: Status) -> Line {
+  Line { ..line, status, revision: line.revision + 1 }
+}
+
 // The same line, one step later.
 fn next_choir_line(status: Status, claimed: Amount = 60) -> Line {
-  Line { ..choir_line(status, claimed: claimed), revision: 2 }
+  next_step(choir_line(:draft, claimed: claimed), status)
 }
 
 // Saves a line and its totals, without asking whether there's room for it.
@@ -114,7 +118,8 @@ test "a line's revision goes up whenever it changes" {
   changed = each(choir_line(:disallowed), Line { ..choir_line(:waiting), reason: "Late" })
   expect broken_rule(waiting, :admin, book => book.put_line(changed))
     == "a line's revision goes up whenever it changes"
-  expect broken_rule(waiting, :admin, book => book.put_line(Line { ..changed, revision: 2 })) == ""
+  expect broken_rule(waiting, :admin, book => book.put_line(next_step(changed, changed.status)))
+    == ""
 }
 
 test "a line's questions and answers are only added to" {
@@ -211,17 +216,17 @@ test "the amounts accepted against one receipt never exceed its cost" {
   var before = book_with_line(:accepted(60))
   before.put_line(second)
 
-  expect broken_rule(before, :admin, book => force_line(edit book, Line {
-    ..second,
-    revision: 2,
-    status: :accepted(room),
-  })) == ""
+  expect broken_rule(
+    before,
+    :admin,
+    book => force_line(edit book, next_step(second, :accepted(room))),
+  ) == ""
 
-  expect broken_rule(before, :admin, book => force_line(edit book, Line {
-    ..second,
-    revision: 2,
-    status: :accepted(room + 0.01),
-  })) == "the amounts accepted against one receipt never exceed its cost"
+  expect broken_rule(
+    before,
+    :admin,
+    book => force_line(edit book, next_step(second, :accepted(room + 0.01))),
+  ) == "the amounts accepted against one receipt never exceed its cost"
 }
 
 test "no acceptance takes a receipt over the cost that an undecided line gives" {
@@ -292,7 +297,7 @@ test "a line isn't accepted while it has a near match that nobody has ruled on" 
   before.grants.put(2, Grant { terms: terms_for(900), awarded_at: Moment.epoch() })
   for saved in [line, other] { before.put_line(saved) }
 
-  accepted = Line { ..line, status: :accepted(60), revision: 2 }
+  accepted = next_step(line, :accepted(60))
   is_compared = status is :waiting | :queried | :accepted(_)
   expect broken_rule(before, :admin, book => book.put_line(accepted))
     == if is_compared { rule } else { "" }

@@ -8,9 +8,9 @@ import ./awards { Award, award }
 import ./line { expense_of }
 import ./main { play }
 import ./report { add, report_for, reported }
-import ./review { ReviewedLine, deciding }
+import ./review { ReviewedLine, account_of, deciding, reviewed_line }
 import ./review_page { open_account }
-import ./matching
+import ./matching { match_by_hand }
 
 with scenarios, test_tabs
 
@@ -18,23 +18,13 @@ fn sent_by(admin: TestClient, grantee: Str, supplier: Str, number: Str) -> Award
   reported(admin, grantee, 1000, [expense_of(supplier, number, 300, 300)])
 }
 
-// Rules that two reports' first lines are one receipt.
-fn match_by_hand(admin: TestClient, first: Award, second: Award) {
-  choices = admin.send(Server.matching.choices(first.id, 1, second.id))
-  admin.send(Server.matching.link(Seen.of(choices[0].comparison)))
-}
-
-fn first_line(admin: TestClient, grant: Award) -> ReviewedLine {
-  copy admin.send(Server.review.account(grant.id)).lines[0]
-}
-
 // The other grants that have a line on the same receipt as this one's first.
 fn sharers(admin: TestClient, grant: Award) -> List<Int> {
-  (first_line(admin, grant).margin.shared?.claims else []).map(other => other.grant_id)
+  (reviewed_line(admin, grant).margin.shared?.claims else []).map(other => other.grant_id)
 }
 
 fn last_entry(admin: TestClient, grant: Award) -> Text? {
-  admin.send(Server.review.account(grant.id)).daybook.last()?.text
+  account_of(admin, grant).daybook.last()?.text
 }
 
 fn choose(tab: BrowserTab, words: Str) {
@@ -56,7 +46,7 @@ test "with three wordings, Unmatch shows them all, and canceling changes nothing
   play(() => {
     admin = signed_in("admin")
     (choir, pantry, youth) = three_wordings(admin)
-    before = [choir, pantry, youth].map(grant => admin.send(Server.review.account(grant.id)))
+    before = [choir, pantry, youth].map(grant => account_of(admin, grant))
     tab = open_account(admin, choir)
     tab.click("Unmatch line 1")
     expect sharers(admin, choir) == [pantry.id, youth.id]
@@ -69,8 +59,7 @@ test "with three wordings, Unmatch shows them all, and canceling changes nothing
     tab.click(css("dialog label", showing: "Bus, receipt 77"))
     if each(true, false) { tab.click("Cancel") } else { tab.press("escape") }
     expect tab.count(css("dialog[open]")) == 0
-    expect [choir, pantry, youth].map(grant => admin.send(Server.review.account(grant.id)))
-      == before
+    expect [choir, pantry, youth].map(grant => account_of(admin, grant)) == before
   })
 }
 
@@ -83,10 +72,10 @@ test "the wording that's chosen leaves, and its own grant's daybook says so" {
     choose(tab, "Bus, receipt 77")
     expect tab.count(css("dialog[open]")) == 0
     expect tab.texts(css(".shared a")) == ["Pantry: Project"] and tab.is_visible("No room is left.")
-    expect first_line(admin, pantry).line.status == :accepted(300)
+    expect reviewed_line(admin, pantry).line.status == :accepted(300)
 
     expect open_account(admin, youth).count(css(".margin .note")) == 0
-    expect first_line(admin, youth).room == 300
+    expect reviewed_line(admin, youth).room == 300
     expect last_entry(admin, youth) == "Took back a ruling on line 1's receipt"
     expect last_entry(admin, choir) == "Matched line 1 with line 1 of grant no. 3"
   })
@@ -181,7 +170,7 @@ fn add_sharer(admin: TestClient, edit grants: List<Award>, supplier: Str) {
 
 // Each line claims $1, so its margin's total counts the lines on its receipt.
 fn lines_on_receipt(admin: TestClient, grant: Award) -> Int {
-  (first_line(admin, grant).margin.shared?.tally.claimed.units else 100) / 100
+  (reviewed_line(admin, grant).margin.shared?.tally.claimed.units else 100) / 100
 }
 
 test "a wording leaves only if it's chosen or one of two, and no decision changes" {
