@@ -8,7 +8,7 @@ import ./awards { Award, award }
 import ./closings { close_grant }
 import ./line { expense_of }
 import ./main { play }
-import ./report { answer_line, report_for, reported, send_lines }
+import ./report { answer_line, report_for, reported }
 import ./review { ReviewedLine, account_of, deciding, reviewed_line, seen_line }
 
 with scenarios
@@ -35,17 +35,27 @@ pub fn match_by_hand(reviewer: TestClient, grant: Award, other: Award, other_num
 }
 
 // Two reports that each claim $60 of what looks like one $100 receipt.
-fn lookalikes(admin: TestClient) -> (Award, Award) {
+pub fn two_hales(admin: TestClient) -> (Award, Award) {
   (
     reported(admin, "Choir", 500, [expense_of("Hale & Sons", "2041", 100, 60)]),
     reported(admin, "Pantry", 500, [expense_of("Hale Printers", "INV-2041", 100, 60)]),
   )
 }
 
+// Those two are matched, and the choir's is accepted. A third, the youth club's, then joins them.
+pub fn three_hales(admin: TestClient) -> (Award, Award) {
+  (choir, _) = two_hales(admin)
+  rule_on(admin, choir, :same)
+  admin.send(deciding(choir, 1, :accept(60)))
+  youth = reported(admin, "Youth club", 500, [expense_of("Hale's", "2014", 100, 5)])
+  rule_on(admin, youth, :same)
+  (choir, youth)
+}
+
 test "a line with a lookalike isn't accepted until a reviewer has ruled" {
   play(() => {
     admin = signed_in("admin")
-    (choir, pantry) = lookalikes(admin)
+    (choir, pantry) = two_hales(admin)
     expect admin.send(deciding(each(choir, pantry), 1, :accept(1))) fails e
       and e.code == "open_match"
     rule_on(admin, pantry, :different)
@@ -216,7 +226,7 @@ test "the same digits in another report are one receipt, a near match or neither
 test "linked lines share one cost, with any later line in either wording" {
   play(() => {
     admin = signed_in("admin")
-    (choir, pantry) = lookalikes(admin)
+    (choir, pantry) = two_hales(admin)
     rule_on(admin, choir, :same)
     admin.send(deciding(choir, 1, :accept(60)))
     expect admin.send(deciding(pantry, 1, :accept(40.01))) fails e and e.code == "over_cost"
@@ -228,30 +238,19 @@ test "linked lines share one cost, with any later line in either wording" {
   })
 }
 
-test "a third wording joins both of the first two, and can leave them again" {
+test "a third wording joins both of the first two" {
   play(() => {
     admin = signed_in("admin")
-    (choir, _) = lookalikes(admin)
-    rule_on(admin, choir, :same)
-    admin.send(deciding(choir, 1, :accept(60)))
-    youth = reported(admin, "Youth club", 500, [expense_of("Hale's", "2014", 100, 5)])
-    rule_on(admin, youth, :same)
+    (choir, youth) = three_hales(admin)
     expect reviewed_line(admin, choir).margin.shared?.tally.claimed == 125
     expect reviewed_line(admin, youth).margin.shared?.tally.accepted == 60
-
-    chosen = Seen.of(seen_line(youth))
-    expect admin.send(Server.matching.unlink(chosen)) fails e and e.code == "needs_choice"
-    admin.send(Server.matching.unlink_chosen(choir.id, 1, chosen))
-    expect reviewed_line(admin, choir).margin.shared?.tally.claimed == 120
-    expect reviewed_line(admin, youth).margin.shared is none
-      and reviewed_line(admin, youth).margin.has_open_match
   })
 }
 
 test "a ruling outlasts a later one, even while no line has one of its wordings" {
   play(() => {
     admin = signed_in("admin")
-    (choir, pantry) = lookalikes(admin)
+    (choir, pantry) = two_hales(admin)
     rule_on(admin, choir, :same)
 
     // One of the two is corrected to another receipt, and the other is linked to a third wording.
@@ -269,25 +268,10 @@ test "a ruling outlasts a later one, even while no line has one of its wordings"
   })
 }
 
-test "a ruling can be taken back while an undecided line gives a lower cost" {
-  play(() => {
-    admin = signed_in("admin")
-    youth = award(admin, "Youth club", 500)
-    (choir, _) = lookalikes(admin)
-    rule_on(admin, choir, :same)
-    admin.send(deciding(choir, 1, :accept(60)))
-    anonymous().send(Server.report.add_line(youth.code, expense_of("Hale & Sons", "2041", 50, 5)))
-    send_lines(youth, report_for(youth).lines)
-
-    admin.send(Server.matching.unlink(Seen.of(seen_line(choir))))
-    expect not reviewed_line(admin, choir).margin.is_linked
-  })
-}
-
 test "lines aren't linked while more than the cost is accepted between them" {
   play(() => {
     admin = signed_in("admin")
-    (choir, pantry) = lookalikes(admin)
+    (choir, pantry) = two_hales(admin)
     rule_on(admin, choir, :different)
     for grant in [choir, pantry] { admin.send(deciding(grant, 1, :accept(60))) }
     expect rule_on(admin, choir, :same) fails e
@@ -301,7 +285,7 @@ test "lines aren't linked while more than the cost is accepted between them" {
 test "of two reviewers who rule at once, the second is refused" {
   play(() => {
     admin = signed_in("admin")
-    (choir, _) = lookalikes(admin)
+    (choir, _) = two_hales(admin)
     seen = Seen.of(reviewed_line(admin, choir).margin.lookalikes[0].comparison)
     (first, second) = each((Ruling.same, Ruling.different), (:different, :same))
     send_ruling(admin, seen, first)
@@ -318,8 +302,6 @@ test "lines with the same supplier and number can't be told apart" {
     seen = Seen.of(Comparison { first, second, is_told_apart: false })
     expect send_ruling(admin, seen, :different) fails e
       and e.message == "These already count as one receipt."
-    admin.send(Server.matching.unlink(Seen.of(first)))
-    expect reviewed_line(admin, choir).margin.shared is not none
   })
 }
 
@@ -335,7 +317,7 @@ test "text that grows a lot when it's normalized can still be saved and compared
 test "a disallowed lookalike is no obstacle, until it's reconsidered" {
   play(() => {
     admin = signed_in("admin")
-    (choir, pantry) = lookalikes(admin)
+    (choir, pantry) = two_hales(admin)
     admin.send(deciding(pantry, 1, :disallow))
     admin.send(deciding(choir, 1, :accept(60)))
     expect admin.send(deciding(pantry, 1, :accept(60))) fails e and e.code == "open_match"

@@ -16,7 +16,7 @@ import ./matching
 with scenarios, test_tabs
 
 // One report gives a receipt's number, and another its date.
-fn costco_twice(admin: TestClient) -> (Award, Award) {
+pub fn costco_twice(admin: TestClient) -> (Award, Award) {
   (
     reported(admin, "Choir", 1000, [expense_of("Costco", "558213", 87.12, 87.12)]),
     reported(admin, "Pantry", 1000, [expense_of("Costco", "3/14/2027", 87.12, 87.12)]),
@@ -56,7 +56,7 @@ test "a reviewer matches a receipt's date with its number, and they then share i
   })
 }
 
-test "two lines that are accepted in full aren't matched until one is put back, and it can be undone" {
+test "two lines that are accepted in full aren't matched until one is put back" {
   play(() => {
     admin = signed_in("admin")
     (choir, pantry) = costco_twice(admin)
@@ -74,15 +74,12 @@ test "two lines that are accepted in full aren't matched until one is put back, 
     choose(tab, "choir", "558")
     tab.click("Rule them one receipt")
     expect tab.is_visible("No room is left.")
-    tab.click("Unmatch line 1")
-    tab.click("Accept line 1")
-    expect tab.texts(css(".entry .accepted span")) == ["$87.12"]
   })
 }
 
-type Fate = waiting | queried | accepted | disallowed | withdrawn | closed
+pub type Fate = waiting | queried | accepted | disallowed | withdrawn | closed
 
-fn bring_to(admin: TestClient, grant: Award, fate: Fate) {
+pub fn bring_to(admin: TestClient, grant: Award, fate: Fate) {
   match fate {
     :waiting => return
     :queried | :withdrawn => admin.send(deciding(grant, 1, :query, "Why?"))
@@ -94,7 +91,7 @@ fn bring_to(admin: TestClient, grant: Award, fate: Fate) {
   if fate is :closed { close_grant(admin, grant) }
 }
 
-test "any sent line can be matched with any other and unmatched, and neither grantee can tell" {
+test "any sent line can be matched with any other, and neither grantee can tell" {
   set_time_limit(5m)
   (own_fate, other_fate) = (each(Fate.all), each(Fate.all))
   play(() => {
@@ -109,8 +106,6 @@ test "any sent line can be matched with any other and unmatched, and neither gra
     tab.click("Rule them one receipt")
     expect tab.texts(css(".shared a")) == ["Choir: Project"]
     expect [choir, pantry].map(report_for) == reports
-    tab.click("Unmatch line 1")
-    expect tab.count(css(".margin .note")) == 0
   })
 }
 

@@ -157,8 +157,6 @@ test "a reviewer rules on a near match in the margin, and can change their mind"
     tab.click("Look again")
     tab.click("Same receipt")
     expect tab.texts(css(".verdict")) == ["$90.00 claimed altogether, of a receipt for $100.00."]
-    tab.click("Unmatch line 1")
-    expect tab.is_visible("Same receipt") and tab.count(css(".shared")) == 0
   })
 }
 

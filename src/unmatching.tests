@@ -1,4 +1,4 @@
-// Taking back a match, when a receipt may have more than two wordings.
+// Taking back a match.
 import calls { Seen }
 import tasks
 import test_tabs { BrowserTab, css }
@@ -7,10 +7,11 @@ import ./account { signed_in }
 import ./awards { Award, award }
 import ./line { expense_of }
 import ./main { play }
-import ./report { add, report_for, reported }
-import ./review { ReviewedLine, account_of, deciding, reviewed_line }
+import ./matching { match_by_hand, rule_on, three_hales, two_hales }
+import ./matching_page { Fate, bring_to, costco_twice }
+import ./report { add, report_for, reported, send_lines }
+import ./review { account_of, deciding, reviewed_line, seen_line }
 import ./review_page { open_account }
-import ./matching { match_by_hand }
 
 with scenarios, test_tabs
 
@@ -26,6 +27,78 @@ fn sharers(admin: TestClient, grant: Award) -> List<Int> {
 fn last_entry(admin: TestClient, grant: Award) -> Text? {
   account_of(admin, grant).daybook.last()?.text
 }
+
+// ## One wording, or two
+
+test "lines with the same supplier and number can't be unmatched" {
+  play(() => {
+    (admin, hall) = (signed_in("admin"), expense_of("Hall", "7", 100, 60))
+    choir = reported(admin, "Choir", 500, [hall, hall])
+    admin.send(Server.matching.unlink(Seen.of(seen_line(choir))))
+    expect reviewed_line(admin, choir).margin.shared is not none
+  })
+}
+
+test "a near match is open again once it's unmatched" {
+  play(() => {
+    admin = signed_in("admin")
+    choir = reported(admin, "Choir", 500, [expense_of("Hale & Sons", "2041", 100, 60)])
+    _ = reported(admin, "Pantry", 500, [expense_of("Hale Printers", "2014", 100, 30)])
+    tab = open_account(admin, choir)
+    for button in ["Different", "Look again", "Same receipt", "Unmatch line 1"] {
+      tab.click(button)
+    }
+
+    expect tab.is_visible("Same receipt") and tab.count(css(".shared")) == 0
+  })
+}
+
+test "a line that a match left with no room is accepted in full once it's unmatched" {
+  play(() => {
+    admin = signed_in("admin")
+    (choir, pantry) = costco_twice(admin)
+    admin.send(deciding(choir, 1, :accept(87.12)))
+    match_by_hand(admin, pantry, choir)
+    tab = open_account(admin, pantry)
+    expect tab.is_visible("No room is left.")
+    tab.click("Unmatch line 1")
+    tab.click("Accept line 1")
+    expect tab.texts(css(".entry .accepted span")) == ["$87.12"]
+  })
+}
+
+test "any two sent lines can be unmatched, whatever has become of them" {
+  set_time_limit(5m)
+  (own_fate, other_fate) = (each(Fate.all), each(Fate.all))
+  play(() => {
+    admin = signed_in("admin")
+    (choir, pantry) = costco_twice(admin)
+    bring_to(admin, pantry, own_fate)
+    bring_to(admin, choir, other_fate)
+    match_by_hand(admin, pantry, choir)
+
+    tab = open_account(admin, pantry)
+    tab.click("Unmatch line 1")
+    expect tab.count(css(".margin .note")) == 0
+  })
+}
+
+test "a match can be taken back while an undecided line gives a lower cost" {
+  play(() => {
+    admin = signed_in("admin")
+    youth = award(admin, "Youth club", 500)
+    (choir, _) = two_hales(admin)
+    rule_on(admin, choir, :same)
+    admin.send(deciding(choir, 1, :accept(60)))
+    add(youth, expense_of("Hale & Sons", "2041", 50, 5))
+    send_lines(youth, report_for(youth).lines)
+
+    admin.send(Server.matching.unlink(Seen.of(seen_line(choir))))
+    expect not reviewed_line(admin, choir).margin.is_linked
+  })
+}
+
+// ## Three wordings
 
 fn choose(tab: BrowserTab, words: Str) {
   tab.click(css("dialog label", showing: words))
@@ -78,6 +151,19 @@ test "the wording that's chosen leaves, and its own grant's daybook says so" {
     expect reviewed_line(admin, youth).room == 300
     expect last_entry(admin, youth) == "Took back a ruling on line 1's receipt"
     expect last_entry(admin, choir) == "Matched line 1 with line 1 of grant no. 3"
+  })
+}
+
+test "a third wording leaves only if it's chosen, and its near match is then open again" {
+  play(() => {
+    admin = signed_in("admin")
+    (choir, youth) = three_hales(admin)
+    chosen = Seen.of(seen_line(youth))
+    expect admin.send(Server.matching.unlink(chosen)) fails e and e.code == "needs_choice"
+    admin.send(Server.matching.unlink_chosen(choir.id, 1, chosen))
+    expect reviewed_line(admin, choir).margin.shared?.tally.claimed == 120
+    left = reviewed_line(admin, youth).margin
+    expect left.shared is none and left.has_open_match
   })
 }
 
