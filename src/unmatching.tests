@@ -5,11 +5,12 @@ import test_tabs { BrowserTab, css }
 import server/scenarios { TestClient, wait }
 import ./account { signed_in }
 import ./awards { Award, award }
+import ./closings { close_grant }
 import ./line { expense_of }
 import ./main { play }
 import ./matching { match_by_hand, rule_on, three_hales, two_hales }
 import ./matching_page { Fate, bring_to, costco_twice }
-import ./report { add, report_for, reported, send_lines }
+import ./report { add, answer_line, report_for, reported, send_lines }
 import ./review { account_of, deciding, reviewed_line, seen_line }
 import ./review_page { open_account }
 
@@ -105,12 +106,18 @@ fn choose(tab: BrowserTab, words: Str) {
   tab.click("Unmatch it")
 }
 
-// The choir's line is matched with the pantry's, which is accepted, and by mistake with the bus.
-fn three_wordings(admin: TestClient) -> (Award, Award, Award) {
+// The choir's line is matched with the pantry's, and by mistake with the youth club's bus.
+fn three_undecided_wordings(admin: TestClient) -> (Award, Award, Award) {
   choir = sent_by(admin, "Choir", "Costco", "558213")
   pantry = sent_by(admin, "Pantry", "Costco", "3/14/2027")
   youth = sent_by(admin, "Youth club", "Bus", "77")
   for other in [pantry, youth] { match_by_hand(admin, choir, other) }
+  (choir, pantry, youth)
+}
+
+// The same, with the pantry's line accepted.
+fn three_wordings(admin: TestClient) -> (Award, Award, Award) {
+  (choir, pantry, youth) = three_undecided_wordings(admin)
   admin.send(deciding(pantry, 1, :accept(300)))
   (choir, pantry, youth)
 }
@@ -151,6 +158,46 @@ test "the wording that's chosen leaves, and its own grant's daybook says so" {
     expect reviewed_line(admin, youth).room == 300
     expect last_entry(admin, youth) == "Took back a ruling on line 1's receipt"
     expect last_entry(admin, choir) == "Matched line 1 with line 1 of grant no. 3"
+  })
+}
+
+test "a closed grant's wording can leave, and that grant stays closed" {
+  play(() => {
+    admin = signed_in("admin")
+    (choir, pantry, youth) = three_undecided_wordings(admin)
+    admin.send(deciding(youth, 1, :accept(300)))
+    close_grant(admin, youth)
+    tab = open_account(admin, choir)
+    tab.click("Unmatch line 1")
+    choose(tab, "Bus, receipt 77")
+
+    expect report_for(youth).closing?.to_return == 700
+    expect last_entry(admin, youth) == "Took back a ruling on line 1's receipt"
+    expect sharers(admin, choir) == [pantry.id] and reviewed_line(admin, choir).room == 300
+  })
+}
+
+test "a withdrawn line's wording still counts, and one that's been corrected away doesn't" {
+  play(() => {
+    admin = signed_in("admin")
+    (choir, pantry, youth) = three_undecided_wordings(admin)
+    admin.send(deciding(youth, 1, :query, "Which trip?"))
+    answer_line(youth, 1, none, "Sorry")
+    tab = open_account(admin, choir)
+    expect tab.texts(css(".shared button")) == ["Unmatch…"]
+    tab.click("Unmatch line 1")
+    expect tab.count(css("dialog label")) == 3
+    tab.click("Cancel")
+
+    admin.send(deciding(youth, 1, :query, "Are you sure?"))
+    answer_line(youth, 1, expense_of("Bus", "78", 300, 300), "It was this one")
+    wait(2s)
+    expect tab.texts(css(".shared button")) == ["Unmatch"]
+    tab.click("Unmatch line 1")
+    expect tab.count(css("dialog[open]")) == 0
+    for grant in [choir, pantry, youth] {
+      expect open_account(admin, grant).count(css(".margin .note")) == 0
+    }
   })
 }
 
