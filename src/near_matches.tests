@@ -1,0 +1,195 @@
+// Which lines the server holds up as near matches. likeness.tests tries each kind on many pairs.
+import time
+import zone
+import server/scenarios
+import ../share/money { Amount }
+import ./account { signed_in }
+import ./closings { close_grant }
+import ./line { expense_of }
+import ./main { play }
+import ./matching { rule_on, two_hales }
+import ./report { report_for, reported }
+import ./review { ReviewedLine, account_of, deciding, reviewed_line }
+
+with scenarios
+
+test "a line with a lookalike isn't accepted until a reviewer has ruled" {
+  play(() => {
+    admin = signed_in("admin")
+    (choir, pantry) = two_hales(admin)
+    expect admin.send(deciding(each(choir, pantry), 1, :accept(1))) fails e
+      and e.code == "open_match"
+    rule_on(admin, pantry, :different)
+    for grant in [choir, pantry] { admin.send(deciding(grant, 1, :accept(60))) }
+  })
+}
+
+test "a disallowed lookalike is no obstacle, until it's reconsidered" {
+  play(() => {
+    admin = signed_in("admin")
+    (choir, pantry) = two_hales(admin)
+    admin.send(deciding(pantry, 1, :disallow))
+    admin.send(deciding(choir, 1, :accept(60)))
+    expect admin.send(deciding(pantry, 1, :accept(60))) fails e and e.code == "open_match"
+  })
+}
+
+test "a receipt from the Co-op isn't paid again to someone who writes Coop" {
+  play(() => {
+    admin = signed_in("admin")
+    choir = reported(admin, "Choir", 500, [expense_of("The Co-op", "57", 100, 100)])
+    admin.send(deciding(choir, 1, :accept(100)))
+    pantry = reported(admin, "Pantry", 500, [expense_of("Coop", "57", 100, 100)])
+    expect admin.send(deciding(pantry, 1, :accept(100))) fails e and e.code == "open_match"
+  })
+}
+
+test "a receipt that goes by its date isn't paid again when that's written another way" {
+  play(() => {
+    admin = signed_in("admin")
+    choir = reported(admin, "Choir", 500, [expense_of("Hall", "2027-03-04", 100, 100)])
+    admin.send(deciding(choir, 1, :accept(100)))
+    pantry = reported(admin, "Pantry", 500, [expense_of("Hall", "March 4, 2027", 100, 100)])
+    expect admin.send(deciding(pantry, 1, :accept(100))) fails e and e.code == "open_match"
+  })
+}
+
+// Whether two reports' lines, each a supplier and a number, are held up until there's a ruling.
+fn is_questioned(
+  first: (Str, Str),
+  second: (Str, Str),
+  cost: Amount = 300,
+  other_cost: Amount? = none,
+) -> Bool {
+  var is_held_up = false
+  play(() => {
+    admin = signed_in("admin")
+    grants = [(first, cost), (second, other_cost else cost)].map((((supplier, number), sum)) => {
+      reported(admin, "Choir", 1000, [expense_of(supplier, number, sum, sum)])
+    })
+
+    is_held_up = reviewed_line(admin, grants[0]).margin.has_open_match
+    if is_held_up {
+      for grant in grants {
+        expect admin.send(deciding(grant, 1, :accept(1))) fails e and e.code == "open_match"
+      }
+
+      rule_on(admin, grants[1], :different)
+    }
+
+    for grant in grants { admin.send(deciding(grant, 1, :accept(1))) }
+  })
+
+  is_held_up
+}
+
+test "leading zeros count toward a number's three characters" {
+  expect is_questioned(("Jane Doe", "INV-0042"), ("Doe Piano Studio", "INV-0042"))
+  expect is_questioned(("St Mark's Hall", "0087"), ("Saint Mark's Hall", "0087"))
+  expect is_questioned(("Hale", "INV-0042"), ("Hale", "INV-0024"))
+  expect is_questioned(("Hale", "1042"), ("Hale", "042"))
+  expect is_questioned(("Hale", "0042"), ("Hale", "42"))
+
+  expect not is_questioned(("Hale", "INV-0042"), ("Hale", "INV-0043"))
+  expect not is_questioned(("Hale", "INV-42"), ("Bus", "INV-42"))
+  expect not is_questioned(("Hale", "0042"), ("Bus", "42"))
+}
+
+test "a three-letter name begins like any name that starts with it" {
+  expect is_questioned(("CVS", "Mar 9, 2027"), ("CVS Pharmacy", "3/9/2027"))
+  expect is_questioned(("UPS", "Mar 9, 2027"), ("The UPS Store", "3/9/2027"))
+  expect is_questioned(("Ace", "558213"), ("Ace Hardware", "558123"))
+
+  expect not is_questioned(("Ace Taxi", "558213"), ("Ace Hardware", "558123"))
+  expect not is_questioned(("CVS", "Mar 9, 2027"), ("CVS Pharmacy", "3/9/2027"), other_cost: 299)
+}
+
+test "dates that name their months raise no question if both the month and the day differ" {
+  expect not is_questioned(("Hall", "Jan 5, 2027"), ("Hall", "Jul 6, 2027"))
+
+  expect is_questioned(("Hall", "Jan 5, 2027"), ("Hall", "Oct 5, 2027"))
+  expect is_questioned(("Hall", "Jan 5, 2027"), ("Hall", "Jan 6, 2027"))
+  expect is_questioned(("Hall", "3/9/2027"), ("Hall", "9/3/2027"))
+  expect is_questioned(("Hall", "1/12/2027"), ("Hall", "11/2/2027"))
+}
+
+test "a year's weekly rent in two reports is questioned only where the day of the month is the same" {
+  first = time.Date.of(2027, 1, 5) else panic("that's a date")
+  rent = List.filled_by(52, week => {
+    tuesday = first.start_of_day() + 168h * week
+    expense_of("St Mark's Hall", zone.format("%b %-d, %Y", tuesday), 35, 35)
+  })
+
+  play(() => {
+    admin = signed_in("admin")
+    _ = reported(admin, "Choir", 1000, rent[..26])
+    autumn = reported(admin, "Choir", 1000, rent[26..])
+    lines = account_of(admin, autumn).lines
+    expect lines.sum(reviewed => reviewed.margin.lookalikes.size) == 17
+    expect lines.count(reviewed => not reviewed.margin.has_open_match) == 13
+    for reviewed in lines {
+      for other in reviewed.margin.lookalikes {
+        expect other.claim.expense.receipt_number[3..] == reviewed.line.expense.receipt_number[3..]
+      }
+    }
+  })
+}
+
+test "fares of under $10 aren't searched for slips, but have the other near matches" {
+  expect not is_questioned(("Metro", "10412"), ("Metro", "10142"), cost: 9.99)
+  expect is_questioned(("Metro", "10412"), ("Metro", "10142"), cost: 10)
+  expect is_questioned(("Metro", "10412"), ("Metro", "T-10412"), cost: 2.75)
+  expect is_questioned(("Metro", "Mar 9, 2027"), ("Metro", "3/9/2027"), cost: 2.75)
+}
+
+test "one report's rent for two months raises no question" {
+  play(() => {
+    admin = signed_in("admin")
+    rent = ["Jan 1, 2027", "Feb 1, 2027"].map(day => expense_of("Hall", day, 100, 100))
+    choir = reported(admin, "Choir", 500, rent)
+    expect reviewed_line(admin, choir).margin.lookalikes.is_empty()
+  })
+}
+
+test "two months' rent is accepted and closed, though the dates have the same digits" {
+  play(() => {
+    admin = signed_in("admin")
+    rent = ["1/12/2027", "11/2/2027"].map(day => expense_of("Hall", day, 400, 400))
+    choir = reported(admin, "Choir", 1000, rent)
+    for reviewed in account_of(admin, choir).lines {
+      expect reviewed.margin.shared is none and reviewed.margin.lookalikes.is_empty()
+    }
+
+    for number in 1..=2 { admin.send(deciding(choir, number, :accept(400))) }
+    close_grant(admin, choir)
+    expect report_for(choir).closing?.to_return == 200
+  })
+}
+
+test "the same digits in another report are one receipt, a near match or neither, by their day" {
+  // The last two are the choir's lines that it shares a receipt with, and that it's a near match
+  // of.
+  (number, cost, same, alike): (Str, Amount, List<Int>, List<Int>) = each(
+    ("1-12-2027", 400, [1], []),
+    ("11/2/2027", 240, [], []),
+    ("11/2/2027", 400, [], [1]),
+    ("1122027", 400, [], [1]),
+    ("2041", 400, [2], []),
+  )
+
+  play(() => {
+    admin = signed_in("admin")
+    _ = reported(
+      admin,
+      "Choir",
+      1000,
+      ["1/12/2027", "20-41"].map(one => expense_of("Hall", one, 400, 400)),
+    )
+    pantry = reported(admin, "Pantry", 1000, [expense_of("Hall", number, cost, cost)])
+    ReviewedLine { margin, room, .. } = reviewed_line(admin, pantry)
+    expect (margin.shared?.claims else []).map(other => other.number) == same
+    expect margin.shared is none or margin.shared?.tally.claimed == 800
+    expect margin.lookalikes.map(other => other.claim.number) == alike
+    expect room == cost
+  })
+}
