@@ -81,6 +81,16 @@ test "names that begin alike let a slip or a date be noticed, whatever their len
   }
 }
 
+test "in another alphabet, names that share their first letter begin alike, but aren't similar" {
+  (name, other) = ("北京书店", "北海渔村")
+  expect between(line_of(1, name, "558213", 300), line_of(2, other, "558123", 300))
+    == :slip_in_number
+  expect between(line_of(1, name, "558213", 300), line_of(2, other, "558213", 120)) is none
+
+  // This is one number, and a short one, so it isn't looked at again as a date.
+  expect between(line_of(1, name, "3/9", 300), line_of(2, other, "3/9", 300)) is none
+}
+
 test "a slip in the number is alike if the cost is the same" {
   number = each("2014", "2941", "241", "20411", "2041A")
   expect likeness_of("Hale Printers", number, 100) == :slip_in_number

@@ -1,4 +1,5 @@
 // Which lines the server holds up as near matches. likeness.tests tries each kind on many pairs.
+import test_tabs { css }
 import time
 import zone
 import server/scenarios
@@ -10,6 +11,7 @@ import ./main { play }
 import ./matching { rule_on, two_hales }
 import ./report { report_for, reported }
 import ./review { ReviewedLine, account_of, deciding, reviewed_line }
+import ./review_page { open_account }
 
 with scenarios
 
@@ -192,4 +194,53 @@ test "the same digits in another report are one receipt, a near match or neither
     expect margin.lookalikes.map(other => other.claim.number) == alike
     expect room == cost
   })
+}
+
+// ## What the margin says
+
+const nearly_the_same = "The same receipt? The supplier and number are nearly the same."
+const under_another_name = "The same receipt? The number and cost are equal, under another name."
+const the_same_date = "The same receipt? The cost is equal, and the date is the same."
+const one_slip_away = "The same receipt? The cost is equal, and the number is one slip away."
+
+// What's said beside the first of two lines, each a supplier and a number. The first costs $300.
+fn verdicts(
+  first: (Str, Str),
+  second: (Str, Str),
+  other_cost: Amount = 300,
+  sent_together: Bool = false,
+) -> List<Text> {
+  own = expense_of(first.0, first.1, 300, 300)
+  other = expense_of(second.0, second.1, other_cost, other_cost)
+  var said = List<Text>()
+  play(() => {
+    admin = signed_in("admin")
+    choir = reported(admin, "Choir", 1000, if sent_together { [own, other] } else { [own] })
+    if not sent_together { _ = reported(admin, "Pantry", 1000, [other]) }
+    said = open_account(admin, choir).texts(css("#line-1 .verdict"))
+  })
+
+  said
+}
+
+test "the margin says how lines with short names are alike" with test_tabs {
+  expect verdicts(("Ace", "558213"), ("Ace Hardware", "558213"), other_cost: 120)
+    == [nearly_the_same]
+  expect verdicts(("Ace Taxi", "558213"), ("Ace Hardware", "558213")) == [under_another_name]
+  expect verdicts(("Ace Taxi", "558213"), ("Ace Hardware", "558213"), other_cost: 120) == []
+  expect verdicts(("BP", "558213"), ("BP", "558123")) == [one_slip_away]
+  expect verdicts(("BP", "558213"), ("BP Express", "558123")) == []
+}
+
+test "the margin finds a slip with leading zeros or without, unless sent together" with test_tabs {
+  expect verdicts(("Hale", "0042"), ("Hale", "024")) == [one_slip_away]
+  expect verdicts(("Hale", "002041"), ("Hale", "2014")) == [one_slip_away]
+  expect verdicts(("Hale", "42"), ("Hale", "24")) == []
+  expect verdicts(("Hale", "0042"), ("Hale", "024"), sent_together: true) == []
+}
+
+test "the margin finds a date that has no year, even in one report" with test_tabs {
+  expect verdicts(("Hall", "Mar 9"), ("Hall", "3/9/2027"), sent_together: each(false, true))
+    == [the_same_date]
+  expect verdicts(("Hall", "Mar 9, 2026"), ("Hall", "3/9/2027")) == []
 }
