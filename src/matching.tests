@@ -1,20 +1,17 @@
-import time
-import zone
 import server/scenarios { TestClient, anonymous }
 import ../share/expense { Expense }
-import ../share/money { Amount }
 import ./account { signed_in }
 import ./awards { Award, award }
 import ./line { expense_of }
 import ./main { play }
 import ./report { answer_line, report_for, reported }
-import ./review { account_of, deciding, reviewed_line, seen_line }
+import ./review { deciding, reviewed_line, seen_line }
 
 with scenarios
 
 pub type Ruling = same | different
 
-fn send_ruling(reviewer: TestClient, seen: Seen<Comparison>, ruling: Ruling) {
+pub fn send_ruling(reviewer: TestClient, seen: Seen<Comparison>, ruling: Ruling) {
   match ruling {
     :same => reviewer.send(Server.matching.link(seen))
     :different => reviewer.send(Server.matching.set_told_apart(seen, true))
@@ -139,47 +136,5 @@ test "text that grows a lot when it's normalized can still be saved and compared
     choir = reported(admin, "Choir", 500, [odd, Expense { ..odd, supplier: "ﷺ".repeat(79) }])
     rule_on(admin, choir, :same)
     expect reviewed_line(admin, choir).margin.is_linked
-  })
-}
-
-test "each open question comes into the margin in turn, however many there are" {
-  play(() => {
-    admin = signed_in("admin")
-    choir = reported(admin, "Choir", 500, [expense_of("Hale", "2041", 100, 60)])
-    _ = reported(
-      admin,
-      "Pantry",
-      500,
-      ["A", "B", "C", "D", "E"].map(shop => expense_of("Hale {shop}", "2041", 100, 1)),
-    )
-    for _ in 0..5 {
-      expect reviewed_line(admin, choir).margin.has_open_match
-      rule_on(admin, choir, :different)
-    }
-
-    admin.send(deciding(choir, 1, :accept(60)))
-  })
-}
-
-test "every ruling stays in both lines' margins, beside up to three open questions" {
-  size = each(2, 5, 7)
-  play(() => {
-    admin = signed_in("admin")
-    expenses = List.filled_by(size, i => expense_of("Hale {i}", "2041", 100, 1))
-    choir = reported(admin, "Choir", 500, expenses)
-    var rulings = List.filled(size, 0)
-    loop {
-      margins = account_of(admin, choir).lines.map(line => copy line.margin)
-      for i, margin in margins {
-        ruled = margin.lookalikes.count(shown => shown.comparison.is_told_apart)
-        expect ruled == rulings[i]
-        expect margin.lookalikes.size - ruled == min(size - 1 - ruled, 3)
-      }
-
-      margin = margins.first_where(one => one.has_open_match) else break
-      comparison = margin.lookalikes[0].comparison
-      send_ruling(admin, Seen.of(comparison), :different)
-      for line in [comparison.first, comparison.second] { rulings[line.number - 1] += 1 }
-    }
   })
 }

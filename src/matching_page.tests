@@ -1,4 +1,4 @@
-// Matching two lines by hand, when the margin hasn't guessed that they're one receipt.
+// Ruling on a near match in the margin, and matching by hand two lines that it hasn't guessed.
 import calls { Seen }
 import test_tabs { BrowserTab, css }
 import server/scenarios { TestClient, anonymous, wait }
@@ -14,6 +14,26 @@ import ./review_page { open_account }
 import ./matching
 
 with scenarios, test_tabs
+
+test "a reviewer rules on a near match in the margin, and can change their mind" {
+  play(() => {
+    admin = signed_in("admin")
+    choir = reported(admin, "Choir", 500, [expense_of("Hale & Sons", "2041", 100, 60)])
+    _ = reported(admin, "Pantry", 500, [expense_of("Hale Printers", "2014", 100, 30)])
+    tab = open_account(admin, choir)
+    expect tab.texts(css(".verdict"))
+      == ["The same receipt? The cost is equal, and the number is one slip away."]
+    expect tab.is_visible("Hale Printers, receipt 2014") and not tab.is_visible("Accept line 1")
+
+    tab.click("Different")
+    expect tab.is_visible("Accept line 1") and tab.count(css(".verdict")) == 0
+    tab.click("Look again")
+    tab.click("Same receipt")
+    expect tab.texts(css(".verdict")) == ["$90.00 claimed altogether, of a receipt for $100.00."]
+  })
+}
+
+// ## By hand
 
 // One report gives a receipt's number, and another its date.
 pub fn costco_twice(admin: TestClient) -> (Award, Award) {
