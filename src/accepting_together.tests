@@ -1,4 +1,4 @@
-// Accepting together the lines that have nothing in the margin, while the margin may be changing.
+// Accepting together the lines that have nothing in the margin.
 import calls { Edit, Seen }
 import tasks
 import test_tabs { BrowserTab, css }
@@ -15,6 +15,44 @@ import ./review_page { open_account }
 import ./notes
 
 with scenarios, test_tabs
+
+test "the lines that raise no question are accepted together, and the rest are left" {
+  play(() => {
+    admin = signed_in("admin")
+    _ = reported(admin, "Pantry", 500, [
+      expense_of("Hall", "7", 100, 10), expense_of("Bakery Two", "7", 100, 10),
+    ])
+    suppliers = ["Printer", "Hall", "Bakery", "Florist", "Pianist", "Coach"]
+    choir = reported(
+      admin,
+      "Choir",
+      500,
+      suppliers.map(supplier => expense_of(supplier, "7", 100, 20.25)),
+    )
+    admin.send(Server.notes.add(choir.id, 4, "Ask about this"))
+    admin.send(deciding(choir, 5, :query, "Why?"))
+    answer_line(choir, 5, expense_of("Pianist", "7", 100, 20), "Because")
+
+    tab = open_account(admin, choir)
+    expect tab.is_visible("Lines 1 and 6 have nothing in the margin, and come to $40.50.")
+    tab.click("Accept these 2")
+    tab.click("Accept them")
+    expect tab.texts(css(".stamp"))
+      == ["Accepted", "To review", "To review", "To review", "Answered", "Accepted"]
+  })
+}
+
+test "lines that come to more than the award aren't offered together" {
+  play(() => {
+    admin = signed_in("admin")
+    choir = reported(admin, "Choir", 99.99, [
+      expense_of("Hall", "7", 50, 50), expense_of("Bar", "8", 50, 50),
+    ])
+    expect not open_account(admin, choir).is_visible("Accept these 2")
+  })
+}
+
+// ## While the margin is changing
 
 fn five_expenses() -> List<Expense> {
   ["Hall", "Printer", "Florist", "Pianist", "Coach"].map(name => expense_of(name, "7", 10, 10))

@@ -5,6 +5,8 @@ import ../share/money { Amount }
 import ./account { signed_in }
 import ./letters
 import ./main { play }
+import ./report { reported }
+import ./review_page { open_account }
 
 with scenarios
 
@@ -46,6 +48,18 @@ test "of two people who replace a code at once, the second is refused" {
     expect replaced != code and replaced.size == 19
     expect admin.send(Server.letters.replace_code(id, Seen.of(code))) fails e
       and e.code == "changed_elsewhere"
+  })
+}
+
+test "a reviewer amends an award" with test_tabs {
+  play(() => {
+    admin = signed_in("admin")
+    tab = open_account(admin, reported(admin, "Choir", 500, []))
+    tab.click("Amend")
+    tab.type("Award", "650")
+    tab.click("Save")
+    expect tab.texts(css(".stats dd"))[0] == "$650.00"
+      and tab.is_visible("The report lists no expenses.")
   })
 }
 

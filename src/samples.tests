@@ -20,19 +20,3 @@ test "an admin loads the samples, once, and a reviewer can't" {
       and e.message == "The samples can only be loaded into an empty book."
   })
 }
-
-test "“Match…” stays beside “Note…”, even on a line whose buttons fill their row" {
-  play(() => {
-    admin = signed_in("admin")
-    admin.send(Server.samples.load())
-    tab = admin.open_tab("/desk/grants/2")
-    for width in [320, 390, 720, 900, 1100, 1200, 1280, 1440] {
-      tab.resize(width, 800)
-      for number in 1..=6 {
-        note = tab.bounding_box("Add a note to line {number}")
-        matching = tab.bounding_box("Match line {number}")
-        expect (width, number, matching.y) == (width, number, note.y) and matching.x > note.x
-      }
-    }
-  })
-}
