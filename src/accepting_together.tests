@@ -42,6 +42,33 @@ test "the lines that raise no question are accepted together, and the rest are l
   })
 }
 
+test "a line that isn't one to check may still be left out, for a ruling or a note" {
+  play(() => {
+    admin = signed_in("admin")
+    choir = reported(admin, "Choir", 1000, [
+      expense_of("Hale", "2041", 300, 300), expense_of("Bus", "5", 300, 300),
+      expense_of("Music", "17", 300, 300),
+    ])
+    pantry = reported(admin, "Pantry", 1000, [expense_of("Hale", "INV-2041", 300, 300)])
+    expect lines_to_check(admin) == ["1 line to check"]
+
+    rule_on(admin, choir, :different)
+    expect lines_to_check(admin) == [] and offers(admin, choir, "Lines 2 and 3")
+    admin.send(deciding(pantry, 1, :disallow))
+    expect offers(admin, choir, "Lines 1, 2, and 3")
+    admin.send(Server.notes.add(choir.id, 2, "Hm"))
+    expect lines_to_check(admin) == [] and offers(admin, choir, "Lines 1 and 3")
+  })
+}
+
+fn lines_to_check(admin: TestClient) -> List<Text> {
+  admin.open_tab("/desk?search=choir").texts(css(".flag"))
+}
+
+fn offers(admin: TestClient, grant: Award, lines: Str) -> Bool {
+  open_account(admin, grant).has_text(css(".clear-lines"), "{lines} have nothing in the margin")
+}
+
 test "lines that come to more than the award aren't offered together" {
   play(() => {
     admin = signed_in("admin")

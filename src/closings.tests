@@ -201,6 +201,20 @@ test "a lower cost in a later report holds up the closing, until it's corrected"
   })
 }
 
+test "a closing that's refused for a lower cost leaves no trace" {
+  play(() => {
+    admin = signed_in("admin")
+    choir = reported(admin, "Choir", 1000, [expense_of("Hall", "231", 300, 300)])
+    admin.send(deciding(choir, 1, :accept(300)))
+    _ = reported(admin, "Pantry", 1000, [expense_of("Hall", "231", 100, 100)])
+    expect close_grant(admin, choir) fails e
+      and e.message
+        == "Line 1's receipt has more accepted against it than the lowest cost that's given for it."
+    expect report_for(choir).closing is none
+    expect account_of(admin, choir).daybook.last()?.text == "Accepted $300.00 on line 1"
+  })
+}
+
 test "a grant closes once its acceptance is within the lower cost, which may be undecided" {
   play(() => {
     admin = signed_in("admin")
