@@ -1,105 +1,95 @@
-// Spotting two lines that may be one receipt, though they aren't worded alike. It's only a guess,
-// so it raises a question for a reviewer and decides nothing.
+// Spotting a near match: two lines that may be one receipt, though they aren't worded alike. It's
+// only a guess, so a reviewer rules on it, and it decides nothing.
 import ../share/expense { Expense }
 import ../share/money { Money }
 import ./line { Line }
-import ./receipt_date { ReceiptDate }
 import ./wording
+import ./wording { Wording }
 
-pub type Likeness =
-  | same_number     // from much the same supplier
-  | slip_in_number  // with the same cost, from a supplier whose name begins the same
-  | same_date       // in place of a number, with the cost and supplier as for a slip
-  | other_name      // for the same number and cost
+// The four kinds of near match.
+pub type Likeness = same_number | slip_in_number | same_date | other_name
 
 // All that a line is compared by. Normalizing text is the slow part, so a line that's compared with
 // many others is sketched once.
 pub type Sketch {
   sending: (Int, Int?),  // its grant, and the invitation that it was sent under
-  supplier: Text,
+  cost: Money,
+  wording: Wording,
   squeezed_supplier: Text,
-  number: Text,
-  padded_number: Text,  // with its leading zeros
-  whole_number: Text,   // with its prefix
-  date: ReceiptDate?,
-  cost_and_stem: (Int, Text),
+  figures: Figures,
 }
 
 pub fn Sketch.of(line: Line) -> Sketch {
-  number = bare_number(line.expense)
-  whole_number = wording.plain_number(line.expense.receipt_number)
+  worded = Wording.of(line.expense)
   Sketch {
     sending: (line.grant_id, line.added?.invitation),
-    supplier: wording.plain_name(line.expense.supplier),
+    cost: line.expense.cost,
+    figures: Figures.of(worded.number),
+    wording: worded,
     squeezed_supplier: wording.squeezed_name(line.expense.supplier),
-    number,
-    padded_number: leading_zeros(whole_number) + number,
-    whole_number,
-    date: receipt_date.read(line.expense.receipt_number),
-    cost_and_stem: cost_and_stem(line.expense),
   }
 }
 
-// Alike lines always share their `bare_number` or their `cost_and_stem`, so the store indexes those
-// and compares no others.
 pub fn between(first: Line, second: Line) -> Likeness? {
   claim if result is not none { are_indexed_together(first, second) }
 
   between_sketches(Sketch.of(first), Sketch.of(second))
 }
 
+// ## The four kinds
+
+// A pair that's of two kinds is given as the first.
 pub fn between_sketches(a: Sketch, b: Sketch) -> Likeness? {
-  if a.number == b.number and not give_other_days(a, b) {
-    if a.squeezed_supplier == b.squeezed_supplier or are_similar_names(a.supplier, b.supplier) {
-      return :same_number
-    }
+  if is_same_number(a, b) { return :same_number }
+  if is_other_name(a, b) { return :other_name }
+  if is_same_date(a, b) { return :same_date }
+  if is_slip_in_number(a, b) { return :slip_in_number }
+  none
+}
 
-    // Many suppliers have a receipt no. 12 for $50.
-    has_same_cost = a.cost_and_stem.0 == b.cost_and_stem.0
-    return if has_same_cost and are_long(a.padded_number, b.padded_number) {
-      :other_name
-    } else {
-      none
-    }
-  }
+fn is_same_number(a: Sketch, b: Sketch) -> Bool {
+  share_a_number(a, b)
+    and (a.squeezed_supplier == b.squeezed_supplier
+      or are_similar_names(a.wording.supplier, b.wording.supplier))
+}
 
-  if a.cost_and_stem != b.cost_and_stem or not begin_alike(a.supplier, b.supplier) { return none }
-  if a.date is some(date) and b.date is some(other) and date.may_be(other) { return :same_date }
+// The number has to be long, since many suppliers have a receipt no. 12 for $50.
+fn is_other_name(a: Sketch, b: Sketch) -> Bool {
+  a.cost == b.cost and are_long(a.figures.padded, b.figures.padded) and share_a_number(a, b)
+}
 
-  // Among lines that were sent together, equal costs from one supplier are a regular bill such as
-  // rent. Later on, a grantee may forget what they've listed, and type it again.
-  if a.sending == b.sending or a.cost_and_stem.0 < least_cost_for_slips.units { return none }
-  if are_one_slip_apart(a, b) { :slip_in_number } else { none }
+fn is_same_date(a: Sketch, b: Sketch) -> Bool {
+  (some(date), some(other)) = (a.wording.date, b.wording.date) else return false
+  date.may_be(other)
+    and a.cost == b.cost
+    and begin_alike(a.wording.supplier, b.wording.supplier)
+    and not share_a_number(a, b)
 }
 
 // Cheap things such as fares are bought by the hundred, with numbers that run in sequence.
 const least_cost_for_slips: Money = 10
 
-fn are_one_slip_apart(a: Sketch, b: Sketch) -> Bool {
-  if a.date is some(date) and b.date is some(other) {
-    // A bare number has lost its month's name, so another name is a slip by itself.
-    if name_other_months(date, other) and date.day != other.day { return false }
-
-    // A date's leading zero is only one way of writing it.
-    return a.number == b.number
-      or (are_long(a.number, b.number) and is_one_slip(a.number, b.number))
-  }
-
-  // 002041 is a slip from 2014 only without its zeros, and 042 from 1042 only with them.
-  are_long(a.padded_number, b.padded_number)
-    and (is_one_slip(a.number, b.number) or is_one_slip(a.padded_number, b.padded_number))
+// Among lines that were sent together, equal costs from one supplier are a regular bill such as
+// rent. Later on, a grantee may forget what they've listed, and type it again.
+fn is_slip_in_number(a: Sketch, b: Sketch) -> Bool {
+  a.cost == b.cost
+    and a.cost >= least_cost_for_slips
+    and a.sending != b.sending
+    and distance(a, b) is :one_slip
+    and begin_alike(a.wording.supplier, b.wording.supplier)
 }
 
-// "Jan 1" and "Feb 1" have one bare number, and so do 1/12 and 11/2, since it drops the very thing
-// that tells them apart.
-fn give_other_days(a: Sketch, b: Sketch) -> Bool {
-  (some(date), some(other)) = (a.date, b.date) else return false
-  if a.whole_number == b.whole_number { return date != other }
-  name_other_months(date, other)
+// ## What the store indexes
+// A near match always shares one of these two keys, so the store compares no other lines.
+
+pub fn bare_number(expense: Expense) -> Text {
+  Figures { padded, zeros } = Figures.of(wording.plain_number(expense.receipt_number))
+  padded[zeros..]
 }
 
-fn name_other_months(date: ReceiptDate, other: ReceiptDate) -> Bool {
-  date.names_month and other.names_month and date.month != other.month
+// The cost in pennies, and the part of the supplier's name that all who `begin_alike` share.
+pub fn cost_and_stem(expense: Expense) -> (Int, Text) {
+  (expense.cost.units, stem(wording.plain_name(expense.supplier)))
 }
 
 pub spec fn are_indexed_together(first: Line, second: Line) -> Bool {
@@ -107,51 +97,102 @@ pub spec fn are_indexed_together(first: Line, second: Line) -> Bool {
     or cost_and_stem(first.expense) == cost_and_stem(second.expense)
 }
 
-// The cost in pennies, and the part of the supplier's name that all who `begin_alike` share.
-pub fn cost_and_stem(expense: Expense) -> (Int, Text) {
-  (expense.cost.units, wording.plain_name(expense.supplier).first_bytes(least_stem))
-}
+// ## Names
 
-// Drops a prefix such as "INV-00", and reads a letter that looks like a digit as that digit.
-pub fn bare_number(expense: Expense) -> Text {
-  number = wording.plain_number(expense.receipt_number)
-  start = number.bytes.find_where(byte => byte is '1'..='9') else return number
-  number[start..].replace("o", "0").replace("i", "1").replace("l", "1")
-}
+const stem_size = 3
+const opening_size = 4
 
-// The zeros that `bare_number` drops from the end of a prefix.
-fn leading_zeros(number: Str) -> Text {
-  end = number.bytes.find_where(byte => byte is '1'..='9') else return ""
-  var start = end
-  while start > 0 and number[start - 1] == '0' { start -= 1 }
-  number[start..end]
-}
+fn stem(name: Str) -> Str { name.first_bytes(stem_size) }
 
-// Shorter numbers are too often alike by chance.
-fn are_long(a: Str, b: Str) -> Bool { min(a.size, b.size) >= 3 }
-
-const least_stem = 3
-const full_stem = 4
-
-// Ace begins like Ace Taxi and like Ace Hardware, though those two don't begin alike.
+// Names begin alike by their first four letters, or by three if one has no more. So Ace begins like
+// Ace Taxi and like Ace Hardware, though those two don't begin alike.
 fn begin_alike(a: Str, b: Str) -> Bool {
-  size = if min(a.size, b.size) == least_stem { least_stem } else { full_stem }
-  a.first_bytes(size) == b.first_bytes(size)
+  stem(a) == stem(b)
+    and (has_lone_stem(a, b) or a.first_bytes(opening_size) == b.first_bytes(opening_size))
 }
+
+fn has_lone_stem(a: Str, b: Str) -> Bool { min(a.size, b.size) == stem_size }
 
 fn are_similar_names(a: Str, b: Str) -> Bool {
-  if min(a.size, b.size) < least_stem { return a == b }
-  if min(a.size, b.size) < full_stem { return a.starts_with(b) or b.starts_with(a) }
-  a.bytes[..full_stem] == b.bytes[..full_stem]
+  if has_lone_stem(a, b) { return begin_alike(a, b) }
+  shortest = min(a.size, b.size)
+  if shortest < opening_size { return a == b }
+
+  // This goes by bytes, since in another alphabet names begin alike by as little as one letter.
+  a.bytes[..opening_size] == b.bytes[..opening_size]
     or a.contains(b)
     or b.contains(a)
-    or are_within_slips(a.bytes, b.bytes, if min(a.size, b.size) >= 8 { 2 } else { 1 })
+    or are_within_slips(a.bytes, b.bytes, if shortest >= 8 { 2 } else { 1 })
+}
+
+// ## Numbers
+
+// A number from its leading zeros on. For "INV-002O41", `padded` is "002041" and `zeros` is 2.
+type Figures { padded: Text, zeros: Int }
+
+// A letter that looks like a digit is read as that digit.
+fn Figures.of(number: Str) -> Figures {
+  prefix_size = number.bytes.find_where(byte => byte is '1'..='9')
+    else return Figures { padded: number, zeros: 0 }
+  var start = prefix_size
+  while start > 0 and number[start - 1] == '0' { start -= 1 }
+  Figures {
+    padded: number[start..].replace("o", "0").replace("i", "1").replace("l", "1"),
+    zeros: prefix_size - start,
+  }
+}
+
+// The number with no prefix at all.
+fn Figures.bare(self) -> [u8] { @padded.bytes[@zeros..] }
+
+// Shorter numbers are too often alike by chance.
+fn are_long(a: [u8], b: [u8]) -> Bool { min(a.size, b.size) >= 3 }
+
+type Distance = same | one_slip | further
+
+fn distance(a: Sketch, b: Sketch) -> Distance {
+  distance_as_dates(a, b) else distance_as_figures(a.figures, b.figures)
+}
+
+// This is `distance(a, b) is :same`, without the search for a slip.
+fn share_a_number(a: Sketch, b: Sketch) -> Bool {
+  a.figures.bare() == b.figures.bare() and distance_as_dates(a, b) is none | some(:same)
+}
+
+fn distance_as_figures(a: Figures, b: Figures) -> Distance {
+  if a.bare() == b.bare() { return :same }
+
+  // 002041 is a slip from 2014 only without its zeros, and 042 from 1042 only with them.
+  is_slip = are_long(a.padded, b.padded)
+    and (is_mistyping(a.padded, b.padded)
+      or (a.zeros + b.zeros > 0 and is_mistyping(a.bare(), b.bare())))
+  if is_slip { :one_slip } else { :further }
+}
+
+// All the exceptions for dates. This is none unless both numbers read as one.
+fn distance_as_dates(a: Sketch, b: Sketch) -> Distance? {
+  (date, other) = (try a.wording.date, try b.wording.date)
+
+  // A month's name isn't a prefix, so another name is a slip by itself.
+  names_other_month = date.names_month and other.names_month and date.month != other.month
+  if names_other_month and date.day != other.day { return :further }
+
+  // A date's leading zero is only one way of writing it.
+  (bare, other_bare) = (a.figures.bare(), b.figures.bare())
+  if bare != other_bare {
+    is_slip = are_long(bare, other_bare) and is_mistyping(bare, other_bare)
+    return if is_slip { :one_slip } else { :further }
+  }
+
+  // Only their gaps tell 1/12 from 11/2.
+  has_moved_gap = a.wording.number == b.wording.number and date != other
+  if names_other_month or has_moved_gap { :one_slip } else { :same }
 }
 
 // If only the last character differs, it's more likely to be the supplier's next invoice.
-fn is_one_slip(a: Str, b: Str) -> Bool {
-  is_next_invoice = a.bytes[..a.size - 1] == b.bytes[..b.size - 1]
-  not is_next_invoice and are_within_slips(a.bytes, b.bytes, 1)
+fn is_mistyping(a: [u8], b: [u8]) -> Bool {
+  is_next_invoice = a[..a.size - 1] == b[..b.size - 1]
+  not is_next_invoice and are_within_slips(a, b, 1)
 }
 
 // A slip is a character that's wrong, missing, or swapped with the next. This goes by bytes, so one

@@ -1,6 +1,7 @@
 import time
 import ../share/money { Amount, Money }
 import ./line { Addition, expense_of }
+import ./receipt_date
 
 fn line_of(grant_id: Int, supplier: Str, number: Str, cost: Amount) -> Line {
   Line { grant_id, number: 1, expense: expense_of(supplier, number, cost, 1) }
