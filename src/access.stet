@@ -45,6 +45,8 @@ pub check Desk { pub readonly role: Role }
 
 pub fn desk(user: User) -> Desk { Desk { role: roles.with_rank(user.role) } }
 
+pub fn staff_desk(staff: Staff) -> Desk { desk(User.of_staff(staff)) }
+
 pub fn Desk.may_review(self) -> Bool { @role is not :auditor }
 
 pub fn State.all_grants(self, _desk: Desk) -> List<(Int, Grant)> { @grants.all().to_list() }

@@ -1,7 +1,7 @@
 // Entering an award, and correcting one.
 import calls { Edit }
 import time
-import server/backend { After, Staff, Tx, User }
+import server/backend { After, Staff, Tx }
 import ../share/money { Money }
 import ../share/terms { Terms }
 import ./codes
@@ -28,7 +28,7 @@ export mutation amend(
   id: Int,
   change: Edit<Terms>,
 ) -> Terms {
-  terms = change.over(db.grant(state.desk(User.of_staff(staff)), id).terms)
+  terms = change.over(db.grant(state.staff_desk(staff), id).terms)
   db.set_terms(staff, id, terms, tx.now)
   terms
 }

@@ -1,6 +1,6 @@
 // Closing a grant, recording that its balance has come back, and reopening it.
 import calls { Seen }
-import server/backend { Staff, Tx, User }
+import server/backend { Staff, Tx }
 import ../share/money { Money }
 import ./grant { Closing, Grant }
 import ./roles
@@ -42,5 +42,5 @@ export mutation reopen(staff: Staff, edit db: State, edit tx: Tx, id: Int, seen:
 }
 
 fn check_balance(db: State, staff: Staff, id: Int, seen: Seen<Balance>) {
-  seen.check_unchanged(balance_of(db.grant(state.desk(User.of_staff(staff)), id)))
+  seen.check_unchanged(balance_of(db.grant(state.staff_desk(staff), id)))
 }

@@ -150,7 +150,7 @@ pub fn only_a_clear_line_is_accepted_together(
 
   if not is_accepted { return proof_only(identical(db, before)) }
   line = before.lines.get(key) else return proof_only(false)
-  entries = before.daybook_of(desk(User.of_staff(staff)), line.grant_id)
+  entries = before.daybook_of(staff_desk(staff), line.grant_id)
   proof_only(
     line.revision == seen.value.revision
       and db.lines.row(key)?.status == :accepted(line.expense.claimed)

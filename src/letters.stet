@@ -1,6 +1,6 @@
 // The award letter, which carries the grantee's code.
 import calls { Seen }
-import server/backend { After, Staff, Tx, User }
+import server/backend { After, Staff, Tx }
 import ../share/terms { Terms }
 import ./codes
 import ./state { State }
@@ -8,7 +8,7 @@ import ./state { State }
 pub data Letter { terms: Terms, awarded_at: Moment, code: Text }
 
 export query letter(staff: Staff, db: State, id: Int) -> Letter {
-  grant = db.grant(state.desk(User.of_staff(staff)), id)
+  grant = db.grant(state.staff_desk(staff), id)
   Letter { terms: grant.terms, awarded_at: grant.awarded_at, code: db.code_of(staff, id) }
 }
 

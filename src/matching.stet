@@ -1,6 +1,6 @@
 // A reviewer's rulings on whether two lines are one receipt.
 import calls { Seen }
-import server/backend { Staff, Tx, User }
+import server/backend { Staff, Tx }
 import ./line { Line, SeenLine }
 import ./margin { Claim }
 import ./state { Desk, State }
@@ -14,7 +14,7 @@ pub data SentReport { id: Int, grantee: Text, purpose: Text }
 
 // Gives the newest first.
 export query sent_reports(staff: Staff, db: State) -> List<SentReport> {
-  grants = db.all_grants(state.desk(User.of_staff(staff))).reversed()
+  grants = db.all_grants(state.staff_desk(staff)).reversed()
   grants.filter(((_, grant)) => grant.is_sent()).map(((id, grant)) => SentReport {
     id,
     grantee: grant.terms.grantee,
@@ -32,7 +32,7 @@ export query choices(
   number: Int,
   other_grant: Int,
 ) -> List<Choice> {
-  desk = state.desk(User.of_staff(staff))
+  desk = state.staff_desk(staff)
   line = db.sent_line(desk, grant_id, number)
   others = db.sent_lines(desk, other_grant).filter(other => other.key() != line.key())
   others.map(other => Choice {
@@ -60,7 +60,7 @@ export mutation set_told_apart(
 }
 
 fn lines_compared(db: State, staff: Staff, seen: Seen<Comparison>) -> (Line, Line) {
-  desk = state.desk(User.of_staff(staff))
+  desk = state.staff_desk(staff)
   first = db.sent_line(desk, seen.value.first.grant_id, seen.value.first.number)
   second = db.sent_line(desk, seen.value.second.grant_id, seen.value.second.number)
   if first.receipt == second.receipt { fail calls.invalid("These already count as one receipt.") }
@@ -78,7 +78,7 @@ fn comparison_of(db: State, desk: Desk, first: Line, second: Line) -> Comparison
 
 // Parts a receipt's two wordings.
 export mutation unlink(staff: Staff, edit db: State, edit tx: Tx, seen: Seen<SeenLine>) {
-  desk = state.desk(User.of_staff(staff))
+  desk = state.staff_desk(staff)
   line = db.sent_line(desk, seen.value.grant_id, seen.value.number)
   seen.check_unchanged(line.seen())
   if margin.needs_choice(state.by_wording(db.claims_on(desk, line.receipt)).size) {
@@ -95,7 +95,7 @@ pub data Leaver { key line: SeenLine, claim: Claim, others: List<Claim> }
 
 // Gives every wording on a line's receipt, by that line or its report wherever they have it.
 export query leavers(staff: Staff, db: State, grant_id: Int, number: Int) -> List<Leaver> {
-  desk = state.desk(User.of_staff(staff))
+  desk = state.staff_desk(staff)
   own = db.sent_line(desk, grant_id, number)
   lines = db.claims_on(desk, own.receipt)
     .sorted_by(line => (line.grant_id != grant_id, line.key() != own.key()))
@@ -115,7 +115,7 @@ export mutation unlink_chosen(
   number: Int,
   chosen: Seen<SeenLine>,
 ) {
-  desk = state.desk(User.of_staff(staff))
+  desk = state.staff_desk(staff)
   line = db.sent_line(desk, chosen.value.grant_id, chosen.value.number)
   chosen.check_unchanged(line.seen())
 

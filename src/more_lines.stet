@@ -1,7 +1,7 @@
 // Inviting more lines on a sent report, and withdrawing that. The grantee's side is in report.stet.
 import calls { Seen }
 import time
-import server/backend { Staff, Tx, User }
+import server/backend { Staff, Tx }
 import ../share/expense { Words }
 import ./grant { Invitation }
 import ./state { State }
@@ -24,6 +24,6 @@ export mutation withdraw(
   id: Int,
   seen: Seen<Invitation>,
 ) {
-  seen.check_unchanged(db.grant(state.desk(User.of_staff(staff)), id).open_invitation())
+  seen.check_unchanged(db.grant(state.staff_desk(staff), id).open_invitation())
   db.withdraw_invitation(staff, id, tx.now)
 }

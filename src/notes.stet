@@ -1,5 +1,5 @@
 // Staff notes, and the rest of a grant's daybook.
-import server/backend { Staff, Tx, User }
+import server/backend { Staff, Tx }
 import ../share/expense { Words }
 import ./account
 import ./state { Desk, State }
@@ -41,9 +41,7 @@ pub fn entries_for(db: State, desk: Desk, grant_id: Int) -> List<ShownEntry> {
 }
 
 export mutation add(staff: Staff, edit db: State, edit tx: Tx, id: Int, line: Int?, words: Words) {
-  if line is some(number) {
-    _ = db.sent_line(state.desk(User.of_staff(staff)), id, number)
-  }
+  if line is some(number) { _ = db.sent_line(state.staff_desk(staff), id, number) }
 
   db.add_note(staff, id, line, words, tx.now)
 }

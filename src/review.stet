@@ -89,7 +89,7 @@ export mutation decide(
   words: Reason,
 ) {
   SeenLine { grant_id, number, .. } = seen.value
-  current = db.sent_line(state.desk(User.of_staff(staff)), grant_id, number)
+  current = db.sent_line(state.staff_desk(staff), grant_id, number)
   seen.check_unchanged(current.seen())
   db.decide(staff, grant_id, number, decision, words, tx.now)
 }
@@ -103,7 +103,7 @@ export mutation accept_if_clear(
   seen: Seen<SeenLine>,
 ) -> Bool {
   SeenLine { grant_id, number, .. } = seen.value
-  desk = state.desk(User.of_staff(staff))
+  desk = state.staff_desk(staff)
   line = db.sent_line(desk, grant_id, number)
   seen.check_unchanged(line.seen()) catch _ { return false }
 

@@ -1,7 +1,7 @@
 // Loading the sample awards into an empty book. They take the same steps as real ones do.
 import calls
 import time
-import server/backend { After, Staff, Tx, User }
+import server/backend { After, Staff, Tx }
 import ../share/terms { Terms }
 import ./codes
 import ./grant { Submission }
@@ -19,7 +19,7 @@ pub data Loading { codes: List<Text> }
 
 Loading is backend.Change {
   fn save(self, staff: Staff, edit db: State, edit tx: Tx) {
-    if not db.all_grants(state.desk(User.of_staff(staff))).is_empty() {
+    if not db.all_grants(state.staff_desk(staff)).is_empty() {
       fail calls.invalid("The samples can only be loaded into an empty book.")
     }
 
