@@ -79,6 +79,18 @@ pub fn State.sent_line(self, _desk: Desk, grant_id: Int, number: Int) -> Line {
   found
 }
 
+// Refuses a line that has changed since the reviewer saw it.
+pub fn State.line_as_seen(self, desk: Desk, seen: calls.Seen<SeenLine>) -> Line {
+  line = @sent_line(desk, seen.value.grant_id, seen.value.number)
+  seen.check_unchanged(line.seen())
+  line
+}
+
+// How many wordings a receipt's sent lines have.
+pub fn State.wording_count(self, desk: Desk, receipt: Str) -> Int {
+  by_wording(@claims_on(desk, receipt)).size
+}
+
 pub fn State.are_told_apart(self, _desk: Desk, first: Line, second: Line) -> Bool {
   @told_apart.has(pair_key(first, second))
 }

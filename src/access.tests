@@ -7,7 +7,8 @@ import ./account { joined, signed_in }
 import ./awards { Award, award }
 import ./line { Line, expense_of }
 import ./main { play }
-import ./matching { Comparison }
+import ./margin { Comparison }
+import ./matching
 import ./closings { close_grant, stage_of }
 import ./more_lines { decided_report, inviting, withdrawing }
 import ./people { invited }

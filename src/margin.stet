@@ -3,8 +3,7 @@ import ../share/expense { Expense }
 import ../share/money { Money }
 import ../share/terms { Terms }
 import ./likeness { Likeness }
-import ./line { Line, Status }
-import ./matching { Comparison }
+import ./line { Line, SeenLine, Status }
 import ./receipt { Tally }
 import ./state { Desk, Matcher, NearMatch, State }
 
@@ -27,6 +26,9 @@ pub data SharedReceipt {
   unlisted: Int = 0,
 }
 
+// Two lines as a reviewer saw them, and whether someone had ruled that they're different receipts.
+pub data Comparison { first: SeenLine, second: SeenLine, is_told_apart: Bool }
+
 // A line that may be on the same receipt.
 pub data Lookalike { claim: Claim, likeness: Likeness, comparison: Comparison }
 
@@ -35,8 +37,7 @@ pub data Overrun { accepted: Money, lowest: Claim }
 
 pub data Margin {
   shared: SharedReceipt?,
-  is_linked: Bool,     // whether a reviewer has linked it to a line that's worded differently
-  needs_choice: Bool,  // whether she has to say which wording leaves, to take that back
+  wordings: Int,  // how many its receipt has, which says what "Unmatch" does
   lookalikes: List<Lookalike>,
   has_open_match: Bool,     // which stops the line from being accepted
   may_be_paid_twice: Bool,  // which stops its grant from being closed
@@ -66,24 +67,19 @@ pub fn beside(db: State, desk: Desk, edit matcher: Matcher, line: Line) -> Margi
   questions.truncate(max_questions)
 
   unlisted = lines.size - 1 - others.size
-  wordings = matcher.wording_count(db, line.receipt)
   Margin {
     shared: if others.is_empty() {
       none
     } else {
       SharedReceipt { ..shared_receipt(db, desk, lines, others), unlisted }
     },
-    is_linked: wordings > 1,
-    needs_choice: needs_choice(wordings),
+    wordings: matcher.wording_count(db, desk, line.receipt),
     lookalikes: (questions + rulings).map(near => lookalike_of(db, desk, line, near)),
     has_open_match: not questions.is_empty(),
     may_be_paid_twice: matcher.may_be_paid_twice(db, line),
     overrun: if db.is_accepted_over_cost(desk, line) { overrun_of(db, desk, lines) } else { none },
   }
 }
-
-// With two wordings, it makes no difference which one leaves.
-pub fn needs_choice(wordings: Int) -> Bool { wordings > 2 }
 
 // Whether the margin has a shared receipt or an open question.
 pub fn is_flagged(db: State, desk: Desk, edit matcher: Matcher, line: Line) -> Bool {

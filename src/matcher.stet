@@ -66,13 +66,11 @@ fn State.may_have_paid_twice(self, grant_id: Int) -> Bool {
   false
 }
 
-// How many wordings a receipt's sent lines have. More than one takes a reviewer's ruling.
-pub fn Matcher.wording_count(edit self, db: State, receipt: Str) -> Int {
-  if @wording_counts.get(receipt) is some(known) { return known }
-  sent = db.lines_on(receipt).filter(line => line.status is not :draft)
-  count = by_wording(sent).size
-  @wording_counts[receipt] = count
-  count
+// Remembers `State.wording_count`, since all of a report's lines may be on one receipt. Unmatching
+// needs only one count, and doesn't come here, since its proof can't follow what's remembered.
+pub fn Matcher.wording_count(edit self, db: State, desk: Desk, receipt: Str) -> Int {
+  if not @wording_counts.has(receipt) { @wording_counts[receipt] = db.wording_count(desk, receipt) }
+  @wording_counts[receipt]
 }
 
 fn candidates(lines: [Line]) -> List<Candidate> {

@@ -1,12 +1,10 @@
 // A reviewer's rulings on whether two lines are one receipt.
 import calls { Seen }
 import server/backend { Staff, Tx }
+import ../share/wordings { needs_choice }
 import ./line { Line, SeenLine }
-import ./margin { Claim }
+import ./margin { Claim, Comparison }
 import ./state { Desk, State }
-
-// Two lines as a reviewer saw them, and whether someone had ruled that they're different receipts.
-pub data Comparison { first: SeenLine, second: SeenLine, is_told_apart: Bool }
 
 // ## Choosing a line by hand
 
@@ -79,9 +77,8 @@ fn comparison_of(db: State, desk: Desk, first: Line, second: Line) -> Comparison
 // Parts a receipt's two wordings.
 export mutation unlink(staff: Staff, edit db: State, edit tx: Tx, seen: Seen<SeenLine>) {
   desk = state.staff_desk(staff)
-  line = db.sent_line(desk, seen.value.grant_id, seen.value.number)
-  seen.check_unchanged(line.seen())
-  if margin.needs_choice(state.by_wording(db.claims_on(desk, line.receipt)).size) {
+  line = db.line_as_seen(desk, seen)
+  if needs_choice(db.wording_count(desk, line.receipt)) {
     fail calls.invalid(
       "This receipt now has more than two wordings. Press “Unmatch” again, and choose which leaves."
     ).with_code("needs_choice")
@@ -116,8 +113,7 @@ export mutation unlink_chosen(
   chosen: Seen<SeenLine>,
 ) {
   desk = state.staff_desk(staff)
-  line = db.sent_line(desk, chosen.value.grant_id, chosen.value.number)
-  chosen.check_unchanged(line.seen())
+  line = db.line_as_seen(desk, chosen)
 
   // A line keeps its revision when it's refiled, and it may have been matched elsewhere since.
   if line.receipt != db.sent_line(desk, grant_id, number).receipt {

@@ -103,7 +103,7 @@ test "lines aren't linked while more than the cost is accepted between them" {
       and e.message.starts_with("As one receipt for $100.00, it would have $120.00 accepted")
     admin.send(deciding(pantry, 1, :accept(40)))
     rule_on(admin, choir, :same)
-    expect reviewed_line(admin, choir).margin.is_linked
+    expect reviewed_line(admin, choir).margin.wordings == 2
   })
 }
 
@@ -115,7 +115,7 @@ test "of two reviewers who rule at once, the second is refused" {
     (first, second) = each((Ruling.same, Ruling.different), (:different, :same))
     send_ruling(admin, seen, first)
     expect send_ruling(admin, seen, second) fails _
-    expect reviewed_line(admin, choir).margin.is_linked == (first is :same)
+    expect reviewed_line(admin, choir).margin.wordings == if first is :same { 2 } else { 1 }
   })
 }
 
@@ -135,6 +135,6 @@ test "text that grows a lot when it's normalized can still be saved and compared
     (admin, odd) = (signed_in("admin"), expense_of("ﷺ".repeat(80), "ﷺ".repeat(40), 100, 60))
     choir = reported(admin, "Choir", 500, [odd, Expense { ..odd, supplier: "ﷺ".repeat(79) }])
     rule_on(admin, choir, :same)
-    expect reviewed_line(admin, choir).margin.is_linked
+    expect reviewed_line(admin, choir).margin.wordings == 2
   })
 }

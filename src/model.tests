@@ -11,7 +11,8 @@ import ./awards { Award, award, terms_of }
 import ./grant { Invitation }
 import ./line { Decision, SeenLine, Status, expense_of }
 import ./main { play }
-import ./matching { Comparison }
+import ./margin { Comparison }
+import ./matching
 import ./more_lines { day, inviting }
 import ./report { NewLines, OwnLine, report_for }
 import ./closings
@@ -92,8 +93,8 @@ fn Model.sharing(self, line: ModelLine) -> List<ModelLine> {
   @lines.filter(other => other.status is not :draft and @receipt(other) == @receipt(line))
 }
 
-fn Model.needs_choice(self, line: ModelLine) -> Bool {
-  Set.of(@sharing(line).map(other => other.shop)).size >= 3
+fn Model.wordings(self, line: ModelLine) -> Int {
+  Set.of(@sharing(line).map(other => other.shop)).size
 }
 
 fn Model.room(self, line: ModelLine) -> Money {
@@ -350,7 +351,7 @@ fn Model.send(self, admin: TestClient, step: Step) -> Reply {
     }
     :unlink => {
       (seen, sharing) = (Seen.of(@seen(line)), @sharing(line))
-      if not @needs_choice(line) { return admin.post_call(Server.matching.unlink(seen)) }
+      if @wordings(line) < 3 { return admin.post_call(Server.matching.unlink(seen)) }
       page = @seen(sharing[step.other % sharing.size])
       admin.post_call(Server.matching.unlink_chosen(page.grant_id, page.number, seen))
     }
@@ -411,7 +412,7 @@ fn Model.compare(self, admin: TestClient) {
       expect reviewed.room == @room(line) and reviewed.line.reason == line.reason
       expect reviewed.margin.has_open_match == (line.stands() and @has_open_match(line))
       expect (reviewed.margin.shared is not none) == (sharing.size > 1)
-      expect reviewed.margin.needs_choice == @needs_choice(line)
+      expect reviewed.margin.wordings == @wordings(line)
       expect reviewed.is_clear == @is_clear(line)
       if reviewed.margin.shared is some(shared) {
         expect shared.tally.accepted == accepted

@@ -88,10 +88,8 @@ export mutation decide(
   decision: Decision,
   words: Reason,
 ) {
-  SeenLine { grant_id, number, .. } = seen.value
-  current = db.sent_line(state.staff_desk(staff), grant_id, number)
-  seen.check_unchanged(current.seen())
-  db.decide(staff, grant_id, number, decision, words, tx.now)
+  line = db.line_as_seen(state.staff_desk(staff), seen)
+  db.decide(staff, line.grant_id, line.number, decision, words, tx.now)
 }
 
 // Accepts in full one of the lines that are being accepted together. Returns false, and leaves it,

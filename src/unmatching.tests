@@ -95,7 +95,7 @@ test "a match can be taken back while an undecided line gives a lower cost" {
     send_lines(youth, report_for(youth).lines)
 
     admin.send(Server.matching.unlink(Seen.of(seen_line(choir))))
-    expect not reviewed_line(admin, choir).margin.is_linked
+    expect reviewed_line(admin, choir).margin.wordings == 1
   })
 }
 

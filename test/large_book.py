@@ -76,7 +76,7 @@ def check_many_wordings(client, filler):
     assert len(client.timed("matching/leavers", grant_id=grant_id, number=1)) == 300
     client.timed("matching/unlink_chosen", grant_id=grant_id, number=1, chosen=seen[-1])
     assert not client.timed("review/accept_if_clear", seen=seen[-1])
-    assert client.timed("review/account", id=grant_id)["lines"][0]["margin"]["needs_choice"]
+    assert client.timed("review/account", id=grant_id)["lines"][0]["margin"]["wordings"] == 299
 
 
 def check_invited_lines(client, filler, per_invitation):

@@ -34,7 +34,7 @@ with admin_of_new_server(saved="old_book.tar.gz") as admin:
     accept(1, 2, 400)
 
     # Those on a linked receipt take one ruling, which leaves the link as it was.
-    assert line(6, 2)["room"] == 0 and line(6, 2)["margin"]["is_linked"]
+    assert line(6, 2)["room"] == 0 and line(6, 2)["margin"]["wordings"] == 3
     admin.call("matching/unlink_chosen", grant_id=6, number=2, chosen=seen(6, 2))
     accept(6, 2, 250)
     assert line(7, 1)["room"] == 0

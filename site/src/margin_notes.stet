@@ -3,6 +3,7 @@ import calls
 import locale
 import ../../share/expense { Expense }
 import ../../share/money { Money, dollars }
+import ../../share/wordings { is_matched, needs_choice }
 import ../../src/likeness { Likeness }
 import ../../src/line { SeenLine }
 import ../../src/margin { Claim, Lookalike, SharedReceipt }
@@ -17,8 +18,8 @@ pub view MarginNotes(grant_id: Int, reviewed: ReviewedLine, may_rule: Bool) {
 
   if @margin.shared is some(shared) {
     <SharedNote shared={shared} own_grant={grant_id} own={reviewed.line.expense}>
-      if @margin.is_linked {
-        <LinkNote line={@seen} needs_choice={@margin.needs_choice} may_rule={may_rule}/>
+      if is_matched(@margin.wordings) {
+        <LinkNote line={@seen} wordings={@margin.wordings} may_rule={may_rule}/>
       }
     </SharedNote>
   }
@@ -70,12 +71,12 @@ view SharedNote(shared: SharedReceipt, own_grant: Int, own: Expense, children: v
   </div>
 }
 
-view LinkNote(line: SeenLine, needs_choice: Bool, may_rule: Bool) {
+view LinkNote(line: SeenLine, wordings: Int, may_rule: Bool) {
   live decision = calls.deciding_on(line)
   var leavers: List<Leaver>? = none
 
   fn unmatch() {
-    if needs_choice {
+    if needs_choice(wordings) {
       @leavers = await Server.matching.leavers(line.grant_id, line.number)
     } else {
       await Server.matching.unlink(@decision.seen)
@@ -86,7 +87,7 @@ view LinkNote(line: SeenLine, needs_choice: Bool, may_rule: Bool) {
     "A reviewer matched these by hand. "
     if may_rule {
       <button class="link" aria-label="Unmatch line {line.number}" on.click={await unmatch()}>
-        if needs_choice { "Unmatch…" } else { "Unmatch" }
+        if needs_choice(wordings) { "Unmatch…" } else { "Unmatch" }
       </button>
     }
   </p>
