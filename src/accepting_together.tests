@@ -16,7 +16,7 @@ import ./notes
 
 with scenarios, test_tabs
 
-test "the lines that raise no question are accepted together, and the rest are left" {
+test "the lines that have nothing in the margin are accepted together, and the rest are left" {
   play(() => {
     admin = signed_in("admin")
     _ = reported(admin, "Pantry", 500, [

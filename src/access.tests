@@ -233,8 +233,8 @@ fn attempts_to_match(admin: TestClient, choir: Award, pantry: Award) -> List<(In
     for (first, second) in [(sent, draft), (draft, sent)] {
       seen = Seen.of(Comparison { first, second, is_told_apart: false })
       replies.push(admin.post_call(Server.matching.link(seen)))
-      unlinking = Server.matching.unlink_chosen(first.grant_id, first.number, Seen.of(second))
-      replies.push(admin.post_call(unlinking))
+      unmatching = Server.matching.unlink_chosen(first.grant_id, first.number, Seen.of(second))
+      replies.push(admin.post_call(unmatching))
     }
   }
 

@@ -146,7 +146,7 @@ pub fn State.decide(
   line = @find_line(grant_id, number)
   decided = line.decided(decision, @words_for(line, decision, words), now)
   @put_line(decided)
-  if decided.is_accepted() { @check_no_open_match(@find_line(grant_id, number)) }
+  if decided.is_accepted() { @check_no_open_near_match(@find_line(grant_id, number)) }
   @record(grant_id, staff.id, now, :line_became(number, decided.status))
 }
 

@@ -84,7 +84,7 @@ test "a grant isn't closed while a receipt may have been paid twice" {
     admin.send(deciding(pantry, 1, :accept(60)))
 
     // The reviewer has second thoughts, and can't say that they're one receipt, with $120 on it.
-    comparison = reviewed_line(admin, pantry).margin.lookalikes[0].comparison
+    comparison = reviewed_line(admin, pantry).margin.near_matches[0].comparison
     admin.send(Server.matching.set_told_apart(Seen.of(comparison), false))
     expect rule_on(admin, pantry, :same) fails _
     expect close_grant(admin, pantry) fails e and e.code == "open_match"

@@ -1,8 +1,8 @@
 // Which lines count as one receipt: those that are worded alike, and those that a reviewer has
-// linked.
+// matched.
 part of state
 
-// A receipt goes by its wording's key, until that's linked to another.
+// A receipt goes by its wording's key, until that's matched with another.
 fn State.receipt_for(self, expense: Expense) -> Text { @receipt_of(wording_key(expense)) }
 
 fn State.receipt_of(self, key: Str) -> Text { @links.get(key) else key }
@@ -41,7 +41,7 @@ fn State.lines_worded(self, wording: Str) -> List<Line> {
 }
 
 // Makes two lines' receipts one.
-pub fn State.link(edit self, staff: Staff, first: Line, second: Line, now: Moment) {
+pub fn State.match_lines(edit self, staff: Staff, first: Line, second: Line, now: Moment) {
   @check_fit_together(first.receipt, second.receipt)
   for key in @wordings_of(second.receipt) {
     invariant every other: Text {
@@ -72,7 +72,7 @@ fn State.check_fit_together(self, first: Str, second: Str) {
 }
 
 // Takes a line out of its receipt, along with any other line that's worded the same.
-pub fn State.unlink(edit self, staff: Staff, line: Line, new_id: Str, now: Moment) {
+pub fn State.unmatch(edit self, staff: Staff, line: Line, new_id: Str, now: Moment) {
   claim if succeeds and (old self).is_all_filed() { @has_refiled_only(old self, line) }
 
   wording = wording_key(line.expense)

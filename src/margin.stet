@@ -29,8 +29,8 @@ pub data SharedReceipt {
 // Two lines as a reviewer saw them, and whether someone had ruled that they're different receipts.
 pub data Comparison { first: SeenLine, second: SeenLine, is_told_apart: Bool }
 
-// A line that may be on the same receipt.
-pub data Lookalike { claim: Claim, likeness: Likeness, comparison: Comparison }
+// A line that may be on the same receipt. It's open until a reviewer rules on it.
+pub data ShownNearMatch { claim: Claim, likeness: Likeness, comparison: Comparison }
 
 // More is accepted against an accepted line's receipt than the cost that `lowest` gives.
 pub data Overrun { accepted: Money, lowest: Claim }
@@ -38,16 +38,16 @@ pub data Overrun { accepted: Money, lowest: Claim }
 pub data Margin {
   shared: SharedReceipt?,
   wordings: Int,  // how many its receipt has, which says what "Unmatch" does
-  lookalikes: List<Lookalike>,
-  has_open_match: Bool,     // which stops the line from being accepted
-  may_be_paid_twice: Bool,  // which stops its grant from being closed
-  overrun: Overrun?,        // which does too
+  near_matches: List<ShownNearMatch>,
+  has_open_near_match: Bool,  // which stops the line from being accepted
+  may_be_paid_twice: Bool,    // which stops its grant from being closed
+  overrun: Overrun?,          // which does too
 }
 
 // Without these limits, a report of 300 matching lines would have 90,000 notes. Rulings need none,
 // since a reviewer makes each by hand, and one that wasn't shown couldn't be taken back.
 const max_claims = 6
-const max_questions = 3
+const max_open_near_matches = 3
 
 pub fn beside(db: State, desk: Desk, edit matcher: Matcher, line: Line) -> Margin {
   claim if succeeds and result.shared is none {
@@ -61,10 +61,10 @@ pub fn beside(db: State, desk: Desk, edit matcher: Matcher, line: Line) -> Margi
   var others = lines
     .filter(other => other.key() != line.key())
     .sorted_by(other => other.grant_id == line.grant_id)
-  var questions = near_matches.filter(near => not near.is_told_apart)
-  rulings = near_matches.filter(near => near.is_told_apart)
+  var open = near_matches.filter(near => not near.is_told_apart)
+  told_apart = near_matches.filter(near => near.is_told_apart)
   others.truncate(max_claims)
-  questions.truncate(max_questions)
+  open.truncate(max_open_near_matches)
 
   unlisted = lines.size - 1 - others.size
   Margin {
@@ -74,14 +74,14 @@ pub fn beside(db: State, desk: Desk, edit matcher: Matcher, line: Line) -> Margi
       SharedReceipt { ..shared_receipt(db, desk, lines, others), unlisted }
     },
     wordings: matcher.wording_count(db, desk, line.receipt),
-    lookalikes: (questions + rulings).map(near => lookalike_of(db, desk, line, near)),
-    has_open_match: not questions.is_empty(),
+    near_matches: (open + told_apart).map(near => shown_near_match(db, desk, line, near)),
+    has_open_near_match: not open.is_empty(),
     may_be_paid_twice: matcher.may_be_paid_twice(db, line),
     overrun: if db.is_accepted_over_cost(desk, line) { overrun_of(db, desk, lines) } else { none },
   }
 }
 
-// Whether the margin has a shared receipt or an open question.
+// Whether the margin has a shared receipt or an open near match.
 pub fn is_flagged(db: State, desk: Desk, edit matcher: Matcher, line: Line) -> Bool {
   db.claims_on(desk, line.receipt).size > 1
     or matcher.near_matches(db, line).any(near => not near.is_told_apart)
@@ -110,8 +110,8 @@ pub fn claim_of(db: State, desk: Desk, line: Line) -> Claim {
   Claim { grant_id, number, grantee, purpose, expense, status }
 }
 
-fn lookalike_of(db: State, desk: Desk, line: Line, near: NearMatch) -> Lookalike {
-  Lookalike {
+fn shown_near_match(db: State, desk: Desk, line: Line, near: NearMatch) -> ShownNearMatch {
+  ShownNearMatch {
     claim: claim_of(db, desk, db.sent_line(desk, near.other.grant_id, near.other.number)),
     likeness: near.likeness,
     comparison: Comparison {

@@ -103,7 +103,7 @@ test "a margin that's too short for every claim still counts them all, and names
   })
 }
 
-test "each open question comes into the margin in turn, however many there are" {
+test "each open near match comes into the margin in turn, however many there are" {
   play(() => {
     admin = signed_in("admin")
     choir = reported(admin, "Choir", 500, [expense_of("Hale", "2041", 100, 60)])
@@ -114,7 +114,7 @@ test "each open question comes into the margin in turn, however many there are" 
       ["A", "B", "C", "D", "E"].map(shop => expense_of("Hale {shop}", "2041", 100, 1)),
     )
     for _ in 0..5 {
-      expect reviewed_line(admin, choir).margin.has_open_match
+      expect reviewed_line(admin, choir).margin.has_open_near_match
       rule_on(admin, choir, :different)
     }
 
@@ -122,7 +122,7 @@ test "each open question comes into the margin in turn, however many there are" 
   })
 }
 
-test "every ruling stays in both lines' margins, beside up to three open questions" {
+test "every ruling stays in both lines' margins, beside up to three open near matches" {
   size = each(2, 5, 7)
   play(() => {
     admin = signed_in("admin")
@@ -132,13 +132,13 @@ test "every ruling stays in both lines' margins, beside up to three open questio
     loop {
       margins = account_of(admin, choir).lines.map(line => copy line.margin)
       for i, margin in margins {
-        ruled = margin.lookalikes.count(shown => shown.comparison.is_told_apart)
+        ruled = margin.near_matches.count(shown => shown.comparison.is_told_apart)
         expect ruled == rulings[i]
-        expect margin.lookalikes.size - ruled == min(size - 1 - ruled, 3)
+        expect margin.near_matches.size - ruled == min(size - 1 - ruled, 3)
       }
 
-      margin = margins.first_where(one => one.has_open_match) else break
-      comparison = margin.lookalikes[0].comparison
+      margin = margins.first_where(one => one.has_open_near_match) else break
+      comparison = margin.near_matches[0].comparison
       send_ruling(admin, Seen.of(comparison), :different)
       for line in [comparison.first, comparison.second] { rulings[line.number - 1] += 1 }
     }

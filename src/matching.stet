@@ -1,4 +1,5 @@
-// A reviewer's rulings on whether two lines are one receipt.
+// A reviewer's rulings on whether two lines are one receipt. An export's name is its address, so
+// those that match and unmatch still say `link` and `unlink`.
 import calls { Seen }
 import server/backend { Staff, Tx }
 import ../share/wordings { needs_choice }
@@ -43,7 +44,7 @@ export query choices(
 
 export mutation link(staff: Staff, edit db: State, edit tx: Tx, seen: Seen<Comparison>) {
   (first, second) = lines_compared(db, staff, seen)
-  db.link(staff, first, second, tx.now)
+  db.match_lines(staff, first, second, tx.now)
 }
 
 export mutation set_told_apart(
@@ -84,7 +85,7 @@ export mutation unlink(staff: Staff, edit db: State, edit tx: Tx, seen: Seen<See
     ).with_code("needs_choice")
   }
 
-  db.unlink(staff, line, tx.new_id(), tx.now)
+  db.unmatch(staff, line, tx.new_id(), tx.now)
 }
 
 // One of a receipt's wordings, as one of its lines has it. The `others` would leave with that line.
@@ -120,5 +121,5 @@ export mutation unlink_chosen(
     fail calls.invalid("That line is no longer on this receipt.")
   }
 
-  db.unlink(staff, line, tx.new_id(), tx.now)
+  db.unmatch(staff, line, tx.new_id(), tx.now)
 }

@@ -18,9 +18,9 @@ pub fn send_ruling(reviewer: TestClient, seen: Seen<Comparison>, ruling: Ruling)
   }
 }
 
-// Rules on the first lookalike of a report's first line.
+// Rules on the first near match of a report's first line.
 pub fn rule_on(reviewer: TestClient, grant: Award, ruling: Ruling) {
-  comparison = copy reviewed_line(reviewer, grant).margin.lookalikes[0].comparison
+  comparison = copy reviewed_line(reviewer, grant).margin.near_matches[0].comparison
   send_ruling(reviewer, Seen.of(comparison), ruling)
 }
 
@@ -48,7 +48,7 @@ pub fn three_hales(admin: TestClient) -> (Award, Award) {
   (choir, youth)
 }
 
-test "linked lines share one cost, with any later line in either wording" {
+test "matched lines share one cost, with any later line in either wording" {
   play(() => {
     admin = signed_in("admin")
     (choir, pantry) = two_hales(admin)
@@ -78,7 +78,8 @@ test "a ruling outlasts a later one, even while no line has one of its wordings"
     (choir, pantry) = two_hales(admin)
     rule_on(admin, choir, :same)
 
-    // One of the two is corrected to another receipt, and the other is linked to a third wording.
+    // One of the two is corrected to another receipt, and the other is matched with a third
+    // wording.
     (leaver, stayer) = each((choir, pantry), (pantry, choir))
     wording = copy report_for(leaver).lines[0].expense
     admin.send(deciding(leaver, 1, :query, "Is this the right receipt?"))
@@ -93,7 +94,7 @@ test "a ruling outlasts a later one, even while no line has one of its wordings"
   })
 }
 
-test "lines aren't linked while more than the cost is accepted between them" {
+test "lines aren't matched while more than the cost is accepted between them" {
   play(() => {
     admin = signed_in("admin")
     (choir, pantry) = two_hales(admin)
@@ -111,7 +112,7 @@ test "of two reviewers who rule at once, the second is refused" {
   play(() => {
     admin = signed_in("admin")
     (choir, _) = two_hales(admin)
-    seen = Seen.of(reviewed_line(admin, choir).margin.lookalikes[0].comparison)
+    seen = Seen.of(reviewed_line(admin, choir).margin.near_matches[0].comparison)
     (first, second) = each((Ruling.same, Ruling.different), (:different, :same))
     send_ruling(admin, seen, first)
     expect send_ruling(admin, seen, second) fails _

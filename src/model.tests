@@ -137,7 +137,7 @@ fn look_alike(a: ModelLine, b: ModelLine) -> Bool {
   }
 }
 
-fn Model.open_matches(self, line: ModelLine) -> List<ModelLine> {
+fn Model.open_near_matches(self, line: ModelLine) -> List<ModelLine> {
   @lines.filter(other => {
     other.stands()
       and @receipt(other) != @receipt(line)
@@ -146,7 +146,9 @@ fn Model.open_matches(self, line: ModelLine) -> List<ModelLine> {
   })
 }
 
-fn Model.has_open_match(self, line: ModelLine) -> Bool { not @open_matches(line).is_empty() }
+fn Model.has_open_near_match(self, line: ModelLine) -> Bool {
+  not @open_near_matches(line).is_empty()
+}
 
 // Even a near match that's been ruled different is in the margin.
 fn Model.is_clear(self, line: ModelLine) -> Bool {
@@ -164,7 +166,7 @@ fn Model.is_over_cost(self, line: ModelLine) -> Bool {
 fn Model.holds_up_closing(self, line: ModelLine) -> Bool {
   if line.status is :waiting | :queried or @is_over_cost(line) { return true }
   line.accepted() > 0
-    and @open_matches(line).any(other => @sharing(other).any(one => one.accepted() > 0))
+    and @open_near_matches(line).any(other => @sharing(other).any(one => one.accepted() > 0))
 }
 
 // ## Steps
@@ -183,10 +185,10 @@ type Kind =
   | invite
   | uninvite
   | send_more
-  | link
+  | match_lines
   | tell_apart
   | look_again
-  | unlink
+  | unmatch
   | amend
   | close
   | repay
@@ -216,17 +218,17 @@ fn Model.allows(self, step: Step) -> Bool {
     :send => is_open and not grant.is_sent
     :invite => is_open and grant.is_sent and not grant.is_invited
     :uninvite | :send_more => grant.is_invited
-    :accept => is_open and is_sent and step.sum <= @room(line) and not @has_open_match(line)
+    :accept => is_open and is_sent and step.sum <= @room(line) and not @has_open_near_match(line)
     :disallow | :reconsider => is_open and is_sent and line.status is not :withdrawn
     :query => is_open and is_sent
     :answer | :withdraw => is_open and line.status is :queried
-    :link => {
+    :match_lines => {
       together = @sharing(line) + @sharing(other)
       total = together.sum(one => one.accepted())
       are_separate and together.all(one => not one.stands() or total <= one.expense.cost)
     }
     :tell_apart | :look_again => are_separate
-    :unlink => is_sent
+    :unmatch => is_sent
     :amend => is_open and step.sum >= @accepted_for(step.grant)
     :close => {
       is_open
@@ -272,7 +274,7 @@ fn Model.apply(edit self, step: Step) {
     :reconsider => @lines[at] = ModelLine { ..line, status: :waiting, reason: "" }
     :answer => @lines[at] = ModelLine { ..line, shop, expense, status: :waiting }
     :withdraw => @lines[at].status = :withdrawn
-    :link => {
+    :match_lines => {
       (kept, merged) = (@receipt(line), @receipt(other))
       @receipts = @receipts.map(receipt => if receipt == merged { kept } else { receipt })
     }
@@ -283,7 +285,7 @@ fn Model.apply(edit self, step: Step) {
         _ = @told_apart.swap_remove(pair)
       }
     }
-    :unlink => {
+    :unmatch => {
       @receipts[Int(line.shop)] = @receipts_made
       @receipts_made += 1
     }
@@ -343,13 +345,13 @@ fn Model.send(self, admin: TestClient, step: Step) -> Reply {
     :disallow => @decide(admin, line, :disallow, step.words)
     :query => @decide(admin, line, :query, "Why?")
     :reconsider => @decide(admin, line, :reconsider, step.words)
-    :link | :tell_apart | :look_again => {
+    :match_lines | :tell_apart | :look_again => {
       is_told_apart = @told_apart.has((line.shop, other.shop))
       seen = Seen.of(Comparison { first: @seen(line), second: @seen(other), is_told_apart })
-      if step.kind is :link { return admin.post_call(Server.matching.link(seen)) }
+      if step.kind is :match_lines { return admin.post_call(Server.matching.link(seen)) }
       admin.post_call(Server.matching.set_told_apart(seen, step.kind is :tell_apart))
     }
-    :unlink => {
+    :unmatch => {
       (seen, sharing) = (Seen.of(@seen(line)), @sharing(line))
       if @wordings(line) < 3 { return admin.post_call(Server.matching.unlink(seen)) }
       page = @seen(sharing[step.other % sharing.size])
@@ -410,7 +412,7 @@ fn Model.compare(self, admin: TestClient) {
       accepted = sharing.sum(other => other.accepted())
       expect line.accepted() == 0 or accepted <= line.expense.cost
       expect reviewed.room == @room(line) and reviewed.line.reason == line.reason
-      expect reviewed.margin.has_open_match == (line.stands() and @has_open_match(line))
+      expect reviewed.margin.has_open_near_match == (line.stands() and @has_open_near_match(line))
       expect (reviewed.margin.shared is not none) == (sharing.size > 1)
       expect reviewed.margin.wordings == @wordings(line)
       expect reviewed.is_clear == @is_clear(line)
@@ -429,15 +431,15 @@ fn Model.draw_kind(self, edit rng: random.Rng, line: ModelLine) -> Kind {
   kinds: [Kind] = if rng.below(4) == 0 {
     Kind.all
   } else if @grants[line.grant].is_closed {
-    [:repay, :unrepay, :reopen, :link]
+    [:repay, :unrepay, :reopen, :match_lines]
   } else if @grants[line.grant].is_invited and rng.below(4) > 0 {
     [:add, :add, :add, :redraft, :remove, :send_more, :send_more, :uninvite, :close]
   } else {
     match line.status {
       :draft => [:add, :redraft, :remove, :send, :send, :accept, :invite]
-      :waiting => [:accept, :accept, :accept, :tell_apart, :link, :query, :disallow, :invite]
+      :waiting => [:accept, :accept, :accept, :tell_apart, :match_lines, :query, :disallow, :invite]
       :queried => [:answer, :answer, :withdraw, :accept]
-      else => [:close, :close, :query, :accept, :link, :unlink, :amend, :invite, :invite]
+      else => [:close, :close, :query, :accept, :match_lines, :unmatch, :amend, :invite, :invite]
     }
   }
 
@@ -484,7 +486,7 @@ fn review_at_random(seed: Int, shops: List<Shop>, steps: Int) -> Set<(Kind, Bool
   }
 
   // Drafts don't last long, so their steps come first.
-  opening = List.filled(7, Kind.add) + [:redraft, :remove, :unlink, :look_again]
+  opening = List.filled(7, Kind.add) + [:redraft, :remove, :unmatch, :look_again]
   for count in 0..steps {
     at = rng.below(model.lines.size)
     kind = opening.get(count) else model.draw_kind(edit rng, model.lines[at])

@@ -315,7 +315,7 @@ test "a new line that's a slip from an earlier one isn't accepted until that's r
     admin.send(deciding(choir, 1, :accept(412.80)))
     send_invited(admin, choir, [hale("2014")])
 
-    found = reviewed_line(admin, choir, 2).margin.lookalikes
+    found = reviewed_line(admin, choir, 2).margin.near_matches
     expect found.map(near => (near.claim.number, near.likeness)) == [(1, :slip_in_number)]
     expect admin.send(deciding(choir, 2, :accept(412.80))) fails e and e.code == "open_match"
     rule_on(admin, choir, :different)
@@ -331,7 +331,7 @@ test "lines that were sent together aren't a slip apart, in the report or under 
     if not came_first { send_invited(admin, choir, both) }
     margins = account_of(admin, choir).lines.map(line => line.margin)
     expect margins.size == 2
-    expect margins.all(margin => margin.shared is none and margin.lookalikes.is_empty())
+    expect margins.all(margin => margin.shared is none and margin.near_matches.is_empty())
   })
 }
 

@@ -51,34 +51,34 @@ fn index_keys(line: Line) -> (Text, (Int, Text)) {
 }
 
 // Without this, a typing slip would be enough to have a receipt paid twice.
-fn State.check_no_open_match(self, line: Line) {
-  if @has_open_match(line) {
+fn State.check_no_open_near_match(self, line: Line) {
+  if @has_open_near_match(line) {
     fail calls.invalid(
       "Another line may be the same receipt. Say in the margin whether it is first."
     ).with_code("open_match")
   }
 }
 
-fn State.has_open_match(self, line: Line) -> Bool {
+fn State.has_open_near_match(self, line: Line) -> Bool {
   // The rules and the code both count on this. It looks in two indexes, and misses no line.
   claim if result {
     any key: (Int, Int) {
-      @lines.row(key) is some(other) and @is_open_match(line, other)
+      @lines.row(key) is some(other) and @is_open_near_match(line, other)
     }
   }
 
   claim if not result {
     every key: (Int, Int) {
       if @lines.row(key) is some(other) and index_keys(other) returns _ {
-        if @is_open_match(line, other) returns is_open { not is_open }
+        if @is_open_near_match(line, other) returns is_open { not is_open }
       }
     }
   }
 
-  @candidates_for(line).any(other => @is_open_match(line, other))
+  @candidates_for(line).any(other => @is_open_near_match(line, other))
 }
 
-fn State.is_open_match(self, line: Line, other: Line) -> Bool {
+fn State.is_open_near_match(self, line: Line, other: Line) -> Bool {
   claim result
     == (other.receipt != line.receipt
       and other.status is :accepted(_) | :waiting | :queried

@@ -15,7 +15,7 @@ import ./review_page { open_account }
 
 with scenarios
 
-test "a line with a lookalike isn't accepted until a reviewer has ruled" {
+test "a line with a near match isn't accepted until a reviewer has ruled" {
   play(() => {
     admin = signed_in("admin")
     (choir, pantry) = two_hales(admin)
@@ -26,7 +26,7 @@ test "a line with a lookalike isn't accepted until a reviewer has ruled" {
   })
 }
 
-test "a disallowed lookalike is no obstacle, until it's reconsidered" {
+test "a disallowed near match is no obstacle, until it's reconsidered" {
   play(() => {
     admin = signed_in("admin")
     (choir, pantry) = two_hales(admin)
@@ -57,7 +57,7 @@ test "a receipt that goes by its date isn't paid again when that's written anoth
 }
 
 // Whether two reports' lines, each a supplier and a number, are held up until there's a ruling.
-fn is_questioned(
+fn is_near_match(
   first: (Str, Str),
   second: (Str, Str),
   cost: Amount = 300,
@@ -70,7 +70,7 @@ fn is_questioned(
       reported(admin, "Choir", 1000, [expense_of(supplier, number, sum, sum)])
     })
 
-    is_held_up = reviewed_line(admin, grants[0]).margin.has_open_match
+    is_held_up = reviewed_line(admin, grants[0]).margin.has_open_near_match
     if is_held_up {
       for grant in grants {
         expect admin.send(deciding(grant, 1, :accept(1))) fails e and e.code == "open_match"
@@ -86,36 +86,36 @@ fn is_questioned(
 }
 
 test "leading zeros count toward a number's three characters" {
-  expect is_questioned(("Jane Doe", "INV-0042"), ("Doe Piano Studio", "INV-0042"))
-  expect is_questioned(("St Mark's Hall", "0087"), ("Saint Mark's Hall", "0087"))
-  expect is_questioned(("Hale", "INV-0042"), ("Hale", "INV-0024"))
-  expect is_questioned(("Hale", "1042"), ("Hale", "042"))
-  expect is_questioned(("Hale", "0042"), ("Hale", "42"))
+  expect is_near_match(("Jane Doe", "INV-0042"), ("Doe Piano Studio", "INV-0042"))
+  expect is_near_match(("St Mark's Hall", "0087"), ("Saint Mark's Hall", "0087"))
+  expect is_near_match(("Hale", "INV-0042"), ("Hale", "INV-0024"))
+  expect is_near_match(("Hale", "1042"), ("Hale", "042"))
+  expect is_near_match(("Hale", "0042"), ("Hale", "42"))
 
-  expect not is_questioned(("Hale", "INV-0042"), ("Hale", "INV-0043"))
-  expect not is_questioned(("Hale", "INV-42"), ("Bus", "INV-42"))
-  expect not is_questioned(("Hale", "0042"), ("Bus", "42"))
+  expect not is_near_match(("Hale", "INV-0042"), ("Hale", "INV-0043"))
+  expect not is_near_match(("Hale", "INV-42"), ("Bus", "INV-42"))
+  expect not is_near_match(("Hale", "0042"), ("Bus", "42"))
 }
 
 test "a three-letter name begins like any name that starts with it" {
-  expect is_questioned(("CVS", "Mar 9, 2027"), ("CVS Pharmacy", "3/9/2027"))
-  expect is_questioned(("UPS", "Mar 9, 2027"), ("The UPS Store", "3/9/2027"))
-  expect is_questioned(("Ace", "558213"), ("Ace Hardware", "558123"))
+  expect is_near_match(("CVS", "Mar 9, 2027"), ("CVS Pharmacy", "3/9/2027"))
+  expect is_near_match(("UPS", "Mar 9, 2027"), ("The UPS Store", "3/9/2027"))
+  expect is_near_match(("Ace", "558213"), ("Ace Hardware", "558123"))
 
-  expect not is_questioned(("Ace Taxi", "558213"), ("Ace Hardware", "558123"))
-  expect not is_questioned(("CVS", "Mar 9, 2027"), ("CVS Pharmacy", "3/9/2027"), other_cost: 299)
+  expect not is_near_match(("Ace Taxi", "558213"), ("Ace Hardware", "558123"))
+  expect not is_near_match(("CVS", "Mar 9, 2027"), ("CVS Pharmacy", "3/9/2027"), other_cost: 299)
 }
 
-test "dates that name their months raise no question if both the month and the day differ" {
-  expect not is_questioned(("Hall", "Jan 5, 2027"), ("Hall", "Jul 6, 2027"))
+test "dates that name their months aren't a near match if both the month and the day differ" {
+  expect not is_near_match(("Hall", "Jan 5, 2027"), ("Hall", "Jul 6, 2027"))
 
-  expect is_questioned(("Hall", "Jan 5, 2027"), ("Hall", "Oct 5, 2027"))
-  expect is_questioned(("Hall", "Jan 5, 2027"), ("Hall", "Jan 6, 2027"))
-  expect is_questioned(("Hall", "3/9/2027"), ("Hall", "9/3/2027"))
-  expect is_questioned(("Hall", "1/12/2027"), ("Hall", "11/2/2027"))
+  expect is_near_match(("Hall", "Jan 5, 2027"), ("Hall", "Oct 5, 2027"))
+  expect is_near_match(("Hall", "Jan 5, 2027"), ("Hall", "Jan 6, 2027"))
+  expect is_near_match(("Hall", "3/9/2027"), ("Hall", "9/3/2027"))
+  expect is_near_match(("Hall", "1/12/2027"), ("Hall", "11/2/2027"))
 }
 
-test "a year's weekly rent in two reports is questioned only where the day of the month is the same" {
+test "a year's weekly rent in two reports is a near match only on the same day of the month" {
   first = time.Date.of(2027, 1, 5) else panic("that's a date")
   rent = List.filled_by(52, week => {
     tuesday = first.start_of_day() + 168h * week
@@ -127,10 +127,10 @@ test "a year's weekly rent in two reports is questioned only where the day of th
     _ = reported(admin, "Choir", 1000, rent[..26])
     autumn = reported(admin, "Choir", 1000, rent[26..])
     lines = account_of(admin, autumn).lines
-    expect lines.sum(reviewed => reviewed.margin.lookalikes.size) == 17
-    expect lines.count(reviewed => not reviewed.margin.has_open_match) == 13
+    expect lines.sum(reviewed => reviewed.margin.near_matches.size) == 17
+    expect lines.count(reviewed => not reviewed.margin.has_open_near_match) == 13
     for reviewed in lines {
-      for other in reviewed.margin.lookalikes {
+      for other in reviewed.margin.near_matches {
         expect other.claim.expense.receipt_number[3..] == reviewed.line.expense.receipt_number[3..]
       }
     }
@@ -138,18 +138,18 @@ test "a year's weekly rent in two reports is questioned only where the day of th
 }
 
 test "fares of under $10 aren't searched for slips, but have the other near matches" {
-  expect not is_questioned(("Metro", "10412"), ("Metro", "10142"), cost: 9.99)
-  expect is_questioned(("Metro", "10412"), ("Metro", "10142"), cost: 10)
-  expect is_questioned(("Metro", "10412"), ("Metro", "T-10412"), cost: 2.75)
-  expect is_questioned(("Metro", "Mar 9, 2027"), ("Metro", "3/9/2027"), cost: 2.75)
+  expect not is_near_match(("Metro", "10412"), ("Metro", "10142"), cost: 9.99)
+  expect is_near_match(("Metro", "10412"), ("Metro", "10142"), cost: 10)
+  expect is_near_match(("Metro", "10412"), ("Metro", "T-10412"), cost: 2.75)
+  expect is_near_match(("Metro", "Mar 9, 2027"), ("Metro", "3/9/2027"), cost: 2.75)
 }
 
-test "one report's rent for two months raises no question" {
+test "one report's rent for two months isn't a near match" {
   play(() => {
     admin = signed_in("admin")
     rent = ["Jan 1, 2027", "Feb 1, 2027"].map(day => expense_of("Hall", day, 100, 100))
     choir = reported(admin, "Choir", 500, rent)
-    expect reviewed_line(admin, choir).margin.lookalikes.is_empty()
+    expect reviewed_line(admin, choir).margin.near_matches.is_empty()
   })
 }
 
@@ -159,7 +159,7 @@ test "two months' rent is accepted and closed, though the dates have the same di
     rent = ["1/12/2027", "11/2/2027"].map(day => expense_of("Hall", day, 400, 400))
     choir = reported(admin, "Choir", 1000, rent)
     for reviewed in account_of(admin, choir).lines {
-      expect reviewed.margin.shared is none and reviewed.margin.lookalikes.is_empty()
+      expect reviewed.margin.shared is none and reviewed.margin.near_matches.is_empty()
     }
 
     for number in 1..=2 { admin.send(deciding(choir, number, :accept(400))) }
@@ -191,7 +191,7 @@ test "the same digits in another report are one receipt, a near match or neither
     ReviewedLine { margin, room, .. } = reviewed_line(admin, pantry)
     expect (margin.shared?.claims else []).map(other => other.number) == same
     expect margin.shared is none or margin.shared?.tally.claimed == 800
-    expect margin.lookalikes.map(other => other.claim.number) == alike
+    expect margin.near_matches.map(other => other.claim.number) == alike
     expect room == cost
   })
 }

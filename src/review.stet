@@ -76,7 +76,7 @@ fn is_clear(line: Line, beside: Margin, daybook: [ShownEntry]) -> Bool {
   line.status is :waiting
     and line.messages.is_empty()
     and beside.shared is none
-    and beside.lookalikes.is_empty()
+    and beside.near_matches.is_empty()
     and not daybook.any(entry => entry.line == line.number)
 }
 

@@ -146,7 +146,7 @@ pub State is saved_state.Stored {
 
     kept_matches = tx.keeps_rule(
       "a line isn't accepted while it has a near match that nobody has ruled on",
-      accepts_no_open_match(before, after),
+      accepts_no_open_near_match(before, after),
     )
     proved require kept_matches
 
@@ -371,10 +371,10 @@ fn is_upgrade(before: State, after: State) -> Bool {
 }
 
 // A near match that's sent later doesn't undo an acceptance, but has to be ruled on itself.
-fn accepts_no_open_match(before: State, after: State) -> Bool {
+fn accepts_no_open_near_match(before: State, after: State) -> Bool {
   after.lines.all_changes(before.lines, (_, was, now) => {
     line = now else return true
-    not line.is_accepted() or was?.status == line.status or not after.has_open_match(line)
+    not line.is_accepted() or was?.status == line.status or not after.has_open_near_match(line)
   })
 }
 

@@ -242,8 +242,8 @@ test "the award is the reason, though another grant has left the receipt with ju
 test "no reason tells that a reviewer has matched two of a report's lines" {
   play(() => {
     admin = signed_in("admin")
-    lookalike = expense_of("Hall rental", "231", 300, 200)
-    choir = reported(admin, "Choir", 1000, [hall(300, 200), lookalike])
+    near_match = expense_of("Hall rental", "231", 300, 200)
+    choir = reported(admin, "Choir", 1000, [hall(300, 200), near_match])
     rule_on(admin, choir, :same)
     admin.send(deciding(choir, 1, :accept(200)))
     expect reviewed_line(admin, choir, 2).room == 100

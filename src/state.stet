@@ -45,8 +45,8 @@ pub type State {
   lines: store.Table<(Int, Int), Line, store.InMemory, LineIndexes> = store.Table(),
   receipt_totals: store.Table<Text, Money> = store.Table(),  // what's accepted against each receipt
 
-  // What reviewers have ruled: the receipt that a wording is linked to, and the pairs of wordings
-  // that only look alike.
+  // What reviewers have ruled: the receipt that each matched wording is on, and the pairs of
+  // wordings that only look alike. `links` is the name that matches are saved under.
   links: store.Table<Text, Text> = store.Table(),
   told_apart: store.Table<(Text, Text), Bool> = store.Table(),
   has_dated_keys: Bool = false,  // true once upgrade.stet has refiled what was saved before

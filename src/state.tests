@@ -613,7 +613,7 @@ fn add_old_line(edit book: State, id: Int, old_line: OldLine) {
   book.lines.put(line.key(), line)
 }
 
-test "the upgrade keeps every decision and ruling, and parts the days that nobody has linked" (
+test "the upgrade keeps every decision and ruling, and parts the days that nobody has matched" (
   lines: [OldLine; 6],
   rulings: [(OldRuling, Position, Position); 3],
 ) {
@@ -635,12 +635,13 @@ test "the upgrade keeps every decision and ruling, and parts the days that nobod
       (first, second) = (wording_key(hall(a)), wording_key(hall(b)))
       were_sent = [first, second].all(key => sent.any(number => wording_key(hall(number)) == key))
       receipt = before.receipt_of(old_key_of(a))
-      is_linked = were_sent
+      is_matched = were_sent
         and receipt == before.receipt_of(old_key_of(b))
         and sent.any(
           c => old_key_of(c) != old_key_of(a) and before.receipt_of(old_key_of(c)) == receipt
         )
-      expect (after.receipt_of(first) == after.receipt_of(second)) == (first == second or is_linked)
+      expect (after.receipt_of(first) == after.receipt_of(second))
+        == (first == second or is_matched)
       expect after.told_apart.has(pair_of(first, second))
         == (were_sent and before.told_apart.has(pair_of(old_key_of(a), old_key_of(b))))
     }

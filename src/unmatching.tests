@@ -210,7 +210,7 @@ test "a third wording leaves only if it's chosen, and its near match is then ope
     admin.send(Server.matching.unlink_chosen(choir.id, 1, chosen))
     expect reviewed_line(admin, choir).margin.shared?.tally.claimed == 120
     left = reviewed_line(admin, youth).margin
-    expect left.shared is none and left.has_open_match
+    expect left.shared is none and left.has_open_near_match
   })
 }
 

@@ -6,7 +6,7 @@ pub fn State.add_dates_to_keys(edit self) {
   if @has_dated_keys { return }
   lines = @lines.all().values()
   new_keys = new_keys_by_old(lines)
-  @rekey_links(new_keys)
+  @rekey_matches(new_keys)
   @rekey_told_apart(new_keys)
 
   // A line that moves goes to a receipt that starts empty. The accepted lines go first, or an
@@ -29,9 +29,9 @@ fn new_keys_by_old(lines: [Line]) -> Map<Text, Set<Text>> {
   keys
 }
 
-// The wordings on a receipt that a reviewer has linked all stay on it, since the link doesn't say
+// The wordings on a receipt that a reviewer has matched all stay on it, since the match doesn't say
 // which of an old key's days she meant. Every other wording becomes a receipt of its own.
-fn State.rekey_links(edit self, new_keys: Map<Text, Set<Text>>) {
+fn State.rekey_matches(edit self, new_keys: Map<Text, Set<Text>>) {
   var by_receipt = Map<Text, List<Text>>()
   for old_key, _ in new_keys {
     by_receipt.get_or_insert(@receipt_of(old_key), []).push(old_key)

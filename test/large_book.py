@@ -26,7 +26,7 @@ def check_years_of_grants(client):
     assert len(client.timed("overview/grants")) == 152
     assert client.timed("overview/shared_receipts")[0]["tally"]["claimed"] == 300
     assert client.timed("review/account", id=same)["lines"][0]["margin"]["shared"]["excess"] == 250
-    assert client.timed("review/account", id=alike)["lines"][0]["margin"]["has_open_match"]
+    assert client.timed("review/account", id=alike)["lines"][0]["margin"]["has_open_near_match"]
     assert len(client.timed("matching/sent_reports")) == 152
 
 
@@ -53,14 +53,14 @@ SHAPES = {
 
 
 def check_worst_report(client, filler, shape):
-    receipt_of, has_open_match = SHAPES[shape]
+    receipt_of, has_open_near_match = SHAPES[shape]
     text = (filler * 80)[:80]
     grant_id = report(client, [receipt_of(text, line) for line in range(300)])
     print(f"{shape}, in {filler!a}")
     assert len(client.timed("overview/grants")) == 1
     assert len(client.timed("overview/shared_receipts")) == (shape == "one receipt")
     lines = client.timed("review/account", id=grant_id)["lines"]
-    assert len(lines) == 300 and lines[0]["margin"]["has_open_match"] == has_open_match
+    assert len(lines) == 300 and lines[0]["margin"]["has_open_near_match"] == has_open_near_match
     assert len(client.timed("matching/choices", grant_id=grant_id, number=1, other_grant=grant_id)) == 299
 
 
@@ -99,7 +99,7 @@ def check_invited_lines(client, filler, per_invitation):
     print(f"{per_invitation} to an invitation, in {filler!a}")
     assert len(client.timed("overview/grants")) == 1
     lines = client.timed("review/account", id=grant_id)["lines"]
-    assert len(lines) == 300 and lines[0]["margin"]["has_open_match"] == (per_invitation == 1)
+    assert len(lines) == 300 and lines[0]["margin"]["has_open_near_match"] == (per_invitation == 1)
 
 
 def check_filled_in_reason(client, filler):

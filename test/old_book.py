@@ -33,12 +33,12 @@ with admin_of_new_server(saved="old_book.tar.gz") as admin:
     # The upgrade has parted the days that nobody had ruled on.
     accept(1, 2, 400)
 
-    # Those on a linked receipt take one ruling, which leaves the link as it was.
+    # Those on a matched receipt take one ruling, which leaves the match as it was.
     assert line(6, 2)["room"] == 0 and line(6, 2)["margin"]["wordings"] == 3
     admin.call("matching/unlink_chosen", grant_id=6, number=2, chosen=seen(6, 2))
     accept(6, 2, 250)
     assert line(7, 1)["room"] == 0
 
-    assert line(8, 1)["margin"]["lookalikes"][0]["comparison"]["is_told_apart"]
+    assert line(8, 1)["margin"]["near_matches"][0]["comparison"]["is_told_apart"]
     accept(8, 1, 90)
     accept(8, 2, 90)

@@ -44,7 +44,7 @@ def hold_up_closing(admin):
 
 def check_ruled_different(admin):
     hold_up_closing(admin)
-    comparison = line(admin, 5)["margin"]["lookalikes"][0]["comparison"]
+    comparison = line(admin, 5)["margin"]["near_matches"][0]["comparison"]
     admin.call("matching/set_told_apart", seen=comparison, is_apart=True)
     admin.call("closings/close", id=5, seen=account(admin, 5)["balance"])
 
@@ -63,7 +63,7 @@ def check_ruling_on_fares(admin):
         admin.send_invited(grant_id, [{"supplier": "Metro", "receipt_number": number, "cost": 20, "claimed": 1}])
 
     margin = account(admin, 7)["lines"][1]["margin"]
-    assert [other["comparison"]["is_told_apart"] for other in margin["lookalikes"]] == [True]
+    assert [other["comparison"]["is_told_apart"] for other in margin["near_matches"]] == [True]
 
 
 for check in (check_three_wordings, check_ruled_different, check_disallowed, check_ruling_on_fares):

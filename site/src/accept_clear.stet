@@ -1,4 +1,4 @@
-// One button for all the lines that raise no question, which is most of them.
+// One button for all the lines that have nothing in the margin, which is most of them.
 import calls { Seen }
 import icons { Icon }
 import locale

@@ -63,7 +63,7 @@ view Buttons(grant_id: Int, reviewed: ReviewedLine, on.decide: Decision, on.open
   <div class="row actions">
     match reviewed.line.status {
       :waiting => {
-        if reviewed.margin.has_open_match {
+        if reviewed.margin.has_open_near_match {
           <small class="muted">"Answer the margin first."</small>
         } else if Amount.of(reviewed.room) is some(room) {
           if room == reviewed.line.expense.claimed {

@@ -6,7 +6,7 @@ import ../../share/money { Money, dollars }
 import ../../share/wordings { is_matched, needs_choice }
 import ../../src/likeness { Likeness }
 import ../../src/line { SeenLine }
-import ../../src/margin { Claim, Lookalike, SharedReceipt }
+import ../../src/margin { Claim, SharedReceipt, ShownNearMatch }
 import ../../src/matching { Leaver }
 import ../../src/notes { ShownEntry }
 import ../../src/review { ReviewedLine }
@@ -19,12 +19,12 @@ pub view MarginNotes(grant_id: Int, reviewed: ReviewedLine, may_rule: Bool) {
   if @margin.shared is some(shared) {
     <SharedNote shared={shared} own_grant={grant_id} own={reviewed.line.expense}>
       if is_matched(@margin.wordings) {
-        <LinkNote line={@seen} wordings={@margin.wordings} may_rule={may_rule}/>
+        <MatchNote line={@seen} wordings={@margin.wordings} may_rule={may_rule}/>
       }
     </SharedNote>
   }
-  for lookalike in @margin.lookalikes key (lookalike.claim.grant_id, lookalike.claim.number) {
-    <LookalikeNote lookalike={lookalike} may_rule={may_rule}/>
+  for near in @margin.near_matches key (near.claim.grant_id, near.claim.number) {
+    <NearMatchNote near={near} may_rule={may_rule}/>
   }
 }
 
@@ -71,7 +71,7 @@ view SharedNote(shared: SharedReceipt, own_grant: Int, own: Expense, children: v
   </div>
 }
 
-view LinkNote(line: SeenLine, wordings: Int, may_rule: Bool) {
+view MatchNote(line: SeenLine, wordings: Int, may_rule: Bool) {
   live decision = calls.deciding_on(line)
   var leavers: List<Leaver>? = none
 
@@ -96,17 +96,17 @@ view LinkNote(line: SeenLine, wordings: Int, may_rule: Bool) {
   }
 }
 
-view LookalikeNote(lookalike: Lookalike, may_rule: Bool) {
-  live claim = lookalike.claim
-  live is_open = not lookalike.comparison.is_told_apart
-  live decision = calls.deciding_on(lookalike.comparison)
+view NearMatchNote(near: ShownNearMatch, may_rule: Bool) {
+  live claim = near.claim
+  live is_open = not near.comparison.is_told_apart
+  live decision = calls.deciding_on(near.comparison)
 
-  <div class="note lookalike" class.doubt={@is_open}>
+  <div class="note near-match" class.doubt={@is_open}>
     if @is_open {
-      <p class="verdict">"The same receipt? {what_is_alike(lookalike.likeness)}"</p>
+      <p class="verdict">"The same receipt? {what_is_alike(near.likeness)}"</p>
     }
     <p class="mention">
-      <ClaimLink claim={@claim} own_grant={lookalike.comparison.first.grant_id}/>
+      <ClaimLink claim={@claim} own_grant={near.comparison.first.grant_id}/>
       <span class="detail">
         "{@claim.expense.supplier}, receipt {@claim.expense.receipt_number}"
       </span>
