@@ -100,6 +100,7 @@ pub fn State.is_accepted_over_cost(self, _desk: Desk, line: Line) -> Bool {
   line.is_accepted() and @is_over_cost(line.receipt)
 }
 
+// Gives the oldest first.
 pub fn State.daybook_of(self, _desk: Desk, grant_id: Int) -> List<Entry> {
   reader = private_rows.read_as(everyone_at_the_desk)
   @daybook.all().under(grant_id).values().filter_map(stored => stored.read(reader))

@@ -27,6 +27,11 @@ pub type Event =
 // `staff_id` is none for what the grantee did.
 pub data Entry { staff_id: Text?, at: Moment, event: Event }
 
+// The line that it's a note on, if it's one.
+pub fn Entry.noted_line(self) -> Int? {
+  if @event is :note(line, _) { line } else { none }
+}
+
 pub fn Entry.text(self) -> Text {
   match @event {
     :awarded(award) => "Entered an award of {dollars(award)}"

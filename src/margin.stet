@@ -81,8 +81,9 @@ pub fn beside(db: State, desk: Desk, edit matcher: Matcher, line: Line) -> Margi
   }
 }
 
-// Whether the margin has a shared receipt or an open near match.
-pub fn is_flagged(db: State, desk: Desk, edit matcher: Matcher, line: Line) -> Bool {
+// Whether the margin has a shared receipt or an open near match, as the list of grants counts. This
+// isn't the opposite of `review.is_clear`: a line with a note, or one told apart, is neither.
+pub fn may_be_shared(db: State, desk: Desk, edit matcher: Matcher, line: Line) -> Bool {
   db.claims_on(desk, line.receipt).size > 1
     or matcher.near_matches(db, line).any(near => not near.is_told_apart)
 }

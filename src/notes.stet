@@ -2,7 +2,8 @@
 import server/backend { Staff, Tx }
 import ../share/expense { Words }
 import ./account
-import ./state { Desk, State }
+import ./daybook { Entry }
+import ./state { State }
 
 pub data ShownEntry {
   key position: Int,
@@ -13,31 +14,19 @@ pub data ShownEntry {
   line: Int?,  // the line that a note is about
 }
 
-// Gives the oldest first.
-pub fn entries_for(db: State, desk: Desk, grant_id: Int) -> List<ShownEntry> {
-  claim every entry in db.daybook_of(desk, grant_id) {
-    if entry.event is :note(line, _) { result.any(one => one.line == line) }
-  }
-
-  entries = db.daybook_of(desk, grant_id)
-  var shown = List<ShownEntry>()
-  for position, entry in entries {
-    invariant shown.size == position
-    invariant every i in 0..position {
-      if entries[i].event is :note(line, _) { shown[i].line == line }
-    }
-
-    shown.push(ShownEntry {
+// Writes out a daybook, with its authors' names.
+pub fn shown_entries(db: State, entries: [Entry]) -> List<ShownEntry> {
+  List.filled_by(entries.size, position => {
+    entry = entries[position]
+    ShownEntry {
       position,
       author: if entry.staff_id is some(id) { account.name_of(db, id) } else { "The grantee" },
       at: entry.at,
       text: entry.text(),
       is_note: entry.event is :note(_, _),
-      line: if entry.event is :note(line, _) { line } else { none },
-    })
-  }
-
-  shown
+      line: entry.noted_line(),
+    }
+  })
 }
 
 export mutation add(staff: Staff, edit db: State, edit tx: Tx, id: Int, line: Int?, words: Words) {

@@ -49,7 +49,7 @@ fn listed(db: State, desk: Desk, edit matcher: Matcher, id: Int, grant: Grant) -
     award: grant.terms.award,
     accepted: grant.accepted,
     owed: grant.closing.map(closing => closing.owed()),
-    flagged: in_doubt + undecided.count(line => margin.is_flagged(db, desk, edit matcher, line)),
+    flagged: in_doubt + undecided.count(line => margin.may_be_shared(db, desk, edit matcher, line)),
   }
 }
 

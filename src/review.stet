@@ -6,10 +6,11 @@ import ../share/money { Money }
 import ../share/sender { Sender }
 import ../share/terms { Terms }
 import ./closings { Balance, balance_of }
+import ./daybook { Entry }
 import ./grant { Grant, Invitation, Submission }
 import ./line { Decision, Line, SeenLine }
 import ./margin { Margin }
-import ./notes { ShownEntry, entries_for }
+import ./notes { ShownEntry, shown_entries }
 import ./receipt
 import ./report { OwnLine, own_line }
 import ./state { Desk, Matcher, State }
@@ -37,7 +38,7 @@ pub data Account {
 export query account(user: User, db: State, id: Int) -> Account {
   desk = state.desk(user)
   (grant, lines) = (db.grant(desk, id), db.sent_lines(desk, id))
-  daybook = entries_for(db, desk, id)
+  entries = db.daybook_of(desk, id)
   var matcher = desk.matcher()
   Account {
     id,
@@ -45,10 +46,10 @@ export query account(user: User, db: State, id: Int) -> Account {
     submission: grant.submission,
     contact: grant.latest_sender(),
     invitation: grant.invitation,
-    lines: lines.map(line => reviewed(db, desk, edit matcher, grant, daybook, line)),
+    lines: lines.map(line => reviewed(db, desk, edit matcher, grant, entries, line)),
     claimed: lines.sum(line => line.claimed()),
     balance: balance_of(grant),
-    daybook,
+    daybook: shown_entries(db, entries),
   }
 }
 
@@ -57,7 +58,7 @@ fn reviewed(
   desk: Desk,
   edit matcher: Matcher,
   grant: Grant,
-  daybook: [ShownEntry],
+  entries: [Entry],
   line: Line,
 ) -> ReviewedLine {
   on_receipt = receipt.room_for(line, db.claims_on(desk, line.receipt))
@@ -67,17 +68,18 @@ fn reviewed(
     line: own_line(line),
     room: min(line.claimed(), min(on_receipt, grant.left_for(line))),
     margin: beside,
-    is_clear: is_clear(line, beside, daybook),
+    is_clear: is_clear(line, beside, entries),
   }
 }
 
-// A line that has been asked about or noted deserves a look of its own.
-fn is_clear(line: Line, beside: Margin, daybook: [ShownEntry]) -> Bool {
+// Whether a line can be accepted together with others. Anything at all in its margin or its past
+// earns it a look of its own, so this asks more than that `margin.may_be_shared` is false.
+fn is_clear(line: Line, beside: Margin, entries: [Entry]) -> Bool {
   line.status is :waiting
     and line.messages.is_empty()
     and beside.shared is none
     and beside.near_matches.is_empty()
-    and not daybook.any(entry => entry.line == line.number)
+    and not entries.any(entry => entry.noted_line() == line.number)
 }
 
 export mutation decide(
@@ -107,7 +109,7 @@ export mutation accept_if_clear(
 
   var matcher = desk.matcher()
   beside = margin.beside(db, desk, edit matcher, line)
-  if not is_clear(line, beside, entries_for(db, desk, grant_id)) { return false }
+  if not is_clear(line, beside, db.daybook_of(desk, grant_id)) { return false }
   db.decide(staff, grant_id, number, :accept(line.expense.claimed), "", tx.now)
   true
 }
