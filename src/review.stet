@@ -17,6 +17,7 @@ import ./state { Desk, Matcher, State }
 
 pub data ReviewedLine {
   key number: Int,
+  seen: SeenLine,  // what a decision on it sends back
   line: OwnLine,
   room: Money,  // the most that can be accepted on it now
   margin: Margin,
@@ -65,6 +66,7 @@ fn reviewed(
   beside = margin.beside(db, desk, edit matcher, line)
   ReviewedLine {
     number: line.number,
+    seen: line.seen(),
     line: own_line(line),
     room: min(line.claimed(), min(on_receipt, grant.left_for(line))),
     margin: beside,

@@ -5,7 +5,6 @@ import locale
 import widgets/dialog
 import widgets/toasts
 import ../../share/money { dollars }
-import ../../src/line { SeenLine }
 import ../../src/review { Account, ReviewedLine }
 
 pub view AcceptClearLines(book: Account) {
@@ -26,14 +25,8 @@ pub view AcceptClearLines(book: Account) {
 
     var left = List<ReviewedLine>()
     for reviewed in lines {
-      seen = SeenLine {
-        grant_id: book.id,
-        number: reviewed.number,
-        revision: reviewed.line.revision,
-      }
-
       // allow(unchecked-edit): these are the lines as they were when the question was asked.
-      is_accepted = await Server.review.accept_if_clear(Seen.of(seen)) catch refusal {
+      is_accepted = await Server.review.accept_if_clear(Seen.of(reviewed.seen)) catch refusal {
         tell_of(left)
         fail refusal
       }

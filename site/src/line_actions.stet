@@ -3,7 +3,7 @@ import calls
 import icons { Icon }
 import ../../share/expense { Reason, Words }
 import ../../share/money { Amount, dollars }
-import ../../src/line { Decision, SeenLine }
+import ../../src/line { Decision }
 import ../../src/notes
 import ../../src/review { ReviewedLine }
 import ./layout { MoneyField, WordsField }
@@ -13,8 +13,7 @@ type Form = accept_part | disallow | query | note
 
 pub view LineActions(grant_id: Int, reviewed: ReviewedLine) {
   live number = reviewed.number
-  live shown =
-    calls.deciding_on(SeenLine { grant_id, number: @number, revision: reviewed.line.revision })
+  live shown = calls.deciding_on(reviewed.seen)
   var open_form: Form? = none
 
   fn decide(decision: Decision, words: Reason) {

@@ -14,12 +14,11 @@ import ./unmatch_dialog { UnmatchDialog }
 
 pub view MarginNotes(grant_id: Int, reviewed: ReviewedLine, may_rule: Bool) {
   live margin = reviewed.margin
-  live seen = SeenLine { grant_id, number: reviewed.number, revision: reviewed.line.revision }
 
   if @margin.shared is some(shared) {
     <SharedNote shared={shared} own_grant={grant_id} own={reviewed.line.expense}>
       if is_matched(@margin.wordings) {
-        <MatchNote line={@seen} wordings={@margin.wordings} may_rule={may_rule}/>
+        <MatchNote line={reviewed.seen} wordings={@margin.wordings} may_rule={may_rule}/>
       }
     </SharedNote>
   }
