@@ -4,6 +4,8 @@
 // The tables are private to this module and its parts. access.stet says who may read them, and
 // rules.stet what every change must keep true. The other parts make the changes.
 part access, bookkeeping, deciding, filing, matcher, near_matches, posting, privacy, rules, upgrade
+part rules/closing, rules/filing, rules/history, rules/invitations, rules/money, rules/near_matches
+part rules/reports, rules/upgrade, rules/who_may
 
 import calls
 import error
