@@ -56,7 +56,7 @@ fn State.rekey_told_apart(edit self, new_keys: Map<Text, Set<Text>>) {
   }
 }
 
-// Whether it's a book that the last release filed rightly, which a start has to let through.
+// Whether it's a book that's filed rightly by keys with no dates, which a start has to let through.
 fn State.awaits_upgrade(self) -> Bool {
   not @has_dated_keys and @lines.all().to_list().all(((key, line)) => {
     line.key() == key and line.receipt == @receipt_of(Wording.of(line.expense).old_key())
