@@ -76,7 +76,7 @@ What a code reveals (src/privacy.stet):
 - Deciding a line shows them nothing from outside their report, beyond what the reviewer chose and typed. That includes a reason that's filled in. That a note or a match leaves no trace in their report is only tested.
 - This says nothing of timing or panics. And the reviewer may have made her decision because of someone else's claim.
 
-Deciding and sending (src/deciding.stet). "Saw" means what the page tells the server that it showed:
+Deciding and sending (src/requests.stet). "Saw" means what the page tells the server that it showed:
 - A line is decided only if it hasn't changed since the reviewer saw it, though its margin may have. It gets the decision and the amount that she asked for, which is never more than it claims.
 - A reason that she types for accepting or disallowing is saved just as she typed it. One is filled in only if she leaves it blank, and accepts less than the line claims.
 - A line that's accepted together with others is as she saw it, and is accepted in full. At that moment it has no staff note, and no other sent line is on its receipt. If it's left, nothing changes. That a ruling of "Different" leaves it too is only tested.
@@ -121,7 +121,7 @@ The one-time upgrade of old data (src/upgrade.stet) is proved to keep the totals
 The proofs take Stet's store on trust, and are about calls that return. Codes are saved as they are, so that a letter can be printed again, so guard the data folder and its backups.
 
 ## Finding your way
-- src/state.stet is what's saved. Its parts say who may read it (access), what must stay true (rules) and how it changes (bookkeeping, posting, filing, near_matches and upgrade). The part matcher finds near matches for whole screens, and for closing. The parts privacy and deciding are only proofs.
+- src/state.stet is what's saved. Its parts say who may read it (access), what must stay true (rules) and how it changes (bookkeeping, posting, filing, near_matches and upgrade). The part matcher finds near matches for whole screens, and for closing. The parts privacy and requests are only proofs.
 - src/report.stet is all that a grantee can call. src/routes.stet lists the other files of queries and mutations.
 - src/wording.stet, src/receipt_date.stet and src/likeness.stet match receipts. src/shortfall.stet says why a line was cut short.
 - site/ is the page, and share/ has the types that both sides use.

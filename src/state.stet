@@ -2,8 +2,9 @@
 // the reply is sent.
 //
 // The tables are private to this module and its parts. access.stet says who may read them, and
-// rules.stet what every change must keep true. The other parts make the changes.
-part access, bookkeeping, deciding, filing, matcher, near_matches, posting, privacy, rules, upgrade
+// rules.stet what every change must keep true. privacy.stet and requests.stet are only proofs, and
+// the other parts make the changes.
+part access, bookkeeping, filing, matcher, near_matches, posting, privacy, requests, rules, upgrade
 part rules/closing, rules/filing, rules/history, rules/invitations, rules/money, rules/near_matches
 part rules/reports, rules/upgrade, rules/who_may
 
