@@ -182,8 +182,6 @@ pub fn State.close_grant(edit self, staff: Staff, id: Int, now: Moment) {
   }
 
   closed = @find_grant(id).closed(now)
-  @grants.put(id, closed)
-  @record(id, staff.id, now, :closed(closed.terms.award - closed.accepted))
   if @may_have_paid_twice(id) {
     fail calls.invalid(
       "An accepted line may be on a receipt that's been accepted elsewhere. Answer its margin first."
@@ -195,6 +193,9 @@ pub fn State.close_grant(edit self, staff: Staff, id: Int, now: Moment) {
       "Line {line.number}'s receipt has more accepted against it than the lowest cost that's given for it."
     ).with_code("over_cost")
   }
+
+  @grants.put(id, closed)
+  @record(id, staff.id, now, :closed(closed.terms.award - closed.accepted))
 }
 
 pub fn State.set_repaid(edit self, staff: Staff, id: Int, is_repaid: Bool, now: Moment) {
