@@ -1,5 +1,6 @@
-// Proves that a request, a reviewer's or a grantee's, goes by what they saw and does what they asked.
-// A rule can't see a request, so these call the mutations themselves. Nothing calls this code.
+// Proves that a request, a reviewer's or a grantee's, goes by what they saw and does what they
+// asked. A rule can't see a request, so these call the mutations themselves. Nothing calls this
+// code.
 part of state
 
 // ## Deciding a line

@@ -51,7 +51,26 @@ pub State is saved_state.Stored {
 
   // These are true of all the rows, and a new release tests them on those that it starts with.
   fn invariants(before: State, after: State, edit checks: saved_state.Checks) {
-    check_totals(before, after, edit checks)
+    // rules/money.stet has the functions for these three. They're listed here because a hook with
+    // no `proved require` of its own doesn't pass a helper's on to the mutations.
+    kept_receipt_totals = checks.keeps_rule(
+      "a receipt's total is the sum of its accepted lines",
+      receipts_add_up(before, after),
+    )
+    proved require kept_receipt_totals
+
+    kept_within_cost = checks.keeps_rule(
+      "the amounts accepted against one receipt never exceed its cost",
+      stays_within_cost(before, after),
+    )
+    proved require kept_within_cost
+
+    kept_grant_totals = checks.keeps_rule(
+      "a grant's total is the sum of its accepted lines",
+      grants_add_up(before, after),
+    )
+    proved require kept_grant_totals
+
     check_filing(before, after, edit checks)
   }
 }

@@ -2,26 +2,7 @@
 part of state
 
 // ## True of all the rows
-
-fn check_totals(before: State, after: State, edit checks: saved_state.Checks) {
-  kept_receipt_totals = checks.keeps_rule(
-    "a receipt's total is the sum of its accepted lines",
-    receipts_add_up(before, after),
-  )
-  proved require kept_receipt_totals
-
-  kept_within_cost = checks.keeps_rule(
-    "the amounts accepted against one receipt never exceed its cost",
-    stays_within_cost(before, after),
-  )
-  proved require kept_within_cost
-
-  kept_grant_totals = checks.keeps_rule(
-    "a grant's total is the sum of its accepted lines",
-    grants_add_up(before, after),
-  )
-  proved require kept_grant_totals
-}
+// `State.invariants` lists these rules.
 
 fn receipts_add_up(before: State, after: State) -> Bool {
   after.lines.totals_match(
