@@ -99,7 +99,7 @@ Each of these is one step of a request, which another step may still refuse.
 ### Saved data and new releases
 A new release checks the accepted lines' costs, the filing and the totals in the data that it starts with, and won't start if one is wrong.
 
-The one-time upgrade of old data (src/upgrade.stet) is proved to keep the totals right, and within the accepted lines' costs. It's checked, as it's made, to file every line rightly and to change nothing but the filing and the rulings. That it keeps what each ruling meant is only tested, on generated books and on one that an earlier release saved (test/old_book.py).
+The one-time upgrade of old data (src/upgrade.stet) is proved to keep the totals right, and within the accepted lines' costs. It's checked, as it's made, to file every line rightly and to change nothing but the filing and the rulings. That it keeps what each ruling meant is only tested, on generated books and on one that an earlier release saved (test/saved_before_dated_keys.py).
 
 ### Checked on every save, but not proved of every change
 - Each grant balances, and stays within its award.
@@ -115,7 +115,7 @@ The one-time upgrade of old data (src/upgrade.stet) is proved to keep the totals
 - That a wrong or replaced code opens nothing, and that no other route that a grantee can reach gives anything away.
 - That the desk's screens show nothing of an unsent line, that one can't be matched or told from a line that doesn't exist, and that an auditor sees no code.
 - That the desk's screens stay quick with a report of 300 lines, in the slowest kinds that we could think of (test/large_book.py).
-- That data from before invitations, from before reasons were filled in, or from before three-letter names were compared, opens as it was (test/uninvited_book.py, test/unexplained_book.py and test/unquestioned_book.py).
+- That data from before invitations, from before reasons were filled in, or from before three-letter names were compared, opens as it was (test/saved_before_invitations.py, test/saved_before_filled_in_reasons.py and test/saved_before_short_names.py).
 - The figures in the margin, the lists and the spreadsheet, what the daybook says, the day on a new line, everything on the page, and what happens with other stale screens, races, lost replies and restarts.
 
 The proofs take Stet's store on trust, and are about calls that return. Codes are saved as they are, so that a letter can be printed again, so guard the data folder and its backups.

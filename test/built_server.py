@@ -1,4 +1,4 @@
-"""Starts the built server, whose path is the script's argument, and calls it."""
+"""Starts the built server, whose path is in PROGRAM, and calls it."""
 import contextlib
 import http.client
 import json
@@ -6,7 +6,6 @@ import os
 import shutil
 import socket
 import subprocess
-import sys
 import tempfile
 import time
 import uuid
@@ -68,14 +67,14 @@ def wait_until_listening(port):
 
 @contextlib.contextmanager
 def admin_of_new_server(saved=None):
-    """`saved` is an archive of the data to start on."""
+    """`saved` names an archive in this folder, of the data to start on."""
     with socket.socket() as probe:
         probe.bind(("127.0.0.1", 0))
         port = probe.getsockname()[1]
 
     with tempfile.TemporaryDirectory() as folder:
         if saved:
-            shutil.unpack_archive(saved, folder)
+            shutil.unpack_archive(os.path.join(os.path.dirname(__file__), saved), folder)
 
         settings = {
             "PORT": str(port),
@@ -83,7 +82,8 @@ def admin_of_new_server(saved=None):
             "ADMIN_EMAIL": "admin@example.com",
             "ADMIN_PASSWORD": "a-long-password",
         }
-        server = subprocess.Popen(sys.argv[1], env=os.environ | settings, stderr=subprocess.DEVNULL)
+        program = os.environ["PROGRAM"]
+        server = subprocess.Popen(program, env=os.environ | settings, stderr=subprocess.DEVNULL)
         try:
             wait_until_listening(port)
             client = Client(port)

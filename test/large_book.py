@@ -1,3 +1,4 @@
+#!/usr/bin/env python3
 """Fills a real server, and fails if one of the desk's screens is refused, slow, or wrong."""
 from built_server import admin_of_new_server
 

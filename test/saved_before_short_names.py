@@ -1,4 +1,5 @@
-"""Opens unquestioned_book.tar.gz, which the server saved as it was at commit e38214b.
+#!/usr/bin/env python3
+"""Opens data that was saved at commit e38214b, before a three-letter name could make a near match.
 
 Each grant is for $1,000, and has one line, which claims its full cost of $300 unless it says otherwise.
 1. The choir's Costco 558213, which was matched with the next two.
@@ -67,7 +68,7 @@ def check_ruling_on_fares(admin):
 
 
 for check in (check_three_wordings, check_ruled_different, check_disallowed, check_ruling_on_fares):
-    with admin_of_new_server(saved="unquestioned_book.tar.gz") as client:
+    with admin_of_new_server(saved="saved_before_short_names.tar.gz") as client:
         accepted = [grant["accepted"] for grant in client.call("overview/grants")]
         assert accepted == [0, 300, 0, 300, 300, 2.75, 0]
         check(client)

@@ -1,11 +1,12 @@
-"""Opens unexplained_book.tar.gz, which the server saved as it was at commit 5122cd6.
+#!/usr/bin/env python3
+"""Opens data that was saved at commit 5122cd6, before a reason could be filled in.
 
 Its one grant is for $1,000. Hall 231 for $850 is accepted in full, and Bus 5 for $200 has $150
 accepted, with no reason. More lines are invited, by March 15, 2027.
 """
 from built_server import admin_of_new_server
 
-with admin_of_new_server(saved="unexplained_book.tar.gz") as admin:
+with admin_of_new_server(saved="saved_before_filled_in_reasons.tar.gz") as admin:
     code = admin.call("letters/letter", id=1)["code"]
     book, report = admin.call("review/account", id=1), admin.call("report/open", code=code)
     for lines in (report["lines"], [reviewed["line"] for reviewed in book["lines"]]):

@@ -1,4 +1,5 @@
-"""Opens uninvited_book.tar.gz, which the server saved as it was at commit 0f8e677.
+#!/usr/bin/env python3
+"""Opens data that was saved at commit 0f8e677, before more lines could be invited.
 
 Each grant is for $1,000, and each line claims its full cost.
 1. Hall 231 for $600, which is accepted, and Wine 88 for $300, which is disallowed.
@@ -6,7 +7,7 @@ Each grant is for $1,000, and each line claims its full cost.
 """
 from built_server import admin_of_new_server
 
-with admin_of_new_server(saved="uninvited_book.tar.gz") as admin:
+with admin_of_new_server(saved="saved_before_invitations.tar.gz") as admin:
     bus = {"supplier": "Bus", "receipt_number": "5", "cost": 200, "claimed": 200}
 
     def account(grant_id):

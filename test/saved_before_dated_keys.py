@@ -1,4 +1,5 @@
-"""Opens old_book.tar.gz, which the server saved as it was at commit 96d62c9.
+#!/usr/bin/env python3
+"""Opens data that was saved at commit 96d62c9, before a wording's key had its date.
 
 Each grant is for $1,000, and each line claims its full cost.
 1. Hall 1/12/2027, which is accepted, and Hall 11/2/2027, each for $400.
@@ -12,7 +13,7 @@ Each grant is for $1,000, and each line claims its full cost.
 """
 from built_server import admin_of_new_server
 
-with admin_of_new_server(saved="old_book.tar.gz") as admin:
+with admin_of_new_server(saved="saved_before_dated_keys.tar.gz") as admin:
 
     def line(grant_id, number):
         return admin.call("review/account", id=grant_id)["lines"][number - 1]
