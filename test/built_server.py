@@ -44,17 +44,47 @@ class Client:
         assert self.reply_size < 3_000_000, "that's too much for a page to draw"
         return result
 
+    def grants(self):
+        return self.call("overview/grants")
+
+    def account(self, grant_id):
+        return self.call("review/account", id=grant_id)
+
+    def line(self, grant_id, number=1):
+        """A line as the desk has it, with its margin, and with the `seen` that names its revision."""
+        return self.account(grant_id)["lines"][number - 1]
+
+    def decide(self, grant_id, number, decision):
+        self.call("review/decide", seen=self.line(grant_id, number)["seen"], decision=decision, words="")
+
+    def close(self, grant_id):
+        self.call("closings/close", id=grant_id, seen=self.account(grant_id)["balance"])
+
+    def code(self, grant_id):
+        return self.call("letters/letter", id=grant_id)["code"]
+
+    def report(self, grant_id):
+        """A report as its grantee has it."""
+        return self.call("report/open", code=self.code(grant_id))
+
+    def add_lines(self, grant_id, expenses):
+        """Adds these as the grantee, and returns their code."""
+        code = self.code(grant_id)
+        for one in expenses:
+            self.call("report/add_line", code=code, expense=one)
+        return code
+
     def send_invited(self, grant_id, expenses, message="Please list other spending."):
         """Invites more lines, and then sends these as the grantee."""
         self.call("more_lines/invite", id=grant_id, words=message, due="2027-05-31")
-        code = self.call("letters/letter", id=grant_id)["code"]
-        for expense in expenses:
-            self.call("report/add_line", code=code, expense=expense)
-
-        report = self.call("report/open", code=code)
+        code, report = self.add_lines(grant_id, expenses), self.report(grant_id)
         drafts = [line for line in report["lines"] if line["status"] == "draft"]
         seen = {"invitation": report["invitation"], "lines": drafts}
         self.call("report/send_more", code=code, seen=seen, sender={"name": "Eve", "contact": "555"})
+
+
+def expense(supplier, number, cost, claimed):
+    return {"supplier": supplier, "receipt_number": number, "cost": cost, "claimed": claimed}
 
 
 def wait_until_listening(port):

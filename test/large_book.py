@@ -1,28 +1,24 @@
 #!/usr/bin/env python3
 """Fills a real server, and fails if one of the desk's screens is refused, slow, or wrong."""
-from built_server import admin_of_new_server
+from built_server import admin_of_new_server, expense
 
 
-def report(client, receipts, claimed=1, cost=50):
+def send_report(client, receipts, claimed=1, cost=50):
     """Makes an award, and sends a report that claims this much of each receipt."""
     terms = {"grantee": "Choir", "purpose": "Concerts", "award": 500, "report_due": "2027-04-30"}
     grant_id = client.call("awards/add", terms=terms)
-    code = client.call("letters/letter", id=grant_id)["code"]
-    for supplier, number in receipts:
-        expense = {"supplier": supplier, "receipt_number": number, "cost": cost, "claimed": claimed}
-        client.call("report/add_line", code=code, expense=expense)
-
-    lines = client.call("report/open", code=code)["lines"]
+    code = client.add_lines(grant_id, [expense(*receipt, cost, claimed) for receipt in receipts])
+    lines = client.report(grant_id)["lines"]
     client.call("report/send", code=code, seen=lines, sender={"name": "Di", "contact": "555-0100"})
     return grant_id
 
 
 def check_years_of_grants(client):
     for grant in range(150):
-        report(client, [(f"{line}{line} Supplies", f"{grant}-{line}") for line in range(10)])
+        send_report(client, [(f"{line}{line} Supplies", f"{grant}-{line}") for line in range(10)])
 
-    same = report(client, [("Hall", "7")] * 300)
-    alike = report(client, [(f"Printer {line}", "2041") for line in range(300)])
+    same = send_report(client, [("Hall", "7")] * 300)
+    alike = send_report(client, [(f"Printer {line}", "2041") for line in range(300)])
 
     assert len(client.timed("overview/grants")) == 152
     assert client.timed("overview/shared_receipts")[0]["tally"]["claimed"] == 300
@@ -33,18 +29,18 @@ def check_years_of_grants(client):
 
 def check_bus_fares(client):
     for first in (10000, 10300, 10600):
-        report(client, [("Metro", str(first + line)) for line in range(300)], claimed=2.75, cost=2.75)
+        send_report(client, [("Metro", str(first + line)) for line in range(300)], claimed=2.75, cost=2.75)
 
     assert [grant["flagged"] for grant in client.timed("overview/grants")] == [0, 0, 0]
     assert all(reviewed["is_clear"] for reviewed in client.timed("review/account", id=3)["lines"])
-    assert client.timed("review/accept_if_clear", seen={"grant_id": 3, "number": 1, "revision": 2})
+    assert client.timed("review/accept_if_clear", seen=client.line(3)["seen"])
 
 
 # Text that's slow to normalize: many words, accents, and a character that turns into 18.
 FILLERS = ["a b ", "é", "ﷺ"]
 
 # Each way that a report's lines can all be compared with each other. These give a line's supplier
-# and number, and then whether it has an open match.
+# and number, and then whether it has an open near match.
 SHAPES = {
     "one receipt": (lambda text, line: (text, text[:40]), False),
     "alike suppliers": (lambda text, line: (f"{text[:77]}{line}", text[:40]), True),
@@ -56,7 +52,7 @@ SHAPES = {
 def check_worst_report(client, filler, shape):
     receipt_of, has_open_near_match = SHAPES[shape]
     text = (filler * 80)[:80]
-    grant_id = report(client, [receipt_of(text, line) for line in range(300)])
+    grant_id = send_report(client, [receipt_of(text, line) for line in range(300)])
     print(f"{shape}, in {filler!a}")
     assert len(client.timed("overview/grants")) == 1
     assert len(client.timed("overview/shared_receipts")) == (shape == "one receipt")
@@ -68,8 +64,8 @@ def check_worst_report(client, filler, shape):
 def check_many_wordings(client, filler):
     """All of a report's lines are worded differently, and matched by hand."""
     text = (filler * 80)[:80]
-    grant_id = report(client, [(f"{text[:77]}{line}", text[:40]) for line in range(300)])
-    seen = [{"grant_id": grant_id, "number": number, "revision": 2} for number in range(1, 301)]
+    grant_id = send_report(client, [(f"{text[:77]}{line}", text[:40]) for line in range(300)])
+    seen = [reviewed["seen"] for reviewed in client.account(grant_id)["lines"]]
     for other in seen[1:]:
         client.call("matching/link", seen={"first": seen[0], "second": other, "is_told_apart": False})
 
@@ -83,7 +79,7 @@ def check_many_wordings(client, filler):
 def check_invited_lines(client, filler, per_invitation):
     """Lines that weren't sent together are also searched for slips, of which these have many."""
     text = (filler * 1000)[:1000]
-    grant_id = report(client, [])
+    grant_id = send_report(client, [])
     expenses = [
         {
             "supplier": text[:80],
@@ -106,13 +102,13 @@ def check_invited_lines(client, filler, per_invitation):
 def check_filled_in_reason(client, filler):
     """Working out a reason reads the wording of every line in the report."""
     text = (filler * 80)[:80]
-    grant_id = report(client, [(text, text[:40])] * 300, claimed=30)
+    grant_id = send_report(client, [(text, text[:40])] * 300, claimed=30)
     print(f"a reason, in {filler!a}")
     for number, amount in [(1, 30), (300, 20)]:
-        seen = {"grant_id": grant_id, "number": number, "revision": 2}
+        seen = client.line(grant_id, number)["seen"]
         client.timed("review/decide", seen=seen, decision={"accept": amount}, words="")
 
-    reason = client.call("review/account", id=grant_id)["lines"][-1]["line"]["reason"]
+    reason = client.line(grant_id, 300)["line"]["reason"]
     assert reason == "This receipt's cost is given as $50.00, and $30.00 of it had already been accepted."
 
 

@@ -14,32 +14,22 @@ Each grant is for $1,000, and each line claims its full cost.
 from built_server import admin_of_new_server
 
 with admin_of_new_server(saved="saved_before_dated_keys.tar.gz") as admin:
-
-    def line(grant_id, number):
-        return admin.call("review/account", id=grant_id)["lines"][number - 1]
-
-    def seen(grant_id, number):
-        revision = line(grant_id, number)["line"]["revision"]
-        return {"grant_id": grant_id, "number": number, "revision": revision}
-
-    def accept(grant_id, number, amount):
-        admin.call("review/decide", seen=seen(grant_id, number), decision={"accept": amount}, words="")
-
-    grants = admin.call("overview/grants")
+    grants = admin.grants()
     assert [grant["accepted"] for grant in grants] == [400, 60, 0, 200, 0, 250, 0, 0]
     assert [grant["id"] for grant in grants if grant["stage"] == "money_owed"] == [4]
     assert grants[3]["owed"] == 800
-    assert [line(grant_id, 1)["room"] for grant_id in (3, 5, 7)] == [40, 0, 0]
+    assert [admin.line(grant_id)["room"] for grant_id in (3, 5, 7)] == [40, 0, 0]
 
     # The upgrade has parted the days that nobody had ruled on.
-    accept(1, 2, 400)
+    admin.decide(1, 2, {"accept": 400})
 
     # Those on a matched receipt take one ruling, which leaves the match as it was.
-    assert line(6, 2)["room"] == 0 and line(6, 2)["margin"]["wordings"] == 3
-    admin.call("matching/unlink_chosen", grant_id=6, number=2, chosen=seen(6, 2))
-    accept(6, 2, 250)
-    assert line(7, 1)["room"] == 0
+    november = admin.line(6, 2)
+    assert november["room"] == 0 and november["margin"]["wordings"] == 3
+    admin.call("matching/unlink_chosen", grant_id=6, number=2, chosen=november["seen"])
+    admin.decide(6, 2, {"accept": 250})
+    assert admin.line(7)["room"] == 0
 
-    assert line(8, 1)["margin"]["near_matches"][0]["comparison"]["is_told_apart"]
-    accept(8, 1, 90)
-    accept(8, 2, 90)
+    assert admin.line(8)["margin"]["near_matches"][0]["comparison"]["is_told_apart"]
+    admin.decide(8, 1, {"accept": 90})
+    admin.decide(8, 2, {"accept": 90})

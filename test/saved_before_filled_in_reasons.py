@@ -7,9 +7,8 @@ accepted, with no reason. More lines are invited, by March 15, 2027.
 from built_server import admin_of_new_server
 
 with admin_of_new_server(saved="saved_before_filled_in_reasons.tar.gz") as admin:
-    code = admin.call("letters/letter", id=1)["code"]
-    book, report = admin.call("review/account", id=1), admin.call("report/open", code=code)
-    for lines in (report["lines"], [reviewed["line"] for reviewed in book["lines"]]):
+    book = admin.account(1)
+    for lines in (admin.report(1)["lines"], [reviewed["line"] for reviewed in book["lines"]]):
         assert [line["status"] for line in lines] == [{"accepted": 850}, {"accepted": 150}]
         assert [line["reason"] for line in lines] == ["", ""]
 
@@ -17,7 +16,5 @@ with admin_of_new_server(saved="saved_before_filled_in_reasons.tar.gz") as admin
     assert book["daybook"][-1]["text"] == invited
 
     # It gets one only if it's decided again.
-    seen = {"grant_id": 1, "number": 2, "revision": report["lines"][1]["revision"]}
-    admin.call("review/decide", seen=seen, decision={"accept": 150}, words="")
-    reason = admin.call("report/open", code=code)["lines"][1]["reason"]
-    assert reason == "Only $150.00 of the award was left."
+    admin.decide(1, 2, {"accept": 150})
+    assert admin.report(1)["lines"][1]["reason"] == "Only $150.00 of the award was left."

@@ -10,20 +10,7 @@ Each grant is for $1,000, and has one line, which claims its full cost of $300 u
 6. Metro 10412 for $2.75, which is accepted.
 7. Metro 10142 for $2.75, which was ruled different from that.
 """
-from built_server import admin_of_new_server
-
-
-def account(admin, grant_id):
-    return admin.call("review/account", id=grant_id)
-
-
-def line(admin, grant_id):
-    return account(admin, grant_id)["lines"][0]
-
-
-def decide(admin, grant_id, decision, words=""):
-    seen = {"grant_id": grant_id, "number": 1, "revision": line(admin, grant_id)["line"]["revision"]}
-    admin.call("review/decide", seen=seen, decision=decision, words=words)
+from built_server import admin_of_new_server, expense
 
 
 def check_three_wordings(admin):
@@ -32,43 +19,43 @@ def check_three_wordings(admin):
     assert "choose which leaves" in admin.refusal("matching/unlink", seen=leavers[0]["line"])
     admin.call("matching/unlink_chosen", grant_id=1, number=1, chosen=leavers[2]["line"])
 
-    assert line(admin, 3)["is_clear"] and line(admin, 3)["room"] == 300
-    assert account(admin, 3)["daybook"][-1]["text"] == "Took back a ruling on line 1's receipt"
-    assert line(admin, 1)["room"] == 0 and line(admin, 2)["line"]["status"] == {"accepted": 300}
+    assert admin.line(3)["is_clear"] and admin.line(3)["room"] == 300
+    assert admin.account(3)["daybook"][-1]["text"] == "Took back a ruling on line 1's receipt"
+    assert admin.line(1)["room"] == 0 and admin.line(2)["line"]["status"] == {"accepted": 300}
 
 
 def hold_up_closing(admin):
-    stages = [grant["stage"] for grant in admin.call("overview/grants")]
+    stages = [grant["stage"] for grant in admin.grants()]
     assert stages[3:5] == ["money_owed", "to_review"]
-    assert "open_match" in admin.refusal("closings/close", id=5, seen=account(admin, 5)["balance"])
+    assert "open_match" in admin.refusal("closings/close", id=5, seen=admin.account(5)["balance"])
 
 
 def check_ruled_different(admin):
     hold_up_closing(admin)
-    comparison = line(admin, 5)["margin"]["near_matches"][0]["comparison"]
+    comparison = admin.line(5)["margin"]["near_matches"][0]["comparison"]
     admin.call("matching/set_told_apart", seen=comparison, is_apart=True)
-    admin.call("closings/close", id=5, seen=account(admin, 5)["balance"])
+    admin.close(5)
 
 
 def check_disallowed(admin):
     hold_up_closing(admin)
-    decide(admin, 5, "reconsider")
-    decide(admin, 5, "disallow")
-    admin.call("closings/close", id=5, seen=account(admin, 5)["balance"])
+    admin.decide(5, 1, "reconsider")
+    admin.decide(5, 1, "disallow")
+    admin.close(5)
 
 
 def check_ruling_on_fares(admin):
     """They're no longer a near match, but the ruling still covers dearer lines that are."""
-    assert line(admin, 7)["is_clear"]
+    assert admin.line(7)["is_clear"]
     for grant_id, number in [(6, "10412"), (7, "10142")]:
-        admin.send_invited(grant_id, [{"supplier": "Metro", "receipt_number": number, "cost": 20, "claimed": 1}])
+        admin.send_invited(grant_id, [expense("Metro", number, 20, 1)])
 
-    margin = account(admin, 7)["lines"][1]["margin"]
+    margin = admin.line(7, 2)["margin"]
     assert [other["comparison"]["is_told_apart"] for other in margin["near_matches"]] == [True]
 
 
 for check in (check_three_wordings, check_ruled_different, check_disallowed, check_ruling_on_fares):
     with admin_of_new_server(saved="saved_before_short_names.tar.gz") as client:
-        accepted = [grant["accepted"] for grant in client.call("overview/grants")]
+        accepted = [grant["accepted"] for grant in client.grants()]
         assert accepted == [0, 300, 0, 300, 300, 2.75, 0]
         check(client)
