@@ -14,7 +14,7 @@ pub type Likeness = same_number | slip_in_number | same_date | other_name
 pub type Sketch {
   sending: (Int, Int?),  // its grant, and the invitation that it was sent under
   cost: Money,
-  wording: Wording,
+  pub readonly wording: Wording,
   squeezed_supplier: Text,
   figures: Figures,
 }

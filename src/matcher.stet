@@ -78,10 +78,6 @@ fn candidates(lines: [Line]) -> List<Candidate> {
 }
 
 fn candidate(line: Line) -> Candidate {
-  Candidate {
-    seen: line.seen(),
-    receipt: line.receipt,
-    wording: wording_key(line.expense),
-    sketch: Sketch.of(line),
-  }
+  sketch = Sketch.of(line)
+  Candidate { seen: line.seen(), receipt: line.receipt, wording: sketch.wording.key(), sketch }
 }
