@@ -107,7 +107,8 @@ Deciding:
 - A line can be accepted in part, and any decision can be changed until the grant is closed. A code
   shows its own lines' decisions and reasons as soon as they're made.
 - If a reviewer accepts all of a line's room, which is less than it claims, and gives no reason or only
-  spaces, one is filled in. It keeps its figures until the line is reconsidered or decided again.
+  spaces, one is filled in. No other decision gets one, and it keeps its figures until the line is
+  reconsidered or decided again.
   - If the award was the limit, or both allowed the same: "Only $150.00 of the award was left."
   - If the receipt was: "This receipt's cost is given as $300.00, and $200.00 of it had already been
     accepted." That leaves out the line's own amount, and ends after the cost if nothing had been

@@ -1,38 +1,82 @@
 # Accounting for the Grant
 
-A public spending report for small grantees, and a private review desk that notices when one receipt is claimed against several grants.
+This web app helps a community foundation close out its small grants. Each grantee reports how their award was spent, and a reviewer decides which expenses to accept. Whatever isn't accepted is to be returned. One choir or food pantry often holds several grants, so the app also notices when one receipt is claimed against more than one, and stops it from being paid for more than it cost.
 
-A grantee opens `/`, enters the code on their award letter, lists their receipts and sends the report. At `/desk` a reviewer reads it in a ruled account book, whose margin shows who else has claimed each receipt. If it has missed one, **Match…** lets her pick the other line. **Unmatch** takes a match back, and asks which wording leaves if there are three or more. She accepts, disallows or queries each line, and then closes the grant. If she cuts a line short for want of room and gives no reason, one is filled in, unless it would tell the grantee of someone else's claim or of a match. If something was disallowed or left out, **Invite more lines…** lets the grantee add to a sent report, without reopening the rest. NOTES.md has the rules.
+A grantee needs no account. They enter the code on their award letter, list each expense as a line of their report, and send it. Staff sign in to the desk, where a report looks like a page of an account book, and its margin shows who else has claimed each receipt. A reviewer accepts, disallows or queries each line, and only a queried line reopens for the grantee. She can also invite them to add lines that they left out. Each grant has a daybook of who did what, which no grantee sees.
 
-Each grant has a daybook of who did what. "The grantee" there means whoever used the code, who may be a reviewer, since they print the letters.
+Lines that give the same supplier and receipt number have one *wording*, and count as one receipt. Lines that only look alike are a *near match*, and neither can be accepted until a reviewer has ruled on them. She can *match* any two lines to make them one receipt, and can unmatch them again. NOTES.md has the exact rules.
 
 ## Starting it
-It needs Stet, and Node 22.15 or later.
+It needs Stet, and Node 22.15 or later. Run this in the project's folder:
 
     ADMIN_EMAIL=you@example.com ADMIN_PASSWORD=a-long-password stet run --watch
 
-Sign in at http://127.0.0.1:8081/desk and press **Load the sample awards**. Grant no. 2 has the most in its margin. To be a grantee, open any grant's **Letter and code**, and enter that code at `/`. The samples can't be removed, so use another DATA folder for real awards.
+Then sign in at http://127.0.0.1:8081/desk with that address and password. Other staff join by invitation, from **People**, and `stet run` prints the mail. Admins can demote or disable each other.
 
-Staff join by invitation, from **People**, and `stet run` prints the mail. Admins can demote or disable each other.
+Awards can't be removed, so keep real ones apart from those that you try things on. The setting DATA names the folder that the book is saved in.
 
-    stet prove              # proves the claims
-    stet test --scripts     # runs the tests, and the built server too
-    stet accept             # records the stored types, after they change
+## An example
+A choir and a food pantry each claim $200 of one $300 receipt for a hall. Begin with an empty book.
+
+1. At the desk, press **New award**, and enter the first of these with any due date. Copy the code from the letter that follows. Go back to **Grants**, and do the same for the second.
+
+   | Grantee | What it's for | Award |
+   |-|-|-|
+   | Riverside Choir | Spring concert | 1000 |
+   | Eastside Pantry | Harvest supper | 500 |
+
+2. In another tab, open http://127.0.0.1:8081/ and enter the choir's code. Add its two expenses, give any name and phone number, and press **Send the report** and **Send it**. Press **Leave this report**, and do the same with the pantry's code.
+
+   | Report | Supplier | Receipt number | Full cost | Part this grant paid |
+   |-|-|-|-|-|
+   | Choir | St Mark's Hall | 231 | 300 | 200 |
+   | Choir | Hale Printers | 2041 | 450 | 450 |
+   | Pantry | St. Marks Hall | #231 | 300 | 200 |
+
+3. Back at the desk, open **Riverside Choir**. The margin beside the hall says "$400.00 claimed altogether, of a receipt for $300.00. That's $100.00 too much." Press **Accept** on both lines.
+4. Press **Close the grant**. It says "$650.00 accepted and $350.00 to be returned make up the award of $1,000.00." Press **Close it**.
+5. Go back to **Grants**, and open **Eastside Pantry**. The receipt has only $100 left, so press **Accept up to $100.00…** and **Accept this amount**.
+6. Close this grant too. It says "$100.00 accepted and $400.00 to be returned make up the award of $500.00."
+
+The list of grants now shows $1,500.00 awarded, $750.00 accepted and $750.00 owed back. The pantry's code shows "This grant is closed. Please return $400.00 to the foundation.", and nothing of the choir's claim. src/example.tests plays these same steps.
+
+To look around a fuller book, start on an empty one and press **Load the sample awards**. Grant no. 2 has the most in its margin, and each grant's **Letter and code** lets you be its grantee.
 
 ## Receipts that it can miss
-Matching goes by what was typed. In each of these cases the margin raises no question, and one receipt can be paid twice unless a reviewer matches the lines by hand. NOTES.md has what it does look for.
+Matching goes by what was typed. In each of these cases the margin shows no near match, and one receipt can be paid twice unless a reviewer matches the lines by hand. NOTES.md has what it does look for.
 - **Another number.** The numbers are quite different, or one report gives the number and another the date.
 - **A slip under $10.00.** Metro 10412 and Metro 10142 aren't compared at $9.99. Nor is a slip looked for between lines that were sent together, or that give different costs.
-- **A short number,** of one or two characters, under another name or with a slip.
-- **A prefix that has a digit from 1 to 9,** as in INV-2027-0412 and 0412, or A1B-2041 and 2041.
+- **A short number.** A number of one or two characters isn't found under another name, or with a slip.
+- **A prefix that has a digit from 1 to 9.** INV-2027-0412 isn't compared with 0412, or A1B-2041 with 2041.
 - **A date that it can't read.** That's one with a weekday, a time or "the", or with no gaps: "Tue Mar 9, 2027", "3/9/27 2:14pm", "the 9th of March 2027" or 20270309.
-- **A date in figures with the day first,** up to the 12th. It takes 09/03/2027 for September, and not for "9 March 2027".
-- **One date in two spellings,** if the costs differ or the names don't begin alike. The costs differ when a grantee gives their share as the full cost.
+- **A date in figures with the day first.** Up to the 12th it reads the month first, so it takes 09/03/2027 for September, and not for "9 March 2027".
+- **One date in two spellings.** It's missed if the costs differ or the names don't begin alike. The costs differ when a grantee gives their share as the full cost.
 - **A correction to a matched line.** A ruling goes by the wording, so a line that's corrected from Costco to Costco Wholesale leaves its match with no warning.
 - **A near match of a disallowed or withdrawn line.** Those aren't compared, even if they're matched with a line that was paid.
-- **An old ruling of "Different".** It still holds after a cost is corrected to match. It also comes back, in place of the question, if the lines are matched and then unmatched.
+- **An old ruling of "Different".** It still holds after a cost is corrected to match. It also comes back, in place of the open near match, if the lines are matched and then unmatched.
 
 Nothing can tell that a lone receipt's cost is false.
+
+## Other limits
+Reviewing:
+- **Rent that's numbered by month needs many rulings.** "Jan 2027" and "Feb 2027" aren't read as dates, so from one supplier they're a near match, and a year of them takes 66 rulings of "Different". Ask for whole dates, such as "Jan 1, 2027".
+- **Two receipts can be taken for one.** If two grantees shop at one store on one day, and both give that date as the number, they share a receipt and the lower cost is its limit. There's no "Different" for lines with one wording, so query one and have it reworded.
+- **"Amount to accept" can change while a reason is typed.** If another screen changes what's left for the line, the field takes the new amount with no message. Check it just before you accept.
+- **A grantee who is cut short by another grant's claim is given no reason.** One that was filled in would tell them of that claim, and the form doesn't warn that it will be blank. The same goes for a line that's cut short by a match.
+
+The desk's lists:
+- **Searching "Shared receipts" can miss a receipt.** It goes by the supplier and number on the receipt's first line, and not by its other wordings. Search for the grantee instead.
+- **"Overdue" doesn't appear on a list that's left open.** The list goes by the day that it was opened, so reload it each day.
+- **A closed grant isn't flagged if its receipt turns out to have cost less.** Its margin shows the lower cost, but the list of grants doesn't mark it. Once that line is disallowed, "Shared receipts" shows nothing too much either.
+
+Reporting and closing:
+- **A corrected cost keeps its old claim.** "Part this grant paid" fills itself in only once. A grantee who types 30 as the full cost, and corrects it to 300, still claims $30 unless they change that too.
+- **A grant can be closed over a finished draft.** The desk can't see a report that hasn't been sent. Its grantee then sees their lines under a request for the whole award, and nothing says why.
+- **Money is asked for again after reopening.** A grant is reopened only once its money is marked as not returned, and part of it can't be marked. A grantee who has returned $400, and is then cut by another $100, reads "Please return $500.00".
+
+Access:
+- **A reviewer can act as a grantee,** since she prints the letters. With a code she can read a draft, send it or answer a query, and the daybook then says "The grantee".
+- **A reviewer can disable an auditor,** or let back in one whom an admin has disabled.
 
 ## What's proved, and what's only tested
 The proofs are about the server. Two gaps run through them all:
@@ -40,7 +84,7 @@ The proofs are about the server. Two gaps run through them all:
 - **Most rules say what can't happen.** That a valid request is accepted is only tested.
 
 ### Proved of every change
-These are also checked before a change is saved (src/rules.stet). Loading the samples calls `skip_proof`, so it's only checked. The upgrade of old data is described further down.
+These are also checked before a change is saved (src/rules.stet and src/rules/). Loading the samples calls `skip_proof`, so it's only checked. The upgrade of old data is described further down.
 
 The money:
 - No more is accepted against a receipt, across all grants, than the cost that any of its accepted lines gives. A line that's sent later, or disallowed, may give a lower cost.
@@ -88,10 +132,10 @@ Deciding and sending (src/requests.stet). "Saw" means what the page tells the se
 ### Proved of single functions
 Each of these is one step of a request, which another step may still refuse.
 - A grant's own record allows each of these exactly when it should (src/grant.stet):
-  - Closing, if it's open and has no invitation.
-  - Inviting more lines, if it's sent, open and has no invitation.
-  - Amending the award, if it's open and the new sum covers what's accepted.
-  - Reopening, if it's closed and its money isn't marked as returned.
+  - It can be closed if it's open and has no invitation.
+  - More lines can be invited if it's sent, open and has no invitation.
+  - Its award can be amended if it's open and the new sum covers what's accepted.
+  - It can be reopened if it's closed and its money isn't marked as returned.
 - An acceptance is refused for its receipt exactly when the total would pass the cost on that line, or on another that's accepted or undecided (src/posting.stet).
 - A filled-in reason has true figures, whatever other reports claim of the receipt. It's given only for all the room that there was, and a tie goes to the award. One is always found if the award was the limit, or if the receipt was and has only this report's lines, worded alike (src/shortfall.stet). Finding those lines, writing the sentence and saving it are only tested.
 - The three functions that give the desk a report's lines, a receipt's lines or one line never give an unsent one (src/access.stet).
@@ -109,22 +153,28 @@ The one-time upgrade of old data (src/upgrade.stet) is proved to keep the totals
 - Only a reviewer sets someone else's name.
 
 ### Only tested
-- Which wordings count as the same, or as near matches.
-- That matching joins the right lines, that an unmatched wording does leave, and that both cover later lines. That "Unmatch" asks, and shows every wording, when there are three or more. That any other ruling is refused if either line has changed.
-- That a valid request is accepted. src/model.tests plays long random reviews, with every kind of step on a report, an invitation, a ruling or a closing, and expects the server to allow, refuse and show just what a plain model does.
-- That a wrong or replaced code opens nothing, and that no other route that a grantee can reach gives anything away.
-- That the desk's screens show nothing of an unsent line, that one can't be matched or told from a line that doesn't exist, and that an auditor sees no code.
-- That the desk's screens stay quick with a report of 300 lines, in the slowest kinds that we could think of (test/large_book.py).
-- That data from before invitations, from before reasons were filled in, or from before three-letter names were compared, opens as it was (test/saved_before_invitations.py, test/saved_before_filled_in_reasons.py and test/saved_before_short_names.py).
-- The figures in the margin, the lists and the spreadsheet, what the daybook says, the day on a new line, everything on the page, and what happens with other stale screens, races, lost replies and restarts.
+- Tests alone say which wordings count as the same, and which are near matches.
+- They check that matching joins the right lines, that an unmatched wording does leave, and that both cover later lines. They check that "Unmatch" asks, and shows every wording, when there are three or more, and that any other ruling is refused if either line has changed.
+- They check that a valid request is accepted. src/model.tests plays long random reviews, with every kind of step on a report, an invitation, a ruling or a closing, and expects the server to allow, refuse and show just what a plain model does.
+- They check that a wrong or replaced code opens nothing, and that no other route that a grantee can reach gives anything away.
+- They check that the desk's screens show nothing of an unsent line, that one can't be matched or told from a line that doesn't exist, and that an auditor sees no code.
+- test/large_book.py checks that the desk's screens stay quick with a report of 300 lines, in the slowest kinds that we could think of.
+- The scripts test/saved_before_*.py check that data which four earlier releases saved still opens as it should.
+- The figures in the margin, the lists and the spreadsheet are only tested. So are what the daybook says, the day on a new line, everything on the page, and what happens with other stale screens, races, lost replies and restarts.
 
 The proofs take Stet's store on trust, and are about calls that return. Codes are saved as they are, so that a letter can be printed again, so guard the data folder and its backups.
 
 ## Finding your way
+    stet prove              # proves the claims
+    stet test --scripts     # runs the tests, and the built server too
+    stet accept             # records the stored types, after they change
+
 - src/state.stet is what's saved. Its parts say who may read it (access), what must stay true (rules) and how it changes (bookkeeping, posting, filing, near_matches and upgrade). The part matcher finds near matches for whole screens, and for closing. The parts privacy and requests are only proofs.
+- src/rules/ has a file for each subject's rules, and beside it the tests that break them.
 - src/report.stet is all that a grantee can call. src/routes.stet lists the other files of queries and mutations.
-- src/wording.stet, src/receipt_date.stet and src/likeness.stet match receipts. src/shortfall.stet says why a line was cut short.
-- site/ is the page, and share/ has the types that both sides use.
+- src/wording.stet and src/receipt_date.stet say which lines are worded alike, and src/likeness.stet which are near matches. src/shortfall.stet says why a line was cut short.
+- site/ is the page, and share/ has what both sides use.
+- The tests are in src/, in a .tests file for each subject, and those in test/ run the built server.
 
 The page uses Stet's look, data tables, dialogs, comboboxes, toasts and icons. The account book is a list and not an extra/data_table, because its lines keep their order and hold threads, forms and margin notes, with totals ruled off beneath. A grantee's name is a plain field and not a combobox, since nothing is grouped by it.
 
@@ -135,7 +185,7 @@ For a hosting service, run `stet release --verify --target x86_64-linux-gnu` and
 - HOST=0.0.0.0 serves other machines, and PORT is 8080 by default. HOSTS lists the names that people call it by, separated by commas, such as notes.example.com or a router's nas.lan or nas.fritz.box. The server refuses any other, apart from an address or a local name such as localhost.
 - STET_BEHIND_PROXY=https says that a proxy in front of it handles TLS. With no proxy, as on a local network, set it to `none`. Passwords and cookies then travel unencrypted.
 - DATA is the folder that it saves in, which has to be on a disk that lasts. After the first start, set DATA_THERE=1, so that it won't start empty if that disk is missing. Back it up with `out/backup --from FOLDER --to NEW_FOLDER`, and never with cp.
-- Back up before you first start this release on older data. An earlier release can't open what it saves, and if the data is from before dates were told apart, it refiles every line as it starts.
-- This release finds near matches that earlier ones didn't, so an open grant may go back to "To review". A closed one stays closed, and shows the question only in its margin.
+- Back up before you start a newer release on your data, since an older one may not open what that saves. If the newer one finds more near matches, an open grant may go back to "To review". No acceptance is undone, and a closed grant stays closed and shows them only in its margin.
+- The oldest data took dates such as 1/12/2027 and 11/2/2027 for one number. The server parts those as it first starts, which may leave a near match in the margin. If their receipt had been matched with another wording they all stay on it, until "Unmatch" parts them.
 - ADMIN_EMAIL and ADMIN_PASSWORD add an admin. Use an address that's yours, since its mail can reset the password. If no admin can sign in, a new address adds another.
 - SMTP is the mail relay's HOST:PORT, and SMTP_LOGIN is user:password@HOST if it needs a login. MAIL_FROM is the sender's address, and SITE_URL is where a mail's links lead.
