@@ -106,6 +106,15 @@ pub fn State.daybook_of(self, _desk: Desk, grant_id: Int) -> List<Entry> {
   @daybook.all().under(grant_id).values().filter_map(stored => stored.read(reader))
 }
 
+// The numbers of a grant's lines that have a staff note.
+pub fn State.noted_lines(self, desk: Desk, grant_id: Int) -> List<Int> {
+  claim every entry in @daybook_of(desk, grant_id) {
+    if entry.event is :note(some(number), _) { result.has(number) }
+  }
+
+  @daybook_of(desk, grant_id).filter_map(entry => entry.noted_line())
+}
+
 // Whoever has a code can write in the grantee's name, so an auditor isn't shown one.
 pub fn State.code_of(self, _staff: Staff, grant_id: Int) -> Text {
   stored = @grant_codes.get(grant_id) else fail calls.not_found("There's no such grant.")

@@ -6,7 +6,6 @@ import ../share/money { Money }
 import ../share/sender { Sender }
 import ../share/terms { Terms }
 import ./closings { Balance, balance_of }
-import ./daybook { Entry }
 import ./grant { Grant, Invitation, Submission }
 import ./line { Decision, Line, SeenLine }
 import ./margin { Margin }
@@ -39,7 +38,7 @@ pub data Account {
 export query account(user: User, db: State, id: Int) -> Account {
   desk = state.desk(user)
   (grant, lines) = (db.grant(desk, id), db.sent_lines(desk, id))
-  entries = db.daybook_of(desk, id)
+  noted = db.noted_lines(desk, id)
   var matcher = desk.matcher()
   Account {
     id,
@@ -47,10 +46,10 @@ export query account(user: User, db: State, id: Int) -> Account {
     submission: grant.submission,
     contact: grant.latest_sender(),
     invitation: grant.invitation,
-    lines: lines.map(line => reviewed(db, desk, edit matcher, grant, entries, line)),
+    lines: lines.map(line => reviewed(db, desk, edit matcher, grant, noted, line)),
     claimed: lines.sum(line => line.claimed()),
     balance: balance_of(grant),
-    daybook: shown_entries(db, entries),
+    daybook: shown_entries(db, db.daybook_of(desk, id)),
   }
 }
 
@@ -59,7 +58,7 @@ fn reviewed(
   desk: Desk,
   edit matcher: Matcher,
   grant: Grant,
-  entries: [Entry],
+  noted: [Int],
   line: Line,
 ) -> ReviewedLine {
   on_receipt = receipt.room_for(line, db.claims_on(desk, line.receipt))
@@ -70,18 +69,18 @@ fn reviewed(
     line: own_line(line),
     room: min(line.claimed(), min(on_receipt, grant.left_for(line))),
     margin: beside,
-    is_clear: is_clear(line, beside, entries),
+    is_clear: is_clear(line, beside, noted),
   }
 }
 
 // Whether a line can be accepted together with others. Anything at all in its margin or its past
 // earns it a look of its own, so this asks more than that `margin.may_be_shared` is false.
-fn is_clear(line: Line, beside: Margin, entries: [Entry]) -> Bool {
+fn is_clear(line: Line, beside: Margin, noted: [Int]) -> Bool {
   line.status is :waiting
     and line.messages.is_empty()
     and beside.shared is none
     and beside.near_matches.is_empty()
-    and not entries.any(entry => entry.noted_line() == line.number)
+    and not noted.has(line.number)
 }
 
 export mutation decide(
@@ -111,7 +110,7 @@ export mutation accept_if_clear(
 
   var matcher = desk.matcher()
   beside = margin.beside(db, desk, edit matcher, line)
-  if not is_clear(line, beside, db.daybook_of(desk, grant_id)) { return false }
+  if not is_clear(line, beside, db.noted_lines(desk, grant_id)) { return false }
   db.decide(staff, grant_id, number, :accept(line.expense.claimed), "", tx.now)
   true
 }
