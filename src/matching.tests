@@ -1,7 +1,7 @@
-import server/scenarios { TestClient, anonymous }
+import server/scenarios { TestClient }
 import ../share/expense { Expense }
 import ./account { signed_in }
-import ./awards { Award, award }
+import ./awards { Award }
 import ./line { expense_of }
 import ./main { play }
 import ./report { answer_line, report_for, reported }

@@ -3,7 +3,7 @@
 import time
 import ../share/money { Amount }
 import ../share/sender { Sender }
-import ./line { Message, Status, expense_of }
+import ./line { Status, expense_of }
 
 // Returns the rule that the edit breaks, or "" if there's none. A grantee's rank is an auditor's.
 pub fn broken_rule(before: State, role: Role, make_edit: fn(edit State)) -> Text {

@@ -40,7 +40,7 @@ test "a grant isn't closed while a receipt may have been paid twice" {
 
 test "a grant isn't closed while one of its receipts has more accepted than its cost" {
   status = each(Status.waiting, :queried, :disallowed, :withdrawn, :draft)
-  (own_status, cost): (Status, money.Amount) = (each(:accepted(60), :disallowed), each(59.99, 60))
+  (own_status, cost): (Status, Amount) = (each(:accepted(60), :disallowed), each(59.99, 60))
   var before = book_with_line(own_status)
   before.grants.put(2, Grant { terms: terms_for(900), awarded_at: Moment.epoch() })
   before.put_line(Line {

@@ -21,7 +21,7 @@ fn force_line(edit book: State, line: Line) {
 
 test "the amounts accepted against one receipt never exceed its cost" {
   // The second line gives a cost that's the same, higher or lower than the first's $100.
-  (cost, room): (money.Amount, money.Amount) = each((100, 40), (300, 40), (90, 30))
+  (cost, room): (Amount, Amount) = each((100, 40), (300, 40), (90, 30))
   second = Line {
     grant_id: 1,
     number: 2,
@@ -61,7 +61,7 @@ test "no acceptance takes a receipt over the cost that an undecided line gives" 
 }
 
 test "no ruling or upgrade takes a receipt over its cost" {
-  (cost, is_upgrade): (money.Amount, Bool) = (each(59.99, 60), each(false, true))
+  (cost, is_upgrade): (Amount, Bool) = (each(59.99, 60), each(false, true))
   other = Line {
     grant_id: 1,
     number: 2,

@@ -33,7 +33,7 @@ test "a sent report's drafts are added, changed or removed only under an invitat
 }
 
 test "an invitation never lets an earlier line change" {
-  status = each(line.Status.waiting, :accepted(50), :disallowed, :withdrawn)
+  status = each(Status.waiting, :accepted(50), :disallowed, :withdrawn)
   invited = invited_book(status)
   expect broken_rule(invited, :admin, book => book.put_line(next_choir_line(status, claimed: 50)))
     == sent_lines_rule
